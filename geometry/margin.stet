@@ -1,0 +1,88 @@
+// The rounding that a region has collected, as a small ellipsoid around the origin that's added to
+// the region's own.
+//
+// It's kept apart because each sum and cut stretches the region's ellipsoid by a weight. Inside
+// that one, rounding would grow exponentially across a flat region, where no measurement can shrink
+// it. And it isn't a box, since a box grows each time that it's rotated.
+import ../numeric/approx { Approx, exact }
+import ../numeric/matrix { Matrix }
+import ./weights { Weights }
+
+// Past this count, a new rounding isn't stretched any further, and the old ones grow by a millionth
+// for each instead.
+const max_roundings = 1 << 20
+
+type Roundings = Int where 0 <= it <= max_roundings
+
+// The margin reaches sqrt(h' * shape * h) along a direction h. The count only guides the weights.
+pub type Margin { shape: Matrix, roundings: Roundings } where shape.height == shape.width
+
+pub fn Margin.zero(dimension: Size) -> Margin {
+  Margin { shape: Matrix.diagonal(List.filled(dimension, exact(0.0))), roundings: 0 }
+}
+
+// Returns a margin that holds every vector whose coordinates are within these radii.
+pub fn Margin.around_box(radii: [F64]) -> Margin {
+  squares = radii.map(radius => exact(radius).times(exact(radius)).times(exact(F64(radii.size))))
+  Margin { shape: Matrix.diagonal(squares.map(square => exact(square.upper()))), roundings: 1 }
+}
+
+pub fn Margin.dimension(self) -> Size { @shape.height }
+
+pub fn Margin.is_finite(self) -> Bool { @shape.is_finite() }
+
+// Bounds the direction's dot product with any vector in the margin.
+pub fn Margin.reach(self, direction: [Approx]) -> F64 {
+  require direction.size == @dimension()
+
+  approx.sqrt_bound(approx.dot(direction, @shape.apply(direction)))
+}
+
+// Bounds each coordinate of any vector in the margin.
+pub fn Margin.radii(self) -> List<F64> {
+  List.filled_by(@dimension(), i => approx.sqrt_bound(@shape.at(i, i)))
+}
+
+pub fn Margin.map(self, matrix: Matrix) -> Margin {
+  require matrix.width == @dimension()
+
+  shape = covering(matrix.times(@shape).times_transposed(matrix))
+  Margin { shape, roundings: @roundings }
+}
+
+// Holds the sum of any vector in this margin and any in the other. Weighting the two by their
+// counts treats all roundings alike, whatever each coordinate's units, and n of them reach n times
+// as far.
+pub fn Margin.sum(self, other: Margin) -> Margin {
+  require other.dimension() == @dimension()
+
+  if @roundings == 0 { return other }
+  if other.roundings == 0 { return self }
+
+  weights = Weights.of_ratio(F64(other.roundings) / F64(@roundings))
+  shape = covering(@stretched_shape(weights.first).plus(other.stretched_shape(weights.second)))
+  Margin { shape, roundings: min(@roundings + other.roundings, max_roundings) }
+}
+
+fn Margin.stretched_shape(self, weight: F64) -> Matrix {
+  @shape.scaled(approx.round_up(weight * weight))
+}
+
+// Returns an exact symmetric matrix whose ellipsoid holds that of any symmetric matrix within these
+// errors. They're moved to the diagonal, by 2xy <= x²t + y²/t, with a t that suits the two
+// coordinates' scales.
+fn covering(shape: Matrix) -> Matrix {
+  require shape.height == shape.width
+
+  scales = List.filled_by(shape.height, i => shape.at(i, i).magnitude().sqrt())
+  inverse_scales = scales.map(scale => exact(approx.round_up(1.0 / scale)))
+  Matrix.filled_by(shape.height, shape.height, (i, j) => {
+    value = exact(symmetric_entry(shape, i, j).value)
+    if i != j { return value }
+
+    errors = List.filled_by(shape.height, k => exact(symmetric_entry(shape, i, k).error))
+    exact(value.plus(approx.dot(errors, inverse_scales).times(exact(scales[i]))).upper())
+  })
+}
+
+fn symmetric_entry(shape: Matrix, i: Int, j: Int) -> Approx { shape.at(max(i, j), min(i, j)) }
