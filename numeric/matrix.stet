@@ -113,6 +113,11 @@ pub fn Matrix.row_bounds(self) -> List<F64> {
   List.filled_by(@height, i => approx.length_bound(@row(i)))
 }
 
+// Bounds how far each row is from its rounded version.
+pub fn Matrix.row_errors(self) -> List<F64> {
+  List.filled_by(@height, i => approx.length_bound(@row(i).map(entry => exact(entry.error))))
+}
+
 // Returns a factor that the matrix can't lengthen any vector by more than. It's close to the least
 // one if the rows are nearly orthonormal.
 pub fn Matrix.stretch_bound(self) -> F64 {

@@ -1,0 +1,18 @@
+import ellipsoid { Ellipsoid }
+
+pub fn are_near(found: [F64], expected: [F64], tolerance: F64) -> Bool {
+  found.size == expected.size
+    and List.filled_by(found.size, i => found[i].is_near(expected[i], tolerance)).all(ok => ok)
+}
+
+// Whether the extent holds this interval, and is no more than the tolerance wider at either end.
+pub fn spans(
+  region: Ellipsoid,
+  direction: [F64],
+  low: F64,
+  high: F64,
+  tolerance: F64 = 1e-12,
+) -> Bool {
+  extent = region.extent(direction)
+  low - tolerance <= extent.low <= low and high <= extent.high <= high + tolerance
+}
