@@ -5,13 +5,19 @@
 
 pub module
 
+import math { pi }
 import ./geometry/margin { Margin }
-import ./geometry/region { Region }
+import ./geometry/region as regions { Region }
 import ./numeric/approx { Approx, exact }
 import ./numeric/matrix { Matrix }
 
 // A region that's never empty. It may be flat, like a disc in space, or even a single point.
 pub type Ellipsoid { region: Region }
+
+// What it means for a result to be small. `:volume` doesn't depend on the coordinates' units, but
+// may choose a long thin ellipsoid. `:trace`, the sum of the squared semi-axes, keeps every axis
+// short.
+pub type Measure = regions.Measure
 
 // The numbers from `low` to `high`, including both.
 pub data Interval { low: F64, high: F64 }
@@ -72,6 +78,27 @@ pub fn Ellipsoid.center(self) -> List<F64> { @region.center.map(x => x.value) }
 // center along a direction h.
 pub fn Ellipsoid.shape(self) -> List<List<F64>> {
   @region.axes.times_transposed(@region.axes).values()
+}
+
+// Returns the perpendicular vectors from the center to the ends of the axes, with the longest
+// first.
+pub fn Ellipsoid.semi_axes(self) -> List<List<F64>> { @region.semi_axes() }
+
+// Returns the sum of the squares of the semi-axes' lengths.
+pub fn Ellipsoid.trace(self) -> F64 { @region.trace() }
+
+// Returns the volume, which in two dimensions is the area. It's 0 for a flat region, and rounds to
+// 0 or infinity beyond the range of an F64. To compare two regions, use `is_smaller`.
+pub fn Ellipsoid.volume(self) -> F64 {
+  if @rank() < @dimension() { return 0.0 }
+  half = F64(@dimension()) / 2.0
+  (half * F64(pi).ln() - (half + 1.0).ln_gamma() + @region.log_axis_product()).exp()
+}
+
+// Compares sizes. By volume, a region with fewer axes is the smaller one, and flat regions with the
+// same number are compared by their length, their area and so on.
+pub fn Ellipsoid.is_smaller(self, other: Ellipsoid, measure: Measure) -> Bool {
+  @region.is_smaller(other.region, measure)
 }
 
 // Returns how far, in each coordinate, rounding may have left a true point outside the ellipsoid.

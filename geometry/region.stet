@@ -11,6 +11,8 @@ const noise_factor = 8.0
 // The square of anything much shorter than this would be lost to underflow.
 const shortest_axis = 1e-140
 
+pub type Measure = volume | trace
+
 // The points center + axes * u + m, where u is in the unit ball and m is in the margin. The center
 // and the axes have no errors. The axes are columns, and a flat region has fewer of them.
 pub type Region {
@@ -66,6 +68,37 @@ pub fn Region.rank(self) -> Size { @axes.width }
 
 pub fn Region.is_finite(self) -> Bool {
   @center.all(x => x.value.is_finite()) and @axes.is_finite() and @margin.is_finite()
+}
+
+// Returns the ellipsoid's perpendicular semi-axes, from the longest to the shortest.
+pub fn Region.semi_axes(self) -> List<List<F64>> {
+  tolerance = F64(@dimension()) * F64.epsilon()
+  var axes = @axes.transposed().values()
+  rows.rotate_apart(edit axes, (x, y) => {
+    products = rows.Products.of(x, y)
+    if products.xy.abs() <= tolerance * products.xx.sqrt() * products.yy.sqrt() { return none }
+    products
+  })
+
+  axes.sort_by(axis => -rows.length(axis))
+  axes
+}
+
+// Returns the sum of the squares of the semi-axes' lengths.
+pub fn Region.trace(self) -> F64 { @axes.sum_of_squares() }
+
+// Returns the logarithm of the product of the semi-axes' lengths.
+pub fn Region.log_axis_product(self) -> F64 {
+  noise = List.filled(@rank(), F64.smallest_normal())
+  rows.orthonormalize(@axes.transposed().values(), @dimension(), noise).heights.sum(x => x.ln())
+}
+
+pub fn Region.is_smaller(self, other: Region, measure: Measure) -> Bool {
+  match measure {
+    :trace => @trace() < other.trace()
+    :volume if @rank() != other.rank() => @rank() < other.rank()
+    :volume => @log_axis_product() < other.log_axis_product()
+  }
 }
 
 // Returns a number whose range holds the direction's dot product with every point of the region.

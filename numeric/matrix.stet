@@ -56,6 +56,9 @@ pub fn Matrix.rounded(self) -> Matrix {
   Matrix.filled_by(@height, @width, (i, j) => exact(@at(i, j).value))
 }
 
+// This is only an estimate, since it leaves out the errors.
+pub fn Matrix.sum_of_squares(self) -> F64 { @entries.sum(entry => entry.value * entry.value) }
+
 pub fn Matrix.is_finite(self) -> Bool {
   @entries.all(entry => entry.value.is_finite() and entry.error.is_finite())
 }

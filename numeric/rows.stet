@@ -2,8 +2,14 @@
 // so an inaccuracy here can loosen a result but can't make it wrong.
 import math
 
+// Jacobi's method converges quadratically, and seldom needs more than ten sweeps.
+const max_sweeps = 40
+
 pub data Orthonormalized {
   basis: List<List<F64>>,
+
+  // For each row of the basis, how far the row that it came from was from the earlier ones' span.
+  heights: List<F64>,
 
   // What's left of each row that the basis already spans, to within that row's noise.
   dependent: List<List<F64>>,
@@ -15,7 +21,8 @@ pub data Orthonormalized {
 pub fn orthonormalize(take rows: List<List<F64>>, width: Size, noise: [F64]) -> Orthonormalized {
   require noise.size == rows.size
 
-  var rest = take rows, rest_noise = copy noise, basis = List<List<F64>>()
+  var rest = take rows, rest_noise = copy noise
+  var basis = List<List<F64>>(), heights = List<F64>()
   for _ in 0..width {
     clearness = List.filled_by(rest.size, i => length(rest[i][..width]) / rest_noise[i])
     pivot = clearness.find_max_by(x => x) else break
@@ -26,14 +33,49 @@ pub fn orthonormalize(take rows: List<List<F64>>, width: Size, noise: [F64]) -> 
 
     // One pass leaves a short remainder far from orthogonal, so this makes a second.
     for unit in basis { remove_component(edit row, unit, width) }
-    row_length = length(row[..width])
-    for edit x in row { x /= row_length }
+    height = length(row[..width])
+    for edit x in row { x /= height }
 
     for edit other in rest { remove_component(edit other, row, width) }
     basis.push(row)
+    heights.push(height)
   }
 
-  Orthonormalized { basis, dependent: rest }
+  Orthonormalized { basis, heights, dependent: rest }
+}
+
+// The dot products of two vectors x and y.
+pub data Products { xx: F64, xy: F64, yy: F64 }
+
+pub fn Products.of(x: [F64], y: [F64]) -> Products {
+  Products { xx: math.dot(x, x), xy: math.dot(x, y), yy: math.dot(y, y) }
+}
+
+// Rotates pairs of rows until they're all orthogonal, by Jacobi's method. For two rows, `skew`
+// gives the products of the parts that should be made orthogonal, or none if they already are.
+pub fn rotate_apart(edit rows: [List<F64>], skew: fn([F64], [F64]) -> Products?) {
+  for _ in 0..max_sweeps {
+    var is_settled = true
+    for j in 0..rows.size {
+      for i in 0..j {
+        products = skew(rows[i], rows[j]) else continue
+        rows.edit_two(i, j, (x, y) => rotate(edit x, edit y, products))
+        is_settled = false
+      }
+    }
+
+    if is_settled { return }
+  }
+}
+
+fn rotate(edit xs: [F64], edit ys: [F64], products: Products) {
+  cotangent = (products.yy - products.xx) / (2.0 * products.xy)  // This is of twice the angle.
+  tangent = F64(1).copysign(cotangent) / (cotangent.abs() + cotangent.hypot(1.0))
+  cosine = 1.0 / tangent.hypot(1.0)
+  sine = cosine * tangent
+  for i in 0..xs.size {
+    (xs[i], ys[i]) = (cosine * xs[i] - sine * ys[i], sine * xs[i] + cosine * ys[i])
+  }
 }
 
 pub fn length(vector: [F64]) -> F64 { math.dot(vector, vector).sqrt() }
