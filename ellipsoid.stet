@@ -113,6 +113,19 @@ pub fn Ellipsoid.extent(self, direction: [F64]) -> Interval fails Problem {
   extent
 }
 
+// Operations
+
+// Returns the region of matrix * x, for every x in this one. The matrix is a list of rows. It may
+// be singular, and the result has a coordinate for each row.
+pub fn Ellipsoid.map(self, matrix: [List<F64>]) -> Ellipsoid fails Problem {
+  checked_region(@region.map(checked_matrix(matrix, @dimension())))
+}
+
+// Moves the region by an offset that's known exactly, such as a control input.
+pub fn Ellipsoid.shift(self, offset: [F64]) -> Ellipsoid fails Problem {
+  checked_region(@region.shift(checked_vector(offset, @dimension())))
+}
+
 // Checking what comes in and goes out
 
 fn check_dimension(found: Int, expected: Int) fails Problem {

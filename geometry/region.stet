@@ -3,6 +3,7 @@ import ../numeric/approx { Approx, exact }
 import ../numeric/matrix { Matrix }
 import ../numeric/rows
 import ./margin { Margin }
+import ./weights { Weights }
 
 // A remainder that's within this many times its error bound is taken for noise, and not for an
 // axis.
@@ -10,6 +11,10 @@ const noise_factor = 8.0
 
 // The square of anything much shorter than this would be lost to underflow.
 const shortest_axis = 1e-140
+
+// README.md promises these limits on the margin. The second is for regions near underflow.
+const max_relative_margin = 1e-6
+const negligible_margin = 1e-130
 
 pub type Measure = volume | trace
 
@@ -107,4 +112,41 @@ pub fn Region.along(self, direction: [Approx]) -> Approx {
 
   half_width = approx.length_bound(@axes.transposed().apply(direction))
   approx.dot(direction, @center).widened(half_width).widened(@margin.reach(direction))
+}
+
+pub fn Region.map(self, matrix: Matrix) -> Region {
+  require matrix.width == @dimension()
+
+  image = Region.enclosing(matrix.apply(@center), matrix.times(@axes), @margin.map(matrix))
+  image.with_margin_limited(@scale())
+}
+
+pub fn Region.shift(self, offset: [Approx]) -> Region {
+  require offset.size == @dimension()
+
+  Region.enclosing(approx.add(@center, offset), @axes, @margin).with_margin_limited(@scale())
+}
+
+// Returns the largest absolute value that any coordinate takes in the ellipsoid.
+pub fn Region.scale(self) -> F64 {
+  lengths = @axes.row_bounds()
+  List.filled_by(@dimension(), i => @center[i].value.abs() + lengths[i]).max() else 0.0
+}
+
+// Makes the margin part of the ellipsoid if it's no longer small beside this region, or the one
+// that this came from. Unstable dynamics can magnify rounding into real uncertainty, even around a
+// single point, and a cut only acts on what the ellipsoid's axes show.
+pub fn Region.with_margin_limited(take self, earlier_scale: F64) -> Region {
+  limit = max_relative_margin * max(@scale(), earlier_scale) + negligible_margin
+  radii = @margin.radii()
+  if radii.all(radius => radius <= limit) { return self }
+
+  around = axes_around_box(radii)
+  generators = Weights.for_least_trace(@axes, around).join(@axes, around)
+  Region.enclosing(@center, generators, Margin.zero(@dimension()))
+}
+
+// Returns the axes of the ellipsoid of least volume that holds a box with these radii.
+pub fn axes_around_box(radii: [F64]) -> Matrix {
+  Matrix.diagonal(radii.map(exact)).scaled(approx.round_up(F64(radii.size).sqrt()))
 }

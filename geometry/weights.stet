@@ -16,6 +16,14 @@ pub fn Weights.of_ratio(ratio: F64) -> Weights {
   }
 }
 
+// Returns the weights for which `join` has the least sum of squares.
+pub fn Weights.for_least_trace(first: Matrix, second: Matrix) -> Weights {
+  Weights.of_ratio(size_bound(second) / size_bound(first))
+}
+
+// This is never 0, so that the ratio of two is a number.
+fn size_bound(matrix: Matrix) -> F64 { approx.sqrt_bound(exact(matrix.sum_of_squares())) }
+
 // Returns the weighted columns of both matrices, side by side.
 pub fn Weights.join(self, first: Matrix, second: Matrix) -> Matrix {
   require first.height == second.height

@@ -40,6 +40,12 @@ pub fn Approx.times(self, other: Approx) -> Approx {
   Approx { value, error: padded(inherited_error(self, other) + unit_roundoff * value.abs(), 1) }
 }
 
+pub fn add(xs: [Approx], ys: [Approx]) -> List<Approx> {
+  require xs.size == ys.size
+
+  List.filled_by(xs.size, i => xs[i].plus(ys[i]))
+}
+
 pub fn dot(xs: [Approx], ys: [Approx]) -> Approx {
   require xs.size == ys.size
 

@@ -28,6 +28,12 @@ pub fn Exact.is_between(self, low: F64, high: F64) -> Bool {
   Exact(low).is_at_most(self) and @is_at_most(Exact(high))
 }
 
+// Returns the nearest float.
+pub fn Exact.to_float(self) -> F64 {
+  divisor = big.Integer.from_int(1).shl(max(-@exponent, 0))
+  @digits.shl(max(@exponent, 0)).divide_to_float(divisor) else panic("it's too large for a float")
+}
+
 pub fn exact_dot(xs: [Exact], ys: [Exact]) -> Exact {
   var total = Exact(0.0)
   for i, x in xs { total = total.plus(x.times(ys[i])) }

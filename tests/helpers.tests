@@ -16,3 +16,8 @@ pub fn spans(
   extent = region.extent(direction)
   low - tolerance <= extent.low <= low and high <= extent.high <= high + tolerance
 }
+
+// Whether the margin is within the limit in every coordinate.
+pub fn has_margin_within(region: Ellipsoid, limit: F64) -> Bool {
+  region.margin().all(radius => radius <= limit)
+}
