@@ -6,6 +6,14 @@
 import ../numeric/approx { exact }
 import ../numeric/matrix { Matrix }
 
+// The search covers ratios from e^-44 to e^44. Beyond those, the smaller weight is 1 as a float.
+const grid_reach = 11
+const grid_step = 4.0
+
+// Each of these narrows the search by the golden ratio, so they find a ratio to eight digits.
+const golden_steps = 40
+const golden_fraction = 0.6180339887498949
+
 pub type Weights { pub readonly first: F64, pub readonly second: F64 }
 
 // Returns the weights for which a² = 1 + ratio and b² = 1 + 1/ratio. The ratio has to be positive.
@@ -23,6 +31,42 @@ pub fn Weights.for_least_trace(first: Matrix, second: Matrix) -> Weights {
 
 // This is never 0, so that the ratio of two is a number.
 fn size_bound(matrix: Matrix) -> F64 { approx.sqrt_bound(exact(matrix.sum_of_squares())) }
+
+// Returns the weights whose squares have the least cost. As the ratio rises, the cost has to fall
+// and then rise, though either part may be missing.
+pub fn Weights.minimizing(cost: fn(F64, F64) -> F64) -> Weights {
+  best = minimize(log_ratio => {
+    ratio = log_ratio.exp()
+    cost(1.0 + ratio, 1.0 + 1.0 / ratio)
+  })
+
+  Weights.of_ratio(best.exp())
+}
+
+// A cost is often level toward the ends, which would mislead a golden-section search. So a grid
+// finds the valley first.
+fn minimize(cost: fn(F64) -> F64) -> F64 {
+  var best = 0.0, least = cost(0.0)
+  for step in -grid_reach..=grid_reach {
+    x = F64(step) * grid_step
+    found = cost(x)
+    if found < least { (best, least) = (x, found) }
+  }
+
+  // The minimum is between `near` and `far`. The next probe goes between `best` and `far`.
+  var near = best - grid_step, far = best + grid_step
+  for _ in 0..golden_steps {
+    probe = far + (best - far) * golden_fraction
+    found = cost(probe)
+    if found < least {
+      (near, best, least) = (best, probe, found)
+    } else {
+      (near, far) = (probe, near)
+    }
+  }
+
+  best
+}
 
 // Returns the weighted columns of both matrices, side by side.
 pub fn Weights.join(self, first: Matrix, second: Matrix) -> Matrix {
