@@ -8,6 +8,7 @@ pub module
 import math { pi }
 import ./geometry/margin { Margin }
 import ./geometry/region as regions { Region }
+import ./geometry/sums
 import ./numeric/approx { Approx, exact }
 import ./numeric/matrix { Matrix }
 
@@ -51,6 +52,14 @@ pub fn Ellipsoid.ball(center: [F64], radius: F64) -> Ellipsoid fails Problem {
 pub fn Ellipsoid.from_radii(center: [F64], radii: [F64]) -> Ellipsoid fails Problem {
   check_radii(radii, center.size)
   of_generators(center, Matrix.diagonal(radii.map(exact)))
+}
+
+// Returns the ellipsoid of least volume that holds a box, whose sides are these distances from its
+// center. Use it when each coordinate has a bound of its own, since `from_radii` leaves out the
+// box's corners.
+pub fn Ellipsoid.around_box(center: [F64], half_widths: [F64]) -> Ellipsoid fails Problem {
+  check_radii(half_widths, center.size)
+  of_generators(center, regions.axes_around_box(half_widths))
 }
 
 // Returns the points center + u[0] * axes[0] + u[1] * axes[1] + …, for every u of length at most 1.
@@ -124,6 +133,12 @@ pub fn Ellipsoid.map(self, matrix: [List<F64>]) -> Ellipsoid fails Problem {
 // Moves the region by an offset that's known exactly, such as a control input.
 pub fn Ellipsoid.shift(self, offset: [F64]) -> Ellipsoid fails Problem {
   checked_region(@region.shift(checked_vector(offset, @dimension())))
+}
+
+// Encloses x + y, for every x in this region and every y in the other, such as a disturbance.
+pub fn Ellipsoid.sum(self, other: Ellipsoid, measure: Measure) -> Ellipsoid fails Problem {
+  check_dimension(other.dimension(), @dimension())
+  checked_region(sums.sum(@region, other.region, measure))
 }
 
 // Checking what comes in and goes out

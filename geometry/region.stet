@@ -67,6 +67,8 @@ pub fn row_noise(center: [Approx], generators: Matrix, margin_radii: [F64]) -> L
   })
 }
 
+pub fn Region.noise(self) -> List<F64> { row_noise(@center, @axes, @margin.radii()) }
+
 pub fn Region.dimension(self) -> Size { @center.size }
 
 pub fn Region.rank(self) -> Size { @axes.width }
@@ -148,5 +150,6 @@ pub fn Region.with_margin_limited(take self, earlier_scale: F64) -> Region {
 
 // Returns the axes of the ellipsoid of least volume that holds a box with these radii.
 pub fn axes_around_box(radii: [F64]) -> Matrix {
-  Matrix.diagonal(radii.map(exact)).scaled(approx.round_up(F64(radii.size).sqrt()))
+  rank = radii.count(radius => radius != 0.0)
+  Matrix.diagonal(radii.map(exact)).scaled(approx.round_up(F64(rank).sqrt()))
 }

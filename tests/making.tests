@@ -22,6 +22,13 @@ test "any number of axes come down to the region's rank" {
   expect spans(disc, [1.0, -1.0, 1.0], 0.0, 0.0)
 }
 
+test "the ellipsoid around a box passes through its corners" {
+  around = Ellipsoid.around_box([0.0, 0.0, 0.0], [1.0, 2.0, 0.0])
+  expect around.rank() == 2
+  expect spans(around, [2.0, 1.0, 0.0], -4.0, 4.0)
+  expect Ellipsoid.around_box([0.0], [-1.0]) fails :negative_radius
+}
+
 test "a point has no axes" {
   point = Ellipsoid.point([1.0, 2.0])
   expect point.rank() == 0 and spans(point, [1.0, 1.0], 3.0, 3.0)

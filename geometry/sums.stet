@@ -1,0 +1,34 @@
+// Encloses the Minkowski sum of two regions: every point of one, plus every point of the other.
+import ../numeric/approx
+import ./components
+import ./region { Measure, Region }
+import ./weights { Weights }
+
+pub fn sum(first: Region, second: Region, measure: Measure) -> Region {
+  require first.dimension() == second.dimension()
+
+  weights = match measure {
+    :trace => Weights.for_least_trace(first.axes, second.axes)
+    :volume => weights_for_least_volume(first, second)
+  }
+
+  center = approx.add(first.center, second.center)
+  generators = weights.join(first.axes, second.axes)
+  total = Region.enclosing(center, generators, first.margin.sum(second.margin))
+  total.with_margin_limited(max(first.scale(), second.scale()))
+}
+
+fn weights_for_least_volume(first: Region, second: Region) -> Weights {
+  require first.dimension() == second.dimension()
+
+  first_noise = first.noise()
+  second_noise = second.noise()
+  noise = List.filled_by(first.dimension(), i => first_noise[i] + second_noise[i])
+  found = components.decompose(first.axes, second.axes, noise)
+
+  // A flat component counts as being as thick as its noise. So it has no say in the weights, unless
+  // they would stretch it into a real axis.
+  Weights.minimizing(
+    (a, b) => found.sum(each => max(each.spread(a, b), each.noise * each.noise).ln())
+  )
+}
