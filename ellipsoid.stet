@@ -8,6 +8,7 @@ pub module
 import math { pi }
 import ./geometry/margin { Margin }
 import ./geometry/region as regions { Region }
+import ./geometry/separation
 import ./geometry/sums
 import ./numeric/approx { Approx, exact }
 import ./numeric/matrix { Matrix }
@@ -22,6 +23,8 @@ pub type Measure = regions.Measure
 
 // The numbers from `low` to `high`, including both.
 pub data Interval { low: F64, high: F64 }
+
+pub fn Interval.misses(self, other: Interval) -> Bool { @high < other.low or other.high < @low }
 
 pub type Problem = wrong_dimension(Mismatch) | not_finite | negative_radius | overflow
 
@@ -120,6 +123,22 @@ pub fn Ellipsoid.extent(self, direction: [F64]) -> Interval fails Problem {
   extent = Interval { low: range.lower(), high: range.upper() }
   if not (extent.low.is_finite() and extent.high.is_finite()) { fail :overflow }
   extent
+}
+
+// Returns a direction in which the two regions' extents don't meet, which shows that they share no
+// point. Returns none if they overlap or touch, or are too close for rounding to tell.
+pub fn Ellipsoid.separating_direction(self, other: Ellipsoid) -> List<F64>? fails Problem {
+  check_dimension(other.dimension(), @dimension())
+  for direction in separation.candidates(@region, other.region) {
+    if @extent(direction).misses(other.extent(direction)) { return direction }
+  }
+
+  none
+}
+
+// Returns false only if the point is certainly outside the region and its margin.
+pub fn Ellipsoid.contains(self, position: [F64]) -> Bool fails Problem {
+  @separating_direction(Ellipsoid.point(position)) is none
 }
 
 // Operations

@@ -46,6 +46,18 @@ pub fn Component.spread(self, first_scale: F64, second_scale: F64) -> F64 {
   first_scale * @first_square + second_scale * @second_square
 }
 
+pub fn Component.is_flat(self) -> Bool { @spread(1.0, 1.0) <= @noise * @noise }
+
+// Sets the thinner ellipsoid's side to 0, if it's no more than noise.
+pub fn Component.without_noise(take self) -> Component {
+  if min(@first_square, @second_square) > @noise * @noise { return self }
+  if @first_square < @second_square {
+    Component { ..self, first: List.filled(@first.size, 0.0), first_square: 0.0 }
+  } else {
+    Component { ..self, second: List.filled(@second.size, 0.0), second_square: 0.0 }
+  }
+}
+
 // The two rows are orthonormal, so a rotation that makes their first parts orthogonal does the same
 // for their second parts. The shorter parts give the more accurate angle.
 fn skew(x: [F64], y: [F64], split: Size) -> Products? {

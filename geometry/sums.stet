@@ -1,5 +1,6 @@
 // Encloses the Minkowski sum of two regions: every point of one, plus every point of the other.
 import ../numeric/approx
+import ../numeric/rows
 import ./components
 import ./region { Measure, Region }
 import ./weights { Weights }
@@ -21,10 +22,7 @@ pub fn sum(first: Region, second: Region, measure: Measure) -> Region {
 fn weights_for_least_volume(first: Region, second: Region) -> Weights {
   require first.dimension() == second.dimension()
 
-  first_noise = first.noise()
-  second_noise = second.noise()
-  noise = List.filled_by(first.dimension(), i => first_noise[i] + second_noise[i])
-  found = components.decompose(first.axes, second.axes, noise)
+  found = components.decompose(first.axes, second.axes, rows.add(first.noise(), second.noise()))
 
   // A flat component counts as being as thick as its noise. So it has no say in the weights, unless
   // they would stretch it into a real axis.

@@ -80,6 +80,12 @@ fn rotate(edit xs: [F64], edit ys: [F64], products: Products) {
 
 pub fn length(vector: [F64]) -> F64 { math.dot(vector, vector).sqrt() }
 
+pub fn add(xs: [F64], ys: [F64]) -> List<F64> {
+  require xs.size == ys.size
+
+  List.filled_by(xs.size, i => xs[i] + ys[i])
+}
+
 pub fn scaled(vector: [F64], factor: F64) -> List<F64> { vector.map(x => x * factor) }
 
 fn remove_component(edit row: [F64], unit: [F64], width: Size) {

@@ -1,0 +1,75 @@
+// A region beside a measurement of it, which says that view * x lies in a second region, the
+// target. A cut views one direction, and its target is an interval. An overlap views every
+// coordinate.
+//
+// Write the region's points as c + L u, and the target's as c₂ - L₂ v. Leaving out the margins, a
+// point meets the measurement if view * L * u + L₂ * v = c₂ - view * c, for u and v in unit balls.
+import math
+import ../numeric/approx { Approx }
+import ../numeric/matrix { Matrix }
+import ../numeric/rows
+import ./components { Component }
+import ./region as regions { Region }
+
+pub data Meeting {
+  region: read Region,
+  view: read Matrix,
+  target: read Region,
+
+  // The equation's view * L, and its right side.
+  viewed_axes: Matrix,
+  offset: List<Approx>,
+
+  // The equation in coordinates that are independent of each other. Where both sides are flat, it
+  // says nothing about u or v, and only the direction is kept.
+  constraints: List<Constraint>,
+  flat_directions: List<List<F64>>,
+}
+
+// Says that first · u + second · v is about `offset`. A side that's only noise has been set to 0.
+pub data Constraint { component: Component, offset: F64 }
+
+fn Constraint.new(component: Component, offset: [Approx]) -> Constraint {
+  // Only the part of the offset that's clear of the noise counts. Across a very thin region, the
+  // rest would get a large multiplier, whose rounding would hide what the other constraints show.
+  along = math.dot(component.direction, offset.map(x => x.value))
+  clear = max(along.abs() - component.noise, 0.0).copysign(along)
+  Constraint { component: component.without_noise(), offset: clear }
+}
+
+pub fn Meeting.new(region: Region, view: Matrix, target: Region) -> Meeting {
+  require view.width == region.dimension(), view.height == target.dimension()
+
+  viewed_axes = view.times(region.axes)
+  viewed_center = view.apply(region.center)
+  offset = approx.add(target.center, viewed_center.map(x => x.negated()))
+
+  viewed_margin = List.filled_by(view.height, i => region.margin.reach(view.row(i)))
+  viewed_noise = regions.row_noise(viewed_center, viewed_axes, viewed_margin)
+  noise = rows.add(viewed_noise, target.noise())
+
+  var constraints = List<Constraint>(), flat_directions = List<List<F64>>()
+  for component in components.decompose(viewed_axes, target.axes, noise) {
+    if component.is_flat() {
+      flat_directions.push(component.direction)
+    } else {
+      constraints.push(Constraint(component, offset))
+    }
+  }
+
+  Meeting { region, view, target, viewed_axes, offset, constraints, flat_directions }
+}
+
+// With weights a and b, the vector that joins u/a and v/b is in a unit ball, and the constraints
+// are a plane through that ball. This is the square of the plane's distance from the ball's center,
+// for the squares of the weights. If it's over 1, the measurement misses the region.
+pub fn Meeting.depth(self, first_scale: F64, second_scale: F64) -> F64 {
+  @constraints.sum(
+    each => each.offset * each.offset / each.component.spread(first_scale, second_scale)
+  )
+}
+
+// Returns the combination of the constraints that gives the plane's nearest point to that center.
+pub fn Meeting.multipliers(self, first_scale: F64, second_scale: F64) -> List<F64> {
+  @constraints.map(each => each.offset / each.component.spread(first_scale, second_scale))
+}
