@@ -6,15 +6,18 @@
 pub module
 
 import math { pi }
+import ./geometry/intersection
 import ./geometry/margin { Margin }
 import ./geometry/region as regions { Region }
 import ./geometry/separation
 import ./geometry/sums
 import ./numeric/approx { Approx, exact }
 import ./numeric/matrix { Matrix }
+import ./numeric/rows
 
 // A region that's never empty. It may be flat, like a disc in space, or even a single point.
 pub type Ellipsoid { region: Region }
+pub Ellipsoid is Equal
 
 // What it means for a result to be small. `:volume` doesn't depend on the coordinates' units, but
 // may choose a long thin ellipsoid. `:trace`, the sum of the squared semi-axes, keeps every axis
@@ -26,7 +29,12 @@ pub data Interval { low: F64, high: F64 }
 
 pub fn Interval.misses(self, other: Interval) -> Bool { @high < other.low or other.high < @low }
 
-pub type Problem = wrong_dimension(Mismatch) | not_finite | negative_radius | overflow
+pub type Problem =
+  | wrong_dimension(Mismatch)
+  | not_finite
+  | negative_radius
+  | reversed_bounds
+  | overflow
 
 pub data Mismatch { expected: Int, found: Int }
 
@@ -36,6 +44,7 @@ Problem is Shown {
       :wrong_dimension(sizes) => "expected {sizes.expected} coordinates, but found {sizes.found}"
       :not_finite => "a number is NaN or infinite"
       :negative_radius => "a radius is negative"
+      :reversed_bounds => "a strip's low bound is above its high bound"
       :overflow => "the numbers are too large to work with"
     }
   }
@@ -160,6 +169,52 @@ pub fn Ellipsoid.sum(self, other: Ellipsoid, measure: Measure) -> Ellipsoid fail
   checked_region(sums.sum(@region, other.region, measure))
 }
 
+// Encloses the points whose dot product with the direction is from `low` to `high`. The two may be
+// equal, for an exact measurement, and either may be infinite, for a bound on one side.
+//
+// Returns none if the strip misses the region, and the region itself if no enclosure is smaller.
+pub fn Ellipsoid.cut(self, direction: [F64], low: F64, high: F64, measure: Measure) -> Ellipsoid?
+    fails Problem {
+  if low.is_nan() or high.is_nan() { fail :not_finite }
+  if low > high { fail :reversed_bounds }
+
+  strip = Interval { low, high }
+  if @extent(direction).misses(strip) { return none }
+  @within(direction, strip, measure)
+}
+
+// Encloses the points that are in both regions. Returns none if there are none, and the smaller of
+// the two if no enclosure is smaller still.
+pub fn Ellipsoid.overlap(self, other: Ellipsoid, measure: Measure) -> Ellipsoid? fails Problem {
+  if @separating_direction(other) is not none { return none }
+
+  (smaller, larger) = if other.is_smaller(self, measure) { (other, self) } else { (self, other) }
+  enclosure =
+    smaller.or_smaller(intersection.with_region(smaller.region, larger.region, measure), measure)
+  if enclosure.rank() != 1 { return enclosure }
+
+  // The family overshoots two segments that partly overlap, but a cut trims a segment exactly.
+  axis = enclosure.semi_axes()[0]
+  direction = rows.scaled(axis, 1.0 / rows.length(axis))
+  enclosure
+    .within(direction, @extent(direction), measure)
+    .within(direction, other.extent(direction), measure)
+}
+
+// Encloses the points in a strip, which is expected to meet the region.
+fn Ellipsoid.within(self, direction: [F64], strip: Interval, measure: Measure) -> Ellipsoid
+    fails Problem {
+  // The part of the strip that's beyond the region would only loosen the result.
+  extent = @extent(direction)
+  (low, high) = (max(strip.low, extent.low), min(strip.high, extent.high))
+  @or_smaller(intersection.with_strip(@region, direction.map(exact), low, high, measure), measure)
+}
+
+fn Ellipsoid.or_smaller(self, take proposed: Region?, measure: Measure) -> Ellipsoid fails Problem {
+  candidate = checked_region(proposed else return self)
+  if candidate.is_smaller(self, measure) { candidate } else { self }
+}
+
 // Checking what comes in and goes out
 
 fn check_dimension(found: Int, expected: Int) fails Problem {
@@ -181,9 +236,9 @@ fn checked_vector(vector: [F64], size: Int) -> List<Approx> fails Problem {
   vector.map(exact)
 }
 
-fn checked_matrix(rows: [List<F64>], width: Size) -> Matrix fails Problem {
-  for row in rows { check_numbers(row, width) }
-  Matrix.of_rows(rows, width)
+fn checked_matrix(matrix: [List<F64>], width: Size) -> Matrix fails Problem {
+  for row in matrix { check_numbers(row, width) }
+  Matrix.of_rows(matrix, width)
 }
 
 fn checked_region(take region: Region) -> Ellipsoid fails Problem {

@@ -16,6 +16,7 @@ type Roundings = Int where 0 <= it <= max_roundings
 
 // The margin reaches sqrt(h' * shape * h) along a direction h. The count only guides the weights.
 pub type Margin { shape: Matrix, roundings: Roundings } where shape.height == shape.width
+pub Margin is Equal
 
 pub fn Margin.zero(dimension: Size) -> Margin {
   Margin { shape: Matrix.diagonal(List.filled(dimension, exact(0.0))), roundings: 0 }

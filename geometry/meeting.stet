@@ -10,6 +10,7 @@ import ../numeric/matrix { Matrix }
 import ../numeric/rows
 import ./components { Component }
 import ./region as regions { Region }
+import ./weights { Weights }
 
 pub data Meeting {
   region: read Region,
@@ -70,6 +71,7 @@ pub fn Meeting.depth(self, first_scale: F64, second_scale: F64) -> F64 {
 }
 
 // Returns the combination of the constraints that gives the plane's nearest point to that center.
-pub fn Meeting.multipliers(self, first_scale: F64, second_scale: F64) -> List<F64> {
-  @constraints.map(each => each.offset / each.component.spread(first_scale, second_scale))
+pub fn Meeting.multipliers(self, weights: Weights) -> List<F64> {
+  (a, b) = weights.squares()
+  @constraints.map(each => each.offset / each.component.spread(a, b))
 }

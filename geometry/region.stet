@@ -29,6 +29,8 @@ pub type Region {
     and margin.dimension() == center.size
     and axes.width <= center.size
 
+pub Region is Equal
+
 // Returns a region that holds center + generators * u + m, for any u in the unit ball, any m in the
 // margin, and any center and generators within their errors. There may be any number of generators.
 pub fn Region.enclosing(center: [Approx], generators: Matrix, margin: Margin) -> Region {

@@ -14,7 +14,7 @@ pub fn candidates(first: Region, second: Region) -> List<List<F64>> {
 
   // The weights that come nearest to showing a miss give the direction of the widest gap.
   weights = Weights.minimizing((a, b) => -meeting.depth(a, b))
-  multipliers = meeting.multipliers(weights.first.powi(2), weights.second.powi(2))
+  multipliers = meeting.multipliers(weights)
   var widest = List.filled(first.dimension(), 0.0)
   for i, each in meeting.constraints {
     widest = rows.add(widest, rows.scaled(each.component.direction, multipliers[i]))

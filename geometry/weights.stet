@@ -68,6 +68,8 @@ fn minimize(cost: fn(F64) -> F64) -> F64 {
   best
 }
 
+pub fn Weights.squares(self) -> (F64, F64) { (@first * @first, @second * @second) }
+
 // Returns the weighted columns of both matrices, side by side.
 pub fn Weights.join(self, first: Matrix, second: Matrix) -> Matrix {
   require first.height == second.height

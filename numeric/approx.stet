@@ -46,6 +46,12 @@ pub fn add(xs: [Approx], ys: [Approx]) -> List<Approx> {
   List.filled_by(xs.size, i => xs[i].plus(ys[i]))
 }
 
+pub fn widen(xs: [Approx], extras: [F64]) -> List<Approx> {
+  require xs.size == extras.size
+
+  List.filled_by(xs.size, i => xs[i].widened(extras[i]))
+}
+
 pub fn dot(xs: [Approx], ys: [Approx]) -> Approx {
   require xs.size == ys.size
 

@@ -7,6 +7,8 @@ pub type Matrix {
   entries: List<Approx>,  // Row by row.
 } where entries.size == height * width
 
+pub Matrix is Equal
+
 pub fn Matrix.filled_by(height: Size, width: Size, entry: fn(Int, Int) -> Approx) -> Matrix {
   var entries = List<Approx>()
   entries.reserve(height * width)

@@ -44,6 +44,18 @@ pub fn orthonormalize(take rows: List<List<F64>>, width: Size, noise: [F64]) -> 
   Orthonormalized { basis, heights, dependent: rest }
 }
 
+// Takes rows that are nearly orthogonal, and returns orthonormal ones, changing the first the
+// least.
+pub fn orthonormalize_in_order(take rows: List<List<F64>>) -> List<List<F64>> {
+  var basis = List<List<F64>>()
+  for edit row in rows {
+    for unit in basis { remove_component(edit row, unit, row.size) }
+    basis.push(scaled(row, 1.0 / length(row)))
+  }
+
+  basis
+}
+
 // The dot products of two vectors x and y.
 pub data Products { xx: F64, xy: F64, yy: F64 }
 

@@ -34,6 +34,14 @@ pub fn Exact.to_float(self) -> F64 {
   @digits.shl(max(@exponent, 0)).divide_to_float(divisor) else panic("it's too large for a float")
 }
 
+// Returns the nearest floats on either side.
+pub fn Exact.bracket(self) -> (F64, F64) {
+  nearest = @to_float()
+  low = if Exact(nearest).is_at_most(self) { nearest } else { nearest.nextafter(-F64.infinity()) }
+  high = if @is_at_most(Exact(nearest)) { nearest } else { nearest.nextafter(F64.infinity()) }
+  (low, high)
+}
+
 pub fn exact_dot(xs: [Exact], ys: [Exact]) -> Exact {
   var total = Exact(0.0)
   for i, x in xs { total = total.plus(x.times(ys[i])) }

@@ -13,6 +13,8 @@ fn outer(x: F64, y: F64) -> Shape { Shape { xx: x * x, xy: x * y, yy: y * y } }
 
 fn Shape.determinant(self) -> F64 { @xx * @yy - @xy * @xy }
 
+fn Shape.inverse(self) -> Shape { Shape { xx: @yy, xy: -@xy, yy: @xx } / @determinant() }
+
 fn Shape.size(self, measure: Measure) -> F64 {
   match measure {
     :trace => @xx + @yy
@@ -48,4 +50,28 @@ fn least(size: fn(F64) -> F64) -> F64 {
 
 pub fn least_sum(first: Oval, second: Oval, measure: Measure) -> F64 {
   least(t => (first.shape / t + second.shape / (1.0 - t)).size(measure))
+}
+
+// For a strip on x that the region's extent holds. Its members are the sets where
+// (1 - t) * (the region's form) + t * (the strip's form) <= 1.
+pub fn least_cut(oval: Oval, low: F64, high: F64, measure: Measure) -> F64 {
+  (offset, radius) = ((low + high) / 2.0 - oval.x, (high - low) / 2.0)
+  least(t => {
+    stretched = oval.shape / (1.0 - t)
+    spread = stretched.xx + radius * radius / t
+    shape = stretched - outer(stretched.xx, stretched.xy) / spread
+    (shape * (1.0 - offset * offset / spread)).size(measure)
+  })
+}
+
+// Its members are the sets where (1 - t) * (the first's form) + t * (the second's form) <= 1. One
+// with no points counts as having a negative size.
+pub fn least_overlap(first: Oval, second: Oval, measure: Measure) -> F64 {
+  apart = outer(second.x - first.x, second.y - first.y)
+  least(t => {
+    gap = (first.shape / (1.0 - t) + second.shape / t).inverse()
+    scale = 1.0 - (gap.xx * apart.xx + 2.0 * gap.xy * apart.xy + gap.yy * apart.yy)
+    shape = (first.shape.inverse() * (1.0 - t) + second.shape.inverse() * t).inverse()
+    if scale < 0.0 { scale } else { (shape * scale).size(measure) }
+  })
 }

@@ -1,0 +1,105 @@
+// Encloses the points of a region that meet a measurement.
+//
+// With weights a and b, the vector z that joins u/a and v/b is in the unit ball, and the
+// constraints put it on a plane. A plane cuts a ball in a smaller ball, whose image is the result.
+// The weights, the multipliers, the gain and the squeeze are only proposals: every step below holds
+// whatever they are, and what they get wrong goes into the result's errors.
+import ../numeric/approx { Approx, exact }
+import ../numeric/matrix { Matrix }
+import ../numeric/rows
+import ./margin { Margin }
+import ./meeting { Meeting }
+import ./plan { Plan }
+import ./region { Measure, Region }
+import ./weights { Weights }
+
+// Says that first * u + second * v = offset + directions * (m₂ - view * m), where m is in the
+// region's margin and m₂ is in the target's.
+data Equations { directions: Matrix, first: Matrix, second: Matrix, offset: List<Approx> }
+
+// Encloses the region's points whose dot product with the direction is from low to high.
+pub fn with_strip(
+  region: Region,
+  direction: [Approx],
+  low: F64,
+  high: F64,
+  measure: Measure,
+) -> Region? {
+  require direction.size == region.dimension()
+
+  view = Matrix.filled_by(1, direction.size, (_, j) => direction[j])
+  middle = exact(high).plus(exact(low)).times(exact(0.5))
+  radius = exact(high).minus(exact(low)).times(exact(0.5))
+  strip = Region.enclosing([middle], Matrix.diagonal([radius]), Margin.zero(1))
+  enclose(Meeting(region, view, strip), measure)
+}
+
+// Encloses the points that are in both regions.
+pub fn with_region(region: Region, other: Region, measure: Measure) -> Region? {
+  require region.dimension() == other.dimension()
+
+  identity = Matrix.identity(region.dimension())
+  enclose(Meeting(region, identity, other), measure)
+}
+
+// Returns none if no member of the family is expected to be smaller than the region.
+fn enclose(meeting: Meeting, measure: Measure) -> Region? {
+  Plan { weights, squeeze } = try plan.choose(meeting, measure)
+  region = meeting.region
+  equations = Equations(meeting)
+  (nearest, radius) = ball_on_plane(meeting, equations, weights)
+
+  // Adding the gain times the equations to u gives
+  //     u = gain * offset + (I - gain * first) * u - gain * second * v,
+  // apart from the margins. The last two terms are `from_z * z`, plus what the squeeze gets wrong.
+  gain = proposed_gain(meeting, weights)
+  from_z = weights.join(squeeze, gain.times(equations.second).scaled(-1.0))
+  squeeze_error = Matrix.identity(region.rank()).minus(gain.times(equations.first)).minus(squeeze)
+  middle = approx.add(gain.apply(equations.offset), from_z.apply(nearest))
+  center =
+    approx.add(region.center, region.axes.apply(approx.widen(middle, squeeze_error.row_bounds())))
+
+  // The margins go through the same correction, so a measurement shrinks the region's margin too.
+  correction = region.axes.times(gain).times(equations.directions)
+  uncorrected = Matrix.identity(region.dimension()).minus(correction.times(meeting.view))
+  margin = region.margin.map(uncorrected).sum(meeting.target.margin.map(correction))
+
+  generators = region.axes.times(from_z).scaled(radius)
+  Region.enclosing(center, generators, margin).with_margin_limited(region.scale())
+}
+
+fn Equations.new(meeting: Meeting) -> Equations {
+  components = meeting.constraints.map(each => each.component)
+  directions = Matrix.of_rows(components.map(each => each.direction), meeting.target.dimension())
+  first = Matrix.of_rows(components.map(each => each.first), meeting.region.rank())
+  second = Matrix.of_rows(components.map(each => each.second), meeting.target.rank())
+
+  first_errors = directions.times(meeting.viewed_axes).minus(first).row_bounds()
+  second_errors = directions.times(meeting.target.axes).minus(second).row_bounds()
+  offset = approx.widen(approx.widen(directions.apply(meeting.offset), first_errors), second_errors)
+  Equations { directions, first, second, offset }
+}
+
+// Returns the center and the radius of a ball that holds every z that meets the equations. For any
+// point p, |z - p|² <= 1 + |p|² - 2 p·z, and if p combines the equations' rows, they give p·z.
+fn ball_on_plane(meeting: Meeting, equations: Equations, weights: Weights) -> (List<Approx>, F64) {
+  multipliers = meeting.multipliers(weights).map(exact)
+  nearest = weights.join(equations.first, equations.second).transposed().apply(multipliers)
+
+  direction = equations.directions.transposed().apply(multipliers)
+  product = approx.dot(multipliers, equations.offset)
+    .widened(meeting.target.margin.reach(direction))
+    .widened(meeting.region.margin.reach(meeting.view.transposed().apply(direction)))
+
+  square = exact(1.0).plus(approx.dot(nearest, nearest)).minus(product.times(exact(2.0)))
+  (nearest, approx.sqrt_bound(square))
+}
+
+// Returns the Kalman gain, in the coordinates u, with a column for each constraint.
+fn proposed_gain(meeting: Meeting, weights: Weights) -> Matrix {
+  (a, b) = weights.squares()
+  columns = meeting.constraints.map(
+    each => rows.scaled(each.component.first, a / each.component.spread(a, b))
+  )
+  Matrix.of_rows(columns, meeting.region.rank()).transposed()
+}
