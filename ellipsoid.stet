@@ -12,6 +12,7 @@ import ./geometry/region as regions { Region }
 import ./geometry/separation
 import ./geometry/sums
 import ./numeric/approx { Approx, exact }
+import ./numeric/cholesky
 import ./numeric/matrix { Matrix }
 import ./numeric/rows
 
@@ -33,6 +34,7 @@ pub type Problem =
   | wrong_dimension(Mismatch)
   | not_finite
   | negative_radius
+  | invalid_shape
   | reversed_bounds
   | overflow
 
@@ -44,6 +46,7 @@ Problem is Shown {
       :wrong_dimension(sizes) => "expected {sizes.expected} coordinates, but found {sizes.found}"
       :not_finite => "a number is NaN or infinite"
       :negative_radius => "a radius is negative"
+      :invalid_shape => "a shape matrix isn't symmetric and positive semidefinite"
       :reversed_bounds => "a strip's low bound is above its high bound"
       :overflow => "the numbers are too large to work with"
     }
@@ -78,6 +81,20 @@ pub fn Ellipsoid.around_box(center: [F64], half_widths: [F64]) -> Ellipsoid fail
 // There may be any number of axes, and they needn't be perpendicular or independent.
 pub fn Ellipsoid.from_axes(center: [F64], axes: [List<F64>]) -> Ellipsoid fails Problem {
   of_generators(center, checked_matrix(axes, center.size).transposed())
+}
+
+// Returns the points x for which (x - center)' * inverse(shape) * (x - center) <= 1. The shape has
+// to be symmetric and positive semidefinite, to within rounding, and a singular one gives a flat
+// region. A matrix of floats only fixes such a region's thickness to about 1e-7 of its size, so its
+// margin is that wide. `from_axes` is far more precise.
+pub fn Ellipsoid.from_shape(center: [F64], shape: [List<F64>]) -> Ellipsoid fails Problem {
+  position = checked_vector(center, center.size)
+  check_dimension(shape.size, center.size)
+  matrix = checked_matrix(shape, center.size)
+  columns = cholesky.columns(shape) else fail :invalid_shape
+  checked_region(
+    Region.of_shape(position, matrix, Matrix.of_rows(columns, center.size).transposed())
+  )
 }
 
 fn of_generators(center: [F64], generators: Matrix) -> Ellipsoid fails Problem {

@@ -28,6 +28,18 @@ pub fn Margin.around_box(radii: [F64]) -> Margin {
   Margin { shape: Matrix.diagonal(squares.map(square => exact(square.upper()))), roundings: 1 }
 }
 
+// Returns a margin whose shape is at least this symmetric matrix, which needn't be semidefinite.
+pub fn Margin.around_shape(shape: Matrix) -> Margin {
+  require shape.height == shape.width
+
+  // Counting the entries off the diagonal as errors leaves a diagonal matrix.
+  diagonal = covering(Matrix.filled_by(shape.height, shape.width, (i, j) => {
+    if i == j { shape.at(i, j) } else { exact(0.0).widened(shape.at(i, j).magnitude()) }
+  }))
+
+  Margin.around_box(List.filled_by(shape.height, i => approx.sqrt_bound(diagonal.at(i, i))))
+}
+
 pub fn Margin.dimension(self) -> Size { @shape.height }
 
 pub fn Margin.is_finite(self) -> Bool { @shape.is_finite() }

@@ -57,6 +57,14 @@ pub fn Region.enclosing(center: [Approx], generators: Matrix, margin: Margin) ->
   }
 }
 
+// Returns a region that holds a shape matrix's ellipsoid, given a guess at its square root.
+pub fn Region.of_shape(center: [Approx], shape: Matrix, root: Matrix) -> Region {
+  require shape.height == center.size, shape.width == center.size, root.height == center.size
+
+  margin = Margin.around_shape(shape.minus(root.times_transposed(root)))
+  Region.enclosing(center, root, margin).with_margin_limited(0.0)
+}
+
 // For each coordinate, the thickness that rounding alone could explain.
 pub fn row_noise(center: [Approx], generators: Matrix, margin_radii: [F64]) -> List<F64> {
   require generators.height == center.size, margin_radii.size == center.size
