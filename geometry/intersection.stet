@@ -65,7 +65,7 @@ fn enclose(meeting: Meeting, measure: Measure) -> Region? {
   margin = region.margin.map(uncorrected).sum(meeting.target.margin.map(correction))
 
   generators = region.axes.times(from_z).scaled(radius)
-  Region.enclosing(center, generators, margin).with_margin_limited(region.scale())
+  Region.enclosing(center, generators, margin).settled_after(region, region)
 }
 
 fn Equations.new(meeting: Meeting) -> Equations {

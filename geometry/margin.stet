@@ -82,12 +82,13 @@ fn Margin.stretched_shape(self, weight: F64) -> Matrix {
 }
 
 // Returns an exact symmetric matrix whose ellipsoid holds that of any symmetric matrix within these
-// errors. They're moved to the diagonal, by 2xy <= x²t + y²/t, with a t that suits the two
-// coordinates' scales.
+// errors. They're moved to the diagonal, by 2xy <= x²t + y²/t. The t comes from the diagonal's own
+// errors. Taken from its values, an entry that has canceled to nothing would inflate all the
+// others.
 fn covering(shape: Matrix) -> Matrix {
   require shape.height == shape.width
 
-  scales = List.filled_by(shape.height, i => shape.at(i, i).magnitude().sqrt())
+  scales = List.filled_by(shape.height, i => approx.sqrt_bound(exact(shape.at(i, i).error)))
   inverse_scales = scales.map(scale => exact(approx.round_up(1.0 / scale)))
   Matrix.filled_by(shape.height, shape.height, (i, j) => {
     value = exact(symmetric_entry(shape, i, j).value)

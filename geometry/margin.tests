@@ -35,3 +35,10 @@ test "adding a margin to itself again and again only doubles it" {
   for _ in 0..100 { margin = margin.sum(margin) }
   expect margin.radii()[0].ldexp(-100).is_near(1.0, 1e-9)
 }
+
+test "a map that cancels one coordinate doesn't inflate the others" {
+  canceled = exact(1.0).minus(exact(1.0))
+  projection = Matrix.diagonal([canceled, exact(1.0)])
+  margin = Margin { shape: Matrix.of_rows([[1.0, 0.5], [0.5, 1.0]], 2), roundings: 1 }
+  expect margin.map(projection).radii()[1].is_near(1.0, 1e-7)
+}

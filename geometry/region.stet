@@ -3,6 +3,7 @@ import ../numeric/approx { Approx, exact }
 import ../numeric/matrix { Matrix }
 import ../numeric/rows
 import ./margin { Margin }
+import ./planes
 import ./weights { Weights }
 
 // A remainder that's within this many times its error bound is taken for noise, and not for an
@@ -24,6 +25,9 @@ pub type Region {
   pub readonly center: List<Approx>,
   pub readonly axes: Matrix,
   pub readonly margin: Margin,
+
+  // The normals of planes that a flat region has been keeping to. They don't change what it holds.
+  normals: List<List<F64>> = [],
 }
   where axes.height == center.size
     and margin.dimension() == center.size
@@ -130,17 +134,43 @@ pub fn Region.map(self, matrix: Matrix) -> Region {
   require matrix.width == @dimension()
 
   image = Region.enclosing(matrix.apply(@center), matrix.times(@axes), @margin.map(matrix))
-  image.with_margin_limited(@scale())
+  image.settled_after(self, self)
 }
 
 pub fn Region.shift(self, offset: [Approx]) -> Region {
   require offset.size == @dimension()
 
-  Region.enclosing(approx.add(@center, offset), @axes, @margin).with_margin_limited(@scale())
+  Region.enclosing(approx.add(@center, offset), @axes, @margin).settled_after(self, self)
+}
+
+// The last step of every operation, which keeps rounding from building up over a run. It takes the
+// operation's inputs, or its one input twice.
+pub fn Region.settled_after(take self, first: Region, second: Region) -> Region {
+  @kept_in_planes(first, second).with_margin_limited(max(first.scale(), second.scale()))
+}
+
+fn Region.kept_in_planes(take self, first: Region, second: Region) -> Region {
+  if @rank() == @dimension() or @rank() == 0 { return self }
+
+  noise = @noise()
+  var axes = @axes.transposed().values()
+  var normals = first.normals.filter(normal => planes.is_normal(normal, axes, noise))
+  if normals.is_empty() {
+    normals = second.normals.filter(normal => planes.is_normal(normal, axes, noise))
+  }
+
+  if normals.is_empty() {
+    return Region { ..self, normals: planes.normals(@axes, noise) }
+  }
+
+  for edit axis in axes { planes.flatten(edit axis, normals, noise) }
+  flattened = Matrix.of_rows(axes, @dimension()).transposed()
+  margin = @margin.sum(Margin.around_box(@axes.minus(flattened).row_bounds()))
+  Region { center: @center, axes: flattened, margin, normals }
 }
 
 // Returns the largest absolute value that any coordinate takes in the ellipsoid.
-pub fn Region.scale(self) -> F64 {
+fn Region.scale(self) -> F64 {
   lengths = @axes.row_bounds()
   List.filled_by(@dimension(), i => @center[i].value.abs() + lengths[i]).max() else 0.0
 }
@@ -148,7 +178,7 @@ pub fn Region.scale(self) -> F64 {
 // Makes the margin part of the ellipsoid if it's no longer small beside this region, or the one
 // that this came from. Unstable dynamics can magnify rounding into real uncertainty, even around a
 // single point, and a cut only acts on what the ellipsoid's axes show.
-pub fn Region.with_margin_limited(take self, earlier_scale: F64) -> Region {
+fn Region.with_margin_limited(take self, earlier_scale: F64) -> Region {
   limit = max_relative_margin * max(@scale(), earlier_scale) + negligible_margin
   radii = @margin.radii()
   if radii.all(radius => radius <= limit) { return self }

@@ -16,7 +16,7 @@ pub fn sum(first: Region, second: Region, measure: Measure) -> Region {
   center = approx.add(first.center, second.center)
   generators = weights.join(first.axes, second.axes)
   total = Region.enclosing(center, generators, first.margin.sum(second.margin))
-  total.with_margin_limited(max(first.scale(), second.scale()))
+  total.settled_after(first, second)
 }
 
 fn weights_for_least_volume(first: Region, second: Region) -> Weights {

@@ -1,0 +1,34 @@
+// Keeps a flat region in the plane that it was in before, for as long as only rounding moves it
+// out.
+//
+// A conserved quantity, such as a total mass, keeps a region in one plane for a whole run. Rounding
+// tilts the axes a little at each step, and the weights of later sums and cuts would magnify that
+// tilt exponentially. This works in plain floats, and only proposes answers.
+import math
+import ../numeric/matrix { Matrix }
+import ../numeric/rows
+
+// Returns a normal for each dimension that the axes leave out.
+pub fn normals(axes: Matrix, noise: [F64]) -> List<List<F64>> {
+  require noise.size == axes.height
+
+  recorded = axes.beside(Matrix.identity(axes.height)).values()
+  rows.orthonormalize(recorded, axes.width, noise).dependent.map(row => row[axes.width..])
+}
+
+// Whether the axes are perpendicular to the normal, to within each coordinate's noise.
+pub fn is_normal(normal: [F64], axes: [List<F64>], noise: [F64]) -> Bool {
+  normal.size == noise.size
+    and rows.length(axes.map(axis => math.dot(normal, axis)))
+      <= math.dot(normal.map(x => x.abs()), noise)
+}
+
+// Moves an axis into the planes, mostly by changing its noisiest coordinates.
+pub fn flatten(edit axis: List<F64>, normals: [List<F64>], noise: [F64]) {
+  for normal in normals {
+    shares = List.filled_by(noise.size, i => normal[i] * noise[i])
+    total = rows.length(shares)
+    tilt = math.dot(normal, axis) / total
+    for i, share in shares { axis[i] -= tilt * (share / total) * noise[i] }
+  }
+}

@@ -1,0 +1,110 @@
+// Whole runs of an estimator, where small faults in each step would add up.
+import ellipsoid { Ellipsoid, Measure }
+import random { Rng }
+import ./exact { Exact }
+import ./helpers { has_margin_within }
+import ./samples { Sample, along, draw_direction, draw_units, draw_vector, holds }
+
+// An estimate, and the true state that it has to hold.
+data Run { region: Ellipsoid, state: List<Exact>, measure: Measure }
+
+fn Run.new(start: Sample, toward: [F64], measure: Measure) -> Run {
+  Run { region: start.region(), state: start.furthest(toward), measure }
+}
+
+fn Run.map(edit self, matrix: [List<F64>]) {
+  @region = @region.map(matrix)
+  @state = matrix.map(row => along(row, @state))
+}
+
+// The true disturbance is as strong as it can be.
+fn Run.disturb(edit self, disturbance: Sample, toward: [F64]) {
+  @region = @region.sum(disturbance.region(), @measure)
+  push = disturbance.furthest(toward)
+  @state = List.filled_by(push.size, i => @state[i].plus(push[i]))
+}
+
+// The true state is at one edge of the strip.
+fn Run.read(edit self, edit rng: Rng, direction: [F64], width: F64) {
+  (low, high) = along(direction, @state).bracket()
+  (from, to) = if rng.chance(0.5) { (low - width, high) } else { (low, high + width) }
+  @region = @region.cut(direction, from, to, @measure) else panic("a true reading was said to miss")
+}
+
+// The true state is near the edge of the other region, or rounding's width from it if that's flat.
+fn Run.confine(edit self, around: Sample, toward: [F64]) {
+  rim = around.furthest(toward)
+  brackets = List.filled_by(rim.size, i => @state[i].minus(rim[i]).bracket())
+  gap = Ellipsoid.around_box(brackets.map(ends => ends.0), brackets.map(ends => ends.1 - ends.0))
+  other = around.region().sum(gap, :trace)
+  @region = @region.overlap(other, @measure) else panic("a true region was said to miss")
+}
+
+fn largest_coordinate(region: Ellipsoid) -> F64 {
+  (center, shape) = (region.center(), region.shape())
+  List.filled_by(center.size, i => center[i].abs() + shape[i][i].sqrt()).max() else 0.0
+}
+
+test "the true state survives any mix of steps" (seed: u64, measure: Measure) {
+  var rng = random.new(seed)
+  units = draw_units(edit rng)
+  var run = Run(Sample.draw(edit rng, units), draw_direction(edit rng, units), measure)
+  for _ in 0..12 {
+    before = largest_coordinate(run.region)
+    direction = draw_direction(edit rng, units)
+    other = Sample.draw(edit rng, units)
+    match rng.below(4) {
+      0 => run.map(units.map(unit => draw_vector(edit rng, units.map(each => unit / each))))
+      1 => run.disturb(other, direction)
+      2 => run.read(edit rng, direction, [0.0, 1e-9, 0.1, 1.0][rng.below(4)])
+      else => run.confine(other, direction)
+    }
+
+    expect holds(run.region, run.state)
+    largest = max(max(before, largest_coordinate(run.region)), largest_coordinate(other.region()))
+    expect has_margin_within(run.region, 1.000001e-6 * largest + 1e-130)
+  }
+}
+
+test "three tanks that share their water keep their total for a long run" {
+  set_time_limit(120s)
+  var rng = random.new(1)
+  flow: List<List<F64>> = [[0.75, 0.125, 0.0], [0.25, 0.75, 0.25], [0.0, 0.125, 0.75]]
+  pipes: List<List<F64>> = [[0.125, -0.125, 0.0], [0.0, 0.125, -0.125]]
+  sloshing = Sample { center: [0.0; 3], axes: pipes[..each(1, 2)] }
+  gauge_width = each(0.2, 0.0)
+  start = Sample { center: [10.0; 3], axes: [[5.0, -5.0, 0.0], [0.0, 5.0, -5.0]] }
+
+  var run = Run(start, [1.0, 0.0, 0.0], each(Measure.all))
+  for _ in 0..1000 {
+    run.map(flow)
+    run.disturb(sloshing, draw_vector(edit rng, [1.0; 3]))
+    run.read(edit rng, [1.0, 0.0, 0.0], gauge_width)
+    expect run.region.rank() <= 2
+  }
+
+  expect holds(run.region, run.state) and run.region.trace() < 2.0
+  total = run.region.extent([1.0; 3])
+  expect 30.0 - 1e-9 <= total.low <= 30.0 <= total.high <= 30.0 + 1e-9
+}
+
+test "measurements keep an unstable system's margin small" {
+  set_time_limit(120s)
+  var rng = random.new(2)
+  pendulum: List<List<F64>> = [[1.0, 0.125], [1.0, 1.0]]
+  gusts = Sample { center: [0.0, 0.0], axes: [[0.0, 0.0625]] }
+
+  var run = Run(Sample { center: [0.0, 0.0], axes: [] }, [0.0, 0.0], each(Measure.all))
+  for _ in 0..1000 {
+    run.map(pendulum)
+    run.disturb(gusts, [0.0, rng.normal()])
+    run.read(edit rng, [1.0, 0.0], 0.05)
+
+    // The controller acts on the estimate's center.
+    [angle, speed] = run.region.center() else panic("there are two coordinates")
+    run.disturb(Sample { center: [0.0, -3.0 * angle - 0.75 * speed], axes: [] }, [0.0, 0.0])
+  }
+
+  expect holds(run.region, run.state)
+  expect run.region.trace() < 1.0 and has_margin_within(run.region, 1e-11)
+}
