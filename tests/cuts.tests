@@ -146,3 +146,10 @@ test "a bad cut is refused, and isn't called empty" {
     found: 1,
   })
 }
+
+test "a very narrow cut is the smallest of its family too" {
+  oval = plain.Oval { x: 0.0, y: 0.0, shape: plain.Shape { xx: 2.6, xy: 0.9, yy: 0.6 } }
+  region = Ellipsoid.from_shape([0.0, 0.0], [[2.6, 0.9], [0.9, 0.6]])
+  found = plain.size_of(cut(region, [1.0, 0.0], -1.00003, -1.0, :volume), :volume)
+  expect (found / plain.least_cut(oval, -1.00003, -1.0, :volume)).is_near(1.0, 1e-7)
+}

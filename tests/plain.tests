@@ -59,7 +59,7 @@ pub fn least_cut(oval: Oval, low: F64, high: F64, measure: Measure) -> F64 {
   least(t => {
     stretched = oval.shape / (1.0 - t)
     spread = stretched.xx + radius * radius / t
-    shape = stretched - outer(stretched.xx, stretched.xy) / spread
+    shape = (stretched.inverse() + outer(1.0 / radius, 0.0) * t).inverse()
     (shape * (1.0 - offset * offset / spread)).size(measure)
   })
 }
