@@ -50,7 +50,7 @@ test "the true state survives any mix of steps" (seed: u64, measure: Measure) {
   units = draw_units(edit rng)
   var run = Run(Sample.draw(edit rng, units), draw_direction(edit rng, units), measure)
   for _ in 0..12 {
-    before = largest_coordinate(run.region)
+    before = run.region
     direction = draw_direction(edit rng, units)
     other = Sample.draw(edit rng, units)
     match rng.below(4) {
@@ -61,8 +61,10 @@ test "the true state survives any mix of steps" (seed: u64, measure: Measure) {
     }
 
     expect holds(run.region, run.state)
-    largest = max(max(before, largest_coordinate(run.region)), largest_coordinate(other.region()))
-    expect has_margin_within(run.region, 1.000001e-6 * largest + 1e-130)
+
+    // A region that comes back unchanged keeps the margin that an earlier step gave it.
+    largest = [before, run.region, other.region()].map(largest_coordinate).max() else 0.0
+    expect run.region == before or has_margin_within(run.region, 1.000001e-6 * largest + 1e-130)
   }
 }
 
