@@ -38,7 +38,13 @@ fn Constraint.new(component: Component, offset: [Approx]) -> Constraint {
   Constraint { component: component.without_noise(), offset: clear }
 }
 
-pub fn Meeting.new(region: Region, view: Matrix, target: Region) -> Meeting {
+// A larger `noise_factor` takes thicker regions as flat.
+pub fn Meeting.new(
+  region: Region,
+  view: Matrix,
+  target: Region,
+  noise_factor: F64 = 1.0,
+) -> Meeting {
   require view.width == region.dimension(), view.height == target.dimension()
 
   viewed_axes = view.times(region.axes)
@@ -47,7 +53,7 @@ pub fn Meeting.new(region: Region, view: Matrix, target: Region) -> Meeting {
 
   viewed_margin = List.filled_by(view.height, i => region.margin.reach(view.row(i)))
   viewed_noise = regions.row_noise(viewed_center, viewed_axes, viewed_margin)
-  noise = rows.add(viewed_noise, target.noise())
+  noise = rows.scaled(rows.add(viewed_noise, target.noise()), noise_factor)
 
   var constraints = List<Constraint>(), flat_directions = List<List<F64>>()
   for component in components.decompose(viewed_axes, target.axes, noise) {

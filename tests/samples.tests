@@ -63,10 +63,12 @@ pub fn holds(region: Ellipsoid, point: [Exact]) -> Bool {
   coordinates = List.filled_by(point.size, i => List.filled_by(point.size, j => F64(Int(i == j))))
   axes = region.semi_axes()
 
+  // The normal is scaled by the shortest axis's square, so that it can't overflow.
+  shortest = axes.map(axis => math.dot(axis, axis)).min() else 0.0
   var normal = List.filled(point.size, 0.0)
   for axis in axes {
     square = math.dot(axis, axis)
-    normal = add_multiple(normal, axis, math.dot(axis, offset) / square / square)
+    normal = add_multiple(normal, axis, math.dot(axis, offset) / square * (shortest / square))
   }
 
   across = coordinates.map(direction => off_axes(off_axes(direction, axes), axes))

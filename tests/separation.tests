@@ -41,6 +41,12 @@ test "tiny regions that are very far apart are separated" {
 }
 
 test "regions that nearly touch are told apart from regions that just overlap" (seed: u64) {
+  check_near_touch(seed)
+}
+
+test "an axis that's barely thicker than rounding doesn't hide a gap" { check_near_touch(475700) }
+
+fn check_near_touch(seed: u64) {
   var rng = random.new(seed)
   units = draw_units(edit rng)
   origin = units.map(_ => 0.0)
