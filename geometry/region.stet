@@ -166,7 +166,10 @@ fn Region.kept_in_planes(take self, first: Region, second: Region) -> Region {
   for edit axis in axes { planes.flatten(edit axis, normals, noise) }
   flattened = Matrix.of_rows(axes, @dimension()).transposed()
   margin = @margin.sum(Margin.around_box(@axes.minus(flattened).row_bounds()))
-  Region { center: @center, axes: flattened, margin, normals }
+
+  // An axis that was barely clear of the noise may have been flattened away, so they're found
+  // again.
+  Region { ..Region.enclosing(@center, flattened, margin), normals }
 }
 
 // Returns the largest absolute value that any coordinate takes in the ellipsoid.

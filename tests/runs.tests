@@ -46,6 +46,14 @@ fn largest_coordinate(region: Ellipsoid) -> F64 {
 }
 
 test "the true state survives any mix of steps" (seed: u64, measure: Measure) {
+  check_mix_of_steps(seed, measure)
+}
+
+test "keeping a region in its plane leaves no axis of length 0" {
+  check_mix_of_steps(each(824031, 907051, 1345881), :volume)
+}
+
+fn check_mix_of_steps(seed: u64, measure: Measure) {
   var rng = random.new(seed)
   units = draw_units(edit rng)
   var run = Run(Sample.draw(edit rng, units), draw_direction(edit rng, units), measure)
