@@ -18,6 +18,9 @@ import ./numeric/rows
 
 // A region that's never empty. It may be flat, like a disc in space, or even a single point.
 pub type Ellipsoid { region: Region }
+  // No overflow ever gets into a region.
+  claim @region.is_finite()
+
 pub Ellipsoid is Equal
 
 // What it means for a result to be small. `:volume` doesn't depend on the coordinates' units, but
@@ -136,6 +139,9 @@ pub fn Ellipsoid.volume(self) -> F64 {
 // Compares sizes. By volume, a region with fewer axes is the smaller one, and flat regions with the
 // same number are compared by their length, their area and so on.
 pub fn Ellipsoid.is_smaller(self, other: Ellipsoid, measure: Measure) -> Bool {
+  claim if measure == :trace { result == (@trace() < other.trace()) }
+  claim if measure == :volume and @rank() != other.rank() { result == (@rank() < other.rank()) }
+
   @region.is_smaller(other.region, measure)
 }
 
@@ -154,6 +160,10 @@ pub fn Ellipsoid.extent(self, direction: [F64]) -> Interval fails Problem {
 // Returns a direction in which the two regions' extents don't meet, which shows that they share no
 // point. Returns none if they overlap or touch, or are too close for rounding to tell.
 pub fn Ellipsoid.separating_direction(self, other: Ellipsoid) -> List<F64>? fails Problem {
+  claim if succeeds and result is some(direction) {
+    are_disjoint(@extent(direction), other.extent(direction))
+  }
+
   check_dimension(other.dimension(), @dimension())
   for direction in separation.candidates(@region, other.region) {
     if @extent(direction).misses(other.extent(direction)) { return direction }
@@ -172,16 +182,22 @@ pub fn Ellipsoid.contains(self, position: [F64]) -> Bool fails Problem {
 // Returns the region of matrix * x, for every x in this one. The matrix is a list of rows. It may
 // be singular, and the result has a coordinate for each row.
 pub fn Ellipsoid.map(self, matrix: [List<F64>]) -> Ellipsoid fails Problem {
+  claim if succeeds { result.dimension() == matrix.size }
+
   checked_region(@region.map(checked_matrix(matrix, @dimension())))
 }
 
 // Moves the region by an offset that's known exactly, such as a control input.
 pub fn Ellipsoid.shift(self, offset: [F64]) -> Ellipsoid fails Problem {
+  claim if succeeds { result.dimension() == @dimension() }
+
   checked_region(@region.shift(checked_vector(offset, @dimension())))
 }
 
 // Encloses x + y, for every x in this region and every y in the other, such as a disturbance.
 pub fn Ellipsoid.sum(self, other: Ellipsoid, measure: Measure) -> Ellipsoid fails Problem {
+  claim if succeeds { result.dimension() == @dimension() }
+
   check_dimension(other.dimension(), @dimension())
   checked_region(sums.sum(@region, other.region, measure))
 }
@@ -192,6 +208,18 @@ pub fn Ellipsoid.sum(self, other: Ellipsoid, measure: Measure) -> Ellipsoid fail
 // Returns none if the strip misses the region, and the region itself if no enclosure is smaller.
 pub fn Ellipsoid.cut(self, direction: [F64], low: F64, high: F64, measure: Measure) -> Ellipsoid?
     fails Problem {
+  // It's empty exactly when the strip lies wholly to one side of the region's extent.
+  claim if succeeds {
+    (result is none) == are_disjoint(@extent(direction), Interval { low, high })
+  }
+
+  claim if succeeds { low <= high }
+
+  claim if succeeds and result is some(narrowed) {
+    narrowed.dimension() == @dimension()
+      and (identical(narrowed, self) or narrowed.is_smaller(self, measure))
+  }
+
   if low.is_nan() or high.is_nan() { fail :not_finite }
   if low > high { fail :reversed_bounds }
 
@@ -203,6 +231,16 @@ pub fn Ellipsoid.cut(self, direction: [F64], low: F64, high: F64, measure: Measu
 // Encloses the points that are in both regions. Returns none if there are none, and the smaller of
 // the two if no enclosure is smaller still.
 pub fn Ellipsoid.overlap(self, other: Ellipsoid, measure: Measure) -> Ellipsoid? fails Problem {
+  claim if succeeds {
+    (result is none) == (@separating_direction(other) is not none)
+  }
+
+  claim if succeeds and result is some(both) { both.dimension() == @dimension() }
+
+  claim if succeeds and result is some(both) {
+    not @is_smaller(both, measure) and not other.is_smaller(both, measure)
+  }
+
   if @separating_direction(other) is not none { return none }
 
   (smaller, larger) = if other.is_smaller(self, measure) { (other, self) } else { (self, other) }
@@ -221,6 +259,11 @@ pub fn Ellipsoid.overlap(self, other: Ellipsoid, measure: Measure) -> Ellipsoid?
 // Encloses the points in a strip, which is expected to meet the region.
 fn Ellipsoid.within(self, direction: [F64], strip: Interval, measure: Measure) -> Ellipsoid
     fails Problem {
+  claim if succeeds {
+    result.dimension() == @dimension()
+      and (identical(result, self) or result.is_smaller(self, measure))
+  }
+
   // The part of the strip that's beyond the region would only loosen the result.
   extent = @extent(direction)
   (low, high) = (max(strip.low, extent.low), min(strip.high, extent.high))
@@ -261,4 +304,9 @@ fn checked_matrix(matrix: [List<F64>], width: Size) -> Matrix fails Problem {
 fn checked_region(take region: Region) -> Ellipsoid fails Problem {
   if not region.is_finite() { fail :overflow }
   Ellipsoid { region }
+}
+
+// Says what the claims mean by a miss, without `Interval.misses`.
+spec fn are_disjoint(first: Interval, second: Interval) -> Bool {
+  first.high < second.low or second.high < first.low
 }

@@ -44,6 +44,8 @@ pub fn with_region(region: Region, other: Region, measure: Measure) -> Region? {
 
 // Returns none if no member of the family is expected to be smaller than the region.
 fn enclose(meeting: Meeting, measure: Measure) -> Region? {
+  claim if result is some(enclosure) { enclosure.dimension() == meeting.region.dimension() }
+
   Plan { weights, squeeze } = try plan.choose(meeting, measure)
   region = meeting.region
   equations = Equations(meeting)

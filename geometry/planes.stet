@@ -18,9 +18,8 @@ pub fn normals(axes: Matrix, noise: [F64]) -> List<List<F64>> {
 
 // Whether the axes are perpendicular to the normal, to within each coordinate's noise.
 pub fn is_normal(normal: [F64], axes: [List<F64>], noise: [F64]) -> Bool {
-  normal.size == noise.size
-    and rows.length(axes.map(axis => math.dot(normal, axis)))
-      <= math.dot(normal.map(x => x.abs()), noise)
+  tilt = rows.length(axes.map(axis => math.dot(normal, axis)))
+  tilt <= math.dot(normal.map(x => x.abs()), noise)
 }
 
 // Moves an axis into the planes, mostly by changing its noisiest coordinates.

@@ -6,8 +6,7 @@ import ./margin { Margin }
 import ./planes
 import ./weights { Weights }
 
-// A remainder that's within this many times its error bound is taken for noise, and not for an
-// axis.
+// A remainder within this many times its error bound is taken for noise, and not for an axis.
 const noise_factor = 8.0
 
 // The square of anything much shorter than this would be lost to underflow.
@@ -28,10 +27,9 @@ pub type Region {
 
   // The normals of planes that a flat region has been keeping to. They don't change what it holds.
   normals: List<List<F64>> = [],
-}
-  where axes.height == center.size
-    and margin.dimension() == center.size
-    and axes.width <= center.size
+} where axes.height == center.size and margin.dimension() == center.size
+  // Its size is fixed by its dimension, however many steps led to it.
+  claim @axes.width <= @center.size and @normals.size <= @center.size
 
 pub Region is Equal
 
@@ -39,6 +37,8 @@ pub Region is Equal
 // margin, and any center and generators within their errors. There may be any number of generators.
 pub fn Region.enclosing(center: [Approx], generators: Matrix, margin: Margin) -> Region {
   require generators.height == center.size, margin.dimension() == center.size
+
+  claim result.dimension() == center.size
 
   noise = row_noise(center, generators, margin.radii())
   found = rows.orthonormalize(generators.values(), generators.width, noise)
@@ -146,6 +146,8 @@ pub fn Region.shift(self, offset: [Approx]) -> Region {
 // The last step of every operation, which keeps rounding from building up over a run. It takes the
 // operation's inputs, or its one input twice.
 pub fn Region.settled_after(take self, first: Region, second: Region) -> Region {
+  claim result.dimension() == (old self).dimension()
+
   @kept_in_planes(first, second).with_margin_limited(max(first.scale(), second.scale()))
 }
 
@@ -153,23 +155,26 @@ fn Region.kept_in_planes(take self, first: Region, second: Region) -> Region {
   if @rank() == @dimension() or @rank() == 0 { return self }
 
   noise = @noise()
-  var axes = @axes.transposed().values()
-  var normals = first.normals.filter(normal => planes.is_normal(normal, axes, noise))
-  if normals.is_empty() {
-    normals = second.normals.filter(normal => planes.is_normal(normal, axes, noise))
-  }
-
+  var normals = @shared_normals(first, noise)
+  if normals.is_empty() { normals = @shared_normals(second, noise) }
   if normals.is_empty() {
     return Region { ..self, normals: planes.normals(@axes, noise) }
   }
 
+  var axes = @axes.transposed().values()
   for edit axis in axes { planes.flatten(edit axis, normals, noise) }
   flattened = Matrix.of_rows(axes, @dimension()).transposed()
   margin = @margin.sum(Margin.around_box(@axes.minus(flattened).row_bounds()))
 
-  // An axis that was barely clear of the noise may have been flattened away, so they're found
-  // again.
+  // The axes are found again, since one that was barely clear of the noise may now be gone.
   Region { ..Region.enclosing(@center, flattened, margin), normals }
+}
+
+// Returns the normals of the earlier region's planes that this one is still in.
+fn Region.shared_normals(self, earlier: Region, noise: [F64]) -> List<List<F64>> {
+  if earlier.dimension() != @dimension() { return [] }
+  axes = @axes.transposed().values()
+  earlier.normals.filter(normal => planes.is_normal(normal, axes, noise))
 }
 
 // Returns the largest absolute value that any coordinate takes in the ellipsoid.
