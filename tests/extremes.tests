@@ -1,0 +1,57 @@
+// Numbers from the whole range of F64. Each call has to give a true answer or report an overflow.
+import ellipsoid { Ellipsoid, Measure, Problem }
+import random { Rng }
+
+fn draw(edit rng: Rng, size: Size) -> List<F64> {
+  reach = [0, 200, 500, 1070][rng.below(4)]
+  List.filled_by(size, _ => {
+    if rng.chance(0.2) { return 0.0 }
+    (rng.float() - 0.5).ldexp(min(rng.between(-reach, reach), 1024))
+  })
+}
+
+// Every operation here keeps the center, so no result may be empty or leave it out.
+fn keeps_center(edit rng: Rng, measure: Measure) -> Bool fails Problem {
+  size = rng.below(4)
+  center = draw(edit rng, size)
+  origin = center.map(_ => 0.0)
+  region = Ellipsoid.from_axes(center, List.filled_by(rng.below(4), _ => draw(edit rng, size)))
+  spread = Ellipsoid.from_axes(origin, List.filled_by(rng.below(4), _ => draw(edit rng, size)))
+
+  direction = draw(edit rng, size)
+  strip = Ellipsoid.point(center).extent(direction)
+  outcome = match rng.below(4) {
+    0 => some(region.sum(spread, measure))
+    1 => region.cut(direction, strip.low, strip.high + draw(edit rng, 1)[0].abs(), measure)
+    2 => region.overlap(spread.shift(center), measure)
+    else => some(spread.map(List.filled_by(size, _ => draw(edit rng, size))).shift(center))
+  }
+
+  found = outcome else return false
+  found.contains(center) and found.semi_axes().join([]).all(x => x.is_finite())
+}
+
+test "extreme numbers give a true answer or an overflow" (seed: u64, measure: Measure) {
+  var rng = random.new(seed)
+  for _ in 0..5 {
+    is_right = keeps_center(edit rng, measure) catch problem { problem == :overflow }
+    expect is_right
+  }
+}
+
+test "regions work at scales from 1e-100 to 1e100" {
+  scale = each(1e-100, 1e100)
+  measure = each(Measure.all)
+  ball =
+    Ellipsoid.ball([0.0, 0.0], 2.0 * scale).sum(Ellipsoid.ball([0.0, 0.0], 3.0 * scale), measure)
+  chord = ball.cut([1.0, 0.0], 3.0 * scale, 3.0 * scale, measure) else panic("it meets the ball")
+  lens = ball.overlap(ball.shift([6.0 * scale, 0.0]), measure) else panic("they overlap")
+  for region in [chord, lens] {
+    expect (region.extent([0.0, 1.0]).high / scale).is_near(4.0, 1e-11)
+  }
+}
+
+test "a problem says what's wrong" {
+  message = "{Ellipsoid.ball([0.0], 1.0).shift([]).dimension()}" catch problem { "{problem}" }
+  expect message == "expected 1 coordinates, but found 0"
+}
