@@ -44,9 +44,13 @@ pub fn with_region(region: Region, other: Region, measure: Measure) -> Region? {
 
 // Returns none if no member of the family is expected to be smaller than the region.
 fn enclose(meeting: Meeting, measure: Measure) -> Region? {
-  claim if result is some(enclosure) { enclosure.dimension() == meeting.region.dimension() }
+  follow(meeting, try plan.choose(meeting, measure))
+}
 
-  Plan { weights, squeeze } = try plan.choose(meeting, measure)
+fn follow(meeting: Meeting, chosen: Plan) -> Region {
+  claim result.dimension() == meeting.region.dimension()
+
+  Plan { weights, squeeze } = chosen
   region = meeting.region
   equations = Equations(meeting)
   (nearest, radius) = ball_on_plane(meeting, equations, weights)

@@ -107,3 +107,11 @@ test "regions in different spaces have no overlap to ask for" {
     mismatch
   )
 }
+
+test "a sliver that only a margin shows isn't lost" {
+  // The round trip rounds the center to 3, where the two discs would only touch.
+  blurred = Ellipsoid.ball([3.0 - 4e-9, 0.0], 2.0).shift([1e8, 0.0]).shift([-1e8, 0.0])
+  expect blurred.center() == [3.0, 0.0]
+  sliver = overlap(Ellipsoid.ball([0.0, 0.0], 1.0), blurred, each(Measure.all))
+  expect sliver.contains([1.0 - 2.5e-9, 7e-5])
+}

@@ -66,3 +66,13 @@ test "a bad sum is refused" {
     found: 2,
   })
 }
+
+test "both regions' margins are carried into a sum" {
+  // The round trip rounds the center to 0, so only the margin still holds the true point.
+  blurred = Ellipsoid.point([1e-9]).shift([1e8]).shift([-1e8])
+  exact = Ellipsoid.point([1.0])
+  measure = each(Measure.all)
+  expect blurred.center() == [0.0]
+  expect exact.sum(blurred, measure).contains([1.0 + 1e-9])
+  expect blurred.sum(exact, measure).contains([1.0 + 1e-9])
+}
