@@ -10,6 +10,16 @@
 2. I'm told that a region is empty only if the measurement really misses it.
 3. A cut never makes my region larger, and one that doesn't help gives it back unchanged.
 4. A result is the smallest of its family, and its margin is as small as README.md says.
-5. A flat region is as safe and as tight as any other, and rounding alone doesn't inflate it.
+5. A flat region is as safe and as tight as any other, and stays flat while its margin is within its limit.
 6. A region takes no more room after a million steps than it could after one.
 7. Bad input and overflow are reported, and never turn into a region.
+
+## Other rules
+- A cut or an overlap that would gain less than about 1e-12 of the size counts as not helping.
+- A strip or a region that misses by less than the margin isn't called empty, and `contains` is true that close to the edge.
+- A strip whose low bound is above its high bound is a mistake, and not an empty measurement.
+- An overlap that can't improve on the smaller region returns that one, and the first if they tie.
+- An overlap that's a segment is also trimmed to both regions' extents along it, so two intervals overlap exactly.
+- One cut narrows a region to no less than about 1e-14 of its width. The rest stays as margin until the next step.
+- A shape matrix may be off from symmetric or semidefinite by 1e-12 of its diagonal. Its lower triangle is the one that counts.
+- A region may have no coordinates at all.
