@@ -110,8 +110,7 @@ pub fn Region.trace(self) -> F64 { @axes.sum_of_squares() }
 
 // Returns the logarithm of the product of the semi-axes' lengths.
 pub fn Region.log_axis_product(self) -> F64 {
-  noise = List.filled(@rank(), F64.smallest_normal())
-  rows.orthonormalize(@axes.transposed().values(), @dimension(), noise).heights.sum(x => x.ln())
+  rows.log_volume(@axes.transposed().values(), @dimension())
 }
 
 pub fn Region.is_smaller(self, other: Region, measure: Measure) -> Bool {

@@ -1,5 +1,5 @@
-// Factorizations in plain floats. These only propose answers, whose errors the caller then bounds,
-// so an inaccuracy here can loosen a result but can't make it wrong.
+// Factorizations in plain floats. These only measure sizes, or propose answers whose errors the
+// caller then bounds, so an inaccuracy here can loosen a result but can't lose a point.
 import math
 
 // Jacobi's method converges quadratically, and seldom needs more than ten sweeps.
@@ -54,6 +54,41 @@ pub fn orthonormalize_in_order(take rows: List<List<F64>>) -> List<List<F64>> {
   }
 
   basis
+}
+
+// Returns the logarithm of the volume of the parallelepiped that the rows span.
+//
+// Gram-Schmidt alone would leave rounding from a large column that swamps a small one. So Gaussian
+// elimination, which clears the large entries exactly, first makes the rows well conditioned.
+pub fn log_volume(take rows: List<List<F64>>, width: Size) -> F64 {
+  var rest = take rows, cleared = List<List<F64>>(), log_pivots = 0.0
+  while rest.find_max_by(row => largest_magnitude(row)) is some(at) {
+    row = rest.remove(at)
+    column = row.find_max_by(x => x.abs()) else return -F64.infinity()
+    pivot = row[column]
+    if pivot == 0.0 { return -F64.infinity() }
+
+    for edit other in rest {
+      amount = other[column] / pivot
+      for i, x in row { other[i] -= amount * x }
+      other[column] = 0.0
+    }
+
+    log_pivots += pivot.abs().ln()
+    cleared.push(row.map(x => x / pivot))
+  }
+
+  noise = List.filled(cleared.size, F64.smallest_normal())
+  log_pivots + orthonormalize(cleared, width, noise).heights.sum(x => x.ln())
+}
+
+fn largest_magnitude(row: [F64]) -> F64 {
+  var largest = 0.0
+  for x in row {
+    if x.abs() > largest { largest = x.abs() }
+  }
+
+  largest
 }
 
 // The dot products of two vectors x and y.

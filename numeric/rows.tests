@@ -16,3 +16,9 @@ test "the further columns show which combination of rows vanishes" {
   expect found.basis == [[1.0, 0.0, 0.5, 0.0]]
   expect found.dependent == [[0.0, 0.0, -0.5, 1.0]]
 }
+
+test "rows that depend on each other span no volume" {
+  expect log_volume([[1.0, 2.0], [2.0, 4.0]], 2) == -F64.infinity()
+  expect log_volume([[3.0, 0.0, 4.0], [3.0, 2.0, 4.0]], 3).exp().is_near(10.0, 1e-14)
+  expect log_volume([], 2) == 0.0
+}
