@@ -43,17 +43,30 @@ pub fn Region.enclosing(center: [Approx], generators: Matrix, margin: Margin) ->
   noise = row_noise(center, generators, margin.radii())
   found = rows.orthonormalize(generators.values(), generators.width, noise)
   basis = Matrix.of_rows(found.basis, generators.width)
-
-  // Whatever the basis is, generators * u = factor * (basis * u) + residual * u.
   factor = generators.times_transposed(basis).rounded()
+  Region.factored(center, generators, margin, factor, basis)
+}
+
+// Does the work of `enclosing`, given a guess that the generators are about factor * basis.
+fn Region.factored(
+  center: [Approx],
+  generators: Matrix,
+  margin: Margin,
+  factor: Matrix,
+  basis: Matrix,
+) -> Region {
+  require generators.height == center.size, basis.height <= center.size
+
+  // However bad the guess is, generators * u = factor * (basis * u) + residual * u.
   residuals = generators.minus(factor.times(basis)).row_bounds()
-  axes = factor.scaled(basis.stretch_bound())
+  Region.rounded(approx.widen(center, residuals), factor.scaled(basis.stretch_bound()), margin)
+}
 
-  axis_errors = axes.row_errors()
-  errors = List.filled_by(center.size, i => {
-    center[i].widened(residuals[i]).widened(axis_errors[i]).error
-  })
+// Moves the errors of a center and its axes into the margin.
+fn Region.rounded(center: [Approx], axes: Matrix, margin: Margin) -> Region {
+  require axes.height == center.size, axes.width <= center.size
 
+  errors = approx.widen(center, axes.row_errors()).map(x => x.error)
   Region {
     center: center.map(x => exact(x.value)),
     axes: axes.rounded(),

@@ -59,6 +59,13 @@ test "rounding that an unstable map magnifies becomes part of the ellipsoid" {
   expect region.rank() == 1
 }
 
+test "the rim isn't lost when a margin becomes part of the ellipsoid" {
+  // The round trip rounds the center to 0, and the step after it finds the margin over its limit.
+  region = Ellipsoid.ball([9e-4], 1.0).shift([1e13]).shift([-1e13]).shift([0.0])
+  expect region.center() == [0.0] and has_margin_within(region, 1e-14)
+  expect holds(region, [Exact(9e-4).plus(Exact(1.0))])
+}
+
 test "a bad map or shift is refused" {
   disc = Ellipsoid.ball([0.0, 0.0], 1.0)
   too_short = Mismatch { expected: 2, found: 1 }
