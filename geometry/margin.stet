@@ -8,9 +8,14 @@ import ../numeric/approx { Approx, exact }
 import ../numeric/matrix { Matrix }
 import ./weights { Weights }
 
-// Past this count, a new rounding isn't stretched any further, and the old ones grow by a millionth
-// for each instead.
-const max_roundings = 1 << 20
+// A new rounding is stretched by the root of the count. Margins that share their history double it
+// each time that they're added, so once there are many, a sum only counts a few more.
+const many_roundings = 1 << 20
+const few_roundings = 64
+
+// Past this count, the old roundings grow by a fixed fraction for each new one. A margin that
+// nothing shrinks has reached its limit, and started again, well before then.
+const max_roundings = 1 << 32
 
 type Roundings = Int where 0 <= it <= max_roundings
 
@@ -74,7 +79,12 @@ pub fn Margin.sum(self, other: Margin) -> Margin {
 
   weights = Weights.of_ratio(F64(other.roundings) / F64(@roundings))
   shape = covering(@stretched_shape(weights.first).plus(other.stretched_shape(weights.second)))
-  Margin { shape, roundings: min(@roundings + other.roundings, max_roundings) }
+  Margin { shape, roundings: combined_count(@roundings, other.roundings) }
+}
+
+fn combined_count(first: Roundings, second: Roundings) -> Roundings {
+  most = max(many_roundings, max(first, second) + few_roundings)
+  min(min(first + second, most), max_roundings)
 }
 
 fn Margin.stretched_shape(self, weight: F64) -> Matrix {

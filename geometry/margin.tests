@@ -12,6 +12,19 @@ test "a thousand roundings reach a thousand times as far as one, in any units" {
   }
 }
 
+test "roundings still add up linearly after millions of them" {
+  one = Margin.around_box([1.0])
+  var total = Margin { ..Margin.around_box([5e6]), roundings: 5_000_000 }
+  for _ in 0..1000 { total = total.sum(one) }
+  expect total.radii()[0].is_near(5e6 + 1000.0, 0.01) and total.roundings == 5_001_000
+}
+
+test "margins that share their history don't make a new rounding much larger" {
+  var tiny = Margin.around_box([1e-60])
+  for _ in 0..100 { tiny = tiny.sum(tiny) }
+  expect tiny.sum(Margin.around_box([1.0])).radii()[0] < 1100.0
+}
+
 test "a margin doesn't grow as it's rotated" {
   rotation = Matrix.of_rows([[0.6, 0.8], [-0.8, 0.6]], 2)
   var margin = Margin.around_box([1.0, 1.0])
