@@ -1,4 +1,8 @@
 // Arithmetic that keeps track of its own rounding. The package's guarantees all rest on this file.
+part proofs/rounding
+
+import ../exact/floats { is_number, real }
+import ../exact/reals { Real, zero }
 
 // One rounding changes a result by at most this fraction of it, unless it underflows.
 pub const unit_roundoff = F64.epsilon() / 2.0
@@ -10,32 +14,110 @@ const underflow = 1e-300
 // infinite or NaN, and so is every bound that's worked out from them.
 pub data Approx { value: F64, error: F64 }
 
-pub fn exact(value: F64) -> Approx { Approx { value, error: 0.0 } }
+// Whether this can stand for x. After an overflow, it can stand for anything.
+pub spec fn Approx.holds(self, x: Real) -> Bool {
+  opaque
+
+  not (is_number(@value) and is_number(@error))
+    or x.minus(real(@value)).abs().is_at_most(real(@error))
+}
+
+// Whether x is at most the limit, unless that has overflowed.
+pub spec fn bounds(limit: F64, x: Real) -> Bool {
+  not is_number(limit) or x.is_at_most(real(limit))
+}
+
+// The same, for the square root of x.
+pub spec fn bounds_root(limit: F64, x: Real) -> Bool {
+  not is_number(limit) or (zero().is_at_most(real(limit)) and x.is_at_most(real(limit).squared()))
+}
+
+pub fn exact(value: F64) -> Approx {
+  claim result.holds(real(value)) by { exact_holds(value) }
+
+  Approx { value, error: 0.0 }
+}
 
 // Returns a float that the real number can't be above.
-pub fn Approx.upper(self) -> F64 { round_up(@value + @error) }
+pub fn Approx.upper(self) -> F64 {
+  claim every x: Real {
+    if @holds(x) { bounds(result, x) }
+  } by {
+    upper_bounds(self, x)
+  }
+
+  round_up(@value + @error)
+}
 
 // Returns a float that the real number can't be below.
-pub fn Approx.lower(self) -> F64 { -round_up(@error - @value) }
+pub fn Approx.lower(self) -> F64 {
+  claim every x: Real {
+    if @holds(x) and is_number(result) { real(result).is_at_most(x) }
+  } by {
+    lower_bounds(self, x)
+  }
+
+  -round_up(@error - @value)
+}
 
 // Returns a float that the real number's absolute value can't be above.
-pub fn Approx.magnitude(self) -> F64 { round_up(@value.abs() + @error) }
+pub fn Approx.magnitude(self) -> F64 {
+  claim every x: Real {
+    if @holds(x) { bounds(result, x.abs()) }
+  } by {
+    magnitude_bounds(self, x)
+  }
 
-pub fn Approx.negated(self) -> Approx { Approx { value: -@value, error: @error } }
+  round_up(@value.abs() + @error)
+}
+
+pub fn Approx.negated(self) -> Approx {
+  claim every x: Real {
+    if @holds(x) { result.holds(x.negated()) }
+  } by {
+    negated_holds(self, x)
+  }
+
+  Approx { value: -@value, error: @error }
+}
 
 // Allows for a further error of up to `extra`.
 pub fn Approx.widened(self, extra: F64) -> Approx {
+  claim every x: Real, y: Real {
+    if @holds(x) and bounds(extra, y.abs()) { result.holds(x.plus(y)) }
+  } by {
+    widened_holds(self, extra, x, y)
+  }
+
   Approx { value: @value, error: round_up(@error + extra) }
 }
 
 pub fn Approx.plus(self, other: Approx) -> Approx {
+  claim every x: Real, y: Real {
+    if @holds(x) and other.holds(y) { result.holds(x.plus(y)) }
+  } by {
+    sum_holds(self, other, result, x, y)
+  }
+
   value = @value + other.value
   Approx { value, error: padded(@error + other.error + unit_roundoff * value.abs(), 1) }
 }
 
-pub fn Approx.minus(self, other: Approx) -> Approx { @plus(other.negated()) }
+pub fn Approx.minus(self, other: Approx) -> Approx {
+  claim every x: Real, y: Real {
+    if @holds(x) and other.holds(y) { result.holds(x.minus(y)) }
+  }
+
+  @plus(other.negated())
+}
 
 pub fn Approx.times(self, other: Approx) -> Approx {
+  claim every x: Real, y: Real {
+    if @holds(x) and other.holds(y) { result.holds(x.times(y)) }
+  } by {
+    product_holds(self, other, result, x, y)
+  }
+
   value = @value * other.value
   Approx { value, error: padded(inherited_error(self, other) + unit_roundoff * value.abs(), 1) }
 }
@@ -71,6 +153,12 @@ pub fn length_bound(xs: [Approx]) -> F64 { sqrt_bound(dot(xs, xs)) }
 
 // Returns a float that the number's square root can't be above, taking a negative number as 0.
 pub fn sqrt_bound(x: Approx) -> F64 {
+  claim every square: Real {
+    if x.holds(square) { bounds_root(result, square) }
+  } by {
+    root_rounds_up(x.upper(), square)
+  }
+
   upper = x.upper()
 
   // This isn't `max`, since a NaN has to get through.

@@ -10,7 +10,7 @@ fn draw(edit rng: random.Rng, scale: F64) -> (Approx, Exact) {
   (Approx { value, error }, Exact(value).plus(Exact(offset)))
 }
 
-fn Approx.holds(self, real: Exact) -> Bool {
+fn Approx.brackets(self, real: Exact) -> Bool {
   real.minus(Exact(@value)).is_between(-@error, @error)
     and real.is_between(@lower(), @upper())
     and real.is_between(-@magnitude(), @magnitude())
@@ -21,10 +21,10 @@ test "a sum, a difference and a product hold the exact answer" (seed: u64) {
   for scale in [1.0, 1e-160, 1e-320, 1e100] {
     (x, real_x) = draw(edit rng, scale)
     (y, real_y) = draw(edit rng, scale)
-    expect x.plus(y).holds(real_x.plus(real_y))
-    expect x.minus(y).holds(real_x.minus(real_y))
-    expect x.times(y).holds(real_x.times(real_y))
-    expect x.widened(y.error).holds(real_x.plus(Exact(y.error)))
+    expect x.plus(y).brackets(real_x.plus(real_y))
+    expect x.minus(y).brackets(real_x.minus(real_y))
+    expect x.times(y).brackets(real_x.times(real_y))
+    expect x.widened(y.error).brackets(real_x.plus(Exact(y.error)))
   }
 }
 
@@ -35,7 +35,7 @@ test "a dot product and a length hold the exact answer" (seed: u64) {
     xs = List.filled_by(size, _ => draw(edit rng, scale))
     ys = List.filled_by(size, _ => draw(edit rng, scale))
     real_xs = xs.map(x => x.1)
-    expect dot(xs.map(x => x.0), ys.map(y => y.0)).holds(exact_dot(real_xs, ys.map(y => y.1)))
+    expect dot(xs.map(x => x.0), ys.map(y => y.0)).brackets(exact_dot(real_xs, ys.map(y => y.1)))
 
     length = Exact(length_bound(xs.map(x => x.0)))
     expect exact_dot(real_xs, real_xs).is_at_most(length.times(length))
