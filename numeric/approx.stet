@@ -1,8 +1,9 @@
 // Arithmetic that keeps track of its own rounding. The package's guarantees all rest on this file.
-part proofs/rounding
+part proofs/rounding, proofs/dot
 
 import ../exact/floats { is_number, real }
 import ../exact/reals { Real, zero }
+import ../exact/vectors { Vector }
 
 // One rounding changes a result by at most this fraction of it, unless it underflows.
 pub const unit_roundoff = F64.epsilon() / 2.0
@@ -122,8 +123,22 @@ pub fn Approx.times(self, other: Approx) -> Approx {
   Approx { value, error: padded(inherited_error(self, other) + unit_roundoff * value.abs(), 1) }
 }
 
+// Whether the list can stand for this vector.
+pub spec fn hold(xs: [Approx], x: Vector) -> Bool {
+  xs.size == x.size() and every i in 0..xs.size { xs[i].holds(x.at(i)) }
+}
+
+// Whether each coordinate's absolute value is within its limit.
+pub spec fn bound_each(limits: [F64], x: Vector) -> Bool {
+  limits.size == x.size() and every i in 0..limits.size { bounds(limits[i], x.at(i).abs()) }
+}
+
 pub fn add(xs: [Approx], ys: [Approx]) -> List<Approx> {
   require xs.size == ys.size
+
+  claim every x: Vector, y: Vector {
+    if hold(xs, x) and hold(ys, y) { hold(result, x.plus(y)) }
+  }
 
   List.filled_by(xs.size, i => xs[i].plus(ys[i]))
 }
@@ -131,25 +146,44 @@ pub fn add(xs: [Approx], ys: [Approx]) -> List<Approx> {
 pub fn widen(xs: [Approx], extras: [F64]) -> List<Approx> {
   require xs.size == extras.size
 
+  claim every x: Vector, y: Vector {
+    if hold(xs, x) and bound_each(extras, y) { hold(result, x.plus(y)) }
+  }
+
   List.filled_by(xs.size, i => xs[i].widened(extras[i]))
 }
 
 pub fn dot(xs: [Approx], ys: [Approx]) -> Approx {
   require xs.size == ys.size
 
+  claim every x: Vector, y: Vector {
+    if hold(xs, x) and hold(ys, y) { result.holds(x.dot(y)) }
+  }
+
   var value = 0.0, inherited = 0.0, rounded = 0.0
+  proof adds_nothing(xs, ys)
   for i, x in xs {
+    invariant has_added(xs, ys, i, value, inherited, rounded)
+
+    proof adds_term(xs, ys, i, value, inherited, rounded)
     product = x.value * ys[i].value
     value += product
     inherited += inherited_error(x, ys[i])
     rounded += product.abs() + value.abs()
   }
 
+  proof dot_holds(xs, ys, value, inherited, rounded)
   Approx { value, error: padded(inherited + unit_roundoff * rounded, xs.size) }
 }
 
 // Returns a float that the vector's length can't be above.
-pub fn length_bound(xs: [Approx]) -> F64 { sqrt_bound(dot(xs, xs)) }
+pub fn length_bound(xs: [Approx]) -> F64 {
+  claim every x: Vector {
+    if hold(xs, x) { bounds_root(result, x.dot(x)) }
+  }
+
+  sqrt_bound(dot(xs, xs))
+}
 
 // Returns a float that the number's square root can't be above, taking a negative number as 0.
 pub fn sqrt_bound(x: Approx) -> F64 {
