@@ -23,6 +23,9 @@ pub spec fn Approx.holds(self, x: Real) -> Bool {
     or x.minus(real(@value)).abs().is_at_most(real(@error))
 }
 
+// Whether the float is x, unless it has overflowed.
+pub spec fn stands_for(float: F64, x: Real) -> Bool { not is_number(float) or x == real(float) }
+
 // Whether x is at most the limit, unless that has overflowed.
 pub spec fn bounds(limit: F64, x: Real) -> Bool {
   not is_number(limit) or x.is_at_most(real(limit))
@@ -35,6 +38,11 @@ pub spec fn bounds_root(limit: F64, x: Real) -> Bool {
 
 pub fn exact(value: F64) -> Approx {
   claim result.holds(real(value)) by { exact_holds(value) }
+  claim every x: Real {
+    if stands_for(value, x) { result.holds(x) }
+  } by {
+    exact_holds(value)
+  }
 
   Approx { value, error: 0.0 }
 }

@@ -1,5 +1,9 @@
 // Matrices whose entries carry error bounds. Each result holds the exact one, entry by entry.
-import ./approx { Approx, exact }
+import ../exact/floats { reals_of_constants }
+import ../exact/matrices { Linear }
+import ../exact/reals { Real, one }
+import ../exact/vectors { Vector }
+import ./approx { Approx, exact, hold, stands_for }
 
 pub type Matrix {
   pub readonly height: Size,
@@ -9,11 +13,40 @@ pub type Matrix {
 
 pub Matrix is Equal
 
+// Whether this can stand for that exact matrix.
+pub spec fn Matrix.holds(self, matrix: Linear) -> Bool {
+  opaque
+
+  claim if result { matrix.height() == @height and matrix.width == @width }
+
+  matrix.height() == @height
+    and matrix.width == @width
+    and every i in 0..@height, j in 0..@width { @entry(i, j).holds(matrix.at(i, j)) }
+}
+
+pub spec fn Matrix.entry(self, i: Int, j: Int) -> Approx {
+  opaque
+
+  @entries.get(i * @width + j) else Approx { value: 0.0, error: 0.0 }
+}
+
 pub fn Matrix.filled_by(height: Size, width: Size, entry: fn(Int, Int) -> Approx) -> Matrix {
+  claim result.height == height and result.width == width
+  claim every i in 0..height, j in 0..width { identical(result.entry(i, j), entry(i, j)) }
+
   var entries = List<Approx>()
   entries.reserve(height * width)
   for i in 0..height {
-    for j in 0..width { entries.push(entry(i, j)) }
+    invariant entries.size == i * width
+    invariant every k in 0..entries.size { identical(entries[k], entry(k / width, k % width)) }
+
+    for j in 0..width {
+      invariant entries.size == i * width + j
+      invariant every k in 0..entries.size { identical(entries[k], entry(k / width, k % width)) }
+
+      proof index_splits(i, j, width)
+      entries.push(entry(i, j))
+    }
   }
 
   Matrix { height, width, entries }
@@ -23,10 +56,17 @@ pub fn Matrix.filled_by(height: Size, width: Size, entry: fn(Int, Int) -> Approx
 pub fn Matrix.of_rows(rows: [List<F64>], width: Size) -> Matrix {
   require rows.all(row => row.size == width)
 
+  claim result.holds(Linear.of(rows, width))
+
   Matrix.filled_by(rows.size, width, (i, j) => exact(rows[i][j]))
 }
 
 pub fn Matrix.diagonal(entries: [Approx]) -> Matrix {
+  claim every x: Vector {
+    if hold(entries, x) { result.holds(Linear.diagonal(x)) }
+  }
+
+  proof reals_of_constants()
   Matrix.filled_by(entries.size, entries.size, (i, j) => if i == j {
     entries[i]
   } else {
@@ -34,16 +74,29 @@ pub fn Matrix.diagonal(entries: [Approx]) -> Matrix {
   })
 }
 
-pub fn Matrix.identity(size: Size) -> Matrix { Matrix.diagonal(List.filled(size, exact(1.0))) }
+pub fn Matrix.identity(size: Size) -> Matrix {
+  claim result.holds(Linear.identity(size))
+
+  proof reals_of_constants()
+  prove hold(List.filled(size, exact(1.0)), Vector.filled(size, one()))
+  Matrix.diagonal(List.filled(size, exact(1.0)))
+}
 
 pub fn Matrix.at(self, i: Int, j: Int) -> Approx {
   require 0 <= i < @height, 0 <= j < @width
+
+  claim identical(result, @entry(i, j))
 
   @entries[i * @width + j]
 }
 
 pub fn Matrix.row(self, i: Int) -> [Approx] {
   require 0 <= i < @height
+
+  claim result.size == @width and every j in 0..@width { identical(result[j], @entry(i, j)) }
+  claim every a: Linear {
+    if @holds(a) { hold(result, a.row(i)) }
+  }
 
   @entries.chunk(i, @width)
 }
@@ -65,11 +118,21 @@ pub fn Matrix.is_finite(self) -> Bool {
   @entries.all(entry => entry.value.is_finite() and entry.error.is_finite())
 }
 
-pub fn Matrix.transposed(self) -> Matrix { Matrix.filled_by(@width, @height, (i, j) => @at(j, i)) }
+pub fn Matrix.transposed(self) -> Matrix {
+  claim every a: Linear {
+    if @holds(a) { result.holds(a.transposed()) }
+  }
+
+  Matrix.filled_by(@width, @height, (i, j) => @at(j, i))
+}
 
 // Returns this matrix's columns, followed by the other's.
 pub fn Matrix.beside(self, other: Matrix) -> Matrix {
   require other.height == @height
+
+  claim every a: Linear, b: Linear {
+    if @holds(a) and other.holds(b) { result.holds(a.beside(b)) }
+  }
 
   Matrix.filled_by(@height, @width + other.width, (i, j) => {
     if j < @width { @at(i, j) } else { other.at(i, j - @width) }
@@ -77,11 +140,19 @@ pub fn Matrix.beside(self, other: Matrix) -> Matrix {
 }
 
 pub fn Matrix.scaled(self, factor: F64) -> Matrix {
+  claim every a: Linear, k: Real {
+    if @holds(a) and stands_for(factor, k) { result.holds(a.scaled(k)) }
+  }
+
   Matrix.filled_by(@height, @width, (i, j) => @at(i, j).times(exact(factor)))
 }
 
 pub fn Matrix.plus(self, other: Matrix) -> Matrix {
   require other.height == @height, other.width == @width
+
+  claim every a: Linear, b: Linear {
+    if @holds(a) and other.holds(b) { result.holds(a.plus(b)) }
+  }
 
   Matrix.filled_by(@height, @width, (i, j) => @at(i, j).plus(other.at(i, j)))
 }
@@ -89,11 +160,19 @@ pub fn Matrix.plus(self, other: Matrix) -> Matrix {
 pub fn Matrix.minus(self, other: Matrix) -> Matrix {
   require other.height == @height, other.width == @width
 
+  claim every a: Linear, b: Linear {
+    if @holds(a) and other.holds(b) { result.holds(a.minus(b)) }
+  }
+
   Matrix.filled_by(@height, @width, (i, j) => @at(i, j).minus(other.at(i, j)))
 }
 
 pub fn Matrix.times(self, other: Matrix) -> Matrix {
   require other.height == @width
+
+  claim every a: Linear, b: Linear {
+    if @holds(a) and other.holds(b) { result.holds(a.times(b)) }
+  }
 
   @times_transposed(other.transposed())
 }
@@ -102,12 +181,20 @@ pub fn Matrix.times(self, other: Matrix) -> Matrix {
 pub fn Matrix.times_transposed(self, other: Matrix) -> Matrix {
   require other.width == @width
 
+  claim every a: Linear, b: Linear {
+    if @holds(a) and other.holds(b) { result.holds(a.times_transposed(b)) }
+  }
+
   Matrix.filled_by(@height, other.height, (i, j) => approx.dot(@row(i), other.row(j)))
 }
 
 // Multiplies by a column vector.
 pub fn Matrix.apply(self, vector: [Approx]) -> List<Approx> {
   require vector.size == @width
+
+  claim every a: Linear, x: Vector {
+    if @holds(a) and hold(vector, x) { hold(result, a.apply(x)) }
+  }
 
   List.filled_by(@height, i => approx.dot(@row(i), vector))
 }
