@@ -102,6 +102,8 @@ pub spec fn partial_dot(x: Vector, y: Vector, n: Int) -> Real {
   }
 }
 
+pub spec fn Vector.squared(self) -> Real { @dot(self) }
+
 pub spec fn Vector.is_in_ball(self) -> Bool { @dot(self).is_at_most(one()) }
 
 pub proof fn vectors_equal(x: Vector, y: Vector) {

@@ -1,5 +1,5 @@
 // Arithmetic that keeps track of its own rounding. The package's guarantees all rest on this file.
-part proofs/rounding, proofs/dot
+part proofs/rounding, proofs/dot, proofs/bounds
 
 import ../exact/floats { is_number, real }
 import ../exact/reals { Real, zero }
@@ -25,6 +25,11 @@ pub spec fn Approx.holds(self, x: Real) -> Bool {
 
 // Whether the float is x, unless it has overflowed.
 pub spec fn stands_for(float: F64, x: Real) -> Bool { not is_number(float) or x == real(float) }
+
+// Returns the number that a float stands for, which is `otherwise` if it has overflowed.
+pub spec fn real_or(float: F64, otherwise: Real) -> Real {
+  if is_number(float) { real(float) } else { otherwise }
+}
 
 // Whether x is at most the limit, unless that has overflowed.
 pub spec fn bounds(limit: F64, x: Real) -> Bool {

@@ -1,9 +1,11 @@
 // Matrices whose entries carry error bounds. Each result holds the exact one, entry by entry.
+part proofs/norms
+
 import ../exact/floats { reals_of_constants }
 import ../exact/matrices { Linear }
 import ../exact/reals { Real, one }
 import ../exact/vectors { Vector }
-import ./approx { Approx, exact, hold, stands_for }
+import ./approx { Approx, exact, bound_each, bounds_root, hold, real_or, stands_for }
 
 pub type Matrix {
   pub readonly height: Size,
@@ -23,6 +25,21 @@ pub spec fn Matrix.holds(self, matrix: Linear) -> Bool {
     and matrix.width == @width
     and every i in 0..@height, j in 0..@width { @entry(i, j).holds(matrix.at(i, j)) }
 }
+
+// Returns the exact matrix that `rounded` holds, given one that this holds.
+pub spec fn Matrix.nearest(self, matrix: Linear) -> Linear {
+  opaque
+
+  claim result.height() == @height and result.width == @width
+  claim every i in 0..@height, j in 0..@width {
+    result.at(i, j) == real_or(@entry(i, j).value, matrix.at(i, j))
+  }
+
+  Linear.filled_by(@height, @width, (i, j) => real_or(@entry(i, j).value, matrix.at(i, j)))
+}
+
+// Returns what `rounded` leaves out of it.
+pub spec fn Matrix.rounding(self, matrix: Linear) -> Linear { matrix.minus(@nearest(matrix)) }
 
 pub spec fn Matrix.entry(self, i: Int, j: Int) -> Approx {
   opaque
@@ -108,6 +125,10 @@ pub fn Matrix.values(self) -> List<List<F64>> {
 
 // Returns the matrix that has these values exactly.
 pub fn Matrix.rounded(self) -> Matrix {
+  claim every a: Linear {
+    if @holds(a) { result.holds(@nearest(a)) }
+  }
+
   Matrix.filled_by(@height, @width, (i, j) => exact(@at(i, j).value))
 }
 
@@ -202,12 +223,38 @@ pub fn Matrix.apply(self, vector: [Approx]) -> List<Approx> {
 // Bounds each row's length. That's also the most that the row can give for a vector in the unit
 // ball.
 pub fn Matrix.row_bounds(self) -> List<F64> {
+  claim every a: Linear, u: Vector {
+    if @holds(a) and u.size() == @width and u.is_in_ball() { bound_each(result, a.apply(u)) }
+  } by {
+    rows_bound(a, u, result)
+  }
+
   List.filled_by(@height, i => approx.length_bound(@row(i)))
 }
 
 // Bounds how far each row is from its rounded version.
 pub fn Matrix.row_errors(self) -> List<F64> {
-  List.filled_by(@height, i => approx.length_bound(@row(i).map(entry => exact(entry.error))))
+  claim every a: Linear, u: Vector {
+    if @holds(a) and u.size() == @width and u.is_in_ball() {
+      bound_each(result, @rounding(a).apply(u))
+    }
+  } by {
+    rows_bound(@rounding(a), u, result)
+  }
+
+  List.filled_by(@height, i => @row_error(i))
+}
+
+fn Matrix.row_error(self, i: Int) -> F64 {
+  require 0 <= i < @height
+
+  claim every a: Linear {
+    if @holds(a) { bounds_root(result, @rounding(a).row(i).squared()) }
+  } by {
+    errors_cover(self, a, i, result)
+  }
+
+  approx.length_bound(@row(i).map(entry => exact(entry.error)))
 }
 
 // Returns a factor that the matrix can't lengthen any vector by more than. It's close to the least
