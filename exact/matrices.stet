@@ -134,6 +134,21 @@ pub spec fn Linear.apply(self, x: Vector) -> Vector {
   Vector.filled_by(@height(), i => @row(i).dot(x))
 }
 
+pub spec fn Linear.is_symmetric(self) -> Bool {
+  @height() == @width and every i in 0..@width, j in 0..@width { @at(i, j) == @at(j, i) }
+}
+
+pub spec fn Linear.form(self, h: Vector) -> Real { h.dot(@apply(h)) }
+
+pub spec fn Linear.abs(self) -> Linear {
+  opaque
+
+  claim result.height() == @height() and result.width == @width
+  claim every i in 0..@height(), j in 0..@width { result.at(i, j) == @at(i, j).abs() }
+
+  Linear.filled_by(@height(), @width, (i, j) => @at(i, j).abs())
+}
+
 // A matrix acts linearly
 
 pub proof fn applies_to_sum(matrix: Linear, x: Vector, y: Vector) {

@@ -260,9 +260,33 @@ fn Matrix.row_error(self, i: Int) -> F64 {
 // Returns a factor that the matrix can't lengthen any vector by more than. It's close to the least
 // one if the rows are nearly orthonormal.
 pub fn Matrix.stretch_bound(self) -> F64 {
+  claim every a: Linear, u: Vector {
+    if @holds(a) and u.size() == @width and u.is_in_ball() {
+      bounds_root(result, a.apply(u).squared())
+    }
+  }
+
   // By Gershgorin's theorem, no eigenvalue of this is above its largest sum of a row's magnitudes.
   gram = @times_transposed(self)
-  ones = List.filled(@height, exact(1.0))
-  sums = List.filled_by(@height, i => approx.dot(gram.row(i).map(x => exact(x.magnitude())), ones))
-  sums.map(sum => approx.sqrt_bound(sum)).max() else 0.0
+  roots = List.filled_by(@height, i => gram.root_of_row_sum(i))
+  largest = roots.max() else 0.0
+  proof largest_bounds_stretch(self, roots, largest)
+  largest
+}
+
+fn Matrix.root_of_row_sum(self, i: Int) -> F64 {
+  require 0 <= i < @height
+
+  claim not (result < 0.0)
+  claim every a: Linear {
+    if @holds(a) {
+      bounds_root(result, a.abs().row(i).dot(Vector.filled(@width, one())))
+    }
+  } by {
+    reals_of_constants()
+    magnitudes_cover(self, a, i, result)
+  }
+
+  magnitudes = @row(i).map(x => exact(x.magnitude()))
+  approx.sqrt_bound(approx.dot(magnitudes, List.filled(@width, exact(1.0))))
 }

@@ -1,9 +1,11 @@
 // Why a Matrix's bounds on lengths hold.
 part of matrix
 
-import ../../exact/floats { is_number, real }
-import ../../exact/lengths { length_within }
-import ../../exact/reals { compare }
+import ../../exact/floats { is_number, real, reals_keep_order }
+import ../../exact/forms { stretch_within }
+import ../../exact/order { product_within, square_sign, scale_order }
+import ../../exact/lengths { dot_order, length_within }
+import ../../exact/reals { compare, zero }
 import ../approx { dot_is_bounded, is_near_value }
 
 proof fn rows_bound(a: Linear, u: Vector, limits: [F64]) {
@@ -32,4 +34,72 @@ proof fn errors_cover(matrix: Matrix, a: Linear, i: Int, limit: F64) {
 
   length_within(off, errors)
   compare(off.squared(), real(limit).squared())
+}
+
+proof fn magnitudes_cover(matrix: Matrix, a: Linear, i: Int, limit: F64) {
+  spec (sizes, ones) = (a.abs().row(i), Vector.filled(matrix.width, one()))
+  spec magnitudes =
+    Vector.filled_by(matrix.width, j => real_or(matrix.entry(i, j).magnitude(), sizes.at(j)))
+
+  require matrix.holds(a), 0 <= i < matrix.height, bounds_root(limit, magnitudes.dot(ones))
+
+  claim bounds_root(limit, sizes.dot(ones))
+
+  prove every j in 0..matrix.width {
+    sizes.at(j).times(ones.at(j)).is_at_most(magnitudes.at(j).times(ones.at(j)))
+  } by {
+    unfold matrix.holds(a)
+    compare(sizes.at(j).times(one()), magnitudes.at(j).times(one()))
+  }
+
+  dot_order(sizes, ones, magnitudes, ones)
+  compare(sizes.dot(ones), real(limit).squared())
+}
+
+proof fn largest_bounds_stretch(matrix: Matrix, roots: [F64], largest: F64) {
+  spec ones = Vector.filled(matrix.height, one())
+
+  require roots.size == matrix.height, not (largest < 0.0)
+  require if largest.is_finite() {
+    every root in roots { 0.0 <= root <= largest }
+  }
+
+  require every a: Linear {
+    if matrix.holds(a) {
+      every i in 0..roots.size {
+        bounds_root(roots[i], a.times_transposed(a).abs().row(i).dot(ones))
+      }
+    }
+  }
+
+  claim every a: Linear, u: Vector {
+    if matrix.holds(a) and u.size() == matrix.width and u.is_in_ball() {
+      bounds_root(largest, a.apply(u).squared())
+    }
+  } by {
+    if is_number(largest) {
+      prove every i in 0..roots.size {
+        a.times_transposed(a).abs().row(i).dot(ones).is_at_most(real(largest).squared())
+      } by {
+        larger_bounds_root(roots[i], largest, a.times_transposed(a).abs().row(i).dot(ones))
+      }
+
+      reals_of_constants()
+      reals_keep_order(0.0, largest)
+      square_sign(real(largest))
+      stretch_within(a, u, real(largest).squared())
+    }
+  }
+}
+
+proof fn larger_bounds_root(root: F64, larger: F64, square: Real) {
+  require bounds_root(root, square), is_number(larger), 0.0 <= root <= larger
+  claim square.is_at_most(real(larger).squared())
+
+  prove is_number(root)
+
+  reals_keep_order(root, larger)
+  prove real(root).abs().is_at_most(real(larger)) by { compare(real(root).abs(), real(larger)) }
+  product_within(real(root), real(root), real(larger), real(larger))
+  compare(square, real(larger).squared())
 }
