@@ -3,6 +3,11 @@
 // If u and v are in unit balls, and 1/a² + 1/b² <= 1, then the vector that joins u/a and v/b is in
 // a unit ball too. So two ellipsoids, stretched by a and b, can be treated as one. Every such pair
 // of weights gives a true enclosure, and the choice only decides how tight it is.
+part proofs/balance
+
+import ../exact/matrices { Linear }
+import ../exact/reals { Real }
+import ../exact/vectors { Vector }
 import ../numeric/approx { exact }
 import ../numeric/matrix { Matrix }
 
@@ -15,14 +20,17 @@ const golden_steps = 40
 const golden_fraction = 0.6180339887498949
 
 pub type Weights { pub readonly first: F64, pub readonly second: F64 }
+  claim are_balanced(@first, @second)
 
-// Returns the weights for which a² = 1 + ratio and b² = 1 + 1/ratio. The ratio has to be positive.
+// Returns the weights for which a² = 1 + ratio and b² = 1 + 1/ratio.
 pub fn Weights.of_ratio(ratio: F64) -> Weights {
-  Weights {
-    first: approx.sqrt_bound(exact(1.0).plus(exact(ratio))),
-    second: approx.sqrt_bound(exact(1.0).plus(exact(approx.round_up(1.0 / ratio)))),
-  }
+  require not (ratio < 0.0)
+
+  proof ratio_balances(ratio)
+  Weights { first: weight(ratio), second: weight(approx.round_up(1.0 / ratio)) }
 }
+
+fn weight(excess: F64) -> F64 { approx.sqrt_bound(exact(1.0).plus(exact(excess))) }
 
 // Returns the weights for which `join` has the least sum of squares.
 pub fn Weights.for_least_trace(first: Matrix, second: Matrix) -> Weights {
@@ -74,5 +82,19 @@ pub fn Weights.squares(self) -> (F64, F64) { (@first * @first, @second * @second
 pub fn Weights.join(self, first: Matrix, second: Matrix) -> Matrix {
   require first.height == second.height
 
+  claim every a: Linear, b: Linear {
+    if first.holds(a) and second.holds(b) { result.holds(@joined(a, b)) }
+  }
+
   first.scaled(@first).beside(second.scaled(@second))
+}
+
+// Returns the exact matrix that `join` holds.
+pub spec fn Weights.joined(self, first: Linear, second: Linear) -> Linear {
+  first.scaled(@exact_first()).beside(second.scaled(@exact_second()))
+}
+
+// Returns the vector that joins u/a and v/b.
+pub spec fn Weights.merged(self, u: Vector, v: Vector) -> Vector {
+  u.scaled(@exact_first().inverse()).joined(v.scaled(@exact_second().inverse()))
 }

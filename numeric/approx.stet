@@ -200,6 +200,7 @@ pub fn length_bound(xs: [Approx]) -> F64 {
 
 // Returns a float that the number's square root can't be above, taking a negative number as 0.
 pub fn sqrt_bound(x: Approx) -> F64 {
+  claim not (result < 0.0)
   claim every square: Real {
     if x.holds(square) { bounds_root(result, square) }
   } by {

@@ -3,6 +3,7 @@ part of approx
 
 import ../../exact/lengths { dot_with_ball }
 import ../../exact/order { squares_order }
+import ../../exact/reals { one }
 
 pub proof fn is_near_value(a: Approx, x: Real) {
   spec off = x.minus(real_or(a.value, x))
@@ -31,4 +32,34 @@ pub proof fn dot_is_bounded(limit: F64, x: Vector, u: Vector) {
 
   dot_with_ball(x, u)
   root_is_bounded(limit, x.dot(x), x.dot(u))
+}
+
+pub proof fn square_rounds_up(x: F64) {
+  claim if is_number(round_up(x * x)) { is_number(x) }
+  claim bounds(round_up(x * x), real(x).squared())
+
+  if is_number(round_up(x * x)) {
+    round_up_raises(x * x)
+    product_rounds(x, x)
+    assume_rounding(x, x, round_up(x * x))
+    ratios_multiply(units(x), scale(), units(x), scale())
+    ratios_compare(units(x) * units(x), scale() * scale(), units(round_up(x * x)), scale())
+  }
+}
+
+pub proof fn inverse_rounds_up(x: F64) {
+  spec inverse = round_up(1.0 / x)
+
+  require not (x < 0.0), is_number(inverse)
+
+  claim x > 0.0 and inverse > 0.0
+  claim if x.is_finite() { one().is_at_most(real(x).times(real(inverse))) }
+
+  round_up_raises(1.0 / x)
+  if x.is_finite() {
+    prove x > 0.0
+    assume_rounding(x, x, inverse)
+    ratios_multiply(units(x), scale(), units(inverse), scale())
+    ratios_compare(1, 1, units(x) * units(inverse), scale() * scale())
+  }
 }
