@@ -1,7 +1,10 @@
 // Vectors of Reals, and the laws of their dot product.
 import ./floats { real }
 import ./order { cancel_order, scale_order, square_sign, squares_order }
-import ./reals { Real, compare, inverts, one, product_sign, times_associates, times_commutes, zero }
+import ./reals {
+  Real, compare, inverts, one, product_sign, ratio, ratios_add, ratios_multiply, times_associates,
+  times_commutes, zero,
+}
 
 pub spec data Vector { items: List<Real> }
 
@@ -259,4 +262,25 @@ proof fn joined_terms(a: Vector, b: Vector, x: Vector, y: Vector, n: Int) {
   }
 
   compare(joined, partial_dot(a, x, a.size()).plus(partial_dot(b, y, n)))
+}
+
+pub proof fn ones_count(n: Int) {
+  spec ones = Vector.filled(n, one())
+
+  require n >= 0
+
+  claim ones.squared() == ratio(n, 1)
+
+  first_ones_count(ones, n)
+}
+
+proof fn first_ones_count(ones: Vector, n: Int) {
+  require n >= 0, every i in 0..n { ones.at(i) == one() }
+  claim partial_dot(ones, ones, n) == ratio(n, 1)
+
+  unfold zero()
+  unfold one()
+  if n > 0 { first_ones_count(ones, n - 1) }
+  ratios_multiply(1, 1, 1, 1)
+  ratios_add(n - 1, 1, 1, 1)
 }

@@ -4,7 +4,12 @@
 // It's kept apart because each sum and cut stretches the region's ellipsoid by a weight. Inside
 // that one, rounding would grow exponentially across a flat region, where no measurement can shrink
 // it. And it isn't a box, since a box grows each time that it's rotated.
-import ../numeric/approx { Approx, exact }
+part proofs/margins
+
+import ../exact/matrices { Linear }
+import ../exact/reals { zero }
+import ../exact/vectors { Vector }
+import ../numeric/approx { Approx, bound_each, bounds, exact, hold }
 import ../numeric/matrix { Matrix }
 import ./weights { Weights }
 
@@ -23,14 +28,59 @@ type Roundings = Int where 0 <= it <= max_roundings
 pub type Margin { shape: Matrix, roundings: Roundings } where shape.height == shape.width
 pub Margin is Equal
 
+// Whether the vector is in the margin.
+pub spec fn Margin.holds(self, m: Vector) -> Bool {
+  opaque
+
+  claim if result { m.size() == @shape.height }
+
+  encloses(@shape, m) and (@roundings > 0 or m == Vector.filled(m.size(), zero()))
+}
+
+spec fn encloses(shape: Matrix, m: Vector) -> Bool {
+  opaque
+
+  claim if result { m.size() == shape.height }
+
+  any exact_shape: Linear { shape.holds(exact_shape) and is_inside(m, exact_shape) }
+}
+
+// Whether m reaches no further than the shape's ellipsoid in any direction.
+spec fn is_inside(m: Vector, shape: Linear) -> Bool {
+  opaque
+
+  claim if result { m.size() == shape.width and shape.height() == shape.width }
+
+  shape.is_symmetric() and m.size() == shape.width and every h: Vector {
+    if h.size() == m.size() { h.dot(m).squared().is_at_most(shape.form(h)) }
+  }
+}
+
 pub fn Margin.zero(dimension: Size) -> Margin {
+  claim result.holds(Vector.filled(dimension, zero())) by {
+    reals_of_constants()
+    zero_holds(result, dimension)
+  }
+
   Margin { shape: Matrix.diagonal(List.filled(dimension, exact(0.0))), roundings: 0 }
 }
 
 // Returns a margin that holds every vector whose coordinates are within these radii.
 pub fn Margin.around_box(radii: [F64]) -> Margin {
-  squares = radii.map(radius => exact(radius).times(exact(radius)).times(exact(F64(radii.size))))
-  Margin { shape: Matrix.diagonal(squares.map(square => exact(square.upper()))), roundings: 1 }
+  claim every m: Vector {
+    if bound_each(radii, m) { result.holds(m) }
+  } by {
+    box_holds(result, radii, m)
+  }
+
+  Margin {
+    shape: Matrix.diagonal(radii.map(radius => exact(scaled_square(radius, radii.size)))),
+    roundings: 1,
+  }
+}
+
+fn scaled_square(radius: F64, count: Size) -> F64 {
+  exact(radius).times(exact(radius)).times(exact(F64(count))).upper()
 }
 
 // Returns a margin whose shape is at least this symmetric matrix, which needn't be semidefinite.
@@ -53,11 +103,23 @@ pub fn Margin.is_finite(self) -> Bool { @shape.is_finite() }
 pub fn Margin.reach(self, direction: [Approx]) -> F64 {
   require direction.size == @dimension()
 
+  claim every m: Vector, h: Vector {
+    if @holds(m) and hold(direction, h) { bounds(result, h.dot(m).abs()) }
+  } by {
+    reach_bounds(self, m, h, result)
+  }
+
   approx.sqrt_bound(approx.dot(direction, @shape.apply(direction)))
 }
 
 // Bounds each coordinate of any vector in the margin.
 pub fn Margin.radii(self) -> List<F64> {
+  claim every m: Vector {
+    if @holds(m) { bound_each(result, m) }
+  } by {
+    radii_bound(self, m, result)
+  }
+
   List.filled_by(@dimension(), i => approx.sqrt_bound(@shape.at(i, i)))
 }
 
