@@ -1,6 +1,9 @@
 // Symmetric matrices as quadratic forms, and Gershgorin's bound on one.
 import ./lengths { divides, dot_order, dot_with_ball, length_sign }
-import ./matrices { Linear, acts_alike, diagonal_acts, moves_across, transposed_product_acts }
+import ./matrices {
+  Linear, acts_alike, diagonal_acts, moves_across, product_acts, scaled_acts, sum_acts,
+  transposed_product_acts,
+}
 import ./order { abs_of_product, cancel_order, product_within, scale_order, square_sign }
 import ./reals { Real, compare, one, product_sign, times_associates, times_commutes, zero }
 import ./vectors { Vector, dot_commutes, dot_of_scaled, dot_of_sum, terms_add, vectors_equal }
@@ -30,6 +33,68 @@ pub proof fn gram_form(matrix: Linear, h: Vector) {
 
   transposed_product_acts(matrix, matrix, h)
   moves_across(matrix, h, matrix.transposed().apply(h))
+}
+
+pub proof fn forms_add(total: Linear, first: Linear, second: Linear, h: Vector) {
+  spec n = h.size()
+
+  require total.height() == n,
+    total.width == n,
+    first.height() == n,
+    first.width == n,
+    second.height() == n,
+    second.width == n
+  require every i in 0..n, j in 0..n { total.at(i, j) == first.at(i, j).plus(second.at(i, j)) }
+
+  claim total.form(h) == first.form(h).plus(second.form(h))
+
+  acts_alike(total, first.plus(second), h)
+  sum_acts(first, second, h)
+  dot_of_sum(h, first.apply(h), second.apply(h))
+}
+
+pub proof fn form_scales(matrix: Linear, factor: Real, h: Vector) {
+  require matrix.height() == h.size(), matrix.width == h.size()
+  claim matrix.scaled(factor).form(h) == matrix.form(h).times(factor)
+
+  scaled_acts(matrix, factor, h)
+  dot_of_scaled(h, matrix.apply(h), factor)
+}
+
+pub proof fn image_is_symmetric(map: Linear, shape: Linear) {
+  spec image = map.times(shape).times_transposed(map)
+
+  require shape.is_symmetric(), map.width == shape.width
+
+  claim image.is_symmetric()
+
+  prove every i in 0..map.height() { map.times(shape).row(i) == shape.apply(map.row(i)) } by {
+    prove every k in 0..shape.width {
+      map.times(shape).row(i).at(k) == shape.apply(map.row(i)).at(k)
+    } by {
+      vectors_equal(shape.transposed().row(k), shape.row(k))
+      dot_commutes(map.row(i), shape.row(k))
+    }
+
+    vectors_equal(map.times(shape).row(i), shape.apply(map.row(i)))
+  }
+
+  prove every i in 0..image.width, j in 0..image.width { image.at(i, j) == image.at(j, i) } by {
+    symmetric_swaps(shape, map.row(i), map.row(j))
+    symmetric_swaps(shape, map.row(j), map.row(i))
+  }
+}
+
+pub proof fn image_form(map: Linear, shape: Linear, h: Vector) {
+  spec back = map.transposed().apply(h)
+
+  require shape.height() == map.width, shape.width == map.width, h.size() == map.height()
+
+  claim map.times(shape).times_transposed(map).form(h) == shape.form(back)
+
+  transposed_product_acts(map.times(shape), map, h)
+  product_acts(map, shape, back)
+  moves_across(map, h, shape.apply(back))
 }
 
 // A symmetric matrix is at most a diagonal one whose entries outweigh its rows, for any positive

@@ -4,7 +4,7 @@
 // It's kept apart because each sum and cut stretches the region's ellipsoid by a weight. Inside
 // that one, rounding would grow exponentially across a flat region, where no measurement can shrink
 // it. And it isn't a box, since a box grows each time that it's rotated.
-part proofs/margins
+part proofs/margins, proofs/covering
 
 import ../exact/matrices { Linear }
 import ../exact/reals { zero }
@@ -126,8 +126,15 @@ pub fn Margin.radii(self) -> List<F64> {
 pub fn Margin.map(self, matrix: Matrix) -> Margin {
   require matrix.width == @dimension()
 
-  shape = covering(matrix.times(@shape).times_transposed(matrix))
-  Margin { shape, roundings: @roundings }
+  claim every m: Vector, a: Linear {
+    if @holds(m) and matrix.holds(a) { result.holds(a.apply(m)) }
+  } by {
+    applies_to_zero(a)
+  }
+
+  image = matrix.times(@shape).times_transposed(matrix)
+  proof image_encloses(@shape, matrix, image)
+  Margin { shape: covering(image), roundings: @roundings }
 }
 
 // Holds the sum of any vector in this margin and any in the other. Weighting the two by their
@@ -136,11 +143,18 @@ pub fn Margin.map(self, matrix: Matrix) -> Margin {
 pub fn Margin.sum(self, other: Margin) -> Margin {
   require other.dimension() == @dimension()
 
+  claim every m: Vector, n: Vector {
+    if @holds(m) and other.holds(n) { result.holds(m.plus(n)) }
+  }
+
+  proof adds_nothing(self, other)
   if @roundings == 0 { return other }
   if other.roundings == 0 { return self }
 
   weights = Weights.of_ratio(F64(other.roundings) / F64(@roundings))
-  shape = covering(@stretched_shape(weights.first).plus(other.stretched_shape(weights.second)))
+  total = @stretched_shape(weights.first).plus(other.stretched_shape(weights.second))
+  proof total_encloses(self, other, weights, total)
+  shape = covering(total)
   Margin { shape, roundings: combined_count(@roundings, other.roundings) }
 }
 
@@ -160,15 +174,34 @@ fn Margin.stretched_shape(self, weight: F64) -> Matrix {
 fn covering(shape: Matrix) -> Matrix {
   require shape.height == shape.width
 
-  scales = List.filled_by(shape.height, i => approx.sqrt_bound(exact(shape.at(i, i).error)))
-  inverse_scales = scales.map(scale => exact(approx.round_up(1.0 / scale)))
-  Matrix.filled_by(shape.height, shape.height, (i, j) => {
-    value = exact(symmetric_entry(shape, i, j).value)
-    if i != j { return value }
+  claim every m: Vector {
+    if encloses(shape, m) { encloses(result, m) }
+  }
 
-    errors = List.filled_by(shape.height, k => exact(symmetric_entry(shape, i, k).error))
-    exact(value.plus(approx.dot(errors, inverse_scales).times(exact(scales[i]))).upper())
+  scales = List.filled_by(shape.height, i => error_scale(shape.at(i, i)))
+  inverse_scales = scales.map(scale => exact(approx.round_up(1.0 / scale)))
+  diagonal = List.filled_by(shape.height, i => raised_entry(shape, i, scales[i], inverse_scales))
+  covered = Matrix.filled_by(shape.height, shape.height, (i, j) => {
+    exact(if i == j { diagonal[i] } else { symmetric_entry(shape, i, j).value })
   })
+
+  proof cover_encloses(shape, scales, inverse_scales, diagonal, covered)
+  covered
+}
+
+fn error_scale(entry: Approx) -> F64 { approx.sqrt_bound(exact(entry.error)) }
+
+// Returns a diagonal entry, with the errors of its row added to it.
+fn raised_entry(shape: Matrix, i: Int, scale: F64, inverse_scales: [Approx]) -> F64 {
+  require shape.height == shape.width, inverse_scales.size == shape.height, 0 <= i < shape.height
+
+  claim is_raised(shape, i, scale, inverse_scales, result)
+
+  errors = List.filled_by(shape.height, k => exact(symmetric_entry(shape, i, k).error))
+  raised =
+    exact(shape.at(i, i).value).plus(approx.dot(errors, inverse_scales).times(exact(scale))).upper()
+  proof errors_raise(shape, i, scale, inverse_scales, errors, raised)
+  raised
 }
 
 fn symmetric_entry(shape: Matrix, i: Int, j: Int) -> Approx { shape.at(max(i, j), min(i, j)) }

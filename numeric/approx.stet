@@ -19,8 +19,7 @@ pub data Approx { value: F64, error: F64 }
 pub spec fn Approx.holds(self, x: Real) -> Bool {
   opaque
 
-  not (is_number(@value) and is_number(@error))
-    or x.minus(real(@value)).abs().is_at_most(real(@error))
+  bounds(@error, x.minus(real_or(@value, x)).abs())
 }
 
 // Whether the float is x, unless it has overflowed.
@@ -42,11 +41,11 @@ pub spec fn bounds_root(limit: F64, x: Real) -> Bool {
 }
 
 pub fn exact(value: F64) -> Approx {
-  claim result.holds(real(value)) by { exact_holds(value) }
+  claim result.holds(real(value)) by { exact_holds(value, real(value)) }
   claim every x: Real {
     if stands_for(value, x) { result.holds(x) }
   } by {
-    exact_holds(value)
+    exact_holds(value, x)
   }
 
   Approx { value, error: 0.0 }

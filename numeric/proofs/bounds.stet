@@ -10,10 +10,12 @@ pub proof fn is_near_value(a: Approx, x: Real) {
 
   require a.holds(x)
 
-  claim if is_number(a.value) { bounds(a.error, off.abs()) } else { off == zero() }
+  claim bounds(a.error, off.abs()) and not (is_number(a.error) and a.error < 0.0)
 
   unfold a.holds(x)
-  compare(off, zero())
+  reals_of_constants()
+  reals_keep_order(0.0, a.error)
+  compare(zero(), real(a.error))
 }
 
 pub proof fn root_is_bounded(limit: F64, square: Real, x: Real) {

@@ -11,11 +11,12 @@ import ../../exact/reals {
   compare, ratio, ratio_negates, ratios_compare, ratios_equal, ratios_multiply,
 }
 
-proof fn exact_holds(value: F64) {
-  claim Approx { value, error: 0.0 }.holds(real(value))
+proof fn exact_holds(value: F64, x: Real) {
+  require stands_for(value, x)
+  claim Approx { value, error: 0.0 }.holds(x)
 
   reals_of_constants()
-  compare(real(value).minus(real(value)).abs(), zero())
+  compare(x.minus(x).abs(), zero())
 }
 
 proof fn has_constants() {
@@ -117,7 +118,7 @@ proof fn negated_holds(a: Approx, x: Real) {
 
   reals_keep_sign(a.value)
   unfold a.holds(x)
-  compare(x.negated().minus(real(-a.value)).abs(), real(a.error))
+  compare(x.negated().minus(real_or(-a.value, x.negated())).abs(), real(a.error))
 }
 
 proof fn widened_holds(a: Approx, extra: F64, x: Real, y: Real) {
@@ -129,7 +130,7 @@ proof fn widened_holds(a: Approx, extra: F64, x: Real, y: Real) {
 
   sum_rounds_up(a.error, extra)
   unfold a.holds(x)
-  compare(x.plus(y).minus(real(a.value)).abs(), real(error))
+  compare(x.plus(y).minus(real_or(a.value, x.plus(y))).abs(), real(error))
 }
 
 // Adding up errors
@@ -263,8 +264,8 @@ proof fn holds_if_around(a: Approx, x: Real, middle: Int, spread: Int) {
   add_over(spread, off.abs(), scale() * scale())
   ratios_compare(spread + off.abs(), scale() * scale(), units(a.error) * scale(), scale() * scale())
   unfold is_around(x, middle, spread)
-  prove x.minus(real(a.value)).abs().is_at_most(real(a.error)) by {
-    compare(x.minus(real(a.value)).abs(), real(a.error))
+  prove x.minus(real_or(a.value, x)).abs().is_at_most(real(a.error)) by {
+    compare(x.minus(real_or(a.value, x)).abs(), real(a.error))
   }
 }
 
