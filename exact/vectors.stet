@@ -2,8 +2,8 @@
 import ./floats { real }
 import ./order { cancel_order, scale_order, square_sign, squares_order }
 import ./reals {
-  Real, compare, inverts, one, product_sign, ratio, ratios_add, ratios_multiply, times_associates,
-  times_commutes, zero,
+  Real, compare, have_ruler, inverts, one, product_sign, ratio, ratios_add, ratios_multiply,
+  times_associates, times_commutes, zero,
 }
 
 pub spec data Vector { items: List<Real> }
@@ -116,6 +116,36 @@ pub proof fn vectors_equal(x: Vector, y: Vector) {
   prove every i in 0..x.size() { x.items[i] == y.items[i] } by {
     unfold x.at(i)
     unfold y.at(i)
+  }
+}
+
+// Does what `compare` does for two vectors, at a coordinate where they would differ.
+pub proof fn compare_vectors(x: Vector, y: Vector) {
+  spec i = last_difference(x, y, x.size())
+
+  require x.size() == y.size()
+
+  claim x == y or (0 <= i < x.size() and x.at(i) != y.at(i) and have_ruler(x.at(i), y.at(i)))
+
+  if i < 0 { vectors_equal(x, y) }
+  compare(x.at(i), y.at(i))
+}
+
+spec fn last_difference(x: Vector, y: Vector, n: Int) -> Int {
+  opaque
+
+  claim if result < 0 {
+    every i in 0..n { x.at(i) == y.at(i) }
+  } else {
+    result < n and x.at(result) != y.at(result)
+  }
+
+  if n <= 0 {
+    -1
+  } else if x.at(n - 1) != y.at(n - 1) {
+    n - 1
+  } else {
+    last_difference(x, y, n - 1)
   }
 }
 

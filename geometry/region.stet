@@ -1,5 +1,9 @@
 // An ellipsoid together with its margin. Nothing here checks its input or looks for overflow.
-import ../numeric/approx { Approx, exact }
+part proofs/enclosure
+
+import ../exact/matrices { Linear }
+import ../exact/vectors { Vector }
+import ../numeric/approx { Approx, exact, hold }
 import ../numeric/matrix { Matrix }
 import ../numeric/rows
 import ./margin { Margin }
@@ -33,12 +37,41 @@ pub type Region {
 
 pub Region is Equal
 
+// The exact numbers that a point of a region is made from.
+pub spec data Parts { center: Vector, axes: Linear, u: Vector, m: Vector }
+
+pub spec fn Parts.point(self) -> Vector { @center.plus(@axes.apply(@u)).plus(@m) }
+
+pub spec fn Parts.fit(self, center: [Approx], axes: Matrix, margin: Margin) -> Bool {
+  hold(center, @center)
+    and axes.holds(@axes)
+    and @u.size() == axes.width
+    and @u.is_in_ball()
+    and margin.holds(@m)
+}
+
+pub spec fn Parts.are_of(self, region: Region) -> Bool {
+  @fit(region.center, region.axes, region.margin)
+}
+
+// Whether x is in the region or its margin.
+pub spec fn Region.holds(self, x: Vector) -> Bool {
+  opaque
+
+  claim if result { x.size() == @center.size }
+
+  any parts: Parts { parts.are_of(self) and parts.point() == x }
+}
+
 // Returns a region that holds center + generators * u + m, for any u in the unit ball, any m in the
 // margin, and any center and generators within their errors. There may be any number of generators.
 pub fn Region.enclosing(center: [Approx], generators: Matrix, margin: Margin) -> Region {
   require generators.height == center.size, margin.dimension() == center.size
 
   claim result.dimension() == center.size
+  claim every parts: Parts {
+    if parts.fit(center, generators, margin) { result.holds(parts.point()) }
+  }
 
   noise = row_noise(center, generators, margin.radii())
   found = rows.orthonormalize(generators.values(), generators.width, noise)
@@ -57,21 +90,52 @@ fn Region.factored(
 ) -> Region {
   require generators.height == center.size, basis.height <= center.size
 
+  claim every parts: Parts, f: Linear, b: Linear {
+    if parts.fit(center, generators, margin) and factor.holds(f) and basis.holds(b) {
+      result.holds(parts.point())
+    }
+  }
+
   // However bad the guess is, generators * u = factor * (basis * u) + residual * u.
   residuals = generators.minus(factor.times(basis)).row_bounds()
-  Region.rounded(approx.widen(center, residuals), factor.scaled(basis.stretch_bound()), margin)
+  stretch = basis.stretch_bound()
+  region = Region.rounded(approx.widen(center, residuals), factor.scaled(stretch), margin)
+  prove every parts: Parts, f: Linear, b: Linear {
+    if parts.fit(center, generators, margin) and factor.holds(f) and basis.holds(b) {
+      region.holds(parts.point())
+    }
+  } by {
+    factoring_keeps_point(parts, f, b, stretch)
+    prove refactored(parts, f, b, stretch)
+      .fit(approx.widen(center, residuals), factor.scaled(stretch), margin)
+  }
+
+  region
 }
 
 // Moves the errors of a center and its axes into the margin.
 fn Region.rounded(center: [Approx], axes: Matrix, margin: Margin) -> Region {
   require axes.height == center.size, axes.width <= center.size
 
-  errors = approx.widen(center, axes.row_errors()).map(x => x.error)
-  Region {
-    center: center.map(x => exact(x.value)),
-    axes: axes.rounded(),
-    margin: margin.sum(Margin.around_box(errors)),
+  claim every parts: Parts {
+    if parts.fit(center, axes, margin) { result.holds(parts.point()) }
   }
+
+  widened = approx.widen(center, axes.row_errors())
+  region = Region {
+    center: approx.values(widened),
+    axes: axes.rounded(),
+    margin: margin.sum(Margin.around_box(approx.errors(widened))),
+  }
+
+  prove every parts: Parts {
+    if parts.fit(center, axes, margin) { region.holds(parts.point()) }
+  } by {
+    rounding_keeps_point(parts, widened, axes)
+    is_held(region, with_rounding(parts, widened, axes))
+  }
+
+  region
 }
 
 // Returns a region that holds a shape matrix's ellipsoid, given a guess at its square root.
@@ -138,8 +202,19 @@ pub fn Region.is_smaller(self, other: Region, measure: Measure) -> Bool {
 pub fn Region.along(self, direction: [Approx]) -> Approx {
   require direction.size == @dimension()
 
+  claim every x: Vector, h: Vector {
+    if @holds(x) and hold(direction, h) { result.holds(h.dot(x)) }
+  }
+
   half_width = approx.length_bound(@axes.transposed().apply(direction))
-  approx.dot(direction, @center).widened(half_width).widened(@margin.reach(direction))
+  range = approx.dot(direction, @center).widened(half_width).widened(@margin.reach(direction))
+  prove every parts: Parts, h: Vector {
+    if parts.are_of(self) and hold(direction, h) { range.holds(h.dot(parts.point())) }
+  } by {
+    shadow_of_point(parts, h, half_width)
+  }
+
+  range
 }
 
 pub fn Region.map(self, matrix: Matrix) -> Region {

@@ -165,6 +165,33 @@ pub fn widen(xs: [Approx], extras: [F64]) -> List<Approx> {
   List.filled_by(xs.size, i => xs[i].widened(extras[i]))
 }
 
+// Returns the exact vector that `values` holds, given one that the list holds.
+pub spec fn nearest(xs: [Approx], x: Vector) -> Vector {
+  opaque
+
+  claim result.size() == xs.size
+  claim every i in 0..xs.size { result.at(i) == real_or(xs[i].value, x.at(i)) }
+
+  Vector.filled_by(xs.size, i => real_or(xs.get(i)?.value else 0.0, x.at(i)))
+}
+
+// Returns the values, without their errors.
+pub fn values(xs: [Approx]) -> List<Approx> {
+  claim every x: Vector {
+    if hold(xs, x) { hold(result, nearest(xs, x)) }
+  }
+
+  xs.map(x => exact(x.value))
+}
+
+pub fn errors(xs: [Approx]) -> List<F64> {
+  claim every x: Vector {
+    if hold(xs, x) { bound_each(result, x.minus(nearest(xs, x))) }
+  }
+
+  xs.map(x => x.error)
+}
+
 pub fn dot(xs: [Approx], ys: [Approx]) -> Approx {
   require xs.size == ys.size
 

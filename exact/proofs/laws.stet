@@ -7,16 +7,23 @@
 part of reals
 
 pub proof fn compare(x: Real, y: Real) {
-  spec n = 1000 * x.bottom * y.bottom
-  claim is_ruler(n) and zero().ticks(n) == 0 and one().ticks(n) >= 1000
-  claim x == y or (x.ticks(n) - y.ticks(n)).abs() >= 1000
-  claim x.is_at_most(y) == (x.ticks(n) <= y.ticks(n))
+  claim have_ruler(x, y)
 
+  n = 1000 * x.bottom * y.bottom
   ticks_of_ratio(0, 1, n)
   ticks_of_ratio(1, 1, n)
   prove x.ticks(n) == 1000 * x.top * y.bottom
   prove y.ticks(n) == 1000 * y.top * x.bottom
   if x.top * y.bottom == y.top * x.bottom { is_unique(x, y) }
+}
+
+pub spec fn have_ruler(x: Real, y: Real) -> Bool {
+  n = 1000 * x.bottom * y.bottom
+  is_ruler(n)
+    and zero().ticks(n) == 0
+    and one().ticks(n) >= 1000
+    and (x == y or (x.ticks(n) - y.ticks(n)).abs() >= 1000)
+    and x.is_at_most(y) == (x.ticks(n) <= y.ticks(n))
 }
 
 spec fn is_ruler(per_unit: Int) -> Bool {

@@ -1,8 +1,8 @@
 // What follows from holding a number, or from bounding a root.
 part of approx
 
-import ../../exact/lengths { dot_with_ball }
-import ../../exact/order { squares_order }
+import ../../exact/lengths { dot_with_ball, length_sign, shrinks_into_ball }
+import ../../exact/order { square_sign, squares_order }
 import ../../exact/reals { one }
 
 pub proof fn is_near_value(a: Approx, x: Real) {
@@ -64,4 +64,34 @@ pub proof fn inverse_rounds_up(x: F64) {
     ratios_multiply(units(x), scale(), units(inverse), scale())
     ratios_compare(1, 1, units(x) * units(inverse), scale() * scale())
   }
+}
+
+// The exact number that a bound on x's length stands for.
+pub spec fn radius_of(limit: F64, x: Vector) -> Real {
+  opaque
+
+  claim stands_for(limit, result)
+
+  real_or(limit, x.squared().plus(one()))
+}
+
+// The vector in the unit ball that's x once it's scaled by that.
+pub spec fn shrunk(limit: F64, x: Vector) -> Vector { x.scaled(radius_of(limit, x).inverse()) }
+
+pub proof fn shrinks(limit: F64, x: Vector) {
+  spec radius = radius_of(limit, x)
+
+  require bounds_root(limit, x.squared())
+
+  claim shrunk(limit, x).is_in_ball() and shrunk(limit, x).scaled(radius) == x
+
+  length_sign(x)
+  square_sign(x.squared())
+  unfold radius_of(limit, x)
+  prove zero().is_at_most(radius) by { compare(zero(), radius) }
+  prove x.squared().is_at_most(radius.squared()) by {
+    compare(x.squared(), x.squared().plus(one()).squared())
+  }
+
+  shrinks_into_ball(x, radius)
 }
