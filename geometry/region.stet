@@ -1,9 +1,9 @@
 // An ellipsoid together with its margin. Nothing here checks its input or looks for overflow.
-part proofs/enclosure
+part proofs/enclosure, proofs/steps
 
 import ../exact/matrices { Linear }
 import ../exact/vectors { Vector }
-import ../numeric/approx { Approx, exact, hold }
+import ../numeric/approx { Approx, bound_each, exact, hold }
 import ../numeric/matrix { Matrix }
 import ../numeric/rows
 import ./margin { Margin }
@@ -55,12 +55,14 @@ pub spec fn Parts.are_of(self, region: Region) -> Bool {
 }
 
 // Whether x is in the region or its margin.
-pub spec fn Region.holds(self, x: Vector) -> Bool {
+pub spec fn Region.holds(self, x: Vector) -> Bool { is_made_of(x, @center, @axes, @margin) }
+
+spec fn is_made_of(x: Vector, center: [Approx], axes: Matrix, margin: Margin) -> Bool {
   opaque
 
-  claim if result { x.size() == @center.size }
+  claim if result { x.size() == center.size }
 
-  any parts: Parts { parts.are_of(self) and parts.point() == x }
+  any parts: Parts { parts.fit(center, axes, margin) and parts.point() == x }
 }
 
 // Returns a region that holds center + generators * u + m, for any u in the unit ball, any m in the
@@ -220,25 +222,53 @@ pub fn Region.along(self, direction: [Approx]) -> Approx {
 pub fn Region.map(self, matrix: Matrix) -> Region {
   require matrix.width == @dimension()
 
+  claim every x: Vector, a: Linear {
+    if @holds(x) and matrix.holds(a) { result.holds(a.apply(x)) }
+  }
+
   image = Region.enclosing(matrix.apply(@center), matrix.times(@axes), @margin.map(matrix))
+  prove every parts: Parts, a: Linear {
+    if parts.are_of(self) and matrix.holds(a) { image.holds(a.apply(parts.point())) }
+  } by {
+    maps_point(parts, a)
+  }
+
   image.settled_after(self, self)
 }
 
 pub fn Region.shift(self, offset: [Approx]) -> Region {
   require offset.size == @dimension()
 
-  Region.enclosing(approx.add(@center, offset), @axes, @margin).settled_after(self, self)
+  claim every x: Vector, y: Vector {
+    if @holds(x) and hold(offset, y) { result.holds(x.plus(y)) }
+  }
+
+  moved = Region.enclosing(approx.add(@center, offset), @axes, @margin)
+  prove every parts: Parts, y: Vector {
+    if parts.are_of(self) and hold(offset, y) { moved.holds(parts.point().plus(y)) }
+  } by {
+    shifts_point(parts, y)
+  }
+
+  moved.settled_after(self, self)
 }
 
 // The last step of every operation, which keeps rounding from building up over a run. It takes the
 // operation's inputs, or its one input twice.
 pub fn Region.settled_after(take self, first: Region, second: Region) -> Region {
   claim result.dimension() == (old self).dimension()
+  claim every x: Vector {
+    if @holds(x) { result.holds(x) }
+  }
 
   @kept_in_planes(first, second).with_margin_limited(max(first.scale(), second.scale()))
 }
 
 fn Region.kept_in_planes(take self, first: Region, second: Region) -> Region {
+  claim every x: Vector {
+    if @holds(x) { result.holds(x) }
+  }
+
   if @rank() == @dimension() or @rank() == 0 { return self }
 
   noise = @noise()
@@ -254,7 +284,14 @@ fn Region.kept_in_planes(take self, first: Region, second: Region) -> Region {
   margin = @margin.sum(Margin.around_box(@axes.minus(flattened).row_bounds()))
 
   // The axes are found again, since one that was barely clear of the noise may now be gone.
-  Region { ..Region.enclosing(@center, flattened, margin), normals }
+  flat = Region.enclosing(@center, flattened, margin)
+  prove every parts: Parts {
+    if parts.are_of(self) { flat.holds(parts.point()) }
+  } by {
+    flattens_point(parts, Linear.of(axes, @dimension()).transposed())
+  }
+
+  Region { ..flat, normals }
 }
 
 // Returns the normals of the earlier region's planes that this one is still in.
@@ -274,17 +311,36 @@ fn Region.scale(self) -> F64 {
 // that this came from. Unstable dynamics can magnify rounding into real uncertainty, even around a
 // single point, and a cut only acts on what the ellipsoid's axes show.
 fn Region.with_margin_limited(take self, earlier_scale: F64) -> Region {
+  claim every x: Vector {
+    if @holds(x) { result.holds(x) }
+  }
+
   limit = max_relative_margin * max(@scale(), earlier_scale) + negligible_margin
   radii = @margin.radii()
   if radii.all(radius => radius <= limit) { return self }
 
   around = axes_around_box(radii)
-  generators = Weights.for_least_trace(@axes, around).join(@axes, around)
-  Region.enclosing(@center, generators, Margin.zero(@dimension()))
+  weights = Weights.for_least_trace(@axes, around)
+  absorbed = Region.enclosing(@center, weights.join(@axes, around), Margin.zero(@dimension()))
+  prove every parts: Parts {
+    if parts.are_of(self) { absorbed.holds(parts.point()) }
+  } by {
+    absorbs_margin(parts, box_parts(radii, parts.m), weights)
+  }
+
+  absorbed
 }
 
 // Returns the axes of the ellipsoid of least volume that holds a box with these radii.
 pub fn axes_around_box(radii: [F64]) -> Matrix {
+  claim every m: Vector {
+    if bound_each(radii, m) {
+      result.holds(box_parts(radii, m).axes) and box_parts(radii, m).reach(m)
+    }
+  } by {
+    box_is_reached(radii, m)
+  }
+
   rank = radii.count(radius => radius != 0.0)
   Matrix.diagonal(radii.map(exact)).scaled(approx.round_up(F64(rank).sqrt()))
 }

@@ -1,12 +1,17 @@
 // Encloses the Minkowski sum of two regions: every point of one, plus every point of the other.
+import ../exact/vectors { Vector }
 import ../numeric/approx
 import ../numeric/rows
 import ./components
-import ./region { Measure, Region }
+import ./region { Measure, Parts, Region, adds_points }
 import ./weights { Weights }
 
 pub fn sum(first: Region, second: Region, measure: Measure) -> Region {
   require first.dimension() == second.dimension()
+
+  claim every x: Vector, y: Vector {
+    if first.holds(x) and second.holds(y) { result.holds(x.plus(y)) }
+  }
 
   weights = match measure {
     :trace => Weights.for_least_trace(first.axes, second.axes)
@@ -16,6 +21,12 @@ pub fn sum(first: Region, second: Region, measure: Measure) -> Region {
   center = approx.add(first.center, second.center)
   generators = weights.join(first.axes, second.axes)
   total = Region.enclosing(center, generators, first.margin.sum(second.margin))
+  prove every p: Parts, q: Parts {
+    if p.are_of(first) and q.are_of(second) { total.holds(p.point().plus(q.point())) }
+  } by {
+    adds_points(p, q, weights)
+  }
+
   total.settled_after(first, second)
 }
 

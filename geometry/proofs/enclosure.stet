@@ -5,8 +5,7 @@ import ../../exact/matrices { difference_acts, moves_across, product_acts, scale
 import ../../exact/reals { compare }
 import ../../exact/vectors { compare_vectors, dot_of_sum }
 import ../../numeric/approx {
-  bound_each, bounds, bounds_root, dot_is_bounded, is_near_value, radius_of, real_or, shrinks,
-  shrunk,
+  bounds, bounds_root, dot_is_bounded, is_near_value, radius_of, real_or, shrinks, shrunk,
 }
 
 pub proof fn is_held(region: Region, parts: Parts) {

@@ -53,7 +53,7 @@ proof fn sum_rounds_up(x: F64, y: F64) {
   }
 }
 
-proof fn root_rounds_up(x: F64, square: Real) {
+pub proof fn root_rounds_up(x: F64, square: Real) {
   require bounds(x, square)
   claim if x.is_finite() and x < 0.0 { bounds_root(0.0, square) }
   claim bounds_root(round_up(x.sqrt()), square)
