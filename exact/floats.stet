@@ -111,6 +111,18 @@ pub proof fn reals_of_constants() {
   ratios_equal(scale(), scale(), 1, 1)
 }
 
+pub proof fn reals_of_factors() {
+  claim real(-1.0) == one().negated() and real(2.0) == one().plus(one())
+  claim real(0.5).plus(real(0.5)) == one()
+
+  prove units(2.0) == 2 * scale() and 2 * units(0.5) == scale()
+
+  reals_of_constants()
+  reals_keep_sign(1.0)
+  add_over(scale(), scale(), scale())
+  add_over(units(0.5), units(0.5), scale())
+}
+
 pub proof fn add_over(a: Int, b: Int, bottom: Int) {
   require bottom > 0
   claim ratio(a, bottom).plus(ratio(b, bottom)) == ratio(a + b, bottom)

@@ -4,7 +4,7 @@ import ./order { abs_of_product, cancel_order, scale_order, square_sign, squares
 import ./reals { Real, compare, inverts, one, product_sign, times_associates, times_commutes, zero }
 import ./vectors {
   Vector, dot_along, dot_commutes, dot_of_difference, dot_of_scaled, dot_of_sum, dot_of_zero,
-  partial_dot, terms_add, terms_order, vectors_equal,
+  negation_scales, partial_dot, terms_add, terms_order, vectors_equal,
 }
 
 pub proof fn length_sign(x: Vector) {
@@ -77,6 +77,15 @@ pub proof fn length_of_scaled(x: Vector, factor: Real) {
   dot_of_scaled(x.scaled(factor), x, factor)
   dot_of_scaled(x, x, factor)
   times_associates(x.dot(x), factor, factor)
+}
+
+pub proof fn length_of_negation(x: Vector) {
+  claim x.negated().squared() == x.squared()
+
+  negation_scales(x)
+  length_of_scaled(x, one().negated())
+  prove one().negated().squared() == one() by { compare(one().negated().squared(), one()) }
+  compare(x.negated().squared(), x.squared())
 }
 
 // The Cauchy-Schwarz inequality.

@@ -3,7 +3,7 @@ import ./floats { real }
 import ./reals { Real, compare, one, times_commutes, zero }
 import ./vectors {
   Vector, dot_along, dot_commutes, dot_of_difference, dot_of_joined, dot_of_scaled, dot_of_sum,
-  dot_of_zero, partial_dot, vectors_equal,
+  dot_of_zero, negation_scales, partial_dot, vectors_equal,
 }
 
 pub spec type Linear { rows: List<Vector>, pub readonly width: Int } where width >= 0
@@ -329,6 +329,15 @@ pub proof fn scaled_acts(matrix: Linear, factor: Real, x: Vector) {
 
   vectors_equal(image, matrix.apply(x).scaled(factor))
   vectors_equal(image, matrix.apply(x.scaled(factor)))
+}
+
+pub proof fn applies_to_negation(matrix: Linear, x: Vector) {
+  require x.size() == matrix.width
+  claim matrix.apply(x.negated()) == matrix.apply(x).negated()
+
+  negation_scales(x)
+  negation_scales(matrix.apply(x))
+  scaled_acts(matrix, one().negated(), x)
 }
 
 pub proof fn beside_acts(left: Linear, right: Linear, x: Vector, y: Vector) {

@@ -76,6 +76,14 @@ pub spec fn Vector.scaled(self, factor: Real) -> Vector {
   Vector.filled_by(@size(), i => @at(i).times(factor))
 }
 
+pub spec fn Vector.negated(self) -> Vector {
+  opaque
+
+  claim result.size() == @size() and every i in 0..@size() { result.at(i) == @at(i).negated() }
+
+  Vector.filled_by(@size(), i => @at(i).negated())
+}
+
 pub spec fn Vector.joined(self, other: Vector) -> Vector {
   opaque
 
@@ -241,6 +249,12 @@ pub proof fn dot_of_scaled(h: Vector, x: Vector, factor: Real) {
   terms_scale(h, x.scaled(factor), h, x, factor, h.size())
   dot_commutes(h, x)
   dot_commutes(h, x.scaled(factor))
+}
+
+pub proof fn negation_scales(x: Vector) {
+  claim x.negated() == x.scaled(one().negated())
+
+  compare_vectors(x.negated(), x.scaled(one().negated()))
 }
 
 pub proof fn dot_along(h: Vector, coordinate: Int, length: Real) {

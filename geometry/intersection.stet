@@ -4,11 +4,15 @@
 // constraints put it on a plane. A plane cuts a ball in a smaller ball, whose image is the result.
 // The weights, the multipliers, the gain and the squeeze are only proposals: every step below holds
 // whatever they are, and what they get wrong goes into the result's errors.
-import ../numeric/approx { Approx, exact }
+part proofs/slicing
+
+import ../exact/matrices { Linear }
+import ../exact/vectors { Vector }
+import ../numeric/approx { Approx, bounds_root, exact, hold }
 import ../numeric/matrix { Matrix }
 import ../numeric/rows
 import ./margin { Margin }
-import ./meeting { Meeting }
+import ./meeting { Meeting, Sighting }
 import ./plan { Plan }
 import ./region { Measure, Region }
 import ./weights { Weights }
@@ -53,7 +57,8 @@ fn follow(meeting: Meeting, chosen: Plan) -> Region {
   Plan { weights, squeeze } = chosen
   region = meeting.region
   equations = Equations(meeting)
-  (nearest, radius) = ball_on_plane(meeting, equations, weights)
+  multipliers = meeting.multipliers(weights)
+  (nearest, radius) = ball_on_plane(meeting, equations, weights, multipliers)
 
   // Adding the gain times the equations to u gives
   //     u = gain * offset + (I - gain * first) * u - gain * second * v,
@@ -75,6 +80,12 @@ fn follow(meeting: Meeting, chosen: Plan) -> Region {
 }
 
 fn Equations.new(meeting: Meeting) -> Equations {
+  claim every sighting: Sighting {
+    if meeting.has(sighting) { result.hold(sighting) }
+  } by {
+    offset_accounts(result, sighting)
+  }
+
   components = meeting.constraints.map(each => each.component)
   directions = Matrix.of_rows(components.map(each => each.direction), meeting.target.dimension())
   first = Matrix.of_rows(components.map(each => each.first), meeting.region.rank())
@@ -88,8 +99,19 @@ fn Equations.new(meeting: Meeting) -> Equations {
 
 // Returns the center and the radius of a ball that holds every z that meets the equations. For any
 // point p, |z - p|² <= 1 + |p|² - 2 p·z, and if p combines the equations' rows, they give p·z.
-fn ball_on_plane(meeting: Meeting, equations: Equations, weights: Weights) -> (List<Approx>, F64) {
-  multipliers = meeting.multipliers(weights).map(exact)
+fn ball_on_plane(
+  meeting: Meeting,
+  equations: Equations,
+  weights: Weights,
+  proposed: [F64],
+) -> (List<Approx>, F64) {
+  claim every sighting: Sighting {
+    if meeting.has(sighting) and equations.hold(sighting) {
+      is_ball(result.0, result.1, equations, weights, Vector.of(proposed), sighting)
+    }
+  }
+
+  multipliers = proposed.map(exact)
   nearest = weights.join(equations.first, equations.second).transposed().apply(multipliers)
 
   direction = equations.directions.transposed().apply(multipliers)
@@ -98,7 +120,26 @@ fn ball_on_plane(meeting: Meeting, equations: Equations, weights: Weights) -> (L
     .widened(meeting.region.margin.reach(meeting.view.transposed().apply(direction)))
 
   square = exact(1.0).plus(approx.dot(nearest, nearest)).minus(product.times(exact(2.0)))
-  (nearest, approx.sqrt_bound(square))
+  radius = approx.sqrt_bound(square)
+  prove every sighting: Sighting {
+    if meeting.has(sighting) and equations.hold(sighting) {
+      is_ball(nearest, radius, equations, weights, Vector.of(proposed), sighting)
+    }
+  } by {
+    prove hold(multipliers, Vector.of(proposed))
+    plane_gives_product(equations, weights, Vector.of(proposed), sighting)
+    prove product.holds(
+      ball_center(equations, weights, Vector.of(proposed)).dot(merged(weights, sighting))
+    )
+    distance_is_bounded(
+      radius,
+      ball_center(equations, weights, Vector.of(proposed)),
+      weights,
+      sighting,
+    )
+  }
+
+  (nearest, radius)
 }
 
 // Returns the Kalman gain, in the coordinates u, with a column for each constraint.

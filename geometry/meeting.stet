@@ -5,11 +5,13 @@
 // Write the region's points as c + L u, and the target's as c₂ - L₂ v. Leaving out the margins, a
 // point meets the measurement if view * L * u + L₂ * v = c₂ - view * c, for u and v in unit balls.
 import math
-import ../numeric/approx { Approx }
+import ../exact/matrices { Linear }
+import ../exact/vectors { Vector }
+import ../numeric/approx { Approx, hold }
 import ../numeric/matrix { Matrix }
 import ../numeric/rows
 import ./components { Component }
-import ./region as regions { Region }
+import ./region as regions { Parts, Region }
 import ./weights { Weights }
 
 pub data Meeting {
@@ -25,6 +27,26 @@ pub data Meeting {
   // says nothing about u or v, and only the direction is kept.
   constraints: List<Constraint>,
   flat_directions: List<List<F64>>,
+}
+
+// A point of the region, the exact view, and the point of the target that it's seen as.
+pub spec data Sighting { seen: Parts, view: Linear, target: Parts }
+
+pub spec fn Sighting.is_between(self, region: Region, view: Matrix, target: Region) -> Bool {
+  @seen.are_of(region)
+    and view.holds(@view)
+    and @target.are_of(target)
+    and @view.width == region.center.size
+    and @view.height() == target.center.size
+    and @view.apply(@seen.point()) == @target.point()
+}
+
+pub spec fn Sighting.offset(self) -> Vector { @target.center.minus(@view.apply(@seen.center)) }
+
+pub spec fn Meeting.has(self, sighting: Sighting) -> Bool {
+  sighting.is_between(@region, @view, @target)
+    and @viewed_axes.holds(sighting.view.times(sighting.seen.axes))
+    and hold(@offset, sighting.offset())
 }
 
 // Says that first · u + second · v is about `offset`. A side that's only noise has been set to 0.
@@ -46,6 +68,11 @@ pub fn Meeting.new(
   noise_factor: F64 = 1.0,
 ) -> Meeting {
   require view.width == region.dimension(), view.height == target.dimension()
+
+  claim identical(result.region, region)
+  claim every sighting: Sighting {
+    if sighting.is_between(region, view, target) { result.has(sighting) }
+  }
 
   viewed_axes = view.times(region.axes)
   viewed_center = view.apply(region.center)

@@ -1,7 +1,7 @@
 // Matrices whose entries carry error bounds. Each result holds the exact one, entry by entry.
 part proofs/norms
 
-import ../exact/floats { reals_of_constants }
+import ../exact/floats { real, reals_of_constants }
 import ../exact/matrices { Linear }
 import ../exact/reals { Real, one }
 import ../exact/vectors { Vector }
@@ -25,6 +25,19 @@ pub spec fn Matrix.holds(self, matrix: Linear) -> Bool {
     and matrix.width == @width
     and every i in 0..@height, j in 0..@width { @entry(i, j).holds(matrix.at(i, j)) }
 }
+
+// Returns the values as exact numbers.
+pub spec fn Matrix.real(self) -> Linear {
+  opaque
+
+  claim result.height() == @height and result.width == @width
+  claim every i in 0..@height, j in 0..@width { result.at(i, j) == real(@entry(i, j).value) }
+
+  Linear.filled_by(@height, @width, (i, j) => real(@entry(i, j).value))
+}
+
+// A matrix that's only a proposal stands for its own values.
+pub spec fn Matrix.holds_itself(self) -> Bool { @holds(@real()) }
 
 // Returns the exact matrix that `rounded` holds, given one that this holds.
 pub spec fn Matrix.nearest(self, matrix: Linear) -> Linear {
@@ -73,7 +86,7 @@ pub fn Matrix.filled_by(height: Size, width: Size, entry: fn(Int, Int) -> Approx
 pub fn Matrix.of_rows(rows: [List<F64>], width: Size) -> Matrix {
   require rows.all(row => row.size == width)
 
-  claim result.holds(Linear.of(rows, width))
+  claim result.holds(Linear.of(rows, width)) and result.holds_itself()
 
   Matrix.filled_by(rows.size, width, (i, j) => exact(rows[i][j]))
 }

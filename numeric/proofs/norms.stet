@@ -1,7 +1,7 @@
 // Why a Matrix's bounds on lengths hold.
 part of matrix
 
-import ../../exact/floats { is_number, real, reals_keep_order }
+import ../../exact/floats { is_number, reals_keep_order }
 import ../../exact/forms { stretch_within }
 import ../../exact/order { product_within, square_sign, scale_order }
 import ../../exact/lengths { dot_order, length_within }
