@@ -4,9 +4,11 @@
 // constraints put it on a plane. A plane cuts a ball in a smaller ball, whose image is the result.
 // The weights, the multipliers, the gain and the squeeze are only proposals: every step below holds
 // whatever they are, and what they get wrong goes into the result's errors.
-part proofs/slicing
+part proofs/slicing, proofs/correction
 
+import ../exact/floats { is_number, real }
 import ../exact/matrices { Linear }
+import ../exact/reals { Real }
 import ../exact/vectors { Vector }
 import ../numeric/approx { Approx, bounds_root, exact, hold }
 import ../numeric/matrix { Matrix }
@@ -14,7 +16,7 @@ import ../numeric/rows
 import ./margin { Margin }
 import ./meeting { Meeting, Sighting }
 import ./plan { Plan }
-import ./region { Measure, Region }
+import ./region { Measure, Parts, Region }
 import ./weights { Weights }
 
 // Says that first * u + second * v = offset + directions * (m₂ - view * m), where m is in the
@@ -31,28 +33,73 @@ pub fn with_strip(
 ) -> Region? {
   require direction.size == region.dimension()
 
+  claim every x: Vector, h: Vector {
+    if result is some(narrowed)
+        and region.holds(x)
+        and hold(direction, h)
+        and is_between(h.dot(x), low, high) {
+      narrowed.holds(x)
+    }
+  }
+
   view = Matrix.filled_by(1, direction.size, (_, j) => direction[j])
   middle = exact(high).plus(exact(low)).times(exact(0.5))
   radius = exact(high).minus(exact(low)).times(exact(0.5))
   strip = Region.enclosing([middle], Matrix.diagonal([radius]), Margin.zero(1))
-  enclose(Meeting(region, view, strip), measure)
+  meeting = Meeting(region, view, strip)
+  prove every parts: Parts, h: Vector {
+    if parts.are_of(region) and hold(direction, h) and is_between(h.dot(parts.point()), low, high) {
+      meeting.sees(parts.point())
+    }
+  } by {
+    strip_has(h.dot(parts.point()), real(low), real(high))
+    prove strip.holds(Vector.filled(1, h.dot(parts.point())))
+    views_along(h, parts.point())
+    prove view.holds(view_along(h))
+    is_seen(meeting, region, view, strip, parts.point(), view_along(h))
+  }
+
+  enclose(meeting, measure)
+}
+
+pub spec fn is_between(x: Real, low: F64, high: F64) -> Bool {
+  is_number(low) and is_number(high) and real(low).is_at_most(x) and x.is_at_most(real(high))
 }
 
 // Encloses the points that are in both regions.
 pub fn with_region(region: Region, other: Region, measure: Measure) -> Region? {
   require region.dimension() == other.dimension()
 
+  claim every x: Vector {
+    if result is some(both) and region.holds(x) and other.holds(x) { both.holds(x) }
+  }
+
   identity = Matrix.identity(region.dimension())
-  enclose(Meeting(region, identity, other), measure)
+  meeting = Meeting(region, identity, other)
+  prove every x: Vector {
+    if region.holds(x) and other.holds(x) { meeting.sees(x) }
+  } by {
+    identity_acts(x)
+    is_seen(meeting, region, identity, other, x, Linear.identity(x.size()))
+  }
+
+  enclose(meeting, measure)
 }
 
 // Returns none if no member of the family is expected to be smaller than the region.
 fn enclose(meeting: Meeting, measure: Measure) -> Region? {
+  claim every x: Vector {
+    if result is some(narrowed) and meeting.sees(x) { narrowed.holds(x) }
+  }
+
   follow(meeting, try plan.choose(meeting, measure))
 }
 
 fn follow(meeting: Meeting, chosen: Plan) -> Region {
   claim result.dimension() == meeting.region.dimension()
+  claim every x: Vector {
+    if meeting.sees(x) and chosen.squeeze.holds_itself() { result.holds(x) }
+  }
 
   Plan { weights, squeeze } = chosen
   region = meeting.region
@@ -76,7 +123,40 @@ fn follow(meeting: Meeting, chosen: Plan) -> Region {
   margin = region.margin.map(uncorrected).sum(meeting.target.margin.map(correction))
 
   generators = region.axes.times(from_z).scaled(radius)
-  Region.enclosing(center, generators, margin).settled_after(region, region)
+  narrowed = Region.enclosing(center, generators, margin)
+  prove every sighting: Sighting {
+    if meeting.has(sighting) and squeeze.holds_itself() { narrowed.holds(sighting.seen.point()) }
+  } by {
+    step = Step {
+      sighting,
+      equations,
+      weights,
+      gain: gain.real(),
+      squeeze: squeeze.real(),
+      nearest: ball_center(equations, weights, Vector.of(multipliers)),
+      radius,
+    }
+
+    prove equations.hold(sighting)
+    prove is_ball(nearest, radius, equations, weights, Vector.of(multipliers), sighting)
+    prove gain.height == sighting.seen.u.size() and gain.width == equations.directions.height
+    prove squeeze.height == gain.height and squeeze.width == gain.height
+    prove step.fits()
+    correction_keeps_point(step)
+    prove from_z.holds(step.from_z())
+    prove squeeze_error.holds(step.squeeze_error())
+    prove hold(
+      middle,
+      step.gain.apply(equations.exact_offset(sighting)).plus(step.from_z().apply(step.nearest)),
+    )
+    prove correction.holds(step.correction())
+    prove hold(center, step.parts().center)
+    prove generators.holds(step.parts().axes)
+    prove margin.holds(step.parts().m)
+    prove step.parts().fit(center, generators, margin)
+  }
+
+  narrowed.settled_after(region, region)
 }
 
 fn Equations.new(meeting: Meeting) -> Equations {
@@ -144,6 +224,8 @@ fn ball_on_plane(
 
 // Returns the Kalman gain, in the coordinates u, with a column for each constraint.
 fn proposed_gain(meeting: Meeting, weights: Weights) -> Matrix {
+  claim result.holds_itself()
+
   (a, b) = weights.squares()
   columns = meeting.constraints.map(
     each => rows.scaled(each.component.first, a / each.component.spread(a, b))

@@ -49,6 +49,11 @@ pub spec fn Meeting.has(self, sighting: Sighting) -> Bool {
     and hold(@offset, sighting.offset())
 }
 
+// Whether x is a point of the region that meets the measurement.
+pub spec fn Meeting.sees(self, x: Vector) -> Bool {
+  any sighting: Sighting { @has(sighting) and sighting.seen.point() == x }
+}
+
 // Says that first · u + second · v is about `offset`. A side that's only noise has been set to 0.
 pub data Constraint { component: Component, offset: F64 }
 

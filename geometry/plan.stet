@@ -30,6 +30,8 @@ data Split { measured: List<Measured>, rest: Matrix, rest_rank: Size, rest_trace
 
 // Returns none if no weights would make the region smaller.
 pub fn choose(meeting: Meeting, measure: Measure) -> Plan? {
+  claim if result is some(chosen) { chosen.squeeze.holds_itself() }
+
   split = Split(meeting)
   weights = Weights.minimizing((a, b) => split.size(measure, a, b, meeting.depth(a, b)))
   (a, b) = weights.squares()
@@ -79,6 +81,8 @@ fn Split.size(self, measure: Measure, a: F64, b: F64, depth: F64) -> F64 {
 }
 
 fn Split.squeeze(self, a: F64, b: F64) -> Matrix {
+  claim result.holds_itself()
+
   Matrix.filled_by(@rest.height, @rest.width, (i, j) => {
     left = @measured.sum(each => each.unit[i] * each.unit[j] * each.fraction_left(a, b))
     exact(@rest.at(i, j).value + left)

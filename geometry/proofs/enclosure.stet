@@ -13,6 +13,13 @@ pub proof fn is_held(region: Region, parts: Parts) {
   claim region.holds(parts.point())
 }
 
+pub proof fn has_parts(region: Region, x: Vector) {
+  require region.holds(x)
+  claim any parts: Parts { parts.are_of(region) and parts.point() == x }
+
+  unfold is_made_of(x, region.center, region.axes, region.margin)
+}
+
 // The same point, with the factor as its axes, and what they leave out moved to its center.
 spec fn refactored(parts: Parts, factor: Linear, basis: Linear, stretch: F64) -> Parts {
   turned = basis.apply(parts.u)

@@ -1,7 +1,7 @@
 // Why a point that meets a measurement meets its equations, and lies in the ball on their plane.
 part of intersection
 
-import ../../exact/floats { real, reals_of_constants, reals_of_factors }
+import ../../exact/floats { reals_of_constants, reals_of_factors }
 import ../../exact/lengths { length_of_difference, length_of_negation }
 import ../../exact/matrices {
   applies_to_difference, applies_to_negation, applies_to_sum, difference_acts, moves_across,
