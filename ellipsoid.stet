@@ -5,13 +5,19 @@
 
 pub module
 
+part proofs/points
+
 import math { pi }
+import ./exact/floats { floats_round_correctly, real }
+import ./exact/matrices { Linear }
+import ./exact/reals { Real }
+import ./exact/vectors { Vector }
 import ./geometry/intersection
 import ./geometry/margin { Margin }
 import ./geometry/region as regions { Region }
 import ./geometry/separation
 import ./geometry/sums
-import ./numeric/approx { Approx, exact }
+import ./numeric/approx { Approx, exact, hold }
 import ./numeric/cholesky
 import ./numeric/matrix { Matrix }
 import ./numeric/rows
@@ -23,6 +29,10 @@ pub type Ellipsoid { region: Region }
 
 pub Ellipsoid is Equal
 
+// Whether an exact point is in the region or its margin. The claims below follow a point from the
+// call that makes a region, through each operation, to `extent` and `contains`.
+spec fn Ellipsoid.holds(self, x: Vector) -> Bool { @region.holds(x) }
+
 // What it means for a result to be small. `:volume` doesn't depend on the coordinates' units, but
 // may choose a long thin ellipsoid. `:trace`, the sum of the squared semi-axes, keeps every axis
 // short.
@@ -30,6 +40,11 @@ pub type Measure = regions.Measure
 
 // The numbers from `low` to `high`, including both.
 pub data Interval { low: F64, high: F64 }
+
+spec fn Interval.holds(self, x: Real) -> Bool {
+  (@low == -F64.infinity() or (@low.is_finite() and real(@low).is_at_most(x)))
+    and (@high == F64.infinity() or (@high.is_finite() and x.is_at_most(real(@high))))
+}
 
 pub fn Interval.misses(self, other: Interval) -> Bool { @high < other.low or other.high < @low }
 
@@ -59,15 +74,33 @@ Problem is Shown {
 // Making a region
 
 pub fn Ellipsoid.point(position: [F64]) -> Ellipsoid fails Problem {
+  claim if succeeds { result.holds(Vector.of(position)) } by { point_is_center(position) }
+
   Ellipsoid.from_axes(position, [])
 }
 
 pub fn Ellipsoid.ball(center: [F64], radius: F64) -> Ellipsoid fails Problem {
+  claim every u: Vector {
+    if succeeds and is_in_ball(u, center.size) {
+      result.holds(Vector.of(center).plus(u.scaled(real(radius))))
+    }
+  } by {
+    equal_radii_scale(radius, u)
+  }
+
   Ellipsoid.from_radii(center, List.filled(center.size, radius))
 }
 
 // Returns the ellipsoid with this radius along each coordinate. A radius of 0 makes it flat.
 pub fn Ellipsoid.from_radii(center: [F64], radii: [F64]) -> Ellipsoid fails Problem {
+  claim every u: Vector {
+    if succeeds and is_in_ball(u, center.size) {
+      result.holds(Vector.of(center).plus(Linear.diagonal(Vector.of(radii)).apply(u)))
+    }
+  } by {
+    prove hold(radii.map(exact), Vector.of(radii))
+  }
+
   check_radii(radii, center.size)
   of_generators(center, Matrix.diagonal(radii.map(exact)))
 }
@@ -76,6 +109,12 @@ pub fn Ellipsoid.from_radii(center: [F64], radii: [F64]) -> Ellipsoid fails Prob
 // center. Use it when each coordinate has a bound of its own, since `from_radii` leaves out the
 // box's corners.
 pub fn Ellipsoid.around_box(center: [F64], half_widths: [F64]) -> Ellipsoid fails Problem {
+  claim every offset: Vector {
+    if succeeds and is_in_box(offset, half_widths) { result.holds(Vector.of(center).plus(offset)) }
+  } by {
+    prove approx.bound_each(half_widths, offset)
+  }
+
   check_radii(half_widths, center.size)
   of_generators(center, regions.axes_around_box(half_widths))
 }
@@ -83,6 +122,12 @@ pub fn Ellipsoid.around_box(center: [F64], half_widths: [F64]) -> Ellipsoid fail
 // Returns the points center + u[0] * axes[0] + u[1] * axes[1] + …, for every u of length at most 1.
 // There may be any number of axes, and they needn't be perpendicular or independent.
 pub fn Ellipsoid.from_axes(center: [F64], axes: [List<F64>]) -> Ellipsoid fails Problem {
+  claim every u: Vector {
+    if succeeds and is_in_ball(u, axes.size) {
+      result.holds(Vector.of(center).plus(Linear.of(axes, center.size).transposed().apply(u)))
+    }
+  }
+
   of_generators(center, checked_matrix(axes, center.size).transposed())
 }
 
@@ -101,6 +146,14 @@ pub fn Ellipsoid.from_shape(center: [F64], shape: [List<F64>]) -> Ellipsoid fail
 }
 
 fn of_generators(center: [F64], generators: Matrix) -> Ellipsoid fails Problem {
+  claim every a: Linear, u: Vector {
+    if succeeds and generators.holds(a) and is_in_ball(u, a.width) {
+      result.holds(Vector.of(center).plus(a.apply(u)))
+    }
+  } by {
+    has_no_margin(Vector.of(center), a, u)
+  }
+
   region =
     Region.enclosing(checked_vector(center, center.size), generators, Margin.zero(center.size))
   checked_region(region)
@@ -151,6 +204,14 @@ pub fn Ellipsoid.margin(self) -> List<F64> { @region.margin.radii() }
 // Returns an interval that holds the direction's dot product with every point of the region and its
 // margin. For a direction of length 1, that's the region's shadow on a line.
 pub fn Ellipsoid.extent(self, direction: [F64]) -> Interval fails Problem {
+  claim every x: Vector {
+    if floats_round_correctly() and succeeds and @holds(x) {
+      result.holds(Vector.of(direction).dot(x))
+    }
+  }
+
+  claim if succeeds { result.low.is_finite() and result.high.is_finite() }
+
   range = @region.along(checked_vector(direction, @dimension()))
   extent = Interval { low: range.lower(), high: range.upper() }
   if not (extent.low.is_finite() and extent.high.is_finite()) { fail :overflow }
@@ -164,6 +225,14 @@ pub fn Ellipsoid.separating_direction(self, other: Ellipsoid) -> List<F64>? fail
     are_disjoint(@extent(direction), other.extent(direction))
   }
 
+  claim every x: Vector {
+    if floats_round_correctly() and succeeds and @holds(x) and other.holds(x) { result is none }
+  } by {
+    if result is some(direction) {
+      intervals_meet(@extent(direction), other.extent(direction), Vector.of(direction).dot(x))
+    }
+  }
+
   check_dimension(other.dimension(), @dimension())
   for direction in separation.candidates(@region, other.region) {
     if @extent(direction).misses(other.extent(direction)) { return direction }
@@ -174,6 +243,8 @@ pub fn Ellipsoid.separating_direction(self, other: Ellipsoid) -> List<F64>? fail
 
 // Returns false only if the point is certainly outside the region and its margin.
 pub fn Ellipsoid.contains(self, position: [F64]) -> Bool fails Problem {
+  claim if floats_round_correctly() and succeeds and @holds(Vector.of(position)) { result }
+
   @separating_direction(Ellipsoid.point(position)) is none
 }
 
@@ -183,6 +254,9 @@ pub fn Ellipsoid.contains(self, position: [F64]) -> Bool fails Problem {
 // be singular, and the result has a coordinate for each row.
 pub fn Ellipsoid.map(self, matrix: [List<F64>]) -> Ellipsoid fails Problem {
   claim if succeeds { result.dimension() == matrix.size }
+  claim every x: Vector {
+    if succeeds and @holds(x) { result.holds(Linear.of(matrix, @dimension()).apply(x)) }
+  }
 
   checked_region(@region.map(checked_matrix(matrix, @dimension())))
 }
@@ -190,6 +264,9 @@ pub fn Ellipsoid.map(self, matrix: [List<F64>]) -> Ellipsoid fails Problem {
 // Moves the region by an offset that's known exactly, such as a control input.
 pub fn Ellipsoid.shift(self, offset: [F64]) -> Ellipsoid fails Problem {
   claim if succeeds { result.dimension() == @dimension() }
+  claim every x: Vector {
+    if succeeds and @holds(x) { result.holds(x.plus(Vector.of(offset))) }
+  }
 
   checked_region(@region.shift(checked_vector(offset, @dimension())))
 }
@@ -197,6 +274,9 @@ pub fn Ellipsoid.shift(self, offset: [F64]) -> Ellipsoid fails Problem {
 // Encloses x + y, for every x in this region and every y in the other, such as a disturbance.
 pub fn Ellipsoid.sum(self, other: Ellipsoid, measure: Measure) -> Ellipsoid fails Problem {
   claim if succeeds { result.dimension() == @dimension() }
+  claim every x: Vector, y: Vector {
+    if succeeds and @holds(x) and other.holds(y) { result.holds(x.plus(y)) }
+  }
 
   check_dimension(other.dimension(), @dimension())
   checked_region(sums.sum(@region, other.region, measure))
@@ -208,6 +288,18 @@ pub fn Ellipsoid.sum(self, other: Ellipsoid, measure: Measure) -> Ellipsoid fail
 // Returns none if the strip misses the region, and the region itself if no enclosure is smaller.
 pub fn Ellipsoid.cut(self, direction: [F64], low: F64, high: F64, measure: Measure) -> Ellipsoid?
     fails Problem {
+  // A point that's in both the region and the strip is in the result, which therefore isn't none.
+  claim every x: Vector {
+    if floats_round_correctly()
+        and succeeds
+        and @holds(x)
+        and Interval { low, high }.holds(Vector.of(direction).dot(x)) {
+      result is some(narrowed) and narrowed.holds(x)
+    }
+  } by {
+    intervals_meet(@extent(direction), Interval { low, high }, Vector.of(direction).dot(x))
+  }
+
   // It's empty exactly when the strip lies wholly to one side of the region's extent.
   claim if succeeds {
     (result is none) == are_disjoint(@extent(direction), Interval { low, high })
@@ -231,6 +323,12 @@ pub fn Ellipsoid.cut(self, direction: [F64], low: F64, high: F64, measure: Measu
 // Encloses the points that are in both regions. Returns none if there are none, and the smaller of
 // the two if no enclosure is smaller still.
 pub fn Ellipsoid.overlap(self, other: Ellipsoid, measure: Measure) -> Ellipsoid? fails Problem {
+  claim every x: Vector {
+    if floats_round_correctly() and succeeds and @holds(x) and other.holds(x) {
+      result is some(both) and both.holds(x)
+    }
+  }
+
   claim if succeeds {
     (result is none) == (@separating_direction(other) is not none)
   }
@@ -259,6 +357,18 @@ pub fn Ellipsoid.overlap(self, other: Ellipsoid, measure: Measure) -> Ellipsoid?
 // Encloses the points in a strip, which is expected to meet the region.
 fn Ellipsoid.within(self, direction: [F64], strip: Interval, measure: Measure) -> Ellipsoid
     fails Problem {
+  claim every x: Vector {
+    if floats_round_correctly()
+        and succeeds
+        and @holds(x)
+        and strip.holds(Vector.of(direction).dot(x)) {
+      result.holds(x)
+    }
+  } by {
+    prove hold(direction.map(exact), Vector.of(direction))
+    clipping_keeps(strip, @extent(direction), Vector.of(direction).dot(x))
+  }
+
   claim if succeeds {
     result.dimension() == @dimension()
       and (identical(result, self) or result.is_smaller(self, measure))
@@ -292,6 +402,8 @@ fn check_radii(radii: [F64], size: Int) fails Problem {
 }
 
 fn checked_vector(vector: [F64], size: Int) -> List<Approx> fails Problem {
+  claim if succeeds { hold(result, Vector.of(vector)) }
+
   check_numbers(vector, size)
   vector.map(exact)
 }
@@ -309,4 +421,11 @@ fn checked_region(take region: Region) -> Ellipsoid fails Problem {
 // Says what the claims mean by a miss, without `Interval.misses`.
 spec fn are_disjoint(first: Interval, second: Interval) -> Bool {
   first.high < second.low or second.high < first.low
+}
+
+spec fn is_in_ball(u: Vector, size: Int) -> Bool { u.size() == size and u.is_in_ball() }
+
+spec fn is_in_box(offset: Vector, half_widths: [F64]) -> Bool {
+  offset.size() == half_widths.size
+    and every i in 0..offset.size() { offset.at(i).abs().is_at_most(real(half_widths[i])) }
 }

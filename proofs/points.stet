@@ -1,0 +1,55 @@
+// The last steps from a Region's claims to an Ellipsoid's.
+part of ellipsoid
+
+import ../exact/floats { reals_keep_order }
+import ../exact/matrices { applies_to_zero, diagonal_acts }
+import ../exact/reals { compare, one, zero }
+import ../exact/vectors { compare_vectors, dot_of_zero, vectors_equal }
+import ../geometry/region { Parts }
+
+proof fn has_no_margin(center: Vector, axes: Linear, u: Vector) {
+  spec parts = Parts { center, axes, u, m: Vector.filled(center.size(), zero()) }
+  claim parts.point() == center.plus(axes.apply(u))
+
+  compare_vectors(parts.point(), center.plus(axes.apply(u)))
+}
+
+proof fn point_is_center(position: [F64]) {
+  spec (u, axes) = (Vector.filled(0, zero()), Linear.of([], position.size).transposed())
+
+  require position.size <= 1 << 48
+
+  claim is_in_ball(u, 0) and Vector.of(position).plus(axes.apply(u)) == Vector.of(position)
+
+  dot_of_zero(u)
+  compare(u.squared(), one())
+  applies_to_zero(axes)
+  compare_vectors(Vector.of(position).plus(axes.apply(u)), Vector.of(position))
+}
+
+proof fn equal_radii_scale(radius: F64, u: Vector) {
+  claim every radii: Vector {
+    if radii.size() == u.size() and every i in 0..u.size() { radii.at(i) == real(radius) } {
+      Linear.diagonal(radii).apply(u) == u.scaled(real(radius))
+    }
+  } by {
+    diagonal_acts(radii, u)
+    vectors_equal(Linear.diagonal(radii).apply(u), u.scaled(real(radius)))
+  }
+}
+
+proof fn intervals_meet(first: Interval, second: Interval, x: Real) {
+  require first.holds(x), second.holds(x)
+  claim not are_disjoint(first, second)
+
+  reals_keep_order(second.low, first.high)
+  reals_keep_order(first.low, second.high)
+  compare(real(second.low), real(first.high))
+  compare(real(first.low), real(second.high))
+}
+
+proof fn clipping_keeps(strip: Interval, extent: Interval, x: Real) {
+  require floats_round_correctly(), strip.holds(x), extent.holds(x)
+  require extent.low.is_finite(), extent.high.is_finite()
+  claim intersection.is_between(x, max(strip.low, extent.low), min(strip.high, extent.high))
+}
