@@ -74,12 +74,15 @@ Problem is Shown {
 // Making a region
 
 pub fn Ellipsoid.point(position: [F64]) -> Ellipsoid fails Problem {
+  claim (succeeds or fails :overflow) == is_vector(position, position.size)
   claim if succeeds { result.holds(Vector.of(position)) } by { point_is_center(position) }
 
   Ellipsoid.from_axes(position, [])
 }
 
 pub fn Ellipsoid.ball(center: [F64], radius: F64) -> Ellipsoid fails Problem {
+  claim (succeeds or fails :overflow)
+    == (is_vector(center, center.size) and (center.size == 0 or is_radius(radius)))
   claim every u: Vector {
     if succeeds and is_in_ball(u, center.size) {
       result.holds(Vector.of(center).plus(u.scaled(real(radius))))
@@ -93,6 +96,8 @@ pub fn Ellipsoid.ball(center: [F64], radius: F64) -> Ellipsoid fails Problem {
 
 // Returns the ellipsoid with this radius along each coordinate. A radius of 0 makes it flat.
 pub fn Ellipsoid.from_radii(center: [F64], radii: [F64]) -> Ellipsoid fails Problem {
+  claim (succeeds or fails :overflow)
+    == (is_vector(center, center.size) and are_radii(radii, center.size))
   claim every u: Vector {
     if succeeds and is_in_ball(u, center.size) {
       result.holds(Vector.of(center).plus(Linear.diagonal(Vector.of(radii)).apply(u)))
@@ -109,6 +114,8 @@ pub fn Ellipsoid.from_radii(center: [F64], radii: [F64]) -> Ellipsoid fails Prob
 // center. Use it when each coordinate has a bound of its own, since `from_radii` leaves out the
 // box's corners.
 pub fn Ellipsoid.around_box(center: [F64], half_widths: [F64]) -> Ellipsoid fails Problem {
+  claim (succeeds or fails :overflow)
+    == (is_vector(center, center.size) and are_radii(half_widths, center.size))
   claim every offset: Vector {
     if succeeds and is_in_box(offset, half_widths) { result.holds(Vector.of(center).plus(offset)) }
   } by {
@@ -122,6 +129,8 @@ pub fn Ellipsoid.around_box(center: [F64], half_widths: [F64]) -> Ellipsoid fail
 // Returns the points center + u[0] * axes[0] + u[1] * axes[1] + …, for every u of length at most 1.
 // There may be any number of axes, and they needn't be perpendicular or independent.
 pub fn Ellipsoid.from_axes(center: [F64], axes: [List<F64>]) -> Ellipsoid fails Problem {
+  claim (succeeds or fails :overflow)
+    == (is_vector(center, center.size) and are_vectors(axes, center.size))
   claim every u: Vector {
     if succeeds and is_in_ball(u, axes.size) {
       result.holds(Vector.of(center).plus(Linear.of(axes, center.size).transposed().apply(u)))
@@ -136,6 +145,11 @@ pub fn Ellipsoid.from_axes(center: [F64], axes: [List<F64>]) -> Ellipsoid fails 
 // region. A matrix of floats only fixes such a region's thickness to about 1e-7 of its size, so its
 // margin is that wide. `from_axes` is far more precise.
 pub fn Ellipsoid.from_shape(center: [F64], shape: [List<F64>]) -> Ellipsoid fails Problem {
+  claim (succeeds or fails :overflow or fails :invalid_shape)
+    == (is_vector(center, center.size)
+      and shape.size == center.size
+      and are_vectors(shape, center.size))
+
   position = checked_vector(center, center.size)
   check_dimension(shape.size, center.size)
   matrix = checked_matrix(shape, center.size)
@@ -186,7 +200,7 @@ pub fn Ellipsoid.trace(self) -> F64 { @region.trace() }
 pub fn Ellipsoid.volume(self) -> F64 {
   if @rank() < @dimension() { return 0.0 }
   half = F64(@dimension()) / 2.0
-  (half * F64(pi).ln() - (half + 1.0).ln_gamma() + @region.log_axis_product()).exp()
+  (half * F64(pi).ln() - (half + 1.0).ln_gamma() + @log_size()).exp()
 }
 
 // Compares sizes. By volume, a region with fewer axes is the smaller one, and flat regions with the
@@ -194,9 +208,22 @@ pub fn Ellipsoid.volume(self) -> F64 {
 pub fn Ellipsoid.is_smaller(self, other: Ellipsoid, measure: Measure) -> Bool {
   claim if measure == :trace { result == (@trace() < other.trace()) }
   claim if measure == :volume and @rank() != other.rank() { result == (@rank() < other.rank()) }
+  claim if measure == :volume and @rank() == other.rank() {
+    result == (@log_size() < other.log_size())
+  }
 
   @region.is_smaller(other.region, measure)
 }
+
+// Sizes are in a strict order, so a run of cuts never leaves a region larger than it began.
+pub proof fn sizes_are_ordered(a: Ellipsoid, b: Ellipsoid, c: Ellipsoid, measure: Measure) {
+  claim not (a.is_smaller(b, measure) and b.is_smaller(a, measure))
+  claim if a.is_smaller(b, measure) and b.is_smaller(c, measure) { a.is_smaller(c, measure) }
+}
+
+// Returns the logarithm of the product of the semi-axes' lengths, which both `volume` and
+// `is_smaller` go by.
+fn Ellipsoid.log_size(self) -> F64 { @region.log_axis_product() }
 
 // Returns how far, in each coordinate, rounding may have left a true point outside the ellipsoid.
 pub fn Ellipsoid.margin(self) -> List<F64> { @region.margin.radii() }
@@ -204,6 +231,7 @@ pub fn Ellipsoid.margin(self) -> List<F64> { @region.margin.radii() }
 // Returns an interval that holds the direction's dot product with every point of the region and its
 // margin. For a direction of length 1, that's the region's shadow on a line.
 pub fn Ellipsoid.extent(self, direction: [F64]) -> Interval fails Problem {
+  claim (succeeds or fails :overflow) == is_vector(direction, @dimension())
   claim every x: Vector {
     if floats_round_correctly() and succeeds and @holds(x) {
       result.holds(Vector.of(direction).dot(x))
@@ -244,6 +272,7 @@ pub fn Ellipsoid.separating_direction(self, other: Ellipsoid) -> List<F64>? fail
 // Returns false only if the point is certainly outside the region and its margin.
 pub fn Ellipsoid.contains(self, position: [F64]) -> Bool fails Problem {
   claim if floats_round_correctly() and succeeds and @holds(Vector.of(position)) { result }
+  claim if succeeds { is_vector(position, @dimension()) }
 
   @separating_direction(Ellipsoid.point(position)) is none
 }
@@ -253,6 +282,7 @@ pub fn Ellipsoid.contains(self, position: [F64]) -> Bool fails Problem {
 // Returns the region of matrix * x, for every x in this one. The matrix is a list of rows. It may
 // be singular, and the result has a coordinate for each row.
 pub fn Ellipsoid.map(self, matrix: [List<F64>]) -> Ellipsoid fails Problem {
+  claim (succeeds or fails :overflow) == are_vectors(matrix, @dimension())
   claim if succeeds { result.dimension() == matrix.size }
   claim every x: Vector {
     if succeeds and @holds(x) { result.holds(Linear.of(matrix, @dimension()).apply(x)) }
@@ -263,6 +293,7 @@ pub fn Ellipsoid.map(self, matrix: [List<F64>]) -> Ellipsoid fails Problem {
 
 // Moves the region by an offset that's known exactly, such as a control input.
 pub fn Ellipsoid.shift(self, offset: [F64]) -> Ellipsoid fails Problem {
+  claim (succeeds or fails :overflow) == is_vector(offset, @dimension())
   claim if succeeds { result.dimension() == @dimension() }
   claim every x: Vector {
     if succeeds and @holds(x) { result.holds(x.plus(Vector.of(offset))) }
@@ -273,6 +304,7 @@ pub fn Ellipsoid.shift(self, offset: [F64]) -> Ellipsoid fails Problem {
 
 // Encloses x + y, for every x in this region and every y in the other, such as a disturbance.
 pub fn Ellipsoid.sum(self, other: Ellipsoid, measure: Measure) -> Ellipsoid fails Problem {
+  claim (succeeds or fails :overflow) == (other.dimension() == @dimension())
   claim if succeeds { result.dimension() == @dimension() }
   claim every x: Vector, y: Vector {
     if succeeds and @holds(x) and other.holds(y) { result.holds(x.plus(y)) }
@@ -288,6 +320,8 @@ pub fn Ellipsoid.sum(self, other: Ellipsoid, measure: Measure) -> Ellipsoid fail
 // Returns none if the strip misses the region, and the region itself if no enclosure is smaller.
 pub fn Ellipsoid.cut(self, direction: [F64], low: F64, high: F64, measure: Measure) -> Ellipsoid?
     fails Problem {
+  claim (succeeds or fails :overflow) == (is_vector(direction, @dimension()) and low <= high)
+
   // A point that's in both the region and the strip is in the result, which therefore isn't none.
   claim every x: Vector {
     if floats_round_correctly()
@@ -305,8 +339,6 @@ pub fn Ellipsoid.cut(self, direction: [F64], low: F64, high: F64, measure: Measu
     (result is none) == are_disjoint(@extent(direction), Interval { low, high })
   }
 
-  claim if succeeds { low <= high }
-
   claim if succeeds and result is some(narrowed) {
     narrowed.dimension() == @dimension()
       and (identical(narrowed, self) or narrowed.is_smaller(self, measure))
@@ -323,6 +355,7 @@ pub fn Ellipsoid.cut(self, direction: [F64], low: F64, high: F64, measure: Measu
 // Encloses the points that are in both regions. Returns none if there are none, and the smaller of
 // the two if no enclosure is smaller still.
 pub fn Ellipsoid.overlap(self, other: Ellipsoid, measure: Measure) -> Ellipsoid? fails Problem {
+  claim if succeeds { other.dimension() == @dimension() }
   claim every x: Vector {
     if floats_round_correctly() and succeeds and @holds(x) and other.holds(x) {
       result is some(both) and both.holds(x)
@@ -421,6 +454,21 @@ fn checked_region(take region: Region) -> Ellipsoid fails Problem {
 // Says what the claims mean by a miss, without `Interval.misses`.
 spec fn are_disjoint(first: Interval, second: Interval) -> Bool {
   first.high < second.low or second.high < first.low
+}
+
+// What the claims mean by good input. A call only refuses that if it overflows.
+spec fn is_vector(numbers: [F64], size: Int) -> Bool {
+  numbers.size == size and every x in numbers { x.is_finite() }
+}
+
+spec fn are_vectors(list: [List<F64>], size: Int) -> Bool {
+  every numbers in list { is_vector(numbers, size) }
+}
+
+spec fn is_radius(x: F64) -> Bool { x.is_finite() and x >= 0.0 }
+
+spec fn are_radii(numbers: [F64], size: Int) -> Bool {
+  numbers.size == size and every x in numbers { is_radius(x) }
 }
 
 spec fn is_in_ball(u: Vector, size: Int) -> Bool { u.size() == size and u.is_in_ball() }

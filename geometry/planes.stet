@@ -12,6 +12,8 @@ import ../numeric/rows
 pub fn normals(axes: Matrix, noise: [F64]) -> List<List<F64>> {
   require noise.size == axes.height
 
+  claim result.size <= axes.height and every normal in result { normal.size == axes.height }
+
   recorded = axes.beside(Matrix.identity(axes.height)).values()
   rows.orthonormalize(recorded, axes.width, noise).dependent.map(row => row[axes.width..])
 }

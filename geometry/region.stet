@@ -34,6 +34,7 @@ pub type Region {
 } where axes.height == center.size and margin.dimension() == center.size
   // Its size is fixed by its dimension, however many steps led to it.
   claim @axes.width <= @center.size and @normals.size <= @center.size
+  claim every normal in @normals { normal.size == @center.size }
 
 pub Region is Equal
 

@@ -21,6 +21,11 @@ pub data Orthonormalized {
 pub fn orthonormalize(take rows: List<List<F64>>, width: Size, noise: [F64]) -> Orthonormalized {
   require noise.size == rows.size
 
+  claim result.basis.size + result.dependent.size == rows.size
+  claim every size: Size {
+    if rows.all(row => row.size == size) { result.dependent.all(row => row.size == size) }
+  }
+
   var rest = take rows, rest_noise = copy noise
   var basis = List<List<F64>>(), heights = List<F64>()
   for _ in 0..width {
