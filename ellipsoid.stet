@@ -9,6 +9,7 @@ part proofs/points
 
 import math { pi }
 import ./exact/floats { floats_round_correctly, real }
+import ./exact/forms { is_inside }
 import ./exact/matrices { Linear }
 import ./exact/reals { Real }
 import ./exact/vectors { Vector }
@@ -149,6 +150,14 @@ pub fn Ellipsoid.from_shape(center: [F64], shape: [List<F64>]) -> Ellipsoid fail
     == (is_vector(center, center.size)
       and shape.size == center.size
       and are_vectors(shape, center.size))
+
+  claim every offset: Vector {
+    if floats_round_correctly()
+        and succeeds
+        and is_inside(offset, Linear.of(shape, center.size).mirrored()) {
+      result.holds(Vector.of(center).plus(offset))
+    }
+  }
 
   position = checked_vector(center, center.size)
   check_dimension(shape.size, center.size)

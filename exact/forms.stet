@@ -8,6 +8,17 @@ import ./order { abs_of_product, cancel_order, product_within, scale_order, squa
 import ./reals { Real, compare, one, product_sign, times_associates, times_commutes, zero }
 import ./vectors { Vector, dot_commutes, dot_of_scaled, dot_of_sum, terms_add, vectors_equal }
 
+// Whether m reaches no further than the shape's ellipsoid in any direction.
+pub spec fn is_inside(m: Vector, shape: Linear) -> Bool {
+  opaque
+
+  claim if result { m.size() == shape.width and shape.height() == shape.width }
+
+  shape.is_symmetric() and m.size() == shape.width and every h: Vector {
+    if h.size() == m.size() { h.dot(m).squared().is_at_most(shape.form(h)) }
+  }
+}
+
 pub proof fn symmetric_swaps(matrix: Linear, x: Vector, y: Vector) {
   require matrix.is_symmetric(), x.size() == matrix.width, y.size() == matrix.width
   claim x.dot(matrix.apply(y)) == matrix.apply(x).dot(y)

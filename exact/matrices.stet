@@ -138,6 +138,16 @@ pub spec fn Linear.is_symmetric(self) -> Bool {
   @height() == @width and every i in 0..@width, j in 0..@width { @at(i, j) == @at(j, i) }
 }
 
+// The symmetric matrix with the same lower triangle.
+pub spec fn Linear.mirrored(self) -> Linear {
+  opaque
+
+  claim result.height() == @height() and result.width == @height()
+  claim every i in 0..@height(), j in 0..@height() { result.at(i, j) == @at(max(i, j), min(i, j)) }
+
+  Linear.filled_by(@height(), @height(), (i, j) => @at(max(i, j), min(i, j)))
+}
+
 pub spec fn Linear.form(self, h: Vector) -> Real { h.dot(@apply(h)) }
 
 pub spec fn Linear.abs(self) -> Linear {

@@ -4,8 +4,10 @@
 // It's kept apart because each sum and cut stretches the region's ellipsoid by a weight. Inside
 // that one, rounding would grow exponentially across a flat region, where no measurement can shrink
 // it. And it isn't a box, since a box grows each time that it's rotated.
-part proofs/margins, proofs/covering
+part proofs/margins, proofs/covering, proofs/shapes
 
+import ../exact/floats { floats_round_correctly }
+import ../exact/forms { is_inside }
 import ../exact/matrices { Linear }
 import ../exact/reals { zero }
 import ../exact/vectors { Vector }
@@ -45,17 +47,6 @@ spec fn encloses(shape: Matrix, m: Vector) -> Bool {
   any exact_shape: Linear { shape.holds(exact_shape) and is_inside(m, exact_shape) }
 }
 
-// Whether m reaches no further than the shape's ellipsoid in any direction.
-spec fn is_inside(m: Vector, shape: Linear) -> Bool {
-  opaque
-
-  claim if result { m.size() == shape.width and shape.height() == shape.width }
-
-  shape.is_symmetric() and m.size() == shape.width and every h: Vector {
-    if h.size() == m.size() { h.dot(m).squared().is_at_most(shape.form(h)) }
-  }
-}
-
 pub fn Margin.zero(dimension: Size) -> Margin {
   claim result.holds(Vector.filled(dimension, zero())) by {
     reals_of_constants()
@@ -84,16 +75,64 @@ fn scaled_square(radius: F64, count: Size) -> F64 {
 }
 
 // Returns a margin whose shape is at least this symmetric matrix, which needn't be semidefinite.
+// Only its lower triangle is read.
 pub fn Margin.around_shape(shape: Matrix) -> Margin {
   require shape.height == shape.width
 
-  // Counting the entries off the diagonal as errors leaves a diagonal matrix.
-  diagonal = covering(Matrix.filled_by(shape.height, shape.width, (i, j) => {
-    if i == j { shape.at(i, j) } else { exact(0.0).widened(shape.at(i, j).magnitude()) }
-  }))
+  // If the shape is what a root leaves of a larger one, the margin makes up for the root.
+  claim every x: Vector, whole: Linear, root: Linear {
+    if floats_round_correctly()
+        and is_remainder(shape, whole, root)
+        and is_inside(x, whole.mirrored()) {
+      result.completes(root, x)
+    }
+  }
 
-  Margin.around_box(List.filled_by(shape.height, i => approx.sqrt_bound(diagonal.at(i, i))))
+  // Counting the entries off the diagonal as errors leaves a diagonal matrix.
+  spread = Matrix.filled_by(shape.height, shape.width, (i, j) => {
+    if i == j {
+      shape.at(i, j)
+    } else {
+      exact(0.0).widened(symmetric_entry(shape, i, j).magnitude())
+    }
+  })
+
+  diagonal = covering(spread)
+  radii = List.filled_by(shape.height, i => positive_root(diagonal.at(i, i)))
+  margin = Margin.around_box(radii)
+  prove every x: Vector, whole: Linear, root: Linear {
+    if floats_round_correctly()
+        and is_remainder(shape, whole, root)
+        and is_inside(x, whole.mirrored()) {
+      margin.completes(root, x)
+    }
+  } by {
+    remainder_is_spread(shape, spread, remainder(whole, root))
+    prove is_covered(remainder(whole, root).mirrored(), diagonal)
+    prove every i in 0..radii.size { identical(radii[i], positive_root(diagonal.entry(i, i))) }
+    prove every i in 0..radii.size, j in 0..radii.size {
+      i == j or identical(diagonal.entry(i, j), exact(0.0))
+    }
+
+    box_completes(margin, radii, diagonal, whole, root, x)
+  }
+
+  margin
 }
+
+pub spec fn is_remainder(shape: Matrix, whole: Linear, root: Linear) -> Bool {
+  shape.holds(remainder(whole, root)) and root.height() == shape.height
+}
+
+// Whether x is a point of the root's ellipsoid, plus one of the margin.
+pub spec fn Margin.completes(self, root: Linear, x: Vector) -> Bool {
+  any u: Vector {
+    u.size() == root.width and u.is_in_ball() and @holds(x.minus(root.apply(u)))
+  }
+}
+
+// This is never 0, so that the proof can divide by it.
+fn positive_root(square: Approx) -> F64 { approx.round_up(approx.sqrt_bound(square)) }
 
 pub fn Margin.dimension(self) -> Size { @shape.height }
 
@@ -174,8 +213,18 @@ fn Margin.stretched_shape(self, weight: F64) -> Matrix {
 fn covering(shape: Matrix) -> Matrix {
   require shape.height == shape.width
 
+  claim every i in 0..shape.height, j in 0..shape.height {
+    i == j or identical(result.entry(i, j), exact(lower_entry(shape, i, j).value))
+  }
+
+  claim every q: Linear {
+    if shape.holds(q) and q.is_symmetric() { is_covered(q, result) }
+  }
+
   claim every m: Vector {
     if encloses(shape, m) { encloses(result, m) }
+  } by {
+    cover_encloses(shape, result, m)
   }
 
   scales = List.filled_by(shape.height, i => error_scale(shape.at(i, i)))
@@ -185,7 +234,7 @@ fn covering(shape: Matrix) -> Matrix {
     exact(if i == j { diagonal[i] } else { symmetric_entry(shape, i, j).value })
   })
 
-  proof cover_encloses(shape, scales, inverse_scales, diagonal, covered)
+  proof covers(shape, scales, inverse_scales, diagonal, covered)
   covered
 }
 

@@ -1,6 +1,8 @@
 // An ellipsoid together with its margin. Nothing here checks its input or looks for overflow.
 part proofs/enclosure, proofs/steps
 
+import ../exact/floats { floats_round_correctly }
+import ../exact/forms { is_inside }
 import ../exact/matrices { Linear }
 import ../exact/vectors { Vector }
 import ../numeric/approx { Approx, bound_each, exact, hold }
@@ -145,8 +147,27 @@ fn Region.rounded(center: [Approx], axes: Matrix, margin: Margin) -> Region {
 pub fn Region.of_shape(center: [Approx], shape: Matrix, root: Matrix) -> Region {
   require shape.height == center.size, shape.width == center.size, root.height == center.size
 
+  claim every c: Vector, x: Vector, q: Linear, r: Linear {
+    if floats_round_correctly()
+        and hold(center, c)
+        and shape.holds(q)
+        and root.holds(r)
+        and is_inside(x, q.mirrored()) {
+      result.holds(c.plus(x))
+    }
+  }
+
   margin = Margin.around_shape(shape.minus(root.times_transposed(root)))
-  Region.enclosing(center, root, margin).with_margin_limited(0.0)
+  region = Region.enclosing(center, root, margin)
+  prove every c: Vector, x: Vector, r: Linear {
+    if hold(center, c) and root.holds(r) and x.size() == center.size and margin.completes(r, x) {
+      region.holds(c.plus(x))
+    }
+  } by {
+    completes_point(c, r, x)
+  }
+
+  region.with_margin_limited(0.0)
 }
 
 // For each coordinate, the thickness that rounding alone could explain.

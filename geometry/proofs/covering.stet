@@ -8,7 +8,7 @@ import ../../exact/forms {
 import ../../exact/lengths { divides }
 import ../../exact/matrices { applies_to_zero, moves_across }
 import ../../exact/order { cancel_order, product_within }
-import ../../exact/reals { inverts, times_commutes }
+import ../../exact/reals { inverts, product_sign, times_commutes }
 import ../../exact/vectors { dot_of_sum, dot_of_zero }
 import ../../numeric/approx { inverse_rounds_up, is_near_value, round_up_raises, square_rounds_up }
 import ../weights { square_of_sum }
@@ -338,7 +338,49 @@ proof fn weight_fits(entry: Approx, x: Real) {
   }
 }
 
-proof fn cover_encloses(
+spec fn is_wider(cover: Linear, q: Linear) -> Bool {
+  cover.is_symmetric() and cover.width == q.width and every h: Vector {
+    if h.size() == q.width { q.form(h).is_at_most(cover.form(h)) }
+  }
+}
+
+spec fn is_covered(q: Linear, covered: Matrix) -> Bool {
+  opaque
+
+  any cover: Linear { covered.holds(cover) and is_wider(cover, q) }
+}
+
+proof fn cover_encloses(shape: Matrix, covered: Matrix, m: Vector) {
+  require every q: Linear {
+    if shape.holds(q) and q.is_symmetric() { is_covered(q, covered) }
+  }
+
+  require encloses(shape, m)
+  claim encloses(covered, m)
+
+  unfold encloses(shape, m)
+  prove every q: Linear {
+    if shape.holds(q) and is_inside(m, q) { encloses(covered, m) }
+  } by {
+    inside_along(m, q, m)
+    prove is_covered(q, covered)
+    unfold is_covered(q, covered)
+    prove every cover: Linear {
+      if covered.holds(cover) and is_wider(cover, q) { encloses(covered, m) }
+    } by {
+      prove every h: Vector {
+        if h.size() == m.size() { h.dot(m).squared().is_at_most(cover.form(h)) }
+      } by {
+        inside_along(m, q, h)
+        compare(h.dot(m).squared(), cover.form(h))
+      }
+
+      is_enclosed(covered, cover, m)
+    }
+  }
+}
+
+proof fn covers(
   shape: Matrix,
   scales: [F64],
   inverse_scales: [Approx],
@@ -362,57 +404,49 @@ proof fn cover_encloses(
     )
   }
 
-  claim every m: Vector {
-    if encloses(shape, m) { encloses(covered, m) }
+  claim every q: Linear {
+    if shape.holds(q) and q.is_symmetric() { is_covered(q, covered) }
   } by {
-    unfold encloses(shape, m)
-    prove every q: Linear {
-      if shape.holds(q) and is_inside(m, q) { encloses(covered, m) }
+    weights = Vector.filled_by(n, k => weight_for(scales.get(k) else 0.0))
+    prove every k in 0..n {
+      inverse_scales[k].holds(weights.at(k))
+        and weights.at(k).is_positive()
+        and bounds(scales[k], weights.at(k).inverse())
     } by {
-      inside_along(m, q, m)
-      weights = Vector.filled_by(n, k => weight_for(scales.get(k) else 0.0))
-      prove every k in 0..n {
-        inverse_scales[k].holds(weights.at(k))
-          and weights.at(k).is_positive()
-          and bounds(scales[k], weights.at(k).inverse())
-      } by {
-        unfold shape.holds(q)
-        weight_fits(shape.entry(k, k), q.at(k, k))
-      }
-
-      raised =
-        Vector.filled_by(n, i => real_or(diagonal.get(i) else 0.0, needed(shape, q, i, weights)))
-      prove every i in 0..n { needed(shape, q, i, weights).is_at_most(raised.at(i)) } by {
-        unfold is_raised(shape, i, scales[i], inverse_scales, diagonal[i])
-        prove bounds(diagonal[i], needed(shape, q, i, weights))
-        compare(needed(shape, q, i, weights), raised.at(i))
-      }
-
-      cover = Linear.filled_by(n, n, (i, j) => if i == j {
-        raised.at(i)
-      } else {
-        values_of(shape, q).at(i, j)
-      })
-
-      prove covered.holds(cover)
-      cover_is_wider(shape, q, weights, cover, m)
-      is_enclosed(covered, cover, m)
+      unfold shape.holds(q)
+      weight_fits(shape.entry(k, k), q.at(k, k))
     }
+
+    raised =
+      Vector.filled_by(n, i => real_or(diagonal.get(i) else 0.0, needed(shape, q, i, weights)))
+    prove every i in 0..n { needed(shape, q, i, weights).is_at_most(raised.at(i)) } by {
+      unfold is_raised(shape, i, scales[i], inverse_scales, diagonal[i])
+      prove bounds(diagonal[i], needed(shape, q, i, weights))
+      compare(needed(shape, q, i, weights), raised.at(i))
+    }
+
+    cover = Linear.filled_by(n, n, (i, j) => if i == j {
+      raised.at(i)
+    } else {
+      values_of(shape, q).at(i, j)
+    })
+
+    prove covered.holds(cover)
+    cover_is_wider(shape, q, weights, cover)
   }
 }
 
-proof fn cover_is_wider(shape: Matrix, q: Linear, weights: Vector, cover: Linear, m: Vector) {
+proof fn cover_is_wider(shape: Matrix, q: Linear, weights: Vector, cover: Linear) {
   spec (n, values) = (shape.height, values_of(shape, q))
 
-  require is_inside(m, q), m.size() == n, weights.size() == n, are_positive(weights)
+  require q.is_symmetric(), q.width == n, weights.size() == n, are_positive(weights)
   require cover.height() == n, cover.width == n
   require every i in 0..n, j in 0..n { i == j or cover.at(i, j) == values.at(i, j) }
   require every i in 0..n { needed(shape, q, i, weights).is_at_most(cover.at(i, i)) }
 
-  claim is_inside(m, cover)
+  claim is_wider(cover, q)
 
   (off, extra) = (q.minus(values), Vector.filled_by(n, i => cover.at(i, i).minus(values.at(i, i))))
-  inside_along(m, q, m)
   prove values.is_symmetric()
   prove off.is_symmetric()
   prove cover.is_symmetric()
@@ -437,12 +471,11 @@ proof fn cover_is_wider(shape: Matrix, q: Linear, weights: Vector, cover: Linear
   }
 
   prove every h: Vector {
-    if h.size() == n { h.dot(m).squared().is_at_most(cover.form(h)) }
+    if h.size() == n { q.form(h).is_at_most(cover.form(h)) }
   } by {
-    inside_along(m, q, h)
     forms_add(q, values, off, h)
     forms_add(cover, values, Linear.diagonal(extra), h)
     diagonal_dominates(off, extra, weights, h)
-    compare(h.dot(m).squared(), cover.form(h))
+    compare(q.form(h), cover.form(h))
   }
 }

@@ -2,8 +2,7 @@
 part of region
 
 import ../../exact/floats {
-  count_converts, floats_round_correctly, is_number, real, reals_keep_order, reals_of_constants,
-  scale,
+  count_converts, is_number, real, reals_keep_order, reals_of_constants, scale,
 }
 import ../../exact/lengths { divides }
 import ../../exact/matrices { applies_to_sum, diagonal_acts }
@@ -42,6 +41,15 @@ proof fn shifts_point(parts: Parts, offset: Vector) {
   claim moved.point() == parts.point().plus(offset)
 
   compare_vectors(moved.point(), parts.point().plus(offset))
+}
+
+proof fn completes_point(center: Vector, axes: Linear, x: Vector) {
+  require x.size() == center.size()
+  claim every u: Vector {
+    Parts { center, axes, u, m: x.minus(axes.apply(u)) }.point() == center.plus(x)
+  } by {
+    compare_vectors(Parts { center, axes, u, m: x.minus(axes.apply(u)) }.point(), center.plus(x))
+  }
 }
 
 proof fn flattens_point(parts: Parts, axes: Linear) {
