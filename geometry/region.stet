@@ -211,7 +211,9 @@ pub fn Region.trace(self) -> F64 { @axes.sum_of_squares() }
 
 // Returns the logarithm of the product of the semi-axes' lengths.
 pub fn Region.log_axis_product(self) -> F64 {
-  rows.log_volume(@axes.transposed().values(), @dimension())
+  // Rounding tilts a flat region out of its plane, which in large units could pass for its area.
+  noise = if @rank() < @dimension() { @noise() } else { List.filled(@dimension(), 0.0) }
+  rows.log_volume(@axes.transposed().values(), noise)
 }
 
 pub fn Region.is_smaller(self, other: Region, measure: Measure) -> Bool {

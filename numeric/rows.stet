@@ -64,8 +64,9 @@ pub fn orthonormalize_in_order(take rows: List<List<F64>>) -> List<List<F64>> {
 // Returns the logarithm of the volume of the parallelepiped that the rows span.
 //
 // Gram-Schmidt alone would leave rounding from a large column that swamps a small one. So Gaussian
-// elimination, which clears the large entries exactly, first makes the rows well conditioned.
-pub fn log_volume(take rows: List<List<F64>>, width: Size) -> F64 {
+// elimination, which clears the large entries exactly, first makes the rows well conditioned. What
+// it leaves of an entry is dropped if that's within its column's `noise`.
+pub fn log_volume(take rows: List<List<F64>>, noise: [F64]) -> F64 {
   var rest = take rows, cleared = List<List<F64>>(), log_pivots = 0.0
   while rest.find_max_by(row => largest_magnitude(row)) is some(at) {
     row = rest.remove(at)
@@ -77,14 +78,22 @@ pub fn log_volume(take rows: List<List<F64>>, width: Size) -> F64 {
       amount = other[column] / pivot
       for i, x in row { other[i] -= amount * x }
       other[column] = 0.0
+      drop_noise(edit other, noise)
     }
 
     log_pivots += pivot.abs().ln()
     cleared.push(row.map(x => x / pivot))
   }
 
-  noise = List.filled(cleared.size, F64.smallest_normal())
-  log_pivots + orthonormalize(cleared, width, noise).heights.sum(x => x.ln())
+  floors = List.filled(cleared.size, F64.smallest_normal())
+  log_pivots + orthonormalize(cleared, noise.size, floors).heights.sum(x => x.ln())
+}
+
+// A row that's all noise is kept, since it's still an axis.
+fn drop_noise(edit row: [F64], noise: [F64]) {
+  clear = List.filled_by(row.size, i => if row[i].abs() > noise[i] { row[i] } else { 0.0 })
+  if largest_magnitude(clear) == 0.0 { return }
+  for i, x in clear { row[i] = x }
 }
 
 fn largest_magnitude(row: [F64]) -> F64 {

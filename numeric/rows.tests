@@ -18,7 +18,13 @@ test "the further columns show which combination of rows vanishes" {
 }
 
 test "rows that depend on each other span no volume" {
-  expect log_volume([[1.0, 2.0], [2.0, 4.0]], 2) == -F64.infinity()
-  expect log_volume([[3.0, 0.0, 4.0], [3.0, 2.0, 4.0]], 3).exp().is_near(10.0, 1e-14)
-  expect log_volume([], 2) == 0.0
+  expect log_volume([[1.0, 2.0], [2.0, 4.0]], [0.0; 2]) == -F64.infinity()
+  expect log_volume([[3.0, 0.0, 4.0], [3.0, 2.0, 4.0]], [0.0; 3]).exp().is_near(10.0, 1e-14)
+  expect log_volume([], [0.0; 2]) == 0.0
+}
+
+test "noise adds no volume, unless a row has nothing else" {
+  noise = [1e-9, 1e-9, 1e-30]
+  expect log_volume([[1.0, 0.0, 0.0], [0.0, 1e-10, 1e-20]], noise) == F64(1e-20).ln()
+  expect log_volume([[1.0, 0.0, 0.0], [0.0, 1e-10, 0.0]], noise) == F64(1e-10).ln()
 }

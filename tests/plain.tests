@@ -36,7 +36,7 @@ pub fn draw_oval(edit rng: Rng) -> (Oval, Ellipsoid) {
 }
 
 // Tries fractions between 0 and 1, on a grid that it then refines around the best one.
-fn least(size: fn(F64) -> F64) -> F64 {
+pub fn least(size: fn(F64) -> F64) -> F64 {
   var best = 0.5, step = 0.01
   for _ in 0..6 {
     fractions =

@@ -83,3 +83,17 @@ test "a cut by volume gives the same region in any units, flat or not" (seed: u6
 
   expect reaches[0].is_near(reaches[1], 1e-5)
 }
+
+test "a cut by volume helps a disc that ties two large coordinates together" (seed: u64) {
+  check_tied_disc(seed)
+}
+
+test "the rounding between them isn't taken for area" { check_tied_disc(0) }
+
+fn check_tied_disc(seed: u64) {
+  var rng = random.new(seed)
+  units = [1.0, 1.0, F64(1).ldexp(-rng.below(100))]
+  disc = region_of(draw_axes(edit rng, 2, 2).map(axis => [axis[0], 3.0 * axis[0], axis[1]]), units)
+  direction = units.map(unit => rng.normal() / unit)
+  expect disc.cut(direction, 0.0, 0.3 * disc.extent(direction).high, :volume) != disc
+}
