@@ -103,8 +103,6 @@ pub fn Ellipsoid.from_radii(center: [F64], radii: [F64]) -> Ellipsoid fails Prob
     if succeeds and is_in_ball(u, center.size) {
       result.holds(Vector.of(center).plus(Linear.diagonal(Vector.of(radii)).apply(u)))
     }
-  } by {
-    prove hold(radii.map(exact), Vector.of(radii))
   }
 
   check_radii(radii, center.size)
@@ -119,8 +117,6 @@ pub fn Ellipsoid.around_box(center: [F64], half_widths: [F64]) -> Ellipsoid fail
     == (is_vector(center, center.size) and are_radii(half_widths, center.size))
   claim every offset: Vector {
     if succeeds and is_in_box(offset, half_widths) { result.holds(Vector.of(center).plus(offset)) }
-  } by {
-    prove approx.bound_each(half_widths, offset)
   }
 
   check_radii(half_widths, center.size)

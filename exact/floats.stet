@@ -1,8 +1,5 @@
 // The Real that a float stands for, and the one thing that the proofs assume about floats.
-import ./reals {
-  Real, compare, one, ratio, ratios_add, ratios_compare, ratios_equal, ratios_multiply,
-  ratio_negates, zero,
-}
+import ./reals { Real, one, ratio, ratios_add, ratios_compare, ratios_equal, ratio_negates, zero }
 
 // The assumption. It's IEEE 754's rule, which Stet's specification promises but its prover can't
 // state in whole numbers. floats.tests tries it.
@@ -67,8 +64,6 @@ pub spec fn is_number(x: F64) -> Bool { x.is_finite() and floats_round_correctly
 
 pub proof fn sum_rounds(x: F64, y: F64) {
   claim if is_number(x + y) { is_number(x) and is_number(y) and sum_is_close(x, y) }
-
-  if is_number(x + y) { assume_rounding(x, y, x) }
 }
 
 pub proof fn product_rounds(x: F64, y: F64) {
@@ -80,15 +75,11 @@ pub proof fn product_rounds(x: F64, y: F64) {
 pub proof fn assume_rounding(x: F64, y: F64, other: F64) {
   require floats_round_correctly()
   claim round_correctly(x, y, other)
-
-  unfold floats_round_correctly()
 }
 
 pub proof fn count_converts(count: Int) {
   require floats_round_correctly(), 0 <= count <= 1 << 53
   claim is_number(F64(count)) and units(F64(count)) == count * scale()
-
-  prove converts_exactly(count) by { unfold floats_round_correctly() }
 }
 
 pub proof fn units_keep_order(x: F64, y: F64) {
@@ -104,8 +95,6 @@ pub proof fn units_keep_sign(x: F64) {
 
 pub proof fn reals_of_constants() {
   claim real(0.0) == zero() and real(1.0) == one() and units(0.0) == 0 and units(1.0) == scale()
-
-  prove units(0.0) == 0 and units(1.0) == scale()
 
   ratios_equal(0, scale(), 0, 1)
   ratios_equal(scale(), scale(), 1, 1)
@@ -138,7 +127,6 @@ pub proof fn abs_over(a: Int, bottom: Int) {
   ratios_compare(0, 1, a, bottom)
   ratio_negates(a, bottom)
   unfold ratio(a, bottom).abs()
-  unfold zero()
 }
 
 pub proof fn reals_keep_order(x: F64, y: F64) {

@@ -1,11 +1,11 @@
 // Symmetric matrices as quadratic forms, and Gershgorin's bound on one.
-import ./lengths { divides, dot_order, dot_with_ball, length_sign }
+import ./lengths { divides, dot_order, dot_with_ball }
 import ./matrices {
   Linear, acts_alike, diagonal_acts, moves_across, product_acts, scaled_acts, sum_acts,
   transposed_product_acts,
 }
-import ./order { abs_of_product, cancel_order, product_within, scale_order, square_sign }
-import ./reals { Real, compare, one, product_sign, times_associates, times_commutes, zero }
+import ./order { cancel_order, product_within, scale_order, square_sign }
+import ./reals { Real, compare, one, product_sign, times_associates, zero }
 import ./vectors { Vector, dot_commutes, dot_of_scaled, dot_of_sum, terms_add, vectors_equal }
 
 // Whether m reaches no further than the shape's ellipsoid in any direction.
@@ -27,15 +27,6 @@ pub proof fn symmetric_swaps(matrix: Linear, x: Vector, y: Vector) {
   moves_across(matrix, x, y)
   acts_alike(matrix.transposed(), matrix, x)
   dot_commutes(matrix.apply(x), y)
-}
-
-pub proof fn gram_is_symmetric(matrix: Linear) {
-  spec gram = matrix.times_transposed(matrix)
-  claim gram.is_symmetric()
-
-  prove every i in 0..gram.width, j in 0..gram.width { gram.at(i, j) == gram.at(j, i) } by {
-    dot_commutes(matrix.row(i), matrix.row(j))
-  }
 }
 
 pub proof fn gram_form(matrix: Linear, h: Vector) {
@@ -86,13 +77,10 @@ pub proof fn image_is_symmetric(map: Linear, shape: Linear) {
       vectors_equal(shape.transposed().row(k), shape.row(k))
       dot_commutes(map.row(i), shape.row(k))
     }
-
-    vectors_equal(map.times(shape).row(i), shape.apply(map.row(i)))
   }
 
   prove every i in 0..image.width, j in 0..image.width { image.at(i, j) == image.at(j, i) } by {
     symmetric_swaps(shape, map.row(i), map.row(j))
-    symmetric_swaps(shape, map.row(j), map.row(i))
   }
 }
 
@@ -145,7 +133,6 @@ pub proof fn diagonal_dominates(matrix: Linear, diagonal: Vector, weights: Vecto
   }
 
   terms_add(totals, ones, shares, weighted, weights, shared, n)
-  prove totals.dot(ones) == shares.dot(weighted).plus(weights.dot(shared))
   symmetric_swaps(matrix.abs(), weights, shares)
 
   diagonal_acts(diagonal, h)
@@ -197,7 +184,6 @@ proof fn row_within(matrix: Linear, weights: Vector, shares: Vector, h: Vector, 
   dot_of_sum(sizes, first, second)
   dot_of_scaled(sizes, weights, shares.at(i))
   dot_of_scaled(sizes, shares, weights.at(i))
-  compare(once.plus(once), total)
 }
 
 // This is 2xy <= x²t + y²/t, where t is the ratio of the weights.
@@ -212,22 +198,14 @@ proof fn pair_within(entry: Real, x: Real, x_weight: Real, y: Real, y_weight: Re
   (p, q, both) =
     (x.times(x_weight.inverse()), y.times(y_weight.inverse()), x_weight.times(y_weight))
   divides(x, x_weight)
-  divides(y, y_weight)
   regroups(p, x_weight, q, y_weight)
-  prove share(x, x_weight).times(y_weight) == p.squared().times(both) by {
-    times_associates(p.squared(), x_weight, y_weight)
-  }
 
   prove x_weight.times(share(y, y_weight)) == q.squared().times(both) by {
     times_associates(q.squared(), y_weight, x_weight)
-    times_commutes(x_weight, y_weight)
-    times_commutes(x_weight, share(y, y_weight))
   }
 
   product_sign(x_weight, y_weight)
   twice_within(p, q, both)
-  prove twice.abs().is_at_most(total) by { compare(twice.abs(), total) }
-  prove entry.abs().is_at_most(entry.abs()) by { compare(entry.abs(), entry.abs()) }
   product_within(entry, twice, entry.abs(), total)
   compare(entry.times(twice), entry.abs().times(total))
 }
@@ -247,9 +225,7 @@ proof fn twice_within(p: Real, q: Real, factor: Real) {
     compare(twice.abs(), squares)
   }
 
-  prove factor.abs().is_at_most(factor) by { compare(factor.abs(), factor) }
   product_within(twice, factor, squares, factor)
-  compare(once.plus(once).abs(), total)
 }
 
 proof fn share_within(x: Real, weight: Real, weighted: Real, limit: Real) {
@@ -259,24 +235,18 @@ proof fn share_within(x: Real, weight: Real, weighted: Real, limit: Real) {
   p = x.times(weight.inverse())
   divides(x, weight)
   square_sign(p)
-  prove zero().is_at_most(weight) by { compare(zero(), weight) }
   product_sign(p.squared(), weight)
-  unfold share(x, weight)
   scale_order(share(x, weight), weighted, weight.times(limit))
   times_associates(share(x, weight), weight, limit)
   times_associates(p.squared(), weight, weight)
   regroups(p, weight, p, weight)
-  times_associates(x, x, limit)
 }
 
 pub proof fn regroups(a: Real, b: Real, c: Real, d: Real) {
   claim a.times(b).times(c.times(d)) == a.times(c).times(b.times(d))
 
-  times_associates(a, b, c.times(d))
   times_associates(b, c, d)
-  times_commutes(b, c)
   times_associates(c, b, d)
-  times_associates(a, c, b.times(d))
 }
 
 // No vector in the unit ball gets longer than the root of the Gram matrix's largest row sum.
@@ -290,8 +260,6 @@ pub proof fn stretch_within(matrix: Linear, u: Vector, limit: Real) {
   claim matrix.apply(u).squared().is_at_most(limit)
 
   (y, limits) = (matrix.apply(u), Vector.filled(matrix.height(), limit))
-  gram_is_symmetric(matrix)
-  prove one().is_positive() and one().times(limit) == limit by { compare(one(), zero()) }
   diagonal_dominates(gram, limits, ones, y)
   gram_form(matrix, y)
   diagonal_acts(limits, y)
@@ -305,5 +273,4 @@ pub proof fn stretch_within(matrix: Linear, u: Vector, limit: Real) {
   }
 
   if y.squared().is_positive() { cancel_order(y.squared(), y.squared(), limit) }
-  compare(y.squared(), limit)
 }

@@ -1,20 +1,15 @@
 // Inequalities on the lengths of vectors, which are all stated for their squares.
-import ./matrices { Linear, diagonal_acts, moves_across, acts_alike, transposed_product_acts }
-import ./order { abs_of_product, cancel_order, scale_order, square_sign, squares_order }
-import ./reals { Real, compare, inverts, one, product_sign, times_associates, times_commutes, zero }
+import ./order { cancel_order, scale_order, square_sign, squares_order }
+import ./reals { Real, compare, inverts, one, times_associates, zero }
 import ./vectors {
-  Vector, dot_along, dot_commutes, dot_of_difference, dot_of_scaled, dot_of_sum, dot_of_zero,
-  negation_scales, partial_dot, terms_add, terms_order, vectors_equal,
+  Vector, dot_along, dot_commutes, dot_of_difference, dot_of_scaled, dot_of_zero, negation_scales,
+  terms_order, vectors_equal,
 }
 
 pub proof fn length_sign(x: Vector) {
   claim zero().is_at_most(x.dot(x))
 
   origin = Vector.filled(x.size(), zero())
-  prove every i in 0..x.size() { x.at(i).times(origin.at(i)).is_at_most(x.at(i).squared()) } by {
-    square_sign(x.at(i))
-    compare(zero(), zero())
-  }
 
   dot_order(x, origin, x, x)
   dot_of_zero(x)
@@ -26,8 +21,6 @@ pub proof fn dot_order(a: Vector, b: Vector, c: Vector, d: Vector) {
   claim a.dot(b).is_at_most(c.dot(d))
 
   terms_order(a, b, c, d, a.size())
-  unfold a.dot(b)
-  unfold c.dot(d)
 }
 
 proof fn no_length(x: Vector) {
@@ -38,21 +31,15 @@ proof fn no_length(x: Vector) {
     part = Vector.along(x.size(), k, x.at(k))
     prove every i in 0..x.size() { x.at(i).times(part.at(i)).is_at_most(x.at(i).squared()) } by {
       square_sign(x.at(i))
-      compare(x.at(i).times(part.at(i)), x.at(i).squared())
     }
 
     dot_order(x, part, x, x)
     dot_along(x, k, x.at(k))
-    prove zero().is_at_most(zero()) by { compare(zero(), zero()) }
-    prove x.at(k).squared().is_at_most(zero().squared()) by {
-      compare(x.at(k).squared(), zero().squared())
-    }
+    prove x.at(k).squared().is_at_most(zero().squared())
 
     squares_order(x.at(k), zero())
     compare(x.at(k), zero())
   }
-
-  vectors_equal(x, Vector.filled(x.size(), zero()))
 }
 
 pub proof fn length_of_difference(x: Vector, y: Vector) {
@@ -64,10 +51,8 @@ pub proof fn length_of_difference(x: Vector, y: Vector) {
 
   dot_of_difference(x.minus(y), x, y)
   dot_commutes(x.minus(y), x)
-  dot_commutes(x.minus(y), y)
   dot_of_difference(x, x, y)
   dot_of_difference(y, x, y)
-  dot_commutes(x, y)
   compare(x.minus(y).dot(x.minus(y)), expanded)
 }
 
@@ -85,7 +70,6 @@ pub proof fn length_of_negation(x: Vector) {
   negation_scales(x)
   length_of_scaled(x, one().negated())
   prove one().negated().squared() == one() by { compare(one().negated().squared(), one()) }
-  compare(x.negated().squared(), x.squared())
 }
 
 // The Cauchy-Schwarz inequality.
@@ -104,14 +88,11 @@ pub proof fn dot_within_lengths(x: Vector, y: Vector) {
     divides(xy, xx)
     times_associates(xx, share, share)
     prove xy.times(share).is_at_most(yy) by { compare(xy.times(share), yy) }
-    prove zero().is_at_most(xx) by { compare(zero(), xx) }
     scale_order(xx, xy.times(share), yy)
     times_associates(xy, share, xx)
-    times_commutes(xx, yy)
   } else {
     no_length(x)
     dot_of_zero(x)
-    dot_of_zero(y)
     dot_commutes(x, y)
     compare(xy.squared(), xx.times(yy))
   }
@@ -134,7 +115,6 @@ pub proof fn dot_with_ball(x: Vector, u: Vector) {
   claim x.dot(u).squared().is_at_most(x.dot(x))
 
   dot_within_lengths(x, u)
-  length_sign(x)
   scale_order(x.dot(x), u.dot(u), one())
   compare(x.dot(u).squared(), x.dot(x))
 }
@@ -154,24 +134,13 @@ pub proof fn shrinks_into_ball(x: Vector, radius: Real) {
 
     vectors_equal(u.scaled(radius), x)
     length_of_scaled(u, radius)
-    product_sign(radius, radius)
-    prove radius.squared().times(u.dot(u)).is_at_most(radius.squared().times(one())) by {
-      compare(zero(), zero())
-    }
 
     cancel_order(radius.squared(), u.dot(u), one())
   } else {
     prove radius == zero() by { compare(radius, zero()) }
-    prove x.dot(x).is_at_most(zero()) by { compare(x.dot(x), zero()) }
     no_length(x)
-    prove every i in 0..x.size() { u.scaled(radius).at(i) == x.at(i) } by {
-      compare(u.at(i).times(radius), zero())
-    }
 
-    vectors_equal(u.scaled(radius), x)
     length_of_scaled(x, radius.inverse())
-    dot_of_zero(x)
-    compare(u.dot(u), one())
   }
 }
 
@@ -181,7 +150,6 @@ pub proof fn length_within(x: Vector, limits: Vector) {
   claim x.dot(x).is_at_most(limits.dot(limits))
 
   prove every i in 0..x.size() { x.at(i).squared().is_at_most(limits.at(i).squared()) } by {
-    prove zero().is_at_most(limits.at(i).abs()) by { compare(zero(), limits.at(i).abs()) }
     squares_order(x.at(i), limits.at(i).abs())
     square_sign(limits.at(i))
   }

@@ -1,6 +1,5 @@
 // Matrices of Reals, and how each way of combining them acts on a vector.
-import ./floats { real }
-import ./reals { Real, compare, one, times_commutes, zero }
+import ./reals { Real, one, times_commutes, zero }
 import ./vectors {
   Vector, dot_along, dot_commutes, dot_of_difference, dot_of_joined, dot_of_scaled, dot_of_sum,
   dot_of_zero, negation_scales, partial_dot, vectors_equal,
@@ -170,8 +169,6 @@ pub proof fn applies_to_sum(matrix: Linear, x: Vector, y: Vector) {
   } by {
     dot_of_sum(matrix.row(i), x, y)
   }
-
-  vectors_equal(matrix.apply(x.plus(y)), matrix.apply(x).plus(matrix.apply(y)))
 }
 
 pub proof fn applies_to_difference(matrix: Linear, x: Vector, y: Vector) {
@@ -183,8 +180,6 @@ pub proof fn applies_to_difference(matrix: Linear, x: Vector, y: Vector) {
   } by {
     dot_of_difference(matrix.row(i), x, y)
   }
-
-  vectors_equal(matrix.apply(x.minus(y)), matrix.apply(x).minus(matrix.apply(y)))
 }
 
 pub proof fn applies_to_zero(matrix: Linear) {
@@ -192,7 +187,6 @@ pub proof fn applies_to_zero(matrix: Linear) {
   claim image == Vector.filled(matrix.height(), zero())
 
   prove every i in 0..matrix.height() { image.at(i) == zero() } by { dot_of_zero(matrix.row(i)) }
-  vectors_equal(image, Vector.filled(matrix.height(), zero()))
 }
 
 // A matrix moves to the other side of a dot product as its transpose.
@@ -201,15 +195,9 @@ pub proof fn moves_across(matrix: Linear, h: Vector, x: Vector) {
   claim h.dot(matrix.apply(x)) == matrix.transposed().apply(h).dot(x)
 
   first_rows_move(matrix, h, x, h.size())
-  prove every j in 0..x.size() {
-    combination(matrix, h, h.size()).at(j) == matrix.transposed().apply(h).at(j)
-  } by {
-    unfold matrix.transposed().row(j).dot(h)
-  }
 
   vectors_equal(combination(matrix, h, h.size()), matrix.transposed().apply(h))
   dot_commutes(x, matrix.transposed().apply(h))
-  unfold h.dot(matrix.apply(x))
 }
 
 // The sum of the first n rows, each times its weight.
@@ -252,8 +240,6 @@ pub proof fn acts_alike(first: Linear, second: Linear, x: Vector) {
   prove every i in 0..first.height() { first.apply(x).at(i) == second.apply(x).at(i) } by {
     vectors_equal(first.row(i), second.row(i))
   }
-
-  vectors_equal(first.apply(x), second.apply(x))
 }
 
 pub proof fn transposed_product_acts(first: Linear, second: Linear, x: Vector) {
@@ -270,13 +256,8 @@ pub proof fn transposed_product_acts(first: Linear, second: Linear, x: Vector) {
       dot_commutes(row, second.row(j))
     }
 
-    vectors_equal(product.row(i), second.apply(row))
     moves_across(second, x, row)
-    dot_commutes(x, product.row(i))
-    dot_commutes(row, inner)
   }
-
-  vectors_equal(product.apply(x), first.apply(inner))
 }
 
 pub proof fn product_acts(first: Linear, second: Linear, x: Vector) {
@@ -297,11 +278,7 @@ pub proof fn sum_acts(first: Linear, second: Linear, x: Vector) {
     vectors_equal(first.plus(second).row(i), first.row(i).plus(second.row(i)))
     dot_of_sum(x, first.row(i), second.row(i))
     dot_commutes(x, first.plus(second).row(i))
-    dot_commutes(x, first.row(i))
-    dot_commutes(x, second.row(i))
   }
-
-  vectors_equal(first.plus(second).apply(x), first.apply(x).plus(second.apply(x)))
 }
 
 pub proof fn difference_acts(first: Linear, second: Linear, x: Vector) {
@@ -314,11 +291,7 @@ pub proof fn difference_acts(first: Linear, second: Linear, x: Vector) {
     vectors_equal(first.minus(second).row(i), first.row(i).minus(second.row(i)))
     dot_of_difference(x, first.row(i), second.row(i))
     dot_commutes(x, first.minus(second).row(i))
-    dot_commutes(x, first.row(i))
-    dot_commutes(x, second.row(i))
   }
-
-  vectors_equal(first.minus(second).apply(x), first.apply(x).minus(second.apply(x)))
 }
 
 pub proof fn scaled_acts(matrix: Linear, factor: Real, x: Vector) {
@@ -336,9 +309,6 @@ pub proof fn scaled_acts(matrix: Linear, factor: Real, x: Vector) {
     dot_of_scaled(x, matrix.row(i), factor)
     dot_of_scaled(matrix.row(i), x, factor)
   }
-
-  vectors_equal(image, matrix.apply(x).scaled(factor))
-  vectors_equal(image, matrix.apply(x.scaled(factor)))
 }
 
 pub proof fn applies_to_negation(matrix: Linear, x: Vector) {
@@ -346,7 +316,6 @@ pub proof fn applies_to_negation(matrix: Linear, x: Vector) {
   claim matrix.apply(x.negated()) == matrix.apply(x).negated()
 
   negation_scales(x)
-  negation_scales(matrix.apply(x))
   scaled_acts(matrix, one().negated(), x)
 }
 
@@ -361,8 +330,6 @@ pub proof fn beside_acts(left: Linear, right: Linear, x: Vector, y: Vector) {
     vectors_equal(left.beside(right).row(i), left.row(i).joined(right.row(i)))
     dot_of_joined(left.row(i), right.row(i), x, y)
   }
-
-  vectors_equal(image, left.apply(x).plus(right.apply(y)))
 }
 
 pub proof fn diagonal_acts(entries: Vector, x: Vector) {
@@ -379,9 +346,5 @@ pub proof fn identity_acts(x: Vector) {
   claim Linear.identity(x.size()).apply(x) == x
 
   diagonal_acts(Vector.filled(x.size(), one()), x)
-  prove every i in 0..x.size() { Linear.identity(x.size()).apply(x).at(i) == x.at(i) } by {
-    compare(x.at(i).times(one()), x.at(i))
-  }
-
-  vectors_equal(Linear.identity(x.size()).apply(x), x)
+  prove every i in 0..x.size() { Linear.identity(x.size()).apply(x).at(i) == x.at(i) }
 }

@@ -1,12 +1,12 @@
 // Inequalities between products of Reals.
-import ./reals { Real, compare, inverts, one, product_sign, times_associates, times_commutes, zero }
+import ./reals { Real, compare, product_sign, zero }
 
 pub proof fn scale_order(factor: Real, x: Real, y: Real) {
   require zero().is_at_most(factor), x.is_at_most(y)
   claim factor.times(x).is_at_most(factor.times(y))
   claim x.times(factor).is_at_most(y.times(factor))
 
-  prove zero().is_at_most(y.minus(x)) by { compare(zero(), y.minus(x)) }
+  prove zero().is_at_most(y.minus(x))
 
   product_sign(factor, y.minus(x))
   compare(factor.times(x), factor.times(y))
@@ -17,10 +17,7 @@ pub proof fn cancel_order(factor: Real, x: Real, y: Real) {
   claim x.is_at_most(y)
 
   if not x.is_at_most(y) {
-    prove x.minus(y).is_positive() by {
-      compare(x, y)
-      compare(x.minus(y), zero())
-    }
+    prove x.minus(y).is_positive() by { compare(x, y) }
 
     product_sign(factor, x.minus(y))
     compare(factor.times(x.minus(y)), zero())
@@ -30,23 +27,19 @@ pub proof fn cancel_order(factor: Real, x: Real, y: Real) {
 pub proof fn abs_of_product(x: Real, y: Real) {
   claim x.times(y).abs() == x.abs().times(y.abs())
 
-  prove zero().is_at_most(x.abs()) by { compare(zero(), x.abs()) }
-  prove zero().is_at_most(y.abs()) by { compare(zero(), y.abs()) }
+  prove zero().is_at_most(x.abs())
+  prove zero().is_at_most(y.abs())
 
   product_sign(x.abs(), y.abs())
   prove x.times(y) == x.abs().times(y.abs()) or x.times(y) == x.abs().times(y.abs()).negated() by {
-    sign_goes_outside(x, y)
     sign_goes_outside(y.abs(), x)
     compare(x.times(y), x.abs().times(y.abs()))
   }
-
-  compare(x.times(y).abs(), x.abs().times(y.abs()))
 }
 
 proof fn sign_goes_outside(x: Real, y: Real) {
   claim x.times(y) == x.times(y.abs()) or x.times(y) == x.times(y.abs()).negated()
 
-  unfold y.abs()
   compare(x.times(y), x.times(y.negated()).negated())
 }
 
@@ -55,8 +48,8 @@ pub proof fn product_within(x: Real, y: Real, a: Real, b: Real) {
   claim x.times(y).abs().is_at_most(a.times(b))
 
   abs_of_product(x, y)
-  prove zero().is_at_most(x.abs()) by { compare(zero(), x.abs()) }
-  prove zero().is_at_most(b) by { compare(zero(), b) }
+  prove zero().is_at_most(x.abs())
+  prove zero().is_at_most(b)
   scale_order(x.abs(), y.abs(), b)
   scale_order(b, x.abs(), a)
   compare(x.times(y).abs(), a.times(b))
@@ -65,10 +58,6 @@ pub proof fn product_within(x: Real, y: Real, a: Real, b: Real) {
 pub proof fn square_sign(x: Real) {
   claim zero().is_at_most(x.squared()) and x.abs().squared() == x.squared()
 
-  prove zero().is_at_most(x.abs()) by { compare(zero(), x.abs()) }
-
-  product_sign(x.abs(), x.abs())
-  unfold x.abs()
   compare(x.abs().squared(), x.squared())
 }
 
@@ -79,14 +68,9 @@ pub proof fn squares_order(x: Real, bound: Real) {
   square_sign(x)
   if x.abs().is_at_most(bound) {
     product_within(x, x, bound, bound)
-    compare(x.squared(), bound.squared())
   } else {
     (gap, total) = (x.abs().minus(bound), x.abs().plus(bound))
     prove gap.is_positive() by { compare(x.abs(), bound) }
-    prove total.is_positive() by {
-      compare(x.abs(), bound)
-      compare(total, zero())
-    }
 
     product_sign(gap, total)
     compare(gap.times(total), zero())

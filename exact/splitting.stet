@@ -114,7 +114,6 @@ proof fn diagonal_outweighs(shape: Shape, y: Vector, part: Vector) {
     prove zero().is_at_most(shape.diagonal.at(i)) by { compare(zero(), shape.diagonal.at(i)) }
     product_sign(y.at(i).squared(), shape.diagonal.at(i))
     times_associates(y.at(i), y.at(i), shape.diagonal.at(i))
-    compare(y.at(i).times(part.at(i)), y.at(i).times(image.at(i)))
   }
 
   dot_order(y, part, y, image)
@@ -148,7 +147,6 @@ proof fn solves(shape: Shape, n: Int, x: Vector) {
 
   claim shape.up_to(n).apply(y) == x
 
-  unfold shape.solution(n, x)
   if n == 0 {
     starts_diagonal(shape, y)
     diagonal_acts(shape.diagonal, y)
@@ -165,8 +163,6 @@ proof fn solves(shape: Shape, n: Int, x: Vector) {
     solves(shape, n - 1, column)
     form_sign(shape, n - 1, q)
     dot_commutes(q, column)
-    prove one().plus(column.dot(q)).is_positive() by { compare(one().plus(column.dot(q)), zero()) }
-    divides(column.dot(p), one().plus(column.dot(q)))
     dot_of_difference(column, p, q.scaled(share))
     dot_of_scaled(column, q, share)
     prove column.dot(y) == share by { compare(column.dot(y), share) }
@@ -193,8 +189,6 @@ proof fn solves_whole(shape: Shape, x: Vector) {
   solves(shape, shape.root.width, x)
   prove every i in 0..x.size(), j in 0..x.size() {
     whole.at(i, j) == diagonal.at(i, j).plus(gram.at(i, j))
-  } by {
-    unfold shape.root.row(i).dot(shape.root.row(j))
   }
 
   acts_alike(whole, diagonal.plus(gram), y)
@@ -202,7 +196,6 @@ proof fn solves_whole(shape: Shape, x: Vector) {
   transposed_product_acts(shape.root, shape.root, y)
   forms_add(whole, diagonal, gram, y)
   gram_form(shape.root, y)
-  compare(y.dot(x), shape.form(y))
 }
 
 pub proof fn splits(shape: Shape, x: Vector) {
@@ -220,11 +213,8 @@ pub proof fn splits(shape: Shape, x: Vector) {
   (total, image) = (y.dot(x), Linear.diagonal(shape.diagonal).apply(y))
   solves_whole(shape, x)
   prove rest == image by { compare_vectors(rest, image) }
-  prove total.squared().is_at_most(total)
   prove total.is_at_most(one()) by {
-    prove total.times(one()) == total by { compare(total, total) }
     if total.is_positive() { cancel_order(total, total, one()) }
-    compare(total, one())
   }
 
   diagonal_outweighs(shape, y, Vector.filled(y.size(), zero()))
@@ -237,10 +227,7 @@ pub proof fn splits(shape: Shape, x: Vector) {
     diagonal_outweighs(shape, y, Vector.along(y.size(), i, image.at(i)))
     dot_along(y, i, image.at(i))
     prove term.is_at_most(one()) by { compare(term, one()) }
-    prove zero().is_at_most(entry) by { compare(zero(), entry) }
     scale_order(entry, term, one())
     times_associates(entry, y.at(i), image.at(i))
-    times_commutes(entry, y.at(i))
-    compare(image.at(i).squared(), entry)
   }
 }

@@ -1,10 +1,6 @@
 // Vectors of Reals, and the laws of their dot product.
 import ./floats { real }
-import ./order { cancel_order, scale_order, square_sign, squares_order }
-import ./reals {
-  Real, compare, have_ruler, inverts, one, product_sign, ratio, ratios_add, ratios_multiply,
-  times_associates, times_commutes, zero,
-}
+import ./reals { Real, compare, have_ruler, one, ratio, ratios_add, times_associates, zero }
 
 pub spec data Vector { items: List<Real> }
 
@@ -120,11 +116,6 @@ pub spec fn Vector.is_in_ball(self) -> Bool { @dot(self).is_at_most(one()) }
 pub proof fn vectors_equal(x: Vector, y: Vector) {
   require x.size() == y.size(), every i in 0..x.size() { x.at(i) == y.at(i) }
   claim x == y
-
-  prove every i in 0..x.size() { x.items[i] == y.items[i] } by {
-    unfold x.at(i)
-    unfold y.at(i)
-  }
 }
 
 // Does what `compare` does for two vectors, at a coordinate where they would differ.
@@ -135,7 +126,6 @@ pub proof fn compare_vectors(x: Vector, y: Vector) {
 
   claim x == y or (0 <= i < x.size() and x.at(i) != y.at(i) and have_ruler(x.at(i), y.at(i)))
 
-  if i < 0 { vectors_equal(x, y) }
   compare(x.at(i), y.at(i))
 }
 
@@ -202,11 +192,7 @@ pub proof fn dot_commutes(x: Vector, y: Vector) {
   require x.size() == y.size()
   claim x.dot(y) == y.dot(x)
 
-  prove every i in 0..x.size() { x.at(i).times(y.at(i)) == y.at(i).times(x.at(i)) } by {
-    times_commutes(x.at(i), y.at(i))
-  }
-
-  terms_equal(x, y, y, x, x.size())
+  prove every i in 0..x.size() { x.at(i).times(y.at(i)) == y.at(i).times(x.at(i)) }
 }
 
 pub proof fn dot_of_sum(h: Vector, x: Vector, y: Vector) {
@@ -248,14 +234,9 @@ pub proof fn dot_of_scaled(h: Vector, x: Vector, factor: Real) {
 
   terms_scale(h, x.scaled(factor), h, x, factor, h.size())
   dot_commutes(h, x)
-  dot_commutes(h, x.scaled(factor))
 }
 
-pub proof fn negation_scales(x: Vector) {
-  claim x.negated() == x.scaled(one().negated())
-
-  compare_vectors(x.negated(), x.scaled(one().negated()))
-}
+pub proof fn negation_scales(x: Vector) { claim x.negated() == x.scaled(one().negated()) }
 
 pub proof fn dot_along(h: Vector, coordinate: Int, length: Real) {
   spec x = Vector.along(h.size(), coordinate, length)
@@ -265,7 +246,6 @@ pub proof fn dot_along(h: Vector, coordinate: Int, length: Real) {
   claim h.dot(x) == h.at(coordinate).times(length) and x.dot(h) == h.dot(x)
 
   one_term(h, x, coordinate, h.size())
-  dot_commutes(h, x)
 }
 
 pub proof fn dot_of_zero(h: Vector) {
@@ -299,11 +279,7 @@ proof fn joined_terms(a: Vector, b: Vector, x: Vector, y: Vector, n: Int) {
 
   claim joined == partial_dot(a, x, a.size()).plus(partial_dot(b, y, n))
 
-  if n > 0 {
-    joined_terms(a, b, x, y, n - 1)
-  } else {
-    terms_equal(a.joined(b), x.joined(y), a, x, a.size())
-  }
+  if n > 0 { joined_terms(a, b, x, y, n - 1) }
 
   compare(joined, partial_dot(a, x, a.size()).plus(partial_dot(b, y, n)))
 }
@@ -322,9 +298,6 @@ proof fn first_ones_count(ones: Vector, n: Int) {
   require n >= 0, every i in 0..n { ones.at(i) == one() }
   claim partial_dot(ones, ones, n) == ratio(n, 1)
 
-  unfold zero()
-  unfold one()
   if n > 0 { first_ones_count(ones, n - 1) }
-  ratios_multiply(1, 1, 1, 1)
   ratios_add(n - 1, 1, 1, 1)
 }

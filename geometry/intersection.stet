@@ -137,12 +137,10 @@ fn follow(meeting: Meeting, chosen: Plan) -> Region {
       radius,
     }
 
-    prove equations.hold(sighting)
-    prove is_ball(nearest, radius, equations, weights, Vector.of(multipliers), sighting)
-    prove gain.height == sighting.seen.u.size() and gain.width == equations.directions.height
-    prove squeeze.height == gain.height and squeeze.width == gain.height
-    prove step.fits()
+    prove step.fits() and bounds_root(radius, step.in_ball().squared())
     correction_keeps_point(step)
+
+    // Each matrix above holds its exact counterpart.
     prove from_z.holds(step.from_z())
     prove squeeze_error.holds(step.squeeze_error())
     prove hold(

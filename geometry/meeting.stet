@@ -81,7 +81,7 @@ pub fn Meeting.new(
 
   viewed_axes = view.times(region.axes)
   viewed_center = view.apply(region.center)
-  offset = approx.add(target.center, viewed_center.map(x => x.negated()))
+  offset = approx.subtract(target.center, viewed_center)
 
   viewed_margin = List.filled_by(view.height, i => region.margin.reach(view.row(i)))
   viewed_noise = regions.row_noise(viewed_center, viewed_axes, viewed_margin)

@@ -137,7 +137,6 @@ fn Region.rounded(center: [Approx], axes: Matrix, margin: Margin) -> Region {
     if parts.fit(center, axes, margin) { region.holds(parts.point()) }
   } by {
     rounding_keeps_point(parts, widened, axes)
-    is_held(region, with_rounding(parts, widened, axes))
   }
 
   region

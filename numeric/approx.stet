@@ -44,8 +44,6 @@ pub fn exact(value: F64) -> Approx {
   claim result.holds(real(value)) by { exact_holds(value, real(value)) }
   claim every x: Real {
     if stands_for(value, x) { result.holds(x) }
-  } by {
-    exact_holds(value, x)
   }
 
   Approx { value, error: 0.0 }
@@ -155,6 +153,16 @@ pub fn add(xs: [Approx], ys: [Approx]) -> List<Approx> {
   List.filled_by(xs.size, i => xs[i].plus(ys[i]))
 }
 
+pub fn subtract(xs: [Approx], ys: [Approx]) -> List<Approx> {
+  require xs.size == ys.size
+
+  claim every x: Vector, y: Vector {
+    if hold(xs, x) and hold(ys, y) { hold(result, x.minus(y)) }
+  }
+
+  List.filled_by(xs.size, i => xs[i].minus(ys[i]))
+}
+
 pub fn widen(xs: [Approx], extras: [F64]) -> List<Approx> {
   require xs.size == extras.size
 
@@ -202,6 +210,7 @@ pub fn dot(xs: [Approx], ys: [Approx]) -> Approx {
   var value = 0.0, inherited = 0.0, rounded = 0.0
   proof adds_nothing(xs, ys)
   for i, x in xs {
+    // The error totals account for the first i terms, but for their own rounding.
     invariant has_added(xs, ys, i, value, inherited, rounded)
 
     proof adds_term(xs, ys, i, value, inherited, rounded)

@@ -108,7 +108,6 @@ pub fn Matrix.identity(size: Size) -> Matrix {
   claim result.holds(Linear.identity(size))
 
   proof reals_of_constants()
-  prove hold(List.filled(size, exact(1.0)), Vector.filled(size, one()))
   Matrix.diagonal(List.filled(size, exact(1.0)))
 }
 

@@ -2,8 +2,8 @@
 part of ellipsoid
 
 import ../exact/floats { reals_keep_order }
-import ../exact/matrices { applies_to_zero, diagonal_acts }
-import ../exact/reals { compare, one, zero }
+import ../exact/matrices { diagonal_acts }
+import ../exact/reals { compare, zero }
 import ../exact/vectors { compare_vectors, dot_of_zero, vectors_equal }
 import ../geometry/region { Parts }
 
@@ -22,8 +22,6 @@ proof fn point_is_center(position: [F64]) {
   claim is_in_ball(u, 0) and Vector.of(position).plus(axes.apply(u)) == Vector.of(position)
 
   dot_of_zero(u)
-  compare(u.squared(), one())
-  applies_to_zero(axes)
   compare_vectors(Vector.of(position).plus(axes.apply(u)), Vector.of(position))
 }
 

@@ -11,8 +11,6 @@ proof fn has_least_bottom(x: Real, y: Real) {
   claim x.bottom <= y.bottom
 
   prove clears(y.bottom, x.top, x.bottom)
-
-  unfold is_lowest(x.top, x.bottom)
 }
 
 proof fn is_unique(x: Real, y: Real) {
@@ -23,19 +21,13 @@ proof fn is_unique(x: Real, y: Real) {
   has_least_bottom(y, x)
 }
 
-proof fn as_ratio(x: Real) {
-  claim x == ratio(x.top, x.bottom)
-
-  is_unique(x, ratio(x.top, x.bottom))
-}
+proof fn as_ratio(x: Real) { claim x == ratio(x.top, x.bottom) }
 
 pub proof fn ratios_equal(a: Int, b: Int, c: Int, d: Int) {
   require b > 0, d > 0, a * d == c * b
   claim ratio(a, b) == ratio(c, d)
 
   (x, y) = (ratio(a, b), ratio(c, d))
-  chain(x.top, x.bottom, a, b, c, d)
-  chain(x.top, x.bottom, c, d, y.top, y.bottom)
   is_unique(x, y)
 }
 
@@ -65,9 +57,6 @@ pub proof fn ratio_negates(a: Int, b: Int) {
 pub proof fn ratios_compare(a: Int, b: Int, c: Int, d: Int) {
   require b > 0, d > 0
   claim ratio(a, b).is_at_most(ratio(c, d)) == (a * d <= c * b)
-
-  (x, y) = (ratio(a, b), ratio(c, d))
-  prove (x.top * y.bottom - y.top * x.bottom) * (b * d) == (a * d - c * b) * (x.bottom * y.bottom)
 }
 
 pub proof fn times_commutes(x: Real, y: Real) { claim x.times(y) == y.times(x) }
@@ -104,25 +93,13 @@ proof fn times_zero_and_one(x: Real) {
   claim x.times(zero()) == zero() and x.times(one()) == x
 
   as_ratio(x)
-  ratios_multiply(x.top, x.bottom, 0, 1)
   ratios_multiply(x.top, x.bottom, 1, 1)
   ratios_equal(0, x.bottom, 0, 1)
-}
-
-proof fn sign_of(x: Real) {
-  claim zero().is_at_most(x) == (x.top >= 0) and x.is_positive() == (x.top > 0)
-
-  prove zero().top == 0
 }
 
 pub proof fn product_sign(x: Real, y: Real) {
   claim if zero().is_at_most(x) and zero().is_at_most(y) { zero().is_at_most(x.times(y)) }
   claim if x.is_positive() and y.is_positive() { x.times(y).is_positive() }
-
-  sign_of(x)
-  sign_of(y)
-  ratios_compare(0, 1, x.top * y.top, x.bottom * y.bottom)
-  ratios_compare(x.top * y.top, x.bottom * y.bottom, 0, 1)
 }
 
 pub proof fn inverts(x: Real) {
@@ -130,10 +107,7 @@ pub proof fn inverts(x: Real) {
   claim x.times(x.inverse()) == one() and x.inverse().times(x) == one()
   claim x.inverse().is_positive()
 
-  sign_of(x)
   as_ratio(x)
   ratios_multiply(x.top, x.bottom, x.bottom, x.top)
   ratios_equal(x.top * x.bottom, x.bottom * x.top, 1, 1)
-  ratios_compare(x.bottom, x.top, 0, 1)
-  times_commutes(x, x.inverse())
 }

@@ -9,11 +9,6 @@ part of reals
 pub proof fn compare(x: Real, y: Real) {
   claim have_ruler(x, y)
 
-  n = 1000 * x.bottom * y.bottom
-  ticks_of_ratio(0, 1, n)
-  ticks_of_ratio(1, 1, n)
-  prove x.ticks(n) == 1000 * x.top * y.bottom
-  prove y.ticks(n) == 1000 * y.top * x.bottom
   if x.top * y.bottom == y.top * x.bottom { is_unique(x, y) }
 }
 
@@ -43,10 +38,6 @@ spec fn Real.ticks(self, per_unit: Int) -> Int {
 proof fn ticks_of_ratio(a: Int, b: Int, n: Int) {
   require b > 0
   claim ratio(a, b).ticks(n) * b <= a * n < (ratio(a, b).ticks(n) + 1) * b
-
-  x = ratio(a, b)
-  ticks_are_near(x, n)
-  prove (x.top * n - x.ticks(n) * x.bottom) * b == (a * n - x.ticks(n) * b) * x.bottom
 }
 
 proof fn ticks_are_near(x: Real, n: Int) {
@@ -67,7 +58,6 @@ proof fn ticks_negate(x: Real, n: Int) {
   claim -1 <= x.negated().ticks(n) + x.ticks(n) <= 0
 
   ticks_are_near(x, n)
-  ticks_of_ratio(-x.top, x.bottom, n)
 }
 
 proof fn ticks_keep_order(x: Real, y: Real, n: Int) {
@@ -78,7 +68,6 @@ proof fn ticks_keep_order(x: Real, y: Real, n: Int) {
   claim if x.is_at_most(y) { x.ticks(n) <= y.ticks(n) } else { y.ticks(n) <= x.ticks(n) }
 
   ticks_are_near(x, n)
-  ticks_are_near(y, n)
 }
 
 proof fn ticks_of_abs(x: Real, n: Int) {
@@ -88,9 +77,7 @@ proof fn ticks_of_abs(x: Real, n: Int) {
 
   claim (x.abs().ticks(n) - x.ticks(n).abs()).abs() <= 1
 
-  ticks_of_ratio(0, 1, n)
   ticks_negate(x, n)
-  ticks_keep_order(zero(), x, n)
 }
 
 proof fn product_basics(x: Real, y: Real, n: Int) {
@@ -99,7 +86,6 @@ proof fn product_basics(x: Real, y: Real, n: Int) {
   claim if y == zero() { x.times(y) == zero() }
   claim if y == one() { x.times(y) == x }
 
-  times_commutes(x, y)
   times_zero_and_one(x)
 }
 

@@ -5,7 +5,7 @@ import ../../exact/floats { is_number, real, reals_keep_order, reals_of_constant
 import ../../exact/forms { regroups }
 import ../../exact/lengths { divides, dot_with_ball, length_of_scaled }
 import ../../exact/matrices { beside_acts, scaled_acts }
-import ../../exact/order { product_within, scale_order, square_sign }
+import ../../exact/order { scale_order, square_sign }
 import ../../exact/reals { compare, inverts, one, product_sign, times_associates, zero }
 import ../../exact/vectors { dot_of_joined, partial_dot, vectors_equal }
 import ../../numeric/approx { bounds_root, inverse_rounds_up, real_or, round_up_raises, stands_for }
@@ -66,13 +66,10 @@ proof fn above_one(a: Real) {
   require not a.is_at_most(one())
   claim is_weight(a) and a.minus(one()).is_at_most(excess_of(a))
 
-  prove a.is_positive() by { compare(a, zero()) }
   prove a.minus(one()).is_positive() by { compare(a, one()) }
 
   product_sign(a, a.minus(one()))
   prove a.is_at_most(a.squared()) by { compare(a, a.squared()) }
-  prove excess_of(a).is_positive() by { compare(a, one()) }
-  compare(a.minus(one()), excess_of(a))
 }
 
 proof fn ratio_balances(ratio: F64) {
@@ -106,7 +103,6 @@ proof fn partner_balances(a: Real) {
   prove not partner(a).is_at_most(one()) by { compare(excess.inverse(), zero()) }
   above_one(partner(a))
   prove excess.inverse().is_at_most(other) by { compare(excess.inverse(), other) }
-  prove zero().is_at_most(excess) by { compare(zero(), excess) }
   scale_order(excess, excess.inverse(), other)
 }
 
@@ -117,12 +113,10 @@ proof fn fractions_fit(weights: Weights) {
 
   unfold are_balanced(weights.first, weights.second)
   unfold weights.exact_first()
-  unfold weights.exact_second()
   prove not one().plus(one()).is_at_most(one()) by { compare(one().plus(one()), one()) }
   above_one(one().plus(one()))
   partner_balances(real_or(weights.second, one().plus(one())))
   partner_balances(a)
-  prove is_weight(b) and balance(a, b)
 
   inverts(a)
   inverts(b)
@@ -130,7 +124,6 @@ proof fn fractions_fit(weights: Weights) {
   regroups(b, b, b.inverse(), b.inverse())
   square_sign(a.inverse())
   square_sign(b.inverse())
-  prove one().times(one()) == one() by { compare(one(), one()) }
   inverses_fit(a.squared(), a.inverse().squared(), b.squared(), b.inverse().squared())
 }
 
@@ -142,13 +135,9 @@ proof fn inverses_fit(x: Real, x_inverse: Real, y: Real, y_inverse: Real) {
 
   both = x_inverse.times(y_inverse)
   prove x.plus(y).is_at_most(x.times(y)) by { compare(x.plus(y), x.times(y)) }
-  product_sign(x_inverse, y_inverse)
   scale_order(both, x.plus(y), x.times(y))
-  regroups(x, y, x_inverse, y_inverse)
   times_associates(x, x_inverse, y_inverse)
   times_associates(x_inverse, y_inverse, y)
-  prove y_inverse.times(y) == one() by { compare(one(), one()) }
-  compare(x_inverse.plus(y_inverse), one())
 }
 
 pub proof fn merges_into_ball(weights: Weights, u: Vector, v: Vector) {
@@ -208,8 +197,7 @@ pub proof fn square_of_sum(weights: Weights, x: Real, y: Real) {
   inverts(a)
   inverts(b)
   times_associates(x, a, a.inverse())
-  times_associates(y, b, b.inverse())
-  prove x.times(one()) == x and y.times(one()) == y by { compare(x, y) }
+  prove x.times(one()) == x and y.times(one()) == y
 }
 
 spec fn pair(x: Real, y: Real) -> Vector { Vector.filled(1, x).joined(Vector.filled(1, y)) }
@@ -217,7 +205,6 @@ spec fn pair(x: Real, y: Real) -> Vector { Vector.filled(1, x).joined(Vector.fil
 proof fn dot_of_pairs(a: Real, b: Real, x: Real, y: Real) {
   claim pair(a, b).dot(pair(x, y)) == a.times(x).plus(b.times(y))
 
-  unfold pair(a, b).dot(pair(x, y))
   unfold partial_dot(pair(a, b), pair(x, y), 2) 3
   compare(pair(a, b).dot(pair(x, y)), a.times(x).plus(b.times(y)))
 }

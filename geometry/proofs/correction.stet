@@ -7,7 +7,6 @@ import ../../exact/order { squares_order }
 import ../../exact/reals { zero }
 import ../../exact/vectors { dot_along, negation_scales, vectors_equal }
 import ../../numeric/approx { radius_of, shrinks, shrunk }
-import ../region { has_parts }
 
 // The exact numbers in one call of `follow`.
 spec data Step {
@@ -97,7 +96,6 @@ proof fn u_is_unchanged(step: Step) {
     difference_acts(Linear.identity(u.size()).minus(gain.times(first)), step.squeeze, u)
     difference_acts(Linear.identity(u.size()), gain.times(first), u)
     identity_acts(u)
-    product_acts(gain, first, u)
   }
 
   applies_to_difference(step.from_z(), merged(step.weights, step.sighting), step.nearest)
@@ -160,8 +158,6 @@ proof fn is_seen(
     target.holds(exact_view.apply(x))
   claim meeting.sees(x)
 
-  has_parts(region, x)
-  has_parts(target, exact_view.apply(x))
   prove every p: Parts, q: Parts {
     if p.are_of(region)
         and p.point() == x
@@ -188,7 +184,6 @@ proof fn views_along(h: Vector, x: Vector) {
   claim view_along(h).apply(x) == Vector.filled(1, h.dot(x))
 
   vectors_equal(view_along(h).row(0), h)
-  vectors_equal(view_along(h).apply(x), Vector.filled(1, h.dot(x)))
 }
 
 spec fn strip_parts(x: Real, low: Real, high: Real) -> Parts {
@@ -211,7 +206,6 @@ proof fn strip_has(x: Real, low: Real, high: Real) {
   (middle, radius) = (high.plus(low).times(real(0.5)), high.minus(low).times(real(0.5)))
   offset = Vector.filled(1, x.minus(middle))
   halves(high.plus(low))
-  halves(high.minus(low))
   prove zero().is_at_most(radius) by { compare(zero(), radius) }
   prove x.minus(middle).abs().is_at_most(radius) by { compare(x.minus(middle).abs(), radius) }
   squares_order(x.minus(middle), radius)

@@ -24,12 +24,10 @@ proof fn image_encloses(shape: Matrix, map: Matrix, image: Matrix) {
   claim every m: Vector, a: Linear {
     if encloses(shape, m) and map.holds(a) { encloses(image, a.apply(m)) }
   } by {
-    unfold encloses(shape, m)
     prove every q: Linear {
       if shape.holds(q) and is_inside(m, q) { encloses(image, a.apply(m)) }
     } by {
       image_is_inside(m, q, a)
-      is_enclosed(image, a.times(q).times_transposed(a), a.apply(m))
     }
   }
 }
@@ -41,14 +39,12 @@ proof fn image_is_inside(m: Vector, shape: Linear, map: Linear) {
 
   claim is_inside(map.apply(m), image)
 
-  inside_along(m, shape, m)
   image_is_symmetric(map, shape)
   prove every h: Vector {
     if h.size() == map.height() { h.dot(map.apply(m)).squared().is_at_most(image.form(h)) }
   } by {
     moves_across(map, h, m)
     image_form(map, shape, h)
-    inside_along(m, shape, map.transposed().apply(h))
   }
 }
 
@@ -61,10 +57,7 @@ proof fn adds_nothing(first: Margin, second: Margin) {
       (first.roundings > 0 or m.plus(n) == n) and (second.roundings > 0 or m.plus(n) == m)
     }
   } by {
-    unfold first.holds(m)
-    unfold second.holds(n)
     if first.roundings == 0 { zero_adds(m, n) }
-    if second.roundings == 0 { zero_adds(n, m) }
   }
 }
 
@@ -72,16 +65,7 @@ proof fn zero_adds(origin: Vector, x: Vector) {
   require origin == Vector.filled(x.size(), zero())
   claim origin.plus(x) == x and x.plus(origin) == x
 
-  prove every i in 0..x.size() { origin.plus(x).at(i) == x.at(i) } by {
-    compare(origin.plus(x).at(i), x.at(i))
-  }
-
-  prove every i in 0..x.size() { x.plus(origin).at(i) == x.at(i) } by {
-    compare(x.plus(origin).at(i), x.at(i))
-  }
-
-  vectors_equal(origin.plus(x), x)
-  vectors_equal(x.plus(origin), x)
+  prove every i in 0..x.size() { origin.plus(x).at(i) == x.at(i) }
 }
 
 // The exact factor by which `stretched_shape` scales a shape.
@@ -107,17 +91,12 @@ proof fn total_encloses(first: Margin, second: Margin, weights: Weights, total: 
   claim every m: Vector, n: Vector {
     if first.holds(m) and second.holds(n) { encloses(total, m.plus(n)) }
   } by {
-    unfold first.holds(m)
-    unfold second.holds(n)
-    unfold encloses(first.shape, m)
-    unfold encloses(second.shape, n)
     prove every p: Linear, q: Linear {
       if first.shape.holds(p) and is_inside(m, p) and second.shape.holds(q) and is_inside(n, q) {
         encloses(total, m.plus(n))
       }
     } by {
       sum_is_inside(m, p, n, q, weights)
-      is_enclosed(total, stretched_sum(p, q, weights), m.plus(n))
     }
   }
 }
@@ -153,19 +132,10 @@ proof fn stretches(m: Vector, shape: Linear, h: Vector, weight: F64, a: Real) {
 
   claim h.dot(m).squared().times(a.squared()).is_at_most(shape.scaled(factor).form(h))
 
-  inside_along(m, shape, h)
   form_scales(shape, factor, h)
   square_rounds_up(weight)
   square_sign(a)
   square_sign(h.dot(m))
-  prove a.squared().abs().is_at_most(factor) by {
-    unfold stretch(weight, a)
-    compare(a.squared().abs(), factor)
-  }
-
-  prove h.dot(m).squared().abs().is_at_most(shape.form(h)) by {
-    compare(h.dot(m).squared().abs(), shape.form(h))
-  }
 
   product_within(h.dot(m).squared(), a.squared(), shape.form(h), factor)
   compare(h.dot(m).squared().times(a.squared()), shape.form(h).times(factor))
@@ -261,11 +231,8 @@ proof fn errors_raise(
     prove every k in 0..n {
       zero().is_at_most(sizes.at(k)) and sizes.at(k).is_at_most(limits.at(k))
     } by {
-      unfold shape.holds(q)
-      prove lower_entry(shape, i, k).holds(q.at(i, k))
       is_near_value(lower_entry(shape, i, k), q.at(i, k))
       compare(zero(), sizes.at(k))
-      compare(sizes.at(k), limits.at(k))
     }
 
     weighted_order(Vector.filled(n, zero()), sizes, weights)
@@ -273,11 +240,7 @@ proof fn errors_raise(
     dot_of_zero(weights)
     dot_commutes(weights, Vector.filled(n, zero()))
     inverts(weights.at(i))
-    prove sizes.dot(weights).abs().is_at_most(limits.dot(weights)) by {
-      compare(sizes.dot(weights).abs(), limits.dot(weights))
-    }
 
-    prove inverse.abs().is_at_most(s) by { compare(inverse.abs(), s) }
     product_within(sizes.dot(weights), inverse, limits.dot(weights), s)
     compare(needed(shape, q, i, weights), real(raised))
   }
@@ -291,7 +254,6 @@ proof fn weighted_order(x: Vector, y: Vector, weights: Vector) {
   prove every k in 0..x.size() {
     x.at(k).times(weights.at(k)).is_at_most(y.at(k).times(weights.at(k)))
   } by {
-    prove zero().is_at_most(weights.at(k)) by { compare(zero(), weights.at(k)) }
     scale_order(weights.at(k), x.at(k), y.at(k))
   }
 
@@ -358,13 +320,9 @@ proof fn cover_encloses(shape: Matrix, covered: Matrix, m: Vector) {
   require encloses(shape, m)
   claim encloses(covered, m)
 
-  unfold encloses(shape, m)
   prove every q: Linear {
     if shape.holds(q) and is_inside(m, q) { encloses(covered, m) }
   } by {
-    inside_along(m, q, m)
-    prove is_covered(q, covered)
-    unfold is_covered(q, covered)
     prove every cover: Linear {
       if covered.holds(cover) and is_wider(cover, q) { encloses(covered, m) }
     } by {
@@ -372,10 +330,7 @@ proof fn cover_encloses(shape: Matrix, covered: Matrix, m: Vector) {
         if h.size() == m.size() { h.dot(m).squared().is_at_most(cover.form(h)) }
       } by {
         inside_along(m, q, h)
-        compare(h.dot(m).squared(), cover.form(h))
       }
-
-      is_enclosed(covered, cover, m)
     }
   }
 }
@@ -413,7 +368,6 @@ proof fn covers(
         and weights.at(k).is_positive()
         and bounds(scales[k], weights.at(k).inverse())
     } by {
-      unfold shape.holds(q)
       weight_fits(shape.entry(k, k), q.at(k, k))
     }
 
@@ -421,8 +375,6 @@ proof fn covers(
       Vector.filled_by(n, i => real_or(diagonal.get(i) else 0.0, needed(shape, q, i, weights)))
     prove every i in 0..n { needed(shape, q, i, weights).is_at_most(raised.at(i)) } by {
       unfold is_raised(shape, i, scales[i], inverse_scales, diagonal[i])
-      prove bounds(diagonal[i], needed(shape, q, i, weights))
-      compare(needed(shape, q, i, weights), raised.at(i))
     }
 
     cover = Linear.filled_by(n, n, (i, j) => if i == j {
@@ -456,7 +408,6 @@ proof fn cover_is_wider(shape: Matrix, q: Linear, weights: Vector, cover: Linear
     share = off.abs().row(i).dot(weights).times(weights.at(i).inverse())
     divides(off.abs().row(i).dot(weights), weights.at(i))
     prove share.is_at_most(extra.at(i)) by { compare(share, extra.at(i)) }
-    prove zero().is_at_most(weights.at(i)) by { compare(zero(), weights.at(i)) }
     scale_order(weights.at(i), share, extra.at(i))
   }
 

@@ -5,19 +5,7 @@ import ../../exact/matrices { difference_acts, moves_across, product_acts, scale
 import ../../exact/reals { compare }
 import ../../exact/vectors { compare_vectors, dot_of_sum }
 import ../../numeric/approx {
-  bounds, bounds_root, dot_is_bounded, is_near_value, radius_of, real_or, shrinks, shrunk,
-}
-
-pub proof fn is_held(region: Region, parts: Parts) {
-  require parts.are_of(region)
-  claim region.holds(parts.point())
-}
-
-pub proof fn has_parts(region: Region, x: Vector) {
-  require region.holds(x)
-  claim any parts: Parts { parts.are_of(region) and parts.point() == x }
-
-  unfold is_made_of(x, region.center, region.axes, region.margin)
+  bounds, bounds_root, dot_is_bounded, radius_of, real_or, shrinks, shrunk,
 }
 
 // The same point, with the factor as its axes, and what they leave out moved to its center.

@@ -6,24 +6,13 @@ import ../../exact/forms { regroups }
 import ../../exact/lengths { dot_order, dot_within_lengths }
 import ../../exact/matrices { diagonal_acts }
 import ../../exact/order { scale_order, square_sign, squares_order }
-import ../../exact/reals {
-  Real, compare, one, ratio, ratios_compare, ratios_equal, times_associates,
-}
-import ../../exact/vectors {
-  dot_along, dot_commutes, dot_of_scaled, ones_count, terms_equal, vectors_equal,
-}
+import ../../exact/reals { Real, compare, one, ratio, ratios_equal, times_associates }
+import ../../exact/vectors { dot_along, dot_commutes, dot_of_scaled, ones_count, terms_equal }
 import ../../numeric/approx { bounds_root, real_or, root_is_bounded, stands_for }
-
-proof fn is_enclosed(shape: Matrix, exact_shape: Linear, m: Vector) {
-  require shape.holds(exact_shape), is_inside(m, exact_shape)
-  claim encloses(shape, m)
-}
 
 proof fn inside_along(m: Vector, shape: Linear, h: Vector) {
   require is_inside(m, shape), h.size() == m.size()
   claim shape.is_symmetric() and h.dot(m).squared().is_at_most(shape.form(h))
-
-  unfold is_inside(m, shape)
 }
 
 // A vector is inside a diagonal shape whose entries are n times its squares, or more.
@@ -48,7 +37,6 @@ proof fn inside_diagonal(m: Vector, diagonal: Vector) {
     }
 
     terms_equal(terms, ones, h, m, n)
-    prove terms.dot(ones) == h.dot(m)
     dot_within_lengths(terms, ones)
     ones_count(n)
     dot_of_scaled(terms, terms, ratio(n, 1))
@@ -70,11 +58,8 @@ proof fn term_within(h: Real, m: Real, count: Real, limit: Real) {
   require m.squared().times(count).is_at_most(limit)
   claim h.times(m).times(h.times(m).times(count)).is_at_most(h.times(h.times(limit)))
 
-  square_sign(h)
   scale_order(h.squared(), m.squared().times(count), limit)
-  times_associates(h, h, limit)
   times_associates(h.squared(), m.squared(), count)
-  times_associates(h.times(m), h.times(m), count)
   regroups(h, m, h, m)
 }
 
@@ -85,14 +70,7 @@ proof fn zero_holds(margin: Margin, n: Int) {
 
   claim margin.holds(origin)
 
-  prove zero().squared() == zero() by { compare(zero(), zero()) }
-  prove zero().times(ratio(origin.size(), 1)).is_at_most(zero()) by {
-    compare(zero().times(ratio(origin.size(), 1)), zero())
-  }
-
   inside_diagonal(origin, origin)
-  is_enclosed(margin.shape, Linear.diagonal(origin), origin)
-  vectors_equal(origin, Vector.filled(origin.size(), zero()))
 }
 
 proof fn scaled_square_bounds(radius: F64, count: Size, x: Real) {
@@ -103,14 +81,10 @@ proof fn scaled_square_bounds(radius: F64, count: Size, x: Real) {
     r = real_or(radius, x.abs())
     count_converts(count)
     ratios_equal(count * scale(), scale(), count, 1)
-    prove real(F64(count)) == ratio(count, 1)
     prove exact(radius).holds(r)
     prove bounds(scaled_square(radius, count), r.squared().times(ratio(count, 1)))
-    prove x.abs().is_at_most(r) by { compare(x.abs(), r) }
     prove zero().is_at_most(r) by { compare(zero(), r) }
     squares_order(x, r)
-    ratios_compare(0, 1, count, 1)
-    prove zero().is_at_most(ratio(count, 1)) by { unfold zero() }
     scale_order(ratio(count, 1), x.squared(), r.squared())
     compare(x.squared().times(ratio(count, 1)), real(scaled_square(radius, count)))
   }
@@ -133,11 +107,9 @@ proof fn box_holds(margin: Margin, radii: [F64], m: Vector) {
     m.at(i).squared().times(ratio(n, 1)).is_at_most(diagonal.at(i))
   } by {
     scaled_square_bounds(radii[i], n, m.at(i))
-    compare(m.at(i).squared().times(ratio(n, 1)), diagonal.at(i))
   }
 
   inside_diagonal(m, diagonal)
-  is_enclosed(margin.shape, Linear.diagonal(diagonal), m)
 }
 
 proof fn reach_bounds(margin: Margin, m: Vector, h: Vector, limit: F64) {
@@ -148,12 +120,9 @@ proof fn reach_bounds(margin: Margin, m: Vector, h: Vector, limit: F64) {
 
   claim bounds(limit, h.dot(m).abs())
 
-  unfold margin.holds(m)
-  unfold encloses(margin.shape, m)
   prove every shape: Linear {
     if margin.shape.holds(shape) and is_inside(m, shape) { bounds(limit, h.dot(m).abs()) }
   } by {
-    inside_along(m, shape, h)
     root_is_bounded(limit, shape.form(h), h.dot(m))
   }
 }

@@ -1,7 +1,7 @@
 // Why a margin around what a square root leaves of a shape makes up for that root.
 part of margin
 
-import ../../exact/forms { gram_form, gram_is_symmetric }
+import ../../exact/forms { gram_form }
 import ../../exact/matrices { acts_alike }
 import ../../exact/splitting { Shape, splits }
 
@@ -29,7 +29,6 @@ proof fn remainder_is_spread(shape: Matrix, spread: Matrix, rest: Linear) {
   reals_of_constants()
   prove every i in 0..n, j in 0..n { spread.entry(i, j).holds(rest.mirrored().at(i, j)) } by {
     unfold shape.holds(rest)
-    prove lower_entry(shape, i, j).holds(rest.mirrored().at(i, j))
     prove zero().plus(rest.mirrored().at(i, j)) == rest.mirrored().at(i, j) by {
       compare(zero().plus(rest.mirrored().at(i, j)), rest.mirrored().at(i, j))
     }
@@ -90,11 +89,9 @@ proof fn box_completes(
 
   claim margin.completes(root, x)
 
-  unfold is_covered(rest, diagonal)
   prove every cover: Linear {
     if diagonal.holds(cover) and is_wider(cover, rest) { margin.completes(root, x) }
   } by {
-    unfold diagonal.holds(cover)
     sides = Vector.filled_by(n, i => side_for(diagonal.entry(i, i), cover.at(i, i)))
     squares = Vector.filled_by(n, i => sides.at(i).squared())
     prove every i in 0..n {
@@ -115,7 +112,6 @@ proof fn box_completes(
     prove every h: Vector {
       if h.size() == n { h.dot(x).squared().is_at_most(shape.form(h)) }
     } by {
-      inside_along(x, whole.mirrored(), h)
       whole_splits(whole, root, h)
       diagonal_is_wider(cover, squares, h)
       compare(h.dot(x).squared(), shape.form(h))
@@ -124,11 +120,8 @@ proof fn box_completes(
     splits(shape, x)
     m = x.minus(root.apply(shape.share_of(x)))
     prove every i in 0..n { bounds(radii[i], m.at(i).abs()) } by {
-      prove zero().is_at_most(sides.at(i)) by { compare(zero(), sides.at(i)) }
       squares_order(m.at(i), sides.at(i))
     }
-
-    prove bound_each(radii, m)
   }
 }
 
@@ -137,7 +130,6 @@ proof fn zero_is_exact(x: Real) {
   claim x == zero()
 
   reals_of_constants()
-  is_near_value(exact(0.0), x)
   compare(x, zero())
 }
 
@@ -149,11 +141,9 @@ proof fn whole_splits(whole: Linear, root: Linear, h: Vector) {
   claim whole.mirrored().form(h) == root.transposed().apply(h).squared().plus(rest.form(h))
 
   gram = root.times_transposed(root)
-  gram_is_symmetric(root)
   prove every i in 0..n, j in 0..n {
     whole.mirrored().at(i, j) == gram.at(i, j).plus(rest.at(i, j))
   } by {
-    prove gram.at(i, j) == gram.at(max(i, j), min(i, j))
     compare(whole.mirrored().at(i, j), gram.at(i, j).plus(rest.at(i, j)))
   }
 

@@ -1,12 +1,10 @@
 // How each step makes the parts of a new point from those of the old one.
 part of region
 
-import ../../exact/floats {
-  count_converts, is_number, real, reals_keep_order, reals_of_constants, scale,
-}
+import ../../exact/floats { is_number, reals_keep_order, reals_of_constants, scale }
 import ../../exact/lengths { divides }
 import ../../exact/matrices { applies_to_sum, diagonal_acts }
-import ../../exact/order { cancel_order, product_within }
+import ../../exact/order { product_within }
 import ../../exact/reals { Real, inverts, one, ratio, ratios_add, ratios_equal, zero }
 import ../../exact/vectors { partial_dot, vectors_equal }
 import ../../numeric/approx { root_rounds_up }
@@ -150,10 +148,7 @@ proof fn box_is_reached(radii: [F64], m: Vector) {
   rank = radii.count(radius => radius != 0.0)
   if floats_round_correctly() {
     fractions_count(radii, m, radii.size)
-    count_converts(rank)
     ratios_equal(rank * scale(), scale(), rank, 1)
-    prove real(F64(rank)) == ratio(rank, 1)
-    unfold w.dot(w)
     root_rounds_up(F64(rank), w.squared())
   }
 
@@ -183,22 +178,11 @@ proof fn fraction_of(x: Real, radius: F64) {
     inverts(side)
     reals_of_constants()
     if radius == 0.0 { reals_keep_order(radius, 0.0) }
-    prove side.inverse().abs().is_at_most(side.inverse()) by {
-      compare(side.inverse().abs(), side.inverse())
-    }
+    prove side.inverse().abs().is_at_most(side.inverse())
 
-    product_within(x, side.inverse(), side, side.inverse())
     product_within(fraction, fraction, one(), one())
-    compare(fraction.squared(), one())
   } else {
-    prove x == zero() by {
-      compare(x, side)
-      compare(x, zero())
-    }
-
-    prove fraction == zero() by { compare(fraction, zero()) }
-    compare(fraction.squared(), one())
-    compare(fraction.squared(), zero())
+    prove x == zero() by { compare(x, zero()) }
   }
 }
 
@@ -209,8 +193,6 @@ proof fn fractions_count(radii: [F64], m: Vector, n: Int) {
 
   claim partial_dot(w, w, n).is_at_most(ratio(rank, 1))
 
-  unfold zero()
-  unfold one()
   if n > 0 {
     fractions_count(radii, m, n - 1)
     fraction_of(m.at(n - 1), radii[n - 1])

@@ -12,7 +12,6 @@ pub proof fn is_near_value(a: Approx, x: Real) {
 
   claim bounds(a.error, off.abs()) and not (is_number(a.error) and a.error < 0.0)
 
-  unfold a.holds(x)
   reals_of_constants()
   reals_keep_order(0.0, a.error)
   compare(zero(), real(a.error))

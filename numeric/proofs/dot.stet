@@ -1,7 +1,6 @@
 // Why `dot` holds the exact dot product, however many terms it has.
 part of approx
 
-import ../../exact/floats { product_is_close, sum_is_close }
 import ../../exact/vectors { partial_dot }
 
 // The sum of the values' first n products, in squared units.
@@ -45,11 +44,8 @@ spec fn has_added(
 proof fn adds_nothing(xs: [Approx], ys: [Approx]) {
   claim has_added(xs, ys, 0, 0.0, 0.0, 0.0)
 
-  reals_of_constants()
   ratios_equal(0, scale() * scale(), 0, 1)
-  prove in_squares(0) == zero() by { unfold zero() }
-  prove is_around(zero(), 0, 0) by { compare(zero().minus(zero()).abs(), zero()) }
-  prove nearly_bounds(0.0, 0, 3, 0) and nearly_bounds(0.0, 0, 1, 0)
+  prove is_around(zero(), 0, 0)
 }
 
 proof fn adds_term(xs: [Approx], ys: [Approx], n: Int, value: F64, inherited: F64, rounded: F64) {
@@ -79,8 +75,6 @@ proof fn adds_term(xs: [Approx], ys: [Approx], n: Int, value: F64, inherited: F6
   } by {
     sum_rounds(inherited, inherited_error(xs[n], ys[n]))
     sum_rounds(rounded, product.abs() + (value + product).abs())
-    unfold has_added(xs, ys, n, value, inherited, rounded)
-    prove accounts_for(partial_dot(x, y, n), value, inherited, rounded, n, middle, spread)
     inherits_term(
       xs[n],
       ys[n],
@@ -115,7 +109,6 @@ proof fn inherits_term(
   claim is_around(total.plus(x.times(y)), middle + units(a.value) * units(b.value), wider)
   claim nearly_bounds(inherited + inherited_error(a, b), wider, n + 4, 2 * n + 2)
 
-  sum_rounds(inherited, inherited_error(a, b))
   inherits(a, b, x, y)
   around_adds(
     total,
@@ -125,7 +118,6 @@ proof fn inherits_term(
     units(a.value) * units(b.value),
     inherited_units(a, b),
   )
-  loosens(inherited_error(a, b), inherited_units(a, b), 3, 2, inherited_units(a, b), n + 3, 2)
   adds(inherited, inherited_error(a, b), spread, inherited_units(a, b), n + 3, 2 * n, 2)
 }
 
@@ -145,19 +137,12 @@ proof fn rounds_term(a: F64, b: F64, value: F64, rounded: F64, n: Int, middle: I
   sum_rounds(product, total)
   sum_rounds(value, a * b)
   product_rounds(a, b)
-  units_keep_sign(a * b)
-  units_keep_sign(value + a * b)
 
   added = units(product) * scale() + units(total) * scale()
-  prove sum_is_close(value, a * b) and product_is_close(a, b)
   prove units(product) == units(a * b).abs() and units(total) == units(value + a * b).abs()
   errors_add(middle, units(value), units(a) * units(b), units(a * b), units(value + a * b))
-  starts(product)
-  starts(total)
   adds(product, total, units(product) * scale(), units(total) * scale(), 0, 0, 0)
-  loosens(sizes, added, 1, 0, added, n + 1, 0)
   adds(rounded, sizes, was_off * (1 << 53), added, n + 1, 0, 0)
-  loosens(rounded + sizes, was_off * (1 << 53) + added, n + 2, 0, off * (1 << 53), n + 2, 0)
 }
 
 proof fn errors_add(middle: Int, value: Int, exact_product: Int, product: Int, total: Int) {
@@ -179,8 +164,6 @@ proof fn dot_holds(xs: [Approx], ys: [Approx], value: F64, inherited: F64, round
   } by {
     if is_number(error) {
       total_is_number(inherited, rounded, xs.size)
-      unfold has_added(xs, ys, xs.size, value, inherited, rounded)
-      unfold x.dot(y)
       total_holds(
         partial_dot(x, y, xs.size),
         value,

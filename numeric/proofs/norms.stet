@@ -3,10 +3,10 @@ part of matrix
 
 import ../../exact/floats { is_number, reals_keep_order }
 import ../../exact/forms { stretch_within }
-import ../../exact/order { product_within, square_sign, scale_order }
+import ../../exact/order { product_within, square_sign }
 import ../../exact/lengths { dot_order, length_within }
-import ../../exact/reals { compare, zero }
-import ../approx { dot_is_bounded, is_near_value }
+import ../../exact/reals { compare }
+import ../approx { dot_is_bounded }
 
 proof fn rows_bound(a: Linear, u: Vector, limits: [F64]) {
   require u.size() == a.width, u.is_in_ball(), limits.size == a.height()
@@ -27,13 +27,10 @@ proof fn errors_cover(matrix: Matrix, a: Linear, i: Int, limit: F64) {
   claim bounds_root(limit, off.squared())
 
   prove every j in 0..matrix.width { off.at(j).abs().is_at_most(errors.at(j).abs()) } by {
-    unfold matrix.holds(a)
-    is_near_value(matrix.entry(i, j), a.at(i, j))
     compare(off.at(j).abs(), errors.at(j).abs())
   }
 
   length_within(off, errors)
-  compare(off.squared(), real(limit).squared())
 }
 
 proof fn magnitudes_cover(matrix: Matrix, a: Linear, i: Int, limit: F64) {
@@ -48,12 +45,10 @@ proof fn magnitudes_cover(matrix: Matrix, a: Linear, i: Int, limit: F64) {
   prove every j in 0..matrix.width {
     sizes.at(j).times(ones.at(j)).is_at_most(magnitudes.at(j).times(ones.at(j)))
   } by {
-    unfold matrix.holds(a)
     compare(sizes.at(j).times(one()), magnitudes.at(j).times(one()))
   }
 
   dot_order(sizes, ones, magnitudes, ones)
-  compare(sizes.dot(ones), real(limit).squared())
 }
 
 proof fn largest_bounds_stretch(matrix: Matrix, roots: [F64], largest: F64) {
@@ -96,10 +91,7 @@ proof fn larger_bounds_root(root: F64, larger: F64, square: Real) {
   require bounds_root(root, square), is_number(larger), 0.0 <= root <= larger
   claim square.is_at_most(real(larger).squared())
 
-  prove is_number(root)
-
   reals_keep_order(root, larger)
-  prove real(root).abs().is_at_most(real(larger)) by { compare(real(root).abs(), real(larger)) }
   product_within(real(root), real(root), real(larger), real(larger))
   compare(square, real(larger).squared())
 }

@@ -7,9 +7,7 @@ import ../../exact/floats {
   reals_keep_sign, reals_of_constants, scale, sum_rounds, units, units_keep_order, units_keep_sign,
 }
 import ../../exact/order { product_within }
-import ../../exact/reals {
-  compare, ratio, ratio_negates, ratios_compare, ratios_equal, ratios_multiply,
-}
+import ../../exact/reals { compare, ratio, ratios_compare, ratios_equal, ratios_multiply }
 
 proof fn exact_holds(value: F64, x: Real) {
   require stands_for(value, x)
@@ -46,7 +44,6 @@ proof fn sum_rounds_up(x: F64, y: F64) {
 
   if is_number(round_up(x + y)) {
     round_up_raises(x + y)
-    sum_rounds(x, y)
     assume_rounding(x, y, round_up(x + y))
     add_over(units(x), units(y), scale())
     ratios_compare(units(x) + units(y), scale(), units(round_up(x + y)), scale())
@@ -83,7 +80,6 @@ proof fn upper_bounds(a: Approx, x: Real) {
   claim bounds(round_up(a.value + a.error), x)
 
   sum_rounds_up(a.value, a.error)
-  unfold a.holds(x)
   compare(x, real(round_up(a.value + a.error)))
 }
 
@@ -98,7 +94,6 @@ proof fn lower_bounds(a: Approx, x: Real) {
   sum_rounds_up(a.error, -a.value)
   reals_keep_sign(a.value)
   reals_keep_sign(round_up(a.error - a.value))
-  unfold a.holds(x)
   compare(real(low), x)
 }
 
@@ -108,7 +103,6 @@ proof fn magnitude_bounds(a: Approx, x: Real) {
 
   sum_rounds_up(a.value.abs(), a.error)
   reals_keep_sign(a.value)
-  unfold a.holds(x)
   compare(x.abs(), real(round_up(a.value.abs() + a.error)))
 }
 
@@ -129,7 +123,6 @@ proof fn widened_holds(a: Approx, extra: F64, x: Real, y: Real) {
   claim Approx { value: a.value, error }.holds(x.plus(y))
 
   sum_rounds_up(a.error, extra)
-  unfold a.holds(x)
   compare(x.plus(y).minus(real_or(a.value, x.plus(y))).abs(), real(error))
 }
 
@@ -146,27 +139,15 @@ spec fn nearly_bounds(limit: F64, amount: Int, depth: Int, lost: Int) -> Bool {
     and amount * (1 << 54) <= ((1 << 54) + 3 * depth) * (units(limit) + lost) * scale()
 }
 
-proof fn starts(x: F64) {
-  require units(x) >= 0
-  claim nearly_bounds(x, units(x) * scale(), 0, 0)
-}
-
 proof fn loosens(x: F64, amount: Int, depth: Int, lost: Int, less: Int, deeper: Int, more: Int) {
   require nearly_bounds(x, amount, depth, lost), deeper >= depth, more >= lost
   require less <= amount + (more - lost) * scale()
   claim nearly_bounds(x, less, deeper, more)
-
-  unfold nearly_bounds(x, amount, depth, lost)
-  product_grows((1 << 54) + 3 * depth, units(x) + more, (1 << 54) + 3 * deeper, units(x) + more)
-  mul_nonnegative(depth, more - lost)
 }
 
 proof fn one_more_rounding(exact_total: Int, found: Int, depth: Int) {
   require 0 <= depth <= 1 << 50, found >= 0, exact_total * (1 << 53) <= found * ((1 << 53) + 1)
   claim ((1 << 54) + 3 * depth) * exact_total <= ((1 << 54) + 3 * depth + 3) * found
-
-  mul_monotonic(exact_total * (1 << 53), found * ((1 << 53) + 1), (1 << 54) + 3 * depth)
-  mul_monotonic(depth, 1 << 50, found)
 }
 
 proof fn adds(x: F64, y: F64, first: Int, second: Int, depth: Int, x_lost: Int, y_lost: Int) {
@@ -174,8 +155,6 @@ proof fn adds(x: F64, y: F64, first: Int, second: Int, depth: Int, x_lost: Int, 
   require nearly_bounds(x, first, depth, x_lost), nearly_bounds(y, second, depth, y_lost)
   claim nearly_bounds(x + y, first + second, depth + 1, x_lost + y_lost)
 
-  unfold nearly_bounds(x, first, depth, x_lost)
-  unfold nearly_bounds(y, second, depth, y_lost)
   sum_rounds(x, y)
   one_more_rounding(units(x) + units(y) + x_lost + y_lost, units(x + y) + x_lost + y_lost, depth)
 }
@@ -186,13 +165,8 @@ proof fn multiplies(factor: F64, y: F64, second: Int, depth: Int, amount: Int) {
   require nearly_bounds(y, second, depth, 0), amount * scale() <= units(factor) * second
   claim nearly_bounds(factor * y, amount, depth + 1, 1)
 
-  unfold nearly_bounds(y, second, depth, 0)
   product_rounds(factor, y)
-  prove units(factor * y) >= 0 by {
-    units_keep_sign(factor)
-    units_keep_sign(y)
-    units_keep_sign(factor * y)
-  }
+  prove units(factor * y) >= 0
 
   mul_monotonic(second * (1 << 54), ((1 << 54) + 3 * depth) * units(y) * scale(), units(factor))
   one_more_rounding(units(factor) * units(y), (units(factor * y) + 1) * scale(), depth)
@@ -215,7 +189,6 @@ proof fn padding_covers(error: F64, terms: Size, amount: Int, depth: Int, lost: 
   // Two roundings later, the factor still makes up for all the earlier ones.
   needed = (1 << 54) + 3 * depth
   prove (needed + 6) * scale() <= units(1.0 + extra) * (1 << 54)
-  unfold nearly_bounds(error, amount, depth, lost)
   mul_monotonic((needed + 6) * scale(), units(1.0 + extra) * (1 << 54), units(error))
   mul_monotonic(depth, 1 << 49, units(error))
   mul_nonnegative(depth, units(error))
@@ -241,7 +214,6 @@ proof fn is_around_value(a: Approx, x: Real) {
   prove zero().is_at_most(real(a.error)) by { compare(zero(), real(a.error)) }
   ratios_compare(0, 1, units(a.error), scale())
   float_in_squares(a.value)
-  float_in_squares(a.error)
 }
 
 proof fn float_in_squares(x: F64) {
@@ -263,7 +235,6 @@ proof fn holds_if_around(a: Approx, x: Real, middle: Int, spread: Int) {
   abs_over(off, scale() * scale())
   add_over(spread, off.abs(), scale() * scale())
   ratios_compare(spread + off.abs(), scale() * scale(), units(a.error) * scale(), scale() * scale())
-  unfold is_around(x, middle, spread)
   prove x.minus(real_or(a.value, x)).abs().is_at_most(real(a.error)) by {
     compare(x.minus(real_or(a.value, x)).abs(), real(a.error))
   }
@@ -277,7 +248,6 @@ proof fn around_adds(x: Real, a: Int, a_spread: Int, y: Real, b: Int, b_spread: 
   add_over(a_spread, b_spread, scale() * scale())
   unfold is_around(x, a, a_spread)
   unfold is_around(y, b, b_spread)
-  unfold is_around(x.plus(y), a + b, a_spread + b_spread)
   compare(x.plus(y).minus(in_squares(a + b)).abs(), in_squares(a_spread + b_spread))
 }
 
@@ -293,7 +263,6 @@ proof fn product_moves(x: Real, a: Real, a_error: Real, y: Real, b: Real, b_erro
 
   claim x.times(y).minus(a.times(b)).abs().is_at_most(spread)
 
-  prove a.abs().is_at_most(a.abs()) by { compare(a.abs(), a.abs()) }
   prove y.abs().is_at_most(b.abs().plus(b_error)) by { compare(y.abs(), b.abs().plus(b_error)) }
   product_within(a, y.minus(b), a.abs(), b_error)
   product_within(x.minus(a), y, a_error, b.abs().plus(b_error))
@@ -310,7 +279,6 @@ proof fn inherits(a: Approx, b: Approx, x: Real, y: Real) {
   product_rounds(a.value.abs(), b.error)
   product_rounds(a.error, b.value.abs() + b.error)
   sum_rounds(b.value.abs(), b.error)
-  prove is_number(a.value) and is_number(b.value)
   is_around_value(a, x)
   is_around_value(b, y)
   units_keep_sign(a.value)
@@ -319,10 +287,7 @@ proof fn inherits(a: Approx, b: Approx, x: Real, y: Real) {
   (a_size, b_size) = (units(a.value).abs(), units(b.value).abs())
   (first_units, second_units) =
     (a_size * units(b.error), units(a.error) * (b_size + units(b.error)))
-  starts(b.error)
-  starts(b.value.abs())
   multiplies(a.value.abs(), b.error, units(b.error) * scale(), 0, first_units)
-  loosens(first, first_units, 1, 1, first_units, 2, 1)
   adds(b.value.abs(), b.error, b_size * scale(), units(b.error) * scale(), 0, 0, 0)
   multiplies(
     a.error,
@@ -331,7 +296,6 @@ proof fn inherits(a: Approx, b: Approx, x: Real, y: Real) {
     1,
     second_units,
   )
-  adds(first, second, first_units, second_units, 2, 1, 1)
   product_is_around(a, b, x, y)
 }
 
@@ -350,10 +314,8 @@ proof fn product_is_around(a: Approx, b: Approx, x: Real, y: Real) {
   ratios_multiply(units(a.error), scale(), b_reach, scale())
   add_over(a_size * units(b.error), units(a.error) * b_reach, scale() * scale())
   unfold real(a.value)
-  unfold real(a.error)
   unfold real(b.value)
   unfold real(b.error)
-  unfold is_around(x.times(y), units(a.value) * units(b.value), inherited_units(a, b))
 }
 
 // The error that `plus`, `times` and `dot` all end with.
@@ -402,10 +364,8 @@ proof fn total_holds(
 
   off = (units(value) * scale() - middle).abs()
   counted = off - terms * scale()
-  has_constants()
   total_is_number(inherited, rounded, terms)
   multiplies(unit_roundoff, rounded, counted * (1 << 53), terms + 1, counted)
-  loosens(unit_roundoff * rounded, counted, terms + 2, 1, off, terms + 3, terms + 1)
   adds(inherited, unit_roundoff * rounded, spread, off, terms + 3, 2 * terms, terms + 1)
   padding_covers(inherited + unit_roundoff * rounded, terms, spread + off, terms + 4, 3 * terms + 1)
   holds_if_around(Approx { value, error }, x, middle, spread)
@@ -418,8 +378,6 @@ proof fn rounds_once(value: F64, middle: Int) {
   require is_number(value), off * (1 << 53) <= units(value).abs() * scale()
 
   claim nearly_bounds(value.abs(), off * (1 << 53), 2, 0)
-
-  units_keep_sign(value)
 }
 
 proof fn sum_holds(a: Approx, b: Approx, total: Approx, x: Real, y: Real) {
@@ -435,12 +393,9 @@ proof fn sum_holds(a: Approx, b: Approx, total: Approx, x: Real, y: Real) {
     sum_rounds(a.value, b.value)
     sum_rounds(a.error, b.error)
     is_around_value(a, x)
-    is_around_value(b, y)
     (a_middle, b_middle) = (units(a.value) * scale(), units(b.value) * scale())
     (a_spread, b_spread) = (units(a.error) * scale(), units(b.error) * scale())
     around_adds(x, a_middle, a_spread, y, b_middle, b_spread)
-    starts(a.error)
-    starts(b.error)
     adds(a.error, b.error, a_spread, b_spread, 0, 0, 0)
     loosens(a.error + b.error, a_spread + b_spread, 1, 0, a_spread + b_spread, 4, 2)
     rounds_once(value, a_middle + b_middle)
@@ -470,7 +425,6 @@ proof fn product_holds(a: Approx, b: Approx, product: Approx, x: Real, y: Real) 
     total_is_number(inherited, value.abs(), 1)
     product_rounds(a.value, b.value)
     inherits(a, b, x, y)
-    loosens(inherited, spread, 3, 2, spread, 4, 2)
     rounds_once(value, middle)
     total_holds(x.times(y), value, inherited, value.abs(), 1, middle, spread)
   }
