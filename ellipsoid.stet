@@ -82,8 +82,7 @@ pub fn Ellipsoid.point(position: [F64]) -> Ellipsoid fails Problem {
 }
 
 pub fn Ellipsoid.ball(center: [F64], radius: F64) -> Ellipsoid fails Problem {
-  claim (succeeds or fails :overflow)
-    == (is_vector(center, center.size) and (center.size == 0 or is_radius(radius)))
+  claim (succeeds or fails :overflow) == (is_vector(center, center.size) and is_radius(radius))
   claim every u: Vector {
     if succeeds and is_in_ball(u, center.size) {
       result.holds(Vector.of(center).plus(u.scaled(real(radius))))
@@ -92,6 +91,7 @@ pub fn Ellipsoid.ball(center: [F64], radius: F64) -> Ellipsoid fails Problem {
     equal_radii_scale(radius, u)
   }
 
+  check_radii([radius], 1)
   Ellipsoid.from_radii(center, List.filled(center.size, radius))
 }
 
@@ -254,6 +254,7 @@ pub fn Ellipsoid.extent(self, direction: [F64]) -> Interval fails Problem {
 // Returns a direction in which the two regions' extents don't meet, which shows that they share no
 // point. Returns none if they overlap or touch, or are too close for rounding to tell.
 pub fn Ellipsoid.separating_direction(self, other: Ellipsoid) -> List<F64>? fails Problem {
+  claim if succeeds { other.dimension() == @dimension() }
   claim if succeeds and result is some(direction) {
     are_disjoint(@extent(direction), other.extent(direction))
   }

@@ -65,3 +65,11 @@ test "a margin that becomes part of the ellipsoid is added to it in full" (seed:
     expect region.along(direction.map(exact)).upper() >= to_rim + to_corner
   }
 }
+
+test "a flat result keeps the planes of whichever input had some" {
+  axes = Matrix.of_rows([[0.3], [0.7]], 1)
+  plain = Region.enclosing(origin(2), axes, Margin.zero(2))
+  earlier = Region { ..plain, normals: [[7.0, -3.0]] }
+  expect plain.settled_after(earlier, plain).normals == earlier.normals
+  expect plain.settled_after(plain, earlier).normals == earlier.normals
+}

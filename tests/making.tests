@@ -52,6 +52,8 @@ test "bad input is refused" {
   expect Ellipsoid.from_axes([0.0], [[bad]]) fails :not_finite
   expect Ellipsoid.point([0.0]).extent([bad]) fails :not_finite
   expect Ellipsoid.ball([0.0], -1.0) fails :negative_radius
+  expect Ellipsoid.ball([], bad) fails :not_finite
+  expect Ellipsoid.ball([], -1.0) fails :negative_radius
 
   too_long = Mismatch { expected: 1, found: 2 }
   expect Ellipsoid.from_radii([0.0], [1.0, 1.0]) fails :wrong_dimension(too_long)

@@ -98,6 +98,23 @@ test "three tanks that share their water keep their total for a long run" {
   expect 30.0 - 1e-9 <= total.low <= 30.0 <= total.high <= 30.0 + 1e-9
 }
 
+test "a region keeps to its plane when it's the second term of each sum" {
+  set_time_limit(120s)
+  flow: List<List<F64>> = [[0.75, 0.125, 0.0], [0.25, 0.75, 0.25], [0.0, 0.125, 0.75]]
+  pipes: List<List<F64>> = [[0.125, -0.125, 0.0], [0.0, 0.125, -0.125]]
+  sloshing = Ellipsoid.from_axes([0.0; 3], pipes[..each(1, 2)])
+  measure = each(Measure.all)
+  var region = Ellipsoid.from_axes([10.0; 3], [[5.0, -5.0, 0.0], [0.0, 5.0, -5.0]])
+  for _ in 0..1000 {
+    predicted = sloshing.sum(region.map(flow), measure)
+    level = predicted.center()[0]
+    region =
+      predicted.cut([1.0, 0.0, 0.0], level, level + 0.05, measure) else panic("it holds the center")
+  }
+
+  expect region.rank() == 2 and region.extent([1.0; 3]).high <= 30.0 + 1e-9
+}
+
 test "measurements keep an unstable system's margin small" {
   set_time_limit(120s)
   var rng = random.new(2)
