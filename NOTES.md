@@ -16,6 +16,7 @@
 
 ## Other rules
 - A cut or an overlap that would gain less than about 1e-12 of the size counts as not helping.
+- A flat region's length or area leaves out any tilt from its line or plane that rounding could explain.
 - A strip or a region that misses by less than the margin isn't called empty, and `contains` is true that close to the edge.
 - A strip whose low bound is above its high bound is a mistake, and not an empty measurement.
 - An overlap that can't improve on the smaller region returns that one, and the first if they tie.

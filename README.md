@@ -53,20 +53,42 @@ Every rounding error is bounded as it happens, and carried along as a small marg
 - A step never leaves a margin over 1e-6 of the largest coordinate in its inputs or its result, plus 1e-130. One that grows past that becomes part of the ellipsoid.
 
 ## Flat regions
-A region may be a disc in space, a segment or a point, and `rank` counts its axes. Singular maps and exact measurements flatten a region, and an axis that's no thicker than rounding goes into the margin. A flat region stays flat until its margin reaches the limit above, which took over a million steps for three tanks with a conserved total. Make one with `from_axes` or `from_radii` if you can, since a singular shape matrix starts with a margin of about 1e-7, and more in many dimensions.
+A region may be a disc in space, a segment or a point, and `rank` counts its axes. Singular maps and exact measurements flatten a region, and an axis that's no thicker than rounding goes into the margin. A flat region stays flat until its margin reaches the limit above. After a million steps, three tanks with a conserved total are still flat, and know that total to within about 1e-7. Make one with `from_axes` or `from_radii` if you can, since a singular shape matrix starts with a margin of about 1e-7, and more in many dimensions.
 
 ## Speed
 A step takes time in proportion to the cube of the dimension. A map, a sum and a cut together take about 35 µs in 6 dimensions, and 30 ms in 100.
 
 ## What's proved
-These hold for every call that returns a result. The first three hold because the code checks its own answer on every call.
-- A cut returns the original unchanged, or a region that `is_smaller`. An overlap is no larger than either region. Working out the sizes is only tested.
+**No true point is lost.** This holds in any dimension, for any floats, and with no tolerance, for every call that returns a result.
+- Each way of making a region gives one that holds all the points that you described.
+- If regions hold some points, the result of `map`, `shift` or `sum` holds their exact image or sum. The result of `cut` or `overlap` holds each point that's in both sets, and so isn't none if there is one. A run of any length follows, a step at a time.
+- If a region holds a point, every `extent` holds that point's exact dot product, and `contains` is true of it. `separating_direction` finds nothing for regions that share a point.
+
+Where that proof stops:
+- **It assumes that floats round as IEEE 754 says.** Stet promises that, but its prover can't relate a float operation to its exact result. So the rule is stated once, as `floats_round_correctly` in exact/floats.stet, and is only tested.
+- The points have rational coordinates. Regions are closed, so the rest follow, by an argument that the prover hasn't seen.
+- It doesn't say that a result is tight, that a call won't fail with `:overflow`, or that it won't panic.
+- It doesn't cover `center`, `semi_axes`, `shape`, `margin` and the sizes, which only describe a region. For a guaranteed bound, use `extent`.
+- It says nothing about a shape matrix that's accepted though it's slightly indefinite, since that describes no ellipsoid.
+
+These are proved too:
+- A wrong dimension, a NaN, a negative radius, a reversed strip, and an infinity other than a strip's bound are refused. Good input can only fail with `:overflow`, apart from a shape that's found to be invalid. For `overlap`, `contains` and `separating_direction`, that last part is only tested.
 - A cut is empty exactly when the strip lies to one side of the region's `extent`. An overlap is empty only if there's a direction in which the two extents don't meet.
-- No region holds a NaN or an infinity.
-- A region never has more axes than coordinates, and each operation returns the right number of coordinates.
+- A region never has more axes, or keeps to more planes, than it has coordinates, so its size doesn't grow with a run. Each operation returns the right number of coordinates.
+- `is_smaller` is a strict order. It compares traces, or else ranks and then the number that `volume` is worked out from. Working out the sizes is only tested.
+
+These are proved because the code checks its own answer on every call:
+- A cut returns the original unchanged, or a region that `is_smaller`. An overlap is no larger than either region.
+- No region or extent holds a NaN or an infinity.
+
+The claims are on the calls in ellipsoid.stet, and on the functions that they use. exact/ has the exact arithmetic that the claims speak of, and each proofs/ folder has the lemmas for the code beside it. None of that is compiled.
 
 ## What's only tested
-- **No true point is lost, and `extent` holds them all.** Tests follow boundary points in exact arithmetic, with no tolerance, through single steps and whole runs. Their regions are flat, thin, far from the origin and in mixed units.
-- Results are the smallest of their families, by comparison with the textbook formulas in the plane.
-- Regions that are clearly apart are found to be, the margin keeps to its limit, and flat regions stay flat.
-- Bad input is refused, and nothing panics. The sizes of internal matrices are checked at run time.
+- Results are the smallest of their families, by comparison with the textbook formulas. That's for any regions in the plane, and for ones with parallel axes in up to seven dimensions.
+- Volumes and their order agree with exact determinants, in units up to 1e60 apart.
+- Regions that are clearly apart are found to be, and `contains` is false of a point that's clearly outside.
+- The margin is as small as this page says and keeps to its limit, and flat regions stay flat. Two scripts in test/ check the margin, and that the true state is held, through a million steps each.
+- Which shape matrices are accepted, and that ordinary numbers don't overflow.
+- Nothing panics. The sizes of internal matrices, and that a ratio of weights isn't negative, are checked at run time.
+
+Tests also follow boundary points in exact arithmetic, through single steps and whole runs, which doesn't rest on the proof's assumption. Their regions are flat, thin, far from the origin and in mixed units.
