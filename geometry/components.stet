@@ -48,12 +48,15 @@ pub fn Component.spread(self, first_scale: F64, second_scale: F64) -> F64 {
 
 pub fn Component.is_flat(self) -> Bool { @spread(1.0, 1.0) <= @noise * @noise }
 
-// Sets the thinner ellipsoid's side to 0, if it's no more than noise.
-pub fn Component.without_noise(take self) -> Component {
-  if min(@first_square, @second_square) > @noise * @noise { return self }
+// Sets the thinner ellipsoid's side to 0, if it's no more than noise. The second has noise of its
+// own, since the first's margin can't explain its width.
+pub fn Component.without_noise(take self, second_noise: [F64]) -> Component {
   if @first_square < @second_square {
+    if @first_square > @noise * @noise { return self }
     Component { ..self, first: List.filled(@first.size, 0.0), first_square: 0.0 }
   } else {
+    noise = math.dot(@direction.map(x => x.abs()), second_noise)
+    if @second_square > noise * noise { return self }
     Component { ..self, second: List.filled(@second.size, 0.0), second_square: 0.0 }
   }
 }

@@ -11,7 +11,8 @@ import ../numeric/approx { Approx, hold }
 import ../numeric/matrix { Matrix }
 import ../numeric/rows
 import ./components { Component }
-import ./region as regions { Parts, Region }
+import ./noise { Noise }
+import ./region { Parts, Region }
 import ./weights { Weights }
 
 pub data Meeting {
@@ -57,12 +58,12 @@ pub spec fn Meeting.sees(self, x: Vector) -> Bool {
 // Says that first · u + second · v is about `offset`. A side that's only noise has been set to 0.
 pub data Constraint { component: Component, offset: F64 }
 
-fn Constraint.new(component: Component, offset: [Approx]) -> Constraint {
+fn Constraint.new(component: Component, offset: [Approx], target_noise: [F64]) -> Constraint {
   // Only the part of the offset that's clear of the noise counts. Across a very thin region, the
   // rest would get a large multiplier, whose rounding would hide what the other constraints show.
   along = math.dot(component.direction, offset.map(x => x.value))
   clear = max(along.abs() - component.noise, 0.0).copysign(along)
-  Constraint { component: component.without_noise(), offset: clear }
+  Constraint { component: component.without_noise(target_noise), offset: clear }
 }
 
 // A larger `noise_factor` takes thicker regions as flat.
@@ -84,15 +85,16 @@ pub fn Meeting.new(
   offset = approx.subtract(target.center, viewed_center)
 
   viewed_margin = List.filled_by(view.height, i => region.margin.reach(view.row(i)))
-  viewed_noise = regions.row_noise(viewed_center, viewed_axes, viewed_margin)
-  noise = rows.scaled(rows.add(viewed_noise, target.noise()), noise_factor)
+  viewed_noise = Noise(viewed_center, viewed_axes, viewed_margin)
+  target_noise = rows.scaled(rows.add(viewed_noise.fresh, target.noise().total()), noise_factor)
+  noise = rows.add(target_noise, rows.scaled(viewed_noise.carried, noise_factor))
 
   var constraints = List<Constraint>(), flat_directions = List<List<F64>>()
   for component in components.decompose(viewed_axes, target.axes, noise) {
     if component.is_flat() {
       flat_directions.push(component.direction)
     } else {
-      constraints.push(Constraint(component, offset))
+      constraints.push(Constraint(component, offset, target_noise))
     }
   }
 

@@ -7,19 +7,32 @@
 import math
 import ../numeric/matrix { Matrix }
 import ../numeric/rows
+import ./noise { Noise }
 
 // Returns a normal for each dimension that the axes leave out.
-pub fn normals(axes: Matrix, noise: [F64]) -> List<List<F64>> {
-  require noise.size == axes.height
+pub fn normals(axes: Matrix, noise: Noise) -> List<List<F64>> {
+  require noise.fresh.size == axes.height
 
   claim result.size <= axes.height and every normal in result { normal.size == axes.height }
 
-  recorded = axes.beside(Matrix.identity(axes.height)).values()
-  rows.orthonormalize(recorded, axes.width, noise).dependent.map(row => row[axes.width..])
+  span = noise.span(axes)
+  recorded = span.beside(Matrix.identity(axes.height)).values()
+  rows.orthonormalize(recorded, span.width, noise.total()).dependent.map(row => row[span.width..])
+}
+
+// Returns the normals that the axes are perpendicular to, apart from this step's rounding or a
+// slight tilt that the margin explains.
+pub fn still_normal(known: [List<F64>], axes: Matrix, noise: Noise) -> List<List<F64>> {
+  (columns, total) = (axes.transposed().values(), noise.total())
+  span = noise.span(axes).transposed().values()
+  known.filter(normal => {
+    is_normal(normal, columns, noise.fresh)
+      or (is_normal(normal, columns, total) and is_normal(normal, span, total))
+  })
 }
 
 // Whether the axes are perpendicular to the normal, to within each coordinate's noise.
-pub fn is_normal(normal: [F64], axes: [List<F64>], noise: [F64]) -> Bool {
+fn is_normal(normal: [F64], axes: [List<F64>], noise: [F64]) -> Bool {
   tilt = rows.length(axes.map(axis => math.dot(normal, axis)))
   tilt <= math.dot(normal.map(x => x.abs()), noise)
 }

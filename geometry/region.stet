@@ -9,14 +9,9 @@ import ../numeric/approx { Approx, bound_each, exact, hold }
 import ../numeric/matrix { Matrix }
 import ../numeric/rows
 import ./margin { Margin }
+import ./noise { Noise }
 import ./planes
 import ./weights { Weights }
-
-// A remainder within this many times its error bound is taken for noise, and not for an axis.
-const noise_factor = 8.0
-
-// The square of anything much shorter than this would be lost to underflow.
-const shortest_axis = 1e-140
 
 // README.md promises these limits on the margin. The second is for regions near underflow.
 const max_relative_margin = 1e-6
@@ -70,7 +65,15 @@ spec fn is_made_of(x: Vector, center: [Approx], axes: Matrix, margin: Margin) ->
 
 // Returns a region that holds center + generators * u + m, for any u in the unit ball, any m in the
 // margin, and any center and generators within their errors. There may be any number of generators.
-pub fn Region.enclosing(center: [Approx], generators: Matrix, margin: Margin) -> Region {
+//
+// An axis is left out if it's within those errors. A step that could turn a tilt into an axis lets
+// the fraction `tilt_share` of the margin count as well.
+pub fn Region.enclosing(
+  center: [Approx],
+  generators: Matrix,
+  margin: Margin,
+  tilt_share: F64 = 0.0,
+) -> Region {
   require generators.height == center.size, margin.dimension() == center.size
 
   claim result.dimension() == center.size
@@ -78,7 +81,7 @@ pub fn Region.enclosing(center: [Approx], generators: Matrix, margin: Margin) ->
     if parts.fit(center, generators, margin) { result.holds(parts.point()) }
   }
 
-  noise = row_noise(center, generators, margin.radii())
+  noise = Noise(center, generators, margin.radii()).with_share(tilt_share)
   found = rows.orthonormalize(generators.values(), generators.width, noise)
   basis = Matrix.of_rows(found.basis, generators.width)
   factor = generators.times_transposed(basis).rounded()
@@ -169,19 +172,7 @@ pub fn Region.of_shape(center: [Approx], shape: Matrix, root: Matrix) -> Region 
   region.with_margin_limited(0.0)
 }
 
-// For each coordinate, the thickness that rounding alone could explain.
-pub fn row_noise(center: [Approx], generators: Matrix, margin_radii: [F64]) -> List<F64> {
-  require generators.height == center.size, margin_radii.size == center.size
-
-  lengths = generators.row_bounds()
-  errors = generators.row_errors()
-  List.filled_by(center.size, i => {
-    rounding = center[i].error + errors[i] + lengths[i] * F64.epsilon()
-    noise_factor * rounding + margin_radii[i] + shortest_axis
-  })
-}
-
-pub fn Region.noise(self) -> List<F64> { row_noise(@center, @axes, @margin.radii()) }
+pub fn Region.noise(self) -> Noise { Noise(@center, @axes, @margin.radii()) }
 
 pub fn Region.dimension(self) -> Size { @center.size }
 
@@ -211,7 +202,7 @@ pub fn Region.trace(self) -> F64 { @axes.sum_of_squares() }
 // Returns the logarithm of the product of the semi-axes' lengths.
 pub fn Region.log_axis_product(self) -> F64 {
   // Rounding tilts a flat region out of its plane, which in large units could pass for its area.
-  noise = if @rank() < @dimension() { @noise() } else { List.filled(@dimension(), 0.0) }
+  noise = if @rank() < @dimension() { @noise().total() } else { List.filled(@dimension(), 0.0) }
   rows.log_volume(@axes.transposed().values(), noise)
 }
 
@@ -249,7 +240,10 @@ pub fn Region.map(self, matrix: Matrix) -> Region {
     if @holds(x) and matrix.holds(a) { result.holds(a.apply(x)) }
   }
 
-  image = Region.enclosing(matrix.apply(@center), matrix.times(@axes), @margin.map(matrix))
+  (center, axes, margin) = (matrix.apply(@center), matrix.times(@axes), @margin.map(matrix))
+  tilt_share =
+    Noise(center, axes, margin.radii()).tilt_share(axes, () => matrix.times(@noise().span(@axes)))
+  image = Region.enclosing(center, axes, margin, tilt_share)
   prove every parts: Parts, a: Linear {
     if parts.are_of(self) and matrix.holds(a) { image.holds(a.apply(parts.point())) }
   } by {
@@ -302,7 +296,7 @@ fn Region.kept_in_planes(take self, first: Region, second: Region) -> Region {
   }
 
   var axes = @axes.transposed().values()
-  for edit axis in axes { planes.flatten(edit axis, normals, noise) }
+  for edit axis in axes { planes.flatten(edit axis, normals, noise.total()) }
   flattened = Matrix.of_rows(axes, @dimension()).transposed()
   margin = @margin.sum(Margin.around_box(@axes.minus(flattened).row_bounds()))
 
@@ -318,10 +312,9 @@ fn Region.kept_in_planes(take self, first: Region, second: Region) -> Region {
 }
 
 // Returns the normals of the earlier region's planes that this one is still in.
-fn Region.shared_normals(self, earlier: Region, noise: [F64]) -> List<List<F64>> {
+fn Region.shared_normals(self, earlier: Region, noise: Noise) -> List<List<F64>> {
   if earlier.dimension() != @dimension() { return [] }
-  axes = @axes.transposed().values()
-  earlier.normals.filter(normal => planes.is_normal(normal, axes, noise))
+  planes.still_normal(earlier.normals, @axes, noise)
 }
 
 // Returns the largest absolute value that any coordinate takes in the ellipsoid.

@@ -1,8 +1,8 @@
 // Encloses the Minkowski sum of two regions: every point of one, plus every point of the other.
 import ../exact/vectors { Vector }
 import ../numeric/approx
-import ../numeric/rows
 import ./components
+import ./noise { Noise }
 import ./region { Measure, Parts, Region, adds_points }
 import ./weights { Weights }
 
@@ -13,14 +13,19 @@ pub fn sum(first: Region, second: Region, measure: Measure) -> Region {
     if first.holds(x) and second.holds(y) { result.holds(x.plus(y)) }
   }
 
+  center = approx.add(first.center, second.center)
+  margin = first.margin.sum(second.margin)
+  joined = first.axes.beside(second.axes)
+  noise = Noise(center, joined, margin.radii())
+  tilt_share =
+    noise.tilt_share(joined, () => noise.span(first.axes).beside(noise.span(second.axes)))
+
   weights = match measure {
     :trace => Weights.for_least_trace(first.axes, second.axes)
-    :volume => weights_for_least_volume(first, second)
+    :volume => weights_for_least_volume(first, second, noise.with_share(tilt_share))
   }
 
-  center = approx.add(first.center, second.center)
-  generators = weights.join(first.axes, second.axes)
-  total = Region.enclosing(center, generators, first.margin.sum(second.margin))
+  total = Region.enclosing(center, weights.join(first.axes, second.axes), margin, tilt_share)
   prove every p: Parts, q: Parts {
     if p.are_of(first) and q.are_of(second) { total.holds(p.point().plus(q.point())) }
   } by {
@@ -30,10 +35,10 @@ pub fn sum(first: Region, second: Region, measure: Measure) -> Region {
   total.settled_after(first, second)
 }
 
-fn weights_for_least_volume(first: Region, second: Region) -> Weights {
+fn weights_for_least_volume(first: Region, second: Region, noise: [F64]) -> Weights {
   require first.dimension() == second.dimension()
 
-  found = components.decompose(first.axes, second.axes, rows.add(first.noise(), second.noise()))
+  found = components.decompose(first.axes, second.axes, noise)
 
   // A flat component counts as being as thick as its noise. So it has no say in the weights, unless
   // they would stretch it into a real axis.
