@@ -115,6 +115,27 @@ test "a region keeps to its plane when it's the second term of each sum" {
   expect region.rank() == 2 and region.extent([1.0; 3]).high <= 30.0 + 1e-9
 }
 
+test "a constant coordinate doesn't cost the tanks their total" {
+  set_time_limit(120s)
+  flow: List<List<F64>> = [
+    [0.75, 0.125, 0.0, 0.0],
+    [0.25, 0.75, 0.25, 0.0],
+    [0.0, 0.125, 0.75, 0.0],
+    [0.0, 0.0, 0.0, 1.0],
+  ]
+  sloshing = Ellipsoid.from_axes([0.0; 4], [[0.125, -0.125, 0.0, 0.0]])
+  measure = each(Measure.all)
+  var region = Ellipsoid.point([10.0, 10.0, 10.0, 1.0])
+  for _ in 0..1000 {
+    predicted = region.map(flow).sum(sloshing, measure)
+    level = predicted.center()[0]
+    region = predicted.cut([1.0, 0.0, 0.0, 0.0], level, level + 0.05, measure)
+      else panic("it holds the center")
+  }
+
+  expect region.rank() == 2 and region.extent([1.0, 1.0, 1.0, 0.0]).high <= 30.0 + 1e-9
+}
+
 test "measurements keep an unstable system's margin small" {
   set_time_limit(120s)
   var rng = random.new(2)
