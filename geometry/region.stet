@@ -292,7 +292,7 @@ fn Region.kept_in_planes(take self, first: Region, second: Region) -> Region {
   var normals = @shared_normals(first, noise)
   if normals.is_empty() { normals = @shared_normals(second, noise) }
   if normals.is_empty() {
-    return Region { ..self, normals: planes.normals(@axes, noise) }
+    return Region { ..self, normals: planes.completed([], @axes, noise) }
   }
 
   var axes = @axes.transposed().values()
@@ -308,7 +308,7 @@ fn Region.kept_in_planes(take self, first: Region, second: Region) -> Region {
     flattens_point(parts, Linear.of(axes, @dimension()).transposed())
   }
 
-  Region { ..flat, normals }
+  Region { ..flat, normals: planes.completed(normals, flat.axes, noise) }
 }
 
 // Returns the normals of the earlier region's planes that this one is still in.
