@@ -45,6 +45,20 @@ test "a thin shape isn't made any thinner by rounding" (seed: u64) {
   expect exact_square.is_at_most(reach.times(reach))
 }
 
+test "a shape that's 2e-13 from singular is accepted" {
+  shape: List<List<F64>> = [
+    [1.0, 1.0, 1.0],
+    [1.0, 1.0 + 1e-14, 1.0 + 2e-13],
+    [1.0, 1.0 + 2e-13, 1.0],
+  ]
+  expect spans(Ellipsoid.from_shape([0.0; 3], shape), [1.0; 3], -3.0, 3.0, 1e-5)
+}
+
+test "a region's own shape is accepted when a square underflows" {
+  segment = Ellipsoid.from_axes([0.0; 2], [[2.0, 1e-200]])
+  expect Ellipsoid.from_shape([0.0; 2], segment.shape()).rank() == 1
+}
+
 test "a matrix that isn't a shape is refused" {
   expect Ellipsoid.from_shape([0.0], [[-1e-30]]) fails :invalid_shape
   expect Ellipsoid.from_shape([0.0; 2], [[1.0, 1.001], [1.001, 1.0]]) fails :invalid_shape
