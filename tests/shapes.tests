@@ -1,8 +1,9 @@
 import ellipsoid { Ellipsoid, Mismatch }
-import random
+import math
+import random { Rng }
 import ./exact { Exact }
 import ./helpers { are_near, spans }
-import ./samples { along, draw_units, draw_vector }
+import ./samples { along, draw_direction, draw_units, draw_vector }
 
 test "a shape matrix gives the extents" {
   oval = Ellipsoid.from_shape([1.0, 0.0], [[4.0, 6.0], [6.0, 25.0]])
@@ -57,6 +58,42 @@ test "a shape that's 2e-13 from singular is accepted" {
 test "a region's own shape is accepted when a square underflows" {
   segment = Ellipsoid.from_axes([0.0; 2], [[2.0, 1e-200]])
   expect Ellipsoid.from_shape([0.0; 2], segment.shape()).rank() == 1
+}
+
+// Returns a semidefinite shape of any rank, with less than 1e-12 of its diagonal added or taken
+// away. Some of its coordinates are so small that their squares underflow.
+fn draw_nearly_semidefinite(edit rng: Rng) -> List<List<F64>> {
+  units = List.filled_by(rng.between(1, 6), _ => [1.0, 1.0, 1e9, 1e-158, 1e-200][rng.below(5)])
+  axes = List.filled_by(rng.between(1, units.size), _ => {
+    draw_vector(edit rng, units, [1.0, 1.0, 1e-7][rng.below(3)])
+  })
+
+  rows = List.filled_by(units.size, i => axes.map(axis => axis[i]))
+  var shape = rows.map(x => rows.map(y => math.dot(x, y)))
+  scales = List.filled_by(units.size, i => shape[i][i].sqrt())
+  for i in 0..units.size {
+    for j in 0..=i {
+      error = [0.0, 0.01, 0.9][rng.below(3)] * 1e-12 * (2.0 * rng.float() - 1.0) / F64(units.size)
+      shape[i][j] += error * scales[i] * scales[j]
+      shape[j][i] = shape[i][j]
+    }
+  }
+
+  shape
+}
+
+// The proofs say nothing about a shape that's slightly indefinite.
+test "a shape within the tolerance is accepted, and reaches as far as it says" (seed: u64) {
+  var rng = random.new(seed)
+  shape = draw_nearly_semidefinite(edit rng)
+  region = Ellipsoid.from_shape(shape.map(_ => 0.0), shape)
+
+  sizes = List.filled_by(shape.size, i => shape[i][i].sqrt() + 1e-100)
+  direction = draw_direction(edit rng, sizes)
+  square = along(direction, shape.map(row => along(direction, row.map(entry => Exact(entry)))))
+  reach = region.extent(direction).high
+  expect square.is_at_most(Exact(reach).times(Exact(reach)))
+  expect reach <= max(square.to_float(), 0.0).sqrt() + 1e-4
 }
 
 test "a matrix that isn't a shape is refused" {
