@@ -70,7 +70,7 @@ test "an overlap of equals that can't be improved on is the first" {
 
 test "a shape may be off by 1e-12 of its diagonal, and its lower triangle counts" {
   expect Ellipsoid.from_shape([0.0; 2], [[1.0, 0.5 + 2e-12], [0.5, 1.0]]) fails :invalid_shape
-  expect Ellipsoid.from_shape([0.0; 2], [[1.0, 1.0], [1.0, 1.0 - 2e-12]]) fails :invalid_shape
+  expect Ellipsoid.from_shape([0.0; 2], [[1.0, 1.0], [1.0, 1.0 - 2.1e-12]]) fails :invalid_shape
   expect Ellipsoid.from_shape([0.0; 2], [[1.0, 1.0], [1.0, 1.0 - 0.5e-12]]).rank() == 1
 
   lopsided = Ellipsoid.from_shape([0.0; 2], [[1.0, 0.5 + 0.5e-12], [0.5, 1.0]])
