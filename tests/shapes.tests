@@ -84,6 +84,10 @@ fn draw_nearly_semidefinite(edit rng: Rng) -> List<List<F64>> {
 
 // The proofs say nothing about a shape that's slightly indefinite.
 test "a shape within the tolerance is accepted, and reaches as far as it says" (seed: u64) {
+  check_nearly_semidefinite(seed)
+}
+
+fn check_nearly_semidefinite(seed: u64) {
   var rng = random.new(seed)
   shape = draw_nearly_semidefinite(edit rng)
   region = Ellipsoid.from_shape(shape.map(_ => 0.0), shape)
@@ -94,6 +98,16 @@ test "a shape within the tolerance is accepted, and reaches as far as it says" (
   reach = region.extent(direction).high
   expect square.is_at_most(Exact(reach).times(Exact(reach)))
   expect reach <= max(square.to_float(), 0.0).sqrt() + 1e-4
+}
+
+test "a segment's shape in sixty dimensions doesn't give a thick region" {
+  line = List.filled(60, 1.0)
+  region = Ellipsoid.from_shape(line.map(_ => 0.0), line.map(_ => copy line))
+  expect spans(region, [1.0, -1.0] + List.filled(58, 0.0), 0.0, 0.0, 1e-5)
+}
+
+test "nor does one in five dimensions that's nearly 1e-12 off" {
+  check_nearly_semidefinite(6241697709826792963)
 }
 
 test "a matrix that isn't a shape is refused" {
