@@ -110,6 +110,19 @@ test "nor does one in five dimensions that's nearly 1e-12 off" {
   check_nearly_semidefinite(6241697709826792963)
 }
 
+test "a singular shape stays thin, whatever its dimension and rank" (seed: u64) {
+  var rng = random.new(seed)
+  units = List.filled(rng.between(1, 40), 1.0)
+  axes = List.filled_by(rng.between(1, units.size), _ => draw_vector(edit rng, units))
+
+  // The first coordinate is repeated, so every point has the two the same.
+  rows = List.filled_by(units.size + 1, i => axes.map(axis => axis[max(i - 1, 0)]))
+  shape = rows.map(x => rows.map(y => math.dot(x, y)))
+  region = Ellipsoid.from_shape(rows.map(_ => 0.0), shape)
+  across = [1.0, -1.0] + List.filled(units.size - 1, 0.0)
+  expect spans(region, across, 0.0, 0.0, 1e-5 * shape[0][0].sqrt() + 1e-130)
+}
+
 test "a matrix that isn't a shape is refused" {
   expect Ellipsoid.from_shape([0.0], [[-1e-30]]) fails :invalid_shape
   expect Ellipsoid.from_shape([0.0; 2], [[1.0, 1.001], [1.001, 1.0]]) fails :invalid_shape
