@@ -140,7 +140,8 @@ pub fn Ellipsoid.from_axes(center: [F64], axes: [List<F64>]) -> Ellipsoid fails 
 // Returns the points x for which (x - center)' * inverse(shape) * (x - center) <= 1. The shape has
 // to be symmetric and positive semidefinite, to within rounding, and a singular one gives a flat
 // region. A matrix of floats only fixes such a region's thickness to about 1e-7 of its size, so its
-// margin is that wide. `from_axes` is far more precise.
+// margin is that wide. From about thirty dimensions that would pass the margin's limit, so the
+// region is thin and not flat. `from_axes` is far more precise.
 pub fn Ellipsoid.from_shape(center: [F64], shape: [List<F64>]) -> Ellipsoid fails Problem {
   claim (succeeds or fails :overflow or fails :invalid_shape)
     == (is_vector(center, center.size)
@@ -158,10 +159,13 @@ pub fn Ellipsoid.from_shape(center: [F64], shape: [List<F64>]) -> Ellipsoid fail
   position = checked_vector(center, center.size)
   check_dimension(shape.size, center.size)
   matrix = checked_matrix(shape, center.size)
-  columns = cholesky.columns(shape) else fail :invalid_shape
-  checked_region(
-    Region.of_shape(position, matrix, Matrix.of_rows(columns, center.size).transposed())
-  )
+  roots = cholesky.roots(shape) else fail :invalid_shape
+  padded = Region.of_shape(position, matrix, Matrix.of_rows(roots.padded, center.size).transposed())
+  flat_root = roots.flat else return checked_region(padded)
+
+  // If the flat region's margin is over its limit, taking that in makes it far the thicker one.
+  flat = Region.of_shape(position, matrix, Matrix.of_rows(flat_root, center.size).transposed())
+  checked_region(if padded.is_smaller(flat, :volume) { padded } else { flat })
 }
 
 fn of_generators(center: [F64], generators: Matrix) -> Ellipsoid fails Problem {

@@ -10,9 +10,17 @@ const least_square = 1e-300
 
 data Factored { columns: List<List<F64>>, remainder: List<List<F64>> }
 
-// Returns vectors whose outer products add up to about the shape. Returns none unless it's
-// symmetric and positive semidefinite.
-pub fn columns(given: [List<F64>]) -> List<List<F64>>? {
+// Lists of vectors whose outer products add up to about a shape.
+pub data Roots {
+  // This is for the shape with its diagonal padded, so that errors fall outward.
+  padded: List<List<F64>>,
+
+  // That thickens a singular shape, so it also has a root with fewer vectors.
+  flat: List<List<F64>>?,
+}
+
+// Returns none unless the shape is symmetric and positive semidefinite.
+pub fn roots(given: [List<F64>]) -> Roots? {
   require given.all(row => row.size == given.size)
 
   var shape = copy given
@@ -23,17 +31,27 @@ pub fn columns(given: [List<F64>]) -> List<List<F64>>? {
   allowance = tolerance + rounding
   if not is_small(shape, allowance, (i, j) => shape[i][j] - shape[j][i]) { return none }
 
+  // A small pivot magnifies the caller's errors, so a large remainder doesn't rule a shape out.
   found = factor(shape, 0.0, rounding)
-  if is_small(shape, allowance, (i, j) => found.remainder[i][j]) {
-    // Padding the diagonal makes the rounding fall outward, but would thicken a flat shape.
-    is_flat = found.columns.size < shape.size
-    return if is_flat { found.columns } else { factor(shape, rounding, 0.0).columns }
+  if not is_small(shape, allowance, (i, j) => found.remainder[i][j]) {
+    return Roots { padded: try padded_root(shape, [allowance]), flat: none }
   }
 
-  // A small pivot magnifies the caller's errors, so a large remainder doesn't settle it. The shape
-  // is within the tolerance if that much padding makes it definite.
-  padded = factor(shape, allowance, 0.0).columns
-  if padded.size == shape.size { padded } else { none }
+  // The last padding covers a remainder whose entries are all at their limit.
+  Roots {
+    padded: try padded_root(shape, [rounding, allowance, allowance * F64(shape.size + 1)]),
+    flat: if found.columns.size < shape.size { found.columns } else { none },
+  }
+}
+
+// Uses the first of the paddings that makes the shape definite.
+fn padded_root(shape: [List<F64>], paddings: [F64]) -> List<List<F64>>? {
+  for padding in paddings {
+    found = factor(shape, padding, 0.0)
+    if found.columns.size == shape.size { return found.columns }
+  }
+
+  none
 }
 
 // Whether every entry is within this fraction of the shape's diagonal. None is if that's negative.
