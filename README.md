@@ -42,18 +42,19 @@ demo/main.stet goes on to track the cart for twelve seconds.
 
 ## Choosing a measure
 A sum is the smallest of the shapes (1 + p) Q₁ + (1 + 1/p) Q₂. A cut or an overlap is the smallest of the ellipsoids that blend the two sets' inequalities. The measure says what smallest means:
-- `:volume` doesn't depend on the coordinates' units, and narrows a vague first guess quickly. It may choose a long thin ellipsoid.
+- `:volume` makes the same choice in any units, and narrows a vague first guess quickly. It may choose a long thin ellipsoid. A coordinate that nothing measures or damps gets longer at every step, until it overflows.
 - `:trace`, the sum of the squared semi-axes, keeps every axis short. It suits coordinates of similar scale, since it won't lengthen a long axis to narrow a short one.
 
 An ellipsoid has no corners, so a result usually sticks out of the strip that cut it, as it does above.
 
 ## The numerical margin
 Every rounding error is bounded as it happens, and carried along as a small margin around the ellipsoid. `extent`, `contains` and the tests for emptiness include it, so they need no tolerance from you, however long the run.
-- In a few dimensions, a step adds about 1e-14 of the size of the numbers in it. That's about 1e-11 in a hundred dimensions. Measurements shrink the margin along with the region.
+- In a few dimensions, a step adds about 1e-14 of the size of the numbers in it. That's about 1e-11 in a hundred dimensions. Late in a run one step can add more, by about the root of the number of steps. Measurements shrink the margin along with the region.
 - A step never leaves a margin over 1e-6 of the largest coordinate in its inputs or its result, plus 1e-130. One that grows past that becomes part of the ellipsoid.
+- A cut does nothing where the region is thinner than its margin. A first guess leaves a margin of about 1e-14 of its width, so keep it within about 1e12 times your sensors' precision. The limit above goes by the largest coordinate, so measure a large one, such as a timestamp, from an origin nearby.
 
 ## Flat regions
-A region may be a disc in space, a segment or a point, and `rank` counts its axes. Singular maps and exact measurements flatten a region, and an axis that's no thicker than rounding goes into the margin. A flat region stays flat until its margin reaches the limit above. After a million steps, three tanks with a conserved total are still flat, and know that total to within about 1e-7. Make one with `from_axes` or `from_radii` if you can, since a singular shape matrix starts with a margin of about 1e-7, and more in many dimensions.
+A region may be a disc in space, a segment or a point, and `rank` counts its axes. Singular maps and exact measurements flatten a region, and an axis that's no thicker than one step's rounding goes into the margin. A flat region stays flat until its margin reaches the limit above. From then on, sums and cuts thicken it quickly, unless a measurement holds it back. After a million steps, three tanks with a conserved total are still flat, and know that total to within about 1e-7. Make one with `from_axes` or `from_radii` if you can, since a singular shape matrix starts with a margin of about 1e-7 of its size. From about thirty dimensions it isn't flat at all, but a few millionths thick.
 
 ## Speed
 A step takes time in proportion to the cube of the dimension. A map, a sum and a cut together take about 35 µs in 6 dimensions, and 30 ms in 100.
@@ -69,7 +70,7 @@ Where that proof stops:
 - The points have rational coordinates. Regions are closed, so the rest follow, by an argument that the prover hasn't seen.
 - It doesn't say that a result is tight, that a call won't fail with `:overflow`, or that it won't panic.
 - It doesn't cover `center`, `semi_axes`, `shape`, `margin` and the sizes, which only describe a region. For a guaranteed bound, use `extent`.
-- It says nothing about a shape matrix that's accepted though it's slightly indefinite, since that describes no ellipsoid.
+- It says nothing about a shape matrix that's accepted though it's slightly indefinite, since that describes no ellipsoid. Tests show that its region reaches as far as the matrix says.
 
 These are proved too:
 - A wrong dimension, a NaN, a negative radius, a reversed strip, and an infinity other than a strip's bound are refused. Good input can only fail with `:overflow`, apart from a shape that's found to be invalid. For `overlap`, `contains` and `separating_direction`, that last part is only tested.
@@ -78,7 +79,7 @@ These are proved too:
 - `is_smaller` is a strict order. It compares traces, or else ranks and then the number that `volume` is worked out from. Working out the sizes is only tested.
 
 These are proved because the code checks its own answer on every call:
-- A cut returns the original unchanged, or a region that `is_smaller`. An overlap is no larger than either region.
+- A cut returns the original unchanged, or a region that `is_smaller`. An overlap is no larger than either region. Those sizes leave out the margin, so a region that's not much wider than its margin can come out of a cut with wider extents.
 - No region or extent holds a NaN or an infinity.
 
 The claims are on the calls in ellipsoid.stet, and on the functions that they use. exact/ has the exact arithmetic that the claims speak of, and each proofs/ folder has the lemmas for the code beside it. None of that is compiled.
@@ -87,7 +88,7 @@ The claims are on the calls in ellipsoid.stet, and on the functions that they us
 - Results are the smallest of their families, by comparison with the textbook formulas. That's for any regions in the plane, and for ones with parallel axes in up to seven dimensions.
 - Volumes and their order agree with exact determinants, in units up to 1e60 apart.
 - Regions that are clearly apart are found to be, and `contains` is false of a point that's clearly outside.
-- The margin is as small as this page says and keeps to its limit, and flat regions stay flat. Two scripts in test/ check the margin, and that the true state is held, through a million steps each.
+- The margin is as small as this page says and keeps to its limit, and flat regions stay flat, with up to three conserved quantities. A strip or a disturbance that's thinner than the margin doesn't feed it. Two scripts in test/ check the margin, and that the true state is held, through a million steps each.
 - Which shape matrices are accepted, and that ordinary numbers don't overflow.
 - Nothing panics. The sizes of internal matrices, and that a ratio of weights isn't negative, are checked at run time.
 
