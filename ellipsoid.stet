@@ -2,10 +2,11 @@
 //
 // Each operation returns an ellipsoid that holds every point that the true operation could give.
 // Rounding is bounded as it happens, and carried along as a small margin around the ellipsoid.
+// A region may also keep bounds on each coordinate, and the two then tighten each other.
 
 pub module
 
-part proofs/points
+part tightening, proofs/points
 
 import math { pi }
 import ./exact/floats { floats_round_correctly, real }
@@ -13,6 +14,7 @@ import ./exact/forms { is_inside }
 import ./exact/matrices { Linear }
 import ./exact/reals { Real }
 import ./exact/vectors { Vector }
+import ./geometry/box { Box, Side }
 import ./geometry/intersection
 import ./geometry/margin { Margin }
 import ./geometry/region as regions { Region }
@@ -23,8 +25,9 @@ import ./numeric/cholesky
 import ./numeric/matrix { Matrix }
 import ./numeric/rows
 
-// A region that's never empty. It may be flat, like a disc in space, or even a single point.
-pub type Ellipsoid { region: Region }
+// An ellipsoid that's never empty. It may be flat, like a disc in space, or even a single point. If
+// it has bounds, it stands for the points that are in both the ellipsoid and their box.
+pub type Ellipsoid { region: Region, box: Box? = none }
   // No overflow ever gets into a region.
   claim @region.is_finite()
 
@@ -182,7 +185,37 @@ fn of_generators(center: [F64], generators: Matrix) -> Ellipsoid fails Problem {
   checked_region(region)
 }
 
-// Reading a region
+// Bounds
+
+// Encloses the points whose coordinates are within these bounds, which may be equal or infinite.
+// The result keeps bounds through every later step. Returns none if no point is left.
+pub fn Ellipsoid.with_bounds(self, bounds: [Interval], measure: Measure) -> Ellipsoid?
+    fails Problem {
+  check_dimension(bounds.size, @dimension())
+  for strip in bounds { check_strip(strip) }
+
+  // A Side takes any infinity for no bound, so one that's on the wrong end has to stop here.
+  box = @box_or_extents()
+  for i, strip in bounds {
+    if interval_of(box.sides[i]).misses(strip) { return none }
+  }
+
+  @without_bounds().tightened(box.overlap(Box { sides: bounds.map(side_of) }), measure)
+}
+
+// Returns each coordinate's bounds. For a region that has none, those are its extents.
+pub fn Ellipsoid.bounds(self) -> List<Interval> fails Problem {
+  @box_or_extents().sides.map(interval_of)
+}
+
+pub fn Ellipsoid.has_bounds(self) -> Bool { @box is not none }
+
+// Returns the ellipsoid alone, with its margin.
+pub fn Ellipsoid.without_bounds(self) -> Ellipsoid { Ellipsoid { region: @region } }
+
+fn Ellipsoid.box_or_extents(self) -> Box fails Problem { @box else @extents() }
+
+// Reading a region. Only `extent`, `separating_direction` and `contains` look at its bounds.
 
 pub fn Ellipsoid.dimension(self) -> Size { @region.dimension() }
 
@@ -238,7 +271,8 @@ fn Ellipsoid.log_size(self) -> F64 { @region.log_axis_product() }
 pub fn Ellipsoid.margin(self) -> List<F64> { @region.margin.radii() }
 
 // Returns an interval that holds the direction's dot product with every point of the region and its
-// margin. For a direction of length 1, that's the region's shadow on a line.
+// margin. For a direction of length 1, that's the region's shadow on a line. With bounds, it's what
+// the ellipsoid's extent and the box's share.
 pub fn Ellipsoid.extent(self, direction: [F64]) -> Interval fails Problem {
   claim (succeeds or fails :overflow) == is_vector(direction, @dimension())
   claim every x: Vector {
@@ -252,7 +286,8 @@ pub fn Ellipsoid.extent(self, direction: [F64]) -> Interval fails Problem {
   range = @region.along(checked_vector(direction, @dimension()))
   extent = Interval { low: range.lower(), high: range.upper() }
   if not (extent.low.is_finite() and extent.high.is_finite()) { fail :overflow }
-  extent
+  box = @box else return extent
+  interval_of(box.along(direction).clamped(side_of(extent)))
 }
 
 // Returns a direction in which the two regions' extents don't meet, which shows that they share no
@@ -279,12 +314,14 @@ pub fn Ellipsoid.separating_direction(self, other: Ellipsoid) -> List<F64>? fail
   none
 }
 
-// Returns false only if the point is certainly outside the region and its margin.
+// Returns false only if the point is certainly outside the ellipsoid and its margin, or the bounds.
 pub fn Ellipsoid.contains(self, position: [F64]) -> Bool fails Problem {
   claim if floats_round_correctly() and succeeds and @holds(Vector.of(position)) { result }
   claim if succeeds { is_vector(position, @dimension()) }
 
-  @separating_direction(Ellipsoid.point(position)) is none
+  if @separating_direction(Ellipsoid.point(position)) is not none { return false }
+  box = @box else return true
+  box.contains(position)
 }
 
 // Operations
@@ -354,10 +391,8 @@ pub fn Ellipsoid.cut(self, direction: [F64], low: F64, high: F64, measure: Measu
       and (identical(narrowed, self) or narrowed.is_smaller(self, measure))
   }
 
-  if low.is_nan() or high.is_nan() { fail :not_finite }
-  if low > high { fail :reversed_bounds }
-
   strip = Interval { low, high }
+  check_strip(strip)
   if @extent(direction).misses(strip) { return none }
   @within(direction, strip, measure)
 }
@@ -442,6 +477,11 @@ fn check_numbers(numbers: [F64], size: Int) fails Problem {
 fn check_radii(radii: [F64], size: Int) fails Problem {
   check_numbers(radii, size)
   if radii.any(radius => radius < 0.0) { fail :negative_radius }
+}
+
+fn check_strip(strip: Interval) fails Problem {
+  if strip.low.is_nan() or strip.high.is_nan() { fail :not_finite }
+  if strip.low > strip.high { fail :reversed_bounds }
 }
 
 fn checked_vector(vector: [F64], size: Int) -> List<Approx> fails Problem {

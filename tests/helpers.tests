@@ -1,4 +1,4 @@
-import ellipsoid { Ellipsoid }
+import ellipsoid { Ellipsoid, Interval, Measure }
 
 pub fn are_near(found: [F64], expected: [F64], tolerance: F64) -> Bool {
   found.size == expected.size
@@ -20,4 +20,18 @@ pub fn spans(
 // Whether the margin is within the limit in every coordinate.
 pub fn has_margin_within(region: Ellipsoid, limit: F64) -> Bool {
   region.margin().all(radius => radius <= limit)
+}
+
+pub const unbounded = Interval { low: -F64.infinity(), high: F64.infinity() }
+
+pub fn between(low: F64, high: F64) -> Interval { Interval { low, high } }
+
+pub fn bounded(region: Ellipsoid, bounds: [Interval], measure: Measure) -> Ellipsoid {
+  region.with_bounds(bounds, measure) else panic("the bounds were said to miss")
+}
+
+// Whether a coordinate's bounds hold this interval, and are no more than 1e-9 wider at either end.
+pub fn is_bounded(region: Ellipsoid, coordinate: Int, low: F64, high: F64) -> Bool {
+  found = region.bounds()[coordinate]
+  low - 1e-9 <= found.low <= low and high <= found.high <= high + 1e-9
 }
