@@ -324,7 +324,7 @@ pub fn Ellipsoid.contains(self, position: [F64]) -> Bool fails Problem {
   box.contains(position)
 }
 
-// Operations
+// Operations. A result has bounds if any input has.
 
 // Returns the region of matrix * x, for every x in this one. The matrix is a list of rows. It may
 // be singular, and the result has a coordinate for each row.
@@ -335,7 +335,9 @@ pub fn Ellipsoid.map(self, matrix: [List<F64>]) -> Ellipsoid fails Problem {
     if succeeds and @holds(x) { result.holds(Linear.of(matrix, @dimension()).apply(x)) }
   }
 
-  checked_region(@region.map(checked_matrix(matrix, @dimension())))
+  image = checked_region(@region.map(checked_matrix(matrix, @dimension())))
+  box = @box else return image
+  image.boxed(box.map(matrix))
 }
 
 // Moves the region by an offset that's known exactly, such as a control input.
@@ -346,7 +348,9 @@ pub fn Ellipsoid.shift(self, offset: [F64]) -> Ellipsoid fails Problem {
     if succeeds and @holds(x) { result.holds(x.plus(Vector.of(offset))) }
   }
 
-  checked_region(@region.shift(checked_vector(offset, @dimension())))
+  moved = checked_region(@region.shift(checked_vector(offset, @dimension())))
+  box = @box else return moved
+  moved.boxed(box.sum(Box.point(offset)))
 }
 
 // Encloses x + y, for every x in this region and every y in the other, such as a disturbance.
@@ -358,7 +362,11 @@ pub fn Ellipsoid.sum(self, other: Ellipsoid, measure: Measure) -> Ellipsoid fail
   }
 
   check_dimension(other.dimension(), @dimension())
-  checked_region(sums.sum(@region, other.region, measure))
+  total = checked_region(sums.sum(@region, other.region, measure))
+  if not (@has_bounds() or other.has_bounds()) { return total }
+
+  box = @box_or_extents().sum(other.box_or_extents())
+  total.tightened(box, measure) else total.boxed(box)
 }
 
 // Encloses the points whose dot product with the direction is from `low` to `high`. The two may be

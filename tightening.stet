@@ -1,6 +1,11 @@
 // How a box and an ellipsoid tighten each other. Each method here is called on an ellipsoid alone.
 part of ellipsoid
 
+// Narrows the box to this ellipsoid, for a step that has to return a region even if they miss.
+fn Ellipsoid.boxed(self, box: Box) -> Ellipsoid fails Problem {
+  Ellipsoid { region: @region, box: box.clamped(@extents()) }
+}
+
 // Narrows the box to this ellipsoid, cuts the ellipsoid by each side in turn, and narrows the box
 // again. Returns none if that shows that they share no point.
 fn Ellipsoid.tightened(self, box: Box, measure: Measure) -> Ellipsoid? fails Problem {

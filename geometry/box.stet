@@ -39,6 +39,8 @@ pub fn Side.clamped(self, extent: Side) -> Side {
 
 pub data Box { sides: List<Side> }
 
+pub fn Box.point(position: [F64]) -> Box { Box { sides: position.map(x => Side(x, x)) } }
+
 pub fn Box.dimension(self) -> Size { @sides.size }
 
 pub fn Box.is_empty(self) -> Bool { @sides.any(side => side.is_empty()) }
@@ -60,6 +62,24 @@ pub fn Box.along(self, direction: [F64]) -> Side {
   var total = Side(0.0, 0.0)
   for i, side in @sides { total = total.plus(side.times(direction[i])) }
   total
+}
+
+pub fn Box.map(self, matrix: [List<F64>]) -> Box {
+  require matrix.all(row => row.size == @dimension())
+
+  Box { sides: matrix.map(row => @along(row)) }
+}
+
+pub fn Box.sum(self, other: Box) -> Box {
+  require other.dimension() == @dimension()
+
+  Box { sides: List.filled_by(@dimension(), i => @sides[i].plus(other.sides[i])) }
+}
+
+pub fn Box.clamped(self, extents: Box) -> Box {
+  require extents.dimension() == @dimension()
+
+  Box { sides: List.filled_by(@dimension(), i => @sides[i].clamped(extents.sides[i])) }
 }
 
 pub fn Box.overlap(self, other: Box) -> Box {
