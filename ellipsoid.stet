@@ -263,6 +263,11 @@ pub proof fn sizes_are_ordered(a: Ellipsoid, b: Ellipsoid, c: Ellipsoid, measure
   claim if a.is_smaller(b, measure) and b.is_smaller(c, measure) { a.is_smaller(c, measure) }
 }
 
+// Whether the ellipsoid is the very same as the other's, or else smaller.
+spec fn Ellipsoid.is_same_or_smaller(self, other: Ellipsoid, measure: Measure) -> Bool {
+  identical(@region, other.region) or @is_smaller(other, measure)
+}
+
 // Returns the logarithm of the product of the semi-axes' lengths, which both `volume` and
 // `is_smaller` go by.
 fn Ellipsoid.log_size(self) -> F64 { @region.log_axis_product() }
@@ -372,7 +377,8 @@ pub fn Ellipsoid.sum(self, other: Ellipsoid, measure: Measure) -> Ellipsoid fail
 // Encloses the points whose dot product with the direction is from `low` to `high`. The two may be
 // equal, for an exact measurement, and either may be infinite, for a bound on one side.
 //
-// Returns none if the strip misses the region, and the region itself if no enclosure is smaller.
+// Returns none if the strip misses the region, and the region itself if no enclosure is smaller and
+// no bound narrows.
 pub fn Ellipsoid.cut(self, direction: [F64], low: F64, high: F64, measure: Measure) -> Ellipsoid?
     fails Problem {
   claim (succeeds or fails :overflow) == (is_vector(direction, @dimension()) and low <= high)
@@ -389,20 +395,27 @@ pub fn Ellipsoid.cut(self, direction: [F64], low: F64, high: F64, measure: Measu
     intervals_meet(@extent(direction), Interval { low, high }, Vector.of(direction).dot(x))
   }
 
-  // It's empty exactly when the strip lies wholly to one side of the region's extent.
-  claim if succeeds {
+  // It's empty if the strip lies wholly to one side of the region's extent. Without bounds, that's
+  // the only way.
+  claim if succeeds and (not @has_bounds() or result is not none) {
     (result is none) == are_disjoint(@extent(direction), Interval { low, high })
   }
 
   claim if succeeds and result is some(narrowed) {
     narrowed.dimension() == @dimension()
-      and (identical(narrowed, self) or narrowed.is_smaller(self, measure))
+      and narrowed.has_bounds() == @has_bounds()
+      and narrowed.is_same_or_smaller(self, measure)
   }
 
   strip = Interval { low, high }
   check_strip(strip)
   if @extent(direction).misses(strip) { return none }
-  @within(direction, strip, measure)
+  box = @box else return @within(direction, strip, measure)
+
+  alone = @without_bounds()
+  (narrowed, inside) = (alone.within(direction, strip, measure), box.cut(direction, side_of(strip)))
+  if narrowed == alone and inside == box { return self }
+  narrowed.tightened(inside, measure)
 }
 
 // Encloses the points that are in both regions. Returns none if there are none, and the smaller of

@@ -25,6 +25,11 @@ fn Side.times(self, factor: F64) -> Side {
   if factor > 0.0 { scaled } else { scaled.negated() }
 }
 
+fn Side.over(self, divisor: F64) -> Side {
+  scaled = Side { above: @above.over(divisor.abs()), below: @below.over(divisor.abs()) }
+  if divisor > 0.0 { scaled } else { scaled.negated() }
+}
+
 fn Side.overlap(self, other: Side) -> Side {
   Side { above: @above.least(other.above), below: @below.least(other.below) }
 }
@@ -74,6 +79,24 @@ pub fn Box.sum(self, other: Box) -> Box {
   require other.dimension() == @dimension()
 
   Box { sides: List.filled_by(@dimension(), i => @sides[i].plus(other.sides[i])) }
+}
+
+// Returns the smallest box that holds the points whose dot product with the direction is in the
+// strip.
+pub fn Box.cut(self, direction: [F64], strip: Side) -> Box {
+  require direction.size == @dimension()
+
+  Box { sides: List.filled_by(@dimension(), i => @side_within(i, direction, strip)) }
+}
+
+fn Box.side_within(self, i: Int, direction: [F64], strip: Side) -> Side {
+  require direction.size == @dimension(), 0 <= i < @dimension()
+
+  if direction[i] == 0.0 { return @sides[i] }
+
+  // The other terms are added afresh. Taking a wide one from the total would leave its rounding.
+  others = List.filled_by(direction.size, j => if j == i { 0.0 } else { direction[j] })
+  @sides[i].overlap(strip.plus(@along(others).negated()).over(direction[i]))
 }
 
 pub fn Box.clamped(self, extents: Box) -> Box {

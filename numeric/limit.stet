@@ -39,6 +39,16 @@ pub fn Limit.times(self, factor: F64) -> Limit {
   if factor == 1.0 { self } else { Limit(round_up(@upper() * factor)) }
 }
 
+pub fn Limit.over(self, divisor: F64) -> Limit {
+  require divisor > 0.0
+
+  if divisor == 1.0 { return self }
+
+  // The proofs assume nothing about division, so the quotient is checked by multiplying it back.
+  quotient = round_up(round_up(@upper()) / divisor)
+  Limit(if quotient * divisor > @upper() { quotient } else { F64.infinity() })
+}
+
 fn sum_up(x: F64, y: F64) -> F64 {
   if y == 0.0 { x } else if x == 0.0 { y } else { round_up(x + y) }
 }

@@ -23,10 +23,17 @@ test "sums and products are rounded up, and not by much" (seed: u64) {
   expect is_just_above(limit.times(factor), sum.times(Exact(factor)), size * factor)
 }
 
+test "quotients are rounded up, and not by much" (seed: u64) {
+  var rng = random.new(seed)
+  (x, divisor) = (draw(edit rng), draw(edit rng).abs() + 1e-30)
+  product = Exact(Limit(x).over(divisor).upper()).times(Exact(divisor))
+  expect product.minus(Exact(x)).is_between(0.0, 1e-15 * x.abs() + 1e-299 * (1.0 + divisor))
+}
+
 test "adding 0 or scaling by 1 changes nothing" {
   limit = Limit(0.1).plus(Limit(each(0.0, 1e-150)))
   expect limit.plus(Limit(0.0)) == limit and Limit(0.0).plus(limit) == limit
-  expect limit.times(1.0) == limit and Limit(0.1).upper() == 0.1
+  expect limit.times(1.0) == limit and limit.over(1.0) == limit and Limit(0.1).upper() == 0.1
 }
 
 test "tiny terms are rounded once, however many there are, until they add up to something" {
@@ -43,5 +50,6 @@ test "tiny terms are rounded once, however many there are, until they add up to 
 test "an overflow in either direction leaves no limit" {
   huge = Limit(each(1e308, -1e308))
   expect huge.plus(huge).upper() == F64.infinity() and huge.times(2.0).upper() == F64.infinity()
+  expect huge.over(0.5).upper() == F64.infinity()
   expect huge.times(2.0).least(Limit(3.0)).upper() == 3.0
 }
