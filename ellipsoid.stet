@@ -296,7 +296,8 @@ pub fn Ellipsoid.extent(self, direction: [F64]) -> Interval fails Problem {
 }
 
 // Returns a direction in which the two regions' extents don't meet, which shows that they share no
-// point. Returns none if they overlap or touch, or are too close for rounding to tell.
+// point. There is one if their ellipsoids or their boxes are apart, unless they're too close for
+// rounding to tell. Regions that touch aren't apart.
 pub fn Ellipsoid.separating_direction(self, other: Ellipsoid) -> List<F64>? fails Problem {
   claim if succeeds { other.dimension() == @dimension() }
   claim if succeeds and result is some(direction) {
@@ -312,7 +313,12 @@ pub fn Ellipsoid.separating_direction(self, other: Ellipsoid) -> List<F64>? fail
   }
 
   check_dimension(other.dimension(), @dimension())
-  for direction in separation.candidates(@region, other.region) {
+  var directions = separation.candidates(@region, other.region)
+  if @has_bounds() or other.has_bounds() {
+    directions += List.filled_by(@dimension(), i => coordinate(i, @dimension()))
+  }
+
+  for direction in directions {
     if @extent(direction).misses(other.extent(direction)) { return direction }
   }
 
@@ -418,8 +424,8 @@ pub fn Ellipsoid.cut(self, direction: [F64], low: F64, high: F64, measure: Measu
   narrowed.tightened(inside, measure)
 }
 
-// Encloses the points that are in both regions. Returns none if there are none, and the smaller of
-// the two if no enclosure is smaller still.
+// Encloses the points that are in both regions. Returns none if it finds that there are none, and
+// keeps the smaller of the two ellipsoids if no enclosure is smaller still.
 pub fn Ellipsoid.overlap(self, other: Ellipsoid, measure: Measure) -> Ellipsoid? fails Problem {
   claim if succeeds { other.dimension() == @dimension() }
   claim every x: Vector {
@@ -428,7 +434,8 @@ pub fn Ellipsoid.overlap(self, other: Ellipsoid, measure: Measure) -> Ellipsoid?
     }
   }
 
-  claim if succeeds {
+  // It's empty if the regions are apart. Without bounds, that's the only way.
+  claim if succeeds and (not (@has_bounds() or other.has_bounds()) or result is not none) {
     (result is none) == (@separating_direction(other) is not none)
   }
 
@@ -439,7 +446,14 @@ pub fn Ellipsoid.overlap(self, other: Ellipsoid, measure: Measure) -> Ellipsoid?
   }
 
   if @separating_direction(other) is not none { return none }
+  if not (@has_bounds() or other.has_bounds()) { return @shared_with(other, measure) }
 
+  box = @box_or_extents().overlap(other.box_or_extents())
+  @without_bounds().shared_with(other.without_bounds(), measure).tightened(box, measure)
+}
+
+// Encloses the points in two ellipsoids alone, which are expected to meet.
+fn Ellipsoid.shared_with(self, other: Ellipsoid, measure: Measure) -> Ellipsoid fails Problem {
   (smaller, larger) = if other.is_smaller(self, measure) { (other, self) } else { (self, other) }
   enclosure =
     smaller.or_smaller(intersection.with_region(smaller.region, larger.region, measure), measure)

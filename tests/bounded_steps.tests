@@ -160,3 +160,60 @@ test "a coordinate that no step moves never gets wider" {
   reach = 1.0 + F64.epsilon()
   expect region.bounds() == [between(-0.5, 0.5), between(-reach, reach)]
 }
+
+fn slice(low: F64, high: F64, measure: Measure) -> Ellipsoid {
+  bounded(disc(), [between(low, high), unbounded], measure)
+}
+
+fn are_shown_apart(first: Ellipsoid, second: Ellipsoid, measure: Measure) -> Bool {
+  direction = first.separating_direction(second) else return false
+  first.extent(direction).misses(second.extent(direction))
+    and first.overlap(second, measure) is none
+}
+
+test "regions are apart if their boxes are, though their ellipsoids overlap" {
+  measure = each(Measure.all)
+  (left, right) = (slice(-1.0, -0.1, measure), slice(0.1, 1.0, measure))
+  expect left.without_bounds().overlap(right.without_bounds(), measure) is not none
+  expect are_shown_apart(left, right, measure) and are_shown_apart(right, left, measure)
+
+  // One without bounds has its extents for a box.
+  speck = Ellipsoid.ball([0.0, 0.1], 0.05)
+  expect left.without_bounds().separating_direction(speck) is none
+  expect are_shown_apart(left, speck, measure) and are_shown_apart(speck, left, measure)
+}
+
+test "regions are apart if their ellipsoids are, though their boxes overlap" {
+  measure = each(Measure.all)
+  needle = bounded(segment(10.0, 10.0), [unbounded; 2], measure)
+  expect are_shown_apart(needle, needle.shift([3.0, 3.1]), measure)
+}
+
+test "boxes that touch overlap in a flat region" {
+  measure = each(Measure.all)
+  seam =
+    slice(-1.0, 0.0, measure).overlap(slice(0.0, 1.0, measure), measure) else panic("they touch")
+  expect seam.rank() == 1 and is_bounded(seam, 0, 0.0, 0.0) and is_bounded(seam, 1, -1.0, 1.0)
+}
+
+test "an overlap has bounds if either region has" {
+  measure = each(Measure.all)
+  barrel = slice(-0.8, 0.8, measure)
+  expect barrel.overlap(disc(2.0), measure) == barrel
+  expect disc(2.0).overlap(barrel, measure) == barrel
+
+  // The smaller ellipsoid is the one without bounds.
+  wide = bounded(disc(2.0), [between(-0.8, 1.9), unbounded], measure)
+  for both in [wide.overlap(disc(), measure), disc().overlap(wide, measure)] {
+    expect both is some(region) and region.has_bounds() and is_bounded(region, 0, -0.8, 1.0)
+  }
+}
+
+test "an overlap is empty if its tightening leaves nothing" {
+  measure = each(Measure.all)
+  region = secretly_empty(measure)
+  top = region.bounds()[0].high
+  other =
+    bounded(Ellipsoid.ball([0.0; 3], 9.0), [between(0.7 * top, 9.0), unbounded, unbounded], measure)
+  expect region.separating_direction(other) is none and region.overlap(other, measure) is none
+}
