@@ -2,7 +2,7 @@
 import ellipsoid { Ellipsoid, Measure }
 import math
 import random { Rng }
-import ./helpers { spans }
+import ./helpers { bounded, spans, unbounded }
 
 // Turns a system's own coordinates into the region's, and back. Its entries are small whole
 // numbers, so products with them are exact.
@@ -70,6 +70,10 @@ test "every conserved quantity stays known, whatever rank the run starts from" (
   start = apply(mixing.forward, List.filled(size, 10.0))
   var region = Ellipsoid.from_axes(start, draw_axes(edit rng, mixing, moving, 0))
   disturbance = Ellipsoid.from_axes(start.map(_ => 0.0), draw_axes(edit rng, mixing, moving, 1))
+
+  if each(false, true) {
+    region = bounded(region, List.filled(size, unbounded), measure)
+  }
 
   gauge = mixing.back[moving - 1]
   for _ in 0..200 {

@@ -1,6 +1,7 @@
 // Numbers from the whole range of F64. Each call has to give a true answer or report an overflow.
-import ellipsoid { Ellipsoid, Measure, Problem }
+import ellipsoid { Ellipsoid, Interval, Measure, Problem }
 import random { Rng }
+import ./helpers { between }
 
 fn draw(edit rng: Rng, size: Size) -> List<F64> {
   reach = [0, 200, 500, 1070][rng.below(4)]
@@ -10,13 +11,22 @@ fn draw(edit rng: Rng, size: Size) -> List<F64> {
   })
 }
 
+fn draw_bounds(edit rng: Rng, center: [F64]) -> List<Interval> {
+  (below, above) = (draw(edit rng, center.size), draw(edit rng, center.size))
+  List.filled_by(center.size, i => between(center[i] - below[i].abs(), center[i] + above[i].abs()))
+}
+
 // Every operation here keeps the center, so no result may be empty or leave it out.
-fn keeps_center(edit rng: Rng, measure: Measure) -> Bool fails Problem {
+fn keeps_center(edit rng: Rng, measure: Measure, has_bounds: Bool) -> Bool fails Problem {
   size = rng.below(4)
   center = draw(edit rng, size)
   origin = center.map(_ => 0.0)
-  region = Ellipsoid.from_axes(center, List.filled_by(rng.below(4), _ => draw(edit rng, size)))
-  spread = Ellipsoid.from_axes(origin, List.filled_by(rng.below(4), _ => draw(edit rng, size)))
+  var region = Ellipsoid.from_axes(center, List.filled_by(rng.below(4), _ => draw(edit rng, size)))
+  var spread = Ellipsoid.from_axes(origin, List.filled_by(rng.below(4), _ => draw(edit rng, size)))
+  if has_bounds {
+    region = region.with_bounds(draw_bounds(edit rng, center), measure) else return false
+    spread = spread.with_bounds(draw_bounds(edit rng, origin), measure) else return false
+  }
 
   direction = draw(edit rng, size)
   strip = Ellipsoid.point(center).extent(direction)
@@ -33,8 +43,8 @@ fn keeps_center(edit rng: Rng, measure: Measure) -> Bool fails Problem {
 
 test "extreme numbers give a true answer or an overflow" (seed: u64, measure: Measure) {
   var rng = random.new(seed)
-  for _ in 0..5 {
-    is_right = keeps_center(edit rng, measure) catch problem { problem == :overflow }
+  for round in 0..10 {
+    is_right = keeps_center(edit rng, measure, round >= 5) catch problem { problem == :overflow }
     expect is_right
   }
 }

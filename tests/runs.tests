@@ -2,7 +2,7 @@
 import ellipsoid { Ellipsoid, Measure }
 import random { Rng }
 import ./exact { Exact }
-import ./helpers { has_margin_within }
+import ./helpers { between, bounded, has_margin_within, unbounded }
 import ./samples { Sample, along, draw_direction, draw_units, draw_vector, holds }
 
 // An estimate, and the true state that it has to hold.
@@ -38,6 +38,17 @@ fn Run.confine(edit self, around: Sample, toward: [F64]) {
   gap = Ellipsoid.around_box(brackets.map(ends => ends.0), brackets.map(ends => ends.1 - ends.0))
   other = around.region().sum(gap, :trace)
   @region = @region.overlap(other, @measure) else panic("a true region was said to miss")
+}
+
+// Each of the true state's coordinates is at one of its bounds.
+fn Run.bound(edit self, edit rng: Rng, units: [F64]) {
+  bounds = List.filled_by(units.size, i => {
+    (low, high) = @state[i].bracket()
+    width = units[i] * [0.0, 1e-9, 1.0, F64.infinity()][rng.below(4)]
+    if rng.chance(0.5) { between(low - width, high) } else { between(low, high + width) }
+  })
+
+  @region = bounded(@region, bounds, @measure)
 }
 
 fn largest_coordinate(region: Ellipsoid) -> F64 {
@@ -76,6 +87,42 @@ fn check_mix_of_steps(seed: u64, measure: Measure) {
   }
 }
 
+test "with bounds too, the true state survives any mix of steps" (seed: u64, measure: Measure) {
+  var rng = random.new(seed)
+  units = draw_units(edit rng)
+  var run = Run(Sample.draw(edit rng, units), draw_direction(edit rng, units), measure)
+  run.bound(edit rng, units)
+  for _ in 0..12 {
+    (direction, other) = (draw_direction(edit rng, units), Sample.draw(edit rng, units))
+    matrix = units.map(unit => draw_vector(edit rng, units.map(each => unit / each)))
+    (step, width) = (rng.below(5), [0.0, 1e-9, 0.1, 1.0][rng.below(4)])
+
+    // The ellipsoid alone takes the same step, with the same random choices.
+    var both = [copy run, Run { ..run, region: run.region.without_bounds() }]
+    step_seed = u64(rng.below(1 << 30))
+    for edit each in both {
+      var choices = random.new(step_seed)
+      match step {
+        0 => each.map(matrix)
+        1 => each.disturb(other, direction)
+        2 => each.read(edit choices, direction, width)
+        3 => each.confine(other, direction)
+        else => each.bound(edit choices, units)
+      }
+    }
+
+    run = both[0]
+    expect holds(run.region, run.state) and run.region.has_bounds()
+    expect step == 4 or not both[1].region.is_smaller(run.region, measure)
+
+    extents = run.region.without_bounds().bounds()
+    for i, side in run.region.bounds() {
+      expect run.state[i].is_between(side.low, side.high)
+      expect extents[i].low <= side.low and side.high <= extents[i].high
+    }
+  }
+}
+
 test "three tanks that share their water keep their total for a long run" {
   set_time_limit(120s)
   var rng = random.new(1)
@@ -86,6 +133,10 @@ test "three tanks that share their water keep their total for a long run" {
   start = Sample { center: [10.0; 3], axes: [[5.0, -5.0, 0.0], [0.0, 5.0, -5.0]] }
 
   var run = Run(start, [1.0, 0.0, 0.0], each(Measure.all))
+  if each(false, true) {
+    run.region = bounded(run.region, [unbounded; 3], run.measure)
+  }
+
   for _ in 0..1000 {
     run.map(flow)
     run.disturb(sloshing, draw_vector(edit rng, [1.0; 3]))
@@ -126,6 +177,7 @@ test "a constant coordinate doesn't cost the tanks their total" {
   sloshing = Ellipsoid.from_axes([0.0; 4], [[0.125, -0.125, 0.0, 0.0]])
   measure = each(Measure.all)
   var region = Ellipsoid.point([10.0, 10.0, 10.0, 1.0])
+  if each(false, true) { region = bounded(region, [unbounded; 4], measure) }
   for _ in 0..1000 {
     predicted = region.map(flow).sum(sloshing, measure)
     level = predicted.center()[0]
@@ -143,6 +195,10 @@ test "measurements keep an unstable system's margin small" {
   gusts = Sample { center: [0.0, 0.0], axes: [[0.0, 0.0625]] }
 
   var run = Run(Sample { center: [0.0, 0.0], axes: [] }, [0.0, 0.0], each(Measure.all))
+  if each(false, true) {
+    run.region = bounded(run.region, [unbounded; 2], run.measure)
+  }
+
   for _ in 0..1000 {
     run.map(pendulum)
     run.disturb(gusts, [0.0, rng.normal()])
