@@ -211,7 +211,7 @@ pub fn Ellipsoid.bounds(self) -> List<Interval> fails Problem {
 pub fn Ellipsoid.has_bounds(self) -> Bool { @box is not none }
 
 // Returns the ellipsoid alone, with its margin.
-pub fn Ellipsoid.without_bounds(self) -> Ellipsoid { Ellipsoid { region: @region } }
+pub fn Ellipsoid.without_bounds(self) -> Ellipsoid { Ellipsoid { region: copy @region } }
 
 fn Ellipsoid.box_or_extents(self) -> Box fails Problem { @box else @extents() }
 
