@@ -1,6 +1,10 @@
 // Arithmetic on upper bounds, which always rounds up. Adding 0 or scaling by 1 rounds nothing, so a
 // bound that no step moves stays where it is.
-import ./approx { round_up }
+part proofs/limits
+
+import ../exact/floats { is_number, real }
+import ../exact/reals { Real }
+import ./approx { bounds, round_up }
 
 // Says that a number is at most value + excess. After an overflow, it says nothing.
 //
@@ -10,10 +14,32 @@ import ./approx { round_up }
 pub type Limit { value: F64, excess: F64 }
 pub Limit is Equal
 
-pub fn Limit.new(value: F64) -> Limit { Limit { value, excess: 0.0 } }
+pub spec fn Limit.holds(self, x: Real) -> Bool {
+  opaque
+
+  not (is_number(@value) and is_number(@excess)) or x.is_at_most(real(@value).plus(real(@excess)))
+}
+
+pub fn Limit.new(value: F64) -> Limit {
+  claim every x: Real {
+    if bounds(value, x) { result.holds(x) }
+  } by {
+    is_zero(0.0)
+    compare(x, real(value).plus(real(0.0)))
+  }
+
+  Limit { value, excess: 0.0 }
+}
 
 // Returns a float that the number can't be above, which is infinity if nothing is known.
 pub fn Limit.upper(self) -> F64 {
+  claim result.is_finite() or result == F64.infinity()
+  claim every x: Real {
+    if @holds(x) { bounds(result, x) }
+  } by {
+    compare(x, real(sum_up(@value, @excess)))
+  }
+
   total = sum_up(@value, @excess)
   if total.is_finite() { total } else { F64.infinity() }
 }
@@ -24,17 +50,36 @@ pub fn Limit.least(self, other: Limit) -> Limit {
 }
 
 pub fn Limit.plus(self, other: Limit) -> Limit {
+  claim every x: Real, y: Real {
+    if @holds(x) and other.holds(y) { result.holds(x.plus(y)) }
+  } by {
+    compare(x.plus(y), y.plus(x))
+    compare(x.plus(y), real(sum_up(@upper(), other.upper())))
+  }
+
   if @value + other.upper() == @value { return @with_excess(other.upper()) }
   if other.value + @upper() == other.value { return other.with_excess(@upper()) }
   Limit(sum_up(@upper(), other.upper()))
 }
 
 fn Limit.with_excess(self, more: F64) -> Limit {
+  claim every x: Real, y: Real {
+    if @holds(x) and bounds(more, y) { result.holds(x.plus(y)) }
+  } by {
+    compare(x.plus(y), real(result.value).plus(real(result.excess)))
+  }
+
   Limit { value: @value, excess: sum_up(@excess, more) }
 }
 
 pub fn Limit.times(self, factor: F64) -> Limit {
   require factor > 0.0
+
+  claim every x: Real {
+    if @holds(x) { result.holds(real(factor).times(x)) }
+  } by {
+    scales_up(@upper(), factor, x)
+  }
 
   if factor == 1.0 { self } else { Limit(round_up(@upper() * factor)) }
 }
@@ -42,13 +87,32 @@ pub fn Limit.times(self, factor: F64) -> Limit {
 pub fn Limit.over(self, divisor: F64) -> Limit {
   require divisor > 0.0
 
-  if divisor == 1.0 { return self }
+  claim every x: Real {
+    if divisor.is_finite() and @holds(real(divisor).times(x)) { result.holds(x) }
+  } by {
+    divides_up(@upper(), divisor, x)
+  }
 
-  // The proofs assume nothing about division, so the quotient is checked by multiplying it back.
-  quotient = round_up(round_up(@upper()) / divisor)
-  Limit(if quotient * divisor > @upper() { quotient } else { F64.infinity() })
+  if divisor == 1.0 { self } else { Limit(quotient_up(@upper(), divisor)) }
 }
 
+// The proofs assume nothing about this division, so it's checked by multiplying back.
+fn quotient_up(x: F64, divisor: F64) -> F64 {
+  quotient = round_up(round_up(x) / divisor)
+  if is_above(-x, -quotient * divisor) { quotient } else { F64.infinity() }
+}
+
+fn is_above(x: F64, y: F64) -> Bool { x.is_finite() and y.is_finite() and x > y }
+
 fn sum_up(x: F64, y: F64) -> F64 {
+  claim if is_number(result) {
+    is_number(x) and is_number(y) and real(x).plus(real(y)).is_at_most(real(result))
+  } by {
+    is_zero(x)
+    is_zero(y)
+    sum_rounds_up(x, y)
+    compare(real(x).plus(real(y)), real(result))
+  }
+
   if y == 0.0 { x } else if x == 0.0 { y } else { round_up(x + y) }
 }

@@ -38,7 +38,7 @@ pub proof fn round_up_raises(x: F64) {
   }
 }
 
-proof fn sum_rounds_up(x: F64, y: F64) {
+pub proof fn sum_rounds_up(x: F64, y: F64) {
   claim if is_number(round_up(x + y)) { is_number(x) and is_number(y) }
   claim bounds(round_up(x + y), real(x).plus(real(y)))
 

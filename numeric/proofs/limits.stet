@@ -1,0 +1,72 @@
+// Why a Limit's products and quotients hold the exact ones.
+part of limit
+
+import ../../exact/floats {
+  assume_rounding, product_rounds, reals_keep_order, reals_keep_sign, reals_of_constants, scale,
+  units,
+}
+import ../../exact/order { cancel_order, scale_order }
+import ../../exact/reals { compare, ratios_compare, ratios_multiply, zero }
+import ../approx { round_up_raises, sum_rounds_up }
+
+// This covers -0.0 too.
+pub proof fn is_zero(x: F64) {
+  claim if x == 0.0 { real(x) == zero() }
+
+  reals_of_constants()
+  reals_keep_order(x, 0.0)
+  reals_keep_order(0.0, x)
+  compare(real(x), zero())
+}
+
+proof fn product_is_below(x: F64, y: F64, other: F64) {
+  require is_number(other), is_number(x * y), other > x * y
+  claim is_number(x) and is_number(y) and real(x).times(real(y)).is_at_most(real(other))
+
+  product_rounds(x, y)
+  assume_rounding(x, y, other)
+  ratios_multiply(units(x), scale(), units(y), scale())
+  ratios_compare(units(x) * units(y), scale() * scale(), units(other), scale())
+}
+
+proof fn scales_up(limit: F64, factor: F64, x: Real) {
+  spec product = real(factor).times(x)
+
+  require factor > 0.0
+
+  claim if factor == 1.0 { product == x }
+  claim if bounds(limit, x) { bounds(round_up(limit * factor), product) }
+
+  reals_of_constants()
+  compare(product, x)
+  if bounds(limit, x) and is_number(round_up(limit * factor)) {
+    round_up_raises(limit * factor)
+    product_is_below(limit, factor, round_up(limit * factor))
+    reals_keep_order(0.0, factor)
+    scale_order(real(factor), x, real(limit))
+    compare(product, real(round_up(limit * factor)))
+  }
+}
+
+proof fn divides_up(limit: F64, divisor: F64, x: Real) {
+  spec (product, quotient) = (real(divisor).times(x), quotient_up(limit, divisor))
+
+  require divisor > 0.0
+
+  claim if divisor == 1.0 { product == x }
+  claim if bounds(limit, product) { bounds(quotient, x) }
+
+  reals_of_constants()
+  compare(product, x)
+  if bounds(limit, product) and is_number(quotient) {
+    product_is_below(-quotient, divisor, -limit)
+    reals_keep_sign(quotient)
+    reals_keep_sign(limit)
+    reals_keep_order(divisor, 0.0)
+    prove product.is_at_most(real(divisor).times(real(quotient))) by {
+      compare(product, real(divisor).times(real(quotient)))
+    }
+
+    cancel_order(real(divisor), x, real(quotient))
+  }
+}
