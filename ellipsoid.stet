@@ -31,11 +31,17 @@ pub type Ellipsoid { region: Region, box: Box? = none }
   // No overflow ever gets into a region.
   claim @region.is_finite()
 
+  // There's a pair of finite bounds for each coordinate, and no low is above its high.
+  claim if @box is some(box) { box.dimension() == @region.dimension() and box.is_proper() }
+
 pub Ellipsoid is Equal
 
-// Whether an exact point is in the region or its margin. The claims below follow a point from the
-// call that makes a region, through each operation, to `extent` and `contains`.
-spec fn Ellipsoid.holds(self, x: Vector) -> Bool { @region.holds(x) }
+// Whether an exact point is in the ellipsoid or its margin, and within any bounds. The claims below
+// follow a point from the call that makes a region, through each operation, to `extent`, `bounds`
+// and `contains`.
+spec fn Ellipsoid.holds(self, x: Vector) -> Bool {
+  @region.holds(x) and (if @box is some(box) { box.holds(x) } else { true })
+}
 
 // What it means for a result to be small. `:volume` doesn't depend on the coordinates' units, but
 // may choose a long thin ellipsoid. `:trace`, the sum of the squared semi-axes, keeps every axis
@@ -191,12 +197,37 @@ fn of_generators(center: [F64], generators: Matrix) -> Ellipsoid fails Problem {
 // The result keeps bounds through every later step. Returns none if no point is left.
 pub fn Ellipsoid.with_bounds(self, bounds: [Interval], measure: Measure) -> Ellipsoid?
     fails Problem {
+  claim (succeeds or fails :overflow)
+    == (bounds.size == @dimension() and every strip in bounds { strip.low <= strip.high })
+
+  claim every x: Vector {
+    if floats_round_correctly() and succeeds and @holds(x) and is_in_bounds(x, bounds) {
+      result is some(narrowed) and narrowed.holds(x)
+    }
+  }
+
+  claim if succeeds and result is some(narrowed) {
+    narrowed.dimension() == @dimension()
+      and narrowed.has_bounds()
+      and narrowed.is_same_or_smaller(self, measure)
+  }
+
+  claim if succeeds and result is some(narrowed) { narrowed.keeps_within(self) }
+
   check_dimension(bounds.size, @dimension())
   for strip in bounds { check_strip(strip) }
 
   // A Side takes any infinity for no bound, so one that's on the wrong end has to stop here.
   box = @box_or_extents()
   for i, strip in bounds {
+    prove every x: Vector {
+      if floats_round_correctly() and box.holds(x) and is_in_bounds(x, bounds) {
+        not interval_of(box.sides[i]).misses(strip)
+      }
+    } by {
+      intervals_meet(interval_of(box.sides[i]), strip, x.at(i))
+    }
+
     if interval_of(box.sides[i]).misses(strip) { return none }
   }
 
@@ -205,15 +236,47 @@ pub fn Ellipsoid.with_bounds(self, bounds: [Interval], measure: Measure) -> Elli
 
 // Returns each coordinate's bounds. For a region that has none, those are its extents.
 pub fn Ellipsoid.bounds(self) -> List<Interval> fails Problem {
+  claim succeeds or (fails :overflow and not @has_bounds())
+  claim every x: Vector {
+    if floats_round_correctly() and succeeds and @holds(x) { is_in_bounds(x, result) }
+  }
+
+  claim if succeeds {
+    every side in result { side.low.is_finite() and side.high.is_finite() }
+  }
+
+  claim if succeeds and @has_bounds() {
+    every side in result { side.low <= side.high }
+  }
+
   @box_or_extents().sides.map(interval_of)
 }
 
 pub fn Ellipsoid.has_bounds(self) -> Bool { @box is not none }
 
 // Returns the ellipsoid alone, with its margin.
-pub fn Ellipsoid.without_bounds(self) -> Ellipsoid { Ellipsoid { region: copy @region } }
+pub fn Ellipsoid.without_bounds(self) -> Ellipsoid {
+  claim every x: Vector {
+    if @holds(x) { result.holds(x) }
+  }
 
-fn Ellipsoid.box_or_extents(self) -> Box fails Problem { @box else @extents() }
+  Ellipsoid { region: copy @region }
+}
+
+fn Ellipsoid.box_or_extents(self) -> Box fails Problem {
+  claim if succeeds { result.dimension() == @dimension() }
+  claim every x: Vector {
+    if succeeds and @holds(x) { result.holds(x) }
+  }
+
+  @box else @extents()
+}
+
+// Whether no bound is further out than the other region's, if that has any.
+spec fn Ellipsoid.keeps_within(self, other: Ellipsoid) -> Bool {
+  outer = other.box else return true
+  @box is some(box) and box.is_inside(outer)
+}
 
 // Reading a region. Only `extent`, `separating_direction` and `contains` look at its bounds.
 
@@ -287,6 +350,7 @@ pub fn Ellipsoid.extent(self, direction: [F64]) -> Interval fails Problem {
   }
 
   claim if succeeds { result.low.is_finite() and result.high.is_finite() }
+  claim if succeeds and @has_bounds() { result.low <= result.high }
 
   range = @region.along(checked_vector(direction, @dimension()))
   extent = Interval { low: range.lower(), high: range.upper() }
@@ -341,7 +405,14 @@ pub fn Ellipsoid.contains(self, position: [F64]) -> Bool fails Problem {
 // be singular, and the result has a coordinate for each row.
 pub fn Ellipsoid.map(self, matrix: [List<F64>]) -> Ellipsoid fails Problem {
   claim (succeeds or fails :overflow) == are_vectors(matrix, @dimension())
-  claim if succeeds { result.dimension() == matrix.size }
+  claim if succeeds {
+    result.dimension() == matrix.size and result.has_bounds() == @has_bounds()
+  }
+
+  claim if succeeds {
+    identical(result.region, @without_bounds().map(matrix).region)
+  }
+
   claim every x: Vector {
     if succeeds and @holds(x) { result.holds(Linear.of(matrix, @dimension()).apply(x)) }
   }
@@ -354,7 +425,14 @@ pub fn Ellipsoid.map(self, matrix: [List<F64>]) -> Ellipsoid fails Problem {
 // Moves the region by an offset that's known exactly, such as a control input.
 pub fn Ellipsoid.shift(self, offset: [F64]) -> Ellipsoid fails Problem {
   claim (succeeds or fails :overflow) == is_vector(offset, @dimension())
-  claim if succeeds { result.dimension() == @dimension() }
+  claim if succeeds {
+    result.dimension() == @dimension() and result.has_bounds() == @has_bounds()
+  }
+
+  claim if succeeds {
+    identical(result.region, @without_bounds().shift(offset).region)
+  }
+
   claim every x: Vector {
     if succeeds and @holds(x) { result.holds(x.plus(Vector.of(offset))) }
   }
@@ -368,8 +446,16 @@ pub fn Ellipsoid.shift(self, offset: [F64]) -> Ellipsoid fails Problem {
 pub fn Ellipsoid.sum(self, other: Ellipsoid, measure: Measure) -> Ellipsoid fails Problem {
   claim (succeeds or fails :overflow) == (other.dimension() == @dimension())
   claim if succeeds { result.dimension() == @dimension() }
+  claim if succeeds { result.has_bounds() == (@has_bounds() or other.has_bounds()) }
+
+  // The tightening's cuts rest on the assumption, as any cut does.
   claim every x: Vector, y: Vector {
-    if succeeds and @holds(x) and other.holds(y) { result.holds(x.plus(y)) }
+    if succeeds
+        and (floats_round_correctly() or not result.has_bounds())
+        and @holds(x)
+        and other.holds(y) {
+      result.holds(x.plus(y))
+    }
   }
 
   check_dimension(other.dimension(), @dimension())
@@ -411,6 +497,7 @@ pub fn Ellipsoid.cut(self, direction: [F64], low: F64, high: F64, measure: Measu
     narrowed.dimension() == @dimension()
       and narrowed.has_bounds() == @has_bounds()
       and narrowed.is_same_or_smaller(self, measure)
+      and narrowed.keeps_within(self)
   }
 
   strip = Interval { low, high }
@@ -439,7 +526,12 @@ pub fn Ellipsoid.overlap(self, other: Ellipsoid, measure: Measure) -> Ellipsoid?
     (result is none) == (@separating_direction(other) is not none)
   }
 
-  claim if succeeds and result is some(both) { both.dimension() == @dimension() }
+  claim if succeeds and result is some(both) {
+    both.dimension() == @dimension()
+      and both.has_bounds() == (@has_bounds() or other.has_bounds())
+      and both.keeps_within(self)
+      and both.keeps_within(other)
+  }
 
   claim if succeeds and result is some(both) {
     not @is_smaller(both, measure) and not other.is_smaller(both, measure)
@@ -454,6 +546,19 @@ pub fn Ellipsoid.overlap(self, other: Ellipsoid, measure: Measure) -> Ellipsoid?
 
 // Encloses the points in two ellipsoids alone, which are expected to meet.
 fn Ellipsoid.shared_with(self, other: Ellipsoid, measure: Measure) -> Ellipsoid fails Problem {
+  require other.dimension() == @dimension(), not @has_bounds(), not other.has_bounds()
+
+  claim every x: Vector {
+    if floats_round_correctly() and succeeds and @holds(x) and other.holds(x) { result.holds(x) }
+  }
+
+  claim if succeeds {
+    result.dimension() == @dimension()
+      and not result.has_bounds()
+      and not @is_smaller(result, measure)
+      and not other.is_smaller(result, measure)
+  }
+
   (smaller, larger) = if other.is_smaller(self, measure) { (other, self) } else { (self, other) }
   enclosure =
     smaller.or_smaller(intersection.with_region(smaller.region, larger.region, measure), measure)
@@ -554,6 +659,10 @@ spec fn is_radius(x: F64) -> Bool { x.is_finite() and x >= 0.0 }
 
 spec fn are_radii(numbers: [F64], size: Int) -> Bool {
   numbers.size == size and every x in numbers { is_radius(x) }
+}
+
+spec fn is_in_bounds(x: Vector, bounds: [Interval]) -> Bool {
+  x.size() == bounds.size and every i in 0..bounds.size { bounds[i].holds(x.at(i)) }
 }
 
 spec fn is_in_ball(u: Vector, size: Int) -> Bool { u.size() == size and u.is_in_ball() }

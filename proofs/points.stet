@@ -1,10 +1,11 @@
 // The last steps from a Region's claims to an Ellipsoid's.
 part of ellipsoid
 
-import ../exact/floats { reals_keep_order }
+import ../exact/floats { reals_keep_order, reals_of_constants }
 import ../exact/matrices { diagonal_acts }
-import ../exact/reals { compare, zero }
-import ../exact/vectors { compare_vectors, dot_of_zero, vectors_equal }
+import ../exact/reals { compare, one, zero }
+import ../exact/vectors { compare_vectors, dot_along, dot_of_zero, vectors_equal }
+import ../geometry/box { ends_hold, holds_unless_assumed }
 import ../geometry/region { Parts }
 
 proof fn has_no_margin(center: Vector, axes: Linear, u: Vector) {
@@ -50,4 +51,18 @@ proof fn clipping_keeps(strip: Interval, extent: Interval, x: Real) {
   require floats_round_correctly(), strip.holds(x), extent.holds(x)
   require extent.low.is_finite(), extent.high.is_finite()
   claim intersection.is_between(x, max(strip.low, extent.low), min(strip.high, extent.high))
+}
+
+proof fn picks_coordinate(direction: Vector, i: Int, x: Vector) {
+  require 0 <= i < x.size(), direction.size() == x.size()
+  require every j in 0..x.size() {
+    direction.at(j) == real(if j == i { 1.0 } else { 0.0 })
+  }
+
+  claim direction.dot(x) == x.at(i)
+
+  reals_of_constants()
+  vectors_equal(direction, Vector.along(x.size(), i, one()))
+  dot_along(x, i, one())
+  compare(x.at(i).times(one()), x.at(i))
 }
