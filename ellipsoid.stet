@@ -500,6 +500,13 @@ pub fn Ellipsoid.cut(self, direction: [F64], low: F64, high: F64, measure: Measu
       and narrowed.keeps_within(self)
   }
 
+  // The ellipsoid takes the cut alone, and any bounds can then only shrink it.
+  claim if succeeds and result is some(narrowed) {
+    @without_bounds().within(direction, Interval { low, high }, measure) returns plain
+      and narrowed.is_same_or_smaller(plain, measure)
+      and (@has_bounds() or identical(narrowed, plain))
+  }
+
   strip = Interval { low, high }
   check_strip(strip)
   if @extent(direction).misses(strip) { return none }
@@ -507,7 +514,7 @@ pub fn Ellipsoid.cut(self, direction: [F64], low: F64, high: F64, measure: Measu
 
   alone = @without_bounds()
   (narrowed, inside) = (alone.within(direction, strip, measure), box.cut(direction, side_of(strip)))
-  if narrowed == alone and inside == box { return self }
+  if inside == box and not narrowed.is_smaller(alone, measure) { return self }
   narrowed.tightened(inside, measure)
 }
 
@@ -542,6 +549,38 @@ pub fn Ellipsoid.overlap(self, other: Ellipsoid, measure: Measure) -> Ellipsoid?
 
   box = @box_or_extents().overlap(other.box_or_extents())
   @without_bounds().shared_with(other.without_bounds(), measure).tightened(box, measure)
+}
+
+// Bounds never make a step's ellipsoid larger than it would be from the same ellipsoids alone.
+pub proof fn bounds_never_enlarge_a_sum(first: Ellipsoid, second: Ellipsoid, measure: Measure) {
+  claim if first.sum(second, measure) returns total
+      and first.without_bounds().sum(second.without_bounds(), measure) returns plain {
+    total.is_same_or_smaller(plain, measure)
+  }
+}
+
+pub proof fn bounds_never_enlarge_a_cut(
+  region: Ellipsoid,
+  direction: [F64],
+  low: F64,
+  high: F64,
+  measure: Measure,
+) {
+  claim if region.cut(direction, low, high, measure) returns some(narrowed)
+      and region.without_bounds().cut(direction, low, high, measure) returns some(plain) {
+    narrowed.is_same_or_smaller(plain, measure)
+  }
+}
+
+pub proof fn bounds_never_enlarge_an_overlap(
+  first: Ellipsoid,
+  second: Ellipsoid,
+  measure: Measure,
+) {
+  claim if first.overlap(second, measure) returns some(both)
+      and first.without_bounds().overlap(second.without_bounds(), measure) returns some(plain) {
+    both.is_same_or_smaller(plain, measure)
+  }
 }
 
 // Encloses the points in two ellipsoids alone, which are expected to meet.

@@ -3,7 +3,7 @@ part of ellipsoid
 
 // Narrows the box to this ellipsoid, for a step that has to return a region even if they miss.
 fn Ellipsoid.boxed(self, box: Box) -> Ellipsoid fails Problem {
-  require box.dimension() == @dimension()
+  require box.dimension() == @dimension(), not @has_bounds()
 
   claim succeeds or fails :overflow
   claim if succeeds { result.has_bounds() and identical(result.region, @region) }
@@ -11,13 +11,15 @@ fn Ellipsoid.boxed(self, box: Box) -> Ellipsoid fails Problem {
     if succeeds and @holds(x) and box.holds(x) { result.holds(x) }
   }
 
+  claim if succeeds and result.box is some(kept) { kept.is_no_wider(@extents()) }
+
   Ellipsoid { region: @region, box: box.clamped(@extents()) }
 }
 
 // Narrows the box to this ellipsoid, cuts the ellipsoid by each side in turn, and narrows the box
 // again. Returns none if that shows that they share no point.
 fn Ellipsoid.tightened(self, box: Box, measure: Measure) -> Ellipsoid? fails Problem {
-  require box.dimension() == @dimension()
+  require box.dimension() == @dimension(), not @has_bounds()
 
   claim succeeds or fails :overflow
   claim every x: Vector {
@@ -33,12 +35,17 @@ fn Ellipsoid.tightened(self, box: Box, measure: Measure) -> Ellipsoid? fails Pro
       and kept.is_inside(box)
   }
 
+  claim if succeeds and result is some(tight) and tight.box is some(kept) {
+    kept.is_inside(tight.without_bounds().extents())
+  }
+
   narrowed = box.overlap(@extents())
   if narrowed.is_empty() { return none }
 
   var alone = self
   for i, side in narrowed.sides {
     invariant alone.dimension() == @dimension() and alone.is_same_or_smaller(self, measure)
+    invariant not alone.has_bounds()
     invariant every x: Vector {
       if floats_round_correctly() and @holds(x) and narrowed.holds(x) { alone.holds(x) }
     }

@@ -136,6 +136,13 @@ pub spec fn Box.is_inside(self, other: Box) -> Bool {
     and every i in 0..@sides.size { @sides[i].is_inside(other.sides[i]) }
 }
 
+// Whether each side is inside the other's, or else a single number.
+pub spec fn Box.is_no_wider(self, other: Box) -> Bool {
+  @sides.size == other.sides.size and every i in 0..@sides.size {
+    @sides[i].is_inside(other.sides[i]) or @sides[i].low() == @sides[i].high()
+  }
+}
+
 pub fn Box.point(position: [F64]) -> Box {
   claim result.holds(Vector.of(position))
 
