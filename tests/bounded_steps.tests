@@ -217,3 +217,20 @@ test "an overlap is empty if its tightening leaves nothing" {
     bounded(Ellipsoid.ball([0.0; 3], 9.0), [between(0.7 * top, 9.0), unbounded, unbounded], measure)
   expect region.separating_direction(other) is none and region.overlap(other, measure) is none
 }
+
+fn read_for_long(take start: Ellipsoid) -> Ellipsoid {
+  var region = start
+  for _ in 0..10_000 {
+    region = cut(region.sum(segment(0.1, 0.0), :volume), [1.0, 1.0], 4.0, 5.0, :volume)
+  }
+
+  region
+}
+
+test "README.md's bias keeps its bounds, and is lost without them" {
+  set_time_limit(120s)
+  start = rectangle(10.0, 1.0, :volume)
+  region = read_for_long(start)
+  expect is_bounded(region, 0, 3.0, 6.0) and is_bounded(region, 1, -1.0, 1.0)
+  expect read_for_long(start.without_bounds()).bounds()[1].high > 1e14
+}
