@@ -51,12 +51,6 @@ fn Ellipsoid.tightened(self, box: Box, measure: Measure) -> Ellipsoid? fails Pro
     }
 
     (direction, strip) = (coordinate(i, @dimension()), interval_of(side))
-    prove every x: Vector {
-      if floats_round_correctly() and alone.holds(x) and narrowed.holds(x) {
-        strip.holds(Vector.of(direction).dot(x))
-      }
-    }
-
     extent = alone.extent(direction)
     prove every x: Vector {
       if floats_round_correctly() and alone.holds(x) and narrowed.holds(x) {
@@ -118,8 +112,6 @@ fn coordinate(i: Int, dimension: Size) -> List<F64> {
 fn side_of(interval: Interval) -> Side {
   claim every x: Real {
     if interval.holds(x) or not floats_round_correctly() { result.holds(x) }
-  } by {
-    holds_unless_assumed(result, x)
   }
 
   Side(interval.low, interval.high)

@@ -110,8 +110,6 @@ pub fn Side.clamped(self, extent: Side) -> Side {
   claim if extent.is_finite() { result.is_inside(extent) or result.low() == result.high() }
   claim every x: Real {
     if @holds(x) and extent.holds(x) { result.holds(x) }
-  } by {
-    holds_unless_assumed(result, x)
   }
 
   shared = @overlap(extent)

@@ -36,8 +36,6 @@ pub fn Limit.upper(self) -> F64 {
   claim result.is_finite() or result == F64.infinity()
   claim every x: Real {
     if @holds(x) { bounds(result, x) }
-  } by {
-    compare(x, real(sum_up(@value, @excess)))
   }
 
   total = sum_up(@value, @excess)
@@ -53,7 +51,6 @@ pub fn Limit.plus(self, other: Limit) -> Limit {
   claim every x: Real, y: Real {
     if @holds(x) and other.holds(y) { result.holds(x.plus(y)) }
   } by {
-    compare(x.plus(y), y.plus(x))
     compare(x.plus(y), real(sum_up(@upper(), other.upper())))
   }
 
@@ -109,9 +106,7 @@ fn sum_up(x: F64, y: F64) -> F64 {
     is_number(x) and is_number(y) and real(x).plus(real(y)).is_at_most(real(result))
   } by {
     is_zero(x)
-    is_zero(y)
     sum_rounds_up(x, y)
-    compare(real(x).plus(real(y)), real(result))
   }
 
   if y == 0.0 { x } else if x == 0.0 { y } else { round_up(x + y) }

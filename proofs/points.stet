@@ -5,7 +5,7 @@ import ../exact/floats { reals_keep_order, reals_of_constants }
 import ../exact/matrices { diagonal_acts }
 import ../exact/reals { compare, one, zero }
 import ../exact/vectors { compare_vectors, dot_along, dot_of_zero, vectors_equal }
-import ../geometry/box { ends_hold, holds_unless_assumed }
+import ../geometry/box { ends_hold }
 import ../geometry/region { Parts }
 
 proof fn has_no_margin(center: Vector, axes: Linear, u: Vector) {

@@ -12,7 +12,6 @@ proof fn negation_flips(low: F64, x: Real) {
 
   reals_keep_sign(low)
   compare(real(low), x)
-  compare(x.negated(), real(-low))
 }
 
 pub proof fn ends_hold(side: Side, x: Real) {
@@ -28,11 +27,6 @@ proof fn float_is_between(side: Side, x: F64) {
   if side.holds(real(x)) { ends_hold(side, real(x)) }
   reals_keep_order(side.low(), x)
   reals_keep_order(x, side.high())
-}
-
-// Like every other claim about floats, `holds` says nothing without the assumption.
-pub proof fn holds_unless_assumed(side: Side, x: Real) {
-  claim floats_round_correctly() or side.holds(x)
 }
 
 proof fn signs_of_product(factor: F64, x: Real) {

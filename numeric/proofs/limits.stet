@@ -14,9 +14,6 @@ pub proof fn is_zero(x: F64) {
   claim if x == 0.0 { real(x) == zero() }
 
   reals_of_constants()
-  reals_keep_order(x, 0.0)
-  reals_keep_order(0.0, x)
-  compare(real(x), zero())
 }
 
 proof fn product_is_below(x: F64, y: F64, other: F64) {
