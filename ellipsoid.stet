@@ -213,6 +213,11 @@ pub fn Ellipsoid.with_bounds(self, bounds: [Interval], measure: Measure) -> Elli
   }
 
   claim if succeeds and result is some(narrowed) { narrowed.keeps_within(self) }
+  claim if succeeds and result is some(narrowed) and narrowed.box is some(kept) {
+    every i in 0..bounds.size {
+      bounds[i].low <= kept.sides[i].low() and kept.sides[i].high() <= bounds[i].high
+    }
+  }
 
   check_dimension(bounds.size, @dimension())
   for strip in bounds { check_strip(strip) }
