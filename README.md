@@ -1,5 +1,5 @@
 # ellipsoid
-Arithmetic on ellipsoids, for a state that's only known to lie somewhere inside one. Map the region through linear steps, add bounded disturbances, and cut it with measurements. Each result is an ellipsoid of fixed size that holds every point that the true operation could give, rounding included.
+Arithmetic on ellipsoids, for a state that's only known to lie somewhere inside one. Map the region through linear steps, add bounded disturbances, and cut it with measurements. Each result is an ellipsoid of fixed size that holds every point that the true operation could give, rounding included. A region can also keep bounds on each coordinate.
 
 Add it to a Stet program with `stet add DIR local/ellipsoid`, where DIR is this folder.
 
@@ -34,24 +34,59 @@ demo/main.stet goes on to track the cart for twelve seconds.
 | Add a disturbance | `sum(other, measure)` |
 | Apply `low <= direction · x <= high` | `cut(direction, low, high, measure)`. The bounds may be equal or infinite |
 | Keep what's in two regions | `overlap(other, measure)` |
-| Get guaranteed bounds | `extent(direction)`, `contains(point)`, `separating_direction(other)` |
-| Describe the ellipsoid, without its margin | `center`, `semi_axes`, `shape`, `dimension`, `rank`, `volume`, `trace`, `is_smaller` |
+| Keep bounds on each coordinate | `with_bounds(bounds, measure)`, `has_bounds`, `without_bounds` |
+| Get guaranteed bounds | `extent(direction)`, `bounds`, `contains(point)`, `separating_direction(other)` |
+| Describe the ellipsoid, without its margin or bounds | `center`, `semi_axes`, `shape`, `dimension`, `rank`, `volume`, `trace`, `is_smaller` |
 | See the rounding so far | `margin` |
 
-`cut` and `overlap` return none if nothing is left. A call fails with a `Problem` if its input is bad, or if it overflows, as lengths over about 1e150 do.
+`cut`, `overlap` and `with_bounds` return none if they find that nothing is left. A call fails with a `Problem` if its input is bad, or if it overflows, as lengths over about 1e150 do.
 
 ## Choosing a measure
 A sum is the smallest of the shapes (1 + p) Q₁ + (1 + 1/p) Q₂. A cut or an overlap is the smallest of the ellipsoids that blend the two sets' inequalities. The measure says what smallest means:
-- `:volume` makes the same choice in any units, and narrows a vague first guess quickly. It may choose a long thin ellipsoid. A coordinate that nothing measures or damps gets longer at every step, until it overflows.
+- `:volume` makes the same choice in any units, and narrows a vague first guess quickly. It may choose a long thin ellipsoid. A coordinate that nothing measures or damps gets longer at every step, until it overflows, unless it has bounds.
 - `:trace`, the sum of the squared semi-axes, keeps every axis short. It suits coordinates of similar scale, since it won't lengthen a long axis to narrow a short one.
 
-An ellipsoid has no corners, so a result usually sticks out of the strip that cut it, as it does above.
+An ellipsoid has no corners, so a result usually sticks out of the strip that cut it, as it does above. With bounds, the cart's position there is 4 to 5.
+
+## Bounds on each coordinate
+An ellipsoid forgets what you know about single coordinates. `with_bounds` gives a region a low and a high for each, its box, and it then stands for the points in both the box and the ellipsoid.
+
+```stet
+import local/ellipsoid { Ellipsoid, Interval }
+
+fn main() {
+  // A cart is within 10 m of the station. Its sensor has a bias of up to 1 m, which never changes.
+  bounds = [Interval { low: -10.0, high: 10.0 }, Interval { low: -1.0, high: 1.0 }]
+  start = Ellipsoid.around_box([0.0, 0.0], [10.0, 1.0])
+  var region = start.with_bounds(bounds, :volume) else panic("the box is in its ellipsoid")
+
+  // The cart drifts, and the sensor reads its position plus the bias.
+  drift = Ellipsoid.from_axes([0.0, 0.0], [[0.1, 0.0]])
+  for _ in 0..10_000 {
+    region = region.sum(drift, :volume).cut([1.0, 1.0], 4.0, 5.0, :volume) else {
+      Console.print("that reading is impossible")
+      return
+    }
+  }
+
+  // The position is 3.00 to 6.00, and the bias -1.00 to 1.00. Without bounds, both pass 1e14.
+  for side in region.bounds() {
+    Console.print("{side.low.to_fixed(2)} to {side.high.to_fixed(2)}")
+  }
+}
+```
+- **Giving bounds.** They may be equal or infinite, and those that a region has already only narrow. A result has bounds if any input has, and a region without any counts as having its coordinates' extents. `without_bounds` returns the ellipsoid alone.
+- **Steps.** The ellipsoid takes each step as it would alone. The new box is the smallest that holds the old one's image, the two boxes' sum, the part that's in the strip, or what the two share.
+- **Each tightens the other.** Each bound then narrows to the ellipsoid's extent, so all are finite. In a call that takes a measure, the ellipsoid is next cut by each coordinate's bounds, once, from first to last, and they narrow again. A cut that by itself narrows neither the ellipsoid nor a bound returns the region unchanged.
+- **Answers.** An `extent` is what the ellipsoid's and the box's share, and `contains` is false outside either. Two regions are apart if their ellipsoids or their boxes are.
+- **Empty.** A call returns none if the strip misses the extent, the regions are apart, or the tightening leaves nothing. Touching isn't missing. A box and its ellipsoid may share no point without that showing, and `map`, `shift` and `sum` return a region even then.
+- **Rounding.** Bounds round outward. A step adds at most about 1e-15 of the numbers that a bound is worked out from, for each coordinate that it combines. The bounds that you give are kept exactly, and so are those from a cut along one coordinate by a direction of length 1. A step that doesn't move a coordinate adds nothing. A disturbance that leaves it alone only adds its margin there, about 1e-150, which costs a bound like the bias's one rounding in the whole run.
 
 ## The numerical margin
 Every rounding error is bounded as it happens, and carried along as a small margin around the ellipsoid. `extent`, `contains` and the tests for emptiness include it, so they need no tolerance from you, however long the run.
-- In a few dimensions, a step adds about 1e-14 of the size of the numbers in it. That's about 1e-11 in a hundred dimensions. Late in a run one step can add more, by about the root of the number of steps. Measurements shrink the margin along with the region.
+- In a few dimensions, a step adds about 1e-14 of the size of the numbers in it. That's about 1e-11 in a hundred dimensions. Late in a run one step can add more, by about the root of the number of steps. With bounds, each cut of the tightening counts as a step, here and below. Measurements shrink the margin along with the region.
 - A step never leaves a margin over 1e-6 of the largest coordinate in its inputs or its result, plus 1e-130. One that grows past that becomes part of the ellipsoid.
-- A cut does nothing where the region is thinner than its margin. A first guess leaves a margin of about 1e-14 of its width, so keep it within about 1e12 times your sensors' precision. The limit above goes by the largest coordinate, so measure a large one, such as a timestamp, from an origin nearby.
+- A cut does nothing to the ellipsoid where it's thinner than its margin, though it still narrows any bounds. A first guess leaves a margin of about 1e-14 of its width, so keep it within about 1e12 times your sensors' precision. The limit above goes by the largest coordinate, so measure a large one, such as a timestamp, from an origin nearby.
 
 ## Flat regions
 A region may be a disc in space, a segment or a point, and `rank` counts its axes. Singular maps and exact measurements flatten a region, and an axis that's no thicker than one step's rounding goes into the margin. A flat region stays flat until its margin reaches the limit above. From then on, sums and cuts thicken it quickly, unless a measurement holds it back. After a million steps, three tanks with a conserved total are still flat, and know that total to within about 1e-7. Make one with `from_axes` or `from_radii` if you can, since a singular shape matrix starts with a margin of about 1e-7 of its size. From about thirty dimensions it isn't flat at all, but a few millionths thick.
@@ -59,11 +94,13 @@ A region may be a disc in space, a segment or a point, and `rank` counts its axe
 ## Speed
 A step takes time in proportion to the cube of the dimension. A map, a sum and a cut together take about 35 µs in 6 dimensions, and 30 ms in 100.
 
+With bounds, a call that takes a measure costs up to one more cut for each coordinate, which makes it the fourth power. A cut takes about 15 µs in 6 dimensions, and 10 ms in 100. So those three steps take 100 to 250 µs in 6, and 0.2 to 3 s in 100, by how many of the extra cuts help. A map or a shift only works out each coordinate's extent, which adds about half of a map's time.
+
 ## What's proved
-**No true point is lost.** This holds in any dimension, for any floats, and with no tolerance, for every call that returns a result.
+**No true point is lost.** This holds in any dimension, with or without bounds, for any floats, and with no tolerance, for every call that returns a result.
 - Each way of making a region gives one that holds all the points that you described.
-- If regions hold some points, the result of `map`, `shift` or `sum` holds their exact image or sum. The result of `cut` or `overlap` holds each point that's in both sets, and so isn't none if there is one. A run of any length follows, a step at a time.
-- If a region holds a point, every `extent` holds that point's exact dot product, and `contains` is true of it. `separating_direction` finds nothing for regions that share a point.
+- If regions hold some points, the result of `map`, `shift` or `sum` holds their exact image or sum. The result of `cut`, `overlap` or `with_bounds` holds each point that's in both sets, and so isn't none if there is one. A run of any length follows, a step at a time.
+- If a region holds a point, every `extent` holds that point's exact dot product, `bounds` holds its coordinates, and `contains` is true of it. `separating_direction` finds nothing for regions that share a point.
 
 Where that proof stops:
 - **It assumes that floats round as IEEE 754 says.** Stet promises that, but its prover can't relate a float operation to its exact result. So the rule is stated once, as `floats_round_correctly` in exact/floats.stet, and is only tested.
@@ -73,20 +110,24 @@ Where that proof stops:
 - It says nothing about a shape matrix that's accepted though it's slightly indefinite, since that describes no ellipsoid. Tests show that its region reaches as far as the matrix says.
 
 These are proved too:
-- A wrong dimension, a NaN, a negative radius, a reversed strip, and an infinity other than a strip's bound are refused. Good input can only fail with `:overflow`, apart from a shape that's found to be invalid. For `overlap`, `contains` and `separating_direction`, that last part is only tested.
-- A cut is empty exactly when the strip lies to one side of the region's `extent`. An overlap is empty only if there's a direction in which the two extents don't meet.
+- A wrong dimension, a NaN, a negative radius, a low that's above its high, and an infinity other than a strip's or a coordinate's bound are refused. Good input can only fail with `:overflow`, apart from a shape that's found to be invalid. For `overlap`, `contains` and `separating_direction`, that last part is only tested.
+- A cut is empty if the strip lies to one side of the region's `extent`, and an overlap if `separating_direction` finds a direction in which the two extents don't meet. Without bounds, they're empty only then.
+- A result has bounds just if an input has. They're finite, and no low is above its high, in those bounds or in that region's extents.
+- `with_bounds`, `cut` and `overlap` never move a bound outward, and `with_bounds` keeps within those that it's given. Each bound is within the ellipsoid's extent, or else equal to its other bound.
 - A region never has more axes, or keeps to more planes, than it has coordinates, so its size doesn't grow with a run. Each operation returns the right number of coordinates.
 - `is_smaller` is a strict order. It compares traces, or else ranks and then the number that `volume` is worked out from. Working out the sizes is only tested.
 
 These are proved because the code checks its own answer on every call:
-- A cut returns the original unchanged, or a region that `is_smaller`. An overlap is no larger than either region. Those sizes leave out the margin, so a region that's not much wider than its margin can come out of a cut with wider extents.
+- A cut leaves the ellipsoid unchanged, or gives one that `is_smaller`. Without bounds, the first means the very same region. An overlap is no larger than either region. Those sizes leave out the margin, so a region that's not much wider than its margin can come out of a cut with wider extents.
+- Bounds never make a step's ellipsoid larger: it's the one that the same ellipsoids give alone, or a smaller one.
 - No region or extent holds a NaN or an infinity.
 
-The claims are on the calls in ellipsoid.stet, and on the functions that they use. exact/ has the exact arithmetic that the claims speak of, and each proofs/ folder has the lemmas for the code beside it. None of that is compiled.
+The claims are on the calls in ellipsoid.stet and tightening.stet, and on the functions that they use. exact/ has the exact arithmetic that the claims speak of, and each proofs/ folder has the lemmas for the code beside it. None of that is compiled.
 
 ## What's only tested
 - Results are the smallest of their families, by comparison with the textbook formulas. That's for any regions in the plane, and for ones with parallel axes in up to seven dimensions.
 - Volumes and their order agree with exact determinants, in units up to 1e60 apart.
+- Bounds are no wider than exact interval arithmetic gives, but for the rounding above. Each step and its tightening agree with a plain model, in up to four dimensions, and a cut that narrows nothing changes nothing. A script in test/ checks that a bias's bounds never grow after their first rounding, through a million steps.
 - Regions that are clearly apart are found to be, and `contains` is false of a point that's clearly outside.
 - The margin is as small as this page says and keeps to its limit, and flat regions stay flat, with up to three conserved quantities. A strip or a disturbance that's thinner than the margin doesn't feed it. Two scripts in test/ check the margin, and that the true state is held, through a million steps each.
 - Which shape matrices are accepted, and that ordinary numbers don't overflow.
