@@ -1,10 +1,10 @@
 # Notes
 
 ## Open questions about the spec
-- **What are the bounds of a region that turns out to have no points?** A map, a shift, a sum or an `extent` may find that the box misses the ellipsoid's extent, and still has to answer. Here the answer is the one number at the nearer end of the ellipsoid's extent, so it can lie outside the old bounds. The alternative is the nearer end of the box. The next cut would then be likelier to report that nothing is left, but two regions whose ellipsoids are apart could have no direction that shows it.
+- **Should a line with few digits come back with a margin that's over its limit?** Rounding to 7 digits or fewer can pass the margin's limit of 1e-6. Here reading keeps to that limit, as rule 4 asks, so the rounding becomes part of the ellipsoid. A flat or thin region then comes back thicker, and is only right to about half of the digits across its thin side. The alternative keeps it flat and right to all of them, but only until the next map, shift or sum, and until then it would ignore cuts by volume.
 
 ## Rules that must always hold
-1. My true state is never lost: a result, with its margin and within any bounds, holds every point that the true operation could give, however many steps came before.
+1. My true state is never lost: a result, with its margin and within any bounds, holds every point that the true operation could give, however many steps came before. That includes writing a region and reading it back, at any count of digits.
 2. I'm told that a region is empty only if it really is.
 3. A cut never makes my ellipsoid larger by the measure that I chose, and one that narrows neither the ellipsoid nor a bound gives the region back unchanged.
 4. Before any bounds tighten it, a result's ellipsoid is the smallest of its family. Its margin is as small as README.md says.
@@ -14,6 +14,8 @@
 8. Apart from rounding, a coordinate's bounds are never wider than plain interval arithmetic gives, or than the ellipsoid's extent. So a coordinate that no step moves never gets wider, however long the run.
 9. Bounds never make a step's ellipsoid larger, by my measure, than it would be from the same ellipsoids without them.
 10. A region's bounds are finite, and no low is ever above its high.
+11. What I read back is the region that I wrote, as closely as README.md says, with as many coordinates, and with bounds just if it had them.
+12. No text makes reading crash or hang, and a line that's cut short or has anything extra is refused.
 
 ## Other rules
 - By volume, a region with fewer axes counts as smaller, and two with the same number are compared by their length, area and so on.
@@ -24,6 +26,7 @@
 - A strip or a region that misses the ellipsoid by less than the margin isn't called empty for that, and `contains` is true that close to its edge. Bounds have no margin.
 - A strip or a coordinate whose low bound is above its high bound is a mistake, and not an empty measurement.
 - The measure that comes with bounds is for that call alone. A map and a shift have none, so they never cut the ellipsoid.
+- A map, a shift, a sum, an `extent` or reading a line may find that the box misses the ellipsoid's extent. It then answers with the one number at the nearer end of that extent, which can lie outside the old bounds.
 - A sum whose tightening leaves nothing keeps its ellipsoid uncut.
 - Two regions may also be found apart where one's box misses the other's ellipsoid.
 - An overlap that can't improve on the smaller ellipsoid keeps that one, and the first if they tie.
@@ -32,3 +35,4 @@
 - An axis, a strip or a disturbance that's thinner than the margin still counts, unless one step's rounding could explain it. Flat regions at an angle of under 1e-6 count as parallel, if their margins explain that.
 - A shape matrix may be off from symmetric or semidefinite by 1e-12 of its diagonal, plus 1e-300. Its lower triangle is the one that counts.
 - A region may have no coordinates at all.
+- A line has no checksum, so damage that leaves it in the layout, such as a changed digit, reads as another region.
