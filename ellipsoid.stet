@@ -6,7 +6,7 @@
 
 pub module
 
-part tightening, proofs/points
+part tightening, text, proofs/points
 
 import math { pi }
 import ./exact/floats { floats_round_correctly, real }
@@ -65,6 +65,7 @@ pub type Problem =
   | invalid_shape
   | reversed_bounds
   | overflow
+  | invalid_text
 
 pub data Mismatch { expected: Int, found: Int }
 
@@ -77,6 +78,7 @@ Problem is Shown {
       :invalid_shape => "a shape matrix isn't symmetric and positive semidefinite"
       :reversed_bounds => "a strip's low bound is above its high bound"
       :overflow => "the numbers are too large to work with"
+      :invalid_text => "the text is cut short, has something extra, or isn't in a region's layout"
     }
   }
 }

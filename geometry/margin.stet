@@ -70,6 +70,20 @@ pub fn Margin.around_box(radii: [F64]) -> Margin {
   }
 }
 
+// Returns the margin with these radii along the coordinates. It counts as the roundings that it
+// would take to get there, at about `steps` each. Counted as one, it would be stretched by the root
+// of the number of roundings that follow.
+pub fn Margin.of_radii(radii: [F64], steps: [F64]) -> Margin {
+  require steps.size == radii.size
+
+  count = List.filled_by(radii.size, i => radii[i] / steps[i]).max() else 0.0
+  squares = radii.map(radius => Approx { value: 0.0, error: approx.round_up(radius * radius) })
+  Margin {
+    shape: covering(Matrix.diagonal(squares)),
+    roundings: count.to_int_clamped(1, many_roundings),
+  }
+}
+
 fn scaled_square(radius: F64, count: Size) -> F64 {
   exact(radius).times(exact(radius)).times(exact(F64(count))).upper()
 }
