@@ -65,6 +65,7 @@ pub type Problem =
   | invalid_shape
   | reversed_bounds
   | overflow
+  | invalid_digits
   | invalid_text
 
 pub data Mismatch { expected: Int, found: Int }
@@ -78,6 +79,7 @@ Problem is Shown {
       :invalid_shape => "a shape matrix isn't symmetric and positive semidefinite"
       :reversed_bounds => "a strip's low bound is above its high bound"
       :overflow => "the numbers are too large to work with"
+      :invalid_digits => "the count of digits isn't from 1 to 17"
       :invalid_text => "the text is cut short, has something extra, or isn't in a region's layout"
     }
   }

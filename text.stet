@@ -2,8 +2,20 @@
 part of ellipsoid
 
 import ./geometry/outline { Outline }
+import ./numeric/decimals { Digits }
 
 const blank = ascii_set(" \r\n")
+
+// Returns one line of ASCII, whose numbers have up to this many significant digits, from 1 to 17.
+// The line's margin covers that rounding, and its bounds round outward, so no point is lost.
+pub fn Ellipsoid.to_text(self, digits: Int) -> Text fails Problem {
+  line = Line.of(self, Digits.of(digits) else fail :invalid_digits)
+
+  // An overflow is reported now, and not after a restart, when the line is all that's left.
+  text = line.text()
+  _ = Ellipsoid.from_text(text) catch :not_finite { fail :overflow }
+  text
+}
 
 // Reads a region from a line. Spaces and line breaks at either end are ignored.
 pub fn Ellipsoid.from_text(text: Str) -> Ellipsoid fails Problem { Line.parse(text).region() }
@@ -12,6 +24,15 @@ pub fn Ellipsoid.from_text(text: Str) -> Ellipsoid fails Problem { Line.parse(te
 data Line { outline: Outline, bounds: List<Interval>? }
   where bounds is not some(sides) or sides.size == outline.center.size
 
+fn Line.of(region: Ellipsoid, digits: Digits) -> Line {
+  bounds = region.box.map(box => box.sides.map(side => rounded_outward(interval_of(side), digits)))
+  Line { outline: Outline.of(region.region, digits), bounds }
+}
+
+fn rounded_outward(strip: Interval, digits: Digits) -> Interval {
+  Interval { low: decimals.at_most(strip.low, digits), high: decimals.at_least(strip.high, digits) }
+}
+
 fn Line.region(self) -> Ellipsoid fails Problem {
   check_radii(@outline.margin, @outline.center.size)
   alone = checked_region(@outline.region())
@@ -19,6 +40,22 @@ fn Line.region(self) -> Ellipsoid fails Problem {
   for strip in bounds { check_strip(strip) }
   alone.boxed(Box { sides: bounds.map(side_of) })
 }
+
+fn Line.text(self) -> Text {
+  Outline { center, axes, margin } = @outline
+  var fields: List<Text> = [field_of("center", center)]
+  fields += axes.map(axis => field_of("axis", axis))
+  fields += List.filled(center.size - axes.size, flat_field(center.size))
+  fields.push(field_of("margin", margin))
+  if @bounds is some(sides) {
+    fields.push(field_of("low", sides.map(side => side.low)))
+    fields.push(field_of("high", sides.map(side => side.high)))
+  }
+
+  "[{fields.join("; ")}]"
+}
+
+fn field_of(name: Str, numbers: [F64]) -> Text { name + numbers.map(x => " {x}").join("") }
 
 fn Line.parse(text: Str) -> Line fails Problem {
   inside = text.trim_chars(blank).strip_prefix("[")?.strip_suffix("]") else fail :invalid_text

@@ -205,11 +205,43 @@ pub fn Margin.sum(self, other: Margin) -> Margin {
   if other.roundings == 0 { return self }
 
   weights = Weights.of_ratio(F64(other.roundings) / F64(@roundings))
-  total = @stretched_shape(weights.first).plus(other.stretched_shape(weights.second))
-  proof total_encloses(self, other, weights, total)
-  shape = covering(total)
+  shape = @shape_of_sum(other, weights)
   Margin { shape, roundings: combined_count(@roundings, other.roundings) }
 }
+
+fn Margin.shape_of_sum(self, other: Margin, weights: Weights) -> Matrix {
+  require other.dimension() == @dimension()
+
+  claim every m: Vector, n: Vector {
+    if @holds(m) and other.holds(n) { encloses(result, m.plus(n)) }
+  }
+
+  total = @stretched_shape(weights.first).plus(other.stretched_shape(weights.second))
+  proof total_encloses(self, other, weights, total)
+  covering(total)
+}
+
+// Returns radii along the coordinates, whose ellipsoid holds the sum of any vector in this margin
+// and any in the other. Unlike `radii`, which describe a box, these can be made into a margin again
+// without growing.
+pub fn Margin.radii_with(self, other: Margin) -> List<F64> {
+  require other.dimension() == @dimension()
+
+  // Either may be far the wider, whatever its count, so the weights go by volume.
+  weights = Weights.minimizing((a, b) => {
+    List.filled_by(@dimension(), i => (a * @square(i) + b * other.square(i)).ln()).sum()
+  })
+
+  // Counting every entry as an error leaves a diagonal matrix.
+  shape = @shape_of_sum(other, weights)
+  diagonal = covering(Matrix.filled_by(shape.height, shape.width, (i, j) => {
+    exact(0.0).widened(shape.at(i, j).magnitude())
+  }))
+
+  List.filled_by(@dimension(), i => approx.sqrt_bound(exact(diagonal.at(i, i).magnitude())))
+}
+
+fn Margin.square(self, i: Int) -> F64 { @shape.at(i, i).magnitude() }
 
 fn combined_count(first: Roundings, second: Roundings) -> Roundings {
   most = max(many_roundings, max(first, second) + few_roundings)

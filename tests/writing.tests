@@ -1,0 +1,89 @@
+// Writing a region as a line, and reading it back.
+import ellipsoid { Ellipsoid, Measure }
+import ./helpers { are_near, between, bounded, spans }
+
+fn oval() -> Ellipsoid { Ellipsoid.from_radii([1.5, -2.0], [3.0, 0.25]) }
+
+fn segment() -> Ellipsoid { Ellipsoid.from_axes([0.0, 1.0], [[2.0, 0.0]]) }
+
+fn clipped_disc(measure: Measure) -> Ellipsoid {
+  bounded(Ellipsoid.ball([0.0, 0.0], 5.0), [between(-4.0, 4.0); 2], measure)
+}
+
+fn reread(region: Ellipsoid, digits: Int) -> Ellipsoid {
+  Ellipsoid.from_text(region.to_text(digits))
+}
+
+test "an oval comes back at 6 digits" {
+  expect oval().to_text(6).bytes.all(byte => ' ' <= byte <= '~')
+
+  back = reread(oval(), 6)
+  expect back.center() == [1.5, -2.0] and back.rank() == 2 and not back.has_bounds()
+  expect spans(back, [1.0, 0.0], -1.5, 4.5) and spans(back, [0.0, 1.0], -2.25, -1.75)
+}
+
+test "a region that was read goes on through a map" {
+  (sheared, reach) = (reread(oval(), 17).map([[1.0, 1.0], [0.0, 1.0]]), F64(9.0625).sqrt())
+  expect spans(sheared, [1.0, 0.0], -0.5 - reach, -0.5 + reach)
+}
+
+test "bounds come back, and still count" {
+  measure = each(Measure.all)
+  back = reread(clipped_disc(measure), 6)
+  expect back.has_bounds() and back.bounds() == [between(-4.0, 4.0); 2]
+  expect spans(back, [1.0, 1.0], -F64(50).sqrt(), F64(50).sqrt())
+  expect back.contains([3.5, 3.5])
+  expect not back.contains([3.75, 3.75]) and not back.contains([4.5, 0.0])
+  expect back.cut([1.0, 0.0], 4.5, 5.0, measure) is none
+}
+
+test "a segment, a point and a region with no coordinates come back as they were" {
+  flat = reread(segment(), 12)
+  expect flat.rank() == 1
+  expect spans(flat, [1.0, 0.0], -2.0, 2.0) and spans(flat, [0.0, 1.0], 1.0, 1.0)
+
+  point = reread(Ellipsoid.point([3.0, -4.0, 0.5]), 12)
+  expect point.rank() == 0 and point.center() == [3.0, -4.0, 0.5]
+  expect are_near(point.margin(), [0.0; 3], 1e-100)
+
+  nothing = each(Ellipsoid.point([]), bounded(Ellipsoid.point([]), [], :volume))
+  expect reread(nothing, 12).dimension() == 0
+  expect reread(nothing, 12).has_bounds() == nothing.has_bounds()
+}
+
+test "a count of digits outside 1 to 17 is refused" {
+  points = [Ellipsoid.point([3.0, -4.0, 0.5]), Ellipsoid.point([])]
+  for region in [oval(), clipped_disc(:volume), segment(), points[0], points[1]] {
+    expect region.to_text(each(0, 18, -1, Int.max_value())) fails :invalid_digits
+  }
+}
+
+test "blanks around a line are ignored, but it can't be cut short or doubled" {
+  line = clipped_disc(each(Measure.all)).to_text(6)
+  expect Ellipsoid.from_text("  {line}{each("\n", "\r\n")}") == Ellipsoid.from_text(line)
+  for size in 0..line.size { expect Ellipsoid.from_text(line[..size]) fails :invalid_text }
+
+  for text in [line + line, "{line} {line}", "{line}\n{line}", "{line}; {line}", "", "hello"] {
+    expect Ellipsoid.from_text(text) fails :invalid_text
+  }
+}
+
+test "a line is refused if its center isn't a number, or its bounds are swapped" {
+  line = clipped_disc(each(Measure.all)).to_text(6)
+  expect Ellipsoid.from_text(line.replace("center 0", "center NaN")) fails :not_finite
+  expect Ellipsoid.from_text(line.replace("center 0", "center 1e999")) fails :overflow
+
+  swapped = line.replace("low -4", "low 4").replace("high 4", "high -4")
+  expect Ellipsoid.from_text(swapped) fails :reversed_bounds
+}
+
+test "the center and the axes round to the nearest, and the bounds outward" {
+  interval = bounded(Ellipsoid.ball([1.0 / 3.0], 2.0 / 3.0), [between(-0.3331, 0.9991)], :trace)
+  expect interval.to_text(3) == "[center 0.333; axis 0.666; margin 0.000101; low -0.334; high 1]"
+}
+
+test "a line that couldn't be read back is an overflow" {
+  far = Ellipsoid.point([each(1.2345e300, F64.max_value())])
+  expect far.to_text(each(1, 3)) fails :overflow
+  expect reread(far, 17).center() == far.center()
+}
