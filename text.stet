@@ -34,7 +34,7 @@ fn rounded_outward(strip: Interval, digits: Digits) -> Interval {
 }
 
 fn Line.region(self) -> Ellipsoid fails Problem {
-  check_radii(@outline.margin, @outline.center.size)
+  if cholesky.roots(@outline.margin) is none { fail :invalid_shape }
   alone = checked_region(@outline.region())
   bounds = @bounds else return alone
   for strip in bounds { check_strip(strip) }
@@ -43,10 +43,11 @@ fn Line.region(self) -> Ellipsoid fails Problem {
 
 fn Line.text(self) -> Text {
   Outline { center, axes, margin } = @outline
-  var fields: List<Text> = [field_of("center", center)]
+  var fields: List<Text> = [field_of("center", center), "rank {axes.size}"]
   fields += axes.map(axis => field_of("axis", axis))
-  fields += List.filled(center.size - axes.size, flat_field(center.size))
-  fields.push(field_of("margin", margin))
+  fields.push(
+    field_of("margin", List.filled_by(margin.size, i => copy margin[i][..i + 1]).join([]))
+  )
   if @bounds is some(sides) {
     fields.push(field_of("low", sides.map(side => side.low)))
     fields.push(field_of("high", sides.map(side => side.high)))
@@ -60,29 +61,49 @@ fn field_of(name: Str, numbers: [F64]) -> Text { name + numbers.map(x => " {x}")
 fn Line.parse(text: Str) -> Line fails Problem {
   inside = text.trim_chars(blank).strip_prefix("[")?.strip_suffix("]") else fail :invalid_text
   fields = inside.split_text("; ")
-  size = fields[0].count(" ")
-  if fields.size != size + 2 and fields.size != size + 4 { fail :invalid_text }
+  [first, second, ..] = fields else fail :invalid_text
+  center = parse_field(first, "center")
+  rank = second.strip_prefix("rank ")?.parse_digits(10) else fail :invalid_text
+  if rank > center.size or fields.size < rank + 3 { fail :invalid_text }
 
-  center = parse_field(fields[0], "center", size)
-  rank = fields[1..size + 1].find_where(field => not field.starts_with("axis")) else size
-  axes = fields[1..rank + 1].map(field => parse_field(field, "axis", size))
-  flat = flat_field(size)
-  if fields[rank + 1..size + 1].any(field => field != flat) { fail :invalid_text }
-
-  outline = Outline { center, axes, margin: parse_field(fields[size + 1], "margin", size) }
-  [low, high] = fields[size + 2..] else return Line { outline, bounds: none }
-  (lows, highs) = (parse_field(low, "low", size), parse_field(high, "high", size))
-  Line { outline, bounds: List.filled_by(size, i => Interval { low: lows[i], high: highs[i] }) }
+  axes = fields[2..rank + 2].map(field => parse_vector(field, "axis", center.size))
+  outline = Outline { center, axes, margin: parse_margin(fields[rank + 2], center.size) }
+  Line { outline, bounds: parse_bounds(fields[rank + 3..], center.size) }
 }
 
-// Stands in for an axis that a flat region lacks. A region's memory goes by the square of its
-// dimension, so without these a short line could ask for more than there is.
-fn flat_field(size: Size) -> Text { "flat" + " 0".repeat(size) }
+// A region's memory goes by the square of its dimension. So does this field's length, which keeps a
+// short line from asking for more memory than there is.
+fn parse_margin(field: Str, size: Size) -> List<List<F64>> fails Problem {
+  numbers = parse_field(field, "margin")
+  var rest = numbers[..], triangle = List<List<F64>>()
+  for i in 0..size {
+    if rest.size <= i { fail :invalid_text }
+    triangle.push(rest[..i + 1])
+    rest = rest[i + 1..]
+  }
 
-fn parse_field(field: Str, name: Str, size: Size) -> List<F64> fails Problem {
-  words = field.split(' ').list()
-  if words.size != size + 1 or words[0] != name { fail :invalid_text }
-  words[1..].map(word => parse_number(word))
+  if not rest.is_empty() { fail :invalid_text }
+  List.filled_by(size, i => List.filled_by(size, j => triangle[max(i, j)][min(i, j)]))
+}
+
+fn parse_bounds(fields: [Str], size: Size) -> List<Interval>? fails Problem {
+  if fields.is_empty() { return none }
+  [low, high] = fields else fail :invalid_text
+  (lows, highs) = (parse_vector(low, "low", size), parse_vector(high, "high", size))
+  List.filled_by(size, i => Interval { low: lows[i], high: highs[i] })
+}
+
+fn parse_vector(field: Str, name: Str, size: Size) -> List<F64> fails Problem {
+  numbers = parse_field(field, name)
+  if numbers.size != size { fail :invalid_text }
+  numbers
+}
+
+fn parse_field(field: Str, name: Str) -> List<F64> fails Problem {
+  (word, rest) = field.cut(' ')
+  if word != name { fail :invalid_text }
+  numbers = rest else return []
+  numbers.split(' ').list().map(number => parse_number(number))
 }
 
 fn parse_number(word: Str) -> F64 fails Problem {

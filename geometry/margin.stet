@@ -12,6 +12,7 @@ import ../exact/matrices { Linear }
 import ../exact/reals { zero }
 import ../exact/vectors { Vector }
 import ../numeric/approx { Approx, bound_each, bounds, exact, hold }
+import ../numeric/decimals { Digits }
 import ../numeric/matrix { Matrix }
 import ./weights { Weights }
 
@@ -70,18 +71,23 @@ pub fn Margin.around_box(radii: [F64]) -> Margin {
   }
 }
 
-// Returns the margin with these radii along the coordinates. It counts as the roundings that it
-// would take to get there, at about `steps` each. Counted as one, it would be stretched by the root
-// of the number of roundings that follow.
-pub fn Margin.of_radii(radii: [F64], steps: [F64]) -> Margin {
-  require steps.size == radii.size
+// Returns the margin with this shape. It counts as the roundings that it would take to get there,
+// at about `steps` each. Counted as one, it would be stretched by the root of the number that
+// follow.
+pub fn Margin.of_shape(shape: [List<F64>], steps: [F64]) -> Margin {
+  require shape.all(row => row.size == shape.size), steps.size == shape.size
 
-  count = List.filled_by(radii.size, i => radii[i] / steps[i]).max() else 0.0
-  squares = radii.map(radius => Approx { value: 0.0, error: approx.round_up(radius * radius) })
-  Margin {
-    shape: covering(Matrix.diagonal(squares)),
-    roundings: count.to_int_clamped(1, many_roundings),
-  }
+  count = List.filled_by(shape.size, i => shape[i][i].sqrt() / steps[i]).max() else 0.0
+  Margin { shape: covering(up_to(shape)), roundings: count.to_int_clamped(1, many_roundings) }
+}
+
+// Stands for this shape, or for one that only differs in having a smaller diagonal.
+fn up_to(shape: [List<F64>]) -> Matrix {
+  require shape.all(row => row.size == shape.size)
+
+  Matrix.filled_by(shape.size, shape.size, (i, j) => {
+    if i == j { Approx { value: 0.0, error: shape[i][i] } } else { exact(shape[i][j]) }
+  })
 }
 
 fn scaled_square(radius: F64, count: Size) -> F64 {
@@ -221,24 +227,39 @@ fn Margin.shape_of_sum(self, other: Margin, weights: Weights) -> Matrix {
   covering(total)
 }
 
-// Returns radii along the coordinates, whose ellipsoid holds the sum of any vector in this margin
-// and any in the other. Unlike `radii`, which describe a box, these can be made into a margin again
-// without growing.
-pub fn Margin.radii_with(self, other: Margin) -> List<F64> {
-  require other.dimension() == @dimension()
+// Returns a shape whose numbers have this many digits, and which holds the sum of any vector in
+// this margin and any in the other. `steps` has about what one rounding adds to each coordinate.
+pub fn Margin.rounded_sum(self, other: Margin, steps: [F64], digits: Digits) -> List<List<F64>> {
+  require other.dimension() == @dimension(), steps.size == @dimension()
 
-  // Either may be far the wider, whatever its count, so the weights go by volume.
+  // Either may be far the wider, whatever its count, so the weights go by volume. What a step late
+  // in a run could add anyway has no say, or a coordinate with a slight margin would stretch the
+  // others every time.
+  slight = steps.map(step => step * step * F64(many_roundings))
   weights = Weights.minimizing((a, b) => {
-    List.filled_by(@dimension(), i => (a * @square(i) + b * other.square(i)).ln()).sum()
+    List.filled_by(slight.size, i => (a * @square(i) + b * other.square(i) + slight[i]).ln()).sum()
   })
 
-  // Counting every entry as an error leaves a diagonal matrix.
-  shape = @shape_of_sum(other, weights)
-  diagonal = covering(Matrix.filled_by(shape.height, shape.width, (i, j) => {
-    exact(0.0).widened(shape.at(i, j).magnitude())
+  rounded_shape(@shape_of_sum(other, weights), digits)
+}
+
+// Rounds the entries off the diagonal to the nearest, and raises the diagonal to make up for that.
+fn rounded_shape(shape: Matrix, digits: Digits) -> List<List<F64>> {
+  require shape.height == shape.width
+
+  radii = List.filled_by(shape.height, i => approx.sqrt_bound(shape.at(i, i)))
+  last_digit = F64(10).powi(-digits)
+  covered = covering(Matrix.filled_by(shape.height, shape.height, (i, j) => {
+    entry = shape.at(i, j)
+    is_slight = entry.value.abs() <= last_digit * radii[i] * radii[j]
+    value = if i == j or is_slight { 0.0 } else { decimals.nearest(entry.value, digits) }
+    exact(value).widened(entry.minus(exact(value)).magnitude())
   }))
 
-  List.filled_by(@dimension(), i => approx.sqrt_bound(exact(diagonal.at(i, i).magnitude())))
+  List.filled_by(shape.height, i => List.filled_by(shape.height, j => {
+    entry = covered.at(i, j)
+    if i == j { decimals.at_least(entry.magnitude(), digits) } else { entry.value }
+  }))
 }
 
 fn Margin.square(self, i: Int) -> F64 { @shape.at(i, i).magnitude() }

@@ -326,7 +326,7 @@ fn Region.scale(self) -> F64 {
 // Makes the margin part of the ellipsoid if it's no longer small beside this region, or the one
 // that this came from. Unstable dynamics can magnify rounding into real uncertainty, even around a
 // single point, and a cut only acts on what the ellipsoid's axes show.
-pub fn Region.with_margin_limited(take self, earlier_scale: F64) -> Region {
+fn Region.with_margin_limited(take self, earlier_scale: F64) -> Region {
   claim every x: Vector {
     if @holds(x) { result.holds(x) }
   }

@@ -2,7 +2,7 @@
 import ellipsoid { Ellipsoid, Problem }
 import ./helpers { between, has_margin_within, is_bounded, spans }
 
-const line = "[center 1 2; axis 3 0; axis 0 0.5; margin 0 0; low -1 1.75; high 2 2.25]"
+const line = "[center 1 2; rank 2; axis 3 0; axis 0 0.5; margin 0 0 0; low -1 1.75; high 2 2.25]"
 
 fn read_with(part: Str, replacement: Str) -> Ellipsoid {
   if not line.contains(part) { panic("the line has no {part}") }
@@ -20,18 +20,19 @@ test "a line gives a center, axes and any bounds" {
 }
 
 test "a flat region has fewer axes, and a region may have no coordinates" {
-  segment = Ellipsoid.from_text("[center 0 1; axis 2 2; flat 0 0; margin 0 0]")
+  segment = Ellipsoid.from_text("[center 0 1; rank 1; axis 2 2; margin 0 0 0]")
   expect segment.rank() == 1 and spans(segment, [1.0, -1.0], -1.0, -1.0)
-  expect Ellipsoid.from_text("[center 7; flat 0; margin 0]").rank() == 0
-  expect not Ellipsoid.from_text("[center; margin]").has_bounds()
-  expect Ellipsoid.from_text("[center; margin; low; high]").has_bounds()
+  expect Ellipsoid.from_text("[center 7; rank 0; margin 0]").rank() == 0
+  expect not Ellipsoid.from_text("[center; rank 0; margin]").has_bounds()
+  expect Ellipsoid.from_text("[center; rank 0; margin; low; high]").has_bounds()
 }
 
-test "the margin is an ellipsoid, which becomes part of the region's if it's over its limit" {
-  slight = Ellipsoid.from_text("[center 1 1; flat 0 0; flat 0 0; margin 3e-7 4e-7]")
-  expect slight.rank() == 0 and spans(slight, [1.0, 1.0], 2.0 - 5e-7, 2.0 + 5e-7)
+test "the margin is a shape matrix, which becomes part of the ellipsoid if it's over its limit" {
+  slight = Ellipsoid.from_text("[center 1 1; rank 0; margin 9e-14 -6e-14 16e-14]")
+  reach = F64(13e-14).sqrt()
+  expect slight.rank() == 0 and spans(slight, [1.0, 1.0], 2.0 - reach, 2.0 + reach)
 
-  wide = Ellipsoid.from_text("[center 1; flat 0; margin 0.25]")
+  wide = Ellipsoid.from_text("[center 1; rank 0; margin 0.0625]")
   expect wide.rank() == 1 and has_margin_within(wide, 1e-14)
 
   // Adding reading's own rounding stretches a wide margin by up to a millionth of itself.
@@ -61,12 +62,17 @@ test "what isn't in the layout is refused" {
     ("axis 3 0", "axis 3 zero"),
     ("axis 3 0", "axis 3 0x0"),
     ("axis 3 0", "axis 3 ０"),
-    ("axis 3 0", "flat 0 0"),
+    ("rank 2; ", ""),
+    ("rank 2", "rank 1"),
+    ("rank 2", "rank -2"),
+    ("rank 2", "rank 9223372036854775807"),
+    ("rank 2", "rank 3; axis 1 1"),
     ("axis 3 0; ", ""),
     ("axis 3 0; ", "axis 3 0; axis 3 0; "),
-    ("axis 0 0.5", "flat 0 0.5"),
+    ("margin 0", "margin"),
+    ("margin 0", "margin 0 0"),
     ("; margin", ";\nmargin"),
-    ("; margin 0 0", ""),
+    ("; margin 0 0 0", ""),
     ("; high 2 2.25", ""),
     ("low -1 1.75; high 2 2.25", "high 2 2.25; low -1 1.75"),
   )
@@ -82,17 +88,20 @@ test "a bad number is refused wherever it is" {
   expect read_with(part, "{name} {each("1e999", "-1e99999999999999999999")}") fails :overflow
 }
 
-test "so are a negative margin, reversed bounds and lengths that overflow" {
-  expect read_with("margin 0", "margin -1e-9") fails :negative_radius
+test "so are a margin that's no shape, reversed bounds and lengths that overflow" {
+  expect read_with(
+    "margin 0 0 0",
+    each("margin -1e-9 0 0", "margin 1e-20 2e-20 1e-20"),
+  ) fails :invalid_shape
   expect read_with("low -1", "low 3") fails :reversed_bounds
   expect read_with("axis 3", "axis 1e200") fails :overflow
-  expect read_with("margin 0", "margin 1e200") fails :overflow
+  expect read_with("margin 0 0 0", "margin 1e308 0 1e308") fails :overflow
 }
 
 test "a short line can't ask for a huge region" {
   zeros = " 0".repeat(100_000)
-  expect Ellipsoid.from_text("[center{zeros}; margin{zeros}]") fails :invalid_text
+  expect Ellipsoid.from_text("[center{zeros}; rank 0; margin{zeros}]") fails :invalid_text
 
-  flats = "; flat".repeat(100_000)
-  expect Ellipsoid.from_text("[center{zeros}{flats}; margin{zeros}]") fails :invalid_text
+  axes = "; axis".repeat(100_000)
+  expect Ellipsoid.from_text("[center{zeros}; rank 100000{axes}; margin]") fails :invalid_text
 }

@@ -1,5 +1,6 @@
 // Writing a region as a line, and reading it back.
 import ellipsoid { Ellipsoid, Measure }
+import math
 import ./helpers { are_near, between, bounded, spans }
 
 fn oval() -> Ellipsoid { Ellipsoid.from_radii([1.5, -2.0], [3.0, 0.25]) }
@@ -79,11 +80,40 @@ test "a line is refused if its center isn't a number, or its bounds are swapped"
 
 test "the center and the axes round to the nearest, and the bounds outward" {
   interval = bounded(Ellipsoid.ball([1.0 / 3.0], 2.0 / 3.0), [between(-0.3331, 0.9991)], :trace)
-  expect interval.to_text(3) == "[center 0.333; axis 0.666; margin 0.000101; low -0.334; high 1]"
+  expect interval.to_text(3)
+    == "[center 0.333; rank 1; axis 0.666; margin 1.01e-8; low -0.334; high 1]"
 }
 
 test "a line that couldn't be read back is an overflow" {
   far = Ellipsoid.point([each(1.2345e300, F64.max_value())])
   expect far.to_text(each(1, 3)) fails :overflow
   expect reread(far, 17).center() == far.center()
+}
+
+test "a thousand restarts at 17 digits don't cost three tanks their total" {
+  set_time_limit(120s)
+
+  // The fourth coordinate has a gauge of its own, which keeps its margin slight.
+  flow: List<List<F64>> = [
+    [0.75, 0.125, 0.0, 0.0],
+    [0.25, 0.75, 0.25, 0.0],
+    [0.0, 0.125, 0.75, 0.0],
+    [0.0, 0.0, 0.0, 0.5],
+  ]
+  pipes: List<List<F64>> = [
+    [0.125, -0.125, 0.0, 0.0],
+    [0.0, 0.125, -0.125, 0.0],
+    [0.0, 0.0, 0.0, 0.125],
+  ]
+  (sloshing, measure) = (Ellipsoid.from_axes([0.0; 4], pipes), each(Measure.all))
+  var region = Ellipsoid.point([10.0; 4])
+  for step in 0..1000 {
+    gauge = [[1.0, 0.0, 0.0, 0.0], [0.0, 0.0, 0.0, 1.0]][step % 2]
+    predicted = region.map(flow).sum(sloshing, measure)
+    level = math.dot(gauge, predicted.center())
+    cut = predicted.cut(gauge, level, level + 0.05, measure) else panic("it holds the center")
+    region = reread(cut, 17)
+  }
+
+  expect region.rank() == 3 and spans(region, [1.0, 1.0, 1.0, 0.0], 30.0, 30.0, 1e-9)
 }
