@@ -1,7 +1,7 @@
 // Numbers from the whole range of F64. Each call has to give a true answer or report an overflow.
 import ellipsoid { Ellipsoid, Interval, Measure, Problem }
 import random { Rng }
-import ./helpers { between }
+import ./helpers { between, reread }
 
 fn draw(edit rng: Rng, size: Size) -> List<F64> {
   reach = [0, 200, 500, 1070][rng.below(4)]
@@ -30,10 +30,11 @@ fn keeps_center(edit rng: Rng, measure: Measure, has_bounds: Bool) -> Bool fails
 
   direction = draw(edit rng, size)
   strip = Ellipsoid.point(center).extent(direction)
-  outcome = match rng.below(4) {
+  outcome = match rng.below(5) {
     0 => some(region.sum(spread, measure))
     1 => region.cut(direction, strip.low, strip.high + draw(edit rng, 1)[0].abs(), measure)
     2 => region.overlap(spread.shift(center), measure)
+    3 => some(reread(region, rng.between(1, 17)))
     else => some(spread.map(List.filled_by(size, _ => draw(edit rng, size))).shift(center))
   }
 

@@ -35,3 +35,7 @@ pub fn is_bounded(region: Ellipsoid, coordinate: Int, low: F64, high: F64) -> Bo
   found = region.bounds()[coordinate]
   low - 1e-9 <= found.low <= low and high <= found.high <= high + 1e-9
 }
+
+pub fn reread(region: Ellipsoid, digits: Int) -> Ellipsoid {
+  Ellipsoid.from_text(region.to_text(digits))
+}

@@ -1,7 +1,7 @@
 // Writing a region as a line, and reading it back.
 import ellipsoid { Ellipsoid, Measure }
 import math
-import ./helpers { are_near, between, bounded, spans }
+import ./helpers { are_near, between, bounded, reread, spans }
 
 fn oval() -> Ellipsoid { Ellipsoid.from_radii([1.5, -2.0], [3.0, 0.25]) }
 
@@ -9,10 +9,6 @@ fn segment() -> Ellipsoid { Ellipsoid.from_axes([0.0, 1.0], [[2.0, 0.0]]) }
 
 fn clipped_disc(measure: Measure) -> Ellipsoid {
   bounded(Ellipsoid.ball([0.0, 0.0], 5.0), [between(-4.0, 4.0); 2], measure)
-}
-
-fn reread(region: Ellipsoid, digits: Int) -> Ellipsoid {
-  Ellipsoid.from_text(region.to_text(digits))
 }
 
 test "an oval comes back at 6 digits" {

@@ -1,0 +1,138 @@
+// Awkward regions through a line and back: nothing is lost, and little is added.
+import ellipsoid { Ellipsoid, Measure }
+import math
+import random { Rng }
+import ./exact { Exact }
+import ./helpers { between, bounded, has_margin_within, reread, spans }
+import ./samples { Sample, along, draw_direction, draw_units, draw_vector, holds }
+
+type Digits = Int where 1 <= it <= 17
+
+// A region, and an exact point on its edge.
+data Edge { region: Ellipsoid, point: List<Exact> }
+
+// The region may have bounds that the point touches, and a margin that a long detour left.
+fn Edge.draw(edit rng: Rng, units: [F64], measure: Measure) -> Edge {
+  sample = Sample.draw(edit rng, units)
+  point = sample.furthest(draw_direction(edit rng, units))
+  detour = draw_vector(edit rng, units, [0.0, 0.0, 1e4, 1e9][rng.below(4)])
+  region = sample.region().shift(detour).shift(detour.map(x => -x))
+  if rng.chance(0.5) { return Edge { region, point } }
+
+  bounds = List.filled_by(units.size, i => {
+    ((low, high), width) = (point[i].bracket(), units[i] * [0.0, 1e-9, 1.0][rng.below(3)])
+    if rng.chance(0.5) { between(low - width, high) } else { between(low, high + width) }
+  })
+
+  Edge { region: bounded(region, bounds, measure), point }
+}
+
+test "no true point is lost at any count of digits" (seed: u64, digits: Digits, measure: Measure) {
+  var rng = random.new(seed)
+  Edge { region, point } = Edge.draw(edit rng, draw_units(edit rng), measure)
+  back = reread(region, digits)
+  expect back.dimension() == region.dimension() and back.has_bounds() == region.has_bounds()
+  expect holds(back, point) and holds(reread(back, rng.between(1, 17)), point)
+
+  // It goes on in a cut whose strip only just has the point.
+  direction = draw_vector(edit rng, point.map(_ => 1.0))
+  (low, high) = along(direction, point).bracket()
+  expect back.cut(direction, low, high, measure) is some(cut) and holds(cut, point)
+}
+
+test "a point that only the margin holds isn't lost" {
+  // The detour rounds the center to 0.125.
+  blurred = Ellipsoid.point([0.1, 1e7]).shift([3e14, 0.0]).shift([-3e14, 0.0])
+  expect blurred.center() == [0.125, 1e7] and blurred.rank() == 0
+  expect reread(blurred, each(1..=17)).contains([0.1, 1e7])
+}
+
+// Returns the largest absolute value that each coordinate takes in the ellipsoid.
+fn sizes(region: Ellipsoid) -> List<F64> {
+  (center, shape) = (region.center(), region.shape())
+  List.filled_by(center.size, i => center[i].abs() + shape[i][i].sqrt())
+}
+
+fn half_width(region: Ellipsoid, direction: [F64]) -> F64 {
+  region.semi_axes().sum(axis => math.dot(axis, direction).powi(2)).sqrt()
+}
+
+test "what's read back is as close as README.md says" (
+  seed: u64,
+  digits: Digits,
+  measure: Measure,
+) {
+  var rng = random.new(seed)
+  region = Edge.draw(edit rng, draw_units(edit rng), measure).region
+  back = reread(region, digits)
+  (n, unit) = (region.dimension(), F64(10).powi(1 - digits) + 2.0 * F64.epsilon())
+  for i, x in region.center() { expect back.center()[i].is_near(x, 0.5 * unit * x.abs()) }
+
+  if region.has_bounds() {
+    for i, side in region.bounds() {
+      expect side.low - unit * side.low.abs() <= back.bounds()[i].low
+      expect back.bounds()[i].high <= side.high + unit * side.high.abs()
+    }
+  }
+
+  size = sizes(region)
+  slack = List.filled_by(n, i => {
+    F64(n) * (unit * size[i] + 2.0 * region.margin()[i]) + 1e-11 * size[i] + 1e-130
+  })
+
+  expect has_margin_within(back, 1.000001e-6 * (sizes(back).max() else 0.0) + 1e-130)
+  is_within_limit = slack.all(each => each <= 1e-6 * (size.max() else 0.0))
+  expect not is_within_limit or back.rank() <= region.rank()
+
+  (longest, blur) = (region.trace().sqrt(), F64(n) * (slack.max() else 0.0))
+  for i in 0..n {
+    direction = List.filled_by(n, j => F64(Int(i == j)))
+    (before, after) = (half_width(region, direction), half_width(back, direction))
+    if is_within_limit {
+      expect back.margin()[i] <= slack[i]
+        and after.is_near(before, unit * size[i] + 1e-11 * size[i] + 1e-130)
+    } else {
+      expect after <= (before * before + 2.0 * blur * longest + blur * blur).sqrt() + blur
+    }
+  }
+}
+
+test "each number in a line has no more digits than were asked for" (seed: u64, digits: Digits) {
+  var rng = random.new(seed)
+  line = Edge.draw(edit rng, draw_units(edit rng), :trace).region.to_text(digits)
+  expect line.bytes.all(byte => ' ' <= byte <= '~')
+  for word in line.split_in(ascii_set("[]; ")) {
+    (mantissa, _) = word.cut('e')
+    if word.to_float() is none { continue }
+    expect mantissa.replace(".", "").trim_chars(ascii_set("-0")).size <= digits
+  }
+}
+
+test "a tilted segment stays flat from 8 digits, and is right to half of them across it below that" {
+  segment = Ellipsoid.from_axes([1.0 / 3.0, 2.0 / 3.0], [[F64(2).sqrt(), F64(8).sqrt()]])
+  digits = each(1..=17)
+  back = reread(segment, digits)
+  tolerance = if digits >= 8 {
+    F64(10).powi(2 - min(digits, 15))
+  } else {
+    20.0 * F64(10).powi(-digits).sqrt()
+  }
+
+  expect (digits < 8 or back.rank() == 1) and spans(back, [2.0, -1.0], 0.0, 0.0, tolerance)
+
+  // Either way, a cut still narrows it.
+  measure = each(Measure.all)
+  expect back.cut([1.0, 0.0], 0.0, 0.5, measure) is some(cut) and cut.is_smaller(back, measure)
+}
+
+test "writing a region that was read adds its rounding, and doesn't multiply the margin" (
+  seed: u64,
+) {
+  set_time_limit(120s)
+  var rng = random.new(seed)
+  draw = List.filled_by(4, _ => List.filled_by(3, _ => 2.0 * rng.float() - 1.0))
+  var region = Ellipsoid.from_axes(draw[0], draw[1..rng.between(1, 4)])
+  digits = rng.between(12, 17)
+  for _ in 0..100 { region = reread(region, digits) }
+  expect has_margin_within(region, 100.0 * (F64(10).powi(1 - digits) + 1e-13))
+}
