@@ -36,7 +36,7 @@ fn spliced(edit rng: Rng, line: Str) -> Text {
 fn goes_on(region: Ellipsoid, measure: Measure) -> Bool {
   ones = region.center().map(_ => 1.0)
   extent = region.extent(ones)
-  _ = region.cut(ones, extent.low, 0.5 * extent.low + 0.5 * extent.high, measure)
+  _ = region.cut(ones, extent.low, extent.low + 0.5 * (extent.high - extent.low), measure)
   _ = region.sum(region, measure).map([ones]).shift([1.0])
   _ = region.overlap(region, measure)
   _ = region.to_text(3)
@@ -56,6 +56,11 @@ test "a damaged line is refused, or gives a region that works" (seed: u64, measu
       expect works
     }
   }
+}
+
+test "bounds at the least float give a region that works" {
+  found = Ellipsoid.from_text("[center 1e-300; rank 0; margin -0; low 5e-324; high 5e-324]")
+  expect goes_on(found, each(Measure.all))
 }
 
 test "nothing but blanks can come before a line or after it" (extra: Text) {
