@@ -1,6 +1,7 @@
 // A region as a line of text, whose layout is in README.md.
 part of ellipsoid
 
+import ./geometry/box { is_within }
 import ./geometry/outline { Outline }
 import ./numeric/decimals { Digits }
 
@@ -9,31 +10,92 @@ const blank = ascii_set(" \r\n")
 // Returns one line of ASCII, whose numbers have up to this many significant digits, from 1 to 17.
 // The line's margin covers that rounding, and its bounds round outward, so no point is lost.
 pub fn Ellipsoid.to_text(self, digits: Int) -> Text fails Problem {
-  line = Line.of(self, Digits.of(digits) else fail :invalid_digits)
+  claim (succeeds or fails :overflow) == (1 <= digits <= 17)
+  claim if succeeds {
+    Ellipsoid.from_text(result) returns back
+      and back.dimension() == @dimension()
+      and back.has_bounds() == @has_bounds()
+  }
 
-  // An overflow is reported now, and not after a restart, when the line is all that's left.
+  claim every x: Vector {
+    if succeeds and @holds(x) { Ellipsoid.from_text(result) returns back and back.holds(x) }
+  }
+
+  line = Line.of(self, Digits.of(digits) else fail :invalid_digits)
   text = line.text()
-  _ = Ellipsoid.from_text(text) catch :not_finite { fail :overflow }
+
+  // Only an overflow can keep the line from being read. It's reported now, and not after a restart,
+  // when the line is all that's left.
+  parsed = Line.parse(text) catch problem {
+    if problem == :not_finite { fail :overflow }
+    panic("a line wasn't written in its layout")
+  }
+
+  if parsed != line { panic("a line didn't read back as its own numbers") }
+  prove every x: Vector {
+    if line.holds(x) { parsed.holds(x) }
+  } by {
+    equal_lines_hold(line, parsed, x)
+  }
+
+  _ = parsed.region() catch _ { fail :overflow }
   text
 }
 
 // Reads a region from a line. Spaces and line breaks at either end are ignored.
-pub fn Ellipsoid.from_text(text: Str) -> Ellipsoid fails Problem { Line.parse(text).region() }
+pub fn Ellipsoid.from_text(text: Str) -> Ellipsoid fails Problem {
+  claim terminates
+
+  Line.parse(text).region()
+}
 
 // The numbers in a line.
 data Line { outline: Outline, bounds: List<Interval>? }
   where bounds is not some(sides) or sides.size == outline.center.size
 
+spec fn Line.holds(self, x: Vector) -> Bool {
+  @outline.holds(x)
+    and if @bounds is some(sides) {
+      every i in 0..sides.size { is_within(x.at(i), sides[i].low, sides[i].high) }
+    } else {
+      true
+    }
+}
+
 fn Line.of(region: Ellipsoid, digits: Digits) -> Line {
-  bounds = region.box.map(box => box.sides.map(side => rounded_outward(interval_of(side), digits)))
+  claim result.outline.center.size == region.dimension()
+  claim (result.bounds is not none) == region.has_bounds()
+  claim every x: Vector {
+    if region.holds(x) { result.holds(x) }
+  }
+
+  bounds = region.box.map(box => box.sides.map(side => rounded_outward(side, digits)))
   Line { outline: Outline.of(region.region, digits), bounds }
 }
 
-fn rounded_outward(strip: Interval, digits: Digits) -> Interval {
-  Interval { low: decimals.at_most(strip.low, digits), high: decimals.at_least(strip.high, digits) }
+fn rounded_outward(side: Side, digits: Digits) -> Interval {
+  claim every x: Real {
+    if side.holds(x) { is_within(x, result.low, result.high) }
+  } by {
+    ends_hold(side, x)
+    compare(real(result.low), x)
+  }
+
+  Interval {
+    low: decimals.at_most(side.low(), digits),
+    high: decimals.at_least(side.high(), digits),
+  }
 }
 
 fn Line.region(self) -> Ellipsoid fails Problem {
+  claim if succeeds {
+    result.dimension() == @outline.center.size and result.has_bounds() == (@bounds is not none)
+  }
+
+  claim every x: Vector {
+    if succeeds and @holds(x) { result.holds(x) }
+  }
+
   if cholesky.roots(@outline.margin) is none { fail :invalid_shape }
   alone = checked_region(@outline.region())
   bounds = @bounds else return alone
@@ -59,6 +121,8 @@ fn Line.text(self) -> Text {
 fn field_of(name: Str, numbers: [F64]) -> Text { name + numbers.map(x => " {x}").join("") }
 
 fn Line.parse(text: Str) -> Line fails Problem {
+  claim never panics
+
   inside = text.trim_chars(blank).strip_prefix("[")?.strip_suffix("]") else fail :invalid_text
   fields = inside.split_text("; ")
   [first, second, ..] = fields else fail :invalid_text
@@ -74,9 +138,15 @@ fn Line.parse(text: Str) -> Line fails Problem {
 // A region's memory goes by the square of its dimension. So does this field's length, which keeps a
 // short line from asking for more memory than there is.
 fn parse_margin(field: Str, size: Size) -> List<List<F64>> fails Problem {
+  claim if succeeds {
+    result.size == size and every row in result { row.size == size }
+  }
+
   numbers = parse_field(field, "margin")
   var rest = numbers[..], triangle = List<List<F64>>()
   for i in 0..size {
+    invariant triangle.size == i and every k in 0..i { triangle[k].size == k + 1 }
+
     if rest.size <= i { fail :invalid_text }
     triangle.push(rest[..i + 1])
     rest = rest[i + 1..]
@@ -94,6 +164,8 @@ fn parse_bounds(fields: [Str], size: Size) -> List<Interval>? fails Problem {
 }
 
 fn parse_vector(field: Str, name: Str, size: Size) -> List<F64> fails Problem {
+  claim if succeeds { result.size == size }
+
   numbers = parse_field(field, name)
   if numbers.size != size { fail :invalid_text }
   numbers

@@ -145,3 +145,10 @@ pub proof fn reals_keep_sign(x: F64) {
   ratio_negates(units(x), scale())
   abs_over(units(x), scale())
 }
+
+// The two may be 0.0 and -0.0.
+pub proof fn equal_floats(x: F64, y: F64) {
+  claim if x == y { real(x) == real(y) }
+
+  reals_of_constants()
+}

@@ -4,7 +4,7 @@
 // It's kept apart because each sum and cut stretches the region's ellipsoid by a weight. Inside
 // that one, rounding would grow exponentially across a flat region, where no measurement can shrink
 // it. And it isn't a box, since a box grows each time that it's rotated.
-part proofs/margins, proofs/covering, proofs/shapes
+part proofs/margins, proofs/covering, proofs/shapes, proofs/written
 
 import ../exact/floats { floats_round_correctly }
 import ../exact/forms { is_inside }
@@ -77,6 +77,11 @@ pub fn Margin.around_box(radii: [F64]) -> Margin {
 pub fn Margin.of_shape(shape: [List<F64>], steps: [F64]) -> Margin {
   require shape.all(row => row.size == shape.size), steps.size == shape.size
 
+  claim result.dimension() == shape.size
+  claim every m: Vector {
+    if is_in_shape(m, shape) { result.holds(m) }
+  }
+
   count = List.filled_by(shape.size, i => shape[i][i].sqrt() / steps[i]).max() else 0.0
   Margin { shape: covering(up_to(shape)), roundings: count.to_int_clamped(1, many_roundings) }
 }
@@ -84,6 +89,12 @@ pub fn Margin.of_shape(shape: [List<F64>], steps: [F64]) -> Margin {
 // Stands for this shape, or for one that only differs in having a smaller diagonal.
 fn up_to(shape: [List<F64>]) -> Matrix {
   require shape.all(row => row.size == shape.size)
+
+  claim every m: Vector {
+    if is_in_shape(m, shape) { encloses(result, m) }
+  } by {
+    shape_encloses(shape, result, m)
+  }
 
   Matrix.filled_by(shape.size, shape.size, (i, j) => {
     if i == j { Approx { value: 0.0, error: shape[i][i] } } else { exact(shape[i][j]) }
@@ -232,6 +243,10 @@ fn Margin.shape_of_sum(self, other: Margin, weights: Weights) -> Matrix {
 pub fn Margin.rounded_sum(self, other: Margin, steps: [F64], digits: Digits) -> List<List<F64>> {
   require other.dimension() == @dimension(), steps.size == @dimension()
 
+  claim every m: Vector, n: Vector {
+    if @holds(m) and other.holds(n) { is_in_shape(m.plus(n), result) }
+  }
+
   // Either may be far the wider, whatever its count, so the weights go by volume. What a step late
   // in a run could add anyway has no say, or a coordinate with a slight margin would stretch the
   // others every time.
@@ -247,19 +262,37 @@ pub fn Margin.rounded_sum(self, other: Margin, steps: [F64], digits: Digits) -> 
 fn rounded_shape(shape: Matrix, digits: Digits) -> List<List<F64>> {
   require shape.height == shape.width
 
+  claim every m: Vector {
+    if encloses(shape, m) { is_in_shape(m, result) }
+  }
+
   radii = List.filled_by(shape.height, i => approx.sqrt_bound(shape.at(i, i)))
   last_digit = F64(10).powi(-digits)
-  covered = covering(Matrix.filled_by(shape.height, shape.height, (i, j) => {
+  near = Matrix.filled_by(shape.height, shape.height, (i, j) => {
     entry = shape.at(i, j)
     is_slight = entry.value.abs() <= last_digit * radii[i] * radii[j]
-    value = if i == j or is_slight { 0.0 } else { decimals.nearest(entry.value, digits) }
-    exact(value).widened(entry.minus(exact(value)).magnitude())
-  }))
+    entry.moved_to(if i == j or is_slight { 0.0 } else { decimals.nearest(entry.value, digits) })
+  })
 
-  List.filled_by(shape.height, i => List.filled_by(shape.height, j => {
+  prove every q: Linear {
+    if shape.holds(q) { near.holds(q) }
+  }
+
+  covered = covering(near)
+  rows = List.filled_by(shape.height, i => List.filled_by(shape.height, j => {
     entry = covered.at(i, j)
     if i == j { decimals.at_least(entry.magnitude(), digits) } else { entry.value }
   }))
+
+  prove every q: Linear {
+    if covered.holds(q) { is_under(q, rows) }
+  } by {
+    prove every i in 0..rows.size, j in 0..rows.size { fits(rows[i][j], i == j, q.at(i, j)) } by {
+      if i != j { exact_stands_for(rows[i][j], q.at(i, j)) }
+    }
+  }
+
+  rows
 }
 
 fn Margin.square(self, i: Int) -> F64 { @shape.at(i, i).magnitude() }

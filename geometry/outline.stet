@@ -1,9 +1,13 @@
 // A region as the plain numbers that its text shows.
-import ../numeric/approx { Approx, exact }
+part proofs/outlines
+
+import ../exact/matrices { Linear }
+import ../exact/vectors { Vector }
+import ../numeric/approx { Approx, exact, hold }
 import ../numeric/decimals { Digits }
 import ../numeric/matrix { Matrix }
-import ./margin { Margin }
-import ./region { Region }
+import ./margin { Margin, is_in_shape }
+import ./region { Parts, Region }
 
 // A margin is so small that more of its digits would only lengthen the line.
 const margin_digits = 6
@@ -15,8 +19,25 @@ pub data Outline { center: List<F64>, axes: List<List<F64>>, margin: List<List<F
     and margin.all(row => row.size == center.size)
     and axes.all(axis => axis.size == center.size)
 
+pub spec fn Outline.holds(self, x: Vector) -> Bool {
+  any parts: Parts { @has_parts(parts) and parts.point() == x }
+}
+
+spec fn Outline.has_parts(self, parts: Parts) -> Bool {
+  parts.center == Vector.of(@center)
+    and parts.axes == Linear.of(@axes, @center.size).transposed()
+    and parts.u.size() == @axes.size
+    and parts.u.is_in_ball()
+    and is_in_shape(parts.m, @margin)
+}
+
 // Rounds the region's numbers, and widens its margin by as far as that moves any point.
 pub fn Outline.of(region: Region, digits: Digits) -> Outline {
+  claim result.center.size == region.dimension()
+  claim every x: Vector {
+    if region.holds(x) { result.holds(x) }
+  }
+
   center = region.center.map(x => decimals.nearest(x.value, digits))
   noise = region.noise().fresh
   axes = region.axes.transposed().values().map(axis => rounded_axis(axis, noise, digits))
@@ -26,7 +47,19 @@ pub fn Outline.of(region: Region, digits: Digits) -> Outline {
   rounding = Margin.around_box(moved.map(x => x.magnitude()))
   steps = usual_roundings(region.center, region.axes)
   margin = region.margin.rounded_sum(rounding, steps, min(digits, margin_digits))
-  Outline { center, axes, margin }
+  outline = Outline { center, axes, margin }
+  prove every parts: Parts {
+    if parts.are_of(region) { outline.holds(parts.point()) }
+  } by {
+    (c, a) = (Vector.of(outline.center), Linear.of(outline.axes, region.dimension()).transposed())
+    prove hold(outline.center.map(exact), c)
+    prove hold(moved, movement(parts, c, a))
+    prove rounding.holds(movement(parts, c, a))
+    moving_keeps_point(parts, c, a)
+    prove outline.has_parts(with_movement(parts, c, a))
+  }
+
+  outline
 }
 
 // About half of the axes' numbers are only rounding, and would fill the line for nothing.
@@ -37,9 +70,19 @@ fn rounded_axis(axis: [F64], noise: [F64], digits: Digits) -> List<F64> {
 }
 
 pub fn Outline.region(self) -> Region {
+  claim result.dimension() == @center.size
+  claim every x: Vector {
+    if @holds(x) { result.holds(x) }
+  }
+
   (center, axes) = (@center.map(exact), Matrix.of_rows(@axes, @center.size).transposed())
   margin = Margin.of_shape(@margin, usual_roundings(center, axes))
   region = Region.enclosing(center, axes, margin)
+  prove every parts: Parts {
+    if @has_parts(parts) { region.holds(parts.point()) }
+  } by {
+    prove parts.fit(center, axes, margin)
+  }
 
   // A flat region has to find its planes now. After a step, they would take on that step's tilt.
   region.settled_after(region, region)

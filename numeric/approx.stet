@@ -103,6 +103,20 @@ pub fn Approx.widened(self, extra: F64) -> Approx {
   Approx { value: @value, error: round_up(@error + extra) }
 }
 
+// Stands for the same numbers, around another value.
+pub fn Approx.moved_to(self, value: F64) -> Approx {
+  claim every x: Real {
+    if @holds(x) { result.holds(x) }
+  } by {
+    prove exact(value).holds(real(value))
+    prove real(value).plus(x.minus(real(value))) == x by {
+      compare(real(value).plus(x.minus(real(value))), x)
+    }
+  }
+
+  exact(value).widened(@minus(exact(value)).magnitude())
+}
+
 pub fn Approx.plus(self, other: Approx) -> Approx {
   claim every x: Real, y: Real {
     if @holds(x) and other.holds(y) { result.holds(x.plus(y)) }

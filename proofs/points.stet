@@ -1,11 +1,12 @@
 // The last steps from a Region's claims to an Ellipsoid's.
 part of ellipsoid
 
-import ../exact/floats { reals_keep_order, reals_of_constants }
+import ../exact/floats { equal_floats, reals_keep_order, reals_of_constants }
 import ../exact/matrices { diagonal_acts }
 import ../exact/reals { compare, one, zero }
 import ../exact/vectors { compare_vectors, dot_along, dot_of_zero, vectors_equal }
 import ../geometry/box { ends_hold }
+import ../geometry/outline { equal_outlines_hold }
 import ../geometry/region { Parts }
 
 proof fn has_no_margin(center: Vector, axes: Linear, u: Vector) {
@@ -65,4 +66,17 @@ proof fn picks_coordinate(direction: Vector, i: Int, x: Vector) {
   vectors_equal(direction, Vector.along(x.size(), i, one()))
   dot_along(x, i, one())
   compare(x.at(i).times(one()), x.at(i))
+}
+
+proof fn equal_lines_hold(first: Line, second: Line, x: Vector) {
+  require first == second, first.holds(x)
+  claim second.holds(x)
+
+  equal_outlines_hold(first.outline, second.outline, x)
+  if first.bounds is some(these) and second.bounds is some(those) {
+    prove every i in 0..those.size { is_within(x.at(i), those[i].low, those[i].high) } by {
+      equal_floats(these[i].low, those[i].low)
+      equal_floats(these[i].high, those[i].high)
+    }
+  }
 }
