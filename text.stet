@@ -78,7 +78,6 @@ fn rounded_outward(side: Side, digits: Digits) -> Interval {
     if side.holds(x) { is_within(x, result.low, result.high) }
   } by {
     ends_hold(side, x)
-    compare(real(result.low), x)
   }
 
   Interval {

@@ -149,6 +149,4 @@ pub proof fn reals_keep_sign(x: F64) {
 // The two may be 0.0 and -0.0.
 pub proof fn equal_floats(x: F64, y: F64) {
   claim if x == y { real(x) == real(y) }
-
-  reals_of_constants()
 }

@@ -78,11 +78,6 @@ pub fn Outline.region(self) -> Region {
   (center, axes) = (@center.map(exact), Matrix.of_rows(@axes, @center.size).transposed())
   margin = Margin.of_shape(@margin, usual_roundings(center, axes))
   region = Region.enclosing(center, axes, margin)
-  prove every parts: Parts {
-    if @has_parts(parts) { region.holds(parts.point()) }
-  } by {
-    prove parts.fit(center, axes, margin)
-  }
 
   // A flat region has to find its planes now. After a step, they would take on that step's tilt.
   region.settled_after(region, region)

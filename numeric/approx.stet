@@ -108,7 +108,6 @@ pub fn Approx.moved_to(self, value: F64) -> Approx {
   claim every x: Real {
     if @holds(x) { result.holds(x) }
   } by {
-    prove exact(value).holds(real(value))
     prove real(value).plus(x.minus(real(value))) == x by {
       compare(real(value).plus(x.minus(real(value))), x)
     }

@@ -43,6 +43,7 @@ pub proof fn equal_outlines_hold(first: Outline, second: Outline, x: Vector) {
   }
 }
 
+// The prover doesn't need these steps, but they show that it comes down to each pair of floats.
 proof fn equal_vectors(xs: [F64], ys: [F64]) {
   require xs == ys
   claim Vector.of(xs) == Vector.of(ys)
