@@ -35,4 +35,4 @@
 - An axis, a strip or a disturbance that's thinner than the margin still counts, unless one step's rounding could explain it. Flat regions at an angle of under 1e-6 count as parallel, if their margins explain that.
 - A shape matrix may be off from symmetric or semidefinite by 1e-12 of its diagonal, plus 1e-300. Its lower triangle is the one that counts.
 - A region may have no coordinates at all.
-- A line has no checksum, so damage that leaves it in the layout, such as a changed digit, reads as another region.
+- A tab at either end of a line counts as something extra.

@@ -38,6 +38,7 @@ demo/main.stet goes on to track the cart for twelve seconds.
 | Get guaranteed bounds | `extent(direction)`, `bounds`, `contains(point)`, `separating_direction(other)` |
 | Describe the ellipsoid, without its margin or bounds | `center`, `semi_axes`, `shape`, `dimension`, `rank`, `volume`, `trace`, `is_smaller` |
 | See the rounding so far | `margin` |
+| Write a line of text, and read it back | `to_text(digits)`, `from_text(line)` |
 
 `cut`, `overlap` and `with_bounds` return none if they find that nothing is left. A call fails with a `Problem` if its input is bad, or if it overflows, as lengths over about 1e150 do.
 
@@ -82,10 +83,47 @@ fn main() {
 - **Empty.** A call returns none if the strip misses the extent, the regions are apart, or the tightening leaves nothing. Touching isn't missing. A box and its ellipsoid may share no point without that showing, and `map`, `shift` and `sum` return a region even then.
 - **Rounding.** Bounds round outward. A step adds at most about 1e-15 of the numbers that a bound is worked out from, for each coordinate that it combines. The bounds that you give are kept exactly, and so are those from a cut along one coordinate by a direction of length 1. A step that doesn't move a coordinate adds nothing. A disturbance that leaves it alone only adds its margin there, about 1e-150, which costs a bound like the bias's one rounding in the whole run.
 
+## A region as text
+`to_text` writes one line of ASCII, with 1 to 17 significant digits, and `from_text` reads it back. No true point is lost at any count: the line's margin covers the rounding, and its bounds round outward.
+
+```stet
+import local/ellipsoid { Ellipsoid, Interval }
+
+fn main() {
+  oval = Ellipsoid.from_radii([1.0 / 3.0, -2.0], [3.0, 0.25])
+  bounds = [Interval { low: -2.5, high: 3.0 }, Interval { low: -3.0, high: 0.0 }]
+  region = oval.with_bounds(bounds, :volume) else panic("the box meets the oval")
+
+  line = region.to_text(4)
+  Console.print(line)
+  Console.print("{Ellipsoid.from_text(line).center()}")  // [0.3333, -2]
+}
+```
+```text
+[center 0.3333 -2; rank 2; axis 0 0.25; axis 3 0; margin 2.223e-9 0 3.214e-28; low -2.5 -2.251; high 3 -1.749]
+```
+**The layout.** A line is these fields, in this order, in square brackets. A semicolon and a space come between fields, and one space before each number. Numbers are decimal, with or without an exponent.
+
+| Field | Its numbers |
+|-|-|
+| `center` | One for each coordinate |
+| `rank` | How many axes follow, which is no more than there are coordinates |
+| `axis`, for each axis | One for each coordinate. The axes are as `from_axes` takes them, so they needn't be perpendicular. A number that's only rounding, under about 2e-15 of its coordinate's half-width, is written as 0 |
+| `margin` | The lower triangle of the margin's shape matrix, row by row, in at most 6 digits. These are squares of lengths |
+| `low`, `high` | One for each coordinate. Both are left out if the region has no bounds |
+
+**What's refused.** Writing fails with `:invalid_digits`, or with `:overflow` if the line couldn't be read back, as when rounding moves a number by over about 1e150. Reading ignores spaces and line breaks at either end. It fails with `:invalid_text` if a line is cut short, has anything extra or isn't in the layout. Bad numbers give `:not_finite`, `:overflow`, `:reversed_bounds`, or `:invalid_shape` for a margin that's no shape matrix. There's no checksum, so if your link can change a digit, add one.
+
+**How close.** With d digits in n dimensions, let u be 10^(1-d) + 5e-16. A coordinate's size is the largest absolute value that it takes in the ellipsoid.
+- Each number of the center moves by at most u/2 of itself, and each bound moves outward by at most u of itself. A number that's short enough already, such as 0.1, stays as it is. Bounds then narrow to the ellipsoid's extents, as after a map.
+- A coordinate's half-width changes by at most u of its size, and its margin is at most n × (u × its size + twice its old margin). Reading also rounds as a step does, which in a few dimensions adds from 1e-15 of the size to at most 1e-11.
+- **With 7 digits or fewer, that margin can pass its limit,** described below, and become part of the ellipsoid. So can one that was near its limit already, or 8 digits in many dimensions. A half-width r then grows to at most about √(r² + 2mR + m²), where R is the root of the trace, and m is n times the widest such margin. A round region hardly notices, but a thin one is only right to about half of the digits across its thin side, and a flat one stops being flat. At 6 digits, a tilted segment 6 long comes back 0.01 thick.
+- Each trip through a line adds its own rounding, even to a bound that no step moves. A flat region also stays tilted by it, which adds to the margin at every later step. So to go on with a long run, use 12 digits or more, and 17 if you restart often. At 17, three tanks that restart after each of a thousand steps still know their total to within 1e-9.
+
 ## The numerical margin
 Every rounding error is bounded as it happens, and carried along as a small margin around the ellipsoid. `extent`, `contains` and the tests for emptiness include it, so they need no tolerance from you, however long the run.
-- In a few dimensions, a step adds about 1e-14 of the size of the numbers in it. That's about 1e-11 in a hundred dimensions. Late in a run one step can add more, by about the root of the number of steps. With bounds, each cut of the tightening counts as a step, here and below. Measurements shrink the margin along with the region.
-- A step never leaves a margin over 1e-6 of the largest coordinate in its inputs or its result, plus 1e-130. One that grows past that becomes part of the ellipsoid.
+- In a few dimensions, a step adds about 1e-14 of the size of the numbers in it. That's about 1e-11 in a hundred dimensions. Late in a run one step can add more, by about the root of the number of steps. A region that was read from a line counts as far into its run as its margin suggests. With bounds, each cut of the tightening counts as a step, here and below. Measurements shrink the margin along with the region.
+- A step never leaves a margin over 1e-6 of the largest coordinate in its inputs or its result, plus 1e-130. Nor does reading a line. One that grows past that becomes part of the ellipsoid.
 - A cut does nothing to the ellipsoid where it's thinner than its margin, though it still narrows any bounds. A first guess leaves a margin of about 1e-14 of its width, so keep it within about 1e12 times your sensors' precision. The limit above goes by the largest coordinate, so measure a large one, such as a timestamp, from an origin nearby.
 
 ## Flat regions
@@ -96,10 +134,13 @@ A step takes time in proportion to the cube of the dimension. A map, a sum and a
 
 With bounds, a call that takes a measure costs up to one more cut for each coordinate, which makes it the fourth power. A cut takes about 15 µs in 6 dimensions, and 10 ms in 100. So those three steps take 100 to 250 µs in 6, and 0.2 to 3 s in 100, by how many of the extra cuts help. A map or a shift only works out each coordinate's extent, which adds about half of a map's time.
 
+A line's length goes by the square of the dimension. At 17 digits it's about 700 characters in 6 dimensions, and 120,000 in 100. Reading one takes about 10 µs and 3 to 8 ms, and writing, which reads its own line, takes up to three times as long. Any text takes memory in proportion to its length, and time by at most that length to the power 1.5. The 3 MB of a region with 700 coordinates take 3 s.
+
 ## What's proved
 **No true point is lost.** This holds in any dimension, with or without bounds, for any floats, and with no tolerance, for every call that returns a result.
 - Each way of making a region gives one that holds all the points that you described.
 - If regions hold some points, the result of `map`, `shift` or `sum` holds their exact image or sum. The result of `cut`, `overlap` or `with_bounds` holds each point that's in both sets, and so isn't none if there is one. A run of any length follows, a step at a time.
+- If a region holds a point, so does the one that `from_text` reads from its `to_text`, at any count of digits. That the line parses as the numbers it was made from, and that they were rounded outward where they have to be, is checked on every call.
 - If a region holds a point, every `extent` holds that point's exact dot product, `bounds` holds its coordinates, and `contains` is true of it. `separating_direction` finds nothing for regions that share a point.
 
 Where that proof stops:
@@ -115,14 +156,17 @@ These are proved too:
 - A result has bounds just if an input has. They're finite, and no low is above its high, in those bounds or in that region's extents.
 - `with_bounds`, `cut` and `overlap` never move a bound outward, and `with_bounds` keeps within those that it's given. Each bound is within the ellipsoid's extent, or else equal to its other bound.
 - A region never has more axes, or keeps to more planes, than it has coordinates, so its size doesn't grow with a run. Each operation returns the right number of coordinates.
+- A count of digits outside 1 to 17 is refused, and any other can only fail with `:overflow`.
+- Reading a text always comes to an end, and taking the text apart never panics. That making a region from its numbers doesn't panic is only tested.
 - `is_smaller` is a strict order. It compares traces, or else ranks and then the number that `volume` is worked out from. Working out the sizes is only tested.
 
 These are proved because the code checks its own answer on every call:
 - A cut leaves the ellipsoid unchanged, or gives one that `is_smaller`. Without bounds, the first means the very same region. An overlap is no larger than either region. Those sizes leave out the margin, so a region that's not much wider than its margin can come out of a cut with wider extents.
 - Bounds never make a step's ellipsoid larger: it's the one that the same ellipsoids give alone, or a smaller one.
+- A line that was written can be read, and gives as many coordinates, and bounds just if the region had them.
 - No region or extent holds a NaN or an infinity.
 
-The claims are on the calls in ellipsoid.stet and tightening.stet, and on the functions that they use. exact/ has the exact arithmetic that the claims speak of, and each proofs/ folder has the lemmas for the code beside it. None of that is compiled.
+The claims are on the calls in ellipsoid.stet, tightening.stet and text.stet, and on the functions that they use. exact/ has the exact arithmetic that the claims speak of, and each proofs/ folder has the lemmas for the code beside it. None of that is compiled.
 
 ## What's only tested
 - Results are the smallest of their families, by comparison with the textbook formulas. That's for any regions in the plane, and for ones with parallel axes in up to seven dimensions.
@@ -130,6 +174,7 @@ The claims are on the calls in ellipsoid.stet and tightening.stet, and on the fu
 - Bounds are no wider than exact interval arithmetic gives, but for the rounding above. Each step and its tightening agree with a plain model, in up to four dimensions, and a cut that narrows nothing changes nothing. A script in test/ checks that a bias's bounds never grow after their first rounding, through a million steps.
 - Regions that are clearly apart are found to be, and `contains` is false of a point that's clearly outside.
 - The margin is as small as this page says and keeps to its limit, and flat regions stay flat, with up to three conserved quantities. A strip or a disturbance that's thinner than the margin doesn't feed it. Two scripts in test/ check the margin, and that the true state is held, through a million steps each.
+- A line's layout and digits, which texts are refused, and how close a region comes back, in up to four dimensions. A damaged line is refused or gives a region that works. A script in test/ tries 400 coordinates, and texts of many megabytes.
 - Which shape matrices are accepted, and that ordinary numbers don't overflow.
 - Nothing panics. The sizes of internal matrices, and that a ratio of weights isn't negative, are checked at run time.
 

@@ -52,6 +52,7 @@ test "what isn't in the layout is refused" {
     ("[", ""),
     ("[", "x["),
     ("]", "]]"),
+    ("]", "]\t"),
     ("]", " ]"),
     ("]", "; ]"),
     ("center", "centre"),

@@ -80,6 +80,15 @@ test "the center and the axes round to the nearest, and the bounds outward" {
     == "[center 0.333; rank 1; axis 0.666; margin 1.01e-8; low -0.334; high 1]"
 }
 
+test "README.md's example" {
+  wide = Ellipsoid.from_radii([1.0 / 3.0, -2.0], [3.0, 0.25])
+  line = bounded(wide, [between(-2.5, 3.0), between(-3.0, 0.0)], :volume).to_text(4)
+  expect line
+    == "[center 0.3333 -2; rank 2; axis 0 0.25; axis 3 0; margin 2.223e-9 0 3.214e-28; "
+      + "low -2.5 -2.251; high 3 -1.749]"
+  expect "{Ellipsoid.from_text(line).center()}" == "[0.3333, -2]"
+}
+
 test "a line that couldn't be read back is an overflow" {
   far = Ellipsoid.point([each(1.2345e300, F64.max_value())])
   expect far.to_text(each(1, 3)) fails :overflow
