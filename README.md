@@ -137,31 +137,32 @@ With bounds, a call that takes a measure costs up to one more cut for each coord
 A line's length goes by the square of the dimension. At 17 digits it's about 700 characters in 6 dimensions, and 120,000 in 100. Reading one takes about 10 µs and 3 to 8 ms, and writing, which reads its own line, takes up to three times as long. Any text takes memory in proportion to its length, and time by at most that length to the power 1.5. The 3 MB of a region with 700 coordinates take 3 s.
 
 ## What's proved
-**No true point is lost.** This holds in any dimension, with or without bounds, for any floats, and with no tolerance, for every call that returns a result.
+**No true point is lost.** This holds in any dimension, with or without bounds, for any floats, and with no tolerance, for every call that returns a result. A region holds a point if it's in the ellipsoid or its margin, and within any bounds.
 - Each way of making a region gives one that holds all the points that you described.
 - If regions hold some points, the result of `map`, `shift` or `sum` holds their exact image or sum. The result of `cut`, `overlap` or `with_bounds` holds each point that's in both sets, and so isn't none if there is one. A run of any length follows, a step at a time.
-- If a region holds a point, so does the one that `from_text` reads from its `to_text`, at any count of digits. That the line parses as the numbers it was made from, and that they were rounded outward where they have to be, is checked on every call.
+- If a region holds a point, so does the one that `from_text` reads from its `to_text`, at any count of digits. For this, `to_text` checks on every call that its line reads back as the same numbers, and that its bounds and margin were rounded outward.
 - If a region holds a point, every `extent` holds that point's exact dot product, `bounds` holds its coordinates, and `contains` is true of it. `separating_direction` finds nothing for regions that share a point.
 
 Where that proof stops:
 - **It assumes that floats round as IEEE 754 says.** Stet promises that, but its prover can't relate a float operation to its exact result. So the rule is stated once, as `floats_round_correctly` in exact/floats.stet, and is only tested.
 - The points have rational coordinates. Regions are closed, so the rest follow, by an argument that the prover hasn't seen.
-- It doesn't say that a result is tight, that a call won't fail with `:overflow`, or that it won't panic.
+- It doesn't say that a result is tight, or that its margin is small. Nor does it, or any proof below, rule out an `:overflow` on ordinary numbers, or a panic anywhere but in parsing a line.
 - It doesn't cover `center`, `semi_axes`, `shape`, `margin` and the sizes, which only describe a region. For a guaranteed bound, use `extent`.
 - It says nothing about a shape matrix that's accepted though it's slightly indefinite, since that describes no ellipsoid. Tests show that its region reaches as far as the matrix says.
 
 These are proved too:
-- A wrong dimension, a NaN, a negative radius, a low that's above its high, and an infinity other than a strip's or a coordinate's bound are refused. Good input can only fail with `:overflow`, apart from a shape that's found to be invalid. For `overlap`, `contains` and `separating_direction`, that last part is only tested.
-- A cut is empty if the strip lies to one side of the region's `extent`, and an overlap if `separating_direction` finds a direction in which the two extents don't meet. Without bounds, they're empty only then.
-- A result has bounds just if an input has. They're finite, and no low is above its high, in those bounds or in that region's extents.
-- `with_bounds`, `cut` and `overlap` never move a bound outward, and `with_bounds` keeps within those that it's given. Each bound is within the ellipsoid's extent, or else equal to its other bound.
-- A region never has more axes, or keeps to more planes, than it has coordinates, so its size doesn't grow with a run. Each operation returns the right number of coordinates.
+- Bad arguments are refused: a wrong dimension, a NaN, a negative radius, a low that's above its high, or an infinity that isn't a strip's or a coordinate's bound. That `from_text` refuses a damaged line, or one with such numbers, is only tested.
+- Good arguments can only fail with `:overflow`, or with `:invalid_shape` in `from_shape`. For `overlap`, `contains` and `separating_direction`, that's only tested.
+- A cut is empty if the strip lies to one side of the region's `extent`. An overlap is empty if `separating_direction` finds a direction in which the two extents don't meet. Without bounds, they're empty only then. That it finds one for regions that are apart is only tested.
+- A map, a shift, a sum, a cut or an overlap has bounds just if an input has. Bounds are finite, and a region with bounds never gives a low above its high, from `bounds` or from `extent`.
+- `with_bounds`, `cut` and `overlap` never move a bound outward, and `with_bounds` keeps within those that it's given. That every step narrows the bounds to the ellipsoid's extents is only tested.
+- The memory that a region needs is limited by its dimension, however long the run, and it never has more axes than coordinates. Each operation returns the right number of coordinates.
 - A count of digits outside 1 to 17 is refused, and any other can only fail with `:overflow`.
 - Reading a text always comes to an end, and taking the text apart never panics. That making a region from its numbers doesn't panic is only tested.
-- `is_smaller` is a strict order. It compares traces, or else ranks and then the number that `volume` is worked out from. Working out the sizes is only tested.
+- `is_smaller` is consistent: two regions are never each smaller than the other, and if a is smaller than b, and b than c, then a is smaller than c. By `:trace` it compares traces, and by `:volume` it compares ranks and then volumes. That those sizes are worked out correctly is only tested.
 
 These are proved because the code checks its own answer on every call:
-- A cut leaves the ellipsoid unchanged, or gives one that `is_smaller`. Without bounds, the first means the very same region. An overlap is no larger than either region. Those sizes leave out the margin, so a region that's not much wider than its margin can come out of a cut with wider extents.
+- A cut leaves the ellipsoid unchanged, or gives one that `is_smaller`. Without bounds, an unchanged ellipsoid means that you get the very same region back. An overlap is no larger than either region. Those sizes leave out the margin, so a region that's not much wider than its margin can come out of a cut with wider extents.
 - Bounds never make a step's ellipsoid larger: it's the one that the same ellipsoids give alone, or a smaller one.
 - A line that was written can be read, and gives as many coordinates, and bounds just if the region had them.
 - No region or extent holds a NaN or an infinity.
