@@ -39,3 +39,13 @@ pub fn is_bounded(region: Ellipsoid, coordinate: Int, low: F64, high: F64) -> Bo
 pub fn reread(region: Ellipsoid, digits: Int) -> Ellipsoid {
   Ellipsoid.from_text(region.to_text(digits))
 }
+
+pub fn narrowed(
+  region: Ellipsoid,
+  direction: [F64],
+  low: F64,
+  high: F64,
+  measure: Measure,
+) -> Ellipsoid {
+  region.cut(direction, low, high, measure) else panic("the strip was said to miss")
+}
