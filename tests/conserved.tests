@@ -2,7 +2,7 @@
 import ellipsoid { Ellipsoid, Measure }
 import math
 import random { Rng }
-import ./helpers { bounded, spans, unbounded }
+import ./helpers { bounded, narrowed, reread, spans, unbounded }
 
 // Turns a system's own coordinates into the region's, and back. Its entries are small whole
 // numbers, so products with them are exact.
@@ -85,4 +85,165 @@ test "every conserved quantity stays known, whatever rank the run starts from" (
 
   expect region.rank() <= moving
   for quantity in mixing.back[moving..] { expect spans(region, quantity, 10.0, 10.0, 1e-8) }
+}
+
+type Start = plain | vague
+
+type Source = fixed | read_from_line | added_up | own_model | fed_back
+
+type Sensors = one | exact | two_on_one_gauge | two_gauges
+
+fn half_width(region: Ellipsoid, direction: [F64]) -> F64 {
+  extent = region.extent(direction)
+  (extent.high - extent.low) / 2.0
+}
+
+fn largest_coordinate(region: Ellipsoid) -> F64 {
+  region.bounds().map(side => max(-side.low, side.high)).max() else 0.0
+}
+
+// README.md's figure, for what the steps bring to a quantity and the widest margin beside it.
+fn allowance(brought: F64, widest: F64) -> F64 { brought + (widest * brought * brought).cbrt() }
+
+// Scales the moving coordinates, and drops the conserved ones.
+fn moving_part(mixing: Mixing, moving: Size, factor: F64) -> List<List<F64>> {
+  kept = List.filled_by(
+    mixing.back.size,
+    i => mixing.back[i].map(x => x * factor * F64(Int(i < moving))),
+  )
+  product(mixing.forward, kept)
+}
+
+fn read_gauge(
+  region: Ellipsoid,
+  gauge: [F64],
+  below: F64,
+  above: F64,
+  measure: Measure,
+) -> Ellipsoid {
+  level = math.dot(gauge, region.center())
+  narrowed(region, gauge, level - below, level + above, measure)
+}
+
+test "what no step moves widens by about what the steps bring, wherever their margins come from" (
+  seed: u64,
+  measure: Measure,
+  start: Start,
+  source: Source,
+  sensors: Sensors,
+) {
+  set_time_limit(120s)
+  var rng = random.new(seed)
+  expect widening(edit rng, measure, start, source, sensors) <= 30.0
+}
+
+// Returns the most that a conserved quantity widens after the first step, over what README.md
+// allows it. That's infinite if the region stops being flat.
+fn widening(
+  edit rng: Rng,
+  measure: Measure,
+  start: Start,
+  source: Source,
+  sensors: Sensors,
+) -> F64 {
+  moving = rng.between(1, 3)
+  size = moving + rng.between(1, 2)
+  mixing = Mixing.draw(edit rng, size)
+  flow = product(product(mixing.forward, decay(size, moving)), mixing.back)
+  center = apply(mixing.forward, List.filled_by(size, i => if i + 1 < size {
+    [0.0, 1.0 / 3.0, 10.0][rng.below(3)]
+  } else {
+    10.0
+  }))
+
+  guess = if start == :vague { 1e4 } else { 1.0 }
+  var region = Ellipsoid.from_axes(
+    center,
+    draw_axes(edit rng, mixing, moving, 0).map(axis => axis.map(x => x * guess)),
+  )
+  gust = Ellipsoid.from_axes(
+    center.map(_ => 0.0),
+    draw_axes(edit rng, mixing, moving, 1).map(axis => axis.map(x => x / 30.0)),
+  )
+  var disturbance = if source == :read_from_line { reread(gust, 12) } else { gust }
+  if source == :added_up {
+    for _ in 0..30 { disturbance = disturbance.sum(gust, measure) }
+  }
+
+  (quantities, gauge) = (mixing.back[moving..], mixing.back[moving - 1])
+  var first = List<F64>(), brought = quantities.map(_ => 0.0), widest = 0.0
+  for step in 0..100 {
+    if source == :own_model {
+      disturbance = disturbance.map(moving_part(mixing, moving, 0.5)).sum(gust, measure)
+    } else if source == :fed_back {
+      disturbance = region.map(moving_part(mixing, moving, 0.125)).sum(gust, measure)
+    }
+
+    predicted = region.map(flow).sum(disturbance, measure)
+    error = if sensors == :exact { 0.0 } else { 0.125 }
+    region = read_gauge(predicted, gauge, 2.0 * error, error, measure)
+    if sensors is :two_on_one_gauge | :two_gauges {
+      other = read_gauge(
+        predicted,
+        if sensors == :two_gauges { mixing.back[0] } else { gauge },
+        0.125,
+        0.25,
+        measure,
+      )
+      region = region.overlap(other, measure) else panic("both hold the center")
+    }
+
+    if region.rank() > moving { return F64.infinity() }
+    if step == 0 {
+      (first, widest) =
+        (quantities.map(each => half_width(region, each)), region.margin().max() else 0.0)
+      continue
+    }
+
+    for i, quantity in quantities {
+      brought[i] += half_width(disturbance, quantity)
+        + 1e-14 * largest_coordinate(predicted) * quantity.sum(x => x.abs())
+    }
+  }
+
+  ratios = List.filled_by(first.size, i => {
+    (half_width(region, quantities[i]) - first[i]) / allowance(brought[i], widest)
+  })
+
+  ratios.max() else 0.0
+}
+
+test "an overlap of two readings knows a conserved quantity as well as they do" (
+  seed: u64,
+  measure: Measure,
+) {
+  var rng = random.new(seed)
+  moving = rng.between(2, 3)
+  mixing = Mixing.draw(edit rng, moving + 1)
+  axes = List.filled_by(moving, i => mixing.forward.map(row => row[i]))
+  (center, quantity) = (mixing.forward.map(row => row.sum()), mixing.back[moving])
+
+  // A long detour leaves a margin that's far wider than a step's rounding.
+  far = center.map(x => 1e5 * x)
+  region = Ellipsoid.from_axes(center, axes).shift(far).shift(far.map(x => -x))
+  error = [0.0, 0.25][rng.below(2)]
+  first = read_gauge(region, mixing.back[0], error, error, measure)
+  second = read_gauge(region, mixing.back[1], error, error, measure)
+  both = first.overlap(second, measure) else panic("both hold the center")
+  before = half_width(region, quantity)
+  brought = 3.0 * 1e-14 * largest_coordinate(region) * quantity.sum(x => x.abs())
+  expect half_width(both, quantity) <= before + allowance(brought, before)
+}
+
+test "a disturbance that a line has tilted leaves a region of any length flat" (
+  seed: u64,
+  measure: Measure,
+) {
+  var rng = random.new(seed)
+  size = rng.between(2, 4)
+  draw = List.filled_by(size - 1, _ => List.filled_by(size, _ => rng.normal()))
+  length = F64(10).powi(rng.between(0, 5))
+  region = Ellipsoid.from_axes(draw[0], draw.map(axis => axis.map(x => x * length)))
+  gust = Ellipsoid.from_axes(draw[0].map(_ => 0.0), [draw[0].map(x => x / 30.0)])
+  expect region.sum(reread(gust, rng.between(8, 12)), measure).rank() == size - 1
 }
