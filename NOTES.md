@@ -16,6 +16,7 @@
 10. A region's bounds are finite, and no low is ever above its high.
 11. What I read back is the region that I wrote, as closely as README.md says, with as many coordinates, and with bounds just if it had them.
 12. No text makes reading crash or hang, and a line that's cut short or has anything extra is refused.
+13. What no step moves only widens by about the sum of what each step, disturbance and trip brings, as README.md says, while the margin is within its limit. It never multiplies from step to step.
 
 ## Other rules
 - By volume, a region with fewer axes counts as smaller, and two with the same number are compared by their length, area and so on.

@@ -13,6 +13,7 @@ import ../exact/vectors { Vector }
 import ../numeric/approx { Approx, bounds_root, exact, hold }
 import ../numeric/matrix { Matrix }
 import ../numeric/rows
+import ./history { usual_roundings }
 import ./margin { Margin }
 import ./meeting { Meeting, Sighting }
 import ./plan { Plan }
@@ -120,7 +121,8 @@ fn follow(meeting: Meeting, chosen: Plan) -> Region {
   // The margins go through the same correction, so a measurement shrinks the region's margin too.
   correction = region.axes.times(gain).times(equations.directions)
   uncorrected = Matrix.identity(region.dimension()).minus(correction.times(meeting.view))
-  margin = region.margin.map(uncorrected).sum(meeting.target.margin.map(correction))
+  usual = usual_roundings(region.center, region.axes)
+  margin = region.margin.map(uncorrected).sum(meeting.target.margin.map(correction), usual)
 
   generators = region.axes.times(from_z).scaled(radius)
   narrowed = Region.enclosing(center, generators, margin)

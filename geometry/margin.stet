@@ -14,20 +14,20 @@ import ../exact/vectors { Vector }
 import ../numeric/approx { Approx, bound_each, bounds, exact, hold }
 import ../numeric/decimals { Digits }
 import ../numeric/matrix { Matrix }
+import ./history { History }
 import ./weights { Weights }
 
-// A new rounding is stretched by the root of the count. Margins that share their history double it
-// each time that they're added, so once there are many, a sum only counts a few more.
+// The most that a line's margin is taken to have.
 const many_roundings = 1 << 20
-const few_roundings = 64
 
-// Past this count, the old roundings grow by a fixed fraction for each new one. A margin that
-// nothing shrinks has reached its limit, and started again, well before then.
+// Past this count, a narrow direction may grow by a fixed fraction for each new rounding. A margin
+// that nothing shrinks has reached its limit, and started again, well before then.
 const max_roundings = 1 << 32
 
 type Roundings = Int where 0 <= it <= max_roundings
 
-// The margin reaches sqrt(h' * shape * h) along a direction h. The count only guides the weights.
+// The margin reaches sqrt(h' * shape * h) along a direction h. The count is of the longest chain of
+// roundings that led to it, and only guides the weights.
 pub type Margin { shape: Matrix, roundings: Roundings } where shape.height == shape.width
 pub Margin is Equal
 
@@ -207,11 +207,16 @@ pub fn Margin.map(self, matrix: Matrix) -> Margin {
   Margin { shape: covering(image), roundings: @roundings }
 }
 
-// Holds the sum of any vector in this margin and any in the other. Weighting the two by their
-// counts treats all roundings alike, whatever each coordinate's units, and n of them reach n times
-// as far.
-pub fn Margin.sum(self, other: Margin) -> Margin {
-  require other.dimension() == @dimension()
+// `usual` is from `usual_roundings`, here and in a sum.
+pub fn Margin.history(self, usual: [F64]) -> History {
+  require usual.size == @dimension()
+
+  History(i => @square(i), @roundings, usual)
+}
+
+// Holds the sum of any vector in this margin and any in the other.
+pub fn Margin.sum(self, other: Margin, usual: [F64]) -> Margin {
+  require other.dimension() == @dimension(), usual.size == @dimension()
 
   claim every m: Vector, n: Vector {
     if @holds(m) and other.holds(n) { result.holds(m.plus(n)) }
@@ -221,9 +226,8 @@ pub fn Margin.sum(self, other: Margin) -> Margin {
   if @roundings == 0 { return other }
   if other.roundings == 0 { return self }
 
-  weights = Weights.of_ratio(F64(other.roundings) / F64(@roundings))
-  shape = @shape_of_sum(other, weights)
-  Margin { shape, roundings: combined_count(@roundings, other.roundings) }
+  shape = @shape_of_sum(other, history.weights(@history(usual), other.history(usual)))
+  Margin { shape, roundings: min(max(@roundings, other.roundings) + 1, max_roundings) }
 }
 
 fn Margin.shape_of_sum(self, other: Margin, weights: Weights) -> Matrix {
@@ -296,11 +300,6 @@ fn rounded_shape(shape: Matrix, digits: Digits) -> List<List<F64>> {
 }
 
 fn Margin.square(self, i: Int) -> F64 { @shape.at(i, i).magnitude() }
-
-fn combined_count(first: Roundings, second: Roundings) -> Roundings {
-  most = max(many_roundings, max(first, second) + few_roundings)
-  min(min(first + second, most), max_roundings)
-}
 
 fn Margin.stretched_shape(self, weight: F64) -> Matrix {
   @shape.scaled(approx.round_up(weight * weight))

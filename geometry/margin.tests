@@ -6,7 +6,7 @@ test "a margin around a box holds its corners" {
 test "a thousand roundings reach a thousand times as far as one, in any units" {
   one = Margin.around_box([1e-8, 1e-30])
   var total = Margin.zero(2)
-  for _ in 0..1000 { total = total.sum(one) }
+  for _ in 0..1000 { total = total.sum(one, [1e-8, 1e-30]) }
   for i in 0..2 {
     expect 1000.0 <= total.radii()[i] / one.radii()[i] <= 1000.001
   }
@@ -15,14 +15,14 @@ test "a thousand roundings reach a thousand times as far as one, in any units" {
 test "roundings still add up linearly after millions of them" {
   one = Margin.around_box([1.0])
   var total = Margin { ..Margin.around_box([5e6]), roundings: 5_000_000 }
-  for _ in 0..1000 { total = total.sum(one) }
+  for _ in 0..1000 { total = total.sum(one, [1.0]) }
   expect total.radii()[0].is_near(5e6 + 1000.0, 0.01) and total.roundings == 5_001_000
 }
 
 test "margins that share their history don't make a new rounding much larger" {
   var tiny = Margin.around_box([1e-60])
-  for _ in 0..100 { tiny = tiny.sum(tiny) }
-  expect tiny.sum(Margin.around_box([1.0])).radii()[0] < 1100.0
+  for _ in 0..100 { tiny = tiny.sum(tiny, [1.0]) }
+  expect tiny.sum(Margin.around_box([1.0]), [1.0]).radii()[0] < 1100.0
 }
 
 test "a margin doesn't grow as it's rotated" {
@@ -45,7 +45,7 @@ test "a margin covers every matrix that an uncertain one stands for" {
 
 test "adding a margin to itself again and again only doubles it" {
   var margin = Margin.around_box([1.0])
-  for _ in 0..100 { margin = margin.sum(margin) }
+  for _ in 0..100 { margin = margin.sum(margin, [1.0]) }
   expect margin.radii()[0].ldexp(-100).is_near(1.0, 1e-9)
 }
 

@@ -3,9 +3,10 @@ part proofs/outlines
 
 import ../exact/matrices { Linear }
 import ../exact/vectors { Vector }
-import ../numeric/approx { Approx, exact, hold }
+import ../numeric/approx { exact, hold }
 import ../numeric/decimals { Digits }
 import ../numeric/matrix { Matrix }
+import ./history { usual_roundings }
 import ./margin { Margin, is_in_shape }
 import ./region { Parts, Region }
 
@@ -81,14 +82,4 @@ pub fn Outline.region(self) -> Region {
 
   // A flat region has to find its planes now. After a step, they would take on that step's tilt.
   region.settled_after(region, region)
-}
-
-// Returns about what one rounding adds to each coordinate's margin. Even a coordinate that's 0 has
-// a margin, from underflow.
-fn usual_roundings(center: [Approx], axes: Matrix) -> List<F64> {
-  lengths = axes.row_bounds()
-  List.filled_by(
-    center.size,
-    i => 4.0 * F64.epsilon() * (center[i].value.abs() + lengths[i]) + 1e-140,
-  )
 }

@@ -8,6 +8,7 @@ import ../exact/vectors { Vector }
 import ../numeric/approx { Approx, bound_each, exact, hold }
 import ../numeric/matrix { Matrix }
 import ../numeric/rows
+import ./history { usual_roundings }
 import ./margin { Margin }
 import ./noise { Noise }
 import ./planes
@@ -133,7 +134,7 @@ fn Region.rounded(center: [Approx], axes: Matrix, margin: Margin) -> Region {
   region = Region {
     center: approx.values(widened),
     axes: axes.rounded(),
-    margin: margin.sum(Margin.around_box(approx.errors(widened))),
+    margin: margin.sum(Margin.around_box(approx.errors(widened)), usual_roundings(center, axes)),
   }
 
   prove every parts: Parts {
@@ -298,7 +299,8 @@ fn Region.kept_in_planes(take self, first: Region, second: Region) -> Region {
   var axes = @axes.transposed().values()
   for edit axis in axes { planes.flatten(edit axis, normals, noise.total()) }
   flattened = Matrix.of_rows(axes, @dimension()).transposed()
-  margin = @margin.sum(Margin.around_box(@axes.minus(flattened).row_bounds()))
+  moved = Margin.around_box(@axes.minus(flattened).row_bounds())
+  margin = @margin.sum(moved, usual_roundings(@center, @axes))
 
   // The axes are found again, since one that was barely clear of the noise may now be gone.
   flat = Region.enclosing(@center, flattened, margin)

@@ -2,6 +2,7 @@
 import ../exact/vectors { Vector }
 import ../numeric/approx
 import ./components
+import ./history { usual_roundings }
 import ./noise { Noise }
 import ./region { Measure, Parts, Region, adds_points }
 import ./weights { Weights }
@@ -14,8 +15,8 @@ pub fn sum(first: Region, second: Region, measure: Measure) -> Region {
   }
 
   center = approx.add(first.center, second.center)
-  margin = first.margin.sum(second.margin)
   joined = first.axes.beside(second.axes)
+  margin = first.margin.sum(second.margin, usual_roundings(center, joined))
   noise = Noise(center, joined, margin.radii())
   tilt_share =
     noise.tilt_share(joined, () => noise.span(first.axes).beside(noise.span(second.axes)))
