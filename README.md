@@ -125,6 +125,7 @@ Every rounding error is bounded as it happens, and carried along as a small marg
 - In a few dimensions, a step adds about 1e-14 of the size of the numbers in it. That's about 1e-11 in a hundred dimensions. Late in a run, a step whose rounding is far wider than usual can add more, by about the root of the number of steps. With bounds, each cut of the tightening counts as a step, here and below. Measurements shrink the margin along with the region.
 - **What no step moves,** such as a flat region's constant or conserved total, widens by about the sum S of what the steps bring: that rounding, and each disturbance's own extent in that direction. Expect up to a few times S. It isn't multiplied from step to step, and the margin from a first guess stays about as it was. Two tanks whose flow comes from a model of its own know their total to 1e-10 after 10,000 steps.
 - One margin serves every direction, so if it's R wide in one, each can also gain about ∛(R S²). Beside a first guess's 7e-8, a constant of 5 is known to 1e-10 after 2,000 steps, and not to 1e-11. A wide margin in a coordinate that's far under a hundredth of the largest can also grow by the root of the number of steps, though only as far as the largest one's rounding.
+- Where a sum, a cut or an overlap adds two wide margins, what lies along a flat region goes into its axes. That stretches them by the margin's share of their thickness, which is at most about a tenth.
 - A step never leaves a margin over 1e-6 of the largest coordinate in its inputs or its result, plus 1e-130. Nor does reading a line. One that grows past that becomes part of the ellipsoid.
 - A cut does nothing to the ellipsoid where it's thinner than its margin, though it still narrows any bounds. A first guess leaves a margin of about 1e-14 of its width, so keep it within about 1e12 times your sensors' precision. The limit above goes by the largest coordinate, so measure a large one, such as a timestamp, from an origin nearby.
 

@@ -51,7 +51,7 @@ pub fn History.new(square: fn(Int) -> F64, roundings: Int, usual: [F64]) -> Hist
 }
 
 // A width counts each coordinate in its usual roundings, or in this if that's more.
-fn least_unit(usual: [F64]) -> F64 { least_share * (usual.max() else 0.0) }
+pub fn least_unit(usual: [F64]) -> F64 { least_share * (usual.max() else 0.0) }
 
 pub fn weights(first: History, second: History) -> Weights {
   Weights.of_ratio(

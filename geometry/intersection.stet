@@ -121,11 +121,11 @@ fn follow(meeting: Meeting, chosen: Plan) -> Region {
   // The margins go through the same correction, so a measurement shrinks the region's margin too.
   correction = region.axes.times(gain).times(equations.directions)
   uncorrected = Matrix.identity(region.dimension()).minus(correction.times(meeting.view))
-  usual = usual_roundings(region.center, region.axes)
-  margin = region.margin.map(uncorrected).sum(meeting.target.margin.map(correction), usual)
+  (kept, gained) = (region.margin.map(uncorrected), meeting.target.margin.map(correction))
 
   generators = region.axes.times(from_z).scaled(radius)
-  narrowed = Region.enclosing(center, generators, margin)
+  usual = usual_roundings(region.center, region.axes)
+  narrowed = Region.enclosing_both(center, generators, kept, gained, usual)
   prove every sighting: Sighting {
     if meeting.has(sighting) and squeeze.holds_itself() { narrowed.holds(sighting.seen.point()) }
   } by {
@@ -152,8 +152,9 @@ fn follow(meeting: Meeting, chosen: Plan) -> Region {
     prove correction.holds(step.correction())
     prove hold(center, step.parts().center)
     prove generators.holds(step.parts().axes)
-    prove margin.holds(step.parts().m)
-    prove step.parts().fit(center, generators, margin)
+    prove kept.holds(step.kept()) and gained.holds(step.gained())
+    prove Parts { ..step.parts(), m: step.kept() }.fit(center, generators, kept)
+    prove Parts { ..step.parts(), m: step.kept() }.with_more(step.gained()) == step.parts()
   }
 
   narrowed.settled_after(region, region)

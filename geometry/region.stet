@@ -1,5 +1,5 @@
 // An ellipsoid together with its margin. Nothing here checks its input or looks for overflow.
-part proofs/enclosure, proofs/steps
+part sliding, proofs/enclosure, proofs/steps, proofs/slides
 
 import ../exact/floats { floats_round_correctly }
 import ../exact/forms { is_inside }

@@ -1,10 +1,11 @@
 // Encloses the Minkowski sum of two regions: every point of one, plus every point of the other.
 import ../exact/vectors { Vector }
 import ../numeric/approx
+import ../numeric/rows
 import ./components
 import ./history { usual_roundings }
 import ./noise { Noise }
-import ./region { Measure, Parts, Region, adds_points }
+import ./region { Measure, Parts, Region, added, adds_points }
 import ./weights { Weights }
 
 pub fn sum(first: Region, second: Region, measure: Measure) -> Region {
@@ -16,8 +17,7 @@ pub fn sum(first: Region, second: Region, measure: Measure) -> Region {
 
   center = approx.add(first.center, second.center)
   joined = first.axes.beside(second.axes)
-  margin = first.margin.sum(second.margin, usual_roundings(center, joined))
-  noise = Noise(center, joined, margin.radii())
+  noise = Noise(center, joined, rows.add(first.margin.radii(), second.margin.radii()))
   tilt_share =
     noise.tilt_share(joined, () => noise.span(first.axes).beside(noise.span(second.axes)))
 
@@ -26,11 +26,13 @@ pub fn sum(first: Region, second: Region, measure: Measure) -> Region {
     :volume => weights_for_least_volume(first, second, noise.with_share(tilt_share))
   }
 
-  total = Region.enclosing(center, weights.join(first.axes, second.axes), margin, tilt_share)
+  (generators, usual) = (weights.join(first.axes, second.axes), usual_roundings(center, joined))
+  total = Region.enclosing_both(center, generators, first.margin, second.margin, usual, tilt_share)
   prove every p: Parts, q: Parts {
     if p.are_of(first) and q.are_of(second) { total.holds(p.point().plus(q.point())) }
   } by {
     adds_points(p, q, weights)
+    prove added(p, q, weights).fit(center, generators, first.margin)
   }
 
   total.settled_after(first, second)

@@ -43,14 +43,21 @@ spec fn Step.correction(self) -> Linear {
   @sighting.seen.axes.times(@gain).times(@equations.directions.real())
 }
 
+// What the result's margin keeps of the region's, and what it gains from the target's.
+spec fn Step.kept(self) -> Vector {
+  seen = @sighting.seen
+  Linear.identity(seen.center.size()).minus(@correction().times(@sighting.view)).apply(seen.m)
+}
+
+spec fn Step.gained(self) -> Vector { @correction().apply(@sighting.target.m) }
+
 spec fn Step.parts(self) -> Parts {
   seen = @sighting.seen
-  uncorrected = Linear.identity(seen.center.size()).minus(@correction().times(@sighting.view))
   Parts {
     center: seen.center.plus(seen.axes.apply(@middle())),
     axes: seen.axes.times(@from_z()).scaled(radius_of(@radius, @in_ball())),
     u: shrunk(@radius, @in_ball()),
-    m: uncorrected.apply(seen.m).plus(@correction().apply(@sighting.target.m)),
+    m: @kept().plus(@gained()),
   }
 }
 

@@ -61,13 +61,18 @@ proof fn flattens_point(parts: Parts, axes: Linear) {
   compare_vectors(flat.point(), parts.point())
 }
 
-pub proof fn adds_points(p: Parts, q: Parts, weights: Weights) {
-  spec total = Parts {
+// The parts of two points' sum, but for the second one's margin.
+pub spec fn added(p: Parts, q: Parts, weights: Weights) -> Parts {
+  Parts {
     center: p.center.plus(q.center),
     axes: weights.joined(p.axes, q.axes),
     u: weights.merged(p.u, q.u),
-    m: p.m.plus(q.m),
+    m: p.m,
   }
+}
+
+pub proof fn adds_points(p: Parts, q: Parts, weights: Weights) {
+  spec total = added(p, q, weights).with_more(q.m)
 
   require p.have_size(p.m.size()), q.have_size(p.m.size()), p.u.is_in_ball(), q.u.is_in_ball()
 
