@@ -168,7 +168,7 @@ fn Equations.new(meeting: Meeting) -> Equations {
   }
 
   components = meeting.constraints.map(each => each.component)
-  directions = Matrix.of_rows(components.map(each => each.direction), meeting.target.dimension())
+  directions = Matrix.of_rows(meeting.directions(), meeting.target.dimension())
   first = Matrix.of_rows(components.map(each => each.first), meeting.region.rank())
   second = Matrix.of_rows(components.map(each => each.second), meeting.target.rank())
 

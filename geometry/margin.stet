@@ -193,6 +193,13 @@ pub fn Margin.radii(self) -> List<F64> {
   List.filled_by(@dimension(), i => approx.sqrt_bound(@shape.at(i, i)))
 }
 
+// This is only an estimate, since it leaves out its errors.
+pub fn Margin.shape_times(self, direction: [F64]) -> List<F64> {
+  require direction.size == @dimension()
+
+  @shape.apply(direction.map(exact)).map(x => x.value)
+}
+
 pub fn Margin.map(self, matrix: Matrix) -> Margin {
   require matrix.width == @dimension()
 

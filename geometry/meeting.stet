@@ -25,9 +25,9 @@ pub data Meeting {
   offset: List<Approx>,
 
   // The equation in coordinates that are independent of each other. Where both sides are flat, it
-  // says nothing about u or v, and only the direction is kept.
+  // says nothing about u or v.
   constraints: List<Constraint>,
-  flat_directions: List<List<F64>>,
+  flat: List<Component>,
 }
 
 // A point of the region, the exact view, and the point of the target that it's seen as.
@@ -89,16 +89,45 @@ pub fn Meeting.new(
   target_noise = rows.scaled(rows.add(viewed_noise.fresh, target.noise().total()), noise_factor)
   noise = rows.add(target_noise, rows.scaled(viewed_noise.carried, noise_factor))
 
-  var constraints = List<Constraint>(), flat_directions = List<List<F64>>()
+  var constraints = List<Constraint>(), flat = List<Component>()
   for component in components.decompose(viewed_axes, target.axes, noise) {
     if component.is_flat() {
-      flat_directions.push(component.direction)
+      flat.push(component)
     } else {
       constraints.push(Constraint(component, offset, target_noise))
     }
   }
 
-  Meeting { region, view, target, viewed_axes, offset, constraints, flat_directions }
+  Meeting { region, view, target, viewed_axes, offset, constraints, flat }
+}
+
+// Returns the constraints' directions. Adding a flat direction to one changes nothing but how much
+// of the target's margin it sees. Where the target is exact, the result has no axis to slide that
+// into, so it's made as little as it can be.
+pub fn Meeting.directions(self) -> List<List<F64>> {
+  var directions = @constraints.map(each => each.component.direction), rest = copy @flat
+  if @constraints.all(each => each.component.second_square > 0.0) { return directions }
+
+  while rest.pop() is some(flat) {
+    // A large multiple would magnify the regions' tilt, so that counts against it.
+    pull = @target.margin.shape_times(flat.direction)
+    share = rows.scaled(pull, 1.0 / (math.dot(pull, flat.direction) + flat.spread(1.0, 1.0)))
+    for edit other in rest {
+      other.direction = without(other.direction, flat.direction, share)
+    }
+
+    for i, each in @constraints {
+      if each.component.second_square == 0.0 {
+        directions[i] = without(directions[i], flat.direction, share)
+      }
+    }
+  }
+
+  directions
+}
+
+fn without(direction: [F64], flat: [F64], share: [F64]) -> List<F64> {
+  rows.add(direction, rows.scaled(flat, -math.dot(share, direction)))
 }
 
 // With weights a and b, the vector that joins u/a and v/b is in a unit ball, and the constraints

@@ -14,7 +14,7 @@ pub fn candidates(first: Region, second: Region) -> List<List<F64>> {
 
   identity = Matrix.identity(first.dimension())
   meeting = Meeting(first, identity, second)
-  var directions = meeting.flat_directions + [toward_widest_gap(meeting)]
+  var directions = meeting.flat.map(each => each.direction) + [toward_widest_gap(meeting)]
 
   // Taking such axes as flat may show a gap that they hide.
   if meeting.constraints.any(each => each.component.noise * barely_thick > 1.0) {

@@ -1,5 +1,6 @@
 // Runs in which one quantity is known exactly, and no step moves it.
 import ellipsoid { Ellipsoid, Measure }
+import math
 import ./helpers { narrowed, reread, spans }
 
 // Here x drifts, and y is exactly 2.
@@ -103,4 +104,26 @@ test "fusing two exact gauges doesn't cost three tanks their total" {
   }
 
   expect region.rank() == 0 and spans(region, [1.0; 3], 30.0, 30.0, 1e-9)
+}
+
+test "nor does it cost a quantity that mixes all the coordinates" {
+  set_time_limit(120s)
+  measure = each(Measure.all)
+  flow: List<List<F64>> = [[1.25, -0.5, 0.25], [1.0, 0.0, 0.0], [0.75, -0.5, 0.75]]
+  gust = Ellipsoid.from_axes([0.0; 3], [[0.5, 0.125, -0.375], [-0.25, -1.25, -1.0]])
+  var region = Ellipsoid.point([30.0, 40.0, 20.0])
+  for _ in 0..100 {
+    predicted = region.map(flow).sum(gust, measure)
+    first = read_exactly(predicted, [1.0, 0.0, -1.0], measure)
+    second = read_exactly(predicted, [-1.0, 1.0, 0.0], measure)
+    region = first.overlap(second, measure) else panic("both hold the center")
+  }
+
+  expect region.rank() == 0 and spans(region, [1.0, -1.0, 1.0], 10.0, 10.0, 1e-8)
+}
+
+// Takes a reading that agrees with the center.
+fn read_exactly(region: Ellipsoid, gauge: [F64], measure: Measure) -> Ellipsoid {
+  level = math.dot(gauge, region.center())
+  narrowed(region, gauge, level, level, measure)
 }
