@@ -124,6 +124,7 @@ fn main() {
 Every rounding error is bounded as it happens, and carried along as a small margin around the ellipsoid. `extent`, `contains` and the tests for emptiness include it, so they need no tolerance from you, however long the run.
 - In a few dimensions, a step adds about 1e-14 of the size of the numbers in it. That's about 1e-11 in a hundred dimensions. Late in a run, a step whose rounding is far wider than usual can add more, by about the root of the number of steps. With bounds, each cut of the tightening counts as a step, here and below. Measurements shrink the margin along with the region.
 - **What no step moves,** such as a flat region's constant or conserved total, widens by about the sum S of what the steps bring: that rounding, and each disturbance's own extent in that direction. Expect up to a few times S. It isn't multiplied from step to step, and the margin from a first guess stays about as it was. Two tanks whose flow comes from a model of its own know their total to 1e-10 after 10,000 steps.
+- Two things can widen it faster. A disturbance that a line has tilted can tilt the region, and each step then brings that angle over the region's whole length. And if you overlap two estimates, or work a disturbance out from the region itself, it can still be multiplied where the region is hardly thicker than its margin. That's rare, and takes exact or nearly exact readings, or a very vague first guess. Then cut one estimate by both sensors.
 - One margin serves every direction, so if it's R wide in one, each can also gain about ∛(R S²). Beside a first guess's 7e-8, a constant of 5 is known to 1e-10 after 2,000 steps, and not to 1e-11. A wide margin in a coordinate that's far under a hundredth of the largest can also grow by the root of the number of steps, though only as far as the largest one's rounding.
 - Where a sum, a cut or an overlap adds two wide margins, what lies along a flat region goes into its axes. That stretches them by the margin's share of their thickness, which is at most about a tenth.
 - A step never leaves a margin over 1e-6 of the largest coordinate in its inputs or its result, plus 1e-130. Nor does reading a line. One that grows past that becomes part of the ellipsoid.
@@ -177,7 +178,7 @@ The claims are on the calls in ellipsoid.stet, tightening.stet and text.stet, an
 - Volumes and their order agree with exact determinants, in units up to 1e60 apart.
 - Bounds are no wider than exact interval arithmetic gives, but for the rounding above. Each step and its tightening agree with a plain model, in up to four dimensions, and a cut that narrows nothing changes nothing. A script in test/ checks that a bias's bounds never grow after their first rounding, through a million steps.
 - Regions that are clearly apart are found to be, and `contains` is false of a point that's clearly outside.
-- The margin is as small as this page says and keeps to its limit, and flat regions stay flat, with up to three conserved quantities. A strip or a disturbance that's thinner than the margin doesn't feed it. Two scripts in test/ check the margin, and that the true state is held, through a million steps each.
+- The margin is as small as this page says and keeps to its limit, and flat regions stay flat, with up to three conserved quantities. In random runs of up to five dimensions, what no step moves widens by no more than 30 times the figure above, with disturbances from earlier calls or a line, overlaps and vague first guesses. A strip or a disturbance that's thinner than the margin doesn't feed it. Two scripts in test/ check the margin, and that the true state is held, through a million steps each.
 - A line's layout and digits, which texts are refused, and how close a region comes back, in up to four dimensions. A damaged line is refused or gives a region that works. A script in test/ tries 400 coordinates, and texts of many megabytes.
 - Which shape matrices are accepted, and that ordinary numbers don't overflow.
 - Nothing panics. The sizes of internal matrices, and that a ratio of weights isn't negative, are checked at run time.

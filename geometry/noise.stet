@@ -17,7 +17,7 @@ const shortest_axis = 1e-140
 const steepest_tilt = 1e-6
 
 // An axis has to clear the margin's share by this factor, so that weighting it can't hide it again.
-const headroom = 8.0
+pub const headroom = 8.0
 
 // For each coordinate, the thickness that this step's rounding could explain, and the margin that
 // earlier steps left.

@@ -298,19 +298,31 @@ fn Region.kept_in_planes(take self, first: Region, second: Region) -> Region {
 
   var axes = @axes.transposed().values()
   for edit axis in axes { planes.flatten(edit axis, normals, noise.total()) }
-  flattened = Matrix.of_rows(axes, @dimension()).transposed()
-  moved = Margin.around_box(@axes.minus(flattened).row_bounds())
+  flat = @tilted_to(Matrix.of_rows(axes, @dimension()).transposed())
+  Region { ..flat, normals: planes.completed(normals, flat.axes, noise) }
+}
+
+// Takes on these axes in place of its own, and widens the margin by as far as that moves any point.
+pub fn Region.tilted_to(self, axes: Matrix) -> Region {
+  require axes.height == @dimension(), axes.width == @rank()
+
+  claim result.dimension() == @dimension()
+  claim every x: Vector, a: Linear {
+    if @holds(x) and axes.holds(a) { result.holds(x) }
+  }
+
+  moved = Margin.around_box(@axes.minus(axes).row_bounds())
   margin = @margin.sum(moved, usual_roundings(@center, @axes))
 
   // The axes are found again, since one that was barely clear of the noise may now be gone.
-  flat = Region.enclosing(@center, flattened, margin)
-  prove every parts: Parts {
-    if parts.are_of(self) { flat.holds(parts.point()) }
+  tilted = Region.enclosing(@center, axes, margin)
+  prove every parts: Parts, a: Linear {
+    if parts.are_of(self) and axes.holds(a) { tilted.holds(parts.point()) }
   } by {
-    flattens_point(parts, Linear.of(axes, @dimension()).transposed())
+    flattens_point(parts, a)
   }
 
-  Region { ..flat, normals: planes.completed(normals, flat.axes, noise) }
+  tilted
 }
 
 // Returns the normals of the earlier region's planes that this one is still in.

@@ -1,10 +1,11 @@
 // Encloses the Minkowski sum of two regions: every point of one, plus every point of the other.
 import ../exact/vectors { Vector }
-import ../numeric/approx
+import ../numeric/approx { exact }
+import ../numeric/matrix { Matrix }
 import ../numeric/rows
 import ./components
 import ./history { usual_roundings }
-import ./noise { Noise }
+import ./noise { Noise, headroom }
 import ./region { Measure, Parts, Region, added, adds_points }
 import ./weights { Weights }
 
@@ -15,18 +16,81 @@ pub fn sum(first: Region, second: Region, measure: Measure) -> Region {
     if first.holds(x) and second.holds(y) { result.holds(x.plus(y)) }
   }
 
-  center = approx.add(first.center, second.center)
   joined = first.axes.beside(second.axes)
-  noise = Noise(center, joined, rows.add(first.margin.radii(), second.margin.radii()))
+  carried = rows.add(first.margin.radii(), second.margin.radii())
+  noise = Noise(approx.add(first.center, second.center), joined, carried)
   tilt_share =
     noise.tilt_share(joined, () => noise.span(first.axes).beside(noise.span(second.axes)))
 
-  weights = match measure {
-    :trace => Weights.for_least_trace(first.axes, second.axes)
-    :volume => weights_for_least_volume(first, second, noise.with_share(tilt_share))
+  (thickness, explained) = (noise.with_share(tilt_share), noise.with_share(headroom * tilt_share))
+  total = if second.trace() <= first.trace() {
+    level = leveled(second, first, explained) else second
+    weighted_sum(first, level, measure, thickness, tilt_share)
+  } else {
+    level = leveled(first, second, explained) else first
+    weighted_sum(level, second, measure, thickness, tilt_share)
   }
 
-  (generators, usual) = (weights.join(first.axes, second.axes), usual_roundings(center, joined))
+  total.settled_after(first, second)
+}
+
+// Takes out a short region's tilt from a long one, if it's within this thickness. The sum would
+// stretch the tilt along with the region, and could make an axis of it.
+fn leveled(short: Region, long: Region, thickness: [F64]) -> Region? {
+  require long.dimension() == short.dimension(), thickness.size == short.dimension()
+
+  claim if result is some(level) { level.dimension() == short.dimension() }
+  claim every x: Vector {
+    if result is some(level) and short.holds(x) { level.holds(x) }
+  }
+
+  if short.rank() == 0 or max(short.rank(), long.rank()) == short.dimension() { return none }
+
+  // Only a region that has been through more than a step's rounding can have been tilted by it.
+  noise = short.noise()
+  if is_within(noise.carried, noise.fresh) { return none }
+
+  // The long axes have most of the say in the plane that fits them all.
+  joined = short.axes.beside(long.axes)
+  basis = rows.orthonormalize(joined.values(), joined.width, thickness).basis
+  if basis.size == short.dimension() { return none }
+  own_part = Matrix.filled_by(basis.size, short.rank(), (i, j) => exact(basis[i][j]))
+  level = joined.times_transposed(Matrix.of_rows(basis, joined.width)).times(own_part).values()
+  axes = Matrix.of_rows(level, short.rank())
+
+  is_level = is_within(short.axes.minus(axes).row_bounds(), noise.fresh)
+  if is_level { none } else { short.tilted_to(axes) }
+}
+
+fn is_within(lengths: [F64], limits: [F64]) -> Bool {
+  require lengths.size == limits.size
+
+  every i in 0..lengths.size { lengths[i] <= limits[i] }
+}
+
+// `thickness` is the noise in each coordinate, with the fraction `tilt_share` of the margins.
+fn weighted_sum(
+  first: Region,
+  second: Region,
+  measure: Measure,
+  thickness: [F64],
+  tilt_share: F64,
+) -> Region {
+  require first.dimension() == second.dimension()
+
+  claim result.dimension() == first.dimension()
+  claim every x: Vector, y: Vector {
+    if first.holds(x) and second.holds(y) { result.holds(x.plus(y)) }
+  }
+
+  weights = match measure {
+    :trace => Weights.for_least_trace(first.axes, second.axes)
+    :volume => weights_for_least_volume(first, second, thickness)
+  }
+
+  center = approx.add(first.center, second.center)
+  generators = weights.join(first.axes, second.axes)
+  usual = usual_roundings(center, generators)
   total = Region.enclosing_both(center, generators, first.margin, second.margin, usual, tilt_share)
   prove every p: Parts, q: Parts {
     if p.are_of(first) and q.are_of(second) { total.holds(p.point().plus(q.point())) }
@@ -35,7 +99,7 @@ pub fn sum(first: Region, second: Region, measure: Measure) -> Region {
     prove added(p, q, weights).fit(center, generators, first.margin)
   }
 
-  total.settled_after(first, second)
+  total
 }
 
 fn weights_for_least_volume(first: Region, second: Region, noise: [F64]) -> Weights {
