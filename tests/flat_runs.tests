@@ -127,3 +127,30 @@ fn read_exactly(region: Ellipsoid, gauge: [F64], measure: Measure) -> Ellipsoid 
   level = math.dot(gauge, region.center())
   narrowed(region, gauge, level, level, measure)
 }
+
+test "restarts at 12 digits leave a constant as it was" {
+  set_time_limit(120s)
+  (measure, (steps, between)) = (each(Measure.all), each((2000, 1), (20_000, 100)))
+  var region = constant()
+  for step in 1..=steps {
+    region = read_x(region.sum(drift(), measure), signal(step) - 0.1, signal(step) + 0.1, measure)
+    if step % between == 0 { region = reread(region, 12) }
+  }
+
+  trips = F64(steps / between)
+  expect region.rank() == 1 and spans(region, [0.0, 1.0], 2.0, 2.0, 2e-11 * trips)
+}
+
+test "restarts don't cost three tanks with an exact gauge their total" {
+  set_time_limit(120s)
+  flow: List<List<F64>> = [[0.75, 0.5, 0.125], [0.125, 0.25, 0.25], [0.125, 0.25, 0.625]]
+  (pipe, measure) = (Ellipsoid.from_axes([0.0; 3], [[0.125, -0.125, 0.0]]), each(Measure.all))
+  var region = Ellipsoid.from_axes([10.0; 3], [[5.0, -5.0, 0.0], [0.0, 5.0, -5.0]])
+  for _ in 0..500 {
+    predicted = region.map(flow).sum(pipe, measure)
+    level = predicted.center()[0]
+    region = reread(narrowed(predicted, [1.0, 0.0, 0.0], level, level, measure), 17)
+  }
+
+  expect region.rank() <= 1 and spans(region, [1.0; 3], 30.0, 30.0, 1e-9)
+}
