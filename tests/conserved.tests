@@ -134,17 +134,30 @@ test "what no step moves widens by about what the steps bring, wherever their ma
 ) {
   set_time_limit(120s)
   var rng = random.new(seed)
-  expect widening(edit rng, measure, start, source, sensors) <= 30.0
+  expect widening(edit rng, measure, start, source, sensors, 0) <= 30.0
+}
+
+test "and by about what each trip brings, if the run restarts from a line" (
+  seed: u64,
+  measure: Measure,
+  start: Start,
+  source: Source,
+  sensors: Sensors,
+) {
+  set_time_limit(120s)
+  var rng = random.new(seed)
+  expect widening(edit rng, measure, start, source, sensors, rng.between(12, 17)) <= 30.0
 }
 
 // Returns the most that a conserved quantity widens after the first step, over what README.md
-// allows it. That's infinite if the region stops being flat.
+// allows it. That's infinite if the region stops being flat. With 0 digits, the run never restarts.
 fn widening(
   edit rng: Rng,
   measure: Measure,
   start: Start,
   source: Source,
   sensors: Sensors,
+  digits: Int,
 ) -> F64 {
   moving = rng.between(1, 3)
   size = moving + rng.between(1, 2)
@@ -193,6 +206,11 @@ fn widening(
       region = region.overlap(other, measure) else panic("both hold the center")
     }
 
+    var rounding = 1e-14
+    if digits > 0 {
+      (region, rounding) = (reread(region, digits), 1e-14 + F64(10).powi(1 - digits))
+    }
+
     if region.rank() > moving { return F64.infinity() }
     if step == 0 {
       (first, widest) =
@@ -202,7 +220,7 @@ fn widening(
 
     for i, quantity in quantities {
       brought[i] += half_width(disturbance, quantity)
-        + 1e-14 * largest_coordinate(predicted) * quantity.sum(x => x.abs())
+        + rounding * largest_coordinate(predicted) * quantity.sum(x => x.abs())
     }
   }
 
