@@ -100,7 +100,7 @@ fn main() {
 }
 ```
 ```text
-[center 0.3333 -2; rank 2; axis 0 0.25; axis 3 0; margin 2.223e-9 0 3.214e-28; low -2.5 -2.251; high 3 -1.749]
+[center 0.3333 -2; rank 2; axis 0 0.25; axis 3 0; margin 2.223e-9 0 6.974e-28; low -2.5 -2.251; high 3 -1.749]
 ```
 **The layout.** A line is these fields, in this order, in square brackets. A semicolon and a space come between fields, and one space before each number. Numbers are decimal, with or without an exponent.
 
@@ -109,21 +109,22 @@ fn main() {
 | `center` | One for each coordinate |
 | `rank` | How many axes follow, which is no more than there are coordinates |
 | `axis`, for each axis | One for each coordinate. The axes are as `from_axes` takes them, so they needn't be perpendicular. A number that's only rounding, under about 2e-15 of its coordinate's half-width, is written as 0 |
-| `margin` | The lower triangle of the margin's shape matrix, row by row, in at most 6 digits. These are squares of lengths |
+| `margin` | The lower triangle of the margin's shape matrix, row by row, in 6 digits or 5 fewer than the rest, whichever is more, but never in more than the rest. These are squares of lengths |
+| `roundings` | How many roundings in a row have led to the margin, at least 1. It only guides later steps. It's left out for 8 or fewer, and then counts as 8 |
 | `low`, `high` | One for each coordinate. Both are left out if the region has no bounds |
 
 **What's refused.** Writing fails with `:invalid_digits`, or with `:overflow` if the line couldn't be read back, as when rounding moves a number by over about 1e150. Reading ignores spaces and line breaks at either end. It fails with `:invalid_text` if a line is cut short, has anything extra or isn't in the layout. Bad numbers give `:not_finite`, `:overflow`, `:reversed_bounds`, or `:invalid_shape` for a margin that's no shape matrix. There's no checksum, so if your link can change a digit, add one.
 
 **How close.** With d digits in n dimensions, let u be 10^(1-d) + 5e-16. A coordinate's size is the largest absolute value that it takes in the ellipsoid.
 - Each number of the center moves by at most u/2 of itself, and each bound moves outward by at most u of itself. A number that's short enough already, such as 0.1, stays as it is. Bounds then narrow to the ellipsoid's extents, as after a map.
-- A coordinate's half-width changes by at most u of its size, and its margin is at most n × (u × its size + twice its old margin). Reading also rounds as a step does, which in a few dimensions adds from 1e-15 of the size to at most 1e-11.
+- A coordinate's half-width changes by at most u of its size, and its margin is at most n × (s × u × its size + twice its old margin). Here s is 1, unless some coordinate's old margin is k times u/2 of its size, with k over 1. Then s is √k, which is the price of not multiplying that margin. Reading also rounds as a step does, which in a few dimensions adds from 1e-15 of the size to at most 1e-11.
 - **With 7 digits or fewer, that margin can pass its limit,** described below, and become part of the ellipsoid. So can one that was near its limit already, or 8 digits in many dimensions. A half-width r then grows to at most about √(r² + 2mR + m²), where R is the root of the trace, and m is n times the widest such margin. A round region hardly notices, but a thin one is only right to about half of the digits across its thin side, and a flat one stops being flat. At 6 digits, a tilted segment 6 long comes back 0.01 thick.
-- Each trip through a line adds its own rounding, even to a bound that no step moves. A flat region also stays tilted by it, which adds to the margin at every later step. So to go on with a long run, use 12 digits or more, and 17 if you restart often. At 17, three tanks that restart after each of a thousand steps still know their total to within 1e-9.
+- Each trip through a line adds its own rounding, even to a bound that no step moves. A flat region also stays tilted by it, which adds to the margin at every later step. So to go on with a long run, use 12 digits or more. At 12, a constant of 2 widens by less than 2e-11 a trip. At 17, three tanks that restart after each of a thousand steps still know their total to within 1e-9.
 
 ## The numerical margin
 Every rounding error is bounded as it happens, and carried along as a small margin around the ellipsoid. `extent`, `contains` and the tests for emptiness include it, so they need no tolerance from you, however long the run.
 - In a few dimensions, a step adds about 1e-14 of the size of the numbers in it. That's about 1e-11 in a hundred dimensions. Late in a run, a step whose rounding is far wider than usual can add more, by about the root of the number of steps. With bounds, each cut of the tightening counts as a step, here and below. Measurements shrink the margin along with the region.
-- **What no step moves,** such as a flat region's constant or conserved total, widens by about the sum S of what the steps bring: that rounding, and each disturbance's own extent in that direction. Expect up to a few times S. It isn't multiplied from step to step, and the margin from a first guess stays about as it was. Two tanks whose flow comes from a model of its own know their total to 1e-10 after 10,000 steps.
+- **What no step moves,** such as a flat region's constant or conserved total, widens by about the sum S of what the steps bring: that rounding, each disturbance's own extent in that direction, and up to u of its size for each trip through a line. Expect up to a few times S. It isn't multiplied from step to step, and the margin from a first guess stays about as it was. Two tanks whose flow comes from a model of its own know their total to 1e-10 after 10,000 steps.
 - Two things can widen it faster. A disturbance that a line has tilted can tilt the region, and each step then brings that angle over the region's whole length. And if you overlap two estimates, or work a disturbance out from the region itself, it can still be multiplied where the region is hardly thicker than its margin. That's rare, and takes exact or nearly exact readings, or a very vague first guess. Then cut one estimate by both sensors.
 - One margin serves every direction, so if it's R wide in one, each can also gain about ∛(R S²). Beside a first guess's 7e-8, a constant of 5 is known to 1e-10 after 2,000 steps, and not to 1e-11. A wide margin in a coordinate that's far under a hundredth of the largest can also grow by the root of the number of steps, though only as far as the largest one's rounding.
 - Where a sum, a cut or an overlap adds two wide margins, what lies along a flat region goes into its axes. That stretches them by the margin's share of their thickness, which is at most about a tenth.
@@ -138,7 +139,7 @@ A step takes time in proportion to the cube of the dimension. A map, a sum and a
 
 With bounds, a call that takes a measure costs up to one more cut for each coordinate, which makes it the fourth power. A cut takes about 15 µs in 6 dimensions, and 10 ms in 100. So those three steps take 100 to 250 µs in 6, and 0.2 to 3 s in 100, by how many of the extra cuts help. A map or a shift only works out each coordinate's extent, which adds about half of a map's time.
 
-A line's length goes by the square of the dimension. At 17 digits it's about 700 characters in 6 dimensions, and 120,000 in 100. Reading one takes about 10 µs and 3 to 8 ms, and writing, which reads its own line, takes up to three times as long. Any text takes memory in proportion to its length, and time by at most that length to the power 1.5. The 3 MB of a region with 700 coordinates take 3 s.
+A line's length goes by the square of the dimension. At 17 digits it's about 750 characters in 6 dimensions, and 120,000 in 100, for a new region. A run fills in the margin, which makes it up to 70% longer. Reading one takes about 10 µs and 3 to 8 ms, and writing, which reads its own line, takes up to three times as long. Any text takes memory in proportion to its length, and time by at most that length to the power 1.5. The 3 MB of a region with 700 coordinates take 3 s.
 
 ## What's proved
 **No true point is lost.** This holds in any dimension, with or without bounds, for any floats, and with no tolerance, for every call that returns a result. A region holds a point if it's in the ellipsoid or its margin, and within any bounds.
@@ -178,7 +179,7 @@ The claims are on the calls in ellipsoid.stet, tightening.stet and text.stet, an
 - Volumes and their order agree with exact determinants, in units up to 1e60 apart.
 - Bounds are no wider than exact interval arithmetic gives, but for the rounding above. Each step and its tightening agree with a plain model, in up to four dimensions, and a cut that narrows nothing changes nothing. A script in test/ checks that a bias's bounds never grow after their first rounding, through a million steps.
 - Regions that are clearly apart are found to be, and `contains` is false of a point that's clearly outside.
-- The margin is as small as this page says and keeps to its limit, and flat regions stay flat, with up to three conserved quantities. In random runs of up to five dimensions, what no step moves widens by no more than 30 times the figure above, with disturbances from earlier calls or a line, overlaps and vague first guesses. A strip or a disturbance that's thinner than the margin doesn't feed it. Two scripts in test/ check the margin, and that the true state is held, through a million steps each.
+- The margin is as small as this page says and keeps to its limit, and flat regions stay flat, with up to three conserved quantities. In random runs of up to five dimensions, what no step moves widens by no more than 30 times the figure above, with disturbances from earlier calls or a line, overlaps, vague first guesses and restarts. A strip or a disturbance that's thinner than the margin doesn't feed it. Two scripts in test/ check the margin, and that the true state is held, through a million steps each.
 - A line's layout and digits, which texts are refused, and how close a region comes back, in up to four dimensions. A damaged line is refused or gives a region that works. A script in test/ tries 400 coordinates, and texts of many megabytes.
 - Which shape matrices are accepted, and that ordinary numbers don't overflow.
 - Nothing panics. The sizes of internal matrices, and that a ratio of weights isn't negative, are checked at run time.

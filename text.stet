@@ -2,7 +2,7 @@
 part of ellipsoid
 
 import ./geometry/box { is_within }
-import ./geometry/outline { Outline }
+import ./geometry/outline { Outline, few_roundings }
 import ./numeric/decimals { Digits }
 
 const blank = ascii_set(" \r\n")
@@ -103,12 +103,13 @@ fn Line.region(self) -> Ellipsoid fails Problem {
 }
 
 fn Line.text(self) -> Text {
-  Outline { center, axes, margin } = @outline
+  Outline { center, axes, margin, roundings } = @outline
   var fields: List<Text> = [field_of("center", center), "rank {axes.size}"]
   fields += axes.map(axis => field_of("axis", axis))
   fields.push(
     field_of("margin", List.filled_by(margin.size, i => copy margin[i][..i + 1]).join([]))
   )
+  if roundings != few_roundings { fields.push(field_of("roundings", [roundings])) }
   if @bounds is some(sides) {
     fields.push(field_of("low", sides.map(side => side.low)))
     fields.push(field_of("high", sides.map(side => side.high)))
@@ -130,8 +131,16 @@ fn Line.parse(text: Str) -> Line fails Problem {
   if rank > center.size or fields.size < rank + 3 { fail :invalid_text }
 
   axes = fields[2..rank + 2].map(field => parse_vector(field, "axis", center.size))
-  outline = Outline { center, axes, margin: parse_margin(fields[rank + 2], center.size) }
-  Line { outline, bounds: parse_bounds(fields[rank + 3..], center.size) }
+  margin = parse_margin(fields[rank + 2], center.size)
+  var rest = fields[rank + 3..], roundings = few_roundings
+  if rest.first() is some(field) and field.starts_with("roundings") {
+    roundings = parse_vector(field, "roundings", 1)[0]
+    if roundings < 1.0 { fail :invalid_text }
+    rest = rest[1..]
+  }
+
+  outline = Outline { center, axes, margin, roundings }
+  Line { outline, bounds: parse_bounds(rest, center.size) }
 }
 
 // A region's memory goes by the square of its dimension. So does this field's length, which keeps a

@@ -17,14 +17,14 @@ const least_share = 0.01
 const min_width = 1e-6
 const max_width = 1e12
 
-// Returns about what one rounding adds to each coordinate's margin. Even a 0 has a margin, from
-// underflow.
-pub fn usual_roundings(center: [Approx], axes: Matrix) -> List<F64> {
+// Returns about what one rounding adds to each coordinate's margin, where `coarseness` is any more
+// than a float's that it loses of each number. Even a 0 has a margin, from underflow.
+pub fn usual_roundings(center: [Approx], axes: Matrix, coarseness: F64 = 0.0) -> List<F64> {
   require axes.height == center.size
 
   List.filled_by(center.size, i => {
     size = center[i].value.abs() + axes.row(i).sum(x => x.value * x.value).sqrt()
-    4.0 * F64.epsilon() * size + 1e-140
+    (coarseness + 4.0 * F64.epsilon()) * size + 1e-140
   })
 }
 

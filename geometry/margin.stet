@@ -17,18 +17,17 @@ import ../numeric/matrix { Matrix }
 import ./history { History }
 import ./weights { Weights }
 
-// The most that a line's margin is taken to have.
-const many_roundings = 1 << 20
-
 // Past this count, a narrow direction may grow by a fixed fraction for each new rounding. A margin
 // that nothing shrinks has reached its limit, and started again, well before then.
-const max_roundings = 1 << 32
+pub const max_roundings = 1 << 32
 
-type Roundings = Int where 0 <= it <= max_roundings
+pub type Roundings = Int where 0 <= it <= max_roundings
 
 // The margin reaches sqrt(h' * shape * h) along a direction h. The count is of the longest chain of
 // roundings that led to it, and only guides the weights.
-pub type Margin { shape: Matrix, roundings: Roundings } where shape.height == shape.width
+pub type Margin { shape: Matrix, pub readonly roundings: Roundings }
+  where shape.height == shape.width
+
 pub Margin is Equal
 
 // Whether the vector is in the margin.
@@ -71,19 +70,15 @@ pub fn Margin.around_box(radii: [F64]) -> Margin {
   }
 }
 
-// Returns the margin with this shape. It counts as the roundings that it would take to get there,
-// at about `steps` each. Counted as one, it would be stretched by the root of the number that
-// follow.
-pub fn Margin.of_shape(shape: [List<F64>], steps: [F64]) -> Margin {
-  require shape.all(row => row.size == shape.size), steps.size == shape.size
+pub fn Margin.of_shape(shape: [List<F64>], roundings: Roundings) -> Margin {
+  require shape.all(row => row.size == shape.size), roundings > 0
 
   claim result.dimension() == shape.size
   claim every m: Vector {
     if is_in_shape(m, shape) { result.holds(m) }
   }
 
-  count = List.filled_by(shape.size, i => shape[i][i].sqrt() / steps[i]).max() else 0.0
-  Margin { shape: covering(up_to(shape)), roundings: count.to_int_clamped(1, many_roundings) }
+  Margin { shape: covering(up_to(shape)), roundings }
 }
 
 // Stands for this shape, or for one that only differs in having a smaller diagonal.
@@ -218,7 +213,7 @@ pub fn Margin.map(self, matrix: Matrix) -> Margin {
 pub fn Margin.history(self, usual: [F64]) -> History {
   require usual.size == @dimension()
 
-  History(i => @square(i), @roundings, usual)
+  History(i => @shape.at(i, i).magnitude(), @roundings, usual)
 }
 
 // Holds the sum of any vector in this margin and any in the other.
@@ -249,34 +244,14 @@ fn Margin.shape_of_sum(self, other: Margin, weights: Weights) -> Matrix {
   covering(total)
 }
 
-// Returns a shape whose numbers have this many digits, and which holds the sum of any vector in
-// this margin and any in the other. `steps` has about what one rounding adds to each coordinate.
-pub fn Margin.rounded_sum(self, other: Margin, steps: [F64], digits: Digits) -> List<List<F64>> {
-  require other.dimension() == @dimension(), steps.size == @dimension()
-
-  claim every m: Vector, n: Vector {
-    if @holds(m) and other.holds(n) { is_in_shape(m.plus(n), result) }
-  }
-
-  // Either may be far the wider, whatever its count, so the weights go by volume. What a step late
-  // in a run could add anyway has no say, or a coordinate with a slight margin would stretch the
-  // others every time.
-  slight = steps.map(step => step * step * F64(many_roundings))
-  weights = Weights.minimizing((a, b) => {
-    List.filled_by(slight.size, i => (a * @square(i) + b * other.square(i) + slight[i]).ln()).sum()
-  })
-
-  rounded_shape(@shape_of_sum(other, weights), digits)
-}
-
-// Rounds the entries off the diagonal to the nearest, and raises the diagonal to make up for that.
-fn rounded_shape(shape: Matrix, digits: Digits) -> List<List<F64>> {
-  require shape.height == shape.width
-
+// Returns a shape whose numbers have this many digits, and which holds this margin. The entries off
+// the diagonal round to the nearest, and the diagonal is raised to make up for that.
+pub fn Margin.rounded_shape(self, digits: Digits) -> List<List<F64>> {
   claim every m: Vector {
-    if encloses(shape, m) { is_in_shape(m, result) }
+    if @holds(m) { is_in_shape(m, result) }
   }
 
+  shape = @shape
   radii = List.filled_by(shape.height, i => approx.sqrt_bound(shape.at(i, i)))
   last_digit = F64(10).powi(-digits)
   near = Matrix.filled_by(shape.height, shape.height, (i, j) => {
@@ -305,8 +280,6 @@ fn rounded_shape(shape: Matrix, digits: Digits) -> List<List<F64>> {
 
   rows
 }
-
-fn Margin.square(self, i: Int) -> F64 { @shape.at(i, i).magnitude() }
 
 fn Margin.stretched_shape(self, weight: F64) -> Matrix {
   @shape.scaled(approx.round_up(weight * weight))

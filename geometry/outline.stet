@@ -7,15 +7,27 @@ import ../numeric/approx { exact, hold }
 import ../numeric/decimals { Digits }
 import ../numeric/matrix { Matrix }
 import ./history { usual_roundings }
-import ./margin { Margin, is_in_shape }
+import ./margin { Margin, is_in_shape, max_roundings }
 import ./region { Parts, Region }
 
-// A margin is so small that more of its digits would only lengthen the line.
-const margin_digits = 6
+// A margin is so small that it needs this many fewer digits than the rest of a line. Rounding it
+// then widens it by less than rounding those does.
+const spare_digits = 5
+const least_margin_digits = 6
+
+// A margin counts as at least this many roundings, so a new region's line needn't give a count.
+pub const few_roundings = 8.0
 
 // The points center + u[0] * axes[0] + u[1] * axes[1] + … + m, where u is in the unit ball, and m
 // is in the margin. That's a whole shape matrix, since radii alone would grow at every restart.
-pub data Outline { center: List<F64>, axes: List<List<F64>>, margin: List<List<F64>> }
+pub data Outline {
+  center: List<F64>,
+  axes: List<List<F64>>,
+  margin: List<List<F64>>,
+
+  // This doesn't change what it holds, but a run needs it to go on as it would have.
+  roundings: F64,
+}
   where margin.size == center.size
     and margin.all(row => row.size == center.size)
     and axes.all(axis => axis.size == center.size)
@@ -46,9 +58,15 @@ pub fn Outline.of(region: Region, digits: Digits) -> Outline {
   turned = region.axes.minus(Matrix.of_rows(axes, center.size).transposed()).row_bounds()
   moved = approx.widen(approx.subtract(region.center, center.map(exact)), turned)
   rounding = Margin.around_box(moved.map(x => x.magnitude()))
-  steps = usual_roundings(region.center, region.axes)
-  margin = region.margin.rounded_sum(rounding, steps, min(digits, margin_digits))
-  outline = Outline { center, axes, margin }
+  usual = usual_roundings(region.center, region.axes, 0.5 * F64(10).powi(1 - digits))
+  total = region.margin.sum(rounding, usual)
+  outline = Outline {
+    center,
+    axes,
+    margin: total.rounded_shape(max(digits - spare_digits, min(digits, least_margin_digits))),
+    roundings: decimals.at_least(max(F64(total.roundings), few_roundings), digits),
+  }
+
   prove every parts: Parts {
     if parts.are_of(region) { outline.holds(parts.point()) }
   } by {
@@ -77,7 +95,7 @@ pub fn Outline.region(self) -> Region {
   }
 
   (center, axes) = (@center.map(exact), Matrix.of_rows(@axes, @center.size).transposed())
-  margin = Margin.of_shape(@margin, usual_roundings(center, axes))
+  margin = Margin.of_shape(@margin, @roundings.to_int_clamped(1, max_roundings))
   region = Region.enclosing(center, axes, margin)
 
   // A flat region has to find its planes now. After a step, they would take on that step's tilt.

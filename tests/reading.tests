@@ -39,6 +39,25 @@ test "the margin is a shape matrix, which becomes part of the ellipsoid if it's 
   expect spans(wide, [1.0], 0.75, 1.25, 0.25e-6)
 }
 
+test "a line may count its margin's roundings, which changes nothing that it holds" {
+  counted = read_with("; low", "; roundings {each("1", "5000", "1e300")}; low")
+  expect counted.bounds() == Ellipsoid.from_text(line).bounds()
+  expect spans(counted.without_bounds(), [1.0, 0.0], -2.0, 4.0)
+  expect read_with(
+    "; low",
+    "; roundings{each("", " 0", " -9", " 9 9", " 9; roundings 9")}; low",
+  ) fails :invalid_text
+  expect read_with("; low", "; roundings NaN; low") fails :not_finite
+}
+
+test "a line that an earlier version wrote holds all that it did" {
+  region = Ellipsoid.from_text(
+    "[center -0.503099126409 2; rank 1; axis 0.083407924008 0; margin 4.45311e-25 0 2.01946e-16]"
+  )
+  expect region.rank() == 1 and spans(region, [0.0, 1.0], 2.0 - 1.42107e-8, 2.0 + 1.42107e-8)
+  expect spans(region, [1.0, 0.0], -0.586507050417, -0.419691202401, 1e-11)
+}
+
 test "bounds narrow to the ellipsoid's extents, or go to the nearer end of one that they miss" {
   expect is_bounded(read_with("low -1", "low -100"), 0, -2.0, 2.0)
 

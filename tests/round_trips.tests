@@ -76,8 +76,10 @@ test "what's read back is as close as README.md says" (
   }
 
   size = sizes(region)
+  old_share = List.filled_by(n, i => region.margin()[i] / (unit * size[i] + 1e-140)).max() else 0.0
+  stretch = max(2.0 * old_share, 1.0).sqrt()
   slack = List.filled_by(n, i => {
-    F64(n) * (unit * size[i] + 2.0 * region.margin()[i]) + 1e-11 * size[i] + 1e-130
+    F64(n) * (stretch * unit * size[i] + 2.0 * region.margin()[i]) + 1e-11 * size[i] + 1e-130
   })
 
   expect has_margin_within(back, 1.000001e-6 * (sizes(back).max() else 0.0) + 1e-130)

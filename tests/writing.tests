@@ -84,7 +84,7 @@ test "README.md's example" {
   wide = Ellipsoid.from_radii([1.0 / 3.0, -2.0], [3.0, 0.25])
   line = bounded(wide, [between(-2.5, 3.0), between(-3.0, 0.0)], :volume).to_text(4)
   expect line
-    == "[center 0.3333 -2; rank 2; axis 0 0.25; axis 3 0; margin 2.223e-9 0 3.214e-28; "
+    == "[center 0.3333 -2; rank 2; axis 0 0.25; axis 3 0; margin 2.223e-9 0 6.974e-28; "
       + "low -2.5 -2.251; high 3 -1.749]"
   expect "{Ellipsoid.from_text(line).center()}" == "[0.3333, -2]"
 }
