@@ -111,6 +111,7 @@ fn main() {
 | `axis`, for each axis | One for each coordinate. The axes are as `from_axes` takes them, so they needn't be perpendicular. A number that's only rounding, under about 2e-15 of its coordinate's half-width, is written as 0 |
 | `margin` | The lower triangle of the margin's shape matrix, row by row, in 6 digits or 5 fewer than the rest, whichever is more, but never in more than the rest. These are squares of lengths |
 | `roundings` | How many roundings in a row have led to the margin, at least 1. It only guides later steps. It's left out for 8 or fewer, and then counts as 8 |
+| `plane`, for each plane that a flat region has been keeping to | Its normal, with one number for each coordinate. These only guide later steps too, and may all be left out |
 | `low`, `high` | One for each coordinate. Both are left out if the region has no bounds |
 
 **What's refused.** Writing fails with `:invalid_digits`, or with `:overflow` if the line couldn't be read back, as when rounding moves a number by over about 1e150. Reading ignores spaces and line breaks at either end. It fails with `:invalid_text` if a line is cut short, has anything extra or isn't in the layout. Bad numbers give `:not_finite`, `:overflow`, `:reversed_bounds`, or `:invalid_shape` for a margin that's no shape matrix. There's no checksum, so if your link can change a digit, add one.

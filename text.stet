@@ -103,13 +103,14 @@ fn Line.region(self) -> Ellipsoid fails Problem {
 }
 
 fn Line.text(self) -> Text {
-  Outline { center, axes, margin, roundings } = @outline
+  Outline { center, axes, margin, roundings, normals } = @outline
   var fields: List<Text> = [field_of("center", center), "rank {axes.size}"]
   fields += axes.map(axis => field_of("axis", axis))
   fields.push(
     field_of("margin", List.filled_by(margin.size, i => copy margin[i][..i + 1]).join([]))
   )
   if roundings != few_roundings { fields.push(field_of("roundings", [roundings])) }
+  fields += normals.map(normal => field_of("plane", normal))
   if @bounds is some(sides) {
     fields.push(field_of("low", sides.map(side => side.low)))
     fields.push(field_of("high", sides.map(side => side.high)))
@@ -139,8 +140,11 @@ fn Line.parse(text: Str) -> Line fails Problem {
     rest = rest[1..]
   }
 
-  outline = Outline { center, axes, margin, roundings }
-  Line { outline, bounds: parse_bounds(rest, center.size) }
+  plane_count = rest.find_where(field => not field.starts_with("plane")) else rest.size
+  if plane_count > center.size { fail :invalid_text }
+  normals = rest[..plane_count].map(field => parse_vector(field, "plane", center.size))
+  outline = Outline { center, axes, margin, roundings, normals }
+  Line { outline, bounds: parse_bounds(rest[plane_count..], center.size) }
 }
 
 // A region's memory goes by the square of its dimension. So does this field's length, which keeps a

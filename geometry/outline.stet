@@ -25,12 +25,14 @@ pub data Outline {
   axes: List<List<F64>>,
   margin: List<List<F64>>,
 
-  // This doesn't change what it holds, but a run needs it to go on as it would have.
+  // These don't change what it holds, but a run needs them to go on as it would have.
   roundings: F64,
+  normals: List<List<F64>>,
 }
   where margin.size == center.size
     and margin.all(row => row.size == center.size)
     and axes.all(axis => axis.size == center.size)
+    and normals.all(normal => normal.size == center.size)
 
 pub spec fn Outline.holds(self, x: Vector) -> Bool {
   any parts: Parts { @has_parts(parts) and parts.point() == x }
@@ -65,6 +67,7 @@ pub fn Outline.of(region: Region, digits: Digits) -> Outline {
     axes,
     margin: total.rounded_shape(max(digits - spare_digits, min(digits, least_margin_digits))),
     roundings: decimals.at_least(max(F64(total.roundings), few_roundings), digits),
+    normals: region.normals.map(normal => normal.map(x => decimals.nearest(x, digits))),
   }
 
   prove every parts: Parts {
@@ -98,6 +101,7 @@ pub fn Outline.region(self) -> Region {
   margin = Margin.of_shape(@margin, @roundings.to_int_clamped(1, max_roundings))
   region = Region.enclosing(center, axes, margin)
 
-  // A flat region has to find its planes now. After a step, they would take on that step's tilt.
-  region.settled_after(region, region)
+  // If the line gives no planes, a flat region has to find them now. After a step, they would take
+  // on that step's tilt.
+  region.settled_after(region, region).with_normals(@normals)
 }

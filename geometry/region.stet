@@ -28,7 +28,7 @@ pub type Region {
   pub readonly margin: Margin,
 
   // The normals of planes that a flat region has been keeping to. They don't change what it holds.
-  normals: List<List<F64>> = [],
+  pub readonly normals: List<List<F64>> = [],
 } where axes.height == center.size and margin.dimension() == center.size
   // Its size is fixed by its dimension, however many steps led to it.
   claim @axes.width <= @center.size and @normals.size <= @center.size
@@ -280,6 +280,19 @@ pub fn Region.settled_after(take self, first: Region, second: Region) -> Region 
   }
 
   @kept_in_planes(first, second).with_margin_limited(max(first.scale(), second.scale()))
+}
+
+// Goes back to the planes that the region had before a restart, unless it's no longer as flat. Each
+// normal that `planes` finds has a coordinate of 1, and a far shorter one could underflow.
+pub fn Region.with_normals(take self, normals: [List<F64>]) -> Region {
+  claim result.dimension() == (old self).dimension()
+  claim every x: Vector {
+    if @holds(x) { result.holds(x) }
+  }
+
+  if normals.size != @dimension() - @rank() { return self }
+  if normals.any(normal => normal.size != @dimension() or rows.length(normal) < 1.0) { return self }
+  Region { ..self, normals: copy normals }
 }
 
 fn Region.kept_in_planes(take self, first: Region, second: Region) -> Region {

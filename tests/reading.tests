@@ -50,6 +50,18 @@ test "a line may count its margin's roundings, which changes nothing that it hol
   expect read_with("; low", "; roundings NaN; low") fails :not_finite
 }
 
+test "so may it give a flat region's planes, and wrong ones do no harm" {
+  plane = each("1 -1", "1 0", "0 0", "1e-200 0", "1 -1; plane 1 1")
+  segment = Ellipsoid.from_text("[center 0 1; rank 1; axis 2 2; margin 0 0 0; plane {plane}]")
+  moved = segment.shift([1.0, 1.0])
+  expect moved.rank() == 1 and spans(moved, [1.0, -1.0], -1.0, -1.0)
+  expect spans(moved, [1.0, 0.0], -1.0, 3.0)
+
+  planes =
+    each("plane 1", "plane 1 0 0", "plane 1 0; roundings 9", "plane 1 0; plane 0 1; plane 1 1")
+  expect read_with("; low", "; {planes}; low") fails :invalid_text
+}
+
 test "a line that an earlier version wrote holds all that it did" {
   region = Ellipsoid.from_text(
     "[center -0.503099126409 2; rank 1; axis 0.083407924008 0; margin 4.45311e-25 0 2.01946e-16]"
