@@ -1,5 +1,6 @@
 // Bounds that no step moves, in a run that restarts from a line at every step.
-import ellipsoid { Ellipsoid }
+import ellipsoid { Ellipsoid, Measure }
+import random
 import ./helpers { between, bounded, narrowed, reread }
 
 test "a bias's bounds are rounded outward once at most" {
@@ -14,4 +15,38 @@ test "a bias's bounds are rounded outward once at most" {
 
   bias = region.bounds()[1]
   expect -limit <= bias.low <= -1.0 and 1.0 <= bias.high <= limit
+}
+
+type Digits = Int where 1 <= it <= 17
+
+type Drift = made | mapped | read_from_line
+
+test "so is any bound that no step moves, at any count of digits" (
+  seed: u64,
+  digits: Digits,
+  source: Drift,
+  measure: Measure,
+) {
+  set_time_limit(120s)
+  var rng = random.new(seed)
+  ends = List
+    .filled_by(2, _ => [0.0, 1.0, -1.0, 0.1, rng.normal(), 1e-9 * rng.normal()][rng.below(6)])
+    .sorted()
+  box = [between(-1.0, 1.0), between(ends[0], ends[1])]
+  var region = bounded(Ellipsoid.ball([0.0, 0.0], 20.0), box, measure)
+  drift = match source {
+    :made => Ellipsoid.from_radii([0.0, 0.0], [0.1, 0.0])
+    :mapped => Ellipsoid.ball([0.0], 0.1).map([[1.0], [0.0]])
+    :read_from_line => reread(Ellipsoid.from_radii([0.0, 0.0], [0.1, 0.0]), 12)
+  }
+
+  for _ in 0..20 {
+    predicted = region.map([[0.5, 0.0], [0.0, 1.0]]).shift([0.1, 0.0]).sum(drift, measure)
+    region = reread(narrowed(predicted, [1.0, 0.0], -1.0, 1.0, measure), digits)
+  }
+
+  // The drift's margin may cost a bound one rounding of a float too.
+  (bias, unit) = (region.bounds()[1], F64(10).powi(1 - digits) + 1e-15)
+  expect ends[0] - unit * ends[0].abs() - 1e-130 <= bias.low <= ends[0]
+  expect ends[1] <= bias.high <= ends[1] + unit * ends[1].abs() + 1e-130
 }
