@@ -11,7 +11,7 @@
 5. A flat region is as safe and as tight as any other, and stays flat while its margin is within its limit.
 6. A region takes no more room after a million steps than it could after one.
 7. Bad input and overflow are reported, and never turn into a region.
-8. Apart from rounding, a coordinate's bounds are never wider than plain interval arithmetic gives, or than the ellipsoid's extent. So a coordinate that no step moves never gets wider, however long the run.
+8. Apart from rounding, a coordinate's bounds are never wider than plain interval arithmetic gives, or than the ellipsoid's extent. So a coordinate that no step moves never gets wider, however long the run, and restarts round its bounds outward once at most.
 9. Bounds never make a step's ellipsoid larger, by my measure, than it would be from the same ellipsoids without them.
 10. A region's bounds are finite, and no low is ever above its high.
 11. What I read back is the region that I wrote, as closely as README.md says, with as many coordinates, and with bounds just if it had them.

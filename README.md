@@ -113,6 +113,7 @@ fn main() {
 | `roundings` | How many roundings in a row have led to the margin, at least 1. It only guides later steps. It's left out for 8 or fewer, and then counts as 8 |
 | `plane`, for each plane that a flat region has been keeping to | Its normal, with one number for each coordinate. These only guide later steps too, and may all be left out |
 | `low`, `high` | One for each coordinate. Both are left out if the region has no bounds |
+| `excess` | How much further out each low is, and then each high, by at most 1e-130. It's left out if all are 0. One that's over 1e-140 has the digits to give it that closely, even if you asked for fewer |
 
 **What's refused.** Writing fails with `:invalid_digits`, or with `:overflow` if the line couldn't be read back, as when rounding moves a number by over about 1e150. Reading ignores spaces and line breaks at either end. It fails with `:invalid_text` if a line is cut short, has anything extra or isn't in the layout. Bad numbers give `:not_finite`, `:overflow`, `:reversed_bounds`, or `:invalid_shape` for a margin that's no shape matrix. There's no checksum, so if your link can change a digit, add one.
 
@@ -120,7 +121,7 @@ fn main() {
 - Each number of the center moves by at most u/2 of itself, and each bound moves outward by at most u of itself. A number that's short enough already, such as 0.1, stays as it is. Bounds then narrow to the ellipsoid's extents, as after a map.
 - A coordinate's half-width changes by at most u of its size, and its margin is at most n × (s × u × its size + twice its old margin). Here s is 1, unless some coordinate's old margin is k times u/2 of its size, with k over 1. Then s is √k, which is the price of not multiplying that margin. Reading also rounds as a step does, which in a few dimensions adds from 1e-15 of the size to at most 1e-11.
 - **With 7 digits or fewer, that margin can pass its limit,** described below, and become part of the ellipsoid. So can one that was near its limit already, or 8 digits in many dimensions. A half-width r then grows to at most about √(r² + 2mR + m²), where R is the root of the trace, and m is n times the widest such margin. A round region hardly notices, but a thin one is only right to about half of the digits across its thin side, and a flat one stops being flat. At 6 digits, a tilted segment 6 long comes back 0.01 thick.
-- Each trip through a line adds its own rounding, even to a bound that no step moves. A flat region also stays tilted by it, which adds to the margin at every later step. So to go on with a long run, use 12 digits or more. At 12, a constant of 2 widens by less than 2e-11 a trip. At 17, three tanks that restart after each of a thousand steps still know their total to within 1e-9.
+- A bound that no step moves is rounded outward only once, since `excess` keeps what a disturbance's margin adds to it. The ellipsoid's margin takes each trip's rounding. A flat region also stays tilted by that, which adds to the margin at every later step. So to go on with a long run, use 12 digits or more. At 12, a constant of 2 widens by less than 2e-11 a trip. At 17, three tanks that restart after each of a thousand steps still know their total to within 1e-9.
 
 ## The numerical margin
 Every rounding error is bounded as it happens, and carried along as a small margin around the ellipsoid. `extent`, `contains` and the tests for emptiness include it, so they need no tolerance from you, however long the run.
@@ -181,7 +182,7 @@ The claims are on the calls in ellipsoid.stet, tightening.stet and text.stet, an
 - Bounds are no wider than exact interval arithmetic gives, but for the rounding above. Each step and its tightening agree with a plain model, in up to four dimensions, and a cut that narrows nothing changes nothing. A script in test/ checks that a bias's bounds never grow after their first rounding, through a million steps.
 - Regions that are clearly apart are found to be, and `contains` is false of a point that's clearly outside.
 - The margin is as small as this page says and keeps to its limit, and flat regions stay flat, with up to three conserved quantities. In random runs of up to five dimensions, what no step moves widens by no more than 30 times the figure above, with disturbances from earlier calls or a line, overlaps, vague first guesses and restarts. A strip or a disturbance that's thinner than the margin doesn't feed it. Two scripts in test/ check the margin, and that the true state is held, through a million steps each.
-- A line's layout and digits, which texts are refused, and how close a region comes back, in up to four dimensions. A damaged line is refused or gives a region that works. A script in test/ tries 400 coordinates, and texts of many megabytes.
+- A line's layout and digits, which texts are refused, that a bound is only rounded once, and how close a region comes back, in up to four dimensions. A damaged line is refused or gives a region that works. A script in test/ tries 400 coordinates, and texts of many megabytes.
 - Which shape matrices are accepted, and that ordinary numbers don't overflow.
 - Nothing panics. The sizes of internal matrices, and that a ratio of weights isn't negative, are checked at run time.
 

@@ -1,9 +1,9 @@
 // A region as a line of text, whose layout is in README.md.
 part of ellipsoid
 
-import ./geometry/box { is_within }
 import ./geometry/outline { Outline, few_roundings }
 import ./numeric/decimals { Digits }
+import ./numeric/limit { Limit }
 
 const blank = ascii_set(" \r\n")
 
@@ -50,45 +50,29 @@ pub fn Ellipsoid.from_text(text: Str) -> Ellipsoid fails Problem {
 }
 
 // The numbers in a line.
-data Line { outline: Outline, bounds: List<Interval>? }
-  where bounds is not some(sides) or sides.size == outline.center.size
+data Line { outline: Outline, box: Box? }
+  where box is not some(given) or given.sides.size == outline.center.size
 
 spec fn Line.holds(self, x: Vector) -> Bool {
-  @outline.holds(x)
-    and if @bounds is some(sides) {
-      every i in 0..sides.size { is_within(x.at(i), sides[i].low, sides[i].high) }
-    } else {
-      true
-    }
+  @outline.holds(x) and (if @box is some(box) { box.holds(x) } else { true })
 }
 
 fn Line.of(region: Ellipsoid, digits: Digits) -> Line {
   claim result.outline.center.size == region.dimension()
-  claim (result.bounds is not none) == region.has_bounds()
+  claim (result.box is not none) == region.has_bounds()
   claim every x: Vector {
     if region.holds(x) { result.holds(x) }
   }
 
-  bounds = region.box.map(box => box.sides.map(side => rounded_outward(side, digits)))
-  Line { outline: Outline.of(region.region, digits), bounds }
-}
-
-fn rounded_outward(side: Side, digits: Digits) -> Interval {
-  claim every x: Real {
-    if side.holds(x) { is_within(x, result.low, result.high) }
-  } by {
-    ends_hold(side, x)
-  }
-
-  Interval {
-    low: decimals.at_most(side.low(), digits),
-    high: decimals.at_least(side.high(), digits),
+  Line {
+    outline: Outline.of(region.region, digits),
+    box: region.box.map(box => box.rounded(digits)),
   }
 }
 
 fn Line.region(self) -> Ellipsoid fails Problem {
   claim if succeeds {
-    result.dimension() == @outline.center.size and result.has_bounds() == (@bounds is not none)
+    result.dimension() == @outline.center.size and result.has_bounds() == (@box is not none)
   }
 
   claim every x: Vector {
@@ -97,9 +81,9 @@ fn Line.region(self) -> Ellipsoid fails Problem {
 
   if cholesky.roots(@outline.margin) is none { fail :invalid_shape }
   alone = checked_region(@outline.region())
-  bounds = @bounds else return alone
-  for strip in bounds { check_strip(strip) }
-  alone.boxed(Box { sides: bounds.map(side_of) })
+  box = @box else return alone
+  for side in box.sides { check_strip(interval_of(side)) }
+  alone.boxed(box)
 }
 
 fn Line.text(self) -> Text {
@@ -111,9 +95,11 @@ fn Line.text(self) -> Text {
   )
   if roundings != few_roundings { fields.push(field_of("roundings", [roundings])) }
   fields += normals.map(normal => field_of("plane", normal))
-  if @bounds is some(sides) {
-    fields.push(field_of("low", sides.map(side => side.low)))
-    fields.push(field_of("high", sides.map(side => side.high)))
+  if @box is some(box) {
+    fields.push(field_of("low", box.sides.map(side => 0.0 - side.below.value)))
+    fields.push(field_of("high", box.sides.map(side => side.above.value)))
+    excesses = box.sides.map(side => side.below.excess) + box.sides.map(side => side.above.excess)
+    if excesses.any(excess => excess != 0.0) { fields.push(field_of("excess", excesses)) }
   }
 
   "[{fields.join("; ")}]"
@@ -144,7 +130,7 @@ fn Line.parse(text: Str) -> Line fails Problem {
   if plane_count > center.size { fail :invalid_text }
   normals = rest[..plane_count].map(field => parse_vector(field, "plane", center.size))
   outline = Outline { center, axes, margin, roundings, normals }
-  Line { outline, bounds: parse_bounds(rest[plane_count..], center.size) }
+  Line { outline, box: parse_box(rest[plane_count..], center.size) }
 }
 
 // A region's memory goes by the square of its dimension. So does this field's length, which keeps a
@@ -168,11 +154,25 @@ fn parse_margin(field: Str, size: Size) -> List<List<F64>> fails Problem {
   List.filled_by(size, i => List.filled_by(size, j => triangle[max(i, j)][min(i, j)]))
 }
 
-fn parse_bounds(fields: [Str], size: Size) -> List<Interval>? fails Problem {
+fn parse_box(fields: [Str], size: Size) -> Box? fails Problem {
+  claim if succeeds and result is some(box) { box.sides.size == size }
+
   if fields.is_empty() { return none }
-  [low, high] = fields else fail :invalid_text
-  (lows, highs) = (parse_vector(low, "low", size), parse_vector(high, "high", size))
-  List.filled_by(size, i => Interval { low: lows[i], high: highs[i] })
+  if not (2 <= fields.size <= 3) { fail :invalid_text }
+  (lows, highs) = (parse_vector(fields[0], "low", size), parse_vector(fields[1], "high", size))
+  excesses = if fields.size == 3 {
+    parse_field(fields[2], "excess")
+  } else {
+    lows.map(_ => 0.0) + highs.map(_ => 0.0)
+  }
+
+  if excesses.size != 2 * size or excesses.any(excess => excess < 0.0) { fail :invalid_text }
+  Box {
+    sides: List.filled_by(size, i => Side {
+      above: Limit.of_parts(highs[i], excesses[size + i]),
+      below: Limit.of_parts(-lows[i], excesses[i]),
+    }),
+  }
 }
 
 fn parse_vector(field: Str, name: Str, size: Size) -> List<F64> fails Problem {

@@ -6,11 +6,11 @@ import ../exact/matrices { Linear }
 import ../exact/reals { Real }
 import ../exact/vectors { Vector, partial_dot }
 import ../numeric/approx { bounds }
+import ../numeric/decimals { Digits }
 import ../numeric/limit { Limit }
 
 // The numbers x for which x is within `above`, and -x is within `below`. There may be none.
-pub type Side { above: Limit, below: Limit }
-pub Side is Equal
+pub data Side { above: Limit, below: Limit }
 
 pub spec fn Side.holds(self, x: Real) -> Bool { @above.holds(x) and @below.holds(x.negated()) }
 
@@ -254,6 +254,21 @@ fn Box.side_within(self, i: Int, direction: [F64], strip: Side) -> Side {
   }
 
   @sides[i].overlap(strip.plus(@along(others).negated()).over(direction[i]))
+}
+
+// Rounds each bound outward, to a count of digits.
+pub fn Box.rounded(self, digits: Digits) -> Box {
+  claim result.dimension() == @dimension()
+  claim every x: Vector {
+    if @holds(x) { result.holds(x) }
+  }
+
+  Box {
+    sides: @sides.map(side => Side {
+      above: side.above.rounded(digits),
+      below: side.below.rounded(digits),
+    }),
+  }
 }
 
 pub fn Box.clamped(self, extents: Box) -> Box {

@@ -22,16 +22,6 @@ pub fn at_least(x: F64, digits: Digits) -> F64 {
   above
 }
 
-pub fn at_most(x: F64, digits: Digits) -> F64 {
-  claim if is_number(result) { is_number(x) and real(result).is_at_most(real(x)) } by {
-    reals_keep_order(result, x)
-  }
-
-  below = rounded(x, digits, :floor)
-  if below > x { panic("{x} was rounded up") }
-  below
-}
-
 // This starts from the digits that x prints as, so 0.1 stays 0.1 in either direction.
 fn rounded(x: F64, digits: Digits, direction: Round) -> F64 {
   if not x.is_finite() { return x }

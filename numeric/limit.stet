@@ -5,13 +5,20 @@ part proofs/limits
 import ../exact/floats { is_number, real }
 import ../exact/reals { Real }
 import ./approx { bounds, round_up }
+import ./decimals { Digits }
+
+// No true width is this slight. It's only what underflow leaves in a coordinate that's 0.
+const slight = 1e-130
+
+// Rounding an excess adds no more than this, however few digits the value has.
+const excess_unit = 1e-140
 
 // Says that a number is at most value + excess. After an overflow, it says nothing.
 //
 // The excess collects terms that are too small to change the value. Even a coordinate that a
 // disturbance leaves alone has a margin of about 1e-150 in it, and rounding that up at every step
 // would make a bound creep.
-pub type Limit { value: F64, excess: F64 }
+pub type Limit { pub readonly value: F64, pub readonly excess: F64 }
 pub Limit is Equal
 
 pub spec fn Limit.holds(self, x: Real) -> Bool {
@@ -31,6 +38,8 @@ pub fn Limit.new(value: F64) -> Limit {
   Limit { value, excess: 0.0 }
 }
 
+pub fn Limit.of_parts(value: F64, excess: F64) -> Limit { Limit { value, excess } }
+
 // Returns a float that the number can't be above, which is infinity if nothing is known.
 pub fn Limit.upper(self) -> F64 {
   claim result.is_finite() or result == F64.infinity()
@@ -40,6 +49,39 @@ pub fn Limit.upper(self) -> F64 {
 
   total = sum_up(@value, @excess)
   if total.is_finite() { total } else { F64.infinity() }
+}
+
+// Rounds up to a count of digits. A slight excess is kept apart, or it would cost the value one
+// more in its last digit every time.
+pub fn Limit.rounded(self, digits: Digits) -> Limit {
+  claim every x: Real {
+    if @holds(x) { result.holds(x) }
+  } by {
+    is_zero(0.0)
+    compare(x, real(0.0).plus(real(@upper())))
+  }
+
+  whole = decimals.at_least(@upper(), digits)
+  parts = if 0.0 < @upper() <= slight { Limit { value: 0.0, excess: @upper() } } else { self }
+  if not (0.0 < parts.excess <= slight) { return Limit(whole) }
+
+  apart = parts.with_each_rounded(digits)
+  if apart.value < whole { apart } else { Limit(whole) }
+}
+
+fn Limit.with_each_rounded(self, digits: Digits) -> Limit {
+  claim every x: Real {
+    if @holds(x) { result.holds(x) }
+  } by {
+    raises_parts(self, result, x)
+  }
+
+  // With too few digits, the excess itself would be multiplied by each rounding.
+  needed = (@excess / excess_unit).log10().ceil().to_int_clamped(1, 17)
+  Limit {
+    value: decimals.at_least(@value, digits),
+    excess: decimals.at_least(@excess, max(digits, needed)),
+  }
 }
 
 // Returns the lower of two limits on the same number, and this one if they tie.

@@ -1,13 +1,14 @@
 // The last steps from a Region's claims to an Ellipsoid's.
 part of ellipsoid
 
-import ../exact/floats { equal_floats, reals_keep_order, reals_of_constants }
+import ../exact/floats { reals_keep_order, reals_of_constants }
 import ../exact/matrices { diagonal_acts }
 import ../exact/reals { compare, one, zero }
 import ../exact/vectors { compare_vectors, dot_along, dot_of_zero, vectors_equal }
 import ../geometry/box { ends_hold }
 import ../geometry/outline { equal_outlines_hold }
 import ../geometry/region { Parts }
+import ../numeric/limit { equal_limits_hold }
 
 proof fn has_no_margin(center: Vector, axes: Linear, u: Vector) {
   spec parts = Parts { center, axes, u, m: Vector.filled(center.size(), zero()) }
@@ -73,10 +74,10 @@ proof fn equal_lines_hold(first: Line, second: Line, x: Vector) {
   claim second.holds(x)
 
   equal_outlines_hold(first.outline, second.outline, x)
-  if first.bounds is some(these) and second.bounds is some(those) {
-    prove every i in 0..those.size { is_within(x.at(i), those[i].low, those[i].high) } by {
-      equal_floats(these[i].low, those[i].low)
-      equal_floats(these[i].high, those[i].high)
+  if first.box is some(these) and second.box is some(those) {
+    prove every i in 0..those.sides.size { those.sides[i].holds(x.at(i)) } by {
+      equal_limits_hold(these.sides[i].above, those.sides[i].above, x.at(i))
+      equal_limits_hold(these.sides[i].below, those.sides[i].below, x.at(i).negated())
     }
   }
 }

@@ -62,6 +62,16 @@ test "so may it give a flat region's planes, and wrong ones do no harm" {
   expect read_with("; low", "; {planes}; low") fails :invalid_text
 }
 
+test "an excess moves each low, and then each high, outward" {
+  region = read_with("2.25]", "2.25; excess 0.5 0 0 0.125]")
+  expect is_bounded(region, 0, -1.5, 2.0) and is_bounded(region, 1, 1.75, 2.375)
+
+  extra =
+    each("excess 0 0", "excess 0 0 0 -1e-150", "excess 0 0 0 0; excess 0 0 0 0", "high 0 0 0 0")
+  expect read_with("2.25]", "2.25; {extra}]") fails :invalid_text
+  expect read_with("low -1 1.75; high 2 2.25", "excess 0 0 0 0") fails :invalid_text
+}
+
 test "a line that an earlier version wrote holds all that it did" {
   region = Ellipsoid.from_text(
     "[center -0.503099126409 2; rank 1; axis 0.083407924008 0; margin 4.45311e-25 0 2.01946e-16]"

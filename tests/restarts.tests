@@ -50,3 +50,11 @@ test "so is any bound that no step moves, at any count of digits" (
   expect ends[0] - unit * ends[0].abs() - 1e-130 <= bias.low <= ends[0]
   expect ends[1] <= bias.high <= ends[1] + unit * ends[1].abs() + 1e-130
 }
+
+test "even at one digit, the excess isn't multiplied" {
+  set_time_limit(120s)
+  drift = Ellipsoid.point([0.0])
+  var region = bounded(Ellipsoid.ball([0.0], 2.0), [between(0.0, 1.0)], :volume)
+  for _ in 0..3000 { region = reread(region.sum(drift, :volume), 1) }
+  expect region.bounds()[0].low >= -1e-130 and region.bounds()[0].high <= 1.0 + 1e-15
+}

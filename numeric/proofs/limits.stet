@@ -2,11 +2,11 @@
 part of limit
 
 import ../../exact/floats {
-  assume_rounding, product_rounds, reals_keep_order, reals_keep_sign, reals_of_constants, scale,
-  units,
+  assume_rounding, equal_floats, product_rounds, reals_keep_order, reals_keep_sign,
+  reals_of_constants, scale, units,
 }
 import ../../exact/order { cancel_order, scale_order }
-import ../../exact/reals { compare, ratios_compare, ratios_multiply, zero }
+import ../../exact/reals { compare, one, ratios_compare, ratios_multiply, zero }
 import ../approx { round_up_raises, sum_rounds_up }
 
 // This covers -0.0 too.
@@ -66,4 +66,43 @@ proof fn divides_up(limit: F64, divisor: F64, x: Real) {
 
     cancel_order(real(divisor), x, real(quotient))
   }
+}
+
+// `==` takes -0.0 for 0.0, and so do the numbers that they stand for.
+pub proof fn equal_limits_hold(first: Limit, second: Limit, x: Real) {
+  require first == second, first.holds(x)
+  claim second.holds(x)
+
+  equal_floats(first.value, second.value)
+  equal_floats(first.excess, second.excess)
+}
+
+proof fn raises_parts(low: Limit, high: Limit, x: Real) {
+  require low.holds(x)
+  require every y: Real {
+    if bounds(low.value, y) { bounds(high.value, y) }
+  }
+
+  require every y: Real {
+    if bounds(low.excess, y) { bounds(high.excess, y) }
+  }
+
+  claim high.holds(x)
+
+  raises_float(low.value, high.value)
+  raises_float(low.excess, high.excess)
+  compare(x, real(high.value).plus(real(high.excess)))
+}
+
+proof fn raises_float(low: F64, high: F64) {
+  require every y: Real {
+    if bounds(low, y) { bounds(high, y) }
+  }
+
+  claim if is_number(high) { is_number(low) and real(low).is_at_most(real(high)) }
+
+  above = real(high).plus(one())
+  prove not above.is_at_most(real(high)) by { compare(above, real(high)) }
+  prove is_number(low) or bounds(high, above)
+  prove bounds(low, real(low))
 }
