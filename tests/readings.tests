@@ -1,5 +1,7 @@
 // Readings of a flat region whose margin is near its limit, or over it.
 import ellipsoid { Ellipsoid, Measure }
+import math
+import random
 import ./helpers { narrowed, spans }
 
 const x: List<F64> = [1.0, 0.0]
@@ -26,4 +28,47 @@ test "a segment from a singular shape takes a second reading" {
   segment = Ellipsoid.from_shape([0.0, 0.0], [[1.0, -1.0], [-1.0, 1.0]])
   region = narrowed(narrowed(segment, x, -0.05, 0.05, measure), x, -0.001, 0.001, measure)
   expect spans(region, x, -0.001, 0.001, 1e-6)
+}
+
+// Returns the ellipsoid with only a new region's margin.
+fn without_history(region: Ellipsoid) -> Ellipsoid {
+  Ellipsoid.from_axes(region.center(), region.semi_axes())
+}
+
+type Reading = strip | exact | oval
+
+test "a flat region takes any reading that would shrink it without its margin" (
+  seed: u64,
+  measure: Measure,
+  reading: Reading,
+) {
+  var rng = random.new(seed)
+  size = rng.between(2, 4)
+  draw = List.filled_by(rng.between(2, size), _ => List.filled_by(size, _ => rng.normal()))
+
+  // A detour leaves a margin within the limit, which falls as the readings shrink the region.
+  far = draw[0].map(each => each * F64(10).powi(rng.between(4, 8)))
+  var region =
+    Ellipsoid.from_axes(draw[0].map(_ => 0.0), draw[1..]).shift(far).shift(far.map(each => -each))
+  for _ in 0..6 {
+    direction = List.filled_by(size, _ => rng.normal())
+    length = math.dot(direction, direction).sqrt()
+    (plain, level) = (without_history(region), math.dot(direction, region.center()))
+    thickness = plain.extent(direction).high - level
+    margin = math.dot(direction.map(each => each.abs()), region.margin())
+    if region.rank() == size or thickness < 100.0 * margin + 1e-12 { break }
+
+    width = if reading == :exact { 0.0 } else { thickness * [0.95, 0.3, 0.03][rng.below(3)] }
+    ball = Ellipsoid.ball(region.center(), width / length)
+    [found, wanted] = [region, plain].map(each => {
+      if reading == :oval {
+        each.overlap(ball, measure) else panic("they have the same center")
+      } else {
+        narrowed(each, direction, level - width, level + width, measure)
+      }
+    }) else panic("there are two")
+
+    expect wanted == plain or found.is_smaller(region, measure)
+    region = found
+  }
 }
