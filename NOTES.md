@@ -17,6 +17,7 @@
 11. What I read back is the region that I wrote, as closely as README.md says, with as many coordinates, and with bounds just if it had them.
 12. No text makes reading crash or hang, and a line that's cut short or has anything extra is refused.
 13. What no step moves only widens by about the sum of what each step, disturbance and trip brings, as README.md says, while the margin is within its limit. It never multiplies from step to step.
+14. A flat region takes any reading that would shrink it, by either measure, unless it's thinner there than its margin.
 
 ## Other rules
 - By volume, a region with fewer axes counts as smaller, and two with the same number are compared by their length, area and so on.
@@ -32,7 +33,7 @@
 - Two regions may also be found apart where one's box misses the other's ellipsoid.
 - An overlap that can't improve on the smaller ellipsoid keeps that one, and the first if they tie.
 - An overlap that's a segment is also trimmed to both ellipsoids' extents along it, so two intervals overlap exactly. How much that trims depends on the coordinates' units, even by volume.
-- One cut narrows an ellipsoid to no less than about 1e-14 of its width. The rest stays as margin, until a step that changes the ellipsoid finds it over its limit.
+- One cut narrows an ellipsoid to no less than about 1e-14 of its width. The rest stays as margin, until a step finds it over its limit and may take it in.
 - An axis, a strip or a disturbance that's thinner than the margin still counts, unless one step's rounding could explain it. Flat regions at an angle of under 1e-6 count as parallel, if their margins explain that.
 - A shape matrix may be off from symmetric or semidefinite by 1e-12 of its diagonal, plus 1e-300. Its lower triangle is the one that counts.
 - A region may have no coordinates at all.

@@ -130,7 +130,7 @@ Every rounding error is bounded as it happens, and carried along as a small marg
 - Two things can widen it faster. A disturbance that a line has tilted can tilt the region, and each step then brings that angle over the region's whole length. And if you overlap two estimates, or work a disturbance out from the region itself, it can still be multiplied where the region is hardly thicker than its margin. That's rare, and takes exact or nearly exact readings, or a very vague first guess. Then cut one estimate by both sensors.
 - One margin serves every direction, so if it's R wide in one, each can also gain about ∛(R S²). Beside a first guess's 7e-8, a constant of 5 is known to 1e-10 after 2,000 steps, and not to 1e-11. A wide margin in a coordinate that's far under a hundredth of the largest can also grow by the root of the number of steps, though only as far as the largest one's rounding.
 - Where a sum, a cut or an overlap adds two wide margins, what lies along a flat region goes into its axes. That stretches them by the margin's share of their thickness, which is at most about a tenth.
-- A step never leaves a margin over 1e-6 of the largest coordinate in its inputs or its result, plus 1e-130. Nor does reading a line. One that grows past that becomes part of the ellipsoid.
+- A step never leaves a margin over 1e-6 of the largest coordinate in its inputs or its result, plus 1e-130. Nor does reading a line. One that grows past that becomes part of the ellipsoid. The one exception is a cut or an overlap whose result is flat, and would be no smaller than the region once it was thickened like that. It stays flat, and keeps a margin that's over the limit, through any further cuts like it. The next map, shift or sum, or a trip through a line, then thickens it.
 - A cut does nothing to the ellipsoid where it's thinner than its margin, though it still narrows any bounds. A first guess leaves a margin of about 1e-14 of its width, so keep it within about 1e12 times your sensors' precision. The limit above goes by the largest coordinate, so measure a large one, such as a timestamp, from an origin nearby.
 
 ## Flat regions
@@ -180,6 +180,7 @@ The claims are on the calls in ellipsoid.stet, tightening.stet and text.stet, an
 - Results are the smallest of their families, by comparison with the textbook formulas. That's for any regions in the plane, and for ones with parallel axes in up to seven dimensions.
 - Volumes and their order agree with exact determinants, in units up to 1e60 apart.
 - Bounds are no wider than exact interval arithmetic gives, but for the rounding above. Each step and its tightening agree with a plain model, in up to four dimensions, and a cut that narrows nothing changes nothing. A script in test/ checks that a bias's bounds never grow after their first rounding, through a million steps.
+- A flat region takes a reading or an overlap that would shrink it without its margin, where it's a hundred times as thick as that margin.
 - Regions that are clearly apart are found to be, and `contains` is false of a point that's clearly outside.
 - The margin is as small as this page says and keeps to its limit, and flat regions stay flat, with up to three conserved quantities. In random runs of up to five dimensions, what no step moves widens by no more than 30 times the figure above, with disturbances from earlier calls or a line, overlaps, vague first guesses and restarts. A strip or a disturbance that's thinner than the margin doesn't feed it. Two scripts in test/ check the margin, and that the true state is held, through a million steps each.
 - A line's layout and digits, which texts are refused, that a bound is only rounded once, and how close a region comes back, in up to four dimensions. A damaged line is refused or gives a region that works. A script in test/ tries 400 coordinates, and texts of many megabytes.

@@ -93,7 +93,7 @@ fn enclose(meeting: Meeting, measure: Measure) -> Region? {
     if result is some(narrowed) and meeting.sees(x) { narrowed.holds(x) }
   }
 
-  follow(meeting, try plan.choose(meeting, measure))
+  follow(meeting, try plan.choose(meeting, measure)).settled_within(meeting.region, measure)
 }
 
 fn follow(meeting: Meeting, chosen: Plan) -> Region {
@@ -157,7 +157,7 @@ fn follow(meeting: Meeting, chosen: Plan) -> Region {
     prove Parts { ..step.parts(), m: step.kept() }.with_more(step.gained()) == step.parts()
   }
 
-  narrowed.settled_after(region, region)
+  narrowed
 }
 
 fn Equations.new(meeting: Meeting) -> Equations {

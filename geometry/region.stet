@@ -271,7 +271,7 @@ pub fn Region.shift(self, offset: [Approx]) -> Region {
   moved.settled_after(self, self)
 }
 
-// The last step of every operation, which keeps rounding from building up over a run. It takes the
+// The last step of an operation, which keeps rounding from building up over a run. It takes the
 // operation's inputs, or its one input twice.
 pub fn Region.settled_after(take self, first: Region, second: Region) -> Region {
   claim result.dimension() == (old self).dimension()
@@ -280,6 +280,24 @@ pub fn Region.settled_after(take self, first: Region, second: Region) -> Region 
   }
 
   @kept_in_planes(first, second).with_margin_limited(max(first.scale(), second.scale()))
+}
+
+// The same, for a cut or an overlap. Taking a margin into a flat ellipsoid thickens it, which can
+// undo all that the measurement gained. Then the margin stays, though it's over its limit.
+pub fn Region.settled_within(take self, earlier: Region, measure: Measure) -> Region {
+  claim result.dimension() == (old self).dimension()
+  claim every x: Vector {
+    if @holds(x) { result.holds(x) }
+  }
+
+  kept = @kept_in_planes(earlier, earlier)
+  if kept.is_margin_within_limit(earlier.scale()) { return kept }
+  absorbed = kept.with_margin_absorbed()
+  if kept.rank() == kept.dimension() or absorbed.is_smaller(earlier, measure) { return absorbed }
+
+  // A glancing cut magnifies the margin along the region, where the axes can take it.
+  slid_in = kept.with_margin_slid()
+  if slid_in.is_smaller(earlier, measure) { slid_in } else { kept }
 }
 
 // Goes back to the planes that the region had before a restart, unless it's no longer as flat. Each
@@ -358,10 +376,21 @@ fn Region.with_margin_limited(take self, earlier_scale: F64) -> Region {
     if @holds(x) { result.holds(x) }
   }
 
-  limit = max_relative_margin * max(@scale(), earlier_scale) + negligible_margin
-  radii = @margin.radii()
-  if radii.all(radius => radius <= limit) { return self }
+  if @is_margin_within_limit(earlier_scale) { self } else { @with_margin_absorbed() }
+}
 
+fn Region.is_margin_within_limit(self, earlier_scale: F64) -> Bool {
+  limit = max_relative_margin * max(@scale(), earlier_scale) + negligible_margin
+  @margin.radii().all(radius => radius <= limit)
+}
+
+fn Region.with_margin_absorbed(self) -> Region {
+  claim result.dimension() == @dimension()
+  claim every x: Vector {
+    if @holds(x) { result.holds(x) }
+  }
+
+  radii = @margin.radii()
   around = axes_around_box(radii)
   weights = Weights.for_least_trace(@axes, around)
   absorbed = Region.enclosing(@center, weights.join(@axes, around), Margin.zero(@dimension()))

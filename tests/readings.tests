@@ -2,7 +2,7 @@
 import ellipsoid { Ellipsoid, Measure }
 import math
 import random
-import ./helpers { narrowed, spans }
+import ./helpers { has_margin_within, narrowed, spans }
 
 const x: List<F64> = [1.0, 0.0]
 
@@ -71,4 +71,18 @@ test "a flat region takes any reading that would shrink it without its margin" (
     expect wanted == plain or found.is_smaller(region, measure)
     region = found
   }
+}
+
+test "a glancing reading is taken, and leaves a segment flat and within its limit" {
+  blurred = Ellipsoid.from_axes([0.0, 0.0], [[1.0, 1e-4]]).shift([1e7, 1e7]).shift([-1e7, -1e7])
+  region = narrowed(blurred, [0.0, 1.0], 0.0, 0.5e-4, :volume)
+  expect region.rank() == 1 and spans(region, x, 0.0, 0.5, 1e-3) and has_margin_within(region, 1e-6)
+}
+
+test "a margin that a reading left over its limit becomes part of the ellipsoid at the next step" {
+  region = narrowed(from_long_segment(:volume), x, 0.9, 1.0, :volume)
+  expect region.rank() == 1 and not has_margin_within(region, 1.5e-6)
+
+  shifted = region.shift([0.0, 0.0])
+  expect shifted.rank() == 2 and has_margin_within(shifted, 1e-14)
 }
