@@ -36,5 +36,6 @@
 - One cut narrows an ellipsoid to no less than about 1e-14 of its width. The rest stays as margin, until a step finds it over its limit and may take it in.
 - An axis, a strip or a disturbance that's thinner than the margin still counts, unless one step's rounding could explain it. Flat regions at an angle of under 1e-6 count as parallel, if their margins explain that.
 - A shape matrix may be off from symmetric or semidefinite by 1e-12 of its diagonal, plus 1e-300. Its lower triangle is the one that counts.
+- Along any direction, however short, an extent reaches about 1e-300 further than it need, and a strip that misses by less isn't called empty.
 - A region may have no coordinates at all.
 - A tab at either end of a line counts as something extra.

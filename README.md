@@ -32,7 +32,7 @@ demo/main.stet goes on to track the cart for twelve seconds.
 | Make a region | `point`, `ball`, `from_radii`, `around_box`, `from_axes`, `from_shape` |
 | Apply a linear step, with any matrix | `map(matrix)`, `shift(offset)` |
 | Add a disturbance | `sum(other, measure)` |
-| Apply `low <= direction · x <= high` | `cut(direction, low, high, measure)`. The bounds may be equal or infinite |
+| Apply `low <= direction · x <= high` | `cut(direction, low, high, measure)`. The bounds may be equal or infinite, and the direction may be very short |
 | Keep what's in two regions | `overlap(other, measure)` |
 | Keep bounds on each coordinate | `with_bounds(bounds, measure)`, `has_bounds`, `without_bounds` |
 | Get guaranteed bounds | `extent(direction)`, `bounds`, `contains(point)`, `separating_direction(other)` |

@@ -6,7 +6,7 @@
 
 pub module
 
-part tightening, text, proofs/points
+part directions, tightening, text, proofs/points
 
 import math { pi }
 import ./exact/floats { floats_round_correctly, real }
@@ -361,9 +361,8 @@ pub fn Ellipsoid.extent(self, direction: [F64]) -> Interval fails Problem {
   claim if succeeds { result.low.is_finite() and result.high.is_finite() }
   claim if succeeds and @has_bounds() { result.low <= result.high }
 
-  range = @region.along(checked_vector(direction, @dimension()))
-  extent = Interval { low: range.lower(), high: range.upper() }
-  if not (extent.low.is_finite() and extent.high.is_finite()) { fail :overflow }
+  view = View(direction, @dimension())
+  extent = checked_interval(view.unscaled(view.range(@region)))
   box = @box else return extent
   interval_of(box.along(direction).clamped(side_of(extent)))
 }
@@ -630,9 +629,6 @@ fn Ellipsoid.within(self, direction: [F64], strip: Interval, measure: Measure) -
         and strip.holds(Vector.of(direction).dot(x)) {
       result.holds(x)
     }
-  } by {
-    prove hold(direction.map(exact), Vector.of(direction))
-    clipping_keeps(strip, @extent(direction), Vector.of(direction).dot(x))
   }
 
   claim if succeeds {
@@ -641,9 +637,18 @@ fn Ellipsoid.within(self, direction: [F64], strip: Interval, measure: Measure) -
   }
 
   // The part of the strip that's beyond the region would only loosen the result.
-  extent = @extent(direction)
-  (low, high) = (max(strip.low, extent.low), min(strip.high, extent.high))
-  @or_smaller(intersection.with_strip(@region, direction.map(exact), low, high, measure), measure)
+  view = View(direction, @dimension())
+  (scaled, extent) = (view.scaled(strip), checked_interval(view.range(@region)))
+  (low, high) = (max(scaled.low, extent.low), min(scaled.high, extent.high))
+  prove every x: Vector {
+    if floats_round_correctly() and @holds(x) and strip.holds(Vector.of(direction).dot(x)) {
+      intersection.is_between(view.exact_for(direction).dot(x), low, high)
+    }
+  } by {
+    clipping_keeps(scaled, extent, view.exact_for(direction).dot(x))
+  }
+
+  @or_smaller(intersection.with_strip(@region, view.direction, low, high, measure), measure)
 }
 
 fn Ellipsoid.or_smaller(self, take proposed: Region?, measure: Measure) -> Ellipsoid fails Problem {
@@ -682,6 +687,11 @@ fn checked_vector(vector: [F64], size: Int) -> List<Approx> fails Problem {
 fn checked_matrix(matrix: [List<F64>], width: Size) -> Matrix fails Problem {
   for row in matrix { check_numbers(row, width) }
   Matrix.of_rows(matrix, width)
+}
+
+fn checked_interval(interval: Interval) -> Interval fails Problem {
+  if not (interval.low.is_finite() and interval.high.is_finite()) { fail :overflow }
+  interval
 }
 
 fn checked_region(take region: Region) -> Ellipsoid fails Problem {

@@ -72,7 +72,7 @@ fn Side.plus(self, other: Side) -> Side {
   Side { above: @above.plus(other.above), below: @below.plus(other.below) }
 }
 
-fn Side.times(self, factor: F64) -> Side {
+pub fn Side.times(self, factor: F64) -> Side {
   claim every x: Real {
     if factor.is_finite() and @holds(x) { result.holds(real(factor).times(x)) }
   } by {
@@ -84,7 +84,7 @@ fn Side.times(self, factor: F64) -> Side {
   if factor > 0.0 { scaled } else { scaled.negated() }
 }
 
-fn Side.over(self, divisor: F64) -> Side {
+pub fn Side.over(self, divisor: F64) -> Side {
   claim every x: Real {
     if divisor.is_finite() and @holds(real(divisor).times(x)) { result.holds(x) }
   } by {

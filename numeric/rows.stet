@@ -96,7 +96,7 @@ fn drop_noise(edit row: [F64], noise: [F64]) {
   for i, x in clear { row[i] = x }
 }
 
-fn largest_magnitude(row: [F64]) -> F64 {
+pub fn largest_magnitude(row: [F64]) -> F64 {
   var largest = 0.0
   for x in row {
     if x.abs() > largest { largest = x.abs() }

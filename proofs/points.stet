@@ -4,7 +4,7 @@ part of ellipsoid
 import ../exact/floats { reals_keep_order, reals_of_constants }
 import ../exact/matrices { diagonal_acts }
 import ../exact/reals { compare, one, zero }
-import ../exact/vectors { compare_vectors, dot_along, dot_of_zero, vectors_equal }
+import ../exact/vectors { compare_vectors, dot_along, dot_of_scaled, dot_of_zero, vectors_equal }
 import ../geometry/box { ends_hold }
 import ../geometry/outline { equal_outlines_hold }
 import ../geometry/region { Parts }
@@ -53,6 +53,21 @@ proof fn clipping_keeps(strip: Interval, extent: Interval, x: Real) {
   require floats_round_correctly(), strip.holds(x), extent.holds(x)
   require extent.low.is_finite(), extent.high.is_finite()
   claim intersection.is_between(x, max(strip.low, extent.low), min(strip.high, extent.high))
+}
+
+proof fn scales_product(h: Vector, factor: Real, x: Vector) {
+  require h.size() == x.size()
+  claim h.scaled(factor).dot(x) == factor.times(h.dot(x))
+
+  dot_of_scaled(x, h, factor)
+  compare(h.dot(x).times(factor), factor.times(h.dot(x)))
+}
+
+proof fn scales_by_one(h: Vector) {
+  claim h.scaled(real(1.0)) == h
+
+  reals_of_constants()
+  compare_vectors(h.scaled(one()), h)
 }
 
 proof fn picks_coordinate(direction: Vector, i: Int, x: Vector) {

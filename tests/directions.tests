@@ -2,6 +2,7 @@
 import ellipsoid { Ellipsoid, Measure }
 import random
 import ./helpers { are_near, bounded, narrowed, unbounded }
+import ./samples { Sample, along, draw_direction, draw_units, holds }
 
 test "a cut along a very short direction narrows the region" {
   disc = Ellipsoid.ball([0.0, 0.0], 1.0)
@@ -41,4 +42,20 @@ test "an extent, a cut and a miss are the same along a direction of any length" 
   expect are_near(found.center(), wanted.center(), 1e-5 * scale)
   expect (found.trace() / wanted.trace()).is_near(1.0, 1e-5)
   expect region.cut(short, (extent.high + width) * factor, F64.infinity(), measure) is none
+}
+
+test "no point is lost along a short direction, down to the least float" (
+  seed: u64,
+  measure: Measure,
+) {
+  var rng = random.new(seed)
+  units = draw_units(edit rng)
+  sample = Sample.draw(edit rng, units)
+  point = sample.furthest(draw_direction(edit rng, units))
+  shortening = rng.between(0, 1100)
+  direction = draw_direction(edit rng, units).map(x => x.ldexp(-shortening))
+  (low, high) = along(direction, point).bracket()
+  extent = sample.region().extent(direction)
+  expect extent.low <= low and high <= extent.high
+  expect holds(narrowed(sample.region(), direction, low, high, measure), point)
 }

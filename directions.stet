@@ -1,0 +1,62 @@
+// Lengthens a very short direction. The squares of a region's lengths along it would underflow, and
+// the region would seem to have no width there.
+part of ellipsoid
+
+// A direction whose largest coordinate is at least this is used as it is.
+const shortest_direction = 1e-10
+
+// A caller's direction, times a factor.
+data View { direction: List<Approx>, factor: F64 } where factor > 0.0 and factor.is_finite()
+
+spec fn View.exact_for(self, given: [F64]) -> Vector { Vector.of(given).scaled(real(@factor)) }
+
+fn View.new(given: [F64], size: Int) -> View fails Problem {
+  claim succeeds == is_vector(given, size)
+  claim if succeeds { hold(result.direction, result.exact_for(given)) }
+  claim every x: Vector {
+    if succeeds and x.size() == size {
+      result.exact_for(given).dot(x) == real(result.factor).times(Vector.of(given).dot(x))
+    }
+  } by {
+    scales_product(Vector.of(given), real(result.factor), x)
+  }
+
+  direction = checked_vector(given, size)
+  largest = rows.largest_magnitude(given)
+  proof scales_by_one(Vector.of(given))
+  if not (0.0 < largest < shortest_direction) { return View { direction, factor: 1.0 } }
+
+  factor = 1.0 / max(largest, 1e-300)
+  View { direction: direction.map(x => x.times(exact(factor))), factor }
+}
+
+// Returns the range of this direction's dot product with the region's points.
+fn View.range(self, region: Region) -> Interval {
+  require @direction.size == region.dimension()
+
+  claim every x: Vector, h: Vector {
+    if floats_round_correctly() and region.holds(x) and hold(@direction, h) {
+      result.holds(h.dot(x))
+    }
+  }
+
+  range = region.along(@direction)
+  interval_of(Side(range.lower(), range.upper()))
+}
+
+// Takes an interval along the caller's direction to one along this.
+fn View.scaled(self, interval: Interval) -> Interval {
+  claim every x: Real {
+    if floats_round_correctly() and interval.holds(x) { result.holds(real(@factor).times(x)) }
+  }
+
+  interval_of(side_of(interval).times(@factor))
+}
+
+fn View.unscaled(self, interval: Interval) -> Interval {
+  claim every x: Real {
+    if floats_round_correctly() and interval.holds(real(@factor).times(x)) { result.holds(x) }
+  }
+
+  interval_of(side_of(interval).over(@factor))
+}
