@@ -62,6 +62,16 @@ test "regions work at scales from 1e-100 to 1e100" {
   }
 }
 
+test "the words for reversed bounds fit a coordinate's as well as a strip's" {
+  interval = Ellipsoid.ball([0.0], 1.0)
+  by_strip = "{interval.cut([1.0], 1.0, 0.0, :trace) is none}" catch problem { "{problem}" }
+  by_bounds = "{interval.with_bounds([between(1.0, 0.0)], :trace) is none}" catch problem {
+    "{problem}"
+  }
+
+  expect by_strip == "a low bound is above its high bound" and by_bounds == by_strip
+}
+
 test "a problem says what's wrong" {
   message = "{Ellipsoid.ball([0.0], 1.0).shift([]).dimension()}" catch problem { "{problem}" }
   expect message == "expected 1 coordinates, but found 0"
