@@ -77,7 +77,7 @@ Problem is Shown {
       :not_finite => "a number is NaN or infinite"
       :negative_radius => "a radius is negative"
       :invalid_shape => "a shape matrix isn't symmetric and positive semidefinite"
-      :reversed_bounds => "a strip's low bound is above its high bound"
+      :reversed_bounds => "a low bound is above its high bound"
       :overflow => "the numbers are too large to work with"
       :invalid_digits => "the count of digits isn't from 1 to 17"
       :invalid_text => "the text is cut short, has something extra, or isn't in a region's layout"
