@@ -1,7 +1,7 @@
 # Notes
 
 ## Open questions about the spec
-- **Should a line with few digits come back with a margin that's over its limit?** Rounding to 7 digits or fewer can pass the margin's limit of 1e-6. Here reading keeps to that limit, as rule 4 asks, so the rounding becomes part of the ellipsoid. A flat or thin region then comes back thicker, and is only right to about half of the digits across its thin side. The alternative keeps it flat and right to all of them, but only until the next map, shift or sum, and until then it would ignore cuts by volume.
+None.
 
 ## Rules that must always hold
 1. My true state is never lost: a result, with its margin and within any bounds, holds every point that the true operation could give, however many steps came before. That includes writing a region and reading it back, at any count of digits.
@@ -37,5 +37,6 @@
 - An axis, a strip or a disturbance that's thinner than the margin still counts, unless one step's rounding could explain it. Flat regions at an angle of under 1e-6 count as parallel, if their margins explain that.
 - A shape matrix may be off from symmetric or semidefinite by 1e-12 of its diagonal, plus 1e-300. Its lower triangle is the one that counts.
 - Along any direction, however short, an extent reaches about 1e-300 further than it need, and a strip that misses by less isn't called empty.
+- Reading keeps to the margin's limit even for a line with few digits, though that thickens a flat region.
 - A region may have no coordinates at all.
 - A tab at either end of a line counts as something extra.
