@@ -58,14 +58,7 @@ fn Region.with_margin_slid(self) -> Region {
   }
 
   (axes, margin) = slid(@axes, @margin, usual_roundings(@center, @axes))
-  region = Region.enclosing(@center, axes, margin)
-  prove every parts: Parts {
-    if parts.are_of(self) { region.holds(parts.point()) }
-  } by {
-    prove parts.can_fit(axes, margin)
-  }
-
-  region.with_normals(@normals)
+  Region.enclosing(@center, axes, margin).with_normals(@normals)
 }
 
 // Returns generators and a margin that hold the same points, with less in the margin if that helps.
@@ -92,7 +85,6 @@ fn slid(generators: Matrix, margin: Margin, usual: [F64]) -> (Matrix, Margin) {
     if parts.fit_around(generators, margin) { parts.can_fit(stretched, left) }
   } by {
     sliding_keeps_point(parts, inverse.real(), stretch)
-    prove slid_parts(parts, inverse.real(), stretch).fit_around(stretched, left)
   }
 
   (stretched, left)
@@ -117,7 +109,6 @@ fn stretch_for(radii: [F64]) -> F64 {
     origin = Vector.filled(radii.size, zero())
     reals_of_constants()
     compare_vectors(origin.plus(w), w)
-    prove hold(List.filled(radii.size, exact(0.0)), origin)
     prove hold(moves, w)
     dot_is_bounded(approx.length_bound(moves), w, u)
     square_of_move(u, w)

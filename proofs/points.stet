@@ -60,7 +60,6 @@ proof fn scales_product(h: Vector, factor: Real, x: Vector) {
   claim h.scaled(factor).dot(x) == factor.times(h.dot(x))
 
   dot_of_scaled(x, h, factor)
-  compare(h.dot(x).times(factor), factor.times(h.dot(x)))
 }
 
 proof fn scales_by_one(h: Vector) {
@@ -91,6 +90,7 @@ proof fn equal_lines_hold(first: Line, second: Line, x: Vector) {
   equal_outlines_hold(first.outline, second.outline, x)
   if first.box is some(these) and second.box is some(those) {
     prove every i in 0..those.sides.size { those.sides[i].holds(x.at(i)) } by {
+      // A low bound is a limit on the negated coordinate.
       equal_limits_hold(these.sides[i].above, those.sides[i].above, x.at(i))
       equal_limits_hold(these.sides[i].below, those.sides[i].below, x.at(i).negated())
     }

@@ -107,9 +107,7 @@ proof fn square_of_move(u: Vector, w: Vector) {
   length_sign(u)
   dot_of_sum(u.plus(w), u, w)
   dot_commutes(u.plus(w), u)
-  dot_commutes(u.plus(w), w)
   dot_of_sum(u, u, w)
   dot_of_sum(w, u, w)
-  dot_commutes(u, w)
   compare(u.plus(w).squared(), expanded)
 }

@@ -73,6 +73,7 @@ pub proof fn equal_limits_hold(first: Limit, second: Limit, x: Real) {
   require first == second, first.holds(x)
   claim second.holds(x)
 
+  // Both parts stand for the same numbers.
   equal_floats(first.value, second.value)
   equal_floats(first.excess, second.excess)
 }
@@ -102,7 +103,5 @@ proof fn raises_float(low: F64, high: F64) {
   claim if is_number(high) { is_number(low) and real(low).is_at_most(real(high)) }
 
   above = real(high).plus(one())
-  prove not above.is_at_most(real(high)) by { compare(above, real(high)) }
-  prove is_number(low) or bounds(high, above)
-  prove bounds(low, real(low))
+  prove not above.is_at_most(real(high))
 }
