@@ -16,13 +16,13 @@ None.
 10. A region's bounds are finite, and no low is ever above its high.
 11. What I read back is the region that I wrote, as closely as README.md says, with as many coordinates, and with bounds just if it had them.
 12. No text makes reading crash or hang, and a line that's cut short or has anything extra is refused.
-13. What no step moves only widens by about the sum of what each step, disturbance and trip brings, as README.md says, while the margin is within its limit. It never multiplies from step to step.
+13. What no step moves only widens by about the sum of what each step, disturbance and trip brings, as README.md says, while the margin is within its limit. It never multiplies from step to step. README.md names the rare runs that still fall short of this.
 14. A flat region takes any reading that would shrink it, by either measure, unless it's thinner there than its margin.
 
 ## Other rules
 - By volume, a region with fewer axes counts as smaller, and two with the same number are compared by their length, area and so on.
 - A cut never shrinks the margin alone, since sizes leave it out. So the ellipsoid ignores a reading while it's thinner than its margin, though bounds don't.
-- A margin that passes its limit becomes part of the ellipsoid, even if that loses a conserved total.
+- A margin that passes its limit becomes part of the ellipsoid, even if that loses a conserved total. README.md says when a cut or an overlap puts that off.
 - A cut or an overlap that would gain less than about 1e-12 of the ellipsoid's size leaves the ellipsoid alone. A bound takes any gain, however small.
 - A flat region's length or area leaves out any tilt from its line or plane that rounding could explain.
 - A strip or a region that misses the ellipsoid by less than the margin isn't called empty for that, and `contains` is true that close to its edge. Bounds have no margin.

@@ -127,7 +127,7 @@ fn main() {
 Every rounding error is bounded as it happens, and carried along as a small margin around the ellipsoid. `extent`, `contains` and the tests for emptiness include it, so they need no tolerance from you, however long the run.
 - In a few dimensions, a step adds about 1e-14 of the size of the numbers in it. That's about 1e-11 in a hundred dimensions. Late in a run, a step whose rounding is far wider than usual can add more, by about the root of the number of steps. With bounds, each cut of the tightening counts as a step, here and below. Measurements shrink the margin along with the region.
 - **What no step moves,** such as a flat region's constant or conserved total, widens by about the sum S of what the steps bring: that rounding, each disturbance's own extent in that direction, and up to u of its size for each trip through a line. Expect up to a few times S. It isn't multiplied from step to step, and the margin from a first guess stays about as it was. Two tanks whose flow comes from a model of its own know their total to 1e-10 after 10,000 steps.
-- Two things can widen it faster. A disturbance that a line has tilted can tilt the region, and each step then brings that angle over the region's whole length. And if you overlap two estimates, or work a disturbance out from the region itself, it can still be multiplied where the region is hardly thicker than its margin. That's rare, and takes exact or nearly exact readings, or a very vague first guess. Then cut one estimate by both sensors.
+- Two things can widen it faster. A disturbance that a line has tilted can tilt the region, and each step then brings that angle over the region's whole length. And if you overlap two estimates, or work a disturbance out from the region itself, it can still grow as the square of the number of steps, or be multiplied where the region is hardly thicker than its margin. That's rare, and takes exact or nearly exact readings, or a very vague first guess. Then cut one estimate by both sensors.
 - One margin serves every direction, so if it's R wide in one, each can also gain about ∛(R S²). Beside a first guess's 7e-8, a constant of 5 is known to 1e-10 after 2,000 steps, and not to 1e-11. A wide margin in a coordinate that's far under a hundredth of the largest can also grow by the root of the number of steps, though only as far as the largest one's rounding.
 - Where a sum, a cut or an overlap adds two wide margins, what lies along a flat region goes into its axes. That stretches them by the margin's share of their thickness, which is at most about a tenth.
 - A step never leaves a margin over 1e-6 of the largest coordinate in its inputs or its result, plus 1e-130. Nor does reading a line. One that grows past that becomes part of the ellipsoid. The one exception is a cut or an overlap whose result is flat, and would be no smaller than the region once it was thickened like that. It stays flat, and keeps a margin that's over the limit, through any further cuts like it. The next map, shift or sum, or a trip through a line, then thickens it.
