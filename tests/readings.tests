@@ -2,7 +2,7 @@
 import ellipsoid { Ellipsoid, Measure }
 import math
 import random
-import ./helpers { has_margin_within, narrowed, spans }
+import ./helpers { has_margin_within, narrowed, reread, spans }
 
 const x: List<F64> = [1.0, 0.0]
 
@@ -85,4 +85,23 @@ test "a margin that a reading left over its limit becomes part of the ellipsoid 
 
   shifted = region.shift([0.0, 0.0])
   expect shifted.rank() == 2 and has_margin_within(shifted, 1e-14)
+}
+
+type NextStep = map | sum | trip
+
+test "a margin stays over its limit through further readings, until a map, a sum or a trip" {
+  twice = narrowed(from_long_segment(:volume), x, 0.9, 1.0, :volume)
+  region = narrowed(twice, x, 0.92, 0.98, :volume)
+  extent = region.extent(x)
+  expect region.rank() == 1 and region.margin()[1] > 1.5e-6
+  expect extent.low.is_near(0.92, 1e-9) and extent.high.is_near(0.98, 1e-9)
+
+  next = match each(NextStep.all) {
+    :map => region.map([[1.0, 0.0], [0.0, 1.0]])
+    :sum => region.sum(Ellipsoid.point([0.0, 0.0]), :volume)
+    :trip => reread(region, 17)
+  }
+
+  expect next.rank() == 2 and has_margin_within(next, 1e-14)
+  expect next.extent(x).low.is_near(0.92, 1e-5) and next.extent(x).high.is_near(0.98, 1e-5)
 }

@@ -127,6 +127,13 @@ test "a tilted segment stays flat from 8 digits, and is right to half of them ac
   expect back.cut([1.0, 0.0], 0.0, 0.5, measure) is some(cut) and cut.is_smaller(back, measure)
 }
 
+test "with few digits, one coordinate's rounding widens another, even in a round region" {
+  speck = Ellipsoid.ball([1234567.0, 0.5], 0.001)
+  y = reread(speck, 6).extent([0.0, 1.0])
+  expect 0.43 <= y.low <= 0.499 and 0.501 <= y.high <= 0.57
+  expect spans(reread(speck, 7), [0.0, 1.0], 0.499, 0.501, 1e-9)
+}
+
 test "writing a region that was read adds its rounding, and doesn't multiply the margin" (
   seed: u64,
 ) {

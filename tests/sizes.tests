@@ -12,6 +12,12 @@ test "volume and trace match the textbook formulas" {
   expect Ellipsoid.from_radii([0.0; 2], [1.0, 0.0]).volume() == 0.0
 }
 
+test "a ball in four dimensions, and a region in none, have the textbook sizes" {
+  ball = Ellipsoid.ball([0.0; 4], 2.0)
+  expect ball.volume().is_near(8.0 * pi * pi, 1e-9) and ball.trace().is_near(16.0, 1e-9)
+  expect Ellipsoid.point([]).volume() == 1.0 and Ellipsoid.point([]).trace() == 0.0
+}
+
 test "volume keeps its precision in very different units" {
   sheared = Ellipsoid.from_axes([0.0; 2], [[1e30, 2e-30], [3e30, 1e-30]])
   expect sheared.volume().is_near(5.0 * pi, 1e-12)

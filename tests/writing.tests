@@ -80,6 +80,44 @@ test "the center and the axes round to the nearest, and the bounds outward" {
     == "[center 0.333; rank 1; axis 0.666; margin 1.01e-8; low -0.334; high 1]"
 }
 
+// Returns the numbers of the line's field that has this name.
+fn numbers_in(line: Str, name: Str) -> List<F64>? {
+  field = try line[1..line.size - 1].split_text("; ").first_where(each => each.starts_with(name))
+  field.words().filter_map(word => word.to_float())
+}
+
+test "a flat region's line gives the plane that it has kept to" {
+  line = Ellipsoid.from_axes([0.0, 1.0], [[2.0, 2.0]]).shift([1.0, 1.0]).to_text(6)
+  expect line.starts_with("[center 1 2; rank 1; axis 2 2; margin ")
+  expect line.ends_with("; plane -1 1]")
+}
+
+test "a line only counts its margin's roundings once there are many" {
+  var interval = Ellipsoid.ball([0.0], 1.0)
+  expect numbers_in(interval.to_text(6), "roundings") is none
+
+  for _ in 0..20 { interval = interval.shift([0.5]) }
+  line = interval.to_text(6)
+  expect line.starts_with("[center 10; rank 1; axis 1; margin ")
+  expect numbers_in(line, "roundings") is some([count]) and count >= 20.0
+}
+
+test "a low bound of 0 is written with no minus sign and no excess" {
+  line = bounded(Ellipsoid.ball([0.0], 2.0), [between(0.0, 1.0)], :volume).to_text(3)
+  expect line.ends_with("; low 0; high 1]")
+}
+
+test "a line has an excess just for the bounds that a disturbance left alone" {
+  box = [between(-10.0, 10.0), between(-1.0, 1.0)]
+  start = bounded(Ellipsoid.around_box([0.0, 0.0], [10.0, 1.0]), box, :volume)
+  line = start.sum(Ellipsoid.from_radii([0.0, 0.0], [0.1, 0.0]), :volume).to_text(3)
+  expect line.contains("; low -10.2 -1; high 10.2 1; excess ")
+
+  some([x_low, y_low, x_high, y_high]) = numbers_in(line, "excess") else panic("there are four")
+  expect x_low == 0.0 and x_high == 0.0
+  expect 0.0 < y_low < 1e-140 and 0.0 < y_high < 1e-140
+}
+
 test "README.md's example" {
   wide = Ellipsoid.from_radii([1.0 / 3.0, -2.0], [3.0, 0.25])
   line = bounded(wide, [between(-2.5, 3.0), between(-3.0, 0.0)], :volume).to_text(4)
