@@ -1,20 +1,11 @@
 // Moves a flat region back into the planes that planes.stet proposes, without losing a point.
 part of region
 
-// Goes back to the planes that the region had before a restart, unless it's no longer as flat. Each
-// normal that `planes` finds has a coordinate of 1, and a far shorter one could underflow.
-pub fn Region.with_normals(take self, normals: [List<F64>]) -> Region {
+// Levels a flat region into the planes that it shares with one of its inputs, and finds any others
+// that it's in. They have to be found now, since after another step they'd take on that step's
+// tilt.
+fn Region.kept_in_planes(take self, inputs: [read Region]) -> Region {
   claim result.dimension() == (old self).dimension()
-  claim every x: Vector {
-    if @holds(x) { result.holds(x) }
-  }
-
-  if normals.size != @dimension() - @rank() { return self }
-  if normals.any(normal => normal.size != @dimension() or rows.length(normal) < 1.0) { return self }
-  Region { ..self, normals: copy normals }
-}
-
-fn Region.kept_in_planes(take self, first: Region, second: Region) -> Region {
   claim every x: Vector {
     if @holds(x) { result.holds(x) }
   }
@@ -22,8 +13,7 @@ fn Region.kept_in_planes(take self, first: Region, second: Region) -> Region {
   if @rank() == @dimension() or @rank() == 0 { return self }
 
   noise = @noise()
-  var normals = @shared_normals(first, noise)
-  if normals.is_empty() { normals = @shared_normals(second, noise) }
+  normals = @shared_normals(inputs, noise)
   if normals.is_empty() {
     return Region { ..self, normals: planes.completed([], @axes, noise) }
   }
@@ -32,6 +22,35 @@ fn Region.kept_in_planes(take self, first: Region, second: Region) -> Region {
   for edit axis in axes { planes.flatten(edit axis, normals, noise.total()) }
   flat = @tilted_to(Matrix.of_rows(axes, @dimension()).transposed())
   Region { ..flat, normals: planes.completed(normals, flat.axes, noise) }
+}
+
+// Returns the normals of the planes that this region is still in, from the first input that has
+// any.
+fn Region.shared_normals(self, inputs: [read Region], noise: Noise) -> List<List<F64>> {
+  for input in inputs {
+    if input.dimension() != @dimension() { continue }
+    normals = planes.still_normal(input.normals, @axes, noise)
+    if not normals.is_empty() { return normals }
+  }
+
+  []
+}
+
+// Goes back to planes that the region had before, if it can take them.
+fn Region.with_normals(take self, normals: [List<F64>]) -> Region {
+  claim result.dimension() == (old self).dimension()
+  claim every x: Vector {
+    if @holds(x) { result.holds(x) }
+  }
+
+  if @can_take(normals) { Region { ..self, normals: copy normals } } else { self }
+}
+
+// Whether there's a normal for each dimension that the axes leave out. Each one that `planes` finds
+// has a coordinate of 1, and a far shorter one could underflow.
+fn Region.can_take(self, normals: [List<F64>]) -> Bool {
+  normals.size == @dimension() - @rank()
+    and not normals.any(normal => normal.size != @dimension() or rows.length(normal) < 1.0)
 }
 
 // Takes on these axes in place of its own, and widens the margin by as far as that moves any point.
@@ -55,10 +74,4 @@ pub fn Region.tilted_to(self, axes: Matrix) -> Region {
   }
 
   tilted
-}
-
-// Returns the normals of the earlier region's planes that this one is still in.
-fn Region.shared_normals(self, earlier: Region, noise: Noise) -> List<List<F64>> {
-  if earlier.dimension() != @dimension() { return [] }
-  planes.still_normal(earlier.normals, @axes, noise)
 }

@@ -93,7 +93,7 @@ fn enclose(meeting: Meeting, measure: Measure) -> Region? {
     if result is some(narrowed) and meeting.sees(x) { narrowed.holds(x) }
   }
 
-  follow(meeting, try plan.choose(meeting, measure)).settled_within(meeting.region, measure)
+  follow(meeting, try plan.choose(meeting, measure)).settled(:reading(meeting.region, measure))
 }
 
 fn follow(meeting: Meeting, chosen: Plan) -> Region {

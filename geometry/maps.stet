@@ -18,7 +18,7 @@ pub fn Region.map(self, matrix: Matrix) -> Region {
     maps_point(parts, a)
   }
 
-  image.settled_after(self, self)
+  image.settled(:map(self))
 }
 
 pub fn Region.shift(self, offset: [Approx]) -> Region {
@@ -35,5 +35,5 @@ pub fn Region.shift(self, offset: [Approx]) -> Region {
     shifts_point(parts, y)
   }
 
-  moved.settled_after(self, self)
+  moved.settled(:map(self))
 }

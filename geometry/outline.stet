@@ -99,9 +99,5 @@ pub fn Outline.region(self) -> Region {
 
   (center, axes) = (@center.map(exact), Matrix.of_rows(@axes, @center.size).transposed())
   margin = Margin.of_shape(@margin, @roundings.to_int_clamped(1, max_roundings))
-  region = Region.enclosing(center, axes, margin)
-
-  // If the line gives no planes, a flat region has to find them now. After a step, they would take
-  // on that step's tilt.
-  region.settled_after(region, region).with_normals(@normals)
+  Region.enclosing(center, axes, margin).settled(:line(@normals))
 }

@@ -166,7 +166,7 @@ pub fn Region.of_shape(center: [Approx], shape: Matrix, root: Matrix) -> Region 
     completes_point(c, r, x)
   }
 
-  region.with_margin_limited(0.0)
+  region.settled(:shape)
 }
 
 pub fn Region.dimension(self) -> Size { @center.size }

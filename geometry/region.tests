@@ -56,7 +56,7 @@ test "a margin that becomes part of the ellipsoid is added to it in full" (seed:
   var rng = random.new(seed)
   axes = draw_matrix(edit rng, 3, rng.below(4))
   radii = List.filled_by(3, _ => (0.5 + rng.float()) * [1e-4, 1e-2, 1.0][rng.below(3)])
-  region = Region.enclosing(origin(3), axes, Margin.around_box(radii)).with_margin_limited(0.0)
+  region = Region.enclosing(origin(3), axes, Margin.around_box(radii)).settled(:shape)
   expect region.rank() == 3 and region.margin.radii().all(radius => radius < 1e-12)
 
   for direction in draw_matrix(edit rng, 20, 3).values() {
@@ -70,6 +70,6 @@ test "a flat result keeps the planes of whichever input had some" {
   axes = Matrix.of_rows([[0.3], [0.7]], 1)
   plain = Region.enclosing(origin(2), axes, Margin.zero(2))
   earlier = Region { ..plain, normals: [[7.0, -3.0]] }
-  expect plain.settled_after(earlier, plain).normals == earlier.normals
-  expect plain.settled_after(plain, earlier).normals == earlier.normals
+  expect plain.settled(:sum(earlier, plain)).normals == earlier.normals
+  expect plain.settled(:sum(plain, earlier)).normals == earlier.normals
 }

@@ -5,51 +5,65 @@ part of region
 const max_relative_margin = 1e-6
 const negligible_margin = 1e-130
 
-// The last step of an operation, which keeps rounding from building up over a run. It takes the
-// operation's inputs, or its one input twice.
-pub fn Region.settled_after(take self, first: Region, second: Region) -> Region {
-  claim result.dimension() == (old self).dimension()
-  claim every x: Vector {
-    if @holds(x) { result.holds(x) }
-  }
+// What a new region was made from.
+pub type Origin =
+  | shape
+  | line([List<F64>])  // The normals of the planes that the line gave, if any.
+  | map(read Region)   // A shift counts as a map.
+  | sum(read Region, read Region)
+  | reading(read Region, Measure)  // A cut or an overlap of this region.
 
-  @kept_in_planes(first, second).with_margin_limited(max(first.scale(), second.scale()))
+fn Origin.inputs(self) -> List<read Region> {
+  match self {
+    :shape | :line(_) => []
+    :map(input) | :reading(input, _) => [input]
+    :sum(first, second) => [first, second]
+  }
 }
 
-// The same, for a cut or an overlap. Taking a margin into a flat ellipsoid thickens it, which can
-// undo all that the measurement gained. Then the margin stays, though it's over its limit.
-pub fn Region.settled_within(take self, earlier: Region, measure: Measure) -> Region {
+// Ends a step. A flat region goes back into its planes, and then a margin that's over its limit
+// becomes part of the ellipsoid. Unstable dynamics can magnify rounding into real uncertainty, even
+// around a single point, and a cut only acts on what the ellipsoid's axes show.
+pub fn Region.settled(take self, origin: Origin) -> Region {
   claim result.dimension() == (old self).dimension()
   claim every x: Vector {
     if @holds(x) { result.holds(x) }
   }
 
-  kept = @kept_in_planes(earlier, earlier)
-  if kept.is_margin_within_limit(earlier.scale()) { return kept }
+  inputs = origin.inputs()
+  kept = match origin {
+    :shape => self  // It finds its planes at its first step.
+    :line(normals) if @can_take(normals) => @with_normals(normals)
+    else => @kept_in_planes(inputs)
+  }
+
+  if kept.is_margin_within_limit(inputs) { return kept }
+
   absorbed = kept.with_margin_absorbed()
-  if kept.rank() == kept.dimension() or absorbed.is_smaller(earlier, measure) { return absorbed }
+  match origin {
+    // Taking the margin in changes the rank, so the line's planes may fit now, or no longer.
+    :line(normals) => absorbed.with_normals(normals)
 
-  // A glancing cut magnifies the margin along the region, where the axes can take it.
-  slid_in = kept.with_margin_slid()
-  if slid_in.is_smaller(earlier, measure) { slid_in } else { kept }
-}
+    // Thickening a flat region can undo all that a reading gained. A glancing one magnifies the
+    // margin along the region, where the axes can take it. Failing that, it stays over its limit.
+    :reading(input, measure)
+        if kept.rank() < kept.dimension() and not absorbed.is_smaller(input, measure) => {
+      slid_in = kept.with_margin_slid()
+      if slid_in.is_smaller(input, measure) { slid_in } else { kept }
+    }
 
-// Makes the margin part of the ellipsoid if it's no longer small beside this region, or the one
-// that this came from. Unstable dynamics can magnify rounding into real uncertainty, even around a
-// single point, and a cut only acts on what the ellipsoid's axes show.
-fn Region.with_margin_limited(take self, earlier_scale: F64) -> Region {
-  claim every x: Vector {
-    if @holds(x) { result.holds(x) }
+    else => absorbed
   }
-
-  if @is_margin_within_limit(earlier_scale) { self } else { @with_margin_absorbed() }
 }
 
-fn Region.is_margin_within_limit(self, earlier_scale: F64) -> Bool {
-  limit = max_relative_margin * max(@scale(), earlier_scale) + negligible_margin
-  @margin.radii().all(radius => radius <= limit)
+// Whether the margin is small beside this region, or beside one that it was made from.
+fn Region.is_margin_within_limit(self, inputs: [read Region]) -> Bool {
+  var scale = @scale()
+  for input in inputs { scale = max(scale, input.scale()) }
+  @margin.radii().all(radius => radius <= max_relative_margin * scale + negligible_margin)
 }
 
+// Moves the whole margin into the axes, which thickens a flat region and forgets its planes.
 fn Region.with_margin_absorbed(self) -> Region {
   claim result.dimension() == @dimension()
   claim every x: Vector {
@@ -67,4 +81,15 @@ fn Region.with_margin_absorbed(self) -> Region {
   }
 
   absorbed
+}
+
+// Moves the part of the margin that lies along a flat region into its axes, so it stays flat.
+fn Region.with_margin_slid(self) -> Region {
+  claim result.dimension() == @dimension()
+  claim every x: Vector {
+    if @holds(x) { result.holds(x) }
+  }
+
+  (axes, margin) = slid(@axes, @margin, usual_roundings(@center, @axes))
+  Region.enclosing(@center, axes, margin).with_normals(@normals)
 }

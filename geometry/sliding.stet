@@ -51,16 +51,6 @@ pub fn Region.enclosing_both(
   region
 }
 
-fn Region.with_margin_slid(self) -> Region {
-  claim result.dimension() == @dimension()
-  claim every x: Vector {
-    if @holds(x) { result.holds(x) }
-  }
-
-  (axes, margin) = slid(@axes, @margin, usual_roundings(@center, @axes))
-  Region.enclosing(@center, axes, margin).with_normals(@normals)
-}
-
 // Returns generators and a margin that hold the same points, with less in the margin if that helps.
 fn slid(generators: Matrix, margin: Margin, usual: [F64]) -> (Matrix, Margin) {
   require margin.dimension() == generators.height, usual.size == generators.height

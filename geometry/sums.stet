@@ -31,7 +31,7 @@ pub fn sum(first: Region, second: Region, measure: Measure) -> Region {
     weighted_sum(level, second, measure, thickness, tilt_share)
   }
 
-  total.settled_after(first, second)
+  total.settled(:sum(first, second))
 }
 
 // Takes out a short region's tilt from a long one, if it's within this thickness. The sum would
