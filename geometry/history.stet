@@ -6,6 +6,7 @@
 // that, a direction that no measurement shrinks is multiplied at every step.
 import ../numeric/approx { Approx }
 import ../numeric/matrix { Matrix }
+import ../numeric/tiny { least_length }
 import ./weights { Weights }
 
 // A coordinate that's smaller than this share of the largest may only be passing through 0, with
@@ -24,7 +25,7 @@ pub fn usual_roundings(center: [Approx], axes: Matrix, coarseness: F64 = 0.0) ->
 
   List.filled_by(center.size, i => {
     size = center[i].value.abs() + axes.row(i).sum(x => x.value * x.value).sqrt()
-    (coarseness + 4.0 * F64.epsilon()) * size + 1e-140
+    (coarseness + 4.0 * F64.epsilon()) * size + least_length
   })
 }
 

@@ -256,8 +256,9 @@ pub fn Margin.rounded_shape(self, digits: Digits) -> List<List<F64>> {
   last_digit = F64(10).powi(-digits)
   near = Matrix.filled_by(shape.height, shape.height, (i, j) => {
     entry = shape.at(i, j)
-    is_slight = entry.value.abs() <= last_digit * radii[i] * radii[j]
-    entry.moved_to(if i == j or is_slight { 0.0 } else { decimals.nearest(entry.value, digits) })
+    is_under_last_digit = entry.value.abs() <= last_digit * radii[i] * radii[j]
+    value = if i == j or is_under_last_digit { 0.0 } else { decimals.nearest(entry.value, digits) }
+    entry.moved_to(value)
   })
 
   prove every q: Linear {

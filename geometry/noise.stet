@@ -6,12 +6,10 @@
 import ../numeric/approx { Approx, exact }
 import ../numeric/matrix { Matrix }
 import ../numeric/rows
+import ../numeric/tiny { least_length }
 
 // A remainder within this many times its error bound is taken for noise, and not for an axis.
 const noise_factor = 8.0
-
-// The square of anything much shorter than this would be lost to underflow.
-const shortest_axis = 1e-140
 
 // A larger angle than this, in radians, isn't put down to rounding.
 const steepest_tilt = 1e-6
@@ -29,7 +27,7 @@ pub fn Noise.new(center: [Approx], generators: Matrix, take margin_radii: List<F
   lengths = generators.row_bounds()
   errors = generators.row_errors()
   fresh = List.filled_by(center.size, i => {
-    noise_factor * (center[i].error + errors[i] + lengths[i] * F64.epsilon()) + shortest_axis
+    noise_factor * (center[i].error + errors[i] + lengths[i] * F64.epsilon()) + least_length
   })
 
   Noise { fresh, carried: margin_radii }
@@ -50,7 +48,7 @@ pub fn Noise.span(self, axes: Matrix) -> Matrix {
     List.filled_by(axes.height, i => axes.at(i, j).value / units[i])
   })
 
-  basis = rows.orthonormalize(scaled, axes.height, List.filled(axes.width, shortest_axis)).basis
+  basis = rows.orthonormalize(scaled, axes.height, List.filled(axes.width, least_length)).basis
   Matrix.filled_by(axes.height, basis.size, (i, j) => exact(basis[j][i] * units[i] / steepest_tilt))
 }
 

@@ -1,9 +1,10 @@
 // How every step ends, which keeps rounding from building up over a run.
 part of region
 
-// README.md promises these limits on the margin. The second is for regions near underflow.
+import ../numeric/tiny { negligible_length }
+
+// README.md promises this limit on the margin.
 const max_relative_margin = 1e-6
-const negligible_margin = 1e-130
 
 // What a new region was made from.
 pub type Origin =
@@ -60,7 +61,7 @@ pub fn Region.settled(take self, origin: Origin) -> Region {
 fn Region.is_margin_within_limit(self, inputs: [read Region]) -> Bool {
   var scale = @scale()
   for input in inputs { scale = max(scale, input.scale()) }
-  @margin.radii().all(radius => radius <= max_relative_margin * scale + negligible_margin)
+  @margin.radii().all(radius => radius <= max_relative_margin * scale + negligible_length)
 }
 
 // Moves the whole margin into the axes, which thickens a flat region and forgets its planes.

@@ -32,8 +32,8 @@ pub fn Region.enclosing_both(
   }
 
   // One step's own rounding is this wide, and costs little to add whichever way it lies.
-  slight = 4.0 * F64(center.size) * F64(center.size)
-  if min(first.history(usual).width, second.history(usual).width) <= slight {
+  one_step = 4.0 * F64(center.size) * F64(center.size)
+  if min(first.history(usual).width, second.history(usual).width) <= one_step {
     return Region.enclosing(center, generators, first.sum(second, usual), tilt_share)
   }
 

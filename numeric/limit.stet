@@ -6,11 +6,10 @@ import ../exact/floats { is_number, real }
 import ../exact/reals { Real }
 import ./approx { bounds, round_up }
 import ./decimals { Digits }
+import ./tiny { negligible_length }
 
-// No true width is this slight. It's only what underflow leaves in a coordinate that's 0.
-const slight = 1e-130
-
-// Rounding an excess adds no more than this, however few digits the value has.
+// Rounding an excess adds no more than this, however few digits the value has. So it takes 1e10
+// roundings to add a negligible length. It needn't be the same as `tiny.least_length`.
 const excess_unit = 1e-140
 
 // Says that a number is at most value + excess. After an overflow, it says nothing.
@@ -51,7 +50,7 @@ pub fn Limit.upper(self) -> F64 {
   if total.is_finite() { total } else { F64.infinity() }
 }
 
-// Rounds up to a count of digits. A slight excess is kept apart, or it would cost the value one
+// Rounds up to a count of digits. A negligible excess is kept apart, or it would cost the value one
 // more in its last digit every time.
 pub fn Limit.rounded(self, digits: Digits) -> Limit {
   claim every x: Real {
@@ -62,8 +61,13 @@ pub fn Limit.rounded(self, digits: Digits) -> Limit {
   }
 
   whole = decimals.at_least(@upper(), digits)
-  parts = if 0.0 < @upper() <= slight { Limit { value: 0.0, excess: @upper() } } else { self }
-  if not (0.0 < parts.excess <= slight) { return Limit(whole) }
+  parts = if 0.0 < @upper() <= negligible_length {
+    Limit { value: 0.0, excess: @upper() }
+  } else {
+    self
+  }
+
+  if not (0.0 < parts.excess <= negligible_length) { return Limit(whole) }
 
   apart = parts.with_each_rounded(digits)
   if apart.value < whole { apart } else { Limit(whole) }
