@@ -22,22 +22,21 @@ pub fn sum(first: Region, second: Region, measure: Measure) -> Region {
   tilt_share =
     noise.tilt_share(joined, () => noise.span(first.axes).beside(noise.span(second.axes)))
 
-  (thickness, explained) = (noise.with_share(tilt_share), noise.with_share(headroom * tilt_share))
-  total = if second.trace() <= first.trace() {
-    level = leveled(second, first, explained) else second
-    weighted_sum(first, level, measure, thickness, tilt_share)
-  } else {
-    level = leveled(first, second, explained) else first
-    weighted_sum(level, second, measure, thickness, tilt_share)
-  }
+  is_first_longer = second.trace() <= first.trace()
+  long = if is_first_longer { first } else { second }
+  short = if is_first_longer { second } else { first }
+  level = leveled(short, long, noise.with_share(headroom * tilt_share)) else short
 
-  total.settled(:sum(first, second))
+  // The terms keep their order, which decides how the sum rounds.
+  left = if is_first_longer { long } else { level }
+  right = if is_first_longer { level } else { long }
+  weighted_sum(left, right, measure, noise, tilt_share).settled(:sum(first, second))
 }
 
-// Takes out a short region's tilt from a long one, if it's within this thickness. The sum would
-// stretch the tilt along with the region, and could make an axis of it.
-fn leveled(short: Region, long: Region, thickness: [F64]) -> Region? {
-  require long.dimension() == short.dimension(), thickness.size == short.dimension()
+// Takes out a short region's tilt from a long one, if it's within `max_tilt` in each coordinate.
+// The sum would stretch the tilt along with the region, and could make an axis of it.
+fn leveled(short: Region, long: Region, max_tilt: [F64]) -> Region? {
+  require long.dimension() == short.dimension(), max_tilt.size == short.dimension()
 
   claim if result is some(level) { level.dimension() == short.dimension() }
   claim every x: Vector {
@@ -52,7 +51,7 @@ fn leveled(short: Region, long: Region, thickness: [F64]) -> Region? {
 
   // The long axes have most of the say in the plane that fits them all.
   joined = short.axes.beside(long.axes)
-  basis = rows.orthonormalize(joined.values(), joined.width, thickness).basis
+  basis = rows.orthonormalize(joined.values(), joined.width, max_tilt).basis
   if basis.size == short.dimension() { return none }
   own_part = Matrix.filled_by(basis.size, short.rank(), (i, j) => exact(basis[i][j]))
   level = joined.times_transposed(Matrix.of_rows(basis, joined.width)).times(own_part).values()
@@ -68,12 +67,12 @@ fn is_within(lengths: [F64], limits: [F64]) -> Bool {
   every i in 0..lengths.size { lengths[i] <= limits[i] }
 }
 
-// `thickness` is the noise in each coordinate, with the fraction `tilt_share` of the margins.
+// The fraction `tilt_share` of the margins counts as noise.
 fn weighted_sum(
   first: Region,
   second: Region,
   measure: Measure,
-  thickness: [F64],
+  noise: Noise,
   tilt_share: F64,
 ) -> Region {
   require first.dimension() == second.dimension()
@@ -85,7 +84,7 @@ fn weighted_sum(
 
   weights = match measure {
     :trace => Weights.for_least_trace(first.axes, second.axes)
-    :volume => weights_for_least_volume(first, second, thickness)
+    :volume => weights_for_least_volume(first, second, noise.with_share(tilt_share))
   }
 
   center = approx.add(first.center, second.center)
