@@ -63,7 +63,7 @@ pub fn Region.tilted_to(self, axes: Matrix) -> Region {
   }
 
   moved = Margin.around_box(@axes.minus(axes).row_bounds())
-  margin = @margin.sum(moved, usual_roundings(@center, @axes))
+  margin = @grain().sum(@margin, moved)
 
   // The axes are found again, since one that was barely clear of the noise may now be gone.
   tilted = Region.enclosing(@center, axes, margin)

@@ -13,7 +13,6 @@ import ../exact/vectors { Vector }
 import ../numeric/approx { Approx, bounds_root, exact, hold }
 import ../numeric/matrix { Matrix }
 import ../numeric/rows
-import ./history { usual_roundings }
 import ./margin { Margin }
 import ./meeting { Meeting, Sighting }
 import ./plan { Plan }
@@ -124,8 +123,9 @@ fn follow(meeting: Meeting, chosen: Plan) -> Region {
   (kept, gained) = (region.margin.map(uncorrected), meeting.target.margin.map(correction))
 
   generators = region.axes.times(from_z).scaled(radius)
-  usual = usual_roundings(region.center, region.axes)
-  narrowed = Region.enclosing_both(center, generators, kept, gained, usual)
+  spec unslid = generators
+  (axes, margin) = region.grain().sum_around(generators, kept, gained)
+  narrowed = Region.enclosing(center, axes, margin)
   prove every sighting: Sighting {
     if meeting.has(sighting) and squeeze.holds_itself() { narrowed.holds(sighting.seen.point()) }
   } by {
@@ -151,10 +151,11 @@ fn follow(meeting: Meeting, chosen: Plan) -> Region {
     )
     prove correction.holds(step.correction())
     prove hold(center, step.parts().center)
-    prove generators.holds(step.parts().axes)
+    prove unslid.holds(step.parts().axes)
     prove kept.holds(step.kept()) and gained.holds(step.gained())
-    prove Parts { ..step.parts(), m: step.kept() }.fit(center, generators, kept)
+    prove Parts { ..step.parts(), m: step.kept() }.fit(center, unslid, kept)
     prove Parts { ..step.parts(), m: step.kept() }.with_more(step.gained()) == step.parts()
+    prove step.parts().can_fit(axes, margin)
   }
 
   narrowed

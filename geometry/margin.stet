@@ -14,7 +14,6 @@ import ../exact/vectors { Vector }
 import ../numeric/approx { Approx, bound_each, bounds, exact, hold }
 import ../numeric/decimals { Digits }
 import ../numeric/matrix { Matrix }
-import ./history { History }
 import ./weights { Weights }
 
 // Past this count, a narrow direction may grow by a fixed fraction for each new rounding. A margin
@@ -188,6 +187,13 @@ pub fn Margin.radii(self) -> List<F64> {
   List.filled_by(@dimension(), i => approx.sqrt_bound(@shape.at(i, i)))
 }
 
+// This is only an estimate of one of the radii, since its root isn't rounded up.
+pub fn Margin.rough_radius(self, i: Int) -> F64 {
+  require 0 <= i < @dimension()
+
+  @shape.at(i, i).magnitude().sqrt()
+}
+
 // This is only an estimate, since it leaves out its errors.
 pub fn Margin.shape_times(self, direction: [F64]) -> List<F64> {
   require direction.size == @dimension()
@@ -209,16 +215,10 @@ pub fn Margin.map(self, matrix: Matrix) -> Margin {
   Margin { shape: covering(image), roundings: @roundings }
 }
 
-// `usual` is from `usual_roundings`, here and in a sum.
-pub fn Margin.history(self, usual: [F64]) -> History {
-  require usual.size == @dimension()
-
-  History(i => @shape.at(i, i).magnitude(), @roundings, usual)
-}
-
-// Holds the sum of any vector in this margin and any in the other.
-pub fn Margin.sum(self, other: Margin, usual: [F64]) -> Margin {
-  require other.dimension() == @dimension(), usual.size == @dimension()
+// Holds the sum of any vector in this margin and any in the other, whatever the weights are.
+// `Grain.sum` chooses them. They aren't asked for if either margin is zero.
+pub fn Margin.sum(self, other: Margin, weights: fn() -> Weights) -> Margin {
+  require other.dimension() == @dimension()
 
   claim every m: Vector, n: Vector {
     if @holds(m) and other.holds(n) { result.holds(m.plus(n)) }
@@ -228,7 +228,7 @@ pub fn Margin.sum(self, other: Margin, usual: [F64]) -> Margin {
   if @roundings == 0 { return other }
   if other.roundings == 0 { return self }
 
-  shape = @shape_of_sum(other, history.weights(@history(usual), other.history(usual)))
+  shape = @shape_of_sum(other, weights())
   Margin { shape, roundings: min(max(@roundings, other.roundings) + 1, max_roundings) }
 }
 

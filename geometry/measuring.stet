@@ -5,6 +5,8 @@ pub type Measure = volume | trace
 
 pub fn Region.noise(self) -> Noise { Noise(@center, @axes, @margin.radii()) }
 
+pub fn Region.grain(self, coarseness: F64 = 0.0) -> Grain { Grain(@center, @axes, coarseness) }
+
 // Returns the largest absolute value that any coordinate takes in the ellipsoid.
 fn Region.scale(self) -> F64 {
   lengths = @axes.row_bounds()

@@ -18,7 +18,8 @@ const steepest_tilt = 1e-6
 pub const headroom = 8.0
 
 // For each coordinate, the thickness that this step's rounding could explain, and the margin that
-// earlier steps left.
+// earlier steps left. `fresh` is well above the errors that the step really tracked, so it leaves
+// out an exact center, however large. Margins are weighted by a `Grain` instead, which is typical.
 pub data Noise { fresh: List<F64>, carried: List<F64> } where fresh.size == carried.size
 
 pub fn Noise.new(center: [Approx], generators: Matrix, take margin_radii: List<F64>) -> Noise {

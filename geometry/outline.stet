@@ -6,7 +6,6 @@ import ../exact/vectors { Vector }
 import ../numeric/approx { exact, hold }
 import ../numeric/decimals { Digits }
 import ../numeric/matrix { Matrix }
-import ./history { usual_roundings }
 import ./margin { Margin, is_in_shape, max_roundings }
 import ./region { Parts, Region }
 
@@ -60,8 +59,8 @@ pub fn Outline.of(region: Region, digits: Digits) -> Outline {
   turned = region.axes.minus(Matrix.of_rows(axes, center.size).transposed()).row_bounds()
   moved = approx.widen(approx.subtract(region.center, center.map(exact)), turned)
   rounding = Margin.around_box(moved.map(x => x.magnitude()))
-  usual = usual_roundings(region.center, region.axes, 0.5 * F64(10).powi(1 - digits))
-  total = region.margin.sum(rounding, usual)
+  half_digit = 0.5 * F64(10).powi(1 - digits)
+  total = region.grain(coarseness: half_digit).sum(region.margin, rounding)
   outline = Outline {
     center,
     axes,

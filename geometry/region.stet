@@ -1,7 +1,7 @@
 // An ellipsoid together with its margin, and the ways to make one. Nothing in this module checks
 // its input or looks for overflow.
-part measuring, maps, settling, flatness, sliding
-part proofs/enclosure, proofs/steps, proofs/slides
+part measuring, maps, settling, flatness
+part proofs/enclosure, proofs/steps
 
 import ../exact/floats { floats_round_correctly }
 import ../exact/forms { is_inside }
@@ -10,7 +10,7 @@ import ../exact/vectors { Vector }
 import ../numeric/approx { Approx, bound_each, exact, hold }
 import ../numeric/matrix { Matrix }
 import ../numeric/rows
-import ./history { usual_roundings }
+import ./grain { Grain }
 import ./margin { Margin }
 import ./noise { Noise }
 import ./planes
@@ -130,7 +130,7 @@ fn Region.rounded(center: [Approx], axes: Matrix, margin: Margin) -> Region {
   region = Region {
     center: approx.values(widened),
     axes: axes.rounded(),
-    margin: margin.sum(Margin.around_box(approx.errors(widened)), usual_roundings(center, axes)),
+    margin: Grain(center, axes).sum(margin, Margin.around_box(approx.errors(widened))),
   }
 
   prove every parts: Parts {

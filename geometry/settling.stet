@@ -49,8 +49,8 @@ pub fn Region.settled(take self, origin: Origin) -> Region {
     // margin along the region, where the axes can take it. Failing that, it stays over its limit.
     :reading(input, measure)
         if kept.rank() < kept.dimension() and not absorbed.is_smaller(input, measure) => {
-      slid_in = kept.with_margin_slid()
-      if slid_in.is_smaller(input, measure) { slid_in } else { kept }
+      slid = kept.with_margin_slid()
+      if slid.is_smaller(input, measure) { slid } else { kept }
     }
 
     else => absorbed
@@ -91,6 +91,6 @@ fn Region.with_margin_slid(self) -> Region {
     if @holds(x) { result.holds(x) }
   }
 
-  (axes, margin) = slid(@axes, @margin, usual_roundings(@center, @axes))
+  (axes, margin) = @grain().slid(@axes, @margin)
   Region.enclosing(@center, axes, margin).with_normals(@normals)
 }

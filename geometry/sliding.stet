@@ -3,7 +3,14 @@
 // No weights can add a wide margin along the region to one across it without multiplying one of the
 // two. An overlap would do that at every step, and so would a disturbance that's worked out from
 // the region. But a slight stretch of the axes holds whatever lies along them.
-part of region
+part of grain
+
+import ../exact/floats { reals_of_constants }
+import ../exact/reals { zero }
+import ../exact/vectors { compare_vectors }
+import ../numeric/approx { bound_each, bounds_root, dot_is_bounded, exact, hold }
+import ../numeric/rows
+import ./region { Parts }
 
 // Sliding stretches the axes by the margin's share of their thickness. So a direction has to be
 // this many times as thick as the margin, or else it counts as across the region.
@@ -12,62 +19,60 @@ const least_thickness = 16.0
 // Sliding isn't worth that unless it leaves less than this share of the margin's width.
 const most_left = 0.25
 
-// Does what `enclosing` does, for the sum of two margins. `usual` is from `usual_roundings`.
-pub fn Region.enclosing_both(
-  center: [Approx],
-  generators: Matrix,
+// Returns generators and one margin that hold all that these do with both margins.
+pub fn Grain.sum_around(
+  self,
+  take generators: Matrix,
   first: Margin,
   second: Margin,
-  usual: [F64],
-  tilt_share: F64 = 0.0,
-) -> Region {
-  require generators.height == center.size, usual.size == center.size
-  require first.dimension() == center.size, second.dimension() == center.size
+) -> (Matrix, Margin) {
+  require generators.height == @dimension()
+  require first.dimension() == @dimension(), second.dimension() == @dimension()
 
-  claim result.dimension() == center.size
+  claim result.0.height == @dimension() and result.1.dimension() == @dimension()
   claim every parts: Parts, n: Vector {
-    if parts.fit(center, generators, first) and second.holds(n) {
-      result.holds(parts.with_more(n).point())
+    if parts.fit_around(generators, first) and second.holds(n) {
+      parts.with_more(n).can_fit(result.0, result.1)
     }
   }
 
   // One step's own rounding is this wide, and costs little to add whichever way it lies.
-  one_step = 4.0 * F64(center.size) * F64(center.size)
-  if min(first.history(usual).width, second.history(usual).width) <= one_step {
-    return Region.enclosing(center, generators, first.sum(second, usual), tilt_share)
+  one_step = 4.0 * F64(@dimension()) * F64(@dimension())
+  if min(@history(first).width, @history(second).width) <= one_step {
+    return (generators, @sum(first, second))
   }
 
-  (once, first_left) = slid(generators, first, usual)
-  (twice, second_left) = slid(once, second, usual)
-  region = Region.enclosing(center, twice, first_left.sum(second_left, usual), tilt_share)
+  (once, first_left) = @slid(generators, first)
+  (twice, second_left) = @slid(once, second)
+  total = @sum(first_left, second_left)
   prove every parts: Parts, n: Vector {
-    if parts.fit(center, generators, first) and second.holds(n) {
-      region.holds(parts.with_more(n).point())
+    if parts.fit_around(generators, first) and second.holds(n) {
+      parts.with_more(n).can_fit(twice, total)
     }
   } by {
-    slides_both(parts, n, center, once, first_left, twice, second_left, region)
+    slides_both(parts, n, once, first_left, twice, second_left, total)
   }
 
-  region
+  (twice, total)
 }
 
 // Returns generators and a margin that hold the same points, with less in the margin if that helps.
-fn slid(generators: Matrix, margin: Margin, usual: [F64]) -> (Matrix, Margin) {
-  require margin.dimension() == generators.height, usual.size == generators.height
+pub fn Grain.slid(self, generators: Matrix, margin: Margin) -> (Matrix, Margin) {
+  require margin.dimension() == generators.height, @dimension() == generators.height
 
   claim result.0.height == generators.height and result.1.dimension() == generators.height
   claim every parts: Parts {
     if parts.fit_around(generators, margin) { parts.can_fit(result.0, result.1) }
   }
 
-  (width, least) = (margin.history(usual).width, history.least_unit(usual))
-  units = usual.map(one => width * max(one, least))
+  width = @history(margin).width
+  units = @usual.map(one => width * max(one, @least_unit))
 
   // However bad the guess is, m = generators * (inverse * m) + (I - generators * inverse) * m.
   inverse = proposed_inverse(generators, units) else return (copy generators, copy margin)
 
   left = margin.map(Matrix.identity(generators.height).minus(generators.times(inverse)))
-  if not (left.history(usual).width < most_left * width) { return (copy generators, copy margin) }
+  if not (@history(left).width < most_left * width) { return (copy generators, copy margin) }
 
   stretch = stretch_for(margin.map(inverse).radii())
   stretched = generators.scaled(stretch)

@@ -4,7 +4,7 @@ import ../numeric/approx { exact }
 import ../numeric/matrix { Matrix }
 import ../numeric/rows
 import ./components
-import ./history { usual_roundings }
+import ./grain { Grain }
 import ./noise { Noise, headroom }
 import ./region { Measure, Parts, Region, added, adds_points }
 import ./weights { Weights }
@@ -89,13 +89,15 @@ fn weighted_sum(
 
   center = approx.add(first.center, second.center)
   generators = weights.join(first.axes, second.axes)
-  usual = usual_roundings(center, generators)
-  total = Region.enclosing_both(center, generators, first.margin, second.margin, usual, tilt_share)
+  spec unslid = generators
+  (axes, margin) = Grain(center, generators).sum_around(generators, first.margin, second.margin)
+  total = Region.enclosing(center, axes, margin, tilt_share)
   prove every p: Parts, q: Parts {
     if p.are_of(first) and q.are_of(second) { total.holds(p.point().plus(q.point())) }
   } by {
     adds_points(p, q, weights)
-    prove added(p, q, weights).fit(center, generators, first.margin)
+    prove added(p, q, weights).fit(center, unslid, first.margin)
+    prove added(p, q, weights).with_more(q.m).can_fit(axes, margin)
   }
 
   total

@@ -1,27 +1,13 @@
 // Why a point is still held once part of its margin has slid into the axes.
-part of region
+part of grain
 
 import ../../exact/lengths { length_sign }
-import ../../exact/matrices { identity_acts }
-import ../../exact/vectors { dot_commutes }
-
-pub spec fn Parts.with_more(self, n: Vector) -> Parts { Parts { ..self, m: @m.plus(n) } }
-
-// Whether these parts fit, whatever their center is.
-spec fn Parts.fit_around(self, axes: Matrix, margin: Margin) -> Bool {
-  @center.size() == axes.height
-    and axes.holds(@axes)
-    and @u.size() == axes.width
-    and @u.is_in_ball()
-    and margin.holds(@m)
+import ../../exact/matrices {
+  Linear, applies_to_sum, difference_acts, identity_acts, product_acts, scaled_acts,
 }
-
-// Whether the same center and point can be had from these axes and this margin.
-spec fn Parts.can_fit(self, axes: Matrix, margin: Margin) -> Bool {
-  any other: Parts {
-    other.fit_around(axes, margin) and other.center == @center and other.point() == @point()
-  }
-}
+import ../../exact/reals { compare, one }
+import ../../exact/vectors { dot_commutes, dot_of_sum }
+import ../../numeric/approx { radius_of, shrinks, shrunk }
 
 spec fn slid_parts(parts: Parts, inverse: Linear, stretch: F64) -> Parts {
   moved = parts.u.plus(inverse.apply(parts.m))
@@ -54,46 +40,62 @@ proof fn sliding_keeps_point(parts: Parts, inverse: Linear, stretch: F64) {
 proof fn slides_both(
   parts: Parts,
   n: Vector,
-  center: [Approx],
   once: Matrix,
   first_left: Margin,
   twice: Matrix,
   second_left: Margin,
-  region: Region,
+  total: Margin,
 ) {
-  spec size = center.size
+  spec size = n.size()
 
-  require hold(center, parts.center), parts.have_size(size), n.size() == size
-  require first_left.dimension() == size, second_left.dimension() == size
+  require parts.have_size(size), first_left.dimension() == size, second_left.dimension() == size
   require parts.can_fit(once, first_left)
   require every p: Parts {
     if p.fit_around(once, first_left) { Parts { ..p, m: n }.can_fit(twice, second_left) }
   }
 
-  require every q: Parts, m: Vector {
-    if q.fit(center, twice, second_left) and first_left.holds(m) {
-      region.holds(Parts { ..q, m: m.plus(q.m) }.point())
-    }
+  require every m: Vector, k: Vector {
+    if first_left.holds(m) and second_left.holds(k) { total.holds(m.plus(k)) }
   }
 
-  claim region.holds(parts.with_more(n).point())
+  claim parts.with_more(n).can_fit(twice, total)
 
   prove every p: Parts {
     if p.fit_around(once, first_left) and p.center == parts.center and p.point() == parts.point() {
-      region.holds(parts.with_more(n).point())
+      parts.with_more(n).can_fit(twice, total)
     }
   } by {
     prove every q: Parts {
       if q.fit_around(twice, second_left)
           and q.center == p.center
           and q.point() == Parts { ..p, m: n }.point() {
-        region.holds(parts.with_more(n).point())
+        parts.with_more(n).can_fit(twice, total)
       }
     } by {
-      prove q.fit(center, twice, second_left)
-      compare_vectors(Parts { ..q, m: p.m.plus(q.m) }.point(), parts.with_more(n).point())
+      spec both = Parts { ..q, m: p.m.plus(q.m) }
+      prove both.fit_around(twice, total)
+      regroups_margins(parts, p, q, n)
+      fits_as(parts.with_more(n), both, twice, total)
     }
   }
+}
+
+proof fn regroups_margins(parts: Parts, p: Parts, q: Parts, n: Vector) {
+  spec both = Parts { ..q, m: p.m.plus(q.m) }
+
+  require parts.have_size(n.size()), p.have_size(n.size()), q.have_size(n.size())
+  require p.point() == parts.point(), q.point() == Parts { ..p, m: n }.point()
+
+  claim both.point() == parts.with_more(n).point()
+
+  compare_vectors(both.point(), parts.with_more(n).point())
+}
+
+proof fn fits_as(parts: Parts, other: Parts, axes: Matrix, margin: Margin) {
+  require other.fit_around(axes, margin), other.center == parts.center
+  require other.point() == parts.point()
+
+  claim parts.can_fit(axes, margin)
 }
 
 proof fn square_of_move(u: Vector, w: Vector) {

@@ -14,6 +14,24 @@ pub spec fn Parts.have_size(self, n: Int) -> Bool {
   @center.size() == n and @axes.height() == n and @u.size() == @axes.width and @m.size() == n
 }
 
+pub spec fn Parts.with_more(self, n: Vector) -> Parts { Parts { ..self, m: @m.plus(n) } }
+
+// Whether these parts fit, whatever their center is.
+pub spec fn Parts.fit_around(self, axes: Matrix, margin: Margin) -> Bool {
+  @center.size() == axes.height
+    and axes.holds(@axes)
+    and @u.size() == axes.width
+    and @u.is_in_ball()
+    and margin.holds(@m)
+}
+
+// Whether the same center and point can be had from these axes and this margin.
+pub spec fn Parts.can_fit(self, axes: Matrix, margin: Margin) -> Bool {
+  any other: Parts {
+    other.fit_around(axes, margin) and other.center == @center and other.point() == @point()
+  }
+}
+
 proof fn maps_point(parts: Parts, a: Linear) {
   spec image = Parts {
     center: a.apply(parts.center),
