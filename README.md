@@ -174,7 +174,7 @@ These are proved because the code checks its own answer on every call:
 - A line that was written can be read, and gives as many coordinates, and bounds just if the region had them.
 - No region or extent holds a NaN or an infinity.
 
-The claims are on the calls in ellipsoid.stet, tightening.stet and text.stet, and on the functions that they use. exact/ has the exact arithmetic that the claims speak of, and each proofs/ folder has the lemmas for the code beside it. None of that is compiled.
+The claims are on the calls in ellipsoid.stet, bounds.stet and text.stet, and on the functions that they use. exact/ has the exact arithmetic that the claims speak of, and each proofs/ folder has the lemmas for the code beside it. None of that is compiled.
 
 ## What's only tested
 - Results are the smallest of their families, by comparison with the textbook formulas. That's for any regions in the plane, and for ones with parallel axes in up to seven dimensions.

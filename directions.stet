@@ -1,11 +1,25 @@
-// Lengthens a very short direction. The squares of a region's lengths along it would underflow, and
-// the region would seem to have no width there.
+// The directions that regions are measured and cut along.
 part of ellipsoid
 
 // A direction whose largest coordinate is at least this is used as it is.
 const shortest_direction = 1e-10
 
-// A caller's direction, times a factor.
+// Returns the direction of one coordinate.
+fn coordinate(i: Int, dimension: Size) -> List<F64> {
+  require 0 <= i < dimension
+
+  claim is_vector(result, dimension)
+  claim every x: Vector {
+    if x.size() == dimension { Vector.of(result).dot(x) == x.at(i) }
+  } by {
+    picks_coordinate(Vector.of(result), i, x)
+  }
+
+  List.filled_by(dimension, j => if j == i { 1.0 } else { 0.0 })
+}
+
+// A caller's direction, times a factor that lengthens it if it's very short. The squares of a
+// region's lengths along it would underflow, and the region would seem to have no width there.
 data View { direction: List<Approx>, factor: F64 } where factor > 0.0 and factor.is_finite()
 
 spec fn View.exact_for(self, given: [F64]) -> Vector { Vector.of(given).scaled(real(@factor)) }

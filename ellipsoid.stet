@@ -6,7 +6,15 @@
 
 pub module
 
-part directions, tightening, text, proofs/points
+// This file has the calls that make, read and step a region. Those for bounds and text have their
+// own.
+part bounds, text
+
+// What those calls are built from.
+part bare, checks, directions, intervals
+
+// What their claims are stated in, and proved by.
+part terms, laws, proofs/points
 
 import math { pi }
 import ./exact/floats { floats_round_correctly, real }
@@ -36,54 +44,10 @@ pub type Ellipsoid { region: Region, box: Box? = none }
 
 pub Ellipsoid is Equal
 
-// Whether an exact point is in the ellipsoid or its margin, and within any bounds. The claims below
-// follow a point from the call that makes a region, through each operation, to `extent`, `bounds`
-// and `contains`.
-spec fn Ellipsoid.holds(self, x: Vector) -> Bool {
-  @region.holds(x) and (if @box is some(box) { box.holds(x) } else { true })
-}
-
 // What it means for a result to be small. `:volume` doesn't depend on the coordinates' units, but
 // may choose a long thin ellipsoid. `:trace`, the sum of the squared semi-axes, keeps every axis
 // short.
 pub type Measure = regions.Measure
-
-// The numbers from `low` to `high`, including both.
-pub data Interval { low: F64, high: F64 }
-
-spec fn Interval.holds(self, x: Real) -> Bool {
-  (@low == -F64.infinity() or (@low.is_finite() and real(@low).is_at_most(x)))
-    and (@high == F64.infinity() or (@high.is_finite() and x.is_at_most(real(@high))))
-}
-
-pub fn Interval.misses(self, other: Interval) -> Bool { @high < other.low or other.high < @low }
-
-pub type Problem =
-  | wrong_dimension(Mismatch)
-  | not_finite
-  | negative_radius
-  | invalid_shape
-  | reversed_bounds
-  | overflow
-  | invalid_digits
-  | invalid_text
-
-pub data Mismatch { expected: Int, found: Int }
-
-Problem is Shown {
-  fn text(self) -> Text {
-    match self {
-      :wrong_dimension(sizes) => "expected {sizes.expected} coordinates, but found {sizes.found}"
-      :not_finite => "a number is NaN or infinite"
-      :negative_radius => "a radius is negative"
-      :invalid_shape => "a shape matrix isn't symmetric and positive semidefinite"
-      :reversed_bounds => "a low bound is above its high bound"
-      :overflow => "the numbers are too large to work with"
-      :invalid_digits => "the count of digits isn't from 1 to 17"
-      :invalid_text => "the text is cut short, has something extra, or isn't in a region's layout"
-    }
-  }
-}
 
 // Making a region
 
@@ -181,112 +145,6 @@ pub fn Ellipsoid.from_shape(center: [F64], shape: [List<F64>]) -> Ellipsoid fail
   checked_region(if padded.is_smaller(flat, :volume) { padded } else { flat })
 }
 
-fn of_generators(center: [F64], generators: Matrix) -> Ellipsoid fails Problem {
-  claim every a: Linear, u: Vector {
-    if succeeds and generators.holds(a) and is_in_ball(u, a.width) {
-      result.holds(Vector.of(center).plus(a.apply(u)))
-    }
-  } by {
-    has_no_margin(Vector.of(center), a, u)
-  }
-
-  region =
-    Region.enclosing(checked_vector(center, center.size), generators, Margin.zero(center.size))
-  checked_region(region)
-}
-
-// Bounds
-
-// Encloses the points whose coordinates are within these bounds, which may be equal or infinite.
-// The result keeps bounds through every later step. Returns none if no point is left.
-pub fn Ellipsoid.with_bounds(self, bounds: [Interval], measure: Measure) -> Ellipsoid?
-    fails Problem {
-  claim (succeeds or fails :overflow)
-    == (bounds.size == @dimension() and every strip in bounds { strip.low <= strip.high })
-
-  claim every x: Vector {
-    if floats_round_correctly() and succeeds and @holds(x) and is_in_bounds(x, bounds) {
-      result is some(narrowed) and narrowed.holds(x)
-    }
-  }
-
-  claim if succeeds and result is some(narrowed) {
-    narrowed.dimension() == @dimension()
-      and narrowed.has_bounds()
-      and narrowed.is_same_or_smaller(self, measure)
-  }
-
-  claim if succeeds and result is some(narrowed) { narrowed.keeps_within(self) }
-  claim if succeeds and result is some(narrowed) and narrowed.box is some(kept) {
-    every i in 0..bounds.size {
-      bounds[i].low <= kept.sides[i].low() and kept.sides[i].high() <= bounds[i].high
-    }
-  }
-
-  check_dimension(bounds.size, @dimension())
-  for strip in bounds { check_strip(strip) }
-
-  // A Side takes any infinity for no bound, so one that's on the wrong end has to stop here.
-  box = @box_or_extents()
-  for i, strip in bounds {
-    prove every x: Vector {
-      if floats_round_correctly() and box.holds(x) and is_in_bounds(x, bounds) {
-        not interval_of(box.sides[i]).misses(strip)
-      }
-    } by {
-      intervals_meet(interval_of(box.sides[i]), strip, x.at(i))
-    }
-
-    if interval_of(box.sides[i]).misses(strip) { return none }
-  }
-
-  @without_bounds().tightened(box.overlap(Box { sides: bounds.map(side_of) }), measure)
-}
-
-// Returns each coordinate's bounds. For a region that has none, those are its extents.
-pub fn Ellipsoid.bounds(self) -> List<Interval> fails Problem {
-  claim succeeds or (fails :overflow and not @has_bounds())
-  claim every x: Vector {
-    if floats_round_correctly() and succeeds and @holds(x) { is_in_bounds(x, result) }
-  }
-
-  claim if succeeds {
-    every side in result { side.low.is_finite() and side.high.is_finite() }
-  }
-
-  claim if succeeds and @has_bounds() {
-    every side in result { side.low <= side.high }
-  }
-
-  @box_or_extents().sides.map(interval_of)
-}
-
-pub fn Ellipsoid.has_bounds(self) -> Bool { @box is not none }
-
-// Returns the ellipsoid alone, with its margin.
-pub fn Ellipsoid.without_bounds(self) -> Ellipsoid {
-  claim every x: Vector {
-    if @holds(x) { result.holds(x) }
-  }
-
-  Ellipsoid { region: copy @region }
-}
-
-fn Ellipsoid.box_or_extents(self) -> Box fails Problem {
-  claim if succeeds { result.dimension() == @dimension() }
-  claim every x: Vector {
-    if succeeds and @holds(x) { result.holds(x) }
-  }
-
-  @box else @extents()
-}
-
-// Whether no bound is further out than the other region's, if that has any.
-spec fn Ellipsoid.keeps_within(self, other: Ellipsoid) -> Bool {
-  outer = other.box else return true
-  @box is some(box) and box.is_inside(outer)
-}
-
 // Reading a region. Only `extent`, `separating_direction` and `contains` look at its bounds.
 
 pub fn Ellipsoid.dimension(self) -> Size { @region.dimension() }
@@ -327,17 +185,6 @@ pub fn Ellipsoid.is_smaller(self, other: Ellipsoid, measure: Measure) -> Bool {
   }
 
   @region.is_smaller(other.region, measure)
-}
-
-// Sizes are in a strict order, so a run of cuts never leaves a region larger than it began.
-pub proof fn sizes_are_ordered(a: Ellipsoid, b: Ellipsoid, c: Ellipsoid, measure: Measure) {
-  claim not (a.is_smaller(b, measure) and b.is_smaller(a, measure))
-  claim if a.is_smaller(b, measure) and b.is_smaller(c, measure) { a.is_smaller(c, measure) }
-}
-
-// Whether the ellipsoid is the very same as the other's, or else smaller.
-spec fn Ellipsoid.is_same_or_smaller(self, other: Ellipsoid, measure: Measure) -> Bool {
-  identical(@region, other.region) or @is_smaller(other, measure)
 }
 
 // Returns the logarithm of the product of the semi-axes' lengths, which both `volume` and
@@ -557,175 +404,4 @@ pub fn Ellipsoid.overlap(self, other: Ellipsoid, measure: Measure) -> Ellipsoid?
 
   box = @box_or_extents().overlap(other.box_or_extents())
   @without_bounds().shared_with(other.without_bounds(), measure).tightened(box, measure)
-}
-
-// Bounds never make a step's ellipsoid larger than it would be from the same ellipsoids alone.
-pub proof fn bounds_never_enlarge_a_sum(first: Ellipsoid, second: Ellipsoid, measure: Measure) {
-  claim if first.sum(second, measure) returns total
-      and first.without_bounds().sum(second.without_bounds(), measure) returns plain {
-    total.is_same_or_smaller(plain, measure)
-  }
-}
-
-pub proof fn bounds_never_enlarge_a_cut(
-  region: Ellipsoid,
-  direction: [F64],
-  low: F64,
-  high: F64,
-  measure: Measure,
-) {
-  claim if region.cut(direction, low, high, measure) returns some(narrowed)
-      and region.without_bounds().cut(direction, low, high, measure) returns some(plain) {
-    narrowed.is_same_or_smaller(plain, measure)
-  }
-}
-
-pub proof fn bounds_never_enlarge_an_overlap(
-  first: Ellipsoid,
-  second: Ellipsoid,
-  measure: Measure,
-) {
-  claim if first.overlap(second, measure) returns some(both)
-      and first.without_bounds().overlap(second.without_bounds(), measure) returns some(plain) {
-    both.is_same_or_smaller(plain, measure)
-  }
-}
-
-// Encloses the points in two ellipsoids alone, which are expected to meet.
-fn Ellipsoid.shared_with(self, other: Ellipsoid, measure: Measure) -> Ellipsoid fails Problem {
-  require other.dimension() == @dimension(), not @has_bounds(), not other.has_bounds()
-
-  claim every x: Vector {
-    if floats_round_correctly() and succeeds and @holds(x) and other.holds(x) { result.holds(x) }
-  }
-
-  claim if succeeds {
-    result.dimension() == @dimension()
-      and not result.has_bounds()
-      and not @is_smaller(result, measure)
-      and not other.is_smaller(result, measure)
-  }
-
-  (smaller, larger) = if other.is_smaller(self, measure) { (other, self) } else { (self, other) }
-  enclosure =
-    smaller.or_smaller(intersection.with_region(smaller.region, larger.region, measure), measure)
-  if enclosure.rank() != 1 { return enclosure }
-
-  // The family overshoots two segments that partly overlap, but a cut trims a segment exactly.
-  axis = enclosure.semi_axes()[0]
-  direction = rows.scaled(axis, 1.0 / rows.length(axis))
-  enclosure
-    .within(direction, @extent(direction), measure)
-    .within(direction, other.extent(direction), measure)
-}
-
-// Encloses the points in a strip, which is expected to meet the region.
-fn Ellipsoid.within(self, direction: [F64], strip: Interval, measure: Measure) -> Ellipsoid
-    fails Problem {
-  claim every x: Vector {
-    if floats_round_correctly()
-        and succeeds
-        and @holds(x)
-        and strip.holds(Vector.of(direction).dot(x)) {
-      result.holds(x)
-    }
-  }
-
-  claim if succeeds {
-    result.dimension() == @dimension()
-      and (identical(result, self) or result.is_smaller(self, measure))
-  }
-
-  // The part of the strip that's beyond the region would only loosen the result.
-  view = View(direction, @dimension())
-  (scaled, extent) = (view.scaled(strip), checked_interval(view.range(@region)))
-  (low, high) = (max(scaled.low, extent.low), min(scaled.high, extent.high))
-  prove every x: Vector {
-    if floats_round_correctly() and @holds(x) and strip.holds(Vector.of(direction).dot(x)) {
-      intersection.is_between(view.exact_for(direction).dot(x), low, high)
-    }
-  } by {
-    clipping_keeps(scaled, extent, view.exact_for(direction).dot(x))
-  }
-
-  @or_smaller(intersection.with_strip(@region, view.direction, low, high, measure), measure)
-}
-
-fn Ellipsoid.or_smaller(self, take proposed: Region?, measure: Measure) -> Ellipsoid fails Problem {
-  candidate = checked_region(proposed else return self)
-  if candidate.is_smaller(self, measure) { candidate } else { self }
-}
-
-// Checking what comes in and goes out
-
-fn check_dimension(found: Int, expected: Int) fails Problem {
-  if found != expected { fail :wrong_dimension(Mismatch { expected, found }) }
-}
-
-fn check_numbers(numbers: [F64], size: Int) fails Problem {
-  check_dimension(numbers.size, size)
-  if not numbers.all(x => x.is_finite()) { fail :not_finite }
-}
-
-fn check_radii(radii: [F64], size: Int) fails Problem {
-  check_numbers(radii, size)
-  if radii.any(radius => radius < 0.0) { fail :negative_radius }
-}
-
-fn check_strip(strip: Interval) fails Problem {
-  if strip.low.is_nan() or strip.high.is_nan() { fail :not_finite }
-  if strip.low > strip.high { fail :reversed_bounds }
-}
-
-fn checked_vector(vector: [F64], size: Int) -> List<Approx> fails Problem {
-  claim if succeeds { hold(result, Vector.of(vector)) }
-
-  check_numbers(vector, size)
-  vector.map(exact)
-}
-
-fn checked_matrix(matrix: [List<F64>], width: Size) -> Matrix fails Problem {
-  for row in matrix { check_numbers(row, width) }
-  Matrix.of_rows(matrix, width)
-}
-
-fn checked_interval(interval: Interval) -> Interval fails Problem {
-  if not (interval.low.is_finite() and interval.high.is_finite()) { fail :overflow }
-  interval
-}
-
-fn checked_region(take region: Region) -> Ellipsoid fails Problem {
-  if not region.is_finite() { fail :overflow }
-  Ellipsoid { region }
-}
-
-// Says what the claims mean by a miss, without `Interval.misses`.
-spec fn are_disjoint(first: Interval, second: Interval) -> Bool {
-  first.high < second.low or second.high < first.low
-}
-
-// What the claims mean by good input. A call only refuses that if it overflows.
-spec fn is_vector(numbers: [F64], size: Int) -> Bool {
-  numbers.size == size and every x in numbers { x.is_finite() }
-}
-
-spec fn are_vectors(list: [List<F64>], size: Int) -> Bool {
-  every numbers in list { is_vector(numbers, size) }
-}
-
-spec fn is_radius(x: F64) -> Bool { x.is_finite() and x >= 0.0 }
-
-spec fn are_radii(numbers: [F64], size: Int) -> Bool {
-  numbers.size == size and every x in numbers { is_radius(x) }
-}
-
-spec fn is_in_bounds(x: Vector, bounds: [Interval]) -> Bool {
-  x.size() == bounds.size and every i in 0..bounds.size { bounds[i].holds(x.at(i)) }
-}
-
-spec fn is_in_ball(u: Vector, size: Int) -> Bool { u.size() == size and u.is_in_ball() }
-
-spec fn is_in_box(offset: Vector, half_widths: [F64]) -> Bool {
-  offset.size() == half_widths.size
-    and every i in 0..offset.size() { offset.at(i).abs().is_at_most(real(half_widths[i])) }
 }

@@ -1,5 +1,89 @@
-// How a box and an ellipsoid tighten each other. Each method here is called on an ellipsoid alone.
+// Bounds on each coordinate, and how their box and the ellipsoid tighten each other.
 part of ellipsoid
+
+// Encloses the points whose coordinates are within these bounds, which may be equal or infinite.
+// The result keeps bounds through every later step. Returns none if no point is left.
+pub fn Ellipsoid.with_bounds(self, bounds: [Interval], measure: Measure) -> Ellipsoid?
+    fails Problem {
+  claim (succeeds or fails :overflow)
+    == (bounds.size == @dimension() and every strip in bounds { strip.low <= strip.high })
+
+  claim every x: Vector {
+    if floats_round_correctly() and succeeds and @holds(x) and is_in_bounds(x, bounds) {
+      result is some(narrowed) and narrowed.holds(x)
+    }
+  }
+
+  claim if succeeds and result is some(narrowed) {
+    narrowed.dimension() == @dimension()
+      and narrowed.has_bounds()
+      and narrowed.is_same_or_smaller(self, measure)
+  }
+
+  claim if succeeds and result is some(narrowed) { narrowed.keeps_within(self) }
+  claim if succeeds and result is some(narrowed) and narrowed.box is some(kept) {
+    every i in 0..bounds.size {
+      bounds[i].low <= kept.sides[i].low() and kept.sides[i].high() <= bounds[i].high
+    }
+  }
+
+  check_dimension(bounds.size, @dimension())
+  for strip in bounds { check_strip(strip) }
+
+  // A Side takes any infinity for no bound, so one that's on the wrong end has to stop here.
+  box = @box_or_extents()
+  for i, strip in bounds {
+    prove every x: Vector {
+      if floats_round_correctly() and box.holds(x) and is_in_bounds(x, bounds) {
+        not interval_of(box.sides[i]).misses(strip)
+      }
+    } by {
+      intervals_meet(interval_of(box.sides[i]), strip, x.at(i))
+    }
+
+    if interval_of(box.sides[i]).misses(strip) { return none }
+  }
+
+  @without_bounds().tightened(box.overlap(Box { sides: bounds.map(side_of) }), measure)
+}
+
+// Returns each coordinate's bounds. For a region that has none, those are its extents.
+pub fn Ellipsoid.bounds(self) -> List<Interval> fails Problem {
+  claim succeeds or (fails :overflow and not @has_bounds())
+  claim every x: Vector {
+    if floats_round_correctly() and succeeds and @holds(x) { is_in_bounds(x, result) }
+  }
+
+  claim if succeeds {
+    every side in result { side.low.is_finite() and side.high.is_finite() }
+  }
+
+  claim if succeeds and @has_bounds() {
+    every side in result { side.low <= side.high }
+  }
+
+  @box_or_extents().sides.map(interval_of)
+}
+
+pub fn Ellipsoid.has_bounds(self) -> Bool { @box is not none }
+
+// Returns the ellipsoid alone, with its margin.
+pub fn Ellipsoid.without_bounds(self) -> Ellipsoid {
+  claim every x: Vector {
+    if @holds(x) { result.holds(x) }
+  }
+
+  Ellipsoid { region: copy @region }
+}
+
+fn Ellipsoid.box_or_extents(self) -> Box fails Problem {
+  claim if succeeds { result.dimension() == @dimension() }
+  claim every x: Vector {
+    if succeeds and @holds(x) { result.holds(x) }
+  }
+
+  @box else @extents()
+}
 
 // Narrows the box to this ellipsoid, for a step that has to return a region even if they miss.
 fn Ellipsoid.boxed(self, box: Box) -> Ellipsoid fails Problem {
@@ -93,36 +177,4 @@ fn Ellipsoid.extents(self) -> Box fails Problem {
   }
 
   Box { sides }
-}
-
-// Returns the direction of one coordinate.
-fn coordinate(i: Int, dimension: Size) -> List<F64> {
-  require 0 <= i < dimension
-
-  claim is_vector(result, dimension)
-  claim every x: Vector {
-    if x.size() == dimension { Vector.of(result).dot(x) == x.at(i) }
-  } by {
-    picks_coordinate(Vector.of(result), i, x)
-  }
-
-  List.filled_by(dimension, j => if j == i { 1.0 } else { 0.0 })
-}
-
-fn side_of(interval: Interval) -> Side {
-  claim every x: Real {
-    if interval.holds(x) or not floats_round_correctly() { result.holds(x) }
-  }
-
-  Side(interval.low, interval.high)
-}
-
-fn interval_of(side: Side) -> Interval {
-  claim every x: Real {
-    if floats_round_correctly() and side.holds(x) { result.holds(x) }
-  } by {
-    ends_hold(side, x)
-  }
-
-  Interval { low: side.low(), high: side.high() }
 }
