@@ -44,7 +44,7 @@ pub fn Ellipsoid.with_bounds(self, bounds: [Interval], measure: Measure) -> Elli
     if interval_of(box.sides[i]).misses(strip) { return none }
   }
 
-  @without_bounds().tightened(box.overlap(Box { sides: bounds.map(side_of) }), measure)
+  @without_bounds().bare_tightened(box.overlap(Box { sides: bounds.map(side_of) }), measure)
 }
 
 // Returns each coordinate's bounds. For a region that has none, those are its extents.
@@ -85,8 +85,9 @@ fn Ellipsoid.box_or_extents(self) -> Box fails Problem {
   @box else @extents()
 }
 
-// Narrows the box to this ellipsoid, for a step that has to return a region even if they miss.
-fn Ellipsoid.boxed(self, box: Box) -> Ellipsoid fails Problem {
+// Gives a bare ellipsoid the box, narrowed to its extents. This is for a step that has to return a
+// region even if the two miss.
+fn Ellipsoid.bare_boxed(self, box: Box) -> Ellipsoid fails Problem {
   require box.dimension() == @dimension(), not @has_bounds()
 
   claim succeeds or fails :overflow
@@ -100,9 +101,9 @@ fn Ellipsoid.boxed(self, box: Box) -> Ellipsoid fails Problem {
   Ellipsoid { region: @region, box: box.clamped(@extents()) }
 }
 
-// Narrows the box to this ellipsoid, cuts the ellipsoid by each side in turn, and narrows the box
+// Narrows the box to a bare ellipsoid, cuts the ellipsoid by each side in turn, and narrows the box
 // again. Returns none if that shows that they share no point.
-fn Ellipsoid.tightened(self, box: Box, measure: Measure) -> Ellipsoid? fails Problem {
+fn Ellipsoid.bare_tightened(self, box: Box, measure: Measure) -> Ellipsoid? fails Problem {
   require box.dimension() == @dimension(), not @has_bounds()
 
   claim succeeds or fails :overflow
@@ -145,7 +146,7 @@ fn Ellipsoid.tightened(self, box: Box, measure: Measure) -> Ellipsoid? fails Pro
     }
 
     if extent.misses(strip) { return none }
-    alone = alone.within(direction, strip, measure)
+    alone = alone.bare_cut(direction, strip, measure)
   }
 
   last = narrowed.overlap(alone.extents())

@@ -20,11 +20,13 @@ fn coordinate(i: Int, dimension: Size) -> List<F64> {
 
 // A caller's direction, times a factor that lengthens it if it's very short. The squares of a
 // region's lengths along it would underflow, and the region would seem to have no width there.
-data View { direction: List<Approx>, factor: F64 } where factor > 0.0 and factor.is_finite()
+data Lengthened { direction: List<Approx>, factor: F64 } where factor > 0.0 and factor.is_finite()
 
-spec fn View.exact_for(self, given: [F64]) -> Vector { Vector.of(given).scaled(real(@factor)) }
+spec fn Lengthened.exact_for(self, given: [F64]) -> Vector {
+  Vector.of(given).scaled(real(@factor))
+}
 
-fn View.new(given: [F64], size: Int) -> View fails Problem {
+fn Lengthened.new(given: [F64], size: Int) -> Lengthened fails Problem {
   claim succeeds == is_vector(given, size)
   claim if succeeds { hold(result.direction, result.exact_for(given)) }
   claim every x: Vector {
@@ -38,14 +40,14 @@ fn View.new(given: [F64], size: Int) -> View fails Problem {
   direction = checked_vector(given, size)
   largest = rows.largest_magnitude(given)
   proof scales_by_one(Vector.of(given))
-  if not (0.0 < largest < shortest_direction) { return View { direction, factor: 1.0 } }
+  if not (0.0 < largest < shortest_direction) { return Lengthened { direction, factor: 1.0 } }
 
   factor = 1.0 / max(largest, 1e-300)
-  View { direction: direction.map(x => x.times(exact(factor))), factor }
+  Lengthened { direction: direction.map(x => x.times(exact(factor))), factor }
 }
 
 // Returns the range of this direction's dot product with the region's points.
-fn View.range(self, region: Region) -> Interval {
+fn Lengthened.range(self, region: Region) -> Interval {
   require @direction.size == region.dimension()
 
   claim every x: Vector, h: Vector {
@@ -59,7 +61,7 @@ fn View.range(self, region: Region) -> Interval {
 }
 
 // Takes an interval along the caller's direction to one along this.
-fn View.scaled(self, interval: Interval) -> Interval {
+fn Lengthened.scaled(self, interval: Interval) -> Interval {
   claim every x: Real {
     if floats_round_correctly() and interval.holds(x) { result.holds(real(@factor).times(x)) }
   }
@@ -67,7 +69,7 @@ fn View.scaled(self, interval: Interval) -> Interval {
   interval_of(side_of(interval).times(@factor))
 }
 
-fn View.unscaled(self, interval: Interval) -> Interval {
+fn Lengthened.unscaled(self, interval: Interval) -> Interval {
   claim every x: Real {
     if floats_round_correctly() and interval.holds(real(@factor).times(x)) { result.holds(x) }
   }

@@ -6,11 +6,10 @@
 
 pub module
 
-// This file has the calls that make, read and step a region. Those for bounds and text have their
-// own.
+// The public calls that aren't in this file.
 part bounds, text
 
-// What those calls are built from.
+// What the calls are built from.
 part bare, checks, directions, intervals
 
 // What their claims are stated in, and proved by.
@@ -208,8 +207,8 @@ pub fn Ellipsoid.extent(self, direction: [F64]) -> Interval fails Problem {
   claim if succeeds { result.low.is_finite() and result.high.is_finite() }
   claim if succeeds and @has_bounds() { result.low <= result.high }
 
-  view = View(direction, @dimension())
-  extent = checked_interval(view.unscaled(view.range(@region)))
+  long = Lengthened(direction, @dimension())
+  extent = checked_interval(long.unscaled(long.range(@region)))
   box = @box else return extent
   interval_of(box.along(direction).clamped(side_of(extent)))
 }
@@ -274,7 +273,7 @@ pub fn Ellipsoid.map(self, matrix: [List<F64>]) -> Ellipsoid fails Problem {
 
   image = checked_region(@region.map(checked_matrix(matrix, @dimension())))
   box = @box else return image
-  image.boxed(box.map(matrix))
+  image.bare_boxed(box.map(matrix))
 }
 
 // Moves the region by an offset that's known exactly, such as a control input.
@@ -294,7 +293,7 @@ pub fn Ellipsoid.shift(self, offset: [F64]) -> Ellipsoid fails Problem {
 
   moved = checked_region(@region.shift(checked_vector(offset, @dimension())))
   box = @box else return moved
-  moved.boxed(box.sum(Box.point(offset)))
+  moved.bare_boxed(box.sum(Box.point(offset)))
 }
 
 // Encloses x + y, for every x in this region and every y in the other, such as a disturbance.
@@ -318,7 +317,7 @@ pub fn Ellipsoid.sum(self, other: Ellipsoid, measure: Measure) -> Ellipsoid fail
   if not (@has_bounds() or other.has_bounds()) { return total }
 
   box = @box_or_extents().sum(other.box_or_extents())
-  total.tightened(box, measure) else total.boxed(box)
+  total.bare_tightened(box, measure) else total.bare_boxed(box)
 }
 
 // Encloses the points whose dot product with the direction is from `low` to `high`. The two may be
@@ -357,7 +356,7 @@ pub fn Ellipsoid.cut(self, direction: [F64], low: F64, high: F64, measure: Measu
 
   // The ellipsoid takes the cut alone, and any bounds can then only shrink it.
   claim if succeeds and result is some(narrowed) {
-    @without_bounds().within(direction, Interval { low, high }, measure) returns plain
+    @without_bounds().bare_cut(direction, Interval { low, high }, measure) returns plain
       and narrowed.is_same_or_smaller(plain, measure)
       and (@has_bounds() or identical(narrowed, plain))
   }
@@ -365,12 +364,13 @@ pub fn Ellipsoid.cut(self, direction: [F64], low: F64, high: F64, measure: Measu
   strip = Interval { low, high }
   check_strip(strip)
   if @extent(direction).misses(strip) { return none }
-  box = @box else return @within(direction, strip, measure)
+  box = @box else return @bare_cut(direction, strip, measure)
 
   alone = @without_bounds()
-  (narrowed, inside) = (alone.within(direction, strip, measure), box.cut(direction, side_of(strip)))
+  (narrowed, inside) =
+    (alone.bare_cut(direction, strip, measure), box.cut(direction, side_of(strip)))
   if inside == box and not narrowed.is_smaller(alone, measure) { return self }
-  narrowed.tightened(inside, measure)
+  narrowed.bare_tightened(inside, measure)
 }
 
 // Encloses the points that are in both regions. Returns none if it finds that there are none, and
@@ -400,8 +400,8 @@ pub fn Ellipsoid.overlap(self, other: Ellipsoid, measure: Measure) -> Ellipsoid?
   }
 
   if @separating_direction(other) is not none { return none }
-  if not (@has_bounds() or other.has_bounds()) { return @shared_with(other, measure) }
+  if not (@has_bounds() or other.has_bounds()) { return @bare_overlap(other, measure) }
 
   box = @box_or_extents().overlap(other.box_or_extents())
-  @without_bounds().shared_with(other.without_bounds(), measure).tightened(box, measure)
+  @without_bounds().bare_overlap(other.without_bounds(), measure).bare_tightened(box, measure)
 }

@@ -83,7 +83,7 @@ fn Line.region(self) -> Ellipsoid fails Problem {
   alone = checked_region(@outline.region())
   box = @box else return alone
   for side in box.sides { check_strip(interval_of(side)) }
-  alone.boxed(box)
+  alone.bare_boxed(box)
 }
 
 fn Line.text(self) -> Text {
