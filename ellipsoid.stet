@@ -10,7 +10,7 @@ pub module
 part bounds, text
 
 // What the calls are built from.
-part bare, checks, directions, intervals
+part bare, checks, directions, fields, intervals
 
 // What their claims are stated in, and proved by.
 part terms, laws, proofs/points

@@ -5,8 +5,6 @@ import ./geometry/outline { Outline, few_roundings }
 import ./numeric/decimals { Digits }
 import ./numeric/limit { Limit }
 
-const blank = ascii_set(" \r\n")
-
 // Returns one line of ASCII, whose numbers have up to this many significant digits, from 1 to 17.
 // The line's margin covers that rounding, and its bounds round outward, so no point is lost.
 pub fn Ellipsoid.to_text(self, digits: Int) -> Text fails Problem {
@@ -102,45 +100,39 @@ fn Line.text(self) -> Text {
     if excesses.any(excess => excess != 0.0) { fields.push(field_of("excess", excesses)) }
   }
 
-  "[{fields.join("; ")}]"
+  line_of(fields)
 }
-
-fn field_of(name: Str, numbers: [F64]) -> Text { name + numbers.map(x => " {x}").join("") }
 
 fn Line.parse(text: Str) -> Line fails Problem {
   claim never panics
 
-  inside = text.trim_chars(blank).strip_prefix("[")?.strip_suffix("]") else fail :invalid_text
-  fields = inside.split_text("; ")
-  [first, second, ..] = fields else fail :invalid_text
-  center = parse_field(first, "center")
-  rank = second.strip_prefix("rank ")?.parse_digits(10) else fail :invalid_text
-  if rank > center.size or fields.size < rank + 3 { fail :invalid_text }
+  var fields = Fields(text)
+  if fields.left() < 2 { fail :invalid_text }
+  center = fields.numbers("center")
+  (size, rank) = (center.size, fields.whole_number("rank"))
+  if rank > size or rank >= fields.left() { fail :invalid_text }
 
-  axes = fields[2..rank + 2].map(field => parse_vector(field, "axis", center.size))
-  margin = parse_margin(fields[rank + 2], center.size)
-  var rest = fields[rank + 3..], roundings = few_roundings
-  if rest.first() is some(field) and field.starts_with("roundings") {
-    roundings = parse_vector(field, "roundings", 1)[0]
-    if roundings < 1.0 { fail :invalid_text }
-    rest = rest[1..]
+  outline = Outline {
+    center,
+    axes: fields.vectors("axis", rank, size),
+    margin: parse_margin(edit fields, size),
+    roundings: parse_roundings(edit fields),
+    normals: parse_planes(edit fields, size),
   }
 
-  plane_count = rest.find_where(field => not field.starts_with("plane")) else rest.size
-  if plane_count > center.size { fail :invalid_text }
-  normals = rest[..plane_count].map(field => parse_vector(field, "plane", center.size))
-  outline = Outline { center, axes, margin, roundings, normals }
-  Line { outline, box: parse_box(rest[plane_count..], center.size) }
+  box = parse_box(edit fields, size)
+  if fields.left() > 0 { fail :invalid_text }
+  Line { outline, box }
 }
 
 // A region's memory goes by the square of its dimension. So does this field's length, which keeps a
 // short line from asking for more memory than there is.
-fn parse_margin(field: Str, size: Size) -> List<List<F64>> fails Problem {
+fn parse_margin(edit fields: Fields, size: Size) -> List<List<F64>> fails Problem {
   claim if succeeds {
     result.size == size and every row in result { row.size == size }
   }
 
-  numbers = parse_field(field, "margin")
+  numbers = fields.numbers("margin")
   var rest = numbers[..], triangle = List<List<F64>>()
   for i in 0..size {
     invariant triangle.size == i and every k in 0..i { triangle[k].size == k + 1 }
@@ -154,48 +146,38 @@ fn parse_margin(field: Str, size: Size) -> List<List<F64>> fails Problem {
   List.filled_by(size, i => List.filled_by(size, j => triangle[max(i, j)][min(i, j)]))
 }
 
-fn parse_box(fields: [Str], size: Size) -> Box? fails Problem {
+fn parse_roundings(edit fields: Fields) -> F64 fails Problem {
+  if fields.count("roundings") == 0 { return few_roundings }
+  roundings = fields.vector("roundings", 1)[0]
+  if roundings < 1.0 { fail :invalid_text }
+  roundings
+}
+
+fn parse_planes(edit fields: Fields, size: Size) -> List<List<F64>> fails Problem {
+  claim if succeeds { result.all(normal => normal.size == size) }
+
+  count = fields.count("plane")
+  if count > size { fail :invalid_text }
+  fields.vectors("plane", count, size)
+}
+
+fn parse_box(edit fields: Fields, size: Size) -> Box? fails Problem {
   claim if succeeds and result is some(box) { box.sides.size == size }
 
-  if fields.is_empty() { return none }
-  if not (2 <= fields.size <= 3) { fail :invalid_text }
-  (lows, highs) = (parse_vector(fields[0], "low", size), parse_vector(fields[1], "high", size))
-  excesses = if fields.size == 3 {
-    parse_field(fields[2], "excess")
-  } else {
+  if fields.left() == 0 { return none }
+  if not (2 <= fields.left() <= 3) { fail :invalid_text }
+  (lows, highs) = (fields.vector("low", size), fields.vector("high", size))
+  excesses = if fields.count("excess") == 0 {
     lows.map(_ => 0.0) + highs.map(_ => 0.0)
+  } else {
+    fields.vector("excess", 2 * size)
   }
 
-  if excesses.size != 2 * size or excesses.any(excess => excess < 0.0) { fail :invalid_text }
+  if excesses.any(excess => excess < 0.0) { fail :invalid_text }
   Box {
     sides: List.filled_by(size, i => Side {
       above: Limit.of_parts(highs[i], excesses[size + i]),
       below: Limit.of_parts(-lows[i], excesses[i]),
     }),
-  }
-}
-
-fn parse_vector(field: Str, name: Str, size: Size) -> List<F64> fails Problem {
-  claim if succeeds { result.size == size }
-
-  numbers = parse_field(field, name)
-  if numbers.size != size { fail :invalid_text }
-  numbers
-}
-
-fn parse_field(field: Str, name: Str) -> List<F64> fails Problem {
-  (word, rest) = field.cut(' ')
-  if word != name { fail :invalid_text }
-  numbers = rest else return []
-  numbers.split(' ').list().map(number => parse_number(number))
-}
-
-fn parse_number(word: Str) -> F64 fails Problem {
-  if word.bytes.to_inf_or_nan() is not none { fail :not_finite }
-  word.parse_float() catch problem {
-    match problem {
-      :malformed => fail :invalid_text
-      :too_large => fail :overflow
-    }
   }
 }
