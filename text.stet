@@ -1,12 +1,13 @@
 // A region as a line of text, whose layout is in README.md.
 part of ellipsoid
 
-import ./geometry/outline { Outline, few_roundings }
+import ./geometry/box { Ends }
+import ./geometry/outline { Count, Outline, few_roundings }
 import ./numeric/decimals { Digits }
-import ./numeric/limit { Limit }
 
 // Returns one line of ASCII, whose numbers have up to this many significant digits, from 1 to 17.
-// The line's margin covers that rounding, and its bounds round outward, so no point is lost.
+// Only a bound's tiny `excess` may have more. The line's margin covers the rounding, and its bounds
+// round outward, so no point is lost.
 pub fn Ellipsoid.to_text(self, digits: Int) -> Text fails Problem {
   claim (succeeds or fails :overflow) == (1 <= digits <= 17)
   claim if succeeds {
@@ -91,12 +92,11 @@ fn Line.text(self) -> Text {
   fields.push(
     field_of("margin", List.filled_by(margin.size, i => copy margin[i][..i + 1]).join([]))
   )
-  if roundings != few_roundings { fields.push(field_of("roundings", [roundings])) }
+  if roundings != few_roundings { fields.push(field_of("roundings", [F64(roundings)])) }
   fields += normals.map(normal => field_of("plane", normal))
   if @box is some(box) {
-    fields.push(field_of("low", box.sides.map(side => 0.0 - side.below.value)))
-    fields.push(field_of("high", box.sides.map(side => side.above.value)))
-    excesses = box.sides.map(side => side.below.excess) + box.sides.map(side => side.above.excess)
+    Ends { lows, highs, excesses } = box.ends()
+    fields += [field_of("low", lows), field_of("high", highs)]
     if excesses.any(excess => excess != 0.0) { fields.push(field_of("excess", excesses)) }
   }
 
@@ -146,11 +146,11 @@ fn parse_margin(edit fields: Fields, size: Size) -> List<List<F64>> fails Proble
   List.filled_by(size, i => List.filled_by(size, j => triangle[max(i, j)][min(i, j)]))
 }
 
-fn parse_roundings(edit fields: Fields) -> F64 fails Problem {
+fn parse_roundings(edit fields: Fields) -> Count fails Problem {
   if fields.count("roundings") == 0 { return few_roundings }
   roundings = fields.vector("roundings", 1)[0]
   if roundings < 1.0 { fail :invalid_text }
-  roundings
+  roundings.to_int_clamped(low: 1)
 }
 
 fn parse_planes(edit fields: Fields, size: Size) -> List<List<F64>> fails Problem {
@@ -174,10 +174,5 @@ fn parse_box(edit fields: Fields, size: Size) -> Box? fails Problem {
   }
 
   if excesses.any(excess => excess < 0.0) { fail :invalid_text }
-  Box {
-    sides: List.filled_by(size, i => Side {
-      above: Limit.of_parts(highs[i], excesses[size + i]),
-      below: Limit.of_parts(-lows[i], excesses[i]),
-    }),
-  }
+  Box.of_ends(Ends { lows, highs, excesses })
 }

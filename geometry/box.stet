@@ -271,6 +271,32 @@ pub fn Box.rounded(self, digits: Digits) -> Box {
   }
 }
 
+// A box as the plain numbers that its text shows. Each bound is further out by its excess, and the
+// lows' excesses come before the highs'.
+pub data Ends { lows: List<F64>, highs: List<F64>, excesses: List<F64> }
+  where highs.size == lows.size and excesses.size == 2 * lows.size
+
+pub fn Box.ends(self) -> Ends {
+  Ends {
+    // Negating a 0 would give -0, which is written with its sign. Subtracting it from 0 doesn't.
+    lows: @sides.map(side => 0.0 - side.below.value),
+    highs: @sides.map(side => side.above.value),
+    excesses: @sides.map(side => side.below.excess) + @sides.map(side => side.above.excess),
+  }
+}
+
+pub fn Box.of_ends(ends: Ends) -> Box {
+  claim result.dimension() == ends.lows.size
+
+  Ends { lows, highs, excesses } = ends
+  Box {
+    sides: List.filled_by(lows.size, i => Side {
+      above: Limit.of_parts(highs[i], excesses[lows.size + i]),
+      below: Limit.of_parts(-lows[i], excesses[i]),
+    }),
+  }
+}
+
 pub fn Box.clamped(self, extents: Box) -> Box {
   require extents.dimension() == @dimension()
 

@@ -14,8 +14,11 @@ import ./region { Parts, Region }
 const spare_digits = 5
 const least_margin_digits = 6
 
+// A count of roundings. Rounding it up to a line's digits can take it past a margin's largest.
+pub type Count = Int where it >= 1
+
 // A margin counts as at least this many roundings, so a new region's line needn't give a count.
-pub const few_roundings = 8.0
+pub const few_roundings = 8
 
 // The points center + u[0] * axes[0] + u[1] * axes[1] + … + m, where u is in the unit ball, and m
 // is in the margin. That's a whole shape matrix, since radii alone would grow at every restart.
@@ -25,7 +28,7 @@ pub data Outline {
   margin: List<List<F64>>,
 
   // These don't change what it holds, but a run needs them to go on as it would have.
-  roundings: F64,
+  roundings: Count,
   normals: List<List<F64>>,
 }
   where margin.size == center.size
@@ -65,7 +68,7 @@ pub fn Outline.of(region: Region, digits: Digits) -> Outline {
     center,
     axes,
     margin: total.rounded_shape(max(digits - spare_digits, min(digits, least_margin_digits))),
-    roundings: decimals.at_least(max(F64(total.roundings), few_roundings), digits),
+    roundings: rounded_count(max(total.roundings, few_roundings), digits),
     normals: region.normals.map(normal => normal.map(x => decimals.nearest(x, digits))),
   }
 
@@ -83,6 +86,10 @@ pub fn Outline.of(region: Region, digits: Digits) -> Outline {
   outline
 }
 
+fn rounded_count(count: Count, digits: Digits) -> Count {
+  decimals.at_least(F64(count), digits).to_int_clamped(low: 1)
+}
+
 // About half of the axes' numbers are only rounding, and would fill the line for nothing.
 fn rounded_axis(axis: [F64], noise: [F64], digits: Digits) -> List<F64> {
   List.filled_by(axis.size, i => {
@@ -97,6 +104,6 @@ pub fn Outline.region(self) -> Region {
   }
 
   (center, axes) = (@center.map(exact), Matrix.of_rows(@axes, @center.size).transposed())
-  margin = Margin.of_shape(@margin, @roundings.to_int_clamped(1, max_roundings))
+  margin = Margin.of_shape(@margin, min(@roundings, max_roundings))
   Region.enclosing(center, axes, margin).settled(:line(@normals))
 }

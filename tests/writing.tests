@@ -102,6 +102,12 @@ test "a line only counts its margin's roundings once there are many" {
   expect numbers_in(line, "roundings") is some([count]) and count >= 20.0
 }
 
+test "the largest count of roundings is rounded up to the line's digits too" {
+  region = Ellipsoid.from_text("[center 1; rank 0; margin 1e-30; roundings 1e300]")
+  expect numbers_in(region.to_text(17), "roundings") == [4294967296.0]
+  expect numbers_in(region.to_text(1), "roundings") == [5e9]
+}
+
 test "a low bound of 0 is written with no minus sign and no excess" {
   line = bounded(Ellipsoid.ball([0.0], 2.0), [between(0.0, 1.0)], :volume).to_text(3)
   expect line.ends_with("; low 0; high 1]")
