@@ -25,12 +25,7 @@ const max_width = 1e12
 // alone, so it stays about the same through a run, and margins from different steps can be compared
 // in it. `Noise.fresh` is a ceiling on the errors of one particular step, and decides what's an
 // axis.
-pub type Grain {
-  usual: List<F64>,
-
-  // A width counts each coordinate in its usual roundings, or in this if that's more.
-  least_unit: F64,
-}
+pub type Grain { usual: List<F64> }
 
 // `coarseness` is the fraction of each number that's lost besides, as it is to a line's digits.
 pub fn Grain.new(center: [Approx], axes: Matrix, coarseness: F64 = 0.0) -> Grain {
@@ -38,14 +33,12 @@ pub fn Grain.new(center: [Approx], axes: Matrix, coarseness: F64 = 0.0) -> Grain
 
   claim result.dimension() == center.size
 
-  Grain.of_usual(List.filled_by(center.size, i => {
+  usual = List.filled_by(center.size, i => {
     size = center[i].value.abs() + axes.row(i).sum(x => x.value * x.value).sqrt()
     (coarseness + step_loss) * size + least_length
-  }))
-}
+  })
 
-fn Grain.of_usual(take usual: List<F64>) -> Grain {
-  Grain { least_unit: least_share * (usual.max() else 0.0), usual }
+  Grain { usual }
 }
 
 pub fn Grain.dimension(self) -> Size { @usual.size }
@@ -65,13 +58,17 @@ pub fn Grain.sum(self, first: Margin, second: Margin) -> Margin {
 fn Grain.history(self, margin: Margin) -> History {
   require margin.dimension() == @dimension()
 
+  least = @least_unit()
   var age = 0.0, width = 0.0
   for i, one in @usual {
     radius = margin.rough_radius(i)
     age = max(age, min(radius / one, F64(margin.roundings)))
-    width = max(width, radius / max(one, @least_unit))
+    width = max(width, radius / max(one, least))
   }
 
   // However small a coordinate is, its first rounding counts.
   History { width: max(width, min(age, 1.0)).clamp(min_width, max_width), age }
 }
+
+// A width counts each coordinate in its usual roundings, or in this if that's more.
+fn Grain.least_unit(self) -> F64 { least_share * (@usual.max() else 0.0) }

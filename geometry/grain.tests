@@ -1,9 +1,9 @@
-fn unit() -> Grain { Grain.of_usual([1.0]) }
+fn unit() -> Grain { Grain { usual: [1.0] } }
 
 test "a thousand roundings reach a thousand times as far as one, in any units" {
   one = Margin.around_box([1e-8, 1e-30])
   var total = Margin.zero(2)
-  for _ in 0..1000 { total = Grain.of_usual([1e-8, 1e-30]).sum(total, one) }
+  for _ in 0..1000 { total = Grain { usual: [1e-8, 1e-30] }.sum(total, one) }
   for i in 0..2 {
     expect 1000.0 <= total.radii()[i] / one.radii()[i] <= 1000.001
   }

@@ -65,8 +65,8 @@ pub fn Grain.slid(self, generators: Matrix, margin: Margin) -> (Matrix, Margin) 
     if parts.fit_around(generators, margin) { parts.can_fit(result.0, result.1) }
   }
 
-  width = @history(margin).width
-  units = @usual.map(one => width * max(one, @least_unit))
+  (width, least) = (@history(margin).width, @least_unit())
+  units = @usual.map(one => width * max(one, least))
 
   // However bad the guess is, m = generators * (inverse * m) + (I - generators * inverse) * m.
   inverse = proposed_inverse(generators, units) else return (copy generators, copy margin)
