@@ -3,7 +3,7 @@ import random { Rng }
 
 type Proposal = squeeze | direction | first | second | offset
 
-fn disc(x: F64) -> Region {
+fn disc_at(x: F64) -> Region {
   Region.enclosing([exact(x), exact(0.0)], Matrix.identity(2).scaled(5.0), Margin.zero(2))
 }
 
@@ -14,7 +14,7 @@ fn spoil(edit rng: Rng, edit numbers: [F64]) {
 // The errors are small enough to stay in the margin, and far larger than any rounding.
 test "a wrong proposal doesn't lose the tips of a lens" (seed: u64, wrong: Proposal) {
   var rng = random.new(seed)
-  (left, view, right) = (disc(-3.0), Matrix.identity(2), disc(3.0))
+  (left, view, right) = (disc_at(-3.0), Matrix.identity(2), disc_at(3.0))
   var meeting = Meeting(left, view, right)
   chosen = plan.choose(meeting, :trace) else panic("a lens is smaller than a disc")
 

@@ -3,11 +3,9 @@
 import ellipsoid { Ellipsoid, Interval, Measure }
 import math
 import random { Rng }
-import ./helpers { between, unbounded }
+import ./helpers { between, coordinate, unbounded }
 
 data Model { ellipsoid: Ellipsoid, box: List<Interval> }
-
-fn coordinate(i: Int, size: Size) -> List<F64> { List.filled_by(size, j => F64(Int(i == j))) }
 
 // A dot product is furthest out at a corner.
 fn image(box: [Interval], direction: [F64]) -> Interval {
@@ -55,30 +53,30 @@ fn added(first: [Interval], second: [Interval]) -> List<Interval> {
   })
 }
 
-fn narrowed(ellipsoid: Ellipsoid, box: [Interval]) -> Model? {
+fn model_boxed(ellipsoid: Ellipsoid, box: [Interval]) -> Model? {
   Model { ellipsoid, box: try shared(box, ellipsoid.bounds()) }
 }
 
-fn tightened(ellipsoid: Ellipsoid, box: [Interval], measure: Measure) -> Model? {
-  var model = try narrowed(ellipsoid, box)
+fn model_tightened(ellipsoid: Ellipsoid, box: [Interval], measure: Measure) -> Model? {
+  var model = try model_boxed(ellipsoid, box)
   for i, side in copy model.box {
     model.ellipsoid = try model.ellipsoid.cut(coordinate(i, box.size), side.low, side.high, measure)
   }
 
-  narrowed(model.ellipsoid, model.box)
+  model_boxed(model.ellipsoid, model.box)
 }
 
-fn cut(region: Ellipsoid, direction: [F64], strip: Interval, measure: Measure) -> Model? {
+fn model_cut(region: Ellipsoid, direction: [F64], strip: Interval, measure: Measure) -> Model? {
   (alone, box) = (region.without_bounds(), region.bounds())
   ellipsoid = try alone.cut(direction, strip.low, strip.high, measure)
   inside = try part_in_strip(box, direction, strip)
   if ellipsoid == alone and inside == box { return Model { ellipsoid, box } }
-  tightened(ellipsoid, inside, measure)
+  model_tightened(ellipsoid, inside, measure)
 }
 
-fn overlap(first: Ellipsoid, second: Ellipsoid, measure: Measure) -> Model? {
+fn model_overlap(first: Ellipsoid, second: Ellipsoid, measure: Measure) -> Model? {
   ellipsoid = try first.without_bounds().overlap(second.without_bounds(), measure)
-  tightened(ellipsoid, try shared(first.bounds(), second.bounds()), measure)
+  model_tightened(ellipsoid, try shared(first.bounds(), second.bounds()), measure)
 }
 
 // The search for weights stops at eight digits, so the two can differ by far more than rounding.
@@ -96,7 +94,7 @@ fn agree(found: Ellipsoid?, expected: Model?) -> Bool {
       .all(gap => gap <= 1e-5 * size)
 }
 
-fn draw(edit rng: Rng, size: Size) -> List<F64> { List.filled_by(size, _ => rng.normal()) }
+fn draw_normals(edit rng: Rng, size: Size) -> List<F64> { List.filled_by(size, _ => rng.normal()) }
 
 // Returns an interval that usually holds the number.
 fn draw_near(edit rng: Rng, x: F64) -> Interval {
@@ -105,8 +103,11 @@ fn draw_near(edit rng: Rng, x: F64) -> Interval {
   [around, around, Interval { ..unbounded, low }, unbounded][rng.below(4)]
 }
 
-fn draw_region(edit rng: Rng, center: [F64]) -> Ellipsoid {
-  Ellipsoid.from_axes(center, List.filled_by(center.size + 2, _ => draw(edit rng, center.size)))
+fn draw_full_region(edit rng: Rng, center: [F64]) -> Ellipsoid {
+  Ellipsoid.from_axes(
+    center,
+    List.filled_by(center.size + 2, _ => draw_normals(edit rng, center.size)),
+  )
 }
 
 // Returns the region, with bounds if it has any points within them.
@@ -114,7 +115,7 @@ fn check_bounds(edit rng: Rng, region: Ellipsoid, measure: Measure) -> Ellipsoid
   bounds = region.center().map(x => draw_near(edit rng, x))
   found = region.with_bounds(bounds, measure)
   expected = match shared(region.bounds(), bounds) {
-    some(box) => tightened(region.without_bounds(), box, measure)
+    some(box) => model_tightened(region.without_bounds(), box, measure)
     none => none
   }
 
@@ -125,34 +126,39 @@ fn check_bounds(edit rng: Rng, region: Ellipsoid, measure: Measure) -> Ellipsoid
 test "every step agrees with intervals that are kept by hand" (seed: u64, measure: Measure) {
   var rng = random.new(seed)
   size = rng.between(1, 4)
-  var region = check_bounds(edit rng, draw_region(edit rng, draw(edit rng, size)), measure)
+  var region =
+    check_bounds(edit rng, draw_full_region(edit rng, draw_normals(edit rng, size)), measure)
   if not region.has_bounds() { return }
 
-  var other = draw_region(edit rng, draw(edit rng, size))
+  var other = draw_full_region(edit rng, draw_normals(edit rng, size))
   if rng.chance(0.5) { other = check_bounds(edit rng, other, measure) }
   region = check_bounds(edit rng, region, measure)
   (alone, box) = (region.without_bounds(), region.bounds())
 
-  matrix = List.filled_by(rng.between(1, 4), _ => draw(edit rng, size))
-  expect agree(region.map(matrix), narrowed(alone.map(matrix), matrix.map(row => image(box, row))))
+  matrix = List.filled_by(rng.between(1, 4), _ => draw_normals(edit rng, size))
+  expect agree(
+    region.map(matrix),
+    model_boxed(alone.map(matrix), matrix.map(row => image(box, row))),
+  )
 
-  offset = draw(edit rng, size)
+  offset = draw_normals(edit rng, size)
   moved = added(box, offset.map(x => between(x, x)))
-  expect agree(region.shift(offset), narrowed(alone.shift(offset), moved))
+  expect agree(region.shift(offset), model_boxed(alone.shift(offset), moved))
 
-  total = tightened(alone.sum(other.without_bounds(), measure), added(box, other.bounds()), measure)
+  total =
+    model_tightened(alone.sum(other.without_bounds(), measure), added(box, other.bounds()), measure)
   expect agree(region.sum(other, measure), total) and agree(other.sum(region, measure), total)
 
-  direction = draw(edit rng, size)
+  direction = draw_normals(edit rng, size)
   strip = draw_near(edit rng, math.dot(direction, region.center()))
   found = region.cut(direction, strip.low, strip.high, measure)
-  expect agree(found, cut(region, direction, strip, measure))
+  expect agree(found, model_cut(region, direction, strip, measure))
 
   // One's box may also be seen to miss the other's ellipsoid, which the model doesn't look for.
   if region.separating_direction(other) is some(gap) {
     expect region.extent(gap).misses(other.extent(gap)) and region.overlap(other, measure) is none
   } else {
-    expect agree(region.overlap(other, measure), overlap(region, other, measure))
+    expect agree(region.overlap(other, measure), model_overlap(region, other, measure))
     expect shared(box, other.bounds()) is not none
     expect alone.separating_direction(other.without_bounds()) is none
   }

@@ -6,7 +6,7 @@ import ./helpers { between, bounded }
 import ./samples { draw_direction, draw_units, draw_vector }
 
 // Returns a region whose ellipsoid is wider than its box, and may be far from the origin.
-fn draw_region(edit rng: Rng, units: [F64], measure: Measure) -> Ellipsoid {
+fn draw_boxed_region(edit rng: Rng, units: [F64], measure: Measure) -> Ellipsoid {
   center = draw_vector(edit rng, units, [0.0, 1.0, 1e7][rng.below(3)])
   bounds = List.filled_by(units.size, i => {
     between(center[i] - units[i] * rng.float(), center[i] + units[i] * rng.float())
@@ -41,7 +41,8 @@ test "a step's bounds are never wider than interval arithmetic, but for rounding
 ) {
   var rng = random.new(seed)
   units = draw_units(edit rng)
-  (region, other) = (draw_region(edit rng, units, measure), draw_region(edit rng, units, measure))
+  (region, other) =
+    (draw_boxed_region(edit rng, units, measure), draw_boxed_region(edit rng, units, measure))
   (box, direction) = (region.bounds(), draw_direction(edit rng, units))
   image = region.map([direction]).bounds()[0]
   expect is_within(image, 1.0, direction, box)

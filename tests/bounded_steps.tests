@@ -1,11 +1,8 @@
 // How each step moves a region's bounds.
 import ellipsoid { Ellipsoid, Measure }
-import ./helpers { between, bounded, is_bounded, spans, unbounded }
+import ./helpers { between, bounded, disc, infinity, is_bounded, narrowed, spans, unbounded }
 
-const infinity = F64.infinity()
 const motion: List<List<F64>> = [[1.0, 1.0], [0.0, 1.0]]
-
-fn disc(radius: F64 = 1.0) -> Ellipsoid { Ellipsoid.ball([0.0, 0.0], radius) }
 
 fn segment(x: F64, y: F64) -> Ellipsoid { Ellipsoid.from_axes([0.0, 0.0], [[x, y]]) }
 
@@ -16,10 +13,6 @@ fn rectangle(x: F64, y: F64, measure: Measure) -> Ellipsoid {
 
 fn corner(measure: Measure) -> Ellipsoid {
   bounded(disc(10.0), [between(0.0, 1.0), between(0.0, 2.0)], measure)
-}
-
-fn cut(region: Ellipsoid, direction: [F64], low: F64, high: F64, measure: Measure) -> Ellipsoid {
-  region.cut(direction, low, high, measure) else panic("the strip was said to miss")
 }
 
 test "a map by any matrix, or a shift, takes the box to its image" {
@@ -86,7 +79,7 @@ test "a box that misses its ellipsoid still gives regions, whose bounds aren't r
 
 test "a cut that narrows only a bound is kept, and one that narrows nothing changes nothing" {
   measure = each(Measure.all)
-  barrel = cut(bounded(disc(), [unbounded; 2], measure), [1.0, 0.0], -0.8, 0.8, measure)
+  barrel = narrowed(bounded(disc(), [unbounded; 2], measure), [1.0, 0.0], -0.8, 0.8, measure)
   expect barrel.without_bounds() == disc()
   expect barrel.bounds()[0] == between(-0.8, 0.8) and is_bounded(barrel, 1, -1.0, 1.0)
   expect spans(barrel, [-2.0, 0.0], -1.6, 1.6)
@@ -98,7 +91,7 @@ test "a cut that narrows only a bound is kept, and one that narrows nothing chan
   expect barrel.cut([1.0, 0.0], -0.8, 0.8, measure) == barrel
   expect barrel.cut([0.0, 0.0], 0.0, 0.0, measure) == barrel
   expect barrel.cut([1.0, 0.0], 0.85, 1.0, measure) is none
-  expect cut(barrel, [1.0, 0.0], 0.8, 1.0, measure).bounds()[0] == between(0.8, 0.8)
+  expect narrowed(barrel, [1.0, 0.0], 0.8, 1.0, measure).bounds()[0] == between(0.8, 0.8)
 }
 
 test "a cut that narrows nothing doesn't tighten, though that would help" {
@@ -111,11 +104,12 @@ test "a cut that narrows nothing doesn't tighten, though that would help" {
 test "a reading bounds the cart exactly" {
   measure = each(Measure.all)
   predicted = rectangle(10.0, 3.0, measure).map(motion).sum(segment(0.05, 0.1), measure)
-  region = cut(predicted, [1.0, 0.0], 4.0, 5.0, measure)
+  region = narrowed(predicted, [1.0, 0.0], 4.0, 5.0, measure)
   expect region.bounds()[0] == between(4.0, 5.0) and is_bounded(region, 1, -3.1, 3.1)
 
   start = Ellipsoid.around_box([0.0, 0.0], [10.0, 3.0])
-  plain = cut(start.map(motion).sum(segment(0.05, 0.1), :volume), [1.0, 0.0], 4.0, 5.0, :volume)
+  plain =
+    narrowed(start.map(motion).sum(segment(0.05, 0.1), :volume), [1.0, 0.0], 4.0, 5.0, :volume)
   ends = plain.bounds().map(side => "{side.low.to_fixed(2)} to {side.high.to_fixed(2)}")
   expect ends == ["3.79 to 5.20", "-5.24 to 5.99"]
 }
@@ -123,13 +117,13 @@ test "a reading bounds the cart exactly" {
 test "a cut in any direction keeps the part of the box that's in the strip" {
   measure = each(Measure.all)
   region = corner(measure)
-  above = cut(region, [1.0, 1.0], 2.5, infinity, measure)
-  for tip in [above, cut(region, [-3.0, -3.0], -infinity, -7.5, measure)] {
+  above = narrowed(region, [1.0, 1.0], 2.5, infinity, measure)
+  for tip in [above, narrowed(region, [-3.0, -3.0], -infinity, -7.5, measure)] {
     expect is_bounded(tip, 0, 0.5, 1.0) and is_bounded(tip, 1, 1.5, 2.0)
   }
 
   expect region.cut([1.0, 1.0], 3.1, 4.0, measure) is none
-  expect cut(region, [1.0, 1.0], 3.0, 4.0, measure).contains([1.0, 2.0])
+  expect narrowed(region, [1.0, 1.0], 3.0, 4.0, measure).contains([1.0, 2.0])
 }
 
 test "a cut is empty if its tightening leaves nothing" {
@@ -142,7 +136,7 @@ test "a cut is empty if its tightening leaves nothing" {
 test "bounds take a reading even where the region is thinner than its margin" {
   measure = each(Measure.all)
   vague = bounded(disc(1e20), [unbounded; 2], measure)
-  region = cut(cut(vague, [1.0, 0.0], 4.0, 5.0, measure), [0.0, 1.0], 4.0, 5.0, measure)
+  region = narrowed(narrowed(vague, [1.0, 0.0], 4.0, 5.0, measure), [0.0, 1.0], 4.0, 5.0, measure)
   expect region.bounds() == [between(4.0, 5.0); 2]
 }
 
@@ -151,7 +145,7 @@ test "a coordinate that no step moves never gets wider" {
   measure = each(Measure.all)
   var region = rectangle(1.0, 1.0, measure)
   for _ in 0..10_000 {
-    region = cut(region.sum(segment(0.1, 0.0), measure), [1.0, 0.0], -0.5, 0.5, measure)
+    region = narrowed(region.sum(segment(0.1, 0.0), measure), [1.0, 0.0], -0.5, 0.5, measure)
     alone = region.without_bounds().extent([0.0, 1.0])
     expect -1.5 <= alone.low and alone.high <= 1.5
   }
@@ -221,7 +215,7 @@ test "an overlap is empty if its tightening leaves nothing" {
 fn read_for_long(take start: Ellipsoid) -> Ellipsoid {
   var region = start
   for _ in 0..10_000 {
-    region = cut(region.sum(segment(0.1, 0.0), :volume), [1.0, 1.0], 4.0, 5.0, :volume)
+    region = narrowed(region.sum(segment(0.1, 0.0), :volume), [1.0, 1.0], 4.0, 5.0, :volume)
   }
 
   region

@@ -1,10 +1,6 @@
 // Giving a region bounds, and reading it afterward.
 import ellipsoid { Ellipsoid, Measure, Mismatch }
-import ./helpers { between, bounded, is_bounded, spans, unbounded }
-
-const infinity = F64.infinity()
-
-fn disc(radius: F64 = 1.0) -> Ellipsoid { Ellipsoid.ball([0.0, 0.0], radius) }
+import ./helpers { between, bounded, disc, infinity, is_bounded, spans, unbounded }
 
 test "infinite bounds narrow to the extents, and leave the ellipsoid alone" {
   region = bounded(disc(), [unbounded; 2], each(Measure.all))

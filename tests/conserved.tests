@@ -2,15 +2,14 @@
 import ellipsoid { Ellipsoid, Measure }
 import math
 import random { Rng }
-import ./helpers { bounded, narrowed, reread, spans, unbounded }
+import ./helpers { bounded, identity, overlapped, read_gauge, reread, spans, unbounded }
 
 // Turns a system's own coordinates into the region's, and back. Its entries are small whole
 // numbers, so products with them are exact.
 data Mixing { forward: List<List<F64>>, back: List<List<F64>> }
 
 fn Mixing.draw(edit rng: Rng, size: Size) -> Mixing {
-  identity = List.filled_by(size, i => List.filled_by(size, j => F64(Int(i == j))))
-  var forward = copy identity, back = copy identity
+  var forward = identity(size), back = identity(size)
   for _ in 0..rng.below(4) {
     from = rng.below(size)
     to = (from + rng.between(1, size - 1)) % size
@@ -45,7 +44,7 @@ fn decay(size: Size, moving: Size) -> List<List<F64>> {
 }
 
 // Returns up to `moving` axes that leave the conserved coordinates alone.
-fn draw_axes(edit rng: Rng, mixing: Mixing, moving: Size, least: Size) -> List<List<F64>> {
+fn draw_moving_axes(edit rng: Rng, mixing: Mixing, moving: Size, least: Size) -> List<List<F64>> {
   List.filled_by(rng.between(least, moving), _ => {
     own = List.filled_by(mixing.forward.size, i => if i < moving {
       F64(rng.between(1, 8))
@@ -68,8 +67,9 @@ test "every conserved quantity stays known, whatever rank the run starts from" (
   mixing = Mixing.draw(edit rng, size)
   flow = product(product(mixing.forward, decay(size, moving)), mixing.back)
   start = apply(mixing.forward, List.filled(size, 10.0))
-  var region = Ellipsoid.from_axes(start, draw_axes(edit rng, mixing, moving, 0))
-  disturbance = Ellipsoid.from_axes(start.map(_ => 0.0), draw_axes(edit rng, mixing, moving, 1))
+  var region = Ellipsoid.from_axes(start, draw_moving_axes(edit rng, mixing, moving, 0))
+  disturbance =
+    Ellipsoid.from_axes(start.map(_ => 0.0), draw_moving_axes(edit rng, mixing, moving, 1))
 
   if each(false, true) {
     region = bounded(region, List.filled(size, unbounded), measure)
@@ -77,10 +77,7 @@ test "every conserved quantity stays known, whatever rank the run starts from" (
 
   gauge = mixing.back[moving - 1]
   for _ in 0..200 {
-    predicted = region.map(flow).sum(disturbance, measure)
-    level = math.dot(gauge, predicted.center())
-    region =
-      predicted.cut(gauge, level - 0.25, level + 0.25, measure) else panic("it holds the center")
+    region = read_gauge(region.map(flow).sum(disturbance, measure), gauge, 0.25, 0.25, measure)
   }
 
   expect region.rank() <= moving
@@ -93,12 +90,12 @@ type Source = fixed | read_from_line | added_up | own_model | fed_back
 
 type Sensors = one | exact | two_on_one_gauge | two_gauges
 
-fn half_width(region: Ellipsoid, direction: [F64]) -> F64 {
+fn half_extent(region: Ellipsoid, direction: [F64]) -> F64 {
   extent = region.extent(direction)
   (extent.high - extent.low) / 2.0
 }
 
-fn largest_coordinate(region: Ellipsoid) -> F64 {
+fn largest_bound(region: Ellipsoid) -> F64 {
   region.bounds().map(side => max(-side.low, side.high)).max() else 0.0
 }
 
@@ -112,17 +109,6 @@ fn moving_part(mixing: Mixing, moving: Size, factor: F64) -> List<List<F64>> {
     i => mixing.back[i].map(x => x * factor * F64(Int(i < moving))),
   )
   product(mixing.forward, kept)
-}
-
-fn read_gauge(
-  region: Ellipsoid,
-  gauge: [F64],
-  below: F64,
-  above: F64,
-  measure: Measure,
-) -> Ellipsoid {
-  level = math.dot(gauge, region.center())
-  narrowed(region, gauge, level - below, level + above, measure)
 }
 
 test "what no step moves widens by about what the steps bring, wherever their margins come from" (
@@ -172,11 +158,11 @@ fn widening(
   guess = if start == :vague { 1e4 } else { 1.0 }
   var region = Ellipsoid.from_axes(
     center,
-    draw_axes(edit rng, mixing, moving, 0).map(axis => axis.map(x => x * guess)),
+    draw_moving_axes(edit rng, mixing, moving, 0).map(axis => axis.map(x => x * guess)),
   )
   gust = Ellipsoid.from_axes(
     center.map(_ => 0.0),
-    draw_axes(edit rng, mixing, moving, 1).map(axis => axis.map(x => x / 30.0)),
+    draw_moving_axes(edit rng, mixing, moving, 1).map(axis => axis.map(x => x / 30.0)),
   )
   var disturbance = if source == :read_from_line { reread(gust, 12) } else { gust }
   if source == :added_up {
@@ -203,7 +189,7 @@ fn widening(
         0.25,
         measure,
       )
-      region = region.overlap(other, measure) else panic("both hold the center")
+      region = overlapped(region, other, measure)
     }
 
     var rounding = 1e-14
@@ -214,18 +200,18 @@ fn widening(
     if region.rank() > moving { return F64.infinity() }
     if step == 0 {
       (first, widest) =
-        (quantities.map(each => half_width(region, each)), region.margin().max() else 0.0)
+        (quantities.map(each => half_extent(region, each)), region.margin().max() else 0.0)
       continue
     }
 
     for i, quantity in quantities {
-      brought[i] += half_width(disturbance, quantity)
-        + rounding * largest_coordinate(predicted) * quantity.sum(x => x.abs())
+      brought[i] += half_extent(disturbance, quantity)
+        + rounding * largest_bound(predicted) * quantity.sum(x => x.abs())
     }
   }
 
   ratios = List.filled_by(first.size, i => {
-    (half_width(region, quantities[i]) - first[i]) / allowance(brought[i], widest)
+    (half_extent(region, quantities[i]) - first[i]) / allowance(brought[i], widest)
   })
 
   ratios.max() else 0.0
@@ -247,10 +233,10 @@ test "an overlap of two readings knows a conserved quantity as well as they do" 
   error = [0.0, 0.25][rng.below(2)]
   first = read_gauge(region, mixing.back[0], error, error, measure)
   second = read_gauge(region, mixing.back[1], error, error, measure)
-  both = first.overlap(second, measure) else panic("both hold the center")
-  before = half_width(region, quantity)
-  brought = 3.0 * 1e-14 * largest_coordinate(region) * quantity.sum(x => x.abs())
-  expect half_width(both, quantity) <= before + allowance(brought, before)
+  both = overlapped(first, second, measure)
+  before = half_extent(region, quantity)
+  brought = 3.0 * 1e-14 * largest_bound(region) * quantity.sum(x => x.abs())
+  expect half_extent(both, quantity) <= before + allowance(brought, before)
 }
 
 test "a disturbance that a line has tilted leaves a region of any length flat" (

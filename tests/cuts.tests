@@ -1,79 +1,71 @@
 import ellipsoid { Ellipsoid, Measure, Mismatch }
 import random
-import ./helpers { are_near, spans }
+import ./helpers { are_near, coordinate, disc, infinity, narrowed, spans }
 import ./plain
 import ./samples { Sample, along, draw_direction, draw_units, holds }
-
-const infinity = F64.infinity()
-
-fn cut(region: Ellipsoid, direction: [F64], low: F64, high: F64, measure: Measure) -> Ellipsoid {
-  region.cut(direction, low, high, measure) else panic("the strip was said to miss")
-}
 
 test "half of a ball gets the ellipsoid method's enclosure" {
   size = each(2, 3, 10)
   n = F64(size)
-  first = List.filled_by(size, i => F64(Int(i == 0)))
-  half = cut(Ellipsoid.ball(List.filled(size, 0.0), 1.0), first, 0.0, infinity, :volume)
+  first = coordinate(0, size)
+  half = narrowed(Ellipsoid.ball(List.filled(size, 0.0), 1.0), first, 0.0, infinity, :volume)
   expect half.center()[0].is_near(1.0 / (n + 1.0), 1e-7)
   expect half.shape()[0][0].sqrt().is_near(n / (n + 1.0), 1e-7)
   expect half.shape()[1][1].sqrt().is_near(n / (n * n - 1.0).sqrt(), 1e-7)
 }
 
 test "a strip that doesn't help gives back the very same region" {
-  disc = Ellipsoid.ball([0.0, 0.0], 1.0)
   measure = each(Measure.all)
-  expect disc.cut([1.0, 0.0], -0.8, 0.8, measure) == disc
-  expect disc.cut([1.0, 0.0], -0.6, 1e308, measure) == disc
-  expect disc.cut([1.0, 0.0], -infinity, infinity, measure) == disc
-  expect disc.cut([0.0, 0.0], 0.0, 0.0, measure) == disc
+  expect disc().cut([1.0, 0.0], -0.8, 0.8, measure) == disc()
+  expect disc().cut([1.0, 0.0], -0.6, 1e308, measure) == disc()
+  expect disc().cut([1.0, 0.0], -infinity, infinity, measure) == disc()
+  expect disc().cut([0.0, 0.0], 0.0, 0.0, measure) == disc()
 
-  once = cut(disc, [1.0, 2.0], 0.1, 0.4, measure)
-  expect once != disc and once.cut([1.0, 2.0], 0.1, 0.4, measure) == once
+  once = narrowed(disc(), [1.0, 2.0], 0.1, 0.4, measure)
+  expect once != disc() and once.cut([1.0, 2.0], 0.1, 0.4, measure) == once
 }
 
 test "a cut can help by one measure and not by the other" {
   needle = Ellipsoid.from_radii([0.0, 0.0], [10.0, 1.0])
   expect needle.cut([0.0, 1.0], -0.5, 0.5, :trace) == needle
-  expect cut(needle, [0.0, 1.0], -0.5, 0.5, :volume).volume() < 0.87 * needle.volume()
+  expect narrowed(needle, [0.0, 1.0], -0.5, 0.5, :volume).volume() < 0.87 * needle.volume()
 }
 
 test "a strip that touches the region leaves a speck, and one just past it leaves nothing" {
-  disc = Ellipsoid.ball([0.0, 0.0], 1.0)
   measure = each(Measure.all)
-  speck = cut(disc, [3.0, 4.0], 5.0, 6.0, measure)
+  speck = narrowed(disc(), [3.0, 4.0], 5.0, 6.0, measure)
   expect speck.contains([0.6, 0.8]) and speck.trace() < 1e-12
-  expect disc.cut([3.0, 4.0], 5.0 + 1e-12, 6.0, measure) is none
-  expect disc.cut([3.0, 4.0], -infinity, -5.0 - 1e-12, measure) is none
-  expect disc.cut([0.0, 0.0], 1.0, 2.0, measure) is none
+  expect disc().cut([3.0, 4.0], 5.0 + 1e-12, 6.0, measure) is none
+  expect disc().cut([3.0, 4.0], -infinity, -5.0 - 1e-12, measure) is none
+  expect disc().cut([0.0, 0.0], 1.0, 2.0, measure) is none
 }
 
 test "exact measurements take a ball down to a disc, a segment and a point" {
   measure = each(Measure.all)
-  disc = cut(Ellipsoid.ball([0.0; 3], 13.0), [0.0, 0.0, 1.0], 12.0, 12.0, measure)
+  disc = narrowed(Ellipsoid.ball([0.0; 3], 13.0), [0.0, 0.0, 1.0], 12.0, 12.0, measure)
   expect disc.rank() == 2 and spans(disc, [1.0, 0.0, 0.0], -5.0, 5.0, 1e-11)
   expect disc.cut([0.0, 0.0, 1.0], 12.0, 12.0, measure) == disc
   expect disc.cut([0.0, 0.0, 1.0], 12.0, infinity, measure) == disc
   expect disc.cut([0.0, 0.0, 1.0], 12.0 + 1e-11, infinity, measure) is none
 
-  segment = cut(disc, [3.0, 4.0, 0.0], 15.0, 15.0, measure)
+  segment = narrowed(disc, [3.0, 4.0, 0.0], 15.0, 15.0, measure)
   expect segment.rank() == 1 and spans(segment, [4.0, -3.0, 0.0], -20.0, 20.0, 1e-10)
 
-  point = cut(segment, [1.0, 0.0, 0.0], 1.0, 1.0, measure)
+  point = narrowed(segment, [1.0, 0.0, 0.0], 1.0, 1.0, measure)
   expect point.rank() == 0 and are_near(point.center(), [1.0, 3.0, 12.0], 1e-11)
 }
 
 test "a cut of a segment is just the part that's in the strip" {
   segment = Ellipsoid.from_axes([0.0; 3], [[1.0, 2.0, 3.0]])
-  part = cut(segment, [1.0, 0.0, 0.0], 0.25, 0.5, each(Measure.all))
+  part = narrowed(segment, [1.0, 0.0, 0.0], 0.25, 0.5, each(Measure.all))
   expect part.rank() == 1 and spans(part, [0.0, 0.0, 1.0], 0.75, 1.5)
 }
 
 test "a disc in space is cut as tightly as one in the plane" {
   measure = each(Measure.all)
-  in_plane = cut(Ellipsoid.ball([0.0; 2], 1.0), [1.0, 0.0], 0.2, 0.6, measure)
+  in_plane = narrowed(Ellipsoid.ball([0.0; 2], 1.0), [1.0, 0.0], 0.2, 0.6, measure)
   tilted = Ellipsoid.from_axes([0.0; 3], [[0.6, 0.0, 0.8], [0.0, 1.0, 0.0]])
-  in_space = cut(tilted, [0.6, 0.0, 0.8], 0.2, 0.6, measure)
+  in_space = narrowed(tilted, [0.6, 0.0, 0.8], 0.2, 0.6, measure)
   expect in_space.rank() == 2 and in_space.trace().is_near(in_plane.trace(), 1e-7)
 }
 
@@ -81,7 +73,7 @@ test "a disc in space is cut as tightly as one in the plane" {
 const half_side = 0.01 / F64(2).sqrt()
 
 fn cut_to_square(region: Ellipsoid, measure: Measure) -> Ellipsoid {
-  cut(cut(region, [1.0, 1.0], 2.99, 3.01, measure), [1.0, -1.0], 0.99, 1.01, measure)
+  narrowed(narrowed(region, [1.0, 1.0], 2.99, 3.01, measure), [1.0, -1.0], 0.99, 1.01, measure)
 }
 
 test "by volume, a vague first guess is narrowed at once to precise measurements" {
@@ -119,10 +111,10 @@ test "a point on the rim of both the region and the strip isn't lost" (
     width = [0.0, 1e-12, 1e-5, 0.3, 2.0, infinity][rng.below(6)]
     (from, to) = if rng.chance(0.5) { (low - width, high) } else { (low, high + width) }
 
-    narrowed = cut(region, direction, from, to, measure)
-    expect holds(narrowed, point)
-    expect narrowed == region or narrowed.is_smaller(region, measure)
-    region = narrowed
+    found = narrowed(region, direction, from, to, measure)
+    expect holds(found, point)
+    expect found == region or found.is_smaller(region, measure)
+    region = found
   }
 }
 
@@ -130,18 +122,17 @@ test "a cut is the smallest of its family" (seed: u64, measure: Measure) {
   var rng = random.new(seed)
   (oval, region) = plain.draw_oval(edit rng)
   ends = List.filled_by(2, _ => oval.x + oval.shape.xx.sqrt() * (2.0 * rng.float() - 1.0)).sorted()
-  found = plain.size_of(cut(region, [1.0, 0.0], ends[0], ends[1], measure), measure)
+  found = plain.size_of(narrowed(region, [1.0, 0.0], ends[0], ends[1], measure), measure)
   expect (found / plain.least_cut(oval, ends[0], ends[1], measure)).is_near(1.0, 1e-7)
 }
 
 test "a bad cut is refused, and isn't called empty" {
-  disc = Ellipsoid.ball([0.0, 0.0], 1.0)
-  expect disc.cut([1.0, 0.0], 0.5, -0.5, :trace) fails :reversed_bounds
-  expect disc.cut([1.0, 0.0], F64.nan(), 1.0, :trace) fails :not_finite
-  expect disc.cut([1.0, 0.0], 0.0, F64.nan(), :trace) fails :not_finite
-  expect disc.cut([infinity, 0.0], 0.0, 1.0, :trace) fails :not_finite
-  expect disc.cut([1e300, 0.0], 0.0, 1.0, :trace) fails :overflow
-  expect disc.cut([1.0], 0.0, 1.0, :trace) fails :wrong_dimension(Mismatch {
+  expect disc().cut([1.0, 0.0], 0.5, -0.5, :trace) fails :reversed_bounds
+  expect disc().cut([1.0, 0.0], F64.nan(), 1.0, :trace) fails :not_finite
+  expect disc().cut([1.0, 0.0], 0.0, F64.nan(), :trace) fails :not_finite
+  expect disc().cut([infinity, 0.0], 0.0, 1.0, :trace) fails :not_finite
+  expect disc().cut([1e300, 0.0], 0.0, 1.0, :trace) fails :overflow
+  expect disc().cut([1.0], 0.0, 1.0, :trace) fails :wrong_dimension(Mismatch {
     expected: 2,
     found: 1,
   })
@@ -150,6 +141,6 @@ test "a bad cut is refused, and isn't called empty" {
 test "a very narrow cut is the smallest of its family too" {
   oval = plain.Oval { x: 0.0, y: 0.0, shape: plain.Shape { xx: 2.6, xy: 0.9, yy: 0.6 } }
   region = Ellipsoid.from_shape([0.0, 0.0], [[2.6, 0.9], [0.9, 0.6]])
-  found = plain.size_of(cut(region, [1.0, 0.0], -1.00003, -1.0, :volume), :volume)
+  found = plain.size_of(narrowed(region, [1.0, 0.0], -1.00003, -1.0, :volume), :volume)
   expect (found / plain.least_cut(oval, -1.00003, -1.0, :volume)).is_near(1.0, 1e-7)
 }

@@ -1,18 +1,17 @@
 // A direction's length only sets the units of a strip or an extent.
 import ellipsoid { Ellipsoid, Measure }
 import random
-import ./helpers { are_near, bounded, is_bounded, narrowed, unbounded }
+import ./helpers { are_near, bounded, disc, is_bounded, narrowed, unbounded }
 import ./samples { Sample, along, draw_direction, draw_units, holds }
 
 test "a cut along a very short direction narrows the region" {
-  disc = Ellipsoid.ball([0.0, 0.0], 1.0)
-  extent = narrowed(disc, [1e-200, 0.0], 0.0, 1e-201, :volume).extent([1.0, 0.0])
+  extent = narrowed(disc(), [1e-200, 0.0], 0.0, 1e-201, :volume).extent([1.0, 0.0])
   expect extent.low.is_near(-0.0208, 1e-4) and extent.high.is_near(0.1206, 1e-4)
 }
 
 test "a cut along a very short direction narrows the bounds" {
   measure = each(Measure.all)
-  whole = bounded(Ellipsoid.ball([0.0, 0.0], 1.0), [unbounded; 2], measure)
+  whole = bounded(disc(), [unbounded; 2], measure)
   region = narrowed(whole, [-1e-200, 0.0], -1e-201, 0.0, measure)
   expect is_bounded(region, 0, 0.0, 0.1) and is_bounded(region, 1, -1.0, 1.0)
 }

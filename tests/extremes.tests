@@ -3,7 +3,7 @@ import ellipsoid { Ellipsoid, Interval, Measure, Problem }
 import random { Rng }
 import ./helpers { between, reread }
 
-fn draw(edit rng: Rng, size: Size) -> List<F64> {
+fn draw_extremes(edit rng: Rng, size: Size) -> List<F64> {
   reach = [0, 200, 500, 1070][rng.below(4)]
   List.filled_by(size, _ => {
     if rng.chance(0.2) { return 0.0 }
@@ -12,30 +12,32 @@ fn draw(edit rng: Rng, size: Size) -> List<F64> {
 }
 
 fn draw_bounds(edit rng: Rng, center: [F64]) -> List<Interval> {
-  (below, above) = (draw(edit rng, center.size), draw(edit rng, center.size))
+  (below, above) = (draw_extremes(edit rng, center.size), draw_extremes(edit rng, center.size))
   List.filled_by(center.size, i => between(center[i] - below[i].abs(), center[i] + above[i].abs()))
 }
 
 // Every operation here keeps the center, so no result may be empty or leave it out.
 fn keeps_center(edit rng: Rng, measure: Measure, has_bounds: Bool) -> Bool fails Problem {
   size = rng.below(4)
-  center = draw(edit rng, size)
+  center = draw_extremes(edit rng, size)
   origin = center.map(_ => 0.0)
-  var region = Ellipsoid.from_axes(center, List.filled_by(rng.below(4), _ => draw(edit rng, size)))
-  var spread = Ellipsoid.from_axes(origin, List.filled_by(rng.below(4), _ => draw(edit rng, size)))
+  var region =
+    Ellipsoid.from_axes(center, List.filled_by(rng.below(4), _ => draw_extremes(edit rng, size)))
+  var spread =
+    Ellipsoid.from_axes(origin, List.filled_by(rng.below(4), _ => draw_extremes(edit rng, size)))
   if has_bounds {
     region = region.with_bounds(draw_bounds(edit rng, center), measure) else return false
     spread = spread.with_bounds(draw_bounds(edit rng, origin), measure) else return false
   }
 
-  direction = draw(edit rng, size)
+  direction = draw_extremes(edit rng, size)
   strip = Ellipsoid.point(center).extent(direction)
   outcome = match rng.below(5) {
     0 => some(region.sum(spread, measure))
-    1 => region.cut(direction, strip.low, strip.high + draw(edit rng, 1)[0].abs(), measure)
+    1 => region.cut(direction, strip.low, strip.high + draw_extremes(edit rng, 1)[0].abs(), measure)
     2 => region.overlap(spread.shift(center), measure)
     3 => some(reread(region, rng.between(1, 17)))
-    else => some(spread.map(List.filled_by(size, _ => draw(edit rng, size))).shift(center))
+    else => some(spread.map(List.filled_by(size, _ => draw_extremes(edit rng, size))).shift(center))
   }
 
   found = outcome else return false

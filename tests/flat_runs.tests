@@ -1,7 +1,6 @@
 // Runs in which one quantity is known exactly, and no step moves it.
 import ellipsoid { Ellipsoid, Measure }
-import math
-import ./helpers { narrowed, reread, spans }
+import ./helpers { narrowed, overlapped, read_gauge, reread, spans }
 
 // Here x drifts, and y is exactly 2.
 fn constant() -> Ellipsoid { Ellipsoid.from_radii([0.0, 2.0], [1.0, 0.0]) }
@@ -22,7 +21,7 @@ test "fusing two sensors leaves a constant as it was" {
     (predicted, s) = (region.sum(drift(), measure), signal(step))
     first = read_x(predicted, s - 0.15, s + 0.05, measure)
     second = read_x(predicted, s - 0.05, s + 0.15, measure)
-    region = first.overlap(second, measure) else panic("both hold the signal")
+    region = overlapped(first, second, measure)
   }
 
   expect region.rank() == 1 and spans(region, [0.0, 1.0], 2.0, 2.0, 1e-9)
@@ -100,7 +99,7 @@ test "fusing two exact gauges doesn't cost three tanks their total" {
     predicted = region.sum(pipes, measure)
     first = narrowed(predicted, [1.0, 1.0, 0.0], 20.0, 20.0, measure)
     second = narrowed(predicted, [0.0, 1.0, 1.0], 20.0, 20.0, measure)
-    region = first.overlap(second, measure) else panic("both hold the center")
+    region = overlapped(first, second, measure)
   }
 
   expect region.rank() == 0 and spans(region, [1.0; 3], 30.0, 30.0, 1e-9)
@@ -114,18 +113,12 @@ test "nor does it cost a quantity that mixes all the coordinates" {
   var region = Ellipsoid.point([30.0, 40.0, 20.0])
   for _ in 0..100 {
     predicted = region.map(flow).sum(gust, measure)
-    first = read_exactly(predicted, [1.0, 0.0, -1.0], measure)
-    second = read_exactly(predicted, [-1.0, 1.0, 0.0], measure)
-    region = first.overlap(second, measure) else panic("both hold the center")
+    first = read_gauge(predicted, [1.0, 0.0, -1.0], 0.0, 0.0, measure)
+    second = read_gauge(predicted, [-1.0, 1.0, 0.0], 0.0, 0.0, measure)
+    region = overlapped(first, second, measure)
   }
 
   expect region.rank() == 0 and spans(region, [1.0, -1.0, 1.0], 10.0, 10.0, 1e-8)
-}
-
-// Takes a reading that agrees with the center.
-fn read_exactly(region: Ellipsoid, gauge: [F64], measure: Measure) -> Ellipsoid {
-  level = math.dot(gauge, region.center())
-  narrowed(region, gauge, level, level, measure)
 }
 
 test "restarts at 12 digits leave a constant as it was" {

@@ -10,18 +10,22 @@ fn widest_margin(from: F64, step: fn(F64) -> Ellipsoid) -> F64 {
 }
 
 // Returns the point 1, with the rounding of going this far out and back.
-fn blurred(distance: F64) -> Ellipsoid {
+fn one_after_detour(distance: F64) -> Ellipsoid {
   Ellipsoid.point([1.0]).shift([distance]).shift([-distance])
 }
 
 test "a margin becomes part of the ellipsoid at a millionth of the largest coordinate" {
-  expect 0.98e-6 <= widest_margin(1e8, far => blurred(far).shift([0.0])) <= 1.00001e-6
+  expect 0.98e-6 <= widest_margin(1e8, far => one_after_detour(far).shift([0.0])) <= 1.00001e-6
 }
 
 test "a sum's limit goes by the larger of its inputs, in either order" {
   (small, measure) = (Ellipsoid.point([-0.5]), each(Measure.all))
-  expect 0.98e-6 <= widest_margin(1e8, far => blurred(far).sum(small, measure)) <= 1.00001e-6
-  expect 0.98e-6 <= widest_margin(1e8, far => small.sum(blurred(far), measure)) <= 1.00001e-6
+  expect 0.98e-6
+    <= widest_margin(1e8, far => one_after_detour(far).sum(small, measure))
+    <= 1.00001e-6
+  expect 0.98e-6
+    <= widest_margin(1e8, far => small.sum(one_after_detour(far), measure))
+    <= 1.00001e-6
 }
 
 test "near underflow, the limit is 1e-130" {

@@ -1,7 +1,7 @@
 import ellipsoid { Ellipsoid, Mismatch }
 import random
 import ./exact { Exact }
-import ./helpers { has_margin_within, spans }
+import ./helpers { disc, has_margin_within, spans }
 import ./samples { Sample, along, draw_direction, draw_units, draw_vector, holds }
 
 test "a map and a shift move the region" {
@@ -12,12 +12,11 @@ test "a map and a shift move the region" {
 }
 
 test "a map can flatten a region, and drop or add coordinates" {
-  disc = Ellipsoid.ball([0.0, 0.0], 1.0)
-  expect disc.map([[0.1, 0.3], [0.2, 0.6]]).rank() == 1
-  expect spans(disc.map([[3.0, 4.0]]), [1.0], -5.0, 5.0)
-  expect disc.map([]).dimension() == 0
+  expect disc().map([[0.1, 0.3], [0.2, 0.6]]).rank() == 1
+  expect spans(disc().map([[3.0, 4.0]]), [1.0], -5.0, 5.0)
+  expect disc().map([]).dimension() == 0
 
-  tilted = disc.map([[1.0, 0.0], [0.0, 1.0], [1.0, 1.0]])
+  tilted = disc().map([[1.0, 0.0], [0.0, 1.0], [1.0, 1.0]])
   expect tilted.dimension() == 3 and tilted.rank() == 2
   expect tilted.map([[1.0, 1.0, -1.0]]).rank() == 0
 }
@@ -67,11 +66,10 @@ test "the rim isn't lost when a margin becomes part of the ellipsoid" {
 }
 
 test "a bad map or shift is refused" {
-  disc = Ellipsoid.ball([0.0, 0.0], 1.0)
   too_short = Mismatch { expected: 2, found: 1 }
-  expect disc.map([[1.0, 0.0], [1.0]]) fails :wrong_dimension(too_short)
-  expect disc.shift([1.0]) fails :wrong_dimension(too_short)
-  expect disc.map([[1.0, F64.nan()]]) fails :not_finite
-  expect disc.shift([1.0, F64.infinity()]) fails :not_finite
-  expect disc.map([[1e300, 1e300]]) fails :overflow
+  expect disc().map([[1.0, 0.0], [1.0]]) fails :wrong_dimension(too_short)
+  expect disc().shift([1.0]) fails :wrong_dimension(too_short)
+  expect disc().map([[1.0, F64.nan()]]) fails :not_finite
+  expect disc().shift([1.0, F64.infinity()]) fails :not_finite
+  expect disc().map([[1e300, 1e300]]) fails :overflow
 }

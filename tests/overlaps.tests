@@ -1,17 +1,13 @@
 import ellipsoid { Ellipsoid, Measure, Mismatch }
 import random
 import ./exact { Exact }
-import ./helpers { are_near, spans }
+import ./helpers { are_near, disc, overlapped, spans }
 import ./plain
 import ./samples { Sample, draw_direction, draw_units, holds }
 
-fn overlap(first: Ellipsoid, second: Ellipsoid, measure: Measure) -> Ellipsoid {
-  first.overlap(second, measure) else panic("the regions were said to be apart")
-}
-
 test "a lens is enclosed by the circle through its tips" {
   lens =
-    overlap(Ellipsoid.ball([-3.0, 0.0], 5.0), Ellipsoid.ball([3.0, 0.0], 5.0), each(Measure.all))
+    overlapped(Ellipsoid.ball([-3.0, 0.0], 5.0), Ellipsoid.ball([3.0, 0.0], 5.0), each(Measure.all))
   expect are_near(lens.center(), [0.0, 0.0], 1e-6) and spans(lens, [0.0, 1.0], -4.0, 4.0)
 }
 
@@ -26,13 +22,13 @@ test "a region that's inside the other comes back unchanged, in either order" {
 test "regions that touch leave a speck, and regions just apart leave nothing" {
   measure = each(Measure.all)
   disc = Ellipsoid.ball([0.0, 0.0], 2.0)
-  speck = overlap(disc, Ellipsoid.ball([3.0, 4.0], 3.0), measure)
+  speck = overlapped(disc, Ellipsoid.ball([3.0, 4.0], 3.0), measure)
   expect speck.contains([1.2, 1.6]) and speck.trace() < 1e-12
   expect disc.overlap(Ellipsoid.ball([3.0, 4.0], 3.0 - 1e-12), measure) is none
 }
 
 test "two intervals overlap in just their common part" {
-  common = overlap(Ellipsoid.ball([0.0], 5.0), Ellipsoid.ball([4.0], 3.0), each(Measure.all))
+  common = overlapped(Ellipsoid.ball([0.0], 5.0), Ellipsoid.ball([4.0], 3.0), each(Measure.all))
   expect spans(common, [1.0], 1.0, 5.0)
 }
 
@@ -40,14 +36,14 @@ test "flat regions meet in flatter ones" {
   measure = each(Measure.all)
   floor = Ellipsoid.from_radii([0.0; 3], [5.0, 5.0, 0.0])
   wall = Ellipsoid.from_axes([4.0, 0.0, 0.0], [[3.0, 0.0, 0.0], [0.0, 6.0, 8.0]])
-  seam = overlap(floor, wall, measure)
+  seam = overlapped(floor, wall, measure)
 
   // A trim that gains less than 1e-12 of the size isn't made, so an end can be a little further
   // out.
   expect seam.rank() == 1 and spans(seam, [1.0, 0.0, 0.0], 1.0, 5.0, 4e-12)
 
   pole = Ellipsoid.from_axes([1.0, 2.0, 0.0], [[0.3, 0.1, 7.0]])
-  foot = overlap(floor, pole, measure)
+  foot = overlapped(floor, pole, measure)
   expect foot.rank() == 0 and are_near(foot.center(), [1.0, 2.0, 0.0], 1e-12)
 
   expect floor.overlap(floor.shift([0.0, 0.0, 1e-12]), measure) is none
@@ -55,7 +51,7 @@ test "flat regions meet in flatter ones" {
 
 test "a wide tilted disc slices a ball exactly" {
   disc = Ellipsoid.from_axes([0.0; 3], [[60.0, 80.0, 0.0], [-48.0, 36.0, 80.0]])
-  slice = overlap(Ellipsoid.ball([0.0; 3], 1.0), disc, each(Measure.all))
+  slice = overlapped(Ellipsoid.ball([0.0; 3], 1.0), disc, each(Measure.all))
   expect slice.rank() == 2 and slice.trace().is_near(2.0, 1e-11)
 }
 
@@ -74,7 +70,7 @@ test "a point on the rim of both regions isn't lost" (seed: u64, measure: Measur
   )
   moved = shifted_exactly(second.region(), List.filled_by(units.size, i => point[i].minus(rim[i])))
 
-  both = overlap(first.region(), moved, measure)
+  both = overlapped(first.region(), moved, measure)
   expect holds(both, point)
   expect not first.region().is_smaller(both, measure) and not moved.is_smaller(both, measure)
 }
@@ -112,6 +108,6 @@ test "a sliver that only a margin shows isn't lost" {
   // The round trip rounds the center to 3, where the two discs would only touch.
   blurred = Ellipsoid.ball([3.0 - 4e-9, 0.0], 2.0).shift([1e8, 0.0]).shift([-1e8, 0.0])
   expect blurred.center() == [3.0, 0.0]
-  sliver = overlap(Ellipsoid.ball([0.0, 0.0], 1.0), blurred, each(Measure.all))
+  sliver = overlapped(disc(), blurred, each(Measure.all))
   expect sliver.contains([1.0 - 2.5e-9, 7e-5])
 }

@@ -1,7 +1,7 @@
 // Bounds that no step moves, in a run that restarts from a line at every step.
 import ellipsoid { Ellipsoid, Measure }
 import random
-import ./helpers { between, bounded, narrowed, reread }
+import ./helpers { Digits, between, bounded, narrowed, reread }
 
 test "a bias's bounds are rounded outward once at most" {
   set_time_limit(120s)
@@ -16,8 +16,6 @@ test "a bias's bounds are rounded outward once at most" {
   bias = region.bounds()[1]
   expect -limit <= bias.low <= -1.0 and 1.0 <= bias.high <= limit
 }
-
-type Digits = Int where 1 <= it <= 17
 
 type Drift = made | mapped | read_from_line
 

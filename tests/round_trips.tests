@@ -3,10 +3,10 @@ import ellipsoid { Ellipsoid, Measure }
 import math
 import random { Rng }
 import ./exact { Exact }
-import ./helpers { between, bounded, has_margin_within, reread, spans }
+import ./helpers {
+  Digits, between, bounded, coordinate, coordinate_sizes, has_margin_within, reread, spans,
+}
 import ./samples { Sample, along, draw_direction, draw_units, draw_vector, holds }
-
-type Digits = Int where 1 <= it <= 17
 
 // A region, and an exact point on its edge.
 data Edge { region: Ellipsoid, point: List<Exact> }
@@ -47,13 +47,8 @@ test "a point that only the margin holds isn't lost" {
   expect reread(blurred, each(1..=17)).contains([0.1, 1e7])
 }
 
-// Returns the largest absolute value that each coordinate takes in the ellipsoid.
-fn sizes(region: Ellipsoid) -> List<F64> {
-  (center, shape) = (region.center(), region.shape())
-  List.filled_by(center.size, i => center[i].abs() + shape[i][i].sqrt())
-}
-
-fn half_width(region: Ellipsoid, direction: [F64]) -> F64 {
+// Returns how far the ellipsoid reaches from its center, without its margin or bounds.
+fn axes_reach(region: Ellipsoid, direction: [F64]) -> F64 {
   region.semi_axes().sum(axis => math.dot(axis, direction).powi(2)).sqrt()
 }
 
@@ -75,21 +70,21 @@ test "what's read back is as close as README.md says" (
     }
   }
 
-  size = sizes(region)
+  size = coordinate_sizes(region)
   old_share = List.filled_by(n, i => region.margin()[i] / (unit * size[i] + 1e-140)).max() else 0.0
   stretch = max(2.0 * old_share, 1.0).sqrt()
   slack = List.filled_by(n, i => {
     F64(n) * (stretch * unit * size[i] + 2.0 * region.margin()[i]) + 1e-11 * size[i] + 1e-130
   })
 
-  expect has_margin_within(back, 1.000001e-6 * (sizes(back).max() else 0.0) + 1e-130)
+  expect has_margin_within(back, 1.000001e-6 * (coordinate_sizes(back).max() else 0.0) + 1e-130)
   is_within_limit = slack.all(each => each <= 1e-6 * (size.max() else 0.0))
   expect not is_within_limit or back.rank() <= region.rank()
 
   (longest, blur) = (region.trace().sqrt(), F64(n) * (slack.max() else 0.0))
   for i in 0..n {
-    direction = List.filled_by(n, j => F64(Int(i == j)))
-    (before, after) = (half_width(region, direction), half_width(back, direction))
+    direction = coordinate(i, n)
+    (before, after) = (axes_reach(region, direction), axes_reach(back, direction))
     if is_within_limit {
       expect back.margin()[i] <= slack[i]
         and after.is_near(before, unit * size[i] + 1e-11 * size[i] + 1e-130)

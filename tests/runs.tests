@@ -2,7 +2,7 @@
 import ellipsoid { Ellipsoid, Measure }
 import random { Rng }
 import ./exact { Exact }
-import ./helpers { between, bounded, has_margin_within, unbounded }
+import ./helpers { between, bounded, coordinate_sizes, has_margin_within, unbounded }
 import ./samples { Sample, along, draw_direction, draw_units, draw_vector, holds }
 
 // An estimate, and the true state that it has to hold.
@@ -51,11 +51,6 @@ fn Run.bound(edit self, edit rng: Rng, units: [F64]) {
   @region = bounded(@region, bounds, @measure)
 }
 
-fn largest_coordinate(region: Ellipsoid) -> F64 {
-  (center, shape) = (region.center(), region.shape())
-  List.filled_by(center.size, i => center[i].abs() + shape[i][i].sqrt()).max() else 0.0
-}
-
 test "the true state survives any mix of steps" (seed: u64, measure: Measure) {
   check_mix_of_steps(seed, measure)
 }
@@ -82,7 +77,7 @@ fn check_mix_of_steps(seed: u64, measure: Measure) {
     expect holds(run.region, run.state)
 
     // A region that comes back unchanged keeps the margin that an earlier step gave it.
-    largest = [before, run.region, other.region()].map(largest_coordinate).max() else 0.0
+    largest = [before, run.region, other.region()].flat_map(coordinate_sizes).max() else 0.0
     expect run.region == before or has_margin_within(run.region, 1.000001e-6 * largest + 1e-130)
   }
 }

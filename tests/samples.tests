@@ -3,6 +3,7 @@ import ellipsoid { Ellipsoid }
 import math
 import random { Rng }
 import ./exact { Exact, exact_dot }
+import ./helpers { identity }
 
 // What an ellipsoid is made from. Its true points come from this, and not from the package.
 pub data Sample { center: List<F64>, axes: List<List<F64>> }
@@ -60,7 +61,7 @@ pub fn along(direction: [F64], point: [Exact]) -> Exact {
 pub fn holds(region: Ellipsoid, point: [Exact]) -> Bool {
   center = region.center()
   offset = List.filled_by(point.size, i => point[i].minus(Exact(center[i])).to_float())
-  coordinates = List.filled_by(point.size, i => List.filled_by(point.size, j => F64(Int(i == j))))
+  coordinates = identity(point.size)
   axes = region.semi_axes()
 
   // The normal is scaled by the shortest axis's square, so that it can't overflow.

@@ -32,7 +32,7 @@ fn Aligned.turned(self, turn: [List<F64>]) -> Ellipsoid {
     .map(turn.map(row => copy row[..@center.size]))
 }
 
-fn size_of(squares: [F64], measure: Measure) -> F64 {
+fn size_of_squares(squares: [F64], measure: Measure) -> F64 {
   match measure {
     :trace => squares.sum()
     :volume => squares.sum(x => x.ln()).exp()
@@ -41,7 +41,7 @@ fn size_of(squares: [F64], measure: Measure) -> F64 {
 
 fn is_as_small(region: Ellipsoid, rank: Size, expected: F64, measure: Measure) -> Bool {
   squares = region.semi_axes().map(axis => math.dot(axis, axis))
-  region.rank() == rank and (size_of(squares, measure) / expected).is_near(1.0, 1e-7)
+  region.rank() == rank and (size_of_squares(squares, measure) / expected).is_near(1.0, 1e-7)
 }
 
 // The least of the sets where (1 - t) * (the first's form) + t * (the second's form) <= 1. The
@@ -54,7 +54,7 @@ fn least_blend(first: Aligned, second: Aligned, measure: Measure) -> F64 {
       squares[i] = 1.0 / (1.0 / squares[i] + t / square)
     }
 
-    size_of(squares.map(x => x * scale), measure)
+    size_of_squares(squares.map(x => x * scale), measure)
   })
 }
 
@@ -69,7 +69,7 @@ test "results are the smallest of their families in space, flat or not" (
   (region, other) = (first.turned(turn), second.turned(turn))
 
   least_sum = least(
-    t => size_of(
+    t => size_of_squares(
       List.filled_by(rank, i => first.squares[i] / t + second.squares[i] / (1.0 - t)),
       measure,
     )

@@ -2,7 +2,7 @@
 import ellipsoid { Ellipsoid, Measure }
 import math
 import random { Rng }
-import ./helpers { spans }
+import ./helpers { identity, spans }
 
 test "a very precise gauge doesn't blur a conserved total" {
   set_time_limit(120s)
@@ -43,18 +43,19 @@ test "a faint disturbance doesn't multiply a flat region's margin at each step" 
 }
 
 // Returns the region with the rounding of a long trip, which is a margin of about 1e-8 units.
-fn blurred(region: Ellipsoid, units: [F64]) -> Ellipsoid {
+fn with_wide_margin(region: Ellipsoid, units: [F64]) -> Ellipsoid {
   trip = Ellipsoid.point(units).shift(units.map(x => 3e7 * x)).shift(units.map(x => -3e7 * x))
   region.sum(trip, :trace)
 }
 
-fn draw_vector(edit rng: Rng, units: [F64], scale: F64 = 1.0) -> List<F64> {
+// None of its coordinates is 0, so the vectors that are drawn are independent.
+fn draw_dense_vector(edit rng: Rng, units: [F64], scale: F64 = 1.0) -> List<F64> {
   units.map(unit => rng.normal() * unit * scale)
 }
 
 // Each axis is far longer than that margin, or far shorter. All are clear of one step's rounding.
-fn draw_region(edit rng: Rng, units: [F64], rank: Size) -> Ellipsoid {
-  axes = List.filled_by(rank, _ => draw_vector(edit rng, units, [1e-5, 1e-9][rng.below(2)]))
+fn draw_thin_region(edit rng: Rng, units: [F64], rank: Size) -> Ellipsoid {
+  axes = List.filled_by(rank, _ => draw_dense_vector(edit rng, units, [1e-5, 1e-9][rng.below(2)]))
   Ellipsoid.from_axes(units.map(_ => 0.0), axes)
 }
 
@@ -68,21 +69,21 @@ test "a step gives as many axes as geometry says, however wide the margin" (
   var rng = random.new(seed)
   units = List.filled_by(rng.between(1, 4), _ => F64(1).ldexp(rng.between(-3, 3)))
   (rank, other_rank) = (rng.between(0, units.size), rng.between(0, units.size))
-  region = blurred(draw_region(edit rng, units, rank), units)
+  region = with_wide_margin(draw_thin_region(edit rng, units, rank), units)
   expect region.rank() == rank
 
   match step {
-    :shift => expect region.shift(draw_vector(edit rng, units)).rank() == rank
+    :shift => expect region.shift(draw_dense_vector(edit rng, units)).rank() == rank
     :map => {
-      matrix = List.filled_by(other_rank, _ => draw_vector(edit rng, units.map(x => 1.0 / x)))
+      matrix = List.filled_by(other_rank, _ => draw_dense_vector(edit rng, units.map(x => 1.0 / x)))
       expect region.map(matrix + [units.map(x => 1.0 / x)]).rank() == min(rank, other_rank + 1)
     }
     :sum => {
-      total = region.sum(draw_region(edit rng, units, other_rank), measure)
+      total = region.sum(draw_thin_region(edit rng, units, other_rank), measure)
       expect total.rank() == min(rank + other_rank, units.size)
     }
     :cut => {
-      direction = draw_vector(edit rng, units.map(x => 1.0 / x))
+      direction = draw_dense_vector(edit rng, units.map(x => 1.0 / x))
       level = math.dot(direction, region.center())
       narrowed = region.cut(direction, level - 1e-9, level + 1e-9, measure)
 
@@ -100,7 +101,7 @@ test "a region that rounding has tilted gains no axis from that" (seed: u64, mea
   flat = List.filled_by(2, _ => {
     Ellipsoid.from_axes(
       in_plane.map(_ => 0.0),
-      List.filled_by(rank + 2, _ => draw_vector(edit rng, in_plane)),
+      List.filled_by(rank + 2, _ => draw_dense_vector(edit rng, in_plane)),
     )
   })
 
@@ -112,7 +113,7 @@ test "a region that rounding has tilted gains no axis from that" (seed: u64, mea
 }
 
 fn shear(size: Size, amount: F64) -> List<List<F64>> {
-  var matrix = List.filled_by(size, i => List.filled_by(size, j => F64(Int(i == j))))
+  var matrix = identity(size)
   matrix[size - 1][0] = amount
   matrix
 }

@@ -5,7 +5,7 @@ import random { Rng }
 import ./exact { Exact, exact_dot }
 
 // The units are powers of two, so changing to them rounds nothing.
-fn draw_units(edit rng: Rng) -> List<F64> {
+fn draw_far_apart_units(edit rng: Rng) -> List<F64> {
   List.filled_by(rng.between(2, 4), _ => F64(1).ldexp(rng.between(-100, 100)))
 }
 
@@ -40,7 +40,7 @@ fn squared_size(axes: [List<F64>], units: [F64]) -> Exact {
 
 test "regions of one rank are ordered as their exact determinants are" (seed: u64) {
   var rng = random.new(seed)
-  units = draw_units(edit rng)
+  units = draw_far_apart_units(edit rng)
   rank = rng.between(1, units.size)
   both = List.filled_by(2, _ => draw_axes(edit rng, rank, units.size))
   (first, second) = (region_of(both[0], units), region_of(both[1], units))
@@ -59,7 +59,7 @@ test "rounding in two large coordinates doesn't swamp a small one" {
 
 fn check_volume(seed: u64) {
   var rng = random.new(seed)
-  units = draw_units(edit rng)
+  units = draw_far_apart_units(edit rng)
   axes = draw_axes(edit rng, units.size, units.size)
   unit_ball = Ellipsoid.ball(units.map(_ => 0.0), 1.0)
   ratio = Exact(region_of(axes, units).volume() / unit_ball.volume())
@@ -70,7 +70,7 @@ fn check_volume(seed: u64) {
 
 test "a cut by volume gives the same region in any units, flat or not" (seed: u64) {
   var rng = random.new(seed)
-  units = draw_units(edit rng)
+  units = draw_far_apart_units(edit rng)
   axes = draw_axes(edit rng, rng.between(1, units.size), units.size)
   (normal, probe) = (units.map(_ => rng.normal()), units.map(_ => rng.normal()))
   high = 0.3 * region_of(axes, units.map(_ => 1.0)).extent(normal).high

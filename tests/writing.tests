@@ -5,7 +5,7 @@ import ./helpers { are_near, between, bounded, reread, spans }
 
 fn oval() -> Ellipsoid { Ellipsoid.from_radii([1.5, -2.0], [3.0, 0.25]) }
 
-fn segment() -> Ellipsoid { Ellipsoid.from_axes([0.0, 1.0], [[2.0, 0.0]]) }
+fn level_segment() -> Ellipsoid { Ellipsoid.from_axes([0.0, 1.0], [[2.0, 0.0]]) }
 
 fn clipped_disc(measure: Measure) -> Ellipsoid {
   bounded(Ellipsoid.ball([0.0, 0.0], 5.0), [between(-4.0, 4.0); 2], measure)
@@ -35,7 +35,7 @@ test "bounds come back, and still count" {
 }
 
 test "a segment, a point and a region with no coordinates come back as they were" {
-  flat = reread(segment(), 12)
+  flat = reread(level_segment(), 12)
   expect flat.rank() == 1
   expect spans(flat, [1.0, 0.0], -2.0, 2.0) and spans(flat, [0.0, 1.0], 1.0, 1.0)
 
@@ -50,7 +50,7 @@ test "a segment, a point and a region with no coordinates come back as they were
 
 test "a count of digits outside 1 to 17 is refused" {
   points = [Ellipsoid.point([3.0, -4.0, 0.5]), Ellipsoid.point([])]
-  for region in [oval(), clipped_disc(:volume), segment(), points[0], points[1]] {
+  for region in [oval(), clipped_disc(:volume), level_segment(), points[0], points[1]] {
     expect region.to_text(each(0, 18, -1, Int.max_value())) fails :invalid_digits
   }
 }
