@@ -1,4 +1,4 @@
-import ../tests/exact { Exact }
+import ../tests/support/exact { Exact }
 
 test "1/a² + 1/b² is never over 1, at any ratio" (digits: u32) {
   for exponent in [-200, -85, -40, -32, -20, 20, 200] {

@@ -1,5 +1,5 @@
 import random
-import ../tests/exact { Exact, exact_dot }
+import ../tests/support/exact { Exact, exact_dot }
 
 // Returns an Approx, and a real number at one end of its range. The smallest scale makes products
 // underflow.

@@ -1,5 +1,5 @@
 import random { Rng }
-import ../tests/exact { Exact }
+import ../tests/support/exact { Exact }
 
 fn draw(edit rng: Rng) -> F64 {
   if rng.chance(0.2) { return [0.0, 1.0, -1.0][rng.below(3)] }

@@ -1,8 +1,8 @@
 // Three tanks share their water for a million steps. The total is conserved, so the region is a
 // tilted disc, and no measurement shrinks its margin across that disc.
-import ellipsoid { Ellipsoid }
 import math { tau }
 import random
+import ../tests/support/three_tanks
 import ./watch { Watch, one, steps }
 
 // Returns nearly that fraction of the strongest slosh, leaving room to round the levels.
@@ -10,10 +10,9 @@ fn slosh(fraction: F64) -> Int { (fraction * F64(one / 8 - 16)).to_int_clamped()
 
 fn main() {
   var rng = random.new(1)
-  flow: List<List<F64>> = [[0.75, 0.125, 0.0], [0.25, 0.75, 0.25], [0.0, 0.125, 0.75]]
-  sloshing = Ellipsoid.from_axes([0.0; 3], [[0.125, -0.125, 0.0], [0.0, 0.125, -0.125]])
+  sloshing = three_tanks.sloshing()
   var run = Watch {
-    region: Ellipsoid.from_axes([10.0; 3], [[5.0, -5.0, 0.0], [0.0, 5.0, -5.0]]),
+    region: three_tanks.first_guess(),
     state: [15 * one, 5 * one, 10 * one],
     measure: :volume,
   }
@@ -25,7 +24,7 @@ fn main() {
     last = ((run.state[1] + 6 * run.state[2]) / 8 - slosh(angle.sin())) / 8 * 8
     run.state = [first, 30 * one - first - last, last]
 
-    run.region = run.region.map(flow).sum(sloshing, run.measure)
+    run.region = run.region.map(three_tanks.flow).sum(sloshing, run.measure)
     run.read_gauge(edit rng, 0.25)
     run.finish_step()
 

@@ -1,6 +1,8 @@
 // How each step moves a region's bounds.
 import ellipsoid { Ellipsoid, Measure }
-import ./helpers { between, bounded, disc, infinity, is_bounded, narrowed, spans, unbounded }
+import ./support/helpers {
+  between, bounded, disc, infinity, is_bounded, narrowed, spans, unbounded,
+}
 
 const motion: List<List<F64>> = [[1.0, 1.0], [0.0, 1.0]]
 

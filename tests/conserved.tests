@@ -2,7 +2,7 @@
 import ellipsoid { Ellipsoid, Measure }
 import math
 import random { Rng }
-import ./helpers { bounded, identity, overlapped, read_gauge, reread, spans, unbounded }
+import ./support/helpers { bounded, identity, overlapped, read_gauge, reread, spans, unbounded }
 
 // Turns a system's own coordinates into the region's, and back. Its entries are small whole
 // numbers, so products with them are exact.

@@ -1,8 +1,8 @@
 import ellipsoid { Ellipsoid, Measure, Mismatch }
 import random
-import ./helpers { are_near, coordinate, disc, infinity, narrowed, spans }
-import ./plain
-import ./samples { Sample, along, draw_direction, draw_units, holds }
+import ./support/helpers { are_near, coordinate, disc, infinity, narrowed, spans }
+import ./support/plain
+import ./support/samples { Sample, along, draw_direction, draw_units, holds }
 
 test "half of a ball gets the ellipsoid method's enclosure" {
   size = each(2, 3, 10)

@@ -1,8 +1,8 @@
 // A direction's length only sets the units of a strip or an extent.
 import ellipsoid { Ellipsoid, Measure }
 import random
-import ./helpers { are_near, bounded, disc, is_bounded, narrowed, unbounded }
-import ./samples { Sample, along, draw_direction, draw_units, holds }
+import ./support/helpers { are_near, bounded, disc, is_bounded, narrowed, unbounded }
+import ./support/samples { Sample, along, draw_direction, draw_units, holds }
 
 test "a cut along a very short direction narrows the region" {
   extent = narrowed(disc(), [1e-200, 0.0], 0.0, 1e-201, :volume).extent([1.0, 0.0])

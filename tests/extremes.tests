@@ -1,7 +1,7 @@
 // Numbers from the whole range of F64. Each call has to give a true answer or report an overflow.
 import ellipsoid { Ellipsoid, Interval, Measure, Problem }
 import random { Rng }
-import ./helpers { between, reread }
+import ./support/helpers { between, reread }
 
 fn draw_extremes(edit rng: Rng, size: Size) -> List<F64> {
   reach = [0, 200, 500, 1070][rng.below(4)]

@@ -1,6 +1,8 @@
 // Runs in which one quantity is known exactly, and no step moves it.
 import ellipsoid { Ellipsoid, Measure }
-import ./helpers { narrowed, overlapped, read_gauge, reread, spans }
+import ./support/helpers { narrowed, overlapped, read_gauge, reread, spans }
+import ./support/tank_runs { TankRun }
+import ./support/three_tanks
 
 // Here x drifts, and y is exactly 2.
 fn constant() -> Ellipsoid { Ellipsoid.from_radii([0.0, 2.0], [1.0, 0.0]) }
@@ -93,10 +95,10 @@ test "a slosh that a line has tilted doesn't thicken a much longer region" {
 test "fusing two exact gauges doesn't cost three tanks their total" {
   set_time_limit(120s)
   measure = each(Measure.all)
-  pipes = Ellipsoid.from_axes([0.0; 3], [[0.125, -0.125, 0.0], [0.0, 0.125, -0.125]])
-  var region = Ellipsoid.point([10.0; 3])
+  sloshing = three_tanks.sloshing()
+  var region = Ellipsoid.point(three_tanks.levels)
   for _ in 0..500 {
-    predicted = region.sum(pipes, measure)
+    predicted = region.sum(sloshing, measure)
     first = narrowed(predicted, [1.0, 1.0, 0.0], 20.0, 20.0, measure)
     second = narrowed(predicted, [0.0, 1.0, 1.0], 20.0, 20.0, measure)
     region = overlapped(first, second, measure)
@@ -136,14 +138,13 @@ test "restarts at 12 digits leave a constant as it was" {
 
 test "restarts don't cost three tanks with an exact gauge their total" {
   set_time_limit(120s)
-  flow: List<List<F64>> = [[0.75, 0.5, 0.125], [0.125, 0.25, 0.25], [0.125, 0.25, 0.625]]
-  (pipe, measure) = (Ellipsoid.from_axes([0.0; 3], [[0.125, -0.125, 0.0]]), each(Measure.all))
-  var region = Ellipsoid.from_axes([10.0; 3], [[5.0, -5.0, 0.0], [0.0, 5.0, -5.0]])
-  for _ in 0..500 {
-    predicted = region.map(flow).sum(pipe, measure)
-    level = predicted.center()[0]
-    region = reread(narrowed(predicted, [1.0, 0.0, 0.0], level, level, measure), 17)
+  run = TankRun {
+    flow: [[0.75, 0.5, 0.125], [0.125, 0.25, 0.25], [0.125, 0.25, 0.625]],
+    sloshing: three_tanks.sloshing(1),
+    gauge_width: 0.0,
+    restart_digits: 17,
   }
 
+  region = run.after(500, each(Measure.all))
   expect region.rank() <= 1 and spans(region, [1.0; 3], 30.0, 30.0, 1e-9)
 }

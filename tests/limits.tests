@@ -1,7 +1,7 @@
 // The numbers that README.md and NOTES.md promise, each tried from both sides.
 import ellipsoid { Ellipsoid, Measure }
 import random
-import ./helpers { has_margin_within }
+import ./support/helpers { has_margin_within }
 
 // Returns the widest margin that a step leaves, as what it's given grows by 1% at a time.
 fn widest_margin(from: F64, step: fn(F64) -> Ellipsoid) -> F64 {

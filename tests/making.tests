@@ -1,5 +1,5 @@
 import ellipsoid { Ellipsoid, Mismatch }
-import ./helpers { are_near, spans }
+import ./support/helpers { are_near, spans }
 
 test "an extent is the range of a dot product" {
   oval = Ellipsoid.from_radii([10.0, 20.0], [3.0, 4.0])

@@ -1,8 +1,8 @@
 import ellipsoid { Ellipsoid, Mismatch }
 import random
-import ./exact { Exact }
-import ./helpers { disc, has_margin_within, spans }
-import ./samples { Sample, along, draw_direction, draw_units, draw_vector, holds }
+import ./support/exact { Exact }
+import ./support/helpers { disc, has_margin_within, spans }
+import ./support/samples { Sample, along, draw_direction, draw_units, draw_vector, holds }
 
 test "a map and a shift move the region" {
   moved =

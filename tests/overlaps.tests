@@ -1,9 +1,9 @@
 import ellipsoid { Ellipsoid, Measure, Mismatch }
 import random
-import ./exact { Exact }
-import ./helpers { are_near, disc, overlapped, spans }
-import ./plain
-import ./samples { Sample, draw_direction, draw_units, holds }
+import ./support/exact { Exact }
+import ./support/helpers { are_near, disc, overlapped, spans }
+import ./support/plain
+import ./support/samples { Sample, draw_direction, draw_units, holds }
 
 test "a lens is enclosed by the circle through its tips" {
   lens =

@@ -2,7 +2,7 @@
 import ellipsoid { Ellipsoid, Measure }
 import math
 import random
-import ./helpers { has_margin_within, narrowed, reread, spans }
+import ./support/helpers { has_margin_within, narrowed, reread, spans }
 
 const x: List<F64> = [1.0, 0.0]
 

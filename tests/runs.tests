@@ -1,9 +1,11 @@
 // Whole runs of an estimator, where small faults in each step would add up.
 import ellipsoid { Ellipsoid, Measure }
 import random { Rng }
-import ./exact { Exact }
-import ./helpers { between, bounded, coordinate_sizes, has_margin_within, unbounded }
-import ./samples { Sample, along, draw_direction, draw_units, draw_vector, holds }
+import ./support/exact { Exact }
+import ./support/helpers { between, bounded, coordinate_sizes, has_margin_within, unbounded }
+import ./support/samples { Sample, along, draw_direction, draw_units, draw_vector, holds }
+import ./support/tank_runs { TankRun, with_fourth }
+import ./support/three_tanks
 
 // An estimate, and the true state that it has to hold.
 data Run { region: Ellipsoid, state: List<Exact>, measure: Measure }
@@ -121,11 +123,9 @@ test "with bounds too, the true state survives any mix of steps" (seed: u64, mea
 test "three tanks that share their water keep their total for a long run" {
   set_time_limit(120s)
   var rng = random.new(1)
-  flow: List<List<F64>> = [[0.75, 0.125, 0.0], [0.25, 0.75, 0.25], [0.0, 0.125, 0.75]]
-  pipes: List<List<F64>> = [[0.125, -0.125, 0.0], [0.0, 0.125, -0.125]]
-  sloshing = Sample { center: [0.0; 3], axes: pipes[..each(1, 2)] }
+  sloshing = Sample { center: [0.0; 3], axes: three_tanks.pipes[..each(1, 2)] }
   gauge_width = each(0.2, 0.0)
-  start = Sample { center: [10.0; 3], axes: [[5.0, -5.0, 0.0], [0.0, 5.0, -5.0]] }
+  start = Sample { center: three_tanks.levels, axes: three_tanks.guess_axes }
 
   var run = Run(start, [1.0, 0.0, 0.0], each(Measure.all))
   if each(false, true) {
@@ -133,7 +133,7 @@ test "three tanks that share their water keep their total for a long run" {
   }
 
   for _ in 0..1000 {
-    run.map(flow)
+    run.map(three_tanks.flow)
     run.disturb(sloshing, draw_vector(edit rng, [1.0; 3]))
     run.read(edit rng, [1.0, 0.0, 0.0], gauge_width)
     expect run.region.rank() <= 2
@@ -146,40 +146,21 @@ test "three tanks that share their water keep their total for a long run" {
 
 test "a region keeps to its plane when it's the second term of each sum" {
   set_time_limit(120s)
-  flow: List<List<F64>> = [[0.75, 0.125, 0.0], [0.25, 0.75, 0.25], [0.0, 0.125, 0.75]]
-  pipes: List<List<F64>> = [[0.125, -0.125, 0.0], [0.0, 0.125, -0.125]]
-  sloshing = Ellipsoid.from_axes([0.0; 3], pipes[..each(1, 2)])
-  measure = each(Measure.all)
-  var region = Ellipsoid.from_axes([10.0; 3], [[5.0, -5.0, 0.0], [0.0, 5.0, -5.0]])
-  for _ in 0..1000 {
-    predicted = sloshing.sum(region.map(flow), measure)
-    level = predicted.center()[0]
-    region =
-      predicted.cut([1.0, 0.0, 0.0], level, level + 0.05, measure) else panic("it holds the center")
-  }
-
+  run = TankRun { sloshing: three_tanks.sloshing(each(1, 2)), is_sloshing_first: true }
+  region = run.after(1000, each(Measure.all))
   expect region.rank() == 2 and region.extent([1.0; 3]).high <= 30.0 + 1e-9
 }
 
 test "a constant coordinate doesn't cost the tanks their total" {
   set_time_limit(120s)
-  flow: List<List<F64>> = [
-    [0.75, 0.125, 0.0, 0.0],
-    [0.25, 0.75, 0.25, 0.0],
-    [0.0, 0.125, 0.75, 0.0],
-    [0.0, 0.0, 0.0, 1.0],
-  ]
-  sloshing = Ellipsoid.from_axes([0.0; 4], [[0.125, -0.125, 0.0, 0.0]])
-  measure = each(Measure.all)
-  var region = Ellipsoid.point([10.0, 10.0, 10.0, 1.0])
-  if each(false, true) { region = bounded(region, [unbounded; 4], measure) }
-  for _ in 0..1000 {
-    predicted = region.map(flow).sum(sloshing, measure)
-    level = predicted.center()[0]
-    region = predicted.cut([1.0, 0.0, 0.0, 0.0], level, level + 0.05, measure)
-      else panic("it holds the center")
+  (measure, point) = (each(Measure.all), Ellipsoid.point([10.0, 10.0, 10.0, 1.0]))
+  run = TankRun {
+    start: if each(false, true) { bounded(point, [unbounded; 4], measure) } else { point },
+    flow: with_fourth(three_tanks.flow) + [[0.0, 0.0, 0.0, 1.0]],
+    sloshing: Ellipsoid.from_axes([0.0; 4], with_fourth(three_tanks.pipes[..1])),
   }
 
+  region = run.after(1000, measure)
   expect region.rank() == 2 and region.extent([1.0, 1.0, 1.0, 0.0]).high <= 30.0 + 1e-9
 }
 

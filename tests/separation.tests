@@ -1,7 +1,7 @@
 import ellipsoid { Ellipsoid, Mismatch }
 import math
 import random
-import ./samples { Sample, draw_direction, draw_units }
+import ./support/samples { Sample, draw_direction, draw_units }
 
 test "a region contains its boundary, and nothing that's clearly outside" {
   oval = Ellipsoid.from_radii([1.0, 1.0], [5.0, 10.0])

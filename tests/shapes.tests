@@ -1,9 +1,9 @@
 import ellipsoid { Ellipsoid, Mismatch }
 import math
 import random { Rng }
-import ./exact { Exact }
-import ./helpers { are_near, spans }
-import ./samples { along, draw_direction, draw_units, draw_vector }
+import ./support/exact { Exact }
+import ./support/helpers { are_near, spans }
+import ./support/samples { along, draw_direction, draw_units, draw_vector }
 
 test "a shape matrix gives the extents" {
   oval = Ellipsoid.from_shape([1.0, 0.0], [[4.0, 6.0], [6.0, 25.0]])

@@ -1,7 +1,7 @@
 import ellipsoid { Ellipsoid }
 import math { pi }
 import random
-import ./helpers { are_near }
+import ./support/helpers { are_near }
 
 test "volume and trace match the textbook formulas" {
   expect Ellipsoid.ball([5.0], 2.0).volume().is_near(4.0, 1e-12)

@@ -3,7 +3,7 @@
 import ellipsoid { Ellipsoid, Measure }
 import math
 import random { Rng }
-import ./plain { least }
+import ./support/plain { least }
 
 data Aligned { center: List<F64>, squares: List<F64> }
 

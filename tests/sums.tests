@@ -1,8 +1,8 @@
 import ellipsoid { Ellipsoid, Measure, Mismatch }
 import random
-import ./helpers { are_near, spans }
-import ./plain
-import ./samples { Sample, draw_direction, draw_units, holds }
+import ./support/helpers { are_near, spans }
+import ./support/plain
+import ./support/samples { Sample, draw_direction, draw_units, holds }
 
 test "the radii of two balls add up" {
   total = Ellipsoid.ball([1.0, 0.0], 2.0).sum(Ellipsoid.ball([0.0, 1.0], 3.0), each(Measure.all))

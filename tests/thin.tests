@@ -2,21 +2,12 @@
 import ellipsoid { Ellipsoid, Measure }
 import math
 import random { Rng }
-import ./helpers { identity, spans }
+import ./support/helpers { identity, spans }
+import ./support/tank_runs { TankRun }
 
 test "a very precise gauge doesn't blur a conserved total" {
   set_time_limit(120s)
-  flow: List<List<F64>> = [[0.75, 0.125, 0.0], [0.25, 0.75, 0.25], [0.0, 0.125, 0.75]]
-  sloshing = Ellipsoid.from_axes([0.0; 3], [[0.125, -0.125, 0.0], [0.0, 0.125, -0.125]])
-  measure = each(Measure.all)
-  var region = Ellipsoid.from_axes([10.0; 3], [[5.0, -5.0, 0.0], [0.0, 5.0, -5.0]])
-  for _ in 0..1000 {
-    predicted = region.map(flow).sum(sloshing, measure)
-    level = predicted.center()[0]
-    region = predicted.cut([1.0, 0.0, 0.0], level, level + 1e-12, measure)
-      else panic("it holds the center")
-  }
-
+  region = TankRun { gauge_width: 1e-12 }.after(1000, each(Measure.all))
   expect spans(region, [1.0; 3], 30.0, 30.0, 2e-10)
 }
 

@@ -2,7 +2,7 @@
 // right.
 import ellipsoid { Ellipsoid }
 import random { Rng }
-import ./exact { Exact, exact_dot }
+import ./support/exact { Exact, exact_dot }
 
 // The units are powers of two, so changing to them rounds nothing.
 fn draw_far_apart_units(edit rng: Rng) -> List<F64> {

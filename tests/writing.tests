@@ -1,7 +1,8 @@
 // Writing a region as a line, and reading it back.
 import ellipsoid { Ellipsoid, Measure }
-import math
-import ./helpers { are_near, between, bounded, reread, spans }
+import ./support/helpers { are_near, between, bounded, reread, spans }
+import ./support/tank_runs { TankRun, with_fourth }
+import ./support/three_tanks
 
 fn oval() -> Ellipsoid { Ellipsoid.from_radii([1.5, -2.0], [3.0, 0.25]) }
 
@@ -143,26 +144,15 @@ test "a thousand restarts at 17 digits don't cost three tanks their total" {
   set_time_limit(120s)
 
   // The fourth coordinate has a gauge of its own, which keeps its margin slight.
-  flow: List<List<F64>> = [
-    [0.75, 0.125, 0.0, 0.0],
-    [0.25, 0.75, 0.25, 0.0],
-    [0.0, 0.125, 0.75, 0.0],
-    [0.0, 0.0, 0.0, 0.5],
-  ]
-  pipes: List<List<F64>> = [
-    [0.125, -0.125, 0.0, 0.0],
-    [0.0, 0.125, -0.125, 0.0],
-    [0.0, 0.0, 0.0, 0.125],
-  ]
-  (sloshing, measure) = (Ellipsoid.from_axes([0.0; 4], pipes), each(Measure.all))
-  var region = Ellipsoid.point([10.0; 4])
-  for step in 0..1000 {
-    gauge = [[1.0, 0.0, 0.0, 0.0], [0.0, 0.0, 0.0, 1.0]][step % 2]
-    predicted = region.map(flow).sum(sloshing, measure)
-    level = math.dot(gauge, predicted.center())
-    cut = predicted.cut(gauge, level, level + 0.05, measure) else panic("it holds the center")
-    region = reread(cut, 17)
+  pipes = with_fourth(three_tanks.pipes) + [[0.0, 0.0, 0.0, 0.125]]
+  run = TankRun {
+    start: Ellipsoid.point([10.0; 4]),
+    flow: with_fourth(three_tanks.flow) + [[0.0, 0.0, 0.0, 0.5]],
+    sloshing: Ellipsoid.from_axes([0.0; 4], pipes),
+    gauges: [0, 3],
+    restart_digits: 17,
   }
 
+  region = run.after(1000, each(Measure.all))
   expect region.rank() == 3 and spans(region, [1.0, 1.0, 1.0, 0.0], 30.0, 30.0, 1e-9)
 }
