@@ -18,6 +18,11 @@ test "floats round as the proofs assume" (seed: u64) {
   }
 }
 
-test "so do the floats at the edges" (x: F64, y: F64, other: F64, count: Int) {
+test "floats at the edges of their range round as the proofs assume" (
+  x: F64,
+  y: F64,
+  other: F64,
+  count: Int,
+) {
   claim round_correctly(x, y, other) and converts_exactly(count)
 }

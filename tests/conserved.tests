@@ -39,7 +39,7 @@ test "what no step moves widens by about what the steps bring, wherever their ma
   expect trial.widening(trial.run()) <= 30.0
 }
 
-test "and by about what each trip brings, if the run restarts from a line" (
+test "with restarts, what no step moves widens by about what the steps and the trips bring" (
   seed: u64,
   measure: Measure,
   start: Start,

@@ -84,7 +84,7 @@ test "by volume, a vague first guess is narrowed at once to precise measurements
   expect region.trace().is_near(6.0 * half_side * half_side, 1e-7)
 }
 
-test "by trace, it takes a few rounds, since a cut spares the long axis" {
+test "by trace, a vague first guess takes a few rounds to narrow, since a cut spares the long axis" {
   var region = cut_to_square(Ellipsoid.ball([0.0, 0.0], 1e8), :trace)
   expect (region.trace() / (1e8 * half_side)).is_near(1.0, 1e-3)
 
@@ -138,7 +138,7 @@ test "a bad cut is refused, and isn't called empty" {
   })
 }
 
-test "a very narrow cut is the smallest of its family too" {
+test "a very narrow cut is the smallest of its family" {
   oval = plain.Oval { x: 0.0, y: 0.0, shape: plain.Shape { xx: 2.6, xy: 0.9, yy: 0.6 } }
   region = Ellipsoid.from_shape([0.0, 0.0], [[2.6, 0.9], [0.9, 0.6]])
   found = plain.size_of(narrowed(region, [1.0, 0.0], -1.00003, -1.0, :volume), :volume)

@@ -74,7 +74,7 @@ test "the words for reversed bounds fit a coordinate's as well as a strip's" {
   expect by_strip == "a low bound is above its high bound" and by_bounds == by_strip
 }
 
-test "a problem says what's wrong" {
+test "a wrong dimension is refused with both counts of coordinates" {
   message = "{Ellipsoid.ball([0.0], 1.0).shift([]).dimension()}" catch problem { "{problem}" }
   expect message == "expected 1 coordinates, but found 0"
 }

@@ -55,7 +55,7 @@ test "a flow that earlier calls worked out doesn't cost the tanks their total" {
   expect keeps_total(region, 1e-8)
 }
 
-test "nor does a slosh that was read from a line" {
+test "a slosh that was read from a line doesn't cost the tanks their total" {
   set_time_limit(120s)
   (disturbance, measure) = (reread(slosh(0.1 / 3.0), 10), each(Measure.all))
   var region = tanks()
@@ -107,7 +107,7 @@ test "fusing two exact gauges doesn't cost three tanks their total" {
   expect region.rank() == 0 and spans(region, [1.0; 3], 30.0, 30.0, 1e-9)
 }
 
-test "nor does it cost a quantity that mixes all the coordinates" {
+test "fusing two exact gauges doesn't lose a conserved quantity that mixes all the coordinates" {
   set_time_limit(120s)
   measure = each(Measure.all)
   flow: List<List<F64>> = [[1.25, -0.5, 0.25], [1.0, 0.0, 0.0], [0.75, -0.5, 0.75]]

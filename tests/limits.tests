@@ -18,7 +18,7 @@ test "a margin becomes part of the ellipsoid at a millionth of the largest coord
   expect 0.98e-6 <= widest_margin(1e8, far => one_after_detour(far).shift([0.0])) <= 1.00001e-6
 }
 
-test "a sum's limit goes by the larger of its inputs, in either order" {
+test "the limit on a sum's margin goes by the larger of its inputs, in either order" {
   (small, measure) = (Ellipsoid.point([-0.5]), each(Measure.all))
   expect 0.98e-6
     <= widest_margin(1e8, far => one_after_detour(far).sum(small, measure))
@@ -28,13 +28,13 @@ test "a sum's limit goes by the larger of its inputs, in either order" {
     <= 1.00001e-6
 }
 
-test "near underflow, the limit is 1e-130" {
+test "near underflow, the margin's limit is 1e-130" {
   expect 0.98e-130
     <= widest_margin(1e18, factor => Ellipsoid.point([0.0]).map([[factor]]))
     <= 1.00001e-130
 }
 
-test "a singular shape in many dimensions keeps to the limit too" {
+test "a singular shape in many dimensions keeps to the margin's limit" {
   line = List.filled_by(60, i => 1.0 + F64(i) / 61.0)
   region = Ellipsoid.from_shape(line.map(_ => 0.0), line.map(x => line.map(y => x * y)))
   expect has_margin_within(region, 2e-6) and region.contains(line)

@@ -45,7 +45,7 @@ test "a radius too small to square is kept in the margin" {
   expect spans(Ellipsoid.ball([0.0], 1e-200), [1.0], -1e-200, 1e-200, 1e-140)
 }
 
-test "bad input is refused" {
+test "bad input is refused as a region is made or measured" {
   bad = each(F64.nan(), F64.infinity())
   expect Ellipsoid.point([bad]) fails :not_finite
   expect Ellipsoid.ball([0.0], bad) fails :not_finite
@@ -61,7 +61,7 @@ test "bad input is refused" {
   expect Ellipsoid.point([0.0]).extent([1.0, 1.0]) fails :wrong_dimension(too_long)
 }
 
-test "overflow is reported" {
+test "overflow is reported as a region is made or measured" {
   expect Ellipsoid.ball([0.0, 0.0], 1e200) fails :overflow
   expect Ellipsoid.ball([0.0], 1e100).extent([1e300]) fails :overflow
 }

@@ -19,7 +19,7 @@ test "a line gives a center, axes and any bounds" {
   expect spans(alone, [1.0, 0.0], -2.0, 4.0) and spans(alone, [0.0, 1.0], 1.5, 2.5)
 }
 
-test "a flat region has fewer axes, and a region may have no coordinates" {
+test "a line may have fewer axes than coordinates, or no coordinates" {
   segment = Ellipsoid.from_text("[center 0 1; rank 1; axis 2 2; margin 0 0 0]")
   expect segment.rank() == 1 and spans(segment, [1.0, -1.0], -1.0, -1.0)
   expect Ellipsoid.from_text("[center 7; rank 0; margin 0]").rank() == 0
@@ -27,7 +27,7 @@ test "a flat region has fewer axes, and a region may have no coordinates" {
   expect Ellipsoid.from_text("[center; rank 0; margin; low; high]").has_bounds()
 }
 
-test "the margin is a shape matrix, which becomes part of the ellipsoid if it's over its limit" {
+test "a line's margin is a shape matrix, which becomes part of the ellipsoid if it's over its limit" {
   slight = Ellipsoid.from_text("[center 1 1; rank 0; margin 9e-14 -6e-14 16e-14]")
   reach = F64(13e-14).sqrt()
   expect slight.rank() == 0 and spans(slight, [1.0, 1.0], 2.0 - reach, 2.0 + reach)
@@ -50,7 +50,7 @@ test "a line may count its margin's roundings, which changes nothing that it hol
   expect read_with("; low", "; roundings NaN; low") fails :not_finite
 }
 
-test "so may it give a flat region's planes, and wrong ones do no harm" {
+test "a line may give a flat region's planes, and wrong ones do no harm" {
   plane = each("1 -1", "1 0", "0 0", "1e-200 0", "1 -1; plane 1 1")
   segment = Ellipsoid.from_text("[center 0 1; rank 1; axis 2 2; margin 0 0 0; plane {plane}]")
   moved = segment.shift([1.0, 1.0])
@@ -80,7 +80,7 @@ test "a line that an earlier version wrote holds all that it did" {
   expect spans(region, [1.0, 0.0], -0.586507050417, -0.419691202401, 1e-11)
 }
 
-test "bounds narrow to the ellipsoid's extents, or go to the nearer end of one that they miss" {
+test "a line's bounds narrow to the extents, or go to the nearer end of one that they miss" {
   expect is_bounded(read_with("low -1", "low -100"), 0, -2.0, 2.0)
 
   missed = read_with("low -1 1.75; high 2", "low 8 1.75; high 9")
@@ -88,7 +88,7 @@ test "bounds narrow to the ellipsoid's extents, or go to the nearer end of one t
   expect missed.bounds()[0] == between(end, end)
 }
 
-test "what isn't in the layout is refused" {
+test "a line that isn't in the layout is refused" {
   (part, replacement) = each(
     ("[", ""),
     ("[", "x["),
@@ -123,14 +123,14 @@ test "what isn't in the layout is refused" {
   expect "{Problem.invalid_text}".contains("cut short")
 }
 
-test "a bad number is refused wherever it is" {
+test "a bad number is refused wherever it is in a line" {
   part = each("center 1", "axis 3", "margin 0", "low -1", "high 2")
   (name, _) = part.cut(' ')
   expect read_with(part, "{name} {each("NaN", "nan", "inf", "-Infinity")}") fails :not_finite
   expect read_with(part, "{name} {each("1e999", "-1e99999999999999999999")}") fails :overflow
 }
 
-test "so are a margin that's no shape, reversed bounds and lengths that overflow" {
+test "a line is refused for a margin that's no shape, reversed bounds or lengths that overflow" {
   expect read_with(
     "margin 0 0 0",
     each("margin -1e-9 0 0", "margin 1e-20 2e-20 1e-20"),

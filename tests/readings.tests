@@ -16,7 +16,7 @@ test "a segment that started out very long takes a second reading" {
   expect spans(region, x, 0.9, 1.0, 1e-4) and not region.contains([1.4, 0.6])
 }
 
-test "it takes an overlap too" {
+test "a segment that started out very long takes an overlap after a reading" {
   (measure, disc) = (each(Measure.all), Ellipsoid.ball([0.95, 1.05], 0.07))
   region = from_long_segment(measure).overlap(disc, measure) else panic("the disc is on the line")
   extent = region.extent(x)

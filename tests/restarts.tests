@@ -3,7 +3,7 @@ import ellipsoid { Ellipsoid, Measure }
 import random
 import ./support/helpers { Digits, between, bounded, narrowed, reread }
 
-test "a bias's bounds are rounded outward once at most" {
+test "restarts round a bias's bounds outward once at most" {
   set_time_limit(120s)
   (digits, limit) = each((6, 1.00001), (3, 1.01))
   box = [between(-10.0, 10.0), between(-1.0, 1.0)]
@@ -19,7 +19,7 @@ test "a bias's bounds are rounded outward once at most" {
 
 type Drift = made | mapped | read_from_line
 
-test "so is any bound that no step moves, at any count of digits" (
+test "restarts round any bound that no step moves outward once at most, at any count of digits" (
   seed: u64,
   digits: Digits,
   source: Drift,
@@ -49,7 +49,7 @@ test "so is any bound that no step moves, at any count of digits" (
   expect ends[1] <= bias.high <= ends[1] + unit * ends[1].abs() + 1e-130
 }
 
-test "even at one digit, the excess isn't multiplied" {
+test "restarts don't multiply a bound's excess, even at one digit" {
   set_time_limit(120s)
   drift = Ellipsoid.point([0.0])
   var region = bounded(Ellipsoid.ball([0.0], 2.0), [between(0.0, 1.0)], :volume)

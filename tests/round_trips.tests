@@ -27,7 +27,11 @@ fn Edge.draw(edit rng: Rng, units: [F64], measure: Measure) -> Edge {
   Edge { region: bounded(region, bounds, measure), point }
 }
 
-test "no true point is lost at any count of digits" (seed: u64, digits: Digits, measure: Measure) {
+test "a line loses no true point at any count of digits" (
+  seed: u64,
+  digits: Digits,
+  measure: Measure,
+) {
   var rng = random.new(seed)
   Edge { region, point } = Edge.draw(edit rng, draw_units(edit rng), measure)
   back = reread(region, digits)
@@ -40,7 +44,7 @@ test "no true point is lost at any count of digits" (seed: u64, digits: Digits, 
   expect back.cut(direction, low, high, measure) is some(cut) and holds(cut, point)
 }
 
-test "a point that only the margin holds isn't lost" {
+test "a line doesn't lose a point that only the margin holds" {
   // The detour rounds the center to 0.125.
   blurred = Ellipsoid.point([0.1, 1e7]).shift([3e14, 0.0]).shift([-3e14, 0.0])
   expect blurred.center() == [0.125, 1e7] and blurred.rank() == 0

@@ -84,7 +84,10 @@ fn check_mix_of_steps(seed: u64, measure: Measure) {
   }
 }
 
-test "with bounds too, the true state survives any mix of steps" (seed: u64, measure: Measure) {
+test "the true state survives any mix of steps on a region with bounds" (
+  seed: u64,
+  measure: Measure,
+) {
   var rng = random.new(seed)
   units = draw_units(edit rng)
   var run = Run(Sample.draw(edit rng, units), draw_direction(edit rng, units), measure)

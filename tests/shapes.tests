@@ -106,7 +106,7 @@ test "a segment's shape in sixty dimensions doesn't give a thick region" {
   expect spans(region, [1.0, -1.0] + List.filled(58, 0.0), 0.0, 0.0, 1e-5)
 }
 
-test "nor does one in five dimensions that's nearly 1e-12 off" {
+test "a singular shape in five dimensions that's nearly 1e-12 off doesn't give a thick region" {
   check_nearly_semidefinite(6241697709826792963)
 }
 

@@ -88,7 +88,9 @@ test "a cut by volume helps a disc that ties two large coordinates together" (se
   check_tied_disc(seed)
 }
 
-test "the rounding between them isn't taken for area" { check_tied_disc(0) }
+test "the rounding between two large coordinates that a disc ties together isn't taken for area" {
+  check_tied_disc(0)
+}
 
 fn check_tied_disc(seed: u64) {
   var rng = random.new(seed)

@@ -25,7 +25,7 @@ test "a region that was read goes on through a map" {
   expect spans(sheared, [1.0, 0.0], -0.5 - reach, -0.5 + reach)
 }
 
-test "bounds come back, and still count" {
+test "bounds come back from a line, and still count" {
   measure = each(Measure.all)
   back = reread(clipped_disc(measure), 6)
   expect back.has_bounds() and back.bounds() == [between(-4.0, 4.0); 2]
@@ -75,7 +75,7 @@ test "a line is refused if its center isn't a number, or its bounds are swapped"
   expect Ellipsoid.from_text(swapped) fails :reversed_bounds
 }
 
-test "the center and the axes round to the nearest, and the bounds outward" {
+test "a line rounds the center and the axes to the nearest, and the bounds outward" {
   interval = bounded(Ellipsoid.ball([1.0 / 3.0], 2.0 / 3.0), [between(-0.3331, 0.9991)], :trace)
   expect interval.to_text(3)
     == "[center 0.333; rank 1; axis 0.666; margin 1.01e-8; low -0.334; high 1]"
@@ -103,7 +103,7 @@ test "a line only counts its margin's roundings once there are many" {
   expect numbers_in(line, "roundings") is some([count]) and count >= 20.0
 }
 
-test "the largest count of roundings is rounded up to the line's digits too" {
+test "the largest count of roundings is rounded up to a line's digits" {
   region = Ellipsoid.from_text("[center 1; rank 0; margin 1e-30; roundings 1e300]")
   expect numbers_in(region.to_text(17), "roundings") == [4294967296.0]
   expect numbers_in(region.to_text(1), "roundings") == [5e9]
@@ -125,7 +125,7 @@ test "a line has an excess just for the bounds that a disturbance left alone" {
   expect 0.0 < y_low < 1e-140 and 0.0 < y_high < 1e-140
 }
 
-test "README.md's example" {
+test "an oval with bounds gives the line that the example of a line shows" {
   wide = Ellipsoid.from_radii([1.0 / 3.0, -2.0], [3.0, 0.25])
   line = bounded(wide, [between(-2.5, 3.0), between(-3.0, 0.0)], :volume).to_text(4)
   expect line

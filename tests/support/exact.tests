@@ -48,7 +48,7 @@ pub fn exact_dot(xs: [Exact], ys: [Exact]) -> Exact {
   total
 }
 
-test "nothing is rounded away" {
+test "exact arithmetic rounds nothing away" {
   sum = Exact(1e300).plus(Exact(5e-324)).minus(Exact(1e300))
   expect sum.is_between(5e-324, 5e-324)
   expect not Exact(0.1).times(Exact(10.0)).is_between(1.0, 1.0)
