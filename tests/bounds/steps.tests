@@ -1,6 +1,6 @@
 // How each step moves a region's bounds.
 import ellipsoid { Ellipsoid, Measure }
-import ./support/helpers {
+import ../support/helpers {
   between, bounded, disc, infinity, is_bounded, narrowed, spans, unbounded,
 }
 

@@ -2,11 +2,11 @@
 import ellipsoid { Ellipsoid, Measure }
 import math
 import random { Rng }
-import ./support/exact { Exact }
-import ./support/helpers {
+import ../support/exact { Exact }
+import ../support/helpers {
   Digits, between, bounded, coordinate, coordinate_sizes, has_margin_within, reread, spans,
 }
-import ./support/samples { Sample, along, draw_direction, draw_units, draw_vector, holds }
+import ../support/samples { Sample, along, draw_direction, draw_units, draw_vector, holds }
 
 // A region, and an exact point on its edge.
 data Edge { region: Ellipsoid, point: List<Exact> }

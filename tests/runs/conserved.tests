@@ -1,8 +1,8 @@
 // Runs in which one quantity is known exactly, and no step moves it.
 import ellipsoid { Ellipsoid, Measure }
-import ./support/helpers { narrowed, overlapped, read_gauge, reread, spans }
-import ./support/tank_runs { TankRun }
-import ./support/three_tanks
+import ../support/helpers { narrowed, overlapped, read_gauge, reread, spans }
+import ../support/tank_runs { TankRun }
+import ../support/three_tanks
 
 // Here x drifts, and y is exactly 2.
 fn constant() -> Ellipsoid { Ellipsoid.from_radii([0.0, 2.0], [1.0, 0.0]) }

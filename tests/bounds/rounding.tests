@@ -1,9 +1,9 @@
 // Bounds against interval arithmetic with no rounding, to the figure that README.md promises.
 import ellipsoid { Ellipsoid, Interval, Measure }
 import random { Rng }
-import ./support/exact { Exact }
-import ./support/helpers { between, bounded }
-import ./support/samples { draw_direction, draw_units, draw_vector }
+import ../support/exact { Exact }
+import ../support/helpers { between, bounded }
+import ../support/samples { draw_direction, draw_units, draw_vector }
 
 // Returns a region whose ellipsoid is wider than its box, and may be far from the origin.
 fn draw_boxed_region(edit rng: Rng, units: [F64], measure: Measure) -> Ellipsoid {

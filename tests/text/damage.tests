@@ -1,8 +1,8 @@
 // Whatever the text, reading it gives a problem, or a region that works in any call.
 import ellipsoid { Ellipsoid, Measure }
 import random { Rng }
-import ./support/helpers { bounded, unbounded }
-import ./support/samples { Sample, draw_units }
+import ../support/helpers { bounded, unbounded }
+import ../support/samples { Sample, draw_units }
 
 const odd_numbers: List<Text> = [
   "0", "-0", "1", "-1", "2", "5e-324", "1e-300", "1e-150", "1e-17", "1e17", "1e150", "1e154",

@@ -1,9 +1,9 @@
 // Systems that conserve several quantities, each of which keeps the region in a plane.
 import ellipsoid { Ellipsoid, Measure }
 import random
-import ./support/helpers { bounded, overlapped, read_gauge, reread, spans, unbounded }
-import ./support/plants { Mixing, Plant }
-import ./support/trials { Sensors, Source, Start, Trial, allowance, half_extent, largest_bound }
+import ../support/helpers { bounded, overlapped, read_gauge, reread, spans, unbounded }
+import ../support/plants { Mixing, Plant }
+import ../support/trials { Sensors, Source, Start, Trial, allowance, half_extent, largest_bound }
 
 test "every conserved quantity stays known, whatever rank the run starts from" (
   seed: u64,

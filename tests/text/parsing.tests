@@ -1,6 +1,6 @@
 // Reading lines that were written by hand, in the layout that README.md gives.
 import ellipsoid { Ellipsoid, Problem }
-import ./support/helpers { between, has_margin_within, is_bounded, spans }
+import ../support/helpers { between, has_margin_within, is_bounded, spans }
 
 const line = "[center 1 2; rank 2; axis 3 0; axis 0 0.5; margin 0 0 0; low -1 1.75; high 2 2.25]"
 

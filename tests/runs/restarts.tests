@@ -1,7 +1,7 @@
 // Bounds that no step moves, in a run that restarts from a line at every step.
 import ellipsoid { Ellipsoid, Measure }
 import random
-import ./support/helpers { Digits, between, bounded, narrowed, reread }
+import ../support/helpers { Digits, between, bounded, narrowed, reread }
 
 test "restarts round a bias's bounds outward once at most" {
   set_time_limit(120s)

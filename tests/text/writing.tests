@@ -1,8 +1,8 @@
 // Writing a region as a line, and reading it back.
 import ellipsoid { Ellipsoid, Measure }
-import ./support/helpers { are_near, between, bounded, reread, spans }
-import ./support/tank_runs { TankRun, with_fourth }
-import ./support/three_tanks
+import ../support/helpers { are_near, between, bounded, reread, spans }
+import ../support/tank_runs { TankRun, with_fourth }
+import ../support/three_tanks
 
 fn oval() -> Ellipsoid { Ellipsoid.from_radii([1.5, -2.0], [3.0, 0.25]) }
 

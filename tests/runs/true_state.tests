@@ -1,11 +1,11 @@
 // Whole runs of an estimator, where small faults in each step would add up.
 import ellipsoid { Ellipsoid, Measure }
 import random { Rng }
-import ./support/exact { Exact }
-import ./support/helpers { between, bounded, coordinate_sizes, has_margin_within, unbounded }
-import ./support/samples { Sample, along, draw_direction, draw_units, draw_vector, holds }
-import ./support/tank_runs { TankRun, with_fourth }
-import ./support/three_tanks
+import ../support/exact { Exact }
+import ../support/helpers { between, bounded, coordinate_sizes, has_margin_within, unbounded }
+import ../support/samples { Sample, along, draw_direction, draw_units, draw_vector, holds }
+import ../support/tank_runs { TankRun, with_fourth }
+import ../support/three_tanks
 
 // An estimate, and the true state that it has to hold.
 data Run { region: Ellipsoid, state: List<Exact>, measure: Measure }

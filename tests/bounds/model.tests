@@ -3,7 +3,7 @@
 import ellipsoid { Ellipsoid, Interval, Measure }
 import math
 import random { Rng }
-import ./support/helpers { between, coordinate, unbounded }
+import ../support/helpers { between, coordinate, unbounded }
 
 data Model { ellipsoid: Ellipsoid, box: List<Interval> }
 

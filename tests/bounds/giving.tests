@@ -1,6 +1,6 @@
 // Giving a region bounds, and reading it afterward.
 import ellipsoid { Ellipsoid, Measure, Mismatch }
-import ./support/helpers { between, bounded, disc, infinity, is_bounded, spans, unbounded }
+import ../support/helpers { between, bounded, disc, infinity, is_bounded, spans, unbounded }
 
 test "infinite bounds narrow to the extents, and leave the ellipsoid alone" {
   region = bounded(disc(), [unbounded; 2], each(Measure.all))
