@@ -1,4 +1,4 @@
-// Readings of a flat region whose margin is near its limit, or over it.
+// Cuts and overlaps of a flat region whose margin is near its limit, or over it.
 import ellipsoid { Ellipsoid, Measure }
 import math
 import random

@@ -1,9 +1,11 @@
 import ellipsoid { Ellipsoid, Measure, Mismatch }
 import random
 import ./support/exact { Exact }
-import ./support/helpers { are_near, disc, overlapped, spans }
+import ./support/helpers { are_near, disc, overlapped, read_gauge, spans }
 import ./support/plain
+import ./support/plants { Mixing }
 import ./support/samples { Sample, draw_direction, draw_units, holds }
+import ./support/trials { allowance, half_extent, largest_bound }
 
 test "a lens is enclosed by the circle through its tips" {
   lens =
@@ -110,4 +112,26 @@ test "a sliver that only a margin shows isn't lost" {
   expect blurred.center() == [3.0, 0.0]
   sliver = overlapped(disc(), blurred, each(Measure.all))
   expect sliver.contains([1.0 - 2.5e-9, 7e-5])
+}
+
+test "an overlap of two readings knows a conserved quantity as well as they do" (
+  seed: u64,
+  measure: Measure,
+) {
+  var rng = random.new(seed)
+  moving = rng.between(2, 3)
+  mixing = Mixing.draw(edit rng, moving + 1)
+  axes = List.filled_by(moving, i => mixing.forward.map(row => row[i]))
+  (center, quantity) = (mixing.forward.map(row => row.sum()), mixing.back[moving])
+
+  // A long detour leaves a margin that's far wider than a step's rounding.
+  far = center.map(x => 1e5 * x)
+  region = Ellipsoid.from_axes(center, axes).shift(far).shift(far.map(x => -x))
+  error = [0.0, 0.25][rng.below(2)]
+  first = read_gauge(region, mixing.back[0], error, error, measure)
+  second = read_gauge(region, mixing.back[1], error, error, measure)
+  both = overlapped(first, second, measure)
+  before = half_extent(region, quantity)
+  brought = 3.0 * 1e-14 * largest_bound(region) * quantity.sum(x => x.abs())
+  expect half_extent(both, quantity) <= before + allowance(brought, before)
 }

@@ -1,6 +1,6 @@
 import ellipsoid { Ellipsoid, Measure, Mismatch }
 import random
-import ./support/helpers { are_near, spans }
+import ./support/helpers { are_near, reread, spans }
 import ./support/plain
 import ./support/samples { Sample, draw_direction, draw_units, holds }
 
@@ -75,4 +75,26 @@ test "both regions' margins are carried into a sum" {
   expect blurred.center() == [0.0]
   expect exact.sum(blurred, measure).contains([1.0 + 1e-9])
   expect blurred.sum(exact, measure).contains([1.0 + 1e-9])
+}
+
+test "a slosh that a line has tilted doesn't thicken a much longer region" {
+  (measure, guess) = (each(Measure.all), each(5.0, 1e4))
+  disturbance = reread(Ellipsoid.from_axes([0.0, 0.0], [[0.2 / 3.0, -0.1 / 3.0]]), 10)
+  region = Ellipsoid.from_axes([1.0, 1.0], [[2.0 * guess, -guess]])
+  for total in [region.sum(disturbance, measure), disturbance.sum(region, measure)] {
+    expect total.rank() == 1 and spans(total, [1.0, 2.0], 3.0, 3.0, 1e-10 + 1e-13 * guess)
+  }
+}
+
+test "a disturbance that a line has tilted leaves a region of any length flat" (
+  seed: u64,
+  measure: Measure,
+) {
+  var rng = random.new(seed)
+  size = rng.between(2, 4)
+  draw = List.filled_by(size - 1, _ => List.filled_by(size, _ => rng.normal()))
+  length = F64(10).powi(rng.between(0, 5))
+  region = Ellipsoid.from_axes(draw[0], draw.map(axis => axis.map(x => x * length)))
+  gust = Ellipsoid.from_axes(draw[0].map(_ => 0.0), [draw[0].map(x => x / 30.0)])
+  expect region.sum(reread(gust, rng.between(8, 12)), measure).rank() == size - 1
 }

@@ -3,13 +3,6 @@ import ellipsoid { Ellipsoid, Measure }
 import math
 import random { Rng }
 import ./support/helpers { identity, spans }
-import ./support/tank_runs { TankRun }
-
-test "a very precise gauge doesn't blur a conserved total" {
-  set_time_limit(120s)
-  region = TankRun { gauge_width: 1e-12 }.after(1000, each(Measure.all))
-  expect spans(region, [1.0; 3], 30.0, 30.0, 2e-10)
-}
 
 test "a clock that starts out vague isn't left to drift while it's being read" {
   // The first reading leaves a margin of a few nanoseconds. That's small beside the position.
@@ -22,15 +15,6 @@ test "a clock that starts out vague isn't left to drift while it's being read" {
   }
 
   expect spans(region, [0.0, 1.0], -1e-9, 1e-9, 1e-9)
-}
-
-test "a faint disturbance doesn't multiply a flat region's margin at each step" {
-  var disc = Ellipsoid.from_radii([0.0, 0.0, 1e6], [1.0, 1.0, 0.0])
-  faint = Ellipsoid.from_radii([0.0; 3], [0.0, 0.0, 1e-13])
-  for _ in 0..200 { disc = disc.sum(faint, :volume) }
-
-  // README.md says that a step adds about 1e-14 of its numbers.
-  expect spans(disc, [0.0, 0.0, 1.0], 1e6, 1e6, 200.0 * 1e-14 * 1e6)
 }
 
 // Returns the region with the rounding of a long trip, which is a margin of about 1e-8 units.

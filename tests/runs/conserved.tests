@@ -1,19 +1,13 @@
-// Runs in which one quantity is known exactly, and no step moves it.
+// Runs in which one quantity is known exactly, and no step moves it: a constant, or the total in
+// two or three tanks. Those that restart from a line are in restarts.tests.
 import ellipsoid { Ellipsoid, Measure }
-import ../support/helpers { narrowed, overlapped, read_gauge, reread, spans }
-import ../support/tank_runs { TankRun }
+import random
+import ../support/drifting { constant, drift, read_x, signal }
+import ../support/helpers { bounded, narrowed, overlapped, read_gauge, reread, spans, unbounded }
+import ../support/samples { Sample, draw_vector, holds }
+import ../support/tank_runs { TankRun, with_fourth }
 import ../support/three_tanks
-
-// Here x drifts, and y is exactly 2.
-fn constant() -> Ellipsoid { Ellipsoid.from_radii([0.0, 2.0], [1.0, 0.0]) }
-
-fn drift() -> Ellipsoid { Ellipsoid.from_radii([0.0, 0.0], [0.1, 0.0]) }
-
-fn signal(step: Int) -> F64 { (F64(step) / 20.0).sin() }
-
-fn read_x(region: Ellipsoid, low: F64, high: F64, measure: Measure) -> Ellipsoid {
-  narrowed(region, [1.0, 0.0], low, high, measure)
-}
+import ../support/tracking { Run }
 
 test "fusing two sensors leaves a constant as it was" {
   set_time_limit(120s)
@@ -28,6 +22,15 @@ test "fusing two sensors leaves a constant as it was" {
 
   expect region.rank() == 1 and spans(region, [0.0, 1.0], 2.0, 2.0, 1e-9)
   expect spans(region, [1.0, 0.0], signal(2000) - 0.05, signal(2000) + 0.05, 1e-6)
+}
+
+test "a faint disturbance doesn't multiply a flat region's margin at each step" {
+  var disc = Ellipsoid.from_radii([0.0, 0.0, 1e6], [1.0, 1.0, 0.0])
+  faint = Ellipsoid.from_radii([0.0; 3], [0.0, 0.0, 1e-13])
+  for _ in 0..200 { disc = disc.sum(faint, :volume) }
+
+  // README.md says that a step adds about 1e-14 of its numbers.
+  expect spans(disc, [0.0, 0.0, 1.0], 1e6, 1e6, 200.0 * 1e-14 * 1e6)
 }
 
 // Two tanks hold 2 in all.
@@ -83,13 +86,54 @@ test "a slosh that's worked out from the tanks' own levels doesn't cost them the
   expect keeps_total(region, 1e-9)
 }
 
-test "a slosh that a line has tilted doesn't thicken a much longer region" {
-  (measure, guess) = (each(Measure.all), each(5.0, 1e4))
-  disturbance = reread(Ellipsoid.from_axes([0.0, 0.0], [[0.2 / 3.0, -0.1 / 3.0]]), 10)
-  region = Ellipsoid.from_axes([1.0, 1.0], [[2.0 * guess, -guess]])
-  for total in [region.sum(disturbance, measure), disturbance.sum(region, measure)] {
-    expect total.rank() == 1 and spans(total, [1.0, 2.0], 3.0, 3.0, 1e-10 + 1e-13 * guess)
+test "three tanks that share their water keep their total for a long run" {
+  set_time_limit(120s)
+  var rng = random.new(1)
+  sloshing = Sample { center: [0.0; 3], axes: three_tanks.pipes[..each(1, 2)] }
+  gauge_width = each(0.2, 0.0)
+  start = Sample { center: three_tanks.levels, axes: three_tanks.guess_axes }
+
+  var run = Run(start, [1.0, 0.0, 0.0], each(Measure.all))
+  if each(false, true) {
+    run.region = bounded(run.region, [unbounded; 3], run.measure)
   }
+
+  for _ in 0..1000 {
+    run.map(three_tanks.flow)
+    run.disturb(sloshing, draw_vector(edit rng, [1.0; 3]))
+    run.read(edit rng, [1.0, 0.0, 0.0], gauge_width)
+    expect run.region.rank() <= 2
+  }
+
+  expect holds(run.region, run.state) and run.region.trace() < 2.0
+  total = run.region.extent([1.0; 3])
+  expect 30.0 - 1e-9 <= total.low <= 30.0 <= total.high <= 30.0 + 1e-9
+}
+
+test "a region keeps to its plane when it's the second term of each sum" {
+  set_time_limit(120s)
+  run = TankRun { sloshing: three_tanks.sloshing(each(1, 2)), is_sloshing_first: true }
+  region = run.after(1000, each(Measure.all))
+  expect region.rank() == 2 and region.extent([1.0; 3]).high <= 30.0 + 1e-9
+}
+
+test "a constant coordinate doesn't cost the tanks their total" {
+  set_time_limit(120s)
+  (measure, point) = (each(Measure.all), Ellipsoid.point([10.0, 10.0, 10.0, 1.0]))
+  run = TankRun {
+    start: if each(false, true) { bounded(point, [unbounded; 4], measure) } else { point },
+    flow: with_fourth(three_tanks.flow) + [[0.0, 0.0, 0.0, 1.0]],
+    sloshing: Ellipsoid.from_axes([0.0; 4], with_fourth(three_tanks.pipes[..1])),
+  }
+
+  region = run.after(1000, measure)
+  expect region.rank() == 2 and region.extent([1.0, 1.0, 1.0, 0.0]).high <= 30.0 + 1e-9
+}
+
+test "a very precise gauge doesn't blur a conserved total" {
+  set_time_limit(120s)
+  region = TankRun { gauge_width: 1e-12 }.after(1000, each(Measure.all))
+  expect spans(region, [1.0; 3], 30.0, 30.0, 2e-10)
 }
 
 test "fusing two exact gauges doesn't cost three tanks their total" {
@@ -121,30 +165,4 @@ test "fusing two exact gauges doesn't lose a conserved quantity that mixes all t
   }
 
   expect region.rank() == 0 and spans(region, [1.0, -1.0, 1.0], 10.0, 10.0, 1e-8)
-}
-
-test "restarts at 12 digits leave a constant as it was" {
-  set_time_limit(120s)
-  (measure, (steps, between)) = (each(Measure.all), each((2000, 1), (20_000, 100)))
-  var region = constant()
-  for step in 1..=steps {
-    region = read_x(region.sum(drift(), measure), signal(step) - 0.1, signal(step) + 0.1, measure)
-    if step % between == 0 { region = reread(region, 12) }
-  }
-
-  trips = F64(steps / between)
-  expect region.rank() == 1 and spans(region, [0.0, 1.0], 2.0, 2.0, 2e-11 * trips)
-}
-
-test "restarts don't cost three tanks with an exact gauge their total" {
-  set_time_limit(120s)
-  run = TankRun {
-    flow: [[0.75, 0.5, 0.125], [0.125, 0.25, 0.25], [0.125, 0.25, 0.625]],
-    sloshing: three_tanks.sloshing(1),
-    gauge_width: 0.0,
-    restart_digits: 17,
-  }
-
-  region = run.after(500, each(Measure.all))
-  expect region.rank() <= 1 and spans(region, [1.0; 3], 30.0, 30.0, 1e-9)
 }

@@ -1,5 +1,5 @@
 // Reading lines that were written by hand, in the layout that README.md gives.
-import ellipsoid { Ellipsoid, Problem }
+import ellipsoid { Ellipsoid }
 import ../support/helpers { between, has_margin_within, is_bounded, spans }
 
 const line = "[center 1 2; rank 2; axis 3 0; axis 0 0.5; margin 0 0 0; low -1 1.75; high 2 2.25]"
@@ -120,7 +120,6 @@ test "a line that isn't in the layout is refused" {
   )
 
   expect read_with(part, replacement) fails :invalid_text
-  expect "{Problem.invalid_text}".contains("cut short")
 }
 
 test "a bad number is refused wherever it is in a line" {

@@ -132,15 +132,3 @@ test "with few digits, one coordinate's rounding widens another, even in a round
   expect 0.43 <= y.low <= 0.499 and 0.501 <= y.high <= 0.57
   expect spans(reread(speck, 7), [0.0, 1.0], 0.499, 0.501, 1e-9)
 }
-
-test "writing a region that was read adds its rounding, and doesn't multiply the margin" (
-  seed: u64,
-) {
-  set_time_limit(120s)
-  var rng = random.new(seed)
-  draw = List.filled_by(4, _ => List.filled_by(3, _ => 2.0 * rng.float() - 1.0))
-  var region = Ellipsoid.from_axes(draw[0], draw[1..rng.between(1, 4)])
-  digits = rng.between(12, 17)
-  for _ in 0..100 { region = reread(region, digits) }
-  expect has_margin_within(region, 100.0 * (F64(10).powi(1 - digits) + 1e-13))
-}

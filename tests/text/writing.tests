@@ -1,8 +1,6 @@
 // Writing a region as a line, and reading it back.
 import ellipsoid { Ellipsoid, Measure }
 import ../support/helpers { are_near, between, bounded, reread, spans }
-import ../support/tank_runs { TankRun, with_fourth }
-import ../support/three_tanks
 
 fn oval() -> Ellipsoid { Ellipsoid.from_radii([1.5, -2.0], [3.0, 0.25]) }
 
@@ -138,21 +136,4 @@ test "a line that couldn't be read back is an overflow" {
   far = Ellipsoid.point([each(1.2345e300, F64.max_value())])
   expect far.to_text(each(1, 3)) fails :overflow
   expect reread(far, 17).center() == far.center()
-}
-
-test "a thousand restarts at 17 digits don't cost three tanks their total" {
-  set_time_limit(120s)
-
-  // The fourth coordinate has a gauge of its own, which keeps its margin slight.
-  pipes = with_fourth(three_tanks.pipes) + [[0.0, 0.0, 0.0, 0.125]]
-  run = TankRun {
-    start: Ellipsoid.point([10.0; 4]),
-    flow: with_fourth(three_tanks.flow) + [[0.0, 0.0, 0.0, 0.5]],
-    sloshing: Ellipsoid.from_axes([0.0; 4], pipes),
-    gauges: [0, 3],
-    restart_digits: 17,
-  }
-
-  region = run.after(1000, each(Measure.all))
-  expect region.rank() == 3 and spans(region, [1.0, 1.0, 1.0, 0.0], 30.0, 30.0, 1e-9)
 }
