@@ -8,12 +8,12 @@ None.
 2. I'm told that a region is empty only if it really is.
 3. A cut never makes my ellipsoid larger by the measure that I chose, and one that narrows neither the ellipsoid nor a bound gives the region back unchanged.
 4. Before any bounds tighten it, a result's ellipsoid is the smallest of its family. Bounds never make it larger, by my measure, than it would be from the same ellipsoids without them.
-5. The margin is as small as README.md says. While it's within its limit, what no step moves only widens by about the sum of what each step, disturbance and trip brings, and is never multiplied from step to step. README.md names the rare runs that still fall short of this.
+5. The margin is as small as REFERENCE.md says. While it's within its limit, what no step moves only widens by about the sum of what each step, disturbance and trip brings, and is never multiplied from step to step. README.md's traps name the rare runs that still fall short of this.
 6. A flat region is as safe and as tight as any other, and stays flat while its margin is within its limit. It takes any reading that would shrink it, by either measure, unless it's thinner there than its margin.
 7. A region's bounds are finite, and no low is above its high. Apart from rounding, they're never wider than plain interval arithmetic gives, or than the ellipsoid's extent. So a coordinate that no step moves never gets wider, however long the run, and restarts round its bounds outward once at most.
 8. A region takes no more room after a million steps than it could after one.
 9. Bad input and overflow are reported, and never turn into a region. No text makes reading crash or hang, and a line that's cut short or has anything extra is refused.
-10. What I read back is the region that I wrote, as closely as README.md says, with as many coordinates, and with bounds just if it had them.
+10. What I read back is the region that I wrote, as closely as REFERENCE.md says, with as many coordinates, and with bounds just if it had them.
 
 ## Other rules
 Making a region:

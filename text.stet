@@ -1,4 +1,4 @@
-// A region as a line of text, whose layout is in README.md.
+// A region as a line of text, whose layout is in REFERENCE.md.
 part of ellipsoid
 
 import ./geometry/box { Ends }

@@ -3,7 +3,7 @@ part of region
 
 import ../numeric/tiny { negligible_length }
 
-// README.md promises this limit on the margin.
+// REFERENCE.md promises this limit on the margin.
 const max_relative_margin = 1e-6
 
 // What a new region was made from.

@@ -8,5 +8,5 @@ pub const least_length = 1e-140
 
 // No true width is this small. A margin may always be this wide, since a narrower one would be too
 // short to stay in the axes. A bound keeps as much apart, so that it can take such a margin without
-// moving. README.md promises this figure for both.
+// moving. REFERENCE.md promises this figure for both.
 pub const negligible_length = 1e-130

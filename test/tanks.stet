@@ -31,7 +31,7 @@ fn main() {
     run.check(run.region.rank() == 2, "the region is a disc")
     run.check(run.step < 100 or run.region.trace() < 2.0, "the region is tight")
 
-    // README.md says that a step adds about 1e-14 of its numbers, which here are about 10.
+    // REFERENCE.md says that a step adds about 1e-14 of its numbers, which here are about 10.
     total = run.region.extent([1.0; 3])
     slack = 1e-13 * F64(run.step + 100)
     run.check(30.0 - slack <= total.low <= 30.0 <= total.high <= 30.0 + slack, "the total is known")

@@ -1,4 +1,4 @@
-// The numbers that README.md and NOTES.md promise, each tried from both sides.
+// The numbers that REFERENCE.md and NOTES.md promise, each tried from both sides.
 import ellipsoid { Ellipsoid, Measure }
 import random
 import ./support/helpers { has_margin_within }

@@ -1,4 +1,4 @@
-// Bounds against interval arithmetic with no rounding, to the figure that README.md promises.
+// Bounds against interval arithmetic with no rounding, to the figure that REFERENCE.md promises.
 import ellipsoid { Ellipsoid, Interval, Measure }
 import random { Rng }
 import ../support/exact { Exact }

@@ -29,7 +29,7 @@ test "a faint disturbance doesn't multiply a flat region's margin at each step" 
   faint = Ellipsoid.from_radii([0.0; 3], [0.0, 0.0, 1e-13])
   for _ in 0..200 { disc = disc.sum(faint, :volume) }
 
-  // README.md says that a step adds about 1e-14 of its numbers.
+  // REFERENCE.md says that a step adds about 1e-14 of its numbers.
   expect spans(disc, [0.0, 0.0, 1.0], 1e6, 1e6, 200.0 * 1e-14 * 1e6)
 }
 

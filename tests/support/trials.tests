@@ -85,7 +85,7 @@ fn Trial.read_sensors(self, predicted: Ellipsoid) -> Ellipsoid {
   overlapped(first, read_gauge(predicted, second_gauge, 0.125, 0.25, @measure), @measure)
 }
 
-// Returns the most that a conserved quantity widens after the first step, over what README.md
+// Returns the most that a conserved quantity widens after the first step, over what REFERENCE.md
 // allows it. That's infinite if the region stops being flat.
 pub fn Trial.widening(self, steps: [TrialStep]) -> F64 {
   if steps.any(step => step.region.rank() > @plant.moving) { return infinity }
@@ -114,5 +114,5 @@ pub fn largest_bound(region: Ellipsoid) -> F64 {
   region.bounds().map(side => max(-side.low, side.high)).max() else 0.0
 }
 
-// README.md's figure, for what the steps bring to a quantity and the widest margin beside it.
+// REFERENCE.md's figure, for what the steps bring to a quantity and the widest margin beside it.
 pub fn allowance(brought: F64, widest: F64) -> F64 { brought + (widest * brought * brought).cbrt() }

@@ -1,4 +1,4 @@
-// Reading lines that were written by hand, in the layout that README.md gives.
+// Reading lines that were written by hand, in the layout that REFERENCE.md gives.
 import ellipsoid { Ellipsoid }
 import ../support/helpers { between, has_margin_within, is_bounded, spans }
 

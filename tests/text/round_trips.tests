@@ -56,7 +56,7 @@ fn axes_reach(region: Ellipsoid, direction: [F64]) -> F64 {
   region.semi_axes().sum(axis => math.dot(axis, direction).powi(2)).sqrt()
 }
 
-test "what's read back is as close as README.md says" (
+test "what's read back is as close as REFERENCE.md says" (
   seed: u64,
   digits: Digits,
   measure: Measure,
