@@ -112,7 +112,7 @@ Only the last of these can lose a true point. The others leave a region larger t
 
 **Feeding a region back into itself can widen what no step moves.** If you overlap two estimates, or work a disturbance out from the region itself, a constant or a conserved total can widen as the square of the number of steps. It can even be multiplied, where the region is hardly thicker than its margin. That's rare, and takes exact or nearly exact readings, or a very vague first guess. Cut one estimate by both sensors, and put feedback into the matrix that you `map` by.
 
-**Bounds can miss the ellipsoid without that showing.** The unit disc has no point with both coordinates from 0.75 to 2, but by `:volume`, `with_bounds` gives a region. An empty result always means that no state is left, but a region doesn't prove that one is. To try a particular state against both, use `contains`.
+**Bounds can miss the ellipsoid without that showing.** The unit disc has no point with both coordinates from 0.75 to 2, but by `:volume`, `with_bounds` gives a region. An empty result always means that no state is left, but a region doesn't prove that one is. To check a particular state, ask `contains` of the region from before the call too.
 
 **A line has no checksum,** so one with a changed digit reads as another region. If your link can change a digit, add a checksum.
 

@@ -1,7 +1,7 @@
 // The numbers that REFERENCE.md and NOTES.md promise, each tried from both sides.
 import ellipsoid { Ellipsoid, Measure }
 import random
-import ./support/helpers { has_margin_within }
+import ./support/helpers { bounded, coordinate, has_margin_within, identity, narrowed, unbounded }
 
 // Returns the widest margin that a step leaves, as what it's given grows by 1% at a time.
 fn widest_margin(from: F64, step: fn(F64) -> Ellipsoid) -> F64 {
@@ -32,6 +32,31 @@ test "near underflow, the margin's limit is 1e-130" {
   expect 0.98e-130
     <= widest_margin(1e18, factor => Ellipsoid.point([0.0]).map([[factor]]))
     <= 1.00001e-130
+}
+
+// Runs a delay line, whose first coordinate is disturbed and then read exactly. Returns the widest
+// that any coordinate is to either side, once the first guess has passed through.
+fn widest_in_delay_line(start: Ellipsoid, reading: F64) -> F64 {
+  size = start.dimension()
+  shifts = [[0.5, 0.3] + List.filled(size - 2, 0.0)] + identity(size)[..size - 1]
+  gust = Ellipsoid.from_radii(List.filled(size, 0.0), coordinate(0, size).map(x => 0.1 * x))
+  var region = start, widest = 0.0
+  for step in 1..=300 {
+    predicted = region.map(shifts).sum(gust, :trace)
+    region = narrowed(predicted, coordinate(0, size), reading, reading, :trace)
+    if step < 100 { continue }
+    for side in region.bounds() { widest = max(widest, (side.high - side.low) / 2.0) }
+  }
+
+  widest
+}
+
+test "the margin's limit blurs a state that rests at the origin, unless the region has bounds" {
+  set_time_limit(120s)
+  start = Ellipsoid.ball([0.0; 16], 10.0)
+  expect widest_in_delay_line(start, 0.125) <= 1e-13
+  expect widest_in_delay_line(start, 0.0).is_near(0.2, 0.01)
+  expect widest_in_delay_line(bounded(start, [unbounded; 16], :trace), 0.0) <= 1e-13
 }
 
 test "a singular shape in many dimensions keeps to the margin's limit" {

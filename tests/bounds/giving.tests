@@ -69,6 +69,11 @@ test "bounds that leave nothing are empty, and ones that touch aren't" {
   expect left.with_bounds([between(0.3 + 1e-16, 1.0), unbounded], measure) is none
 }
 
+test "bounds that miss the ellipsoid can give a region, which has points that the old one lacked" {
+  region = bounded(disc(), [between(0.75, 2.0); 2], :volume)
+  expect region.contains([0.83, 0.76]) and not disc().contains([0.83, 0.76])
+}
+
 test "bad bounds are refused, even after a pair that misses" {
   (first, measure) = (each(unbounded, between(2.0, 3.0)), each(Measure.all))
   expect disc().with_bounds([first, between(1.0, 0.0)], measure) fails :reversed_bounds

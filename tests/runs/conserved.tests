@@ -74,6 +74,19 @@ test "the margin from a vague first guess, or a singular shape, stays as it was"
   expect keeps_total(region, 2e-7)
 }
 
+test "a slosh from a singular shape soon thickens the tanks, and one from its axis doesn't" {
+  set_time_limit(120s)
+  measure = each(Measure.all)
+  singular = Ellipsoid.from_shape([0.0, 0.0], [[0.01, -0.01], [-0.01, 0.01]])
+  var region = tanks()
+  for _ in 0..141 { region = sloshed(region, singular, measure) }
+  expect region.rank() == 1 and sloshed(region, singular, measure).rank() == 2
+
+  region = tanks()
+  for _ in 0..10_000 { region = sloshed(region, slosh(0.1), measure) }
+  expect keeps_total(region, 1e-10)
+}
+
 test "a slosh that's worked out from the tanks' own levels doesn't cost them their total" {
   set_time_limit(120s)
   measure = each(Measure.all)
