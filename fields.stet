@@ -54,11 +54,7 @@ fn Fields.vectors(edit self, name: Str, count: Int, size: Size) -> List<List<F64
   claim if succeeds { result.all(vector => vector.size == size) }
 
   var vectors = List<List<F64>>()
-  for _ in 0..count {
-    invariant vectors.all(vector => vector.size == size)
-
-    vectors.push(@vector(name, size))
-  }
+  for _ in 0..count { vectors.push(@vector(name, size)) }
 
   vectors
 }

@@ -72,10 +72,7 @@ proof fn slides_both(
         parts.with_more(n).can_fit(twice, total)
       }
     } by {
-      spec both = Parts { ..q, m: p.m.plus(q.m) }
-      prove both.fit_around(twice, total)
       regroups_margins(parts, p, q, n)
-      fits_as(parts.with_more(n), both, twice, total)
     }
   }
 }
@@ -89,13 +86,6 @@ proof fn regroups_margins(parts: Parts, p: Parts, q: Parts, n: Vector) {
   claim both.point() == parts.with_more(n).point()
 
   compare_vectors(both.point(), parts.with_more(n).point())
-}
-
-proof fn fits_as(parts: Parts, other: Parts, axes: Matrix, margin: Margin) {
-  require other.fit_around(axes, margin), other.center == parts.center
-  require other.point() == parts.point()
-
-  claim parts.can_fit(axes, margin)
 }
 
 proof fn square_of_move(u: Vector, w: Vector) {
