@@ -96,7 +96,7 @@ Tests also follow boundary points in exact arithmetic, through single steps and 
 ## Traps
 Only the last of these can lose a true point. The others leave a region larger than you'd expect, and no call warns you of that before it overflows.
 
-**A coordinate that nothing measures or damps keeps growing.** By `:volume` it gets longer at every step, until it overflows, and `:trace` only slows that down. Give the region bounds.
+**An uncertain coordinate that nothing measures or damps keeps growing.** By `:volume` it gets longer at every step, until it overflows, and `:trace` only slows that down. Give the region bounds.
 
 **A very vague first guess makes a region ignore readings.** It leaves a margin of about 1e-14 of its width, and a cut does nothing to an ellipsoid that's thinner than its margin. Keep the guess within about 1e12 times your sensors' precision, or give the region bounds, which always take a reading.
 
@@ -108,7 +108,7 @@ Only the last of these can lose a true point. The others leave a region larger t
 
 **A line with few digits comes back wider.** With 7 or fewer, a thin region is only right to about half of the digits across its thin side, and a flat one stops being flat. One coordinate's rounding can widen the others even in a round region. At 6 digits, the disc of radius 0.001 at (1234567, 0.5) comes back with y at 0.5 ± 0.065. Use 12 digits or more for a region that a run goes on from.
 
-**A disturbance that was read from a line can tilt a flat region.** Each step then brings that angle over the region's whole length. Make the disturbance again with `from_axes`, or write it with 17 digits.
+**A disturbance that was read from a line can tilt a flat region.** Each step then brings that angle over the region's whole length. Make the disturbance from its original numbers with `from_axes`, or write it with 17 digits.
 
 **Feeding a region back into itself can widen what no step moves.** If you overlap two estimates, or work a disturbance out from the region itself, a constant or a conserved total can widen as the square of the number of steps. It can even be multiplied, where the region is hardly thicker than its margin. That's rare, and takes exact or nearly exact readings, or a very vague first guess. Cut one estimate by both sensors, and put feedback into the matrix that you `map` by.
 
