@@ -83,7 +83,7 @@ These are proved because the code checks its own answer on every call:
 That results are tight, and that the margin stays small, is tested and not proved. [REFERENCE.md](REFERENCE.md) has the figures that these tests go by.
 - Results are the smallest of their families, by comparison with the textbook formulas. That's for any regions in the plane, and for ones with parallel axes in up to seven dimensions.
 - Volumes and their order agree with exact determinants, in units up to 1e60 apart.
-- Bounds are no wider than exact interval arithmetic gives, but for their rounding. Each step and its tightening agree with a plain model, in up to four dimensions, and a cut that narrows nothing changes nothing. A script in test/ checks that a bias's bounds never grow after their first rounding, through a million steps.
+- Bounds are no wider than exact interval arithmetic gives, but for their rounding. Each step and its tightening agree with a plain model, in up to four dimensions, and a cut that narrows nothing changes nothing. A script in slow/ checks that a bias's bounds never grow after their first rounding, through a million steps.
 - A flat region takes a reading or an overlap that would shrink it without its margin, where it's a hundred times as thick as that margin.
 - Regions that are clearly apart are found to be, and `contains` is false of a point that's clearly outside.
 - The margin is as small as REFERENCE.md says and keeps to its limit, and flat regions stay flat, with up to three conserved quantities. In random runs of up to five dimensions, what no step moves widens by no more than 30 times its figure, with disturbances from earlier calls or a line, overlaps, vague first guesses and restarts. A strip or a disturbance that's thinner than the margin doesn't feed it. Two scripts in test/ check the margin, and that the true state is held, through a million steps each.
@@ -203,3 +203,4 @@ fn main() {
 | exact/, and each proofs/ | The exact arithmetic that the claims speak of, and the lemmas for the code beside them. None of that is compiled |
 | tests/ | Tests of the public calls, by subject. What they share is in tests/support/ |
 | test/ | Scripts for the longest runs, the largest lines and this page's examples |
+| slow/ | A script that takes over a minute, which `stet test --scripts` leaves out |

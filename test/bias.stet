@@ -1,10 +1,13 @@
-// A cart drifts for a million steps, and a biased sensor reads it. Nothing tells the bias from the
+// A cart drifts, and a biased sensor reads it. Nothing tells the bias from the
 // position, so by volume only its bounds keep the ellipsoid from growing until it overflows.
 import ellipsoid { Ellipsoid, Interval }
 import random
-import ./watch { Watch, one, steps, to_float }
+import ./watch { Watch, one, to_float }
 
-fn main() {
+// A million steps take over a minute, so slow/bias_in_full.stet runs those.
+fn main() { check_bias(400_000) }
+
+pub fn check_bias(steps: Int) {
   var rng = random.new(3)
   damping: List<List<F64>> = [[0.5, 0.0], [0.0, 1.0]]
   drift = Ellipsoid.from_axes([0.0, 0.0], [[4.0, 0.0]])
